@@ -1,0 +1,20 @@
+// What the sensors report.
+
+pub table Sensor | title: Str    | unit: Str {
+  temperature    | "Temperature" | "°C"
+  flow           | "Flow"        | "L/min"
+  conductivity   | "Strength"    | "mS/cm"
+}
+
+pub type Value = F64 where it.is_finite()
+
+// One row of the log. A value is none if its sensor didn't give a number.
+pub data Reading { temperature: Value?, flow: Value?, conductivity: Value? }
+
+pub fn Reading.value(self, sensor: Sensor) -> Value? {
+  match sensor {
+    :temperature => @temperature
+    :flow => @flow
+    :conductivity => @conductivity
+  }
+}

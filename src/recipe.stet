@@ -1,0 +1,87 @@
+// The wash that the technician intends, and what it takes for a reading to meet it.
+import json { Json }
+import ./reading { Reading, Sensor, Value }
+
+// Both ends are included.
+pub data Range is Json { min: Value, max: Value? = none }
+  where min <= (max else min), "min is above max"
+
+pub type Level = missing | low | within | high
+
+pub fn Range.level(self, measured: Value?) -> Level {
+  value = measured else return :missing
+  if value < @min { :low } else if @max is some(top) and value > top { :high } else { :within }
+}
+
+pub fn Range.has(self, measured: Value?) -> Bool { @level(measured) is :within }
+
+fn Range.overlaps(self, other: Range) -> Bool { @has(other.min) or other.has(@min) }
+
+pub type Kind = rinse | detergent | acid | sanitizer
+pub Kind is Json
+
+pub type Seconds = Int where it >= 1
+pub type Name = Text where not it.is_blank(), "can't be blank"
+
+pub data Stage is Json {
+  name: Name,
+  kind: Kind,
+  seconds: Seconds,
+  temperature: Range,
+  flow: Range,
+  conductivity: Range,
+} where flow.min > 0.0, "the flow's min must be above 0"
+
+pub fn Stage.range(self, sensor: Sensor) -> Range {
+  match sensor {
+    :temperature => @temperature
+    :flow => @flow
+    :conductivity => @conductivity
+  }
+}
+
+pub spec fn is_between(measured: Value?, range: Range) -> Bool {
+  measured is some(value) and range.min <= value <= (range.max else value)
+}
+
+pub spec fn meets_all_three(reading: Reading, stage: Stage) -> Bool {
+  is_between(reading.temperature, stage.temperature)
+    and is_between(reading.flow, stage.flow)
+    and is_between(reading.conductivity, stage.conductivity)
+}
+
+pub fn Stage.is_met_by(self, reading: Reading) -> Bool {
+  claim result == meets_all_three(reading, self)
+
+  @temperature.has(reading.temperature)
+    and @flow.has(reading.flow)
+    and @conductivity.has(reading.conductivity)
+}
+
+pub type Stages = List<Stage> where it.size > 0, "needs at least one stage"
+
+pub data Recipe is Json { name: Name, stages: Stages }
+
+// Two stages use different liquids, and the sensors couldn't tell which was in the line.
+pub data LookAlikes { first: Text, second: Text }
+
+pub LookAlikes is Shown {
+  fn text(self) -> LogLine {
+    "{@first} and {@second} can't be told apart: separate their temperature or conductivity ranges"
+  }
+}
+
+pub fn Recipe.parse(source: [u8]) -> Recipe {
+  recipe = json.decode_strict<Recipe>(source)
+  for index, second in recipe.stages {
+    for first in recipe.stages[..index] {
+      if first.kind != second.kind
+          and first.temperature.overlaps(second.temperature)
+          and first.conductivity.overlaps(second.conductivity) {
+        fail LookAlikes { first: first.name, second: second.name }
+      }
+    }
+  }
+
+  recipe
+}
