@@ -13,3 +13,4 @@ pub fn pumped(temperature: Value, conductivity: Value) -> Reading {
 }
 
 pub const detergent = pumped(70.0, 12.0)
+pub const warm_water = pumped(40.0, 0.5)

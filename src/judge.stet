@@ -1,0 +1,78 @@
+// The rules that fill a bar and pass a wash. They hold however the seconds were given to stages.
+import ./recipe { Recipe, Stage, meets_all_three }
+import ./timeline { Second, Timeline }
+
+// If a second has several readings, they all have to meet the stage.
+pub fn is_good(second: Second, stage: Stage) -> Bool {
+  claim result == every reading in second.readings { meets_all_three(reading, stage) }
+
+  // Missing readings earn no time.
+  claim every reading in second.readings {
+    if reading.temperature is none or reading.flow is none or reading.conductivity is none {
+      not result
+    }
+  }
+
+  second.readings.all(reading => stage.is_met_by(reading))
+}
+
+spec fn good_seconds(seconds: [Second], index: Int, stage: Stage) -> Int {
+  seconds.count(
+    second => second.stage == index
+      and every reading in second.readings { meets_all_three(reading, stage) }
+  )
+}
+
+// Returns the number of seconds in the bar of the stage at `index`.
+pub fn earned(recipe: Recipe, timeline: Timeline, index: Size) -> Size {
+  require index < recipe.stages.size
+  claim result == good_seconds(timeline.seconds, index, recipe.stages[index])
+
+  timeline.seconds.count(second => second.stage == index and is_good(second, recipe.stages[index]))
+}
+
+spec fn is_in_order(seconds: [Second], index: Int) -> Bool {
+  every second in seconds {
+    every other in seconds {
+      if second.stage == index and other.stage is some(later) and later > index {
+        second.at < other.at
+      }
+    }
+  }
+}
+
+// Returns a later stage of the recipe that ran before some second of this one, if there is one.
+pub fn overtaken_by(timeline: Timeline, index: Size) -> Size? {
+  claim (result is none) == is_in_order(timeline.seconds, index)
+
+  last = try timeline.seconds.find_last_where(second => second.stage == index)
+  before = timeline.seconds[..last]
+  before.first_where(second => second.stage is some(later) and later > index)?.stage
+}
+
+pub fn passes(recipe: Recipe, timeline: Timeline) -> Bool {
+  claim result == every index, stage in recipe.stages {
+    good_seconds(timeline.seconds, index, stage) >= stage.seconds
+      and is_in_order(timeline.seconds, index)
+  }
+
+  // A skipped stage never passes.
+  claim every index in 0..recipe.stages.size {
+    if timeline.seconds.all(second => second.stage != index) { not result }
+  }
+
+  // No mistake in recognizing stages can pass a line that never got what a stage needs.
+  claim every stage in recipe.stages {
+    if timeline.seconds.count(second => meets_all_three(second.readings[0], stage))
+        < stage.seconds {
+      not result
+    }
+  }
+
+  for index, stage in recipe.stages {
+    if earned(recipe, timeline, index) < stage.seconds { return false }
+    if overtaken_by(timeline, index) is not none { return false }
+  }
+
+  true
+}
