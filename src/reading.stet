@@ -18,3 +18,5 @@ pub fn Reading.value(self, sensor: Sensor) -> Value? {
     :conductivity => @conductivity
   }
 }
+
+pub fn Reading.is_complete(self) -> Bool { Sensor.all.all(sensor => @value(sensor) is not none) }

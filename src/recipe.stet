@@ -60,7 +60,17 @@ pub fn Stage.is_met_by(self, reading: Reading) -> Bool {
 
 pub type Stages = List<Stage> where it.size > 0, "needs at least one stage"
 
-pub data Recipe is Json { name: Name, stages: Stages }
+pub data Recipe is Json {
+  name: Name,
+  stages: Stages,
+  settle_seconds: Seconds = 15,  // It takes this many seconds like a stage to recognize it.
+  drain_seconds: Seconds = 10,   // This long without flow is a drain, and not a gap between slugs.
+}
+
+// A flow meter seldom reads exactly 0, so under a tenth of the gentlest stage's flow is none.
+pub fn Recipe.is_still(self, flow: Value) -> Bool {
+  @stages.all(stage => flow < stage.flow.min / 10.0)
+}
 
 // Two stages use different liquids, and the sensors couldn't tell which was in the line.
 pub data LookAlikes { first: Text, second: Text }

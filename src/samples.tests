@@ -1,6 +1,7 @@
 // The example recipe, and readings for it, which the other tests share.
 import ./reading { Reading, Value }
 import ./recipe { Recipe }
+import ./wash { Wash }
 
 pub const recipe_json: [u8] = embed "../examples/recipe.json"
 
@@ -14,3 +15,48 @@ pub fn pumped(temperature: Value, conductivity: Value) -> Reading {
 
 pub const detergent = pumped(70.0, 12.0)
 pub const warm_water = pumped(40.0, 0.5)
+pub const cold_water = pumped(15.0, 0.5)
+pub const hot_water = pumped(70.0, 0.5)
+pub const acid = pumped(40.0, 4.5)
+pub const still = Reading { temperature: 25.0, flow: 0.3, conductivity: 0.0 }
+
+// A reading that lasts some seconds. With none, the logger writes nothing for that long.
+pub data Spell { reading: Reading?, seconds: Size }
+
+pub fn spell(reading: Reading?, seconds: Size) -> Spell { Spell { reading, seconds } }
+
+// The five stages, each for exactly as long as the recipe asks.
+pub const by_the_book: List<Spell> = [
+  spell(warm_water, 60),
+  spell(detergent, 240),
+  spell(cold_water, 45),
+  spell(acid, 120),
+  spell(cold_water, 45),
+]
+
+pub fn with_drains(spells: [Spell]) -> List<Spell> {
+  spells.flat_map(one => [one, spell(still, 20)])
+}
+
+// A good wash with drains, in which these spells take the place of one stage.
+pub fn replacing(stage: Size, spells: List<Spell>) -> List<Spell> {
+  with_drains(by_the_book[..stage])
+    + spells
+    + [spell(still, 20)]
+    + with_drains(by_the_book[stage + 1..])
+}
+
+pub fn wash_of(spells: [Spell], recipe: Recipe = parlor()) -> Wash {
+  var made = Wash.new(recipe), at = 0
+  for one in spells {
+    for _ in 0..one.seconds {
+      if one.reading is some(reading) {
+        made.add(at, reading) catch _ { panic("time went back") }
+      }
+
+      at += 1
+    }
+  }
+
+  made
+}

@@ -1,0 +1,108 @@
+// Works out which stage is in the line. That's a looser question than whether the stage is doing
+// its work: a hot wash with no detergent is still the hot wash.
+//
+// Each second of flow votes for the stage that it most resembles, and the first stage to get enough
+// votes is recognized. Then the count starts again. So a slug of milk or leftover chemical isn't
+// taken for a stage, and a noisy sensor can't hide one.
+import ./reading { Reading }
+import ./recipe { Recipe, Stage }
+
+pub type Recognizer {
+  pub readonly current: Size? = none,     // The stage that was last recognized.
+  pub readonly has_drained: Bool = true,  // The line has emptied since then.
+  is_dosed: Bool = false,                 // The current stage has reached its strength.
+  votes: Map<Size, Int> = Map(),
+}
+
+pub fn Recognizer.new() -> Recognizer { Recognizer {} }
+
+// Flow is left out, since it says how well a stage is going, and not which one it is.
+fn fits(stage: Stage, reading: Reading) -> Bool {
+  stage.temperature.has(reading.temperature) and stage.conductivity.has(reading.conductivity)
+}
+
+fn is_misdosed(stage: Stage, reading: Reading) -> Bool {
+  stage.kind is not :rinse
+    and stage.temperature.has(reading.temperature)
+    and not stage.conductivity.has(reading.conductivity)
+}
+
+fn Recognizer.next(self) -> Int {
+  if @current is some(index) { index + 1 } else { 0 }
+}
+
+// Finds the nearest stage that passes a test, looking ahead in the recipe and then back.
+fn Recognizer.nearest(self, stages: [Stage], is_match: fn(Stage) -> Bool) -> Size? {
+  for index in @next()..stages.size {
+    if is_match(stages[index]) { return index }
+  }
+
+  stages.find_last_where(is_match)
+}
+
+// Returns the stage that a reading resembles. `is_full` says whether the current stage has earned
+// all its time. The first rule that applies wins.
+fn Recognizer.likeliest(self, stages: [Stage], reading: Reading, is_full: Bool) -> Size {
+  // A stage that's still in the line goes on, and one that stopped short may resume.
+  ongoing = if @has_drained and is_full { none } else { @current }
+  due: Size? = if @next() < stages.size { @next() } else { none }
+
+  if ongoing is some(index) and fits(stages[index], reading) { return index }
+
+  // A chemical is taken for what it is, even where that breaks the order.
+  chemical = @nearest(stages, stage => stage.kind is not :rinse and fits(stage, reading))
+  if chemical is some(index) { return index }
+
+  // A wash that's waiting for its chemical can look exactly like the rinse after it.
+  is_awaiting_dose = not @has_drained and not @is_dosed
+  if ongoing is some(index) and is_awaiting_dose and is_misdosed(stages[index], reading) {
+    return index
+  }
+
+  if due is some(index) and fits(stages[index], reading) { return index }
+
+  // An expected stage with one fault is likelier than a rinse out of its turn.
+  if ongoing is some(index) and @has_drained and is_misdosed(stages[index], reading) {
+    return index
+  }
+
+  may_have_ended = @has_drained
+    or (is_full and ongoing is some(last) and not stages[last].temperature.has(reading.temperature))
+  if due is some(index) and may_have_ended and is_misdosed(stages[index], reading) { return index }
+  if ongoing is some(index) and stages[index].conductivity.has(reading.conductivity) {
+    return index
+  }
+
+  if due is some(index) and stages[index].conductivity.has(reading.conductivity) {
+    // Without a drain, plain water in an unfinished wash means that it has lost its chemical.
+    if @has_drained or is_full or stages[index].kind is not :rinse { return index }
+  }
+
+  if @nearest(stages, stage => fits(stage, reading)) is some(index) { return index }
+
+  // It's like nothing in the recipe, so go by the order alone.
+  if @current is some(index) and (due is none or not @has_drained) { index } else { @next() }
+}
+
+pub data Vote { stage: Size, is_deciding: Bool }
+
+// Counts one second of flow that has all three values.
+pub fn Recognizer.vote(edit self, recipe: Recipe, reading: Reading, is_full: Bool) -> Vote {
+  index = @likeliest(recipe.stages, reading, is_full)
+  stage = recipe.stages[index]
+  edit count = @votes.get_or_insert(index, 0)
+  count += 1
+  is_deciding = count >= min(recipe.settle_seconds, stage.seconds)
+  if is_deciding {
+    if @current != index { @is_dosed = false }
+    (@current, @has_drained, @votes) = (index, false, Map())
+  }
+
+  if @current == index and stage.conductivity.level(reading.conductivity) is :within | :high {
+    @is_dosed = true
+  }
+
+  Vote { stage: index, is_deciding }
+}
+
+pub fn Recognizer.drain(edit self) { (@has_drained, @votes) = (true, Map()) }

@@ -1,0 +1,96 @@
+// One wash as it unfolds: takes readings, and gives each second of flow to a stage.
+import ./reading { Reading }
+import ./recipe { Recipe }
+import ./recognizer { Recognizer }
+import ./timeline { Time, Timeline }
+
+pub type Activity =
+  | waiting  // Nothing has flowed yet.
+  | recognizing(likeliest: Size)
+  | running(stage: Size)
+  | drained
+
+pub type Wash {
+  pub readonly recipe: Recipe,
+  pub readonly timeline: Timeline = Timeline.new(),
+  pub readonly activity: Activity = :waiting,
+  recognizer: Recognizer = Recognizer.new(),
+  undecided: List<Size> = [],  // Positions of the seconds that go to the next stage recognized.
+  still_since: Time? = none,
+
+  // Each stage's good seconds, by their first readings. This only guides the recognizer. The bars
+  // and the verdict are worked out from the timeline.
+  progress: List<Int>,
+}
+
+pub fn Wash.new(recipe: Recipe) -> Wash {
+  Wash { recipe, progress: List.filled(recipe.stages.size, 0) }
+}
+
+// A reading is older than the one before it.
+pub data Backward {}
+
+pub fn Wash.add(edit self, at: Time, reading: Reading) {
+  match @timeline.record(at, reading) {
+    :backward => fail Backward {}
+    :same_second => {}
+    :new_second(position) => if reading.flow is some(flow) and @recipe.is_still(flow) {
+      @note_stillness(at)
+    } else {
+      @note_flow(position, reading)
+    }
+  }
+}
+
+// Returns how long the line has been still, by the log's own clock.
+pub fn Wash.still_seconds(self) -> Int {
+  since = @still_since else return 0
+  last = @timeline.seconds.last() else panic("only a reading makes the line still")
+  last.at - since + 1
+}
+
+fn Wash.note_stillness(edit self, at: Time) {
+  @still_since = @still_since else at
+  if @still_seconds() < @recipe.drain_seconds { return }
+
+  if not @recognizer.has_drained and @recognizer.current is some(stage) { @decide(stage) }
+  @undecided.clear()
+  @recognizer.drain()
+  if @activity is not :waiting { @activity = :drained }
+}
+
+fn Wash.note_flow(edit self, position: Size, reading: Reading) {
+  if reading.flow is not none { @still_since = none }
+  was_in_doubt = not @undecided.is_empty()
+  @undecided.push(position)
+
+  // It can't vote, but the stage around it has to know why it earned nothing.
+  if not reading.is_complete() {
+    if @activity is :running(stage) and not was_in_doubt { @decide(stage) }
+    return
+  }
+
+  is_full = @recognizer.current is some(stage) and @progress[stage] >= @recipe.stages[stage].seconds
+  vote = @recognizer.vote(@recipe, reading, is_full)
+  if @recognizer.current != vote.stage {
+    @activity = :recognizing(vote.stage)
+    return
+  }
+
+  // While the next stage may be arriving, only a good second extends this one.
+  @activity = :running(vote.stage)
+  if vote.is_deciding or not was_in_doubt or @recipe.stages[vote.stage].is_met_by(reading) {
+    @decide(vote.stage)
+  }
+}
+
+// The undecided seconds always go together. If the readings flicker as one stage gives way to the
+// next, splitting them would interleave the two, and that would count as out of order.
+fn Wash.decide(edit self, stage: Size) {
+  for position in replace(edit @undecided, []) {
+    @timeline.assign(position, stage)
+    if @recipe.stages[stage].is_met_by(@timeline.seconds[position].readings[0]) {
+      @progress[stage] += 1
+    }
+  }
+}
