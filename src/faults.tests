@@ -1,0 +1,54 @@
+import ./samples {
+  Spell, cold_water, detergent, hot_water, parlor, pumped, replacing, spell, wash_of,
+}
+
+// Returns what's found when these spells take the place of a stage.
+fn found_in(stage: Size, spells: List<Spell>) -> List<(Fault, Int)> {
+  done = wash_of(replacing(stage, spells))
+  find(done.recipe, done.timeline, stage).map(found => (found.fault, found.seconds))
+}
+
+test "each fault is named" {
+  cases: List<(Reading?, Fault)> = [
+    (hot_water, :no_chemical),
+    (pumped(70.0, 1.5), :no_chemical),
+    (pumped(70.0, 1.6), :too_weak),
+    (pumped(70.0, 17.0), :too_strong),
+    (pumped(55.0, 12.0), :too_cold),
+    (pumped(90.0, 12.0), :too_hot),
+    (Reading { ..detergent, flow: 40.0 }, :low_flow),
+    (Reading { ..detergent, temperature: none }, :no_temperature),
+    (Reading { ..detergent, flow: none }, :no_flow_reading),
+    (Reading { ..detergent, conductivity: none }, :no_conductivity),
+    (none, :unlogged),
+  ]
+  for (reading, fault) in cases {
+    expect found_in(1, [spell(detergent, 100), spell(reading, 140)]) == [(fault, 140)]
+    expect found_in(1, [spell(reading, 140), spell(detergent, 100)]) == [(fault, 140)]
+  }
+}
+
+test "flow can be too high, if the recipe has a limit" {
+  var gentle = parlor()
+  gentle.stages[1].flow.max = 90.0
+  done = wash_of([spell(detergent, 240)], gentle)
+  expect find(gentle, done.timeline, 1) == [Finding { fault: :high_flow, seconds: 240 }]
+}
+
+test "a good stage that ends early was cut short" {
+  expect found_in(1, [spell(detergent, 200)]) == [(:cut_short, 40)]
+}
+
+test "the worst fault comes first, and warming up is left out" {
+  slow = Reading { ..detergent, flow: 40.0 }
+  spells: List<Spell> = [spell(pumped(50.0, 12.0), 20), spell(slow, 60), spell(hot_water, 180)]
+  expect found_in(1, spells) == [(:no_chemical, 180), (:low_flow, 60)]
+}
+
+test "the advice names the stage's own chemical" {
+  stages = parlor().stages
+  empty = Finding { fault: :no_chemical, seconds: 125 }
+  expect empty.explain(stages[1]).starts_with("no detergent for 2:05. The detergent drum may be")
+  expect empty.explain(stages[3]).contains("acid drum")
+  expect Finding { fault: :too_strong, seconds: 5 }.explain(stages[2]).contains("drain valves")
+}
