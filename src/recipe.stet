@@ -65,6 +65,7 @@ pub data Recipe is Json {
   stages: Stages,
   settle_seconds: Seconds = 15,  // It takes this many seconds like a stage to recognize it.
   drain_seconds: Seconds = 10,   // This long without flow is a drain, and not a gap between slugs.
+  end_seconds: Seconds = 600,    // This long without flow ends an unfinished wash.
 }
 
 // A flow meter seldom reads exactly 0, so under a tenth of the gentlest stage's flow is none.

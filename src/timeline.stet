@@ -42,3 +42,9 @@ pub fn Timeline.assign(edit self, index: Size, stage: Size) {
 
   @seconds[index].stage = stage
 }
+
+// Returns the number of seconds from the first reading to the last, counting both.
+pub fn Timeline.span(self) -> Int {
+  first = @seconds.first() else return 0
+  @seconds[@seconds.size - 1].at - first.at + 1
+}

@@ -1,0 +1,127 @@
+// How a wash stands: each stage's bar and status, the verdict, and its likely causes.
+import ./clock
+import ./faults
+import ./judge
+import ./wash { Wash }
+
+pub type Status =
+  | waiting
+  | running
+  | paused  // It stopped with time still to earn, and may yet resume.
+  | done
+  | fell_short
+  | skipped
+  | out_of_order(after: Size)
+
+pub fn Status.is_failure(self) -> Bool { self is :fell_short | :skipped | :out_of_order(_) }
+
+pub data Bar { earned: Size, status: Status }
+
+pub type Verdict =
+  | not_started
+  | washing
+  | cannot_pass  // A stage has failed, and the washer is still going.
+  | passed
+  | failed
+
+pub data Cause { subject: Text, explanation: Text }
+
+pub type Report {
+  pub readonly bars: List<Bar>,
+  pub readonly verdict: Verdict,
+  pub readonly causes: List<Cause>,
+}
+
+fn has_reached(wash: Wash, index: Int) -> Bool {
+  wash.timeline.seconds.any(second => second.stage is some(stage) and stage >= index)
+}
+
+fn has_ended(wash: Wash) -> Bool {
+  wash.activity is :drained
+    and (has_reached(wash, wash.recipe.stages.size - 1)
+      or wash.still_seconds() >= wash.recipe.end_seconds)
+}
+
+fn bar(wash: Wash, index: Size, is_over: Bool) -> Bar {
+  require index < wash.recipe.stages.size
+  claim result.earned == judge.earned(wash.recipe, wash.timeline, index)
+
+  // A stage is never marked done with time still to earn.
+  claim if result.status is :done { result.earned >= wash.recipe.stages[index].seconds }
+
+  earned = judge.earned(wash.recipe, wash.timeline, index)
+  has_run = wash.timeline.seconds.any(second => second.stage == index)
+  is_past = is_over or has_reached(wash, index + 1)
+  status: Status = if judge.overtaken_by(wash.timeline, index) is some(later) {
+    :out_of_order(later)
+  } else if earned >= wash.recipe.stages[index].seconds {
+    :done
+  } else {
+    unfinished_status(has_run, is_past, wash.activity is :drained)
+  }
+
+  Bar { earned, status }
+}
+
+table unfinished_status(has_run: Bool, is_past: Bool, is_drained: Bool) -> Status {
+  false | false | _     => :waiting
+  false | true  | _     => :skipped
+  true  | true  | _     => :fell_short
+  true  | false | true  => :paused
+  true  | false | false => :running
+}
+
+// Counts the seconds that have no row, or lack a value.
+fn blind_seconds(wash: Wash) -> Int {
+  complete = wash.timeline.seconds.count(second => second.readings[0].is_complete())
+  wash.timeline.span() - complete
+}
+
+fn likely_causes(wash: Wash, bars: [Bar]) -> List<Cause> {
+  stages = wash.recipe.stages
+  blind = blind_seconds(wash)
+  var causes = List<Cause>()
+  for index, stage in stages {
+    explanations: List<Text> = match bars[index].status {
+      :waiting | :running | :paused | :done => []
+      :fell_short =>
+        faults.find(wash.recipe, wash.timeline, index).map(found => found.explain(stage))
+      :skipped if blind >= stage.seconds => [
+        "never seen, but readings are missing for {clock.text(blind)}. Check the probes and the logger.",
+      ]
+      :skipped => ["skipped. Check the washer's program and this stage's fill valve."]
+      :out_of_order(later) => [
+        "ran after {stages[later].name}. Check the washer's program, and look for swapped drums.",
+      ]
+    }
+
+    for explanation in explanations { causes.push(Cause { subject: stage.name, explanation }) }
+  }
+
+  causes
+}
+
+// `is_called_over` ends the wash for a reason that isn't in the log, such as a key press.
+pub fn Report.of(wash: Wash, is_called_over: Bool = false) -> Report {
+  claim (result.verdict is :passed) == judge.passes(wash.recipe, wash.timeline)
+  claim result.bars.size == wash.recipe.stages.size
+  claim every index, shown in result.bars {
+    shown.earned == judge.earned(wash.recipe, wash.timeline, index)
+  }
+
+  is_over = is_called_over or has_ended(wash)
+  bars = List.filled_by(wash.recipe.stages.size, index => bar(wash, index, is_over))
+  verdict: Verdict = if judge.passes(wash.recipe, wash.timeline) {
+    :passed
+  } else if is_over {
+    :failed
+  } else if bars.any(shown => shown.status.is_failure()) {
+    :cannot_pass
+  } else if wash.activity is :waiting {
+    :not_started
+  } else {
+    :washing
+  }
+
+  Report { bars, verdict, causes: likely_causes(wash, bars) }
+}

@@ -1,0 +1,90 @@
+import ./reading { Reading }
+import ./samples {
+  Spell, acid, by_the_book, cold_water, detergent, hot_water, pumped, replacing, spell, still,
+  warm_water, wash_of, with_drains,
+}
+
+fn report_of(spells: [Spell]) -> Report { Report.of(wash_of(spells)) }
+fn Report.statuses(self) -> List<Status> { @bars.map(shown => shown.status) }
+fn Report.lines(self) -> List<Text> { @causes.map(cause => "{cause.subject}: {cause.explanation}") }
+
+test "a good wash goes from not started to passed" {
+  expect report_of([]).verdict is :not_started
+  expect report_of([spell(still, 700)]).verdict is :not_started
+
+  midway = report_of([spell(warm_water, 60), spell(detergent, 100)])
+  expect midway.verdict is :washing
+  expect midway.statuses() == [:done, :running, :waiting, :waiting, :waiting]
+
+  finished = report_of(with_drains(by_the_book))
+  expect finished.verdict is :passed and finished.causes.is_empty()
+}
+
+test "an empty detergent drum is named" {
+  finished = report_of(replacing(1, [spell(hot_water, 240)]))
+  expect finished.verdict is :failed
+  expect finished.statuses() == [:done, :fell_short, :done, :done, :done]
+  expect finished.lines()
+    == ["Hot wash: no detergent for 4:00. The detergent drum may be empty, or its pump has failed."]
+}
+
+test "a skipped stage is reported before the wash ends" {
+  midway = report_of(with_drains([spell(warm_water, 60), spell(cold_water, 20)]))
+  expect midway.verdict is :cannot_pass
+  expect midway.statuses() == [:done, :skipped, :paused, :waiting, :waiting]
+}
+
+test "swapped drums put the hot wash out of order" {
+  var spells = by_the_book
+  spells.swap(1, 3)
+  finished = report_of(with_drains(spells))
+  expect finished.verdict is :failed and finished.bars[1].status == :out_of_order(3)
+  expect finished.lines()[0].starts_with("Hot wash: ran after Acid wash.")
+}
+
+test "a pass is withdrawn if a chemical follows the last rinse" {
+  expect report_of(with_drains(by_the_book + [spell(acid, 30)])).verdict is :failed
+}
+
+test "an abandoned wash fails after ten minutes, or when it's called over" {
+  expect report_of([spell(warm_water, 60), spell(still, 599)]).verdict is :washing
+  expect report_of([spell(warm_water, 60), spell(still, 600)]).verdict is :failed
+
+  called = Report.of(wash_of([spell(warm_water, 30)]), is_called_over: true)
+  expect called.verdict is :failed
+  expect called.statuses() == [:fell_short, :skipped, :skipped, :skipped, :skipped]
+}
+
+test "a stage that the sensors missed isn't blamed on the washer" {
+  blind: List<Reading?> = [none, Reading { ..acid, conductivity: none }]
+  finished = report_of(replacing(3, [spell(blind[each(0, 1)], 120)]))
+  expect finished.verdict is :failed
+  expect finished.lines()[0].starts_with("Acid wash: never seen, but readings are missing for 2:00")
+}
+
+const liquids: List<Reading?> = [
+  none,
+  still,
+  warm_water,
+  cold_water,
+  hot_water,
+  detergent,
+  acid,
+  pumped(55.0, 7.0),
+  Reading { ..acid, flow: 30.0 },
+  Reading { ..detergent, temperature: none },
+]
+
+test "whatever is spliced into a wash, a failure has a cause and a pass has none" (
+  splices: List<(u8, u8, u8)>,
+) {
+  var spells = with_drains(by_the_book)
+  for (place, liquid, seconds) in splices {
+    spells.insert(place % (spells.size + 1), spell(liquids[liquid % liquids.size], seconds))
+  }
+
+  finished = Report.of(wash_of(spells), is_called_over: true)
+  expect finished.verdict is :passed | :failed
+  expect (finished.verdict is :passed) == finished.causes.is_empty()
+  expect (finished.verdict is :passed) == finished.bars.all(shown => shown.status is :done)
+}
