@@ -1,0 +1,66 @@
+// The log's format: CSV with a header, and a reading on each line.
+import csv
+import time
+import ./reading { Reading, Value }
+import ./timeline { Time }
+
+pub table Problem  | message: Str {
+  bad_header       | "the header must name time, temperature, flow and conductivity once each"
+  not_csv          | "it isn't CSV"
+  wrong_cell_count | "its cells don't match the header"
+  bad_time         | "its time isn't seconds or RFC 3339"
+  backward         | "its time goes backward"
+}
+
+// Each line is read by itself, so that a stray quote can't swallow the lines after it.
+fn cells_of(line: [u8]) -> List<Text> {
+  parsed = csv.rows(line.utf8_lossy(), ',') catch _ { fail Problem.not_csv }
+  [cells] = parsed else fail Problem.not_csv
+  cells
+}
+
+pub type Columns { count: Size, at: Size, temperature: Size, flow: Size, conductivity: Size }
+
+fn column(names: [Text], wanted: Str) -> Size {
+  position = names.find_where(name => name == wanted) else fail Problem.bad_header
+  if names.count(name => name == wanted) > 1 { fail Problem.bad_header }
+  position
+}
+
+pub fn Columns.of_header(line: [u8]) -> Columns {
+  names = cells_of(line).map(name => name.trim().lower_ascii())
+  Columns {
+    count: names.size,
+    at: column(names, "time"),
+    temperature: column(names, "temperature"),
+    flow: column(names, "flow"),
+    conductivity: column(names, "conductivity"),
+  }
+}
+
+// Drops any fraction of a second.
+fn parse_time(text: Str) -> Time? {
+  (whole, fraction) = text.cut('.')
+  if whole.parse_digits(10) is some(seconds) and (fraction else "").bytes.all(c => c.is_digit()) {
+    return Time.of(seconds)
+  }
+
+  moment = try time.parse(text)
+  Time.of(moment.seconds())
+}
+
+// Loggers write all sorts of things for a failed probe, so whatever isn't a number is missing.
+fn parse_value(cell: Str) -> Value? { Value.of(try cell.trim().to_float()) }
+
+pub fn Columns.parse(self, line: [u8]) -> (Time, Reading) {
+  cells = cells_of(line)
+  if cells.size != @count { fail Problem.wrong_cell_count }
+  at = parse_time(cells[@at].trim()) else fail Problem.bad_time
+  measured = Reading {
+    temperature: parse_value(cells[@temperature]),
+    flow: parse_value(cells[@flow]),
+    conductivity: parse_value(cells[@conductivity]),
+  }
+
+  (at, measured)
+}
