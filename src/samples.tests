@@ -60,3 +60,17 @@ pub fn wash_of(spells: [Spell], recipe: Recipe = parlor()) -> Wash {
 
   made
 }
+
+fn cell(value: Value?) -> Text {
+  if value is some(number) { "{number}" } else { "" }
+}
+
+pub fn log_of(spells: [Spell]) -> Text {
+  var text = "time,temperature,flow,conductivity\n"
+  for second in wash_of(spells).timeline.seconds {
+    row = second.readings[0]
+    text.add("{second.at},{cell(row.temperature)},{cell(row.flow)},{cell(row.conductivity)}\n")
+  }
+
+  text
+}

@@ -1,0 +1,43 @@
+import ./report { Report }
+import ./samples { by_the_book, hot_water, log_of, parlor, replacing, spell, wash_of }
+
+fn fed(contents: [u8]) -> Feed {
+  var made = Feed.new(parlor())
+  made.update(contents)
+  made
+}
+
+test "a log gives the same wash, wherever it's cut as it grows" (cuts: List<u16>) {
+  whole = log_of(by_the_book).replace("\n", "\r\n")
+  var growing = Feed.new(parlor())
+  for size in cuts.map(cut => cut % whole.size).sorted() { growing.update(whole.bytes[..size]) }
+  growing.update(whole)
+  expect growing.wash == wash_of(by_the_book) and growing == fed(whole)
+}
+
+test "half a line isn't a reading" {
+  partial = fed(log_of([]) + "0,40,100,1")
+  expect partial.wash.timeline.seconds.is_empty() and partial.has_unfinished_line
+}
+
+test "a log that's emptied or rewritten starts a new wash" {
+  var watched = fed(log_of(by_the_book))
+  expect Report.of(watched.wash).verdict is :passed
+
+  next = each("", log_of(replacing(1, [spell(hot_water, 240)])))
+  watched.update(next)
+  expect watched == fed(next) and Report.of(watched.wash).verdict is not :passed
+}
+
+test "bad lines are counted, and the rest are still read" {
+  damaged = fed(log_of([]) + "5,40,100,1\n\n\"oops\n4,40,100,1\n6,40,100,1\n")
+  expect damaged.wash.timeline.seconds.map(second => second.at) == [5, 6]
+  expect damaged.bad_line_count == 2
+  expect damaged.first_bad_line == BadLine { number: 4, problem: :not_csv }
+}
+
+test "nothing is read under a bad header" {
+  unnamed = fed(log_of(by_the_book).replace("flow", "speed"))
+  expect unnamed.wash.timeline.seconds.is_empty()
+  expect unnamed.first_bad_line == BadLine { number: 1, problem: :bad_header }
+}
