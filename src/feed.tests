@@ -36,6 +36,14 @@ test "bad lines are counted, and the rest are still read" {
   expect damaged.first_bad_line == BadLine { number: 4, problem: :not_csv }
 }
 
+test "a pass doesn't stand once the logger has restarted its clock" {
+  count = each(14, 15)
+  again = List.filled_by(count, at => "{at},40,100,4.5\n").join("")
+  shown = Report.of(fed(log_of(by_the_book) + again).wash)
+  expect shown.verdict == if count < 15 { :passed } else { :failed }
+  expect shown.causes.any(cause => cause.subject == "Log") == (count == 15)
+}
+
 test "nothing is read under a bad header" {
   unnamed = fed(log_of(by_the_book).replace("flow", "speed"))
   expect unnamed.wash.timeline.seconds.is_empty()

@@ -81,6 +81,13 @@ fn likely_causes(wash: Wash, bars: [Bar]) -> List<Cause> {
   stages = wash.recipe.stages
   blind = blind_seconds(wash)
   var causes = List<Cause>()
+  if wash.has_lost_order() {
+    causes.push(Cause {
+      subject: "Log",
+      explanation: "its clock went back, so the order is unknown. Start a new log for each wash.",
+    })
+  }
+
   for index, stage in stages {
     explanations: List<Text> = match bars[index].status {
       :waiting | :running | :paused | :done => []
@@ -103,7 +110,8 @@ fn likely_causes(wash: Wash, bars: [Bar]) -> List<Cause> {
 
 // `is_called_over` ends the wash for a reason that isn't in the log, such as a key press.
 pub fn Report.of(wash: Wash, is_called_over: Bool = false) -> Report {
-  claim (result.verdict is :passed) == judge.passes(wash.recipe, wash.timeline)
+  claim (result.verdict is :passed)
+    == (judge.passes(wash.recipe, wash.timeline) and not wash.has_lost_order())
   claim result.bars.size == wash.recipe.stages.size
   claim every index, shown in result.bars {
     shown.earned == judge.earned(wash.recipe, wash.timeline, index)
@@ -111,7 +119,9 @@ pub fn Report.of(wash: Wash, is_called_over: Bool = false) -> Report {
 
   is_over = is_called_over or has_ended(wash)
   bars = List.filled_by(wash.recipe.stages.size, index => bar(wash, index, is_over))
-  verdict: Verdict = if judge.passes(wash.recipe, wash.timeline) {
+  verdict: Verdict = if wash.has_lost_order() {
+    :failed
+  } else if judge.passes(wash.recipe, wash.timeline) {
     :passed
   } else if is_over {
     :failed

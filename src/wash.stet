@@ -17,6 +17,7 @@ pub type Wash {
   recognizer: Recognizer = Recognizer.new(),
   undecided: List<Size> = [],  // Positions of the seconds that go to the next stage recognized.
   still_since: Time? = none,
+  backward_readings: Int = 0,
 
   // Each stage's good seconds, by their first readings. This only guides the recognizer. The bars
   // and the verdict are worked out from the timeline.
@@ -32,7 +33,10 @@ pub data Backward {}
 
 pub fn Wash.add(edit self, at: Time, reading: Reading) {
   match @timeline.record(at, reading) {
-    :backward => fail Backward {}
+    :backward => {
+      @backward_readings += 1
+      fail Backward {}
+    }
     :same_second => {}
     :new_second(position) => if reading.flow is some(flow) and @recipe.is_still(flow) {
       @note_stillness(at)
@@ -41,6 +45,10 @@ pub fn Wash.add(edit self, at: Time, reading: Reading) {
     }
   }
 }
+
+// Enough readings have been refused to hide a stage, or a whole second wash, as when a logger
+// restarts its clock.
+pub fn Wash.has_lost_order(self) -> Bool { @backward_readings >= @recipe.settle_seconds }
 
 // Returns how long the line has been still, by the log's own clock.
 pub fn Wash.still_seconds(self) -> Int {
