@@ -15,12 +15,14 @@ pub type Feed {
   line_count: Int = 0,
 }
 
-pub fn Feed.new(recipe: Recipe) -> Feed { Feed { wash: Wash.new(recipe) } }
+pub fn Feed.new(take recipe: Recipe) -> Feed { Feed { wash: Wash.new(recipe) } }
+
+pub fn Feed.is_continued_by(self, contents: [u8]) -> Bool { contents.starts_with(@consumed) }
 
 // Takes the whole log as it now stands. If it has done anything but grow, the wash starts afresh,
 // so that an old verdict never stands for a new log.
 pub fn Feed.update(edit self, contents: [u8]) {
-  if not contents.starts_with(@consumed) { self = Feed.new(@wash.recipe) }
+  if not @is_continued_by(contents) { self = Feed.new(@wash.recipe) }
 
   // A line waits for its ending, since "1" may be the start of "12.5".
   var rest = contents[@consumed.size..]

@@ -24,8 +24,8 @@ pub type Wash {
   progress: List<Int>,
 }
 
-pub fn Wash.new(recipe: Recipe) -> Wash {
-  Wash { recipe, progress: List.filled(recipe.stages.size, 0) }
+pub fn Wash.new(take recipe: Recipe) -> Wash {
+  Wash { progress: List.filled(recipe.stages.size, 0), recipe }
 }
 
 // A reading is older than the one before it.
@@ -45,6 +45,8 @@ pub fn Wash.add(edit self, at: Time, reading: Reading) {
     }
   }
 }
+
+pub fn Wash.latest_stage(self) -> Size? { @recognizer.current }
 
 // Enough readings have been refused to hide a stage, or a whole second wash, as when a logger
 // restarts its clock.
