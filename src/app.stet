@@ -1,13 +1,16 @@
 // The panel's state, and what the log, the clock and the technician can do to it.
 import ./feed { Feed }
+import ./reading { Sensor }
 import ./recipe { Recipe }
 import ./report { Report }
+import ./trend { Trend }
 import ./wash { Wash }
 
 pub type App {
   pub readonly feed: Feed,
   pub readonly report: Report,
   pub readonly selected: Size = 0,
+  pub readonly trends: List<Trend>,  // The selected stage's, for each sensor.
   pub readonly is_called_over: Bool = false,
   pub readonly silence: Duration = 0s,  // How long it has been since the log changed.
   pub read_error: Text? = none,
@@ -15,7 +18,11 @@ pub type App {
 
 pub fn App.new(recipe: Recipe) -> App {
   empty = Feed.new(recipe)
-  App { report: Report.of(empty.wash), feed: empty }
+  App { report: Report.of(empty.wash), trends: trends_of(empty.wash, 0), feed: empty }
+}
+
+fn trends_of(wash: Wash, stage: Size) -> List<Trend> {
+  Sensor.all.map(sensor => Trend.of(wash, stage, sensor))
 }
 
 // The wash that's on the screen.
@@ -43,7 +50,11 @@ pub fn App.toggle_called_over(edit self) {
   @refresh()
 }
 
-pub fn App.select(edit self, stage: Size) { @selected = stage }
+pub fn App.select(edit self, stage: Size) {
+  if stage == @selected { return }
+  @selected = stage
+  @refresh()
+}
 
 // The logger has stopped in the middle of a wash.
 fn App.is_abandoned(self) -> Bool {
@@ -52,6 +63,7 @@ fn App.is_abandoned(self) -> Bool {
 
 fn App.refresh(edit self) {
   @report = Report.of(@wash(), @is_called_over or @is_abandoned())
+  @trends = trends_of(@wash(), @selected)
 }
 
 // The selection moves when a new stage begins, and otherwise stays where the technician put it.

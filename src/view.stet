@@ -3,6 +3,7 @@ import extra/term_ui as ui
 import extra/tui { Run, Style }
 import ./app { App }
 import ./clock
+import ./conditions_view
 import ./report { Bar, Status, Verdict }
 import ./recipe { Stage }
 
@@ -17,6 +18,7 @@ pub fn show(edit app: App) {
   })
 
   show_stages(edit app)
+  conditions_view.show(app)
   show_verdict(app)
   for warning in warnings(app) { ui.text(warning, style: Style { color: :yellow }) }
 

@@ -34,6 +34,18 @@ test "the verdict is shown with its causes" {
   expect bad.screen().contains(each("FAILED", "The detergent drum may be empty"))
 }
 
+test "it shows which condition is holding a bar back" {
+  var panel = watching(midway + [spell(hot_water, 120)])
+  lines = panel.screen().lines().map(line => line.words().list().join(" "))
+  expect lines[10].contains("Temperature 60–85 °C 70.0 ok 70.0–70.0")
+  expect lines[11].contains("Flow ≥ 80 L/min 100.0 ok")
+  expect lines[12].contains("Strength 9–16 mS/cm 0.5 low 0.5–12.0 ━━━━━━━━━━▼▼▼▼▼▼▼▼▼▼")
+
+  // The pre-rinse is over, so the line isn't too hot for it.
+  earlier = panel.screen("\x1b[A")
+  expect earlier.contains("35–45 °C") and not earlier.contains("high")
+}
+
 test "e ends a wash and reopens it, and doesn't end the next one" {
   var panel = watching(midway)
   expect panel.screen("e").contains("Hot wash: stopped 2:00 early")
