@@ -11,6 +11,7 @@ pub type Recognizer {
   pub readonly current: Size? = none,     // The stage that was last recognized.
   pub readonly has_drained: Bool = true,  // The line has emptied since then.
   is_dosed: Bool = false,                 // The current stage has reached its strength.
+  seconds_run: Int = 0,                   // The votes that the current stage has had.
   votes: Map<Size, Int> = Map(),
 }
 
@@ -31,6 +32,11 @@ fn Recognizer.next(self) -> Int {
   if @current is some(index) { index + 1 } else { 0 }
 }
 
+// A rinse may be carrying out milk or chemical for as long as the recipe has it run.
+fn Recognizer.is_clearing(self, stages: [Stage], index: Size) -> Bool {
+  stages[index].kind is :rinse and (@current != index or @seconds_run < stages[index].seconds)
+}
+
 // Finds the nearest stage that passes a test, looking ahead in the recipe and then back.
 fn Recognizer.nearest(self, stages: [Stage], is_match: fn(Stage) -> Bool) -> Size? {
   for index in @next()..stages.size {
@@ -43,6 +49,12 @@ fn Recognizer.nearest(self, stages: [Stage], is_match: fn(Stage) -> Bool) -> Siz
 // Returns the stage that a reading resembles. `is_full` says whether the current stage has earned
 // all its time. The first rule that applies wins.
 fn Recognizer.likeliest(self, stages: [Stage], reading: Reading, is_full: Bool) -> Size {
+  // Wherever the wash has got to, a chemical at its own temperature and strength is never passed
+  // off as a faulty stretch of another stage.
+  claim if stages.any(stage => stage.kind is not :rinse and fits(stage, reading)) {
+    result < stages.size and fits(stages[result], reading)
+  }
+
   // A stage that's still in the line goes on, and one that stopped short may resume.
   ongoing = if @has_drained and is_full { none } else { @current }
   due: Size? = if @next() < stages.size { @next() } else { none }
@@ -75,13 +87,27 @@ fn Recognizer.likeliest(self, stages: [Stage], reading: Reading, is_full: Bool) 
 
   if due is some(index) and stages[index].conductivity.has(reading.conductivity) {
     // Without a drain, plain water in an unfinished wash means that it has lost its chemical.
-    if @has_drained or is_full or stages[index].kind is not :rinse { return index }
+    is_new_chemical = stages[index].kind is not :rinse
+      and not (ongoing is some(last) and @is_clearing(stages, last))
+    if @has_drained or is_full or is_new_chemical { return index }
   }
 
   if @nearest(stages, stage => fits(stage, reading)) is some(index) { return index }
 
-  // It's like nothing in the recipe, so go by the order alone.
-  if @current is some(index) and (due is none or not @has_drained) { index } else { @next() }
+  // It fits nothing, so go by the order, unless it has a strength that only another wash explains.
+  presumed = if @current is some(index) and (due is none or not @has_drained) {
+    index
+  } else {
+    @next()
+  }
+
+  if @is_clearing(stages, presumed) or is_misdosed(stages[presumed], reading) { return presumed }
+
+  by_strength = @nearest(stages, stage => {
+    stage.kind is not :rinse and stage.conductivity.has(reading.conductivity)
+  })
+
+  by_strength else presumed
 }
 
 pub data Vote { stage: Size, is_deciding: Bool }
@@ -90,11 +116,13 @@ pub data Vote { stage: Size, is_deciding: Bool }
 pub fn Recognizer.vote(edit self, recipe: Recipe, reading: Reading, is_full: Bool) -> Vote {
   index = @likeliest(recipe.stages, reading, is_full)
   stage = recipe.stages[index]
-  edit count = @votes.get_or_insert(index, 0)
-  count += 1
+  count = (@votes.get(index) else 0) + 1
+  @votes[index] = count
+  if @current == index { @seconds_run += 1 }
+
   is_deciding = count >= min(recipe.settle_seconds, stage.seconds)
   if is_deciding {
-    if @current != index { @is_dosed = false }
+    if @current != index { (@is_dosed, @seconds_run) = (false, count) }
     (@current, @has_drained, @votes) = (index, false, Map())
   }
 

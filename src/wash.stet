@@ -71,7 +71,7 @@ fn Wash.note_stillness(edit self, at: Time) {
 
 fn Wash.note_flow(edit self, position: Size, reading: Reading) {
   if reading.flow is not none { @still_since = none }
-  was_in_doubt = not @undecided.is_empty()
+  was_in_doubt = @recognizer.has_drained or not @undecided.is_empty()
   @undecided.push(position)
 
   // It can't vote, but the stage around it has to know why it earned nothing.

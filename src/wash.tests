@@ -74,6 +74,25 @@ test "a chemical out of its turn fails a wash whose bars are all full" {
   expect not wash_of(drained_or_not(spells)).passes()
 }
 
+test "so does one that's at the wrong temperature" {
+  var spells = by_the_book
+  (strength, place) = each((4.5, 1), (4.5, 5), (12.0, 3), (12.0, 5))
+  spells.insert(place, spell(pumped(20.0, strength), 15))
+  expect not wash_of(drained_or_not(spells)).passes()
+}
+
+test "what a failed stage leaves in the pipes doesn't resume it" {
+  cool = pumped(50.0, 12.0)
+  done = wash_of([
+    spell(warm_water, 60),
+    spell(cool, 240),
+    spell(still, 20),
+    spell(cool, 2),
+    spell(cold_water, 45),
+  ])
+  expect done.timeline.seconds.count(second => second.stage == 1) == 240
+}
+
 test "a noisy probe can't hide a chemical out of its turn" {
   noisy = List.filled(10, [spell(acid, 5), spell(pumped(40.0, 7.0), 1)])
     .flat_map(pair => [pair[0], pair[1]])
@@ -110,12 +129,19 @@ test "a faulty stage is still recognized, and earns nothing" {
   expect done.sequence() == [0, 1, 2, 3, 4] and done.bars() == bars
 }
 
+test "every stage is recognized when the heater is dead" {
+  spells = [0.5, 12.0, 0.5, 4.5, 0.5].map(strength => spell(pumped(15.0, strength), 240))
+  done = wash_of(drained_or_not(spells))
+  expect done.sequence() == [0, 1, 2, 3, 4] and done.bars() == [0, 0, 240, 0, 240]
+}
+
 test "what happens in any real line doesn't fail a wash" {
   spells = each(
     replacing(0, [spell(pumped(36.0, 5.0), 10), spell(warm_water, 60)]),  // Milk is like acid.
     replacing(1, [spell(hot_water, 60), spell(detergent, 240)]),          // The dose comes late.
     replacing(3, [spell(warm_water, 60), spell(acid, 120)]),
     replacing(1, [spell(detergent, 240), spell(pumped(45.0, 12.0), 90)]),  // It cools.
+    replacing(2, [spell(pumped(20.0, 4.0), 40), spell(cold_water, 45)]),  // It's slow to clear.
     replacing(2, [spell(warm_water, 40), spell(cold_water, 45)]),  // The pipes are still hot.
     replacing(1, [spell(detergent, 235), spell(still, 60), spell(detergent, 5)]),  // A pause.
     replacing(
