@@ -21,7 +21,9 @@ pub fn show(app: App) {
     ])
     for sensor in Sensor.all {
       shown = app.trends[Int(sensor)]
-      seen = shown.extremes.map(((low, high)) => "{low.to_fixed(1)}–{high.to_fixed(1)}")
+      seen = shown.extremes.map(
+        ((low, high)) => "{low.to_fixed(sensor.places)}–{high.to_fixed(sensor.places)}"
+      )
       cells = [
         Run { text: sensor.title },
         Run { text: "{range_text(stage.range(sensor))} {sensor.unit}" },
@@ -56,7 +58,7 @@ fn range_text(range: Range) -> Text {
 fn latest_value(app: App, sensor: Sensor) -> Run {
   second = app.wash().timeline.seconds.last() else return Run { text: "" }
   value = second.readings[second.readings.size - 1].value(sensor)
-  number = value.map(measured => "{measured.to_fixed(1)} ") else ""
+  number = value.map(measured => "{measured.to_fixed(sensor.places)} ") else ""
   is_live = app.wash().activity is :running(stage) | :recognizing(stage) and stage == app.selected
   if value is not none and not is_live { return Run { text: number } }
 

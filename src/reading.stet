@@ -1,9 +1,9 @@
 // What the sensors report.
 
-pub table Sensor | title: Str    | unit: Str {
-  temperature    | "Temperature" | "°C"
-  flow           | "Flow"        | "L/min"
-  conductivity   | "Strength"    | "mS/cm"
+pub table Sensor | title: Str    | unit: Str | places: Size {
+  temperature    | "Temperature" | "°C"      | 1
+  flow           | "Flow"        | "L/min"   | 1
+  conductivity   | "Strength"    | "mS/cm"   | 2
 }
 
 pub type Value = F64 where it.is_finite()

@@ -10,6 +10,8 @@ import ./recipe { Stage }
 // A logger that buffers its rows can be this late without anything being wrong.
 const normal_silence = 5s
 
+const rows_for_all_panels = 19
+
 pub fn show(edit app: App) {
   ui.row(gap: 2, padding: (1, 0), () => {
     ui.label("Milk Line Wash Watch", style: Style { bold: true })
@@ -17,9 +19,13 @@ pub fn show(edit app: App) {
     ui.label(clock.text(app.wash().timeline.span()))
   })
 
-  show_stages(edit app)
-  conditions_view.show(app)
-  show_verdict(app)
+  // On a small screen, the verdict and its causes matter most.
+  ui.with_size((_, rows) => {
+    show_stages(edit app, max_rows: max(rows / 3, 1))
+    if rows >= rows_for_all_panels { conditions_view.show(app) }
+    show_verdict(app)
+  })
+
   for warning in warnings(app) { ui.text(warning, style: Style { color: :yellow }) }
 
   if ui.is_pressed(:char('e'), help: if app.is_called_over { "reopen" } else { "end wash" }) {
@@ -27,7 +33,19 @@ pub fn show(edit app: App) {
   }
 
   if ui.is_pressed(:char('q'), help: "quit") { ui.quit() }
-  ui.key_help()
+  ui.row(gap: 2, () => {
+    for (key, help) in [("↑↓", "move"), ("tab", "stages or causes")] {
+      ui.styled_text(
+        [
+          Run { text: key, style: Style { bold: true } },
+          Run { text: " {help}", style: theme.muted },
+        ],
+        wraps: false,
+      )
+    }
+
+    ui.key_help()
+  })
 }
 
 // Each look has a mark and words as well as a color, for screens and eyes that lack color.
@@ -57,9 +75,9 @@ fn filled_cells(earned: Size, needed: recipe.Seconds, width: Size) -> Int {
   if earned >= needed { width } else { earned * width / needed }
 }
 
-fn show_stages(edit app: App) {
+fn show_stages(edit app: App, max_rows: Size) {
   count = app.wash().recipe.stages.size
-  ui.panel("Stages", height: :fixed(min(count, 7) + 2), () => {
+  ui.panel("Stages", height: :fixed(min(count, max_rows) + 2), () => {
     chosen = ui.list("stages", count, app.selected, index => {
       show_stage(app.wash().recipe.stages[index], app.report.bars[index], index == app.selected)
     })
@@ -83,7 +101,7 @@ fn show_stage(stage: Stage, bar: Bar, is_selected: Bool) {
     ui.label(
       "{clock.text(bar.earned)} / {clock.text(stage.seconds)}",
       align: :right,
-      width: :fixed(15),
+      width: :fixed(17),
     )
     ui.label(words, style: Style { color }, width: :fixed(12))
   })

@@ -39,7 +39,7 @@ test "it shows which condition is holding a bar back" {
   lines = panel.screen().lines().map(line => line.words().list().join(" "))
   expect lines[10].contains("Temperature 60–85 °C 70.0 ok 70.0–70.0")
   expect lines[11].contains("Flow ≥ 80 L/min 100.0 ok")
-  expect lines[12].contains("Strength 9–16 mS/cm 0.5 low 0.5–12.0 ━━━━━━━━━━▼▼▼▼▼▼▼▼▼▼")
+  expect lines[12].contains("Strength 9–16 mS/cm 0.50 low 0.50–12.00 ━━━━━━━━━━▼▼▼▼▼▼▼▼▼▼")
 
   // The pre-rinse is over, so the line isn't too hot for it.
   earlier = panel.screen("\x1b[A")
@@ -80,6 +80,13 @@ test "a bad line is pointed out" {
   var panel = App.new(parlor())
   panel.receive(log_of([]) + "noon,1,2,3\n")
   expect panel.screen().contains("Ignored 1 line of the log. Line 2: its time isn't")
+}
+
+test "on a small screen, the causes can be scrolled to their end" {
+  var panel = watching(midway)
+  top = panel.screen("e", (50, 16))
+  expect top.contains("Hot wash: stopped") and not top.contains("Final rinse: skipped")
+  expect panel.screen("\t" + "\x1b[B".repeat(9), (50, 16)).contains("Final rinse: skipped")
 }
 
 test "it can be drawn at any size" (columns: u8, rows: u8) {
