@@ -31,6 +31,7 @@ type LogFile { path: Path, seen: system.Stat? = none }
 fn LogFile.read_if_changed(edit self) -> List<u8>? {
   file = io.open(@path)
   stat = file.stat()
+  if stat.kind is :folder { fail file.error(:is_folder) }
   if stat.kind is not :file { fail file.error(:not_file) }
   if @seen == stat { return none }
 

@@ -41,6 +41,12 @@ test "a bad recipe stops it before it takes the screen" {
   expect Log.lines.any(line => line.contains("can't use the recipe"))
 }
 
+test "a folder isn't a log" {
+  Fs.write_file("logs/monday.csv", "")
+  var log = LogFile { path: "logs" }
+  expect log.read_if_changed() fails io.Error { reason: :is_folder, .. }
+}
+
 test "Ctrl-C isn't a success" {
   run_as_written()
   Stdin.after(1s, "\x03")
