@@ -4,6 +4,12 @@
 - **Does a log hold one wash?** Assumed so. Milking, or a second wash, in the same file shows up as
   stages out of order. The panel starts afresh when the file is emptied or replaced.
 - **Must a stage's time be unbroken?** Assumed not: its good seconds add up, even across a pause.
+- **What counts as a stage having run?** Three sensors can't always tell, and these choices haven't
+  been tried on a real farm's log. None of them earns time unless it meets the recipe.
+  - Anything briefer than `settle_seconds` (or the stage's own time, if less) isn't a stage.
+  - Extra plain water isn't out of order if it can be part of a neighboring rinse, or a wash
+    waiting for its dose.
+  - Early in a rinse, chemical that isn't at its own wash's temperature is taken for leftovers.
 
 ## Rules that must always hold
 1. A second counts toward a stage only if temperature, flow and strength all meet the recipe in
@@ -13,3 +19,20 @@
 4. A skipped or out-of-order stage always prevents a passing verdict.
 5. A wash passes only when every bar is full, and a wash that follows the recipe does pass.
 6. The panel shows the same result whether it watched the log grow or read it afterward.
+
+## Other rules
+- A recipe is refused, with exit code 2, if it has an unknown field, a minimum flow that isn't above 0,
+  or two stages of different kinds that overlap in both temperature and conductivity.
+- Flow under a tenth of the recipe's lowest minimum is no flow.
+- Stages need no drain between them, unless they look alike.
+- A drain after a full bar ends that stage: the same liquid again is the next stage like it, if any.
+- The pass shows once every bar is full, and is withdrawn if a stage then runs out of order.
+- "Cannot pass" shows as soon as a stage is skipped, out of order or left behind short. It becomes
+  "failed" when the last stage drains, or the wash ends by `end_seconds` or the e key.
+- A wash that failed only by stopping early carries on if the washer does.
+- Several rows in one second earn one second, and only if they all meet the recipe.
+- A damaged row, or one that goes back in time, is ignored with a warning. `settle_seconds` rows that
+  go back fail the wash, since they could hide a stage.
+- A line isn't read until it has its line ending. Lines above the header are ignored with a warning.
+- A fault is left out of a stage's causes if it lasted under a quarter as long as the worst one.
+- Quitting exits with 0, whatever the verdict.
