@@ -88,3 +88,55 @@ test "whatever is spliced into a wash, a failure has a cause and a pass has none
   expect (finished.verdict is :passed) == finished.causes.is_empty()
   expect (finished.verdict is :passed) == finished.bars.all(shown => shown.status is :done)
 }
+
+fn Report.times(self) -> List<Size> { @bars.map(shown => shown.earned) }
+
+const full_bars: List<Size> = [60, 240, 45, 120, 45]
+
+// A good wash, with a run of its own ahead of the stage at `place`.
+fn with_run(place: Size, run: List<Spell>) -> List<Spell> {
+  with_drains(by_the_book[..place]) + run + [spell(still, 20)] + with_drains(by_the_book[place..])
+}
+
+test "a misdosed hot wash after the last rinse is out of order" {
+  finished = report_of(with_run(5, [spell(pumped(70.0, each(20.0, 8.0)), 240)]))
+  expect finished.verdict is :failed and finished.times() == full_bars
+  expect finished.statuses() == [:done, :out_of_order(2), :done, :done, :done]
+}
+
+test "weak acid ahead of the hot wash puts that out of order" {
+  finished = report_of(with_run(1, [spell(pumped(40.0, 2.5), 120)]))
+  expect finished.verdict is :failed and finished.times() == full_bars
+  expect finished.bars[1].status == :out_of_order(3)
+  expect finished.lines()[0].starts_with("Hot wash: ran after Acid wash.")
+}
+
+test "a weak hot wash at the log's start reads as a full one does" {
+  weak = report_of(with_run(0, [spell(pumped(70.0, 8.0), 120)]))
+  right = report_of(with_run(0, [spell(detergent, 120)]))
+  expect weak.verdict is :failed
+  expect weak.statuses() == right.statuses() and weak.causes == right.causes
+}
+
+test "a run that's too brief, or no stronger than a rinse, isn't a wash" {
+  expect report_of(with_run(5, [spell(pumped(70.0, 20.0), 14)])).verdict is :passed
+  expect report_of(with_run(5, [spell(pumped(70.0, 20.0), 15)])).verdict is :failed
+  expect report_of(with_run(5, [spell(pumped(70.0, 1.5), 240)])).verdict is :passed
+}
+
+test "milk, mixing and leftovers that lead into a stage aren't a wash" {
+  murky = pumped(40.0, 2.5)
+  var spells = with_drains(by_the_book)
+  spells.insert(4, spell(murky, 40))
+  spells.insert(2, spell(murky, 30))
+  spells.insert(0, spell(murky, 40))
+  finished = report_of(spells)
+  expect finished.verdict is :passed and finished.times() == full_bars
+}
+
+test "a wash in its turn with one fault is still that wash" {
+  (faulty, cause) = each((pumped(40.0, 12.0), "too cold"), (pumped(70.0, 8.0), "too weak"))
+  finished = report_of(replacing(1, [spell(faulty, 240)]))
+  expect finished.verdict is :failed and finished.causes.size == 1
+  expect finished.lines()[0].starts_with("Hot wash: {cause} for 4:00.")
+}
