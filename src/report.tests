@@ -1,7 +1,7 @@
-import ./reading { Reading }
+import ./reading { Reading, Value }
 import ./samples {
-  Spell, acid, by_the_book, cold_water, detergent, hot_water, pumped, replacing, spell, still,
-  warm_water, wash_of, with_drains,
+  Spell, acid, by_the_book, cold_water, detergent, hot_water, parlor, pumped, replacing, spell,
+  still, warm_water, wash_of, with_drains,
 }
 
 fn report_of(spells: [Spell]) -> Report { Report.of(wash_of(spells)) }
@@ -139,4 +139,50 @@ test "a wash in its turn with one fault is still that wash" {
   finished = report_of(replacing(1, [spell(faulty, 240)]))
   expect finished.verdict is :failed and finished.causes.size == 1
   expect finished.lines()[0].starts_with("Hot wash: {cause} for 4:00.")
+}
+
+// What else happens in a run, besides holding its temperature and strength.
+type Course = steady | late_dose | warming | cooling | hot_pipes | slugs | dropouts
+
+fn run_of(course: Course, temperature: Value, strength: Value, seconds: Size) -> List<Spell> {
+  held = pumped(temperature, strength)
+  match course {
+    :steady => [spell(held, seconds)]
+    :late_dose => [spell(pumped(temperature, 0.5), 30), spell(held, seconds)]
+    :warming => [spell(pumped(temperature - 30.0, 2.0), 40), spell(held, seconds)]
+    :cooling => [spell(held, seconds), spell(pumped(temperature - 28.0, strength), seconds / 3)]
+    :hot_pipes => [spell(pumped(temperature + 25.0, strength), 10), spell(held, seconds)]
+    :slugs | :dropouts => {
+      between = if course is :slugs { still } else { Reading { ..held, conductivity: none } }
+      List.filled_by(seconds * 2, at => spell(if at % 2 == 0 { held } else { between }, 1))
+    }
+  }
+}
+
+// Strengths in hundredths of a mS/cm, from just over what a rinse allows.
+type Dose = Int where 151 <= it <= 3000
+
+test "out of its turn, a wash reads the same at any dose" (dose: Dose, extra_seconds: u8) {
+  set_time_limit(120s)
+  stages = parlor().stages
+  (wash, temperature, right_dose) = each((1, 70.0, 12.0), (3, 40.0, 4.5))
+  (strength, seconds) = (F64(dose) / 100.0, 15 + Int(extra_seconds))
+  for place in 0..=5 {
+    is_due = stages.get(place) is some(due)
+      and (due.temperature.has(temperature) or due.conductivity.has(strength))
+    if is_due { continue }
+
+    for course in Course.all {
+      dosed = report_of(with_run(place, run_of(course, temperature, strength, seconds)))
+      right = report_of(with_run(place, run_of(course, temperature, right_dose, seconds)))
+      expect (place, course, dosed.verdict, dosed.statuses(), dosed.causes)
+        == (place, course, right.verdict, right.statuses(), right.causes)
+
+      // Only more of the wash that has just run leaves the order whole.
+      if place != wash + 1 { expect dosed.verdict is :failed }
+      if not stages[wash].conductivity.has(strength) and course is not :late_dose {
+        expect dosed.bars[wash].earned <= full_bars[wash]
+      }
+    }
+  }
 }
