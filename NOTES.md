@@ -1,15 +1,8 @@
 # Notes
 
 ## Open questions
-- **Does a log hold one wash?** Assumed so. Milking, or a second wash, in the same file shows up as
-  stages out of order. The panel starts afresh when the file is emptied or replaced.
-- **Must a stage's time be unbroken?** Assumed not: its good seconds add up, even across a pause.
-- **What counts as a stage having run?** Three sensors can't always tell, and these choices haven't
-  been tried on a real farm's log. None of them earns time unless it meets the recipe.
-  - Anything briefer than `settle_seconds` (or the stage's own time, if less) isn't a stage.
-  - Extra plain water isn't out of order if it can be part of a neighboring rinse, or a wash
-    waiting for its dose.
-  - Early in a rinse, chemical that isn't at its own wash's temperature is taken for leftovers.
+- **Is a stage that stopped short still "due"?** Assumed so for a wash, which may resume with a fault,
+  and not for a rinse. So after a short pre-rinse, a warm run that never clears is taken for acid.
 
 ## Rules that must always hold
 1. A second counts toward a stage only if temperature, flow and strength all meet the recipe in
@@ -19,8 +12,18 @@
 4. A skipped or out-of-order stage always prevents a passing verdict.
 5. A wash passes only when every bar is full, and a wash that follows the recipe does pass.
 6. The panel shows the same result whether it watched the log grow or read it afterward.
+7. A wash that runs out of its turn never passes because its dose was wrong too.
 
 ## Other rules
+- A stage's good seconds add up, even across a pause.
+- Anything briefer than `settle_seconds` (or the stage's own time, if less) isn't a stage.
+- Extra plain water isn't out of order if it can be part of a neighboring rinse, or a wash waiting
+  for its dose.
+- Early in a rinse, chemical that isn't at its own wash's temperature is taken for leftovers.
+- A run settles at the last thing that it held for long enough to be a stage. But a wash that cools
+  for less time than it was hot is still that wash.
+- Of washes that share a temperature, a misdosed run is the one that's closest in strength.
+- In a recipe with no rinse, water is anything under a tenth of the strongest wash's minimum.
 - A recipe is refused, with exit code 2, if it has an unknown field, a minimum flow that isn't above 0,
   or two stages of different kinds that overlap in both temperature and conductivity.
 - Flow under a tenth of the recipe's lowest minimum is no flow.

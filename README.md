@@ -40,6 +40,22 @@ A CSV file for one wash, with a row every second. The panel only reads it, and w
 Columns can be in any order, and others are ignored. `time` is in seconds, or RFC 3339 as in
 `2027-01-08T06:00:00Z`. A value that isn't a number is a missing reading.
 
+A second wash, or milking, in the same file shows up as stages out of order. The panel starts afresh
+when the file is emptied or replaced.
+
+## Chemical where it shouldn't be
+A run of its own, between drains, that settles at a wash's temperature and stronger than any rinse
+allows, is that wash, however weak or strong. The log's start counts as a drain. Out of its turn it
+prevents a pass, just as it would with the right dose, and it earns no time. If it has the
+temperature or the strength of the stage that's due, it's that stage with a fault.
+
+Three sensors can't tell every misdosed wash from milk, leftovers or mixing. It isn't seen as out of
+order:
+- until the log shows the drain after it;
+- if it leads straight into another stage or into clear water, or follows a full stage with no drain;
+- if it's like the stage that's due, as weak acid is like a warm pre-rinse with milk in it;
+- if it's no stronger than a rinse allows, or at no wash's temperature and of no wash's strength.
+
 ## What's proved
 Given the recorded seconds, and the stage that each was recognized as:
 - A bar counts exactly those seconds of its stage in which all three values met the recipe. A missing
@@ -49,7 +65,7 @@ Given the recorded seconds, and the stage that each was recognized as:
   skipped or out-of-order stage never passes.
 - No mistake in recognition can pass a wash that has too few seconds meeting some stage.
 
-Recognizing the stages, and so noticing that one is out of its turn, is only tested, and
-[NOTES.md](NOTES.md) says what the sensors can't tell apart. Reading and following the files, the
+Recognizing the stages, and so noticing that one is out of its turn, is only tested, and only on
+made-up logs. [NOTES.md](NOTES.md) has its finer rules. Reading and following the files, the
 causes and the screen are only tested too. Indexes and arithmetic that aren't proved safe are checked
 at run time.

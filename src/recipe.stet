@@ -15,6 +15,11 @@ pub fn Range.level(self, measured: Value?) -> Level {
 
 pub fn Range.has(self, measured: Value?) -> Bool { @level(measured) is :within }
 
+// Returns how far a value is outside the range.
+pub fn Range.distance(self, value: Value) -> F64 {
+  (value - value.clamp(@min, @max else F64.max_value())).abs()
+}
+
 fn Range.overlaps(self, other: Range) -> Bool { @has(other.min) or other.has(@min) }
 
 pub type Kind = rinse | detergent | acid | sanitizer
@@ -71,6 +76,18 @@ pub data Recipe is Json {
 // A flow meter seldom reads exactly 0, so under a tenth of the gentlest stage's flow is none.
 pub fn Recipe.is_still(self, flow: Value) -> Bool {
   @stages.all(stage => flow < stage.flow.min / 10.0)
+}
+
+// Whether a conductivity is stronger than any rinse allows. A recipe with no rinse doesn't say what
+// water is like, so there water is under a tenth of the strongest wash.
+pub fn Recipe.is_chemical(self, conductivity: Value) -> Bool {
+  if @stages.any(stage => stage.kind is :rinse) {
+    @stages.all(
+      stage => stage.kind is not :rinse or stage.conductivity.level(conductivity) is :high
+    )
+  } else {
+    @stages.all(stage => conductivity >= stage.conductivity.min / 10.0)
+  }
 }
 
 // Two stages use different liquids, and the sensors couldn't tell which was in the line.

@@ -4,6 +4,9 @@
 // Each second of flow votes for the stage that it most resembles, and the first stage to get enough
 // votes is recognized. Then the count starts again. So a slug of milk or leftover chemical isn't
 // taken for a stage, and a noisy sensor can't hide one.
+//
+// A misdosed wash out of its turn looks like milk, leftovers or mixing until it drains without
+// having become anything else. So each run of flow gets a second look, whole, at its drain.
 import ./reading { Reading }
 import ./recipe { Recipe, Stage }
 
@@ -110,6 +113,10 @@ fn Recognizer.likeliest(self, stages: [Stage], reading: Reading, is_full: Bool) 
   by_strength else presumed
 }
 
+fn votes_needed(recipe: Recipe, stage: Size) -> Int {
+  min(recipe.settle_seconds, recipe.stages[stage].seconds)
+}
+
 pub data Vote { stage: Size, is_deciding: Bool }
 
 // Counts one second of flow that has all three values.
@@ -120,7 +127,7 @@ pub fn Recognizer.vote(edit self, recipe: Recipe, reading: Reading, is_full: Boo
   @votes[index] = count
   if @current == index { @seconds_run += 1 }
 
-  is_deciding = count >= min(recipe.settle_seconds, stage.seconds)
+  is_deciding = count >= votes_needed(recipe, index)
   if is_deciding {
     if @current != index { (@is_dosed, @seconds_run) = (false, count) }
     (@current, @has_drained, @votes) = (index, false, Map())
@@ -134,3 +141,89 @@ pub fn Recognizer.vote(edit self, recipe: Recipe, reading: Reading, is_full: Boo
 }
 
 pub fn Recognizer.drain(edit self) { (@has_drained, @votes) = (true, Map()) }
+
+type Liquid = water | chemical_of(stage: Size) | unknown_chemical
+
+// Says what a complete reading is, if it's what a run of its own has settled at.
+fn Recognizer.liquid(self, recipe: Recipe, reading: Reading, due: [Size]) -> Liquid {
+  stages = recipe.stages
+  well_dosed = @nearest(stages, stage => stage.kind is not :rinse and fits(stage, reading))
+  if well_dosed is some(index) { return :chemical_of(index) }
+
+  strength = reading.conductivity else panic("the reading is complete")
+  if not recipe.is_chemical(strength) { return :water }
+
+  for index in due {
+    if stages[index].temperature.has(reading.temperature)
+        or stages[index].conductivity.has(strength) {
+      return :chemical_of(index)
+    }
+  }
+
+  // Washes may share a temperature, and then it's the one whose strength is closest.
+  least_error = stages
+    .filter_map(stage => if is_misdosed(stage, reading) {
+      stage.conductivity.distance(strength)
+    } else {
+      none
+    })
+    .min()
+  misdosed = @nearest(stages, stage => {
+    is_misdosed(stage, reading) and stage.conductivity.distance(strength) == least_error
+  })
+
+  if misdosed is some(index) { :chemical_of(index) } else { :unknown_chemical }
+}
+
+// Returns the wash that a whole run settled at, unless that was due. `self` and `is_full` are as
+// they stood before the run.
+pub fn Recognizer.stray_wash(self, recipe: Recipe, run: [Reading], is_full: Bool) -> Size? {
+  stages = recipe.stages
+
+  // The next stage is due, and so is the rest of a wash that stopped short.
+  var due = List<Size>()
+  if not is_full and @current is some(index) and stages[index].kind is not :rinse {
+    due.push(index)
+  }
+
+  if @next() < stages.size { due.push(@next()) }
+
+  var settled = Liquid.water, votes = Map<Liquid, Int>(), seconds = Map<Liquid, Int>()
+  for reading in run {
+    if not reading.is_complete() { continue }
+    liquid = @liquid(recipe, reading, due)
+    votes.increment(liquid)
+    seconds.increment(liquid)
+    needed = if liquid is :chemical_of(index) {
+      votes_needed(recipe, index)
+    } else {
+      recipe.settle_seconds
+    }
+
+    if votes[liquid] < needed { continue }
+    votes.clear()
+
+    // A wash that cools toward its end is still that wash.
+    is_cooling = settled is :chemical_of(index)
+      and stages[index].temperature.level(reading.temperature) is :low
+      and seconds[liquid] < seconds[settled]
+      and liquid is not :water
+      and not stages.any(stage => fits(stage, reading))
+    if not is_cooling { settled = liquid }
+  }
+
+  if settled is :chemical_of(index) and not due.has(index) { index } else { none }
+}
+
+// Returns a run's readings as they'd have been with the right dose for `wash`, from when that
+// reached its temperature.
+pub fn with_right_dose(recipe: Recipe, run: [Reading], wash: Stage) -> List<Reading> {
+  var has_begun = false
+  run.map(reading => {
+    strength = reading.conductivity else return reading
+    if not recipe.is_chemical(strength) { return reading }
+    if wash.temperature.has(reading.temperature) { has_begun = true }
+    if not has_begun or recipe.stages.any(stage => fits(stage, reading)) { return reading }
+    Reading { ..reading, conductivity: wash.conductivity.min }
+  })
+}

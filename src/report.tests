@@ -1,7 +1,7 @@
 import ./reading { Reading, Value }
 import ./samples {
   Spell, acid, by_the_book, cold_water, detergent, hot_water, parlor, pumped, replacing, spell,
-  still, warm_water, wash_of, with_drains,
+  still, warm_water, wash_of, with_drains, with_run,
 }
 
 fn report_of(spells: [Spell]) -> Report { Report.of(wash_of(spells)) }
@@ -93,11 +93,6 @@ fn Report.times(self) -> List<Size> { @bars.map(shown => shown.earned) }
 
 const full_bars: List<Size> = [60, 240, 45, 120, 45]
 
-// A good wash, with a run of its own ahead of the stage at `place`.
-fn with_run(place: Size, run: List<Spell>) -> List<Spell> {
-  with_drains(by_the_book[..place]) + run + [spell(still, 20)] + with_drains(by_the_book[place..])
-}
-
 test "a misdosed hot wash after the last rinse is out of order" {
   finished = report_of(with_run(5, [spell(pumped(70.0, each(20.0, 8.0)), 240)]))
   expect finished.verdict is :failed and finished.times() == full_bars
@@ -173,13 +168,20 @@ test "out of its turn, a wash reads the same at any dose" (dose: Dose, extra_sec
     if is_due { continue }
 
     for course in Course.all {
-      dosed = report_of(with_run(place, run_of(course, temperature, strength, seconds)))
+      // Detergent as weak as acid cools into what the sensors can only call a true acid wash.
+      if course is :cooling and wash == 1 and stages[3].conductivity.has(strength) { continue }
+
+      done = wash_of(with_run(place, run_of(course, temperature, strength, seconds)))
+      dosed = Report.of(done)
       right = report_of(with_run(place, run_of(course, temperature, right_dose, seconds)))
       expect (place, course, dosed.verdict, dosed.statuses(), dosed.causes)
         == (place, course, right.verdict, right.statuses(), right.causes)
 
       // Only more of the wash that has just run leaves the order whole.
-      if place != wash + 1 { expect dosed.verdict is :failed }
+      if place != wash + 1 {
+        expect Report.of(done, is_called_over: true).verdict is :failed
+      }
+
       if not stages[wash].conductivity.has(strength) and course is not :late_dose {
         expect dosed.bars[wash].earned <= full_bars[wash]
       }

@@ -46,6 +46,11 @@ pub fn replacing(stage: Size, spells: List<Spell>) -> List<Spell> {
     + with_drains(by_the_book[stage + 1..])
 }
 
+// A good wash with drains, and an extra run ahead of the stage at `place`.
+pub fn with_run(place: Size, run: List<Spell>) -> List<Spell> {
+  with_drains(by_the_book[..place]) + run + [spell(still, 20)] + with_drains(by_the_book[place..])
+}
+
 pub fn wash_of(spells: [Spell], recipe: Recipe = parlor()) -> Wash {
   var made = Wash.new(recipe), at = 0
   for one in spells {

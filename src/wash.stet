@@ -10,17 +10,23 @@ pub type Activity =
   | running(stage: Size)
   | drained
 
+// The flow since the last drain, and how the wash stood before it.
+type Run { positions: List<Size> = [], recognizer: Recognizer, progress: List<Int> }
+
 pub type Wash {
   pub readonly recipe: Recipe,
   pub readonly timeline: Timeline = Timeline.new(),
   pub readonly activity: Activity = :waiting,
   recognizer: Recognizer = Recognizer.new(),
-  undecided: List<Size> = [],  // Positions of the seconds that go to the next stage recognized.
+  run: Run? = none,
+
+  // The seconds that go to the next stage recognized, by position, and what each was taken for.
+  undecided: List<(Size, Reading)> = [],
   still_since: Time? = none,
   backward_readings: Int = 0,
 
-  // Each stage's good seconds, by their first readings. This only guides the recognizer. The bars
-  // and the verdict are worked out from the timeline.
+  // Each stage's good seconds, by what they were taken for. This only guides the recognizer. The
+  // bars and the verdict are worked out from the timeline.
   progress: List<Int>,
 }
 
@@ -41,6 +47,9 @@ pub fn Wash.add(edit self, at: Time, reading: Reading) {
     :new_second(position) => if reading.flow is some(flow) and @recipe.is_still(flow) {
       @note_stillness(at)
     } else {
+      if reading.flow is not none { @still_since = none }
+      if @run is none { @run = Run { recognizer: @recognizer, progress: @progress } }
+      if edit @run is some(run) { run.positions.push(position) }
       @note_flow(position, reading)
     }
   }
@@ -63,16 +72,37 @@ fn Wash.note_stillness(edit self, at: Time) {
   @still_since = @still_since else at
   if @still_seconds() < @recipe.drain_seconds { return }
 
+  if @run.take() is some(run) { @reconsider(run) }
   if not @recognizer.has_drained and @recognizer.current is some(stage) { @decide(stage) }
   @undecided.clear()
   @recognizer.drain()
   if @activity is not :waiting { @activity = :drained }
 }
 
+// If a run that has drained was a wash out of its turn, recognizes it again as if its dose had been
+// right. The timeline keeps the true readings, so that earns no time.
+fn Wash.reconsider(edit self, take run: Run) {
+  // A run in which a stage earned its time is that stage's, whatever followed.
+  for index, stage in @recipe.stages {
+    if run.progress[index] < stage.seconds <= @progress[index] { return }
+  }
+
+  readings = run.positions.map(position => @timeline.seconds[position].readings[0])
+  was_full = is_current_full(@recipe, run.recognizer, run.progress)
+  stray = run.recognizer.stray_wash(@recipe, readings, was_full) else return
+  (@recognizer, @progress, @undecided) = (run.recognizer, run.progress, [])
+  for index, reading in recognizer.with_right_dose(@recipe, readings, @recipe.stages[stray]) {
+    @note_flow(run.positions[index], reading)
+  }
+}
+
+fn is_current_full(recipe: Recipe, seen: Recognizer, progress: [Int]) -> Bool {
+  seen.current is some(stage) and progress[stage] >= recipe.stages[stage].seconds
+}
+
 fn Wash.note_flow(edit self, position: Size, reading: Reading) {
-  if reading.flow is not none { @still_since = none }
   was_in_doubt = @recognizer.has_drained or not @undecided.is_empty()
-  @undecided.push(position)
+  @undecided.push((position, reading))
 
   // It can't vote, but the stage around it has to know why it earned nothing.
   if not reading.is_complete() {
@@ -80,7 +110,7 @@ fn Wash.note_flow(edit self, position: Size, reading: Reading) {
     return
   }
 
-  is_full = @recognizer.current is some(stage) and @progress[stage] >= @recipe.stages[stage].seconds
+  is_full = is_current_full(@recipe, @recognizer, @progress)
   vote = @recognizer.vote(@recipe, reading, is_full)
   if @recognizer.current != vote.stage {
     @activity = :recognizing(vote.stage)
@@ -97,10 +127,8 @@ fn Wash.note_flow(edit self, position: Size, reading: Reading) {
 // The undecided seconds always go together. If the readings flicker as one stage gives way to the
 // next, splitting them would interleave the two, and that would count as out of order.
 fn Wash.decide(edit self, stage: Size) {
-  for position in replace(edit @undecided, []) {
+  for (position, reading) in replace(edit @undecided, []) {
     @timeline.assign(position, stage)
-    if @recipe.stages[stage].is_met_by(@timeline.seconds[position].readings[0]) {
-      @progress[stage] += 1
-    }
+    if @recipe.stages[stage].is_met_by(reading) { @progress[stage] += 1 }
   }
 }

@@ -1,7 +1,7 @@
 import ./judge
 import ./samples {
   Spell, acid, by_the_book, cold_water, detergent, hot_water, parlor, pumped, replacing, spell,
-  still, warm_water, wash_of, with_drains,
+  still, warm_water, wash_of, with_drains, with_run,
 }
 
 fn Wash.bars(self) -> List<Size> {
@@ -79,6 +79,64 @@ test "so does one that's at the wrong temperature" {
   (strength, place) = each((4.5, 1), (4.5, 5), (12.0, 3), (12.0, 5))
   spells.insert(place, spell(pumped(20.0, strength), 15))
   expect not wash_of(drained_or_not(spells)).passes()
+}
+
+test "a run of its own is the wash that it settles at" {
+  (weak_acid, weak_detergent) = (pumped(40.0, 2.5), pumped(70.0, 8.0))
+  cases: List<(List<Spell>, Size)> = [
+    ([spell(weak_acid, 100), spell(weak_detergent, 15)], 1),
+    ([spell(weak_detergent, 30), spell(weak_acid, 100)], 3),
+    ([spell(weak_detergent, 100), spell(pumped(45.0, 8.0), 90)], 1),  // It cools.
+    ([spell(weak_detergent, 100), spell(cold_water, 14)], 1),
+    ([spell(weak_detergent, 100), spell(cold_water, 15)], 4),  // It clears.
+    ([spell(pumped(70.0, 4.5), 100)], 1),  // Its temperature counts, and not its strength.
+    ([spell(pumped(40.0, 12.0), 100)], 3),
+  ]
+  for (run, stage) in cases {
+    expect (run, wash_of(with_drains(by_the_book[..4]) + run + [spell(still, 10)]).latest_stage())
+      == (run, stage)
+  }
+}
+
+test "a run with the temperature or the strength of the stage that's due is that stage" {
+  (place, faulty) = each((0, pumped(40.0, 2.5)), (1, pumped(40.0, 12.0)), (3, pumped(70.0, 4.5)))
+  done = wash_of(with_run(place, [spell(faulty, 120)]))
+  expect done.sequence() == [0, 1, 2, 3, 4] and done.passes()
+}
+
+test "a wash that stopped short is still due, and a rinse isn't" {
+  resumed = wash_of(with_run(1, with_drains([spell(detergent, 30), spell(pumped(40.0, 12.0), 60)])))
+  expect resumed.sequence() == [0, 1, 2, 3, 4] and resumed.passes()
+  expect wash_of(with_drains([spell(warm_water, 30), spell(pumped(40.0, 2.5), 60)])).sequence()
+    == [0, 3]
+}
+
+test "what follows a full stage with no drain isn't a run of its own" {
+  done = wash_of(replacing(1, [spell(detergent, 240), spell(pumped(45.0, 8.0), 300)]))
+  expect done.bars() == [60, 240, 45, 120, 45] and done.passes()
+}
+
+test "of two washes at one temperature, a misdosed run is the one that's closer in strength" {
+  var hot_acid = parlor()
+  hot_acid.stages[3].temperature = hot_acid.stages[1].temperature
+  (strength, stage) = each((2.0, 3), (6.5, 3), (8.5, 1), (20.0, 1))
+  done = wash_of(with_drains([spell(pumped(70.0, strength), 15)]), hot_acid)
+  expect done.sequence() == [stage]
+}
+
+test "a misdosed run needs only its wash's own time, if that's brief" {
+  var brief = parlor()
+  brief.stages[1].seconds = 5
+  seconds = each(4, 5)
+  expect wash_of(with_run(4, [spell(pumped(70.0, 20.0), seconds)]), brief).passes()
+    == (seconds == 4)
+}
+
+test "a recipe with no rinse tells a misdosed wash from water" {
+  washes = Recipe { ..parlor(), stages: [parlor().stages[1], parlor().stages[3]] }
+  extra = each(hot_water, pumped(70.0, 8.0))
+  washes_run = with_drains([spell(detergent, 240), spell(acid, 120), spell(extra, 60)])
+  expect wash_of(washes_run, washes).passes() == (extra == hot_water)
 }
 
 test "what a failed stage leaves in the pipes doesn't resume it" {
