@@ -188,3 +188,14 @@ test "out of its turn, a wash reads the same at any dose" (dose: Dose, extra_sec
     }
   }
 }
+
+const leak = pumped(15.0, 2.5)
+const leak_cause = "Dosing: chemical got into the line after Final rinse. Check the dosing pumps."
+
+// A good wash whose final rinse goes straight on into these spells.
+fn going_on(spells: List<Spell>) -> List<Spell> { replacing(4, [by_the_book[4]] + spells) }
+
+test "chemical after the final rinse fails the wash, and clean water doesn't mend it" {
+  finished = report_of(going_on([spell(leak, 120), spell(cold_water, each(0, 60))]))
+  expect finished.verdict is :failed and finished.lines() == [leak_cause]
+}
