@@ -16,7 +16,7 @@ pub fn is_good(second: Second, stage: Stage) -> Bool {
   second.readings.all(reading => stage.is_met_by(reading))
 }
 
-spec fn good_seconds(seconds: [Second], index: Int, stage: Stage) -> Int {
+pub spec fn good_seconds(seconds: [Second], index: Int, stage: Stage) -> Int {
   seconds.count(
     second => second.stage == index
       and every reading in second.readings { meets_all_three(reading, stage) }

@@ -2,6 +2,7 @@
 import ./clock
 import ./faults
 import ./judge
+import ./leaks
 import ./wash { Wash }
 
 pub type Status =
@@ -116,6 +117,9 @@ pub fn Report.of(wash: Wash, is_called_over: Bool = false) -> Report {
   claim every index, shown in result.bars {
     shown.earned == judge.earned(wash.recipe, wash.timeline, index)
   }
+
+  // A line that took in chemical after its last rinse never passes.
+  claim if leaks.took_in_chemical(wash.recipe, wash.timeline.seconds) { result.verdict is :failed }
 
   is_over = is_called_over or has_ended(wash)
   bars = List.filled_by(wash.recipe.stages.size, index => bar(wash, index, is_over))
