@@ -3,6 +3,8 @@
 ## Open questions
 - **Is a stage that stopped short still "due"?** Assumed so for a wash, which may resume with a fault,
   and not for a rinse. So after a short pre-rinse, a warm run that never clears is taken for acid.
+- **What breaks a leak's seconds "in a row"?** Assumed that only clear flow does, or `drain_seconds`
+  with no chemical seen. A briefer gap between slugs or in the readings neither counts nor breaks it.
 
 ## Rules that must always hold
 1. A second counts toward a stage only if temperature, flow and strength all meet the recipe in
@@ -13,6 +15,7 @@
 5. A wash passes only when every bar is full, and a wash that follows the recipe does pass.
 6. The panel shows the same result whether it watched the log grow or read it afterward.
 7. A wash that runs out of its turn never passes because its dose was wrong too.
+8. A line that took in chemical after its last rinse never passes.
 
 ## Other rules
 - A stage's good seconds add up, even across a pause.
@@ -29,11 +32,14 @@
 - Flow under a tenth of the recipe's lowest minimum is no flow.
 - Stages need no drain between them, unless they look alike.
 - A drain after a full bar ends that stage: the same liquid again is the next stage like it, if any.
-- The pass shows once every bar is full, and is withdrawn if a stage then runs out of order.
+- The pass shows once every bar is full, and is withdrawn if a stage then runs out of order or
+  chemical follows the last rinse.
 - "Cannot pass" shows as soon as a stage is skipped, out of order or left behind short. It becomes
-  "failed" when the last stage drains, or the wash ends by `end_seconds` or the e key.
+  "failed" when the last stage drains, or the wash ends by `end_seconds` or the e key. Chemical after
+  the last rinse is "failed" at once, and a misdosed wash there is called a leak until it drains.
 - A wash that failed only by stopping early carries on if the washer does.
-- Several rows in one second earn one second, and only if they all meet the recipe.
+- Several rows in one second earn one second, and only if they all meet the recipe. One row that's
+  too strong makes it a second of a leak.
 - A damaged row, or one that goes back in time, is ignored with a warning. `settle_seconds` rows that
   go back fail the wash, since they could hide a stage.
 - A line isn't read until it has its line ending. Lines above the header are ignored with a warning.

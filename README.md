@@ -56,16 +56,24 @@ order:
 - if it's like the stage that's due, as weak acid is like a warm pre-rinse with milk in it;
 - if it's no stronger than a rinse allows, or at no wash's temperature and of no wash's strength.
 
+Where the recipe ends with a rinse, and that rinse has earned its time, `settle_seconds` in a row of
+flow that's stronger than it allows fails the wash, at any temperature, drain or no drain. Clean water
+afterward doesn't bring the pass back. Anything briefer isn't seen, and chemical from before that
+rinse's bar is full is taken for leftovers.
+
 ## What's proved
 Given the recorded seconds, and the stage that each was recognized as:
 - A bar counts exactly those seconds of its stage in which all three values met the recipe. A missing
   value or a gap earns nothing, and no second is counted twice.
 - The verdict is a pass exactly when every stage has its full time, no stage has a second after a
-  later stage began, and fewer than `settle_seconds` rows were refused for going back in time. So a
-  skipped or out-of-order stage never passes.
+  later stage began, no leak was found after the last rinse, and fewer than `settle_seconds` rows
+  were refused for going back in time. So a skipped or out-of-order stage never passes.
+- Once a recipe's closing rinse has earned its time, `settle_seconds` in a row of flow that's too
+  strong for it always fails the wash. A leak is never found with fewer such seconds than that.
+  What happens when they aren't in a row is only tested.
 - No mistake in recognition can pass a wash that has too few seconds meeting some stage.
 
-Recognizing the stages, and so noticing that one is out of its turn, is only tested, and only on
-made-up logs. [NOTES.md](NOTES.md) has its finer rules. Reading and following the files, the
+Recognizing the stages, and so noticing that one is out of its turn at any dose, is only tested, and
+only on made-up logs. [NOTES.md](NOTES.md) has its finer rules. Reading and following the files, the
 causes and the screen are only tested too. Indexes and arithmetic that aren't proved safe are checked
 at run time.

@@ -2,7 +2,7 @@
 import ./clock
 import ./faults
 import ./judge
-import ./leaks
+import ./leaks { Leak }
 import ./wash { Wash }
 
 pub type Status =
@@ -78,7 +78,14 @@ fn blind_seconds(wash: Wash) -> Int {
   wash.timeline.span() - complete
 }
 
-fn likely_causes(wash: Wash, bars: [Bar]) -> List<Cause> {
+// After the last rinse, any wash is out of order, and has that for its cause.
+fn is_named_as_wash(wash: Wash, leak: Leak) -> Bool {
+  wash.timeline.seconds[leak.first..leak.last + 1].any(
+    second => second.stage is some(index) and wash.recipe.stages[index].kind is not :rinse
+  )
+}
+
+fn likely_causes(wash: Wash, bars: [Bar], found_leaks: [Leak]) -> List<Cause> {
   stages = wash.recipe.stages
   blind = blind_seconds(wash)
   var causes = List<Cause>()
@@ -106,13 +113,23 @@ fn likely_causes(wash: Wash, bars: [Bar]) -> List<Cause> {
     for explanation in explanations { causes.push(Cause { subject: stage.name, explanation }) }
   }
 
+  if found_leaks.any(leak => not is_named_as_wash(wash, leak)) {
+    rinse = stages[stages.size - 1]
+    causes.push(Cause {
+      subject: "Leak",
+      explanation: "chemical got into the line after {rinse.name}. Check the dosing pumps.",
+    })
+  }
+
   causes
 }
 
 // `is_called_over` ends the wash for a reason that isn't in the log, such as a key press.
 pub fn Report.of(wash: Wash, is_called_over: Bool = false) -> Report {
   claim (result.verdict is :passed)
-    == (judge.passes(wash.recipe, wash.timeline) and not wash.has_lost_order())
+    == (judge.passes(wash.recipe, wash.timeline)
+      and not wash.has_lost_order()
+      and leaks.find(wash.recipe, wash.timeline.seconds).is_empty())
   claim result.bars.size == wash.recipe.stages.size
   claim every index, shown in result.bars {
     shown.earned == judge.earned(wash.recipe, wash.timeline, index)
@@ -123,7 +140,8 @@ pub fn Report.of(wash: Wash, is_called_over: Bool = false) -> Report {
 
   is_over = is_called_over or has_ended(wash)
   bars = List.filled_by(wash.recipe.stages.size, index => bar(wash, index, is_over))
-  verdict: Verdict = if wash.has_lost_order() {
+  found_leaks = leaks.find(wash.recipe, wash.timeline.seconds)
+  verdict: Verdict = if wash.has_lost_order() or not found_leaks.is_empty() {
     :failed
   } else if judge.passes(wash.recipe, wash.timeline) {
     :passed
@@ -137,5 +155,5 @@ pub fn Report.of(wash: Wash, is_called_over: Bool = false) -> Report {
     :washing
   }
 
-  Report { bars, verdict, causes: likely_causes(wash, bars) }
+  Report { bars, verdict, causes: likely_causes(wash, bars, found_leaks) }
 }

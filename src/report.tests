@@ -1,4 +1,5 @@
 import ./reading { Reading, Value }
+import ./recipe { Recipe }
 import ./samples {
   Spell, acid, by_the_book, cold_water, detergent, hot_water, parlor, pumped, replacing, spell,
   still, warm_water, wash_of, with_drains, with_run,
@@ -71,6 +72,9 @@ const liquids: List<Reading?> = [
   detergent,
   acid,
   pumped(55.0, 7.0),
+  pumped(70.0, 8.0),
+  pumped(40.0, 2.5),
+  leak,
   Reading { ..acid, flow: 30.0 },
   Reading { ..detergent, temperature: none },
 ]
@@ -86,7 +90,8 @@ test "whatever is spliced into a wash, a failure has a cause and a pass has none
   finished = Report.of(wash_of(spells), is_called_over: true)
   expect finished.verdict is :passed | :failed
   expect (finished.verdict is :passed) == finished.causes.is_empty()
-  expect (finished.verdict is :passed) == finished.bars.all(shown => shown.status is :done)
+  expect (finished.verdict is :passed)
+    == (finished.bars.all(shown => shown.status is :done) and not finished.lines().has(leak_cause))
 }
 
 fn Report.times(self) -> List<Size> { @bars.map(shown => shown.earned) }
@@ -190,7 +195,7 @@ test "out of its turn, a wash reads the same at any dose" (dose: Dose, extra_sec
 }
 
 const leak = pumped(15.0, 2.5)
-const leak_cause = "Dosing: chemical got into the line after Final rinse. Check the dosing pumps."
+const leak_cause = "Leak: chemical got into the line after Final rinse. Check the dosing pumps."
 
 // A good wash whose final rinse goes straight on into these spells.
 fn going_on(spells: List<Spell>) -> List<Spell> { replacing(4, [by_the_book[4]] + spells) }
@@ -198,4 +203,66 @@ fn going_on(spells: List<Spell>) -> List<Spell> { replacing(4, [by_the_book[4]] 
 test "chemical after the final rinse fails the wash, and clean water doesn't mend it" {
   finished = report_of(going_on([spell(leak, 120), spell(cold_water, each(0, 60))]))
   expect finished.verdict is :failed and finished.lines() == [leak_cause]
+}
+
+test "it takes fifteen seconds in a row, at any temperature, drain or no drain" {
+  seconds = each(14, 15)
+  chemical = each(
+    leak,
+    pumped(55.0, 1.51),
+    Reading { ..leak, temperature: none },
+    Reading { ..leak, flow: 8.0 },
+  )
+  log = with_drains(by_the_book[..4])
+    + [by_the_book[4], spell(still, each(0, 20)), spell(chemical, seconds)]
+  shown = report_of(log)
+  expect shown.verdict == if seconds == 15 { :failed } else { :passed }
+  expect shown.lines() == if seconds == 15 { [leak_cause] } else { [] }
+}
+
+test "clear flow or a drain ends a leak, and a gap between slugs or in the readings doesn't" {
+  cases: List<(Spell, Verdict)> = [
+    (spell(cold_water, 1), :passed),
+    (spell(still, 10), :passed),
+    (spell(still, 9), :failed),
+    (spell(none, 9), :failed),
+    (spell(Reading { ..leak, conductivity: none }, 9), :failed),
+  ]
+  for (between, verdict) in cases {
+    expect (between, report_of(going_on([spell(leak, 14), between, spell(leak, 14)])).verdict)
+      == (between, verdict)
+  }
+}
+
+test "chemical that isn't flowing, or that the final rinse is still clearing, isn't a leak" {
+  spells = each(
+    going_on([spell(Reading { ..still, conductivity: 4.5 }, 120)]),
+    going_on([spell(pumped(15.0, 1.5), 120)]),
+    replacing(4, [spell(cold_water, 44), spell(leak, 120), spell(cold_water, 1)]),
+  )
+  expect report_of(spells).verdict is :passed
+}
+
+test "a recipe that ends with a wash may leave its chemical in the line" {
+  no_final_rinse = Recipe { ..parlor(), stages: parlor().stages[..4] }
+  spells = with_drains(by_the_book[..3]) + [spell(acid, 120), spell(pumped(40.0, 7.0), 60)]
+  expect Report.of(wash_of(spells, no_final_rinse)).verdict is :passed
+}
+
+test "chemical that's named as a wash out of order gets no second cause" {
+  stray = [spell(leak, 20), spell(pumped(70.0, each(12.0, 20.0)), 60)]
+  expect report_of(with_run(5, stray[..])).causes.map(cause => cause.subject) == ["Hot wash"]
+
+  // A leak of its own still does.
+  both = report_of(going_on([spell(leak, 20), spell(still, 20)] + stray[..]))
+  expect both.causes.map(cause => cause.subject) == ["Hot wash", "Leak"]
+}
+
+test "one strong row among a second's clean ones is chemical" {
+  var leaking = wash_of(by_the_book)
+  for at in 1000..1015 {
+    for reading in [cold_water, leak] { leaking.add(at, reading) }
+  }
+
+  expect Report.of(leaking).lines() == [leak_cause]
 }

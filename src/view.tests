@@ -1,6 +1,6 @@
 // A Session runs the view with no terminal.
 import ./samples {
-  Spell, by_the_book, detergent, hot_water, log_of, parlor, replacing, spell, warm_water,
+  Spell, by_the_book, detergent, hot_water, log_of, parlor, pumped, replacing, spell, warm_water,
 }
 
 const midway: List<Spell> = [spell(warm_water, 60), spell(detergent, 120)]
@@ -32,6 +32,13 @@ test "the verdict is shown with its causes" {
   var good = watching(by_the_book), bad = watching(replacing(1, [spell(hot_water, 240)]))
   expect good.screen().contains("PASSED")
   expect bad.screen().contains(each("FAILED", "The detergent drum may be empty"))
+}
+
+test "a leak after the final rinse takes the pass off the screen" {
+  var panel = watching(by_the_book)
+  expect panel.screen().contains("PASSED")
+  panel.receive(log_of(by_the_book + [spell(pumped(15.0, 2.5), 15)]))
+  expect panel.screen().contains(each("FAILED", "after Final rinse. Check the dosing pumps."))
 }
 
 test "it shows which condition is holding a bar back" {
