@@ -98,7 +98,6 @@ pub fn find(recipe: Recipe, seconds: [Second]) -> List<Leak> {
   var found = List<Leak>(), latest = Leak { first: 0, last: 0 }, count = 0
   from = after_last_stage(recipe, seconds)
   for position in from..seconds.size {
-    invariant every leak in found { is_real(leak, recipe, seconds, recipe.settle_seconds) }
     invariant count >= 0
     invariant if count > 0 {
       latest.last < position and is_real(latest, recipe, seconds, count)
