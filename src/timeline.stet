@@ -15,14 +15,44 @@ pub type Timeline { pub readonly seconds: List<Second> = [] }
 
 pub fn Timeline.new() -> Timeline { Timeline {} }
 
+// They hold the same times and readings, whatever their stages.
+pub spec fn has_same_rows(seconds: [Second], others: [Second]) -> Bool {
+  seconds.size == others.size and every position in 0..seconds.size {
+    seconds[position].at == others[position].at
+      and identical(seconds[position].readings, others[position].readings)
+  }
+}
+
+pub spec fn is_backward(seconds: [Second], at: Time) -> Bool {
+  seconds.last() is some(last) and at < last.at
+}
+
+// `after` holds the rows of `before`, and then this one. A gap in the log is never filled in.
+pub spec fn adds_row(before: [Second], after: [Second], at: Time, reading: Reading) -> Bool {
+  is_repeat = before.last() is some(last) and last.at == at
+  position = if is_repeat { before.size - 1 } else { before.size }
+  after.size == position + 1
+    and has_same_rows(after[..position], before[..position])
+    and after[position].at == at
+    and if is_repeat {
+      identical(after[position].readings, before[position].readings + [reading])
+    } else {
+      identical(after[position].readings, [reading])
+    }
+}
+
 pub type Recorded = new_second(index: Size) | same_second | backward
 
 pub fn Timeline.record(edit self, at: Time, reading: Reading) -> Recorded {
-  // A gap in the log is never filled in: only the reading's own second is added.
-  claim if result is :new_second(_) {
-    identical(@seconds, old @seconds + [Second { at, readings: [reading], stage: none }])
-  } else {
-    @seconds.size == old @seconds.size
+  // Only a reading that goes back in time is refused, and any other is kept as it came.
+  claim (result is :backward) == is_backward(old @seconds, at)
+  claim if result is not :backward { adds_row(old @seconds, @seconds, at, reading) }
+  claim match result {
+    :new_second(index) => index == old @seconds.size
+      and identical(@seconds, old @seconds + [Second { at, readings: [reading], stage: none }])
+    :same_second => @seconds.size == old @seconds.size
+      and every position, second in @seconds { second.stage == (old @seconds)[position].stage }
+    :backward => identical(@seconds, old @seconds)
   }
 
   if edit @seconds.last() is some(last) {
@@ -39,6 +69,12 @@ pub fn Timeline.record(edit self, at: Time, reading: Reading) -> Recorded {
 
 pub fn Timeline.assign(edit self, index: Size, stage: Size) {
   require index < @seconds.size
+
+  // Nothing changes but that second's stage.
+  claim has_same_rows(@seconds, old @seconds)
+  claim every position, second in @seconds {
+    second.stage == if position == index { stage } else { (old @seconds)[position].stage }
+  }
 
   @seconds[index].stage = stage
 }

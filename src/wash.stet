@@ -2,7 +2,7 @@
 import ./reading { Reading }
 import ./recipe { Recipe }
 import ./recognizer { Recognizer }
-import ./timeline { Time, Timeline }
+import ./timeline { Time, Timeline, adds_row, is_backward }
 
 pub type Activity =
   | waiting  // Nothing has flowed yet.
@@ -38,6 +38,17 @@ pub fn Wash.new(take recipe: Recipe) -> Wash {
 pub data Backward {}
 
 pub fn Wash.add(edit self, at: Time, reading: Reading) {
+  // The timeline holds the log's own rows, even after a second look with a made-up strength.
+  claim if succeeds {
+    adds_row(old @timeline.seconds, @timeline.seconds, at, reading)
+  }
+
+  // Only a row that goes back in time is left out, and each of those is counted.
+  claim fails == is_backward(old @timeline.seconds, at)
+  claim if fails { identical(@timeline, old @timeline) }
+  claim @backward_readings == old @backward_readings + if fails { 1 } else { 0 }
+  claim identical(@recipe, old @recipe)
+
   match @timeline.record(at, reading) {
     :backward => {
       @backward_readings += 1
