@@ -1,0 +1,153 @@
+// The rules that have to hold of any recipe, tried on drawn ones.
+import json
+import ./reading { Reading, Value }
+import ./recipe { Kind, Range, Recipe, Stage }
+import ./report { Report }
+import ./samples { Spell, spell, still, wash_of }
+
+// With so few choices, stages often repeat, overlap, or share just a temperature or a strength.
+type Band = Int where 0 <= it <= 3
+type Brief = Int where 1 <= it <= 20
+type Spot = bottom | middle | top
+
+// A stage of a recipe, and how a good wash runs it.
+data Step {
+  kind: Kind,
+  heat: Band,
+  strength: Band,
+  is_wide: Bool,  // Its ranges reach into the next band.
+  least_flow: Brief,
+  seconds: Brief,
+  spots: [Spot; 2],  // Its readings take turns between these parts of their ranges.
+  extra_seconds: Band,
+  drains: Bool,
+}
+
+type Steps = List<Step> where it.size <= 7
+data Plan { first: Step, others: Steps, settle_seconds: Brief, drain_seconds: Brief }
+
+fn Step.stage(self, name: Str) -> Stage {
+  (coolest, weakest) = (F64(10 + 20 * @heat), F64(3 + 4 * @strength))
+  Stage {
+    name,
+    kind: @kind,
+    seconds: @seconds,
+    temperature: Range { min: coolest, max: coolest + if @is_wide { 25.0 } else { 15.0 } },
+    flow: Range { min: F64(10 * @least_flow) },
+    conductivity: if @kind is :rinse {
+      Range { min: 0.0, max: if @is_wide { 1.5 } else { 1.0 } }
+    } else {
+      Range { min: weakest, max: weakest + if @is_wide { 5.0 } else { 3.0 } }
+    },
+  }
+}
+
+// Returns the recipe and its steps, without any step that the program would refuse it for.
+fn Plan.accepted(self) -> (Recipe, List<Step>) {
+  var steps: List<Step> = [@first]
+  var made = Recipe {
+    name: "Drawn",
+    stages: [@first.stage("0")],
+    settle_seconds: @settle_seconds,
+    drain_seconds: @drain_seconds,
+  }
+
+  for step in @others {
+    longer = Recipe { ..made, stages: made.stages + [step.stage("{steps.size}")] }
+    made = Recipe.parse(json.encode(longer)) catch recipe.LookAlikes(_) { continue }
+    steps.push(step)
+  }
+
+  (made, steps)
+}
+
+fn value_at(range: Range, spot: Spot) -> Value {
+  top = range.max else 500.0
+  match spot {
+    :bottom => range.min
+    :middle => (range.min + top) / 2.0
+    :top => top
+  }
+}
+
+fn reading_at(stage: Stage, spot: Spot) -> Reading {
+  Reading {
+    temperature: value_at(stage.temperature, spot),
+    flow: value_at(stage.flow, spot),
+    conductivity: value_at(stage.conductivity, spot),
+  }
+}
+
+fn is_within(value: Value?, range: Range) -> Bool {
+  value is some(number) and range.min <= number <= (range.max else number)
+}
+
+fn is_like(stage: Stage, reading: Reading) -> Bool {
+  is_within(reading.temperature, stage.temperature)
+    and is_within(reading.conductivity, stage.conductivity)
+}
+
+fn drain(recipe: Recipe) -> List<Spell> { [spell(still, recipe.drain_seconds)] }
+
+// Returns each stage's part of a good wash. A stage that looks like the last has a drain before it.
+fn good_parts(recipe: Recipe, steps: [Step]) -> List<List<Spell>> {
+  List.filled_by(steps.size, index => {
+    step = steps[index]
+    readings = step.spots.map(spot => reading_at(recipe.stages[index], spot))
+    looks_alike = index > 0 and readings.any(reading => is_like(recipe.stages[index - 1], reading))
+    flow = List.filled_by(step.seconds + step.extra_seconds, at => spell(readings[at % 2], 1))
+    if step.drains or looks_alike { drain(recipe) + flow } else { flow }
+  })
+}
+
+fn joined(parts: [List<Spell>]) -> List<Spell> { parts.flat_map(part => copy part) }
+
+// Returns the report on a good wash that has a run of its own ahead of the stage at `place`.
+fn with_run(recipe: Recipe, parts: [List<Spell>], place: Size, run: Spell) -> Report {
+  spells = joined(parts[..place]) + drain(recipe) + [run] + drain(recipe) + joined(parts[place..])
+  Report.of(wash_of(spells, recipe), is_called_over: true)
+}
+
+test "a wash that follows any recipe passes, and loses no second" (plan: Plan) {
+  (recipe, steps) = plan.accepted()
+  shown = Report.of(wash_of(joined(good_parts(recipe, steps)), recipe))
+  expect shown.verdict is :passed and shown.causes.is_empty()
+  expect shown.bars.map(bar => Int(bar.earned))
+    == steps.map(step => step.seconds + step.extra_seconds)
+}
+
+// Strengths in halves of a mS/cm, from above what any of these recipes takes for water.
+type Dose = Int where 4 <= it <= 50
+
+test "a wash out of its turn in any recipe fails, at any dose" (
+  plan: Plan,
+  dose: Dose,
+  spot: Spot,
+) {
+  set_time_limit(120s)
+  (recipe, steps) = plan.accepted()
+  (stages, parts) = (recipe.stages, good_parts(recipe, steps))
+  for wash in stages.filter(stage => stage.kind is not :rinse) {
+    right = reading_at(wash, spot)
+    for stray in [right, Reading { ..right, conductivity: F64(dose) / 2.0 }] {
+      for place in 0..=stages.size {
+        // More of the wash that has just run is in order, and so is the due stage with a fault.
+        is_more = place > 0
+          and stages[place - 1].kind is not :rinse
+          and is_within(stray.temperature, stages[place - 1].temperature)
+        is_due = stages.get(place) is some(due)
+          and if stages.any(stage => is_like(stage, stray)) {
+            is_like(due, stray)
+          } else {
+            is_within(stray.temperature, due.temperature)
+              or is_within(stray.conductivity, due.conductivity)
+          }
+
+        if is_more or is_due { continue }
+
+        shown = with_run(recipe, parts, place, spell(stray, recipe.settle_seconds))
+        expect (place, stray, shown.verdict) == (place, stray, :failed)
+      }
+    }
+  }
+}
