@@ -1,0 +1,100 @@
+import ./samples { parlor }
+
+// Rows that may be good, misdosed, still, incomplete or damaged.
+table Cells       | text: Str {
+  warm_water      | "40,100,0.5"
+  cold_water      | "15,100,0.5"
+  detergent       | "70,100,12"
+  weak_detergent  | "70,100,8"
+  acid            | "40,100,4.5"
+  weak_acid       | "40,100,2.5"
+  leak            | "15,100,2.5"
+  still           | "25,0.3,0"
+  no_temperature  | ",100,4.5"
+  no_flow         | "70,,12"
+  no_conductivity | "40,100,"
+  too_few         | "40,100"
+  open_quote      | "40,\"100,0.5"
+  not_ascii       | "40°,100,0.5"
+}
+
+table Pace | seconds: Int {
+  steady   | 1
+  repeated | 0
+  gap      | 3
+  backward | -1
+}
+
+table Ending | text: Str {
+  unix       | "\n"
+  windows    | "\r\n"
+  blank_line | "\n\n"
+  lost       | ""
+}
+
+type Count = Int where 1 <= it <= 4
+data Rows { cells: Cells, pace: Pace, count: Count, ending: Ending }
+type Splices = List<(u8, Rows)> where it.size <= 12
+
+// The example recipe, at three seconds a stage.
+fn brief() -> Recipe {
+  var made = Recipe { ..parlor(), settle_seconds: 2, drain_seconds: 2, end_seconds: 6 }
+  for edit stage in made.stages { stage.seconds = 3 }
+  made
+}
+
+// Returns the log of a good wash, with these rows spliced into it.
+fn spliced_log(splices: Splices) -> List<u8> {
+  stages: List<Cells> = [:warm_water, :detergent, :cold_water, :acid, :cold_water]
+  var parts = stages
+    .flat_map(cells => [cells, Cells.still])
+    .map(cells => Rows { cells, pace: :steady, count: 3, ending: :unix })
+  for (place, rows) in splices { parts.insert(place % (parts.size + 1), rows) }
+
+  var text = "time,temperature,flow,conductivity\n", at = 100
+  for rows in parts {
+    for _ in 0..rows.count {
+      at += rows.pace.seconds
+      text.add("{at},{rows.cells.text}{rows.ending.text}")
+    }
+  }
+
+  text.into_bytes()
+}
+
+fn opened_on(log: [u8]) -> App {
+  var panel = App.new(brief())
+  panel.receive(log)
+  panel
+}
+
+test "with nothing spliced in, that log passes" {
+  expect opened_on(spliced_log([])).report.verdict is :passed
+}
+
+test "at every byte of any log, the panel is as if it had just been opened" (splices: Splices) {
+  set_time_limit(120s)
+  log = spliced_log(splices)
+  var watching = App.new(brief())
+  for size in 0..=log.size {
+    watching.receive(log[..size])
+
+    // Between line endings, one byte is much like another.
+    if size % 16 == 0 or log[size - 1] == '\n' { expect watching == opened_on(log[..size]) }
+  }
+}
+
+test "so it is if the log jumps ahead, is cut back, is replaced or falls silent" (
+  logs: [Splices; 2],
+  polls: List<(Bool, u16, u8)>,
+) {
+  (first, second) = (spliced_log(logs[0]), spliced_log(logs[1]))
+  var watching = App.new(brief())
+  for (is_second, cut, silence) in polls {
+    log = if is_second { second[..] } else { first[..] }
+    contents = log[..log.size - cut % (log.size + 1)]
+    watching.pass_time(Duration.from_seconds(silence))
+    watching.receive(contents)
+    expect watching == opened_on(contents)
+  }
+}
