@@ -58,7 +58,7 @@ pub fn App.select(edit self, stage: Size) {
 
 // The logger has stopped in the middle of a wash.
 fn App.is_abandoned(self) -> Bool {
-  @feed.wash.activity is not :waiting and @silence.seconds() >= @feed.wash.recipe.end_seconds
+  @feed.wash.activity() is not :waiting and @silence.seconds() >= @feed.wash.recipe.end_seconds
 }
 
 fn App.refresh(edit self) {

@@ -59,7 +59,7 @@ fn latest_value(app: App, sensor: Sensor) -> Run {
   second = app.wash().timeline.seconds.last() else return Run { text: "" }
   value = second.readings[second.readings.size - 1].value(sensor)
   number = value.map(measured => "{measured.to_fixed(sensor.places)} ") else ""
-  is_live = app.wash().activity is :running(stage) | :recognizing(stage) and stage == app.selected
+  is_live = app.wash().activity() is :running(stage) | :recognizing(stage) and stage == app.selected
   if value is not none and not is_live { return Run { text: number } }
 
   (_, word, color) = level_look(app.wash().recipe.stages[app.selected].range(sensor).level(value))

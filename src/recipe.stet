@@ -78,6 +78,10 @@ pub fn Recipe.is_still(self, flow: Value) -> Bool {
   @stages.all(stage => flow < stage.flow.min / 10.0)
 }
 
+pub fn Recipe.shows_stillness(self, reading: Reading) -> Bool {
+  reading.flow is some(flow) and @is_still(flow)
+}
+
 // Whether a conductivity is stronger than any rinse allows. A recipe with no rinse doesn't say what
 // water is like, so there water is under a tenth of the strongest wash.
 pub fn Recipe.is_chemical(self, conductivity: Value) -> Bool {

@@ -190,7 +190,7 @@ pub fn Recognizer.stray_wash(self, recipe: Recipe, run: [Reading], is_full: Bool
 
   var settled = Liquid.water, votes = Map<Liquid, Int>(), seconds = Map<Liquid, Int>()
   for reading in run {
-    if not reading.is_complete() { continue }
+    if not reading.is_complete() or recipe.shows_stillness(reading) { continue }
     liquid = @liquid(recipe, reading, due)
     votes.increment(liquid)
     seconds.increment(liquid)
@@ -215,15 +215,20 @@ pub fn Recognizer.stray_wash(self, recipe: Recipe, run: [Reading], is_full: Bool
   if settled is :chemical_of(index) and not due.has(index) { index } else { none }
 }
 
-// Returns a run's readings as they'd have been with the right dose for `wash`, from when that
-// reached its temperature.
-pub fn with_right_dose(recipe: Recipe, run: [Reading], wash: Stage) -> List<Reading> {
-  var has_begun = false
-  run.map(reading => {
-    strength = reading.conductivity else return reading
-    if not recipe.is_chemical(strength) { return reading }
-    if wash.temperature.has(reading.temperature) { has_begun = true }
-    if not has_begun or recipe.stages.any(stage => fits(stage, reading)) { return reading }
-    Reading { ..reading, conductivity: wash.conductivity.min }
-  })
+// Whether chemical is flowing at a wash's temperature. Until then, a run is only warming up.
+pub fn has_arrived(recipe: Recipe, reading: Reading, wash: Size) -> Bool {
+  reading.conductivity is some(strength)
+    and recipe.is_chemical(strength)
+    and recipe.stages[wash].temperature.has(reading.temperature)
+    and not recipe.shows_stillness(reading)
+}
+
+// Returns a reading as it would have been with the right dose for `wash`, if that names one.
+pub fn with_right_dose(recipe: Recipe, reading: Reading, wash: Size?) -> Reading {
+  (some(index), some(strength)) = (wash, reading.conductivity) else return reading
+  if not recipe.is_chemical(strength) or recipe.stages.any(stage => fits(stage, reading)) {
+    return reading
+  }
+
+  Reading { ..reading, conductivity: recipe.stages[index].conductivity.min }
 }

@@ -38,7 +38,7 @@ fn has_reached(wash: Wash, index: Int) -> Bool {
 }
 
 fn has_ended(wash: Wash) -> Bool {
-  wash.activity is :drained
+  wash.activity() is :drained
     and (has_reached(wash, wash.recipe.stages.size - 1)
       or wash.still_seconds() >= wash.recipe.end_seconds)
 }
@@ -58,7 +58,7 @@ fn bar(wash: Wash, index: Size, is_over: Bool) -> Bar {
   } else if earned >= wash.recipe.stages[index].seconds {
     :done
   } else {
-    unfinished_status(has_run, is_past, wash.activity is :drained)
+    unfinished_status(has_run, is_past, wash.activity() is :drained)
   }
 
   Bar { earned, status }
@@ -149,7 +149,7 @@ pub fn Report.of(wash: Wash, is_called_over: Bool = false) -> Report {
     :failed
   } else if bars.any(shown => shown.status.is_failure()) {
     :cannot_pass
-  } else if wash.activity is :waiting {
+  } else if wash.activity() is :waiting {
     :not_started
   } else {
     :washing

@@ -67,7 +67,7 @@ pub fn Timeline.record(edit self, at: Time, reading: Reading) -> Recorded {
   :new_second(@seconds.size - 1)
 }
 
-pub fn Timeline.assign(edit self, index: Size, stage: Size) {
+pub fn Timeline.assign(edit self, index: Size, stage: Size?) {
   require index < @seconds.size
 
   // Nothing changes but that second's stage.

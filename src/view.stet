@@ -112,7 +112,7 @@ pub const theme = ui.Theme { selection: Style {}, inactive_selection: Style {} }
 
 fn headline(app: App) -> Text {
   stages = app.wash().recipe.stages
-  match (app.report.verdict, app.wash().activity) {
+  match (app.report.verdict, app.wash().activity()) {
     (:passed, _) => "Every stage did its work, in order."
     (:failed, _) => "The line may not be clean."
     (_, :waiting) => "No stage has begun."

@@ -25,11 +25,11 @@ test "a wash by the book passes, and loses no second to recognition" {
 }
 
 test "a stage is recognized at its fifteenth second" {
-  expect wash_of([spell(still, 30)]).activity is :waiting
-  expect wash_of([spell(warm_water, 14)]).activity == :recognizing(0)
-  expect wash_of([spell(warm_water, 15)]).activity == :running(0)
-  expect wash_of([spell(warm_water, 15), spell(still, 9)]).activity == :running(0)
-  expect wash_of([spell(warm_water, 15), spell(still, 10)]).activity is :drained
+  expect wash_of([spell(still, 30)]).activity() is :waiting
+  expect wash_of([spell(warm_water, 14)]).activity() == :recognizing(0)
+  expect wash_of([spell(warm_water, 15)]).activity() == :running(0)
+  expect wash_of([spell(warm_water, 15), spell(still, 9)]).activity() == :running(0)
+  expect wash_of([spell(warm_water, 15), spell(still, 10)]).activity() is :drained
 }
 
 test "a stage that's briefer than that is still recognized" {

@@ -1,0 +1,155 @@
+// Follows the timeline as it grows, and gives each second of flow to a stage.
+import ./recipe { Recipe }
+import ./recognizer { Recognizer, with_right_dose }
+import ./timeline { Timeline }
+
+pub type Activity =
+  | waiting  // Nothing has flowed yet.
+  | recognizing(likeliest: Size)
+  | running(stage: Size)
+  | drained
+
+// How far recognition has got. It's small, so a copy can be kept to go back to.
+type Standing {
+  recognizer: Recognizer = Recognizer.new(),
+  activity: Activity = :waiting,
+
+  // The flow in `decided..seen` of the timeline goes to the next stage that's recognized.
+  decided: Size = 0,
+  seen: Size = 0,
+
+  // Each stage's good seconds, by what they were taken for. This only guides the recognizer. The
+  // bars and the verdict are worked out from the timeline.
+  progress: List<Int>,
+}
+
+// The flow since the last drain.
+type Run { start: Standing }
+
+pub type Tracker { now: Standing, run: Run? = none, still_from: Size? = none }
+
+pub fn Tracker.new(recipe: Recipe) -> Tracker {
+  Tracker { now: Standing { progress: List.filled(recipe.stages.size, 0) } }
+}
+
+pub fn Tracker.activity(self) -> Activity { @now.activity }
+pub fn Tracker.latest_stage(self) -> Size? { @now.recognizer.current }
+
+// Returns how long the line has been still, by the log's own clock.
+pub fn Tracker.still_seconds(self, timeline: Timeline) -> Int {
+  from = @still_from else return 0
+  timeline.seconds[timeline.seconds.size - 1].at - timeline.seconds[from].at + 1
+}
+
+// Takes in the timeline's last second.
+pub fn Tracker.note_second(edit self, recipe: Recipe, edit timeline: Timeline) {
+  position = timeline.seconds.size - 1
+  reading = timeline.seconds[position].readings[0]
+  if recipe.shows_stillness(reading) {
+    @still_from = @still_from else position
+    if @still_seconds(timeline) >= recipe.drain_seconds and @run.take() is some(run) {
+      @now.end_run(recipe, edit timeline, run.start)
+    }
+  } else {
+    if reading.flow is not none { @still_from = none }
+    if @run is none {
+      (@now.decided, @now.seen) = (position, position)
+      @run = Run { start: @now }
+    }
+  }
+
+  if @run is not none { @now.advance(recipe, edit timeline, none) }
+}
+
+// If a run that has drained was a wash out of its turn, it's recognized again as if its dose had
+// been right. The timeline keeps the true readings, so that earns no time.
+fn Standing.end_run(edit self, recipe: Recipe, edit timeline: Timeline, start: Standing) {
+  end = @seen
+  stray = @stray_since(recipe, timeline, start)
+  if stray is some(wash) {
+    dosed_from = timeline.seconds[start.seen..end].find_where(
+      second => recognizer.has_arrived(recipe, second.readings[0], wash)
+    )
+    @go_back(edit timeline, start)
+    @advance_to(recipe, edit timeline, start.seen + (dosed_from else 0), none)
+    @advance_to(recipe, edit timeline, end, wash)
+  }
+
+  if not @recognizer.has_drained and @recognizer.current is some(stage) {
+    @decide(recipe, edit timeline, stage, stray)
+  }
+
+  @decided = end
+  @recognizer.drain()
+  if @activity is not :waiting { @activity = :drained }
+}
+
+fn Standing.stray_since(self, recipe: Recipe, timeline: Timeline, start: Standing) -> Size? {
+  // A run in which a stage earned its time is that stage's, whatever followed.
+  for index, stage in recipe.stages {
+    if start.progress[index] < stage.seconds <= @progress[index] { return none }
+  }
+
+  readings = timeline.seconds[start.seen..@seen].map(second => second.readings[0])
+  start.recognizer.stray_wash(recipe, readings, start.is_full(recipe))
+}
+
+fn Standing.is_full(self, recipe: Recipe) -> Bool {
+  @recognizer.current is some(stage) and @progress[stage] >= recipe.stages[stage].seconds
+}
+
+fn Standing.go_back(edit self, edit timeline: Timeline, earlier: Standing) {
+  for position in earlier.decided..@decided { timeline.assign(position, none) }
+  self = earlier
+}
+
+fn Standing.advance_to(edit self, recipe: Recipe, edit timeline: Timeline, end: Size, dose: Size?) {
+  while @seen < end { @advance(recipe, edit timeline, dose) }
+}
+
+// Looks at the next second, as if it had the right dose for the wash that `dose` names, if any.
+fn Standing.advance(edit self, recipe: Recipe, edit timeline: Timeline, dose: Size?) {
+  reading = with_right_dose(recipe, timeline.seconds[@seen].readings[0], dose)
+  is_up_to_date = @decided == @seen
+  was_in_doubt = @recognizer.has_drained or not is_up_to_date
+  @seen += 1
+  if recipe.shows_stillness(reading) {
+    if is_up_to_date { @decided = @seen }
+    return
+  }
+
+  // It can't vote, but the stage around it has to know why it earned nothing.
+  if not reading.is_complete() {
+    if @recognizer.current is some(stage) and not was_in_doubt {
+      @decide(recipe, edit timeline, stage, dose)
+    }
+
+    return
+  }
+
+  is_full = @is_full(recipe)
+  vote = @recognizer.vote(recipe, reading, is_full)
+  if @recognizer.current != vote.stage {
+    @activity = :recognizing(vote.stage)
+    return
+  }
+
+  // While the next stage may be arriving, only a good second extends this one.
+  @activity = :running(vote.stage)
+  if vote.is_deciding or not was_in_doubt or recipe.stages[vote.stage].is_met_by(reading) {
+    @decide(recipe, edit timeline, vote.stage, dose)
+  }
+}
+
+// The undecided seconds always go together. If the readings flicker as one stage gives way to the
+// next, splitting them would interleave the two, and that would count as out of order.
+fn Standing.decide(edit self, recipe: Recipe, edit timeline: Timeline, stage: Size, dose: Size?) {
+  for position in @decided..@seen {
+    reading = with_right_dose(recipe, timeline.seconds[position].readings[0], dose)
+    if recipe.shows_stillness(reading) { continue }
+    timeline.assign(position, stage)
+    if recipe.stages[stage].is_met_by(reading) { @progress[stage] += 1 }
+  }
+
+  @decided = @seen
+}
