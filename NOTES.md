@@ -40,6 +40,9 @@
 - A wash that failed only by stopping early carries on if the washer does.
 - Several rows in one second earn one second, and only if they all meet the recipe. One row that's
   too strong makes it a second of a leak.
+- A second is recognized by its most telling row: a wash's own liquid, or else other chemical, water,
+  flow with a value missing, or no flow, in that order. Of equals it's the first. A drain that an
+  earlier row of the second completed stands.
 - A damaged row, or one that goes back in time, is ignored with a warning. `settle_seconds` rows that
   go back fail the wash, since they could hide a stage.
 - A line isn't read until it has its line ending. Lines above the header are ignored with a warning.

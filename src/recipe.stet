@@ -63,6 +63,11 @@ pub fn Stage.is_met_by(self, reading: Reading) -> Bool {
     and @conductivity.has(reading.conductivity)
 }
 
+// Flow is left out, since it says how well a stage is going, and not which one it is.
+pub fn fits(stage: Stage, reading: Reading) -> Bool {
+  stage.temperature.has(reading.temperature) and stage.conductivity.has(reading.conductivity)
+}
+
 pub type Stages = List<Stage> where it.size > 0, "needs at least one stage"
 
 pub data Recipe is Json {

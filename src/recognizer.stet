@@ -8,7 +8,7 @@
 // A misdosed wash out of its turn looks like milk, leftovers or mixing until it drains without
 // having become anything else. So each run of flow gets a second look, whole, at its drain.
 import ./reading { Reading }
-import ./recipe { Recipe, Stage }
+import ./recipe { Recipe, Stage, fits }
 
 pub type Recognizer {
   pub readonly current: Size? = none,     // The stage that was last recognized.
@@ -19,11 +19,6 @@ pub type Recognizer {
 }
 
 pub fn Recognizer.new() -> Recognizer { Recognizer {} }
-
-// Flow is left out, since it says how well a stage is going, and not which one it is.
-fn fits(stage: Stage, reading: Reading) -> Bool {
-  stage.temperature.has(reading.temperature) and stage.conductivity.has(reading.conductivity)
-}
 
 fn is_misdosed(stage: Stage, reading: Reading) -> Bool {
   stage.kind is not :rinse

@@ -72,9 +72,9 @@ table unfinished_status(has_run: Bool, is_past: Bool, is_drained: Bool) -> Statu
   true  | false | false => :running
 }
 
-// Counts the seconds that have no row, or lack a value.
+// Counts the seconds that have no row with all three values.
 fn blind_seconds(wash: Wash) -> Int {
-  complete = wash.timeline.seconds.count(second => second.readings[0].is_complete())
+  complete = wash.timeline.seconds.count(second => second.readings.any(row => row.is_complete()))
   wash.timeline.span() - complete
 }
 

@@ -1,7 +1,8 @@
 // Follows the timeline as it grows, and gives each second of flow to a stage.
 import ./recipe { Recipe }
 import ./recognizer { Recognizer, with_right_dose }
-import ./timeline { Timeline }
+import ./signs { telling }
+import ./timeline { Second, Timeline }
 
 pub type Activity =
   | waiting  // Nothing has flowed yet.
@@ -23,8 +24,9 @@ type Standing {
   progress: List<Int>,
 }
 
-// The flow since the last drain.
-type Run { start: Standing }
+// The flow since the last drain. `checkpoint` is from before its latest second. It only moves up
+// when it's used, so a log with one row a second doesn't pay for it.
+type Run { start: Standing, checkpoint: Standing }
 
 pub type Tracker { now: Standing, run: Run? = none, still_from: Size? = none }
 
@@ -44,7 +46,7 @@ pub fn Tracker.still_seconds(self, timeline: Timeline) -> Int {
 // Takes in the timeline's last second.
 pub fn Tracker.note_second(edit self, recipe: Recipe, edit timeline: Timeline) {
   position = timeline.seconds.size - 1
-  reading = timeline.seconds[position].readings[0]
+  reading = telling(recipe, timeline.seconds[position])
   if recipe.shows_stillness(reading) {
     @still_from = @still_from else position
     if @still_seconds(timeline) >= recipe.drain_seconds and @run.take() is some(run) {
@@ -54,11 +56,35 @@ pub fn Tracker.note_second(edit self, recipe: Recipe, edit timeline: Timeline) {
     if reading.flow is not none { @still_from = none }
     if @run is none {
       (@now.decided, @now.seen) = (position, position)
-      @run = Run { start: @now }
+      @run = Run { start: @now, checkpoint: @now }
     }
   }
 
   if @run is not none { @now.advance(recipe, edit timeline, none) }
+}
+
+// Takes in one more row of that second. If it changes what the second shows, the second is
+// recognized again. But a drain that an earlier row completed stands.
+pub fn Tracker.note_row(edit self, recipe: Recipe, edit timeline: Timeline) {
+  position = timeline.seconds.size - 1
+  second = timeline.seconds[position]
+  if not (signs.is_outranked(recipe, second) or is_just_spoiled(recipe, second)) { return }
+
+  if edit @run is some(run) {
+    @now.go_back(edit timeline, run.checkpoint)
+    @now.advance_to(recipe, edit timeline, position, none)
+    run.checkpoint = @now
+  }
+
+  @note_second(recipe, edit timeline)
+}
+
+// Whether a second was good for its stage until its last row.
+fn is_just_spoiled(recipe: Recipe, second: Second) -> Bool {
+  stage = recipe.stages[second.stage else return false]
+  last = second.readings.size - 1
+  not stage.is_met_by(second.readings[last])
+    and second.readings[..last].find_last_where(reading => not stage.is_met_by(reading)) is none
 }
 
 // If a run that has drained was a wash out of its turn, it's recognized again as if its dose had
@@ -68,7 +94,7 @@ fn Standing.end_run(edit self, recipe: Recipe, edit timeline: Timeline, start: S
   stray = @stray_since(recipe, timeline, start)
   if stray is some(wash) {
     dosed_from = timeline.seconds[start.seen..end].find_where(
-      second => recognizer.has_arrived(recipe, second.readings[0], wash)
+      second => recognizer.has_arrived(recipe, telling(recipe, second), wash)
     )
     @go_back(edit timeline, start)
     @advance_to(recipe, edit timeline, start.seen + (dosed_from else 0), none)
@@ -90,7 +116,7 @@ fn Standing.stray_since(self, recipe: Recipe, timeline: Timeline, start: Standin
     if start.progress[index] < stage.seconds <= @progress[index] { return none }
   }
 
-  readings = timeline.seconds[start.seen..@seen].map(second => second.readings[0])
+  readings = timeline.seconds[start.seen..@seen].map(second => telling(recipe, second))
   start.recognizer.stray_wash(recipe, readings, start.is_full(recipe))
 }
 
@@ -109,7 +135,7 @@ fn Standing.advance_to(edit self, recipe: Recipe, edit timeline: Timeline, end: 
 
 // Looks at the next second, as if it had the right dose for the wash that `dose` names, if any.
 fn Standing.advance(edit self, recipe: Recipe, edit timeline: Timeline, dose: Size?) {
-  reading = with_right_dose(recipe, timeline.seconds[@seen].readings[0], dose)
+  reading = with_right_dose(recipe, telling(recipe, timeline.seconds[@seen]), dose)
   is_up_to_date = @decided == @seen
   was_in_doubt = @recognizer.has_drained or not is_up_to_date
   @seen += 1
@@ -145,10 +171,13 @@ fn Standing.advance(edit self, recipe: Recipe, edit timeline: Timeline, dose: Si
 // next, splitting them would interleave the two, and that would count as out of order.
 fn Standing.decide(edit self, recipe: Recipe, edit timeline: Timeline, stage: Size, dose: Size?) {
   for position in @decided..@seen {
-    reading = with_right_dose(recipe, timeline.seconds[position].readings[0], dose)
-    if recipe.shows_stillness(reading) { continue }
+    second = timeline.seconds[position]
+    if recipe.shows_stillness(telling(recipe, second)) { continue }
+    is_good = second.readings.all(
+      reading => recipe.stages[stage].is_met_by(with_right_dose(recipe, reading, dose))
+    )
+    if is_good { @progress[stage] += 1 }
     timeline.assign(position, stage)
-    if recipe.stages[stage].is_met_by(reading) { @progress[stage] += 1 }
   }
 
   @decided = @seen

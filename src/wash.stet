@@ -33,7 +33,7 @@ pub fn Wash.add(edit self, at: Time, reading: Reading) {
       @backward_readings += 1
       fail Backward {}
     }
-    :same_second => {}
+    :same_second => @tracker.note_row(@recipe, edit @timeline)
     :new_second(_) => @tracker.note_second(@recipe, edit @timeline)
   }
 }
