@@ -5,6 +5,10 @@
   and not for a rinse. So after a short pre-rinse, a warm run that never clears is taken for acid.
 - **What breaks a leak's seconds "in a row"?** Assumed that only clear flow does, or `drain_seconds`
   with no chemical seen. A briefer gap between slugs or in the readings neither counts nor breaks it.
+- **Should a stretch that the sensors missed prevent a pass?** It could hide a wash out of its turn.
+  Assumed not, if it has no rows or no conductivity: it only earns no time. But a wash that two values
+  still show is counted, so chemical that's only standing in the line while the flow meter is out for
+  `settle_seconds` can fail a good wash.
 
 ## Rules that must always hold
 1. A second counts toward a stage only if temperature, flow and strength all meet the recipe in
@@ -40,6 +44,9 @@
 - A wash that failed only by stopping early carries on if the washer does.
 - Several rows in one second earn one second, and only if they all meet the recipe. One row that's
   too strong makes it a second of a leak.
+- A row with no temperature has a say in its stage if it's flowing at a wash's strength, and reads as
+  that wash would at the wrong temperature. One with no flow value has a say if it's chemical at a
+  wash's temperature. No other row with a missing value has one.
 - A second is recognized by its most telling row: a wash's own liquid, or else other chemical, water,
   flow with a value missing, or no flow, in that order. Of equals it's the first. A drain that an
   earlier row of the second completed stands.

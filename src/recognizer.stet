@@ -9,6 +9,7 @@
 // having become anything else. So each run of flow gets a second look, whole, at its drain.
 import ./reading { Reading }
 import ./recipe { Recipe, Stage, fits }
+import ./signs
 
 pub type Recognizer {
   pub readonly current: Size? = none,     // The stage that was last recognized.
@@ -114,7 +115,7 @@ fn votes_needed(recipe: Recipe, stage: Size) -> Int {
 
 pub data Vote { stage: Size, is_deciding: Bool }
 
-// Counts one second of flow that has all three values.
+// Counts one second that can vote.
 pub fn Recognizer.vote(edit self, recipe: Recipe, reading: Reading, is_full: Bool) -> Vote {
   index = @likeliest(recipe.stages, reading, is_full)
   stage = recipe.stages[index]
@@ -125,7 +126,10 @@ pub fn Recognizer.vote(edit self, recipe: Recipe, reading: Reading, is_full: Boo
   is_deciding = count >= votes_needed(recipe, index)
   if is_deciding {
     if @current != index { (@is_dosed, @seconds_run) = (false, count) }
-    (@current, @has_drained, @votes) = (index, false, Map())
+    (@current, @has_drained) = (index, false)
+
+    // A second with no temperature may be the very wash that other seconds have voted for.
+    if reading.temperature is none { @votes[index] = 0 } else { @votes.clear() }
   }
 
   if @current == index and stage.conductivity.level(reading.conductivity) is :within | :high {
@@ -139,13 +143,13 @@ pub fn Recognizer.drain(edit self) { (@has_drained, @votes) = (true, Map()) }
 
 type Liquid = water | chemical_of(stage: Size) | unknown_chemical
 
-// Says what a complete reading is, if it's what a run of its own has settled at.
+// Says what a reading that can vote is, if it's what a run of its own has settled at.
 fn Recognizer.liquid(self, recipe: Recipe, reading: Reading, due: [Size]) -> Liquid {
   stages = recipe.stages
   well_dosed = @nearest(stages, stage => stage.kind is not :rinse and fits(stage, reading))
   if well_dosed is some(index) { return :chemical_of(index) }
 
-  strength = reading.conductivity else panic("the reading is complete")
+  strength = reading.conductivity else panic("the reading can vote")
   if not recipe.is_chemical(strength) { return :water }
 
   for index in due {
@@ -185,7 +189,9 @@ pub fn Recognizer.stray_wash(self, recipe: Recipe, run: [Reading], is_full: Bool
 
   var settled = Liquid.water, votes = Map<Liquid, Int>(), seconds = Map<Liquid, Int>()
   for reading in run {
-    if not reading.is_complete() or recipe.shows_stillness(reading) { continue }
+    // Only its temperature says which wash a misdosed one is.
+    if reading.temperature is none or recipe.shows_stillness(reading) { continue }
+    if not signs.can_vote(recipe, reading) { continue }
     liquid = @liquid(recipe, reading, due)
     votes.increment(liquid)
     seconds.increment(liquid)

@@ -118,6 +118,45 @@ test "a weak hot wash at the log's start reads as a full one does" {
   expect weak.statuses() == right.statuses() and weak.causes == right.causes
 }
 
+test "a wash out of its turn fails even if its flow or its temperature is missing throughout" {
+  (place, stray) = each(
+    (1, Reading { ..acid, temperature: none }),
+    (1, Reading { ..acid, flow: none }),
+    (1, Reading { ..pumped(40.0, 2.5), flow: none }),
+    (3, Reading { ..detergent, temperature: none }),
+    (5, Reading { ..detergent, flow: none }),
+    (5, Reading { ..pumped(70.0, 20.0), flow: none }),
+  )
+  seconds = each(14, 15)
+  finished = report_of(with_run(place, [spell(stray, seconds)]))
+  expect finished.verdict == if seconds == 15 { :failed } else { :passed }
+  expect finished.statuses().any(status => status is :out_of_order(_)) == (seconds == 15)
+  expect finished.times() == full_bars
+}
+
+test "seconds with no temperature can't outvote those that show a wash out of its turn" {
+  flicker: List<Spell> = [spell(Reading { ..acid, temperature: none }, 2), spell(acid, 1)]
+  run = List.filled_by(30, at => flicker[at % 2])
+  finished = report_of(with_run(each(0, 1, 2, 5), run))
+  expect finished.verdict is :failed
+}
+
+test "a probe that fails for a while in a good wash doesn't put it out of order" {
+  stage = each(0..5)
+  right = by_the_book[stage].reading else panic("it has a reading")
+  blind = spell(
+    each(
+      Reading { ..right, temperature: none },
+      Reading { ..right, flow: none },
+      Reading { ..right, conductivity: none },
+    ),
+    100,
+  )
+  var run: List<Spell> = [spell(right, 20), by_the_book[stage]]
+  run.insert(each(0..=2), blind)
+  expect report_of(replacing(stage, run)).verdict is :passed
+}
+
 test "a run that's too brief, or no stronger than a rinse, isn't a wash" {
   expect report_of(with_run(5, [spell(pumped(70.0, 20.0), 14)])).verdict is :passed
   expect report_of(with_run(5, [spell(pumped(70.0, 20.0), 15)])).verdict is :failed

@@ -11,15 +11,37 @@ pub type Sign =
   | incomplete  // Something is flowing, but it can't say what.
   | water
   | chemical
-  | wash  // It has the temperature and the strength of a wash.
+  | wash  // It has all three values, and the temperature and strength of a wash.
 
 pub fn sign(recipe: Recipe, reading: Reading) -> Sign {
-  flow = reading.flow else return :unknown
-  if recipe.is_still(flow) { return :still }
+  if recipe.shows_stillness(reading) { return :still }
+  if not can_vote(recipe, reading) {
+    return if reading.flow is none { :unknown } else { :incomplete }
+  }
 
-  (some(_), some(strength)) = (reading.temperature, reading.conductivity) else return :incomplete
+  if not reading.is_complete() { return :chemical }
   if recipe.stages.any(stage => stage.kind is not :rinse and fits(stage, reading)) { return :wash }
-  if recipe.is_chemical(strength) { :chemical } else { :water }
+  if reading.conductivity is some(strength) and recipe.is_chemical(strength) {
+    :chemical
+  } else {
+    :water
+  }
+}
+
+// A row that lacks a value earns nothing, but its other two may still show a wash. If it had no say
+// then, a failed probe would hide a wash out of its turn.
+pub fn can_vote(recipe: Recipe, reading: Reading) -> Bool {
+  strength = reading.conductivity else return false
+  reading.is_complete() or recipe.stages.any(stage => {
+    shows_it = if reading.temperature is none {
+      reading.flow is not none and stage.conductivity.has(strength)
+    } else {
+      stage.temperature.has(reading.temperature)
+        and (stage.conductivity.has(strength) or recipe.is_chemical(strength))
+    }
+
+    stage.kind is not :rinse and shows_it
+  })
 }
 
 // Returns the row that speaks for a second. If several have the same sign, it's the first.

@@ -31,6 +31,7 @@ test "a wash out of its turn fails, whichever row of each second shows it" {
     still,
     warm_water,
     Reading { ..stray, flow: none },
+    Reading { ..warm_water, flow: none },
     Reading { ..stray, conductivity: none },
   )
   seconds = each(14, 15)

@@ -145,7 +145,7 @@ fn Standing.advance(edit self, recipe: Recipe, edit timeline: Timeline, dose: Si
   }
 
   // It can't vote, but the stage around it has to know why it earned nothing.
-  if not reading.is_complete() {
+  if not signs.can_vote(recipe, reading) {
     if @recognizer.current is some(stage) and not was_in_doubt {
       @decide(recipe, edit timeline, stage, dose)
     }
