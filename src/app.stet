@@ -15,6 +15,12 @@ pub type App {
   pub readonly silence: Duration = 0s,  // How long it has been since the log changed.
   pub read_error: Text? = none,
 }
+  claim @feed.is_faithful()
+  // The bars and the verdict are never stale.
+  claim identical(
+    @report,
+    Report.of(@feed.wash, @is_called_over or is_abandoned(@feed.wash, @silence)),
+  )
 
 pub fn App.new(recipe: Recipe) -> App {
   empty = Feed.new(recipe)
@@ -29,45 +35,49 @@ fn trends_of(wash: Wash, stage: Size) -> List<Trend> {
 pub fn App.wash(self) -> read Wash { @feed.wash }
 
 pub fn App.receive(edit self, log: [u8]) {
+  // The result doesn't depend on what the log held before, or on how long it was silent.
+  claim @feed.is_reading_of(log) and identical(@feed.wash.recipe, old @feed.wash.recipe)
+  claim if not old @is_called_over { identical(@report, Report.of(@feed.wash, false)) }
+
   // Ending one wash by hand mustn't end the next.
   if not @feed.is_continued_by(log) { @is_called_over = false }
 
-  before = @wash().latest_stage()
+  before = @feed.wash.latest_stage()
   @feed.update(log)
   @silence = 0s
-  @follow(before)
-  @refresh()
+
+  // The selection moves when a new stage begins, and otherwise stays where the technician put it.
+  latest = @feed.wash.latest_stage()
+  if latest != before { @selected = latest else 0 }
+
+  @report = report_on(@feed.wash, @is_called_over, @silence)
+  @trends = trends_of(@feed.wash, @selected)
 }
 
 pub fn App.pass_time(edit self, time: Duration) {
-  was_abandoned = @is_abandoned()
+  was_abandoned = is_abandoned(@feed.wash, @silence)
   @silence += time
-  if @is_abandoned() != was_abandoned { @refresh() }
+  if is_abandoned(@feed.wash, @silence) != was_abandoned {
+    @report = report_on(@feed.wash, @is_called_over, @silence)
+  }
 }
 
 pub fn App.toggle_called_over(edit self) {
   @is_called_over = not @is_called_over
-  @refresh()
+  @report = report_on(@feed.wash, @is_called_over, @silence)
 }
 
 pub fn App.select(edit self, stage: Size) {
   if stage == @selected { return }
   @selected = stage
-  @refresh()
+  @trends = trends_of(@feed.wash, stage)
 }
 
 // The logger has stopped in the middle of a wash.
-fn App.is_abandoned(self) -> Bool {
-  @feed.wash.activity() is not :waiting and @silence.seconds() >= @feed.wash.recipe.end_seconds
+fn is_abandoned(wash: Wash, silence: Duration) -> Bool {
+  wash.activity() is not :waiting and silence.seconds() >= wash.recipe.end_seconds
 }
 
-fn App.refresh(edit self) {
-  @report = Report.of(@wash(), @is_called_over or @is_abandoned())
-  @trends = trends_of(@wash(), @selected)
-}
-
-// The selection moves when a new stage begins, and otherwise stays where the technician put it.
-fn App.follow(edit self, before: Size?) {
-  latest = @wash().latest_stage()
-  if latest != before { @selected = latest else 0 }
+fn report_on(wash: Wash, is_called_over: Bool, silence: Duration) -> Report {
+  Report.of(wash, is_called_over or is_abandoned(wash, silence))
 }

@@ -1,6 +1,7 @@
 // Feeds a wash from the contents of a log that keeps changing.
 import ./recipe { Recipe }
 import ./rows { Columns, Problem }
+import ./timeline { adds_row, is_backward }
 import ./wash { Wash }
 
 pub data BadLine { number: Int, problem: Problem }
@@ -19,28 +20,96 @@ pub fn Feed.new(take recipe: Recipe) -> Feed { Feed { wash: Wash.new(recipe) } }
 
 pub fn Feed.is_continued_by(self, contents: [u8]) -> Bool { contents.starts_with(@consumed) }
 
+// What a new feed makes of these whole lines, taken one at a time.
+spec fn fed_lines(recipe: Recipe, lines: [u8]) -> Feed? {
+  if lines.is_empty() { return Feed.new(recipe) }
+  start = whole_lines(lines[..lines.size - 1]).size
+  with_line(try fed_lines(recipe, lines[..start]), lines[start..])
+}
+
+spec fn whole_lines(log: [u8]) -> [u8] {
+  claim result.is_prefix_of(log)
+
+  log[..(log.find_last('\n') else -1) + 1]
+}
+
+fn with_line(feed: Feed, line: [u8]) -> Feed? {
+  var next = copy feed
+  next.add_line(line)
+  next
+}
+
+// All that's in the feed follows from its recipe and this log, and not from how the log arrived.
+pub spec fn Feed.is_reading_of(self, log: [u8]) -> Bool {
+  @consumed == whole_lines(log)
+    and @has_unfinished_line == (@consumed.size < log.size)
+    and @is_faithful()
+}
+
+// The feed is what a new one would make of the lines that it has consumed.
+pub spec fn Feed.is_faithful(self) -> Bool {
+  fed_lines(@wash.recipe, @consumed) is some(fresh)
+    and identical(fresh, Feed { ..self, has_unfinished_line: false })
+    and @consumed == whole_lines(@consumed)
+}
+
+// A log gives the same wash and warnings, however it grew, shrank or was replaced on the way.
+pub proof fn one_log_one_result(watched: Feed, opened: Feed, log: [u8]) {
+  require identical(watched.wash.recipe, opened.wash.recipe)
+  require watched.is_reading_of(log), opened.is_reading_of(log)
+  claim identical(watched, opened)
+}
+
 // Takes the whole log as it now stands. If it has done anything but grow, the wash starts afresh,
 // so that an old verdict never stands for a new log.
 pub fn Feed.update(edit self, contents: [u8]) {
+  claim if (old self).is_faithful() { @is_reading_of(contents) }
+  claim identical(@wash.recipe, old @wash.recipe)
+
   if not @is_continued_by(contents) { self = Feed.new(@wash.recipe) }
+  @has_unfinished_line = false
 
   // A line waits for its ending, since "1" may be the start of "12.5".
   var rest = contents[@consumed.size..]
   while rest.find('\n') is some(end) {
-    @line_count += 1
-    @add_line(rest[..end].trim()) catch problem {
-      @bad_line_count += 1
-      @first_bad_line = @first_bad_line else BadLine { number: @line_count, problem }
-    }
+    invariant @consumed + rest == contents and not @has_unfinished_line
+    invariant identical(@wash.recipe, old @wash.recipe)
+    invariant if (old self).is_faithful() { @is_faithful() }
 
-    @consumed.extend(rest[..end + 1])
+    @add_line(rest[..end + 1])
     rest = rest[end + 1..]
   }
 
   @has_unfinished_line = not rest.is_empty()
 }
 
+// Takes a line with its ending.
 fn Feed.add_line(edit self, line: [u8]) {
+  // A row that parses reaches the wash unchanged, unless it goes back in time. No other line adds
+  // anything.
+  claim if old @columns is some(columns)
+      and not line.trim().is_empty()
+      and columns.parse(line.trim()) returns (at, reading)
+      and not is_backward(old @wash.timeline.seconds, at) {
+    adds_row(old @wash.timeline.seconds, @wash.timeline.seconds, at, reading)
+  } else {
+    identical(@wash.timeline, old @wash.timeline)
+  }
+
+  claim @consumed == old @consumed + line
+  claim identical(@wash.recipe, old @wash.recipe)
+  claim @has_unfinished_line == old @has_unfinished_line
+
+  @line_count += 1
+  @read_line(line.trim()) catch problem {
+    @bad_line_count += 1
+    @first_bad_line = @first_bad_line else BadLine { number: @line_count, problem }
+  }
+
+  @consumed.extend(line)
+}
+
+fn Feed.read_line(edit self, line: [u8]) {
   if line.is_empty() { return }
 
   if @columns is some(columns) {
