@@ -41,6 +41,16 @@ spec fn is_in_order(seconds: [Second], index: Int) -> Bool {
   }
 }
 
+pub spec fn is_ascending(seconds: [Second], stage_count: Int) -> Bool {
+  every later in 0..seconds.size {
+    every earlier in 0..later {
+      if seconds[earlier].stage is some(first) and seconds[later].stage is some(next) {
+        next >= min(first, stage_count)
+      }
+    }
+  }
+}
+
 // Returns a later stage of the recipe that ran before some second of this one, if there is one.
 pub fn overtaken_by(timeline: Timeline, index: Size) -> Size? {
   claim (result is none) == is_in_order(timeline.seconds, index)
@@ -55,6 +65,9 @@ pub fn passes(recipe: Recipe, timeline: Timeline) -> Bool {
     good_seconds(timeline.seconds, index, stage) >= stage.seconds
       and is_in_order(timeline.seconds, index)
   }
+
+  // A wash never passes if a second of one stage follows a second of a later one.
+  claim if result { is_ascending(timeline.seconds, recipe.stages.size) }
 
   // A skipped stage never passes.
   claim every index in 0..recipe.stages.size {

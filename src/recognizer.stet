@@ -10,13 +10,14 @@
 import ./reading { Reading }
 import ./recipe { Recipe, Stage, fits }
 import ./signs
+import ./stretches { is_only_like, is_wash, time_to_settle }
 
 pub type Recognizer {
   pub readonly current: Size? = none,     // The stage that was last recognized.
   pub readonly has_drained: Bool = true,  // The line has emptied since then.
   is_dosed: Bool = false,                 // The current stage has reached its strength.
   seconds_run: Int = 0,                   // The votes that the current stage has had.
-  votes: Map<Size, Int> = Map(),
+  votes: Map<Size, Size> = Map(),
 }
 
 pub fn Recognizer.new() -> Recognizer { Recognizer {} }
@@ -113,10 +114,28 @@ fn votes_needed(recipe: Recipe, stage: Size) -> Int {
   min(recipe.settle_seconds, recipe.stages[stage].seconds)
 }
 
+pub spec fn Recognizer.votes_for(self, stage: Size) -> Size { @votes.get(stage) else 0 }
+
 pub data Vote { stage: Size, is_deciding: Bool }
 
 // Counts one second that can vote.
 pub fn Recognizer.vote(edit self, recipe: Recipe, reading: Reading, is_full: Bool) -> Vote {
+  // A wash at its own temperature and strength always gets the vote, and enough votes decide.
+  claim every wash in 0..recipe.stages.size {
+    if is_wash(recipe, wash) and is_only_like(recipe, reading, wash) { result.stage == wash }
+  }
+
+  claim result.stage < recipe.stages.size
+  claim result.is_deciding
+    == ((old self).votes_for(result.stage) + 1 >= time_to_settle(recipe, result.stage))
+  claim if result.is_deciding {
+    @current == result.stage and not @has_drained
+  } else {
+    @votes_for(result.stage) == (old self).votes_for(result.stage) + 1
+      and @current == old @current
+      and @has_drained == old @has_drained
+  }
+
   index = @likeliest(recipe.stages, reading, is_full)
   stage = recipe.stages[index]
   count = (@votes.get(index) else 0) + 1

@@ -3,6 +3,7 @@ import ./clock
 import ./faults
 import ./judge
 import ./leaks { Leak }
+import ./stretches
 import ./wash { Wash }
 
 pub type Status =
@@ -137,6 +138,12 @@ pub fn Report.of(wash: Wash, is_called_over: Bool = false) -> Report {
 
   // A line that took in chemical after its last rinse never passes.
   claim if leaks.took_in_chemical(wash.recipe, wash.timeline.seconds) { result.verdict is :failed }
+
+  // A wash that the readings show out of its turn never passes, whatever it was taken for.
+  claim if wash.recipe.drain_seconds > 1 and result.verdict is :passed {
+    stretches.has_stretches_in_turn(wash.recipe, wash.timeline.seconds)
+      and not stretches.has_swapped_washes(wash.recipe, wash.timeline.seconds)
+  }
 
   is_over = is_called_over or has_ended(wash)
   bars = List.filled_by(wash.recipe.stages.size, index => bar(wash, index, is_over))

@@ -1,6 +1,7 @@
 // What a row shows of the line, and which of a second's rows speaks for it.
 import ./reading { Reading }
 import ./recipe { Recipe, fits }
+import ./stretches { holds_wash, is_flowing, is_like, is_only_like }
 import ./timeline { Second }
 
 // Of a second's rows, the one with the sign that's latest here decides its stage. So an air slug
@@ -14,6 +15,10 @@ pub type Sign =
   | wash  // It has all three values, and the temperature and strength of a wash.
 
 pub fn sign(recipe: Recipe, reading: Reading) -> Sign {
+  claim (result is :wash)
+    == (is_flowing(recipe, reading)
+      and recipe.stages.any(stage => stage.kind is not :rinse and is_like(reading, stage)))
+
   if recipe.shows_stillness(reading) { return :still }
   if not can_vote(recipe, reading) {
     return if reading.flow is none { :unknown } else { :incomplete }
@@ -46,12 +51,25 @@ pub fn can_vote(recipe: Recipe, reading: Reading) -> Bool {
 
 // Returns the row that speaks for a second. If several have the same sign, it's the first.
 pub fn telling(recipe: Recipe, second: Second) -> Reading {
+  // No other row can hide one that shows a wash.
+  claim every wash in 0..recipe.stages.size {
+    if holds_wash(recipe, second.readings, wash) {
+      is_flowing(recipe, result) and is_only_like(recipe, result, wash)
+    }
+  }
+
   if second.readings.size == 1 { return second.readings[0] }
   second.readings.max_by(reading => Int(sign(recipe, reading))) else panic("a second has a row")
 }
 
 // Whether a second's last row took over as the one that speaks for it.
 pub fn is_outranked(recipe: Recipe, second: Second) -> Bool {
+  claim every wash in 0..recipe.stages.size {
+    if not result and holds_wash(recipe, second.readings, wash) {
+      holds_wash(recipe, second.readings[..second.readings.size - 1], wash)
+    }
+  }
+
   last = second.readings.size - 1
   rank = Int(sign(recipe, second.readings[last]))
 

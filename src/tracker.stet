@@ -1,8 +1,11 @@
 // Follows the timeline as it grows, and gives each second of flow to a stage.
+part proofs/tracker
+
 import ./recipe { Recipe }
 import ./recognizer { Recognizer, with_right_dose }
 import ./signs { telling }
-import ./timeline { Second, Timeline }
+import ./stretches { holds_wash, misses_no_stretch, time_to_settle }
+import ./timeline { Second, Timeline, has_same_rows }
 
 pub type Activity =
   | waiting  // Nothing has flowed yet.
@@ -23,6 +26,7 @@ type Standing {
   // bars and the verdict are worked out from the timeline.
   progress: List<Int>,
 }
+  claim @decided <= @seen
 
 // The flow since the last drain. `checkpoint` is from before its latest second. It only moves up
 // when it's used, so a log with one row a second doesn't pay for it.
@@ -45,6 +49,12 @@ pub fn Tracker.still_seconds(self, timeline: Timeline) -> Int {
 
 // Takes in the timeline's last second.
 pub fn Tracker.note_second(edit self, recipe: Recipe, edit timeline: Timeline) {
+  claim has_same_rows(timeline.seconds, old timeline.seconds)
+  claim if recipe.drain_seconds > 1
+      and (old self).has_reached(recipe, old timeline.seconds, old timeline.seconds.size - 1) {
+    @has_followed(recipe, timeline.seconds)
+  }
+
   position = timeline.seconds.size - 1
   reading = telling(recipe, timeline.seconds[position])
   if recipe.shows_stillness(reading) {
@@ -55,24 +65,37 @@ pub fn Tracker.note_second(edit self, recipe: Recipe, edit timeline: Timeline) {
   } else {
     if reading.flow is not none { @still_from = none }
     if @run is none {
-      (@now.decided, @now.seen) = (position, position)
+      @now = Standing { ..@now, decided: position, seen: position }
+      proof skip_is_sound(@now, old @now, recipe, timeline.seconds, timeline.seconds)
       @run = Run { start: @now, checkpoint: @now }
     }
   }
 
-  if @run is not none { @now.advance(recipe, edit timeline, none) }
+  if @run is some(run) {
+    spec before = timeline.seconds
+    @now.advance_to(recipe, edit timeline, position + 1, none)
+    proof stays_sound(run.start, recipe, timeline.seconds, before)
+    proof stays_sound(run.checkpoint, recipe, timeline.seconds, before)
+  }
 }
 
-// Takes in one more row of that second. If it changes what the second shows, the second is
-// recognized again. But a drain that an earlier row completed stands.
-pub fn Tracker.note_row(edit self, recipe: Recipe, edit timeline: Timeline) {
-  position = timeline.seconds.size - 1
-  second = timeline.seconds[position]
-  if not (signs.is_outranked(recipe, second) or is_just_spoiled(recipe, second)) { return }
+// Whether a second's last row changes what it shows, so that it has to be recognized again.
+pub fn needs_revision(recipe: Recipe, second: Second) -> Bool {
+  signs.is_outranked(recipe, second) or is_just_spoiled(recipe, second)
+}
+
+// Recognizes the last second again. But a drain that an earlier row of it completed stands.
+pub fn Tracker.revise_second(edit self, recipe: Recipe, edit timeline: Timeline) {
+  claim has_same_rows(timeline.seconds, old timeline.seconds)
+  claim if recipe.drain_seconds > 1 and (old self).can_go_back(recipe, old timeline.seconds) {
+    @has_followed(recipe, timeline.seconds)
+  }
 
   if edit @run is some(run) {
     @now.go_back(edit timeline, run.checkpoint)
-    @now.advance_to(recipe, edit timeline, position, none)
+    proof stays_sound(@now, recipe, timeline.seconds, old timeline.seconds)
+    @now.advance_to(recipe, edit timeline, timeline.seconds.size - 1, none)
+    proof stays_sound(run.start, recipe, timeline.seconds, old timeline.seconds)
     run.checkpoint = @now
   }
 
@@ -90,6 +113,15 @@ fn is_just_spoiled(recipe: Recipe, second: Second) -> Bool {
 // If a run that has drained was a wash out of its turn, it's recognized again as if its dose had
 // been right. The timeline keeps the true readings, so that earns no time.
 fn Standing.end_run(edit self, recipe: Recipe, edit timeline: Timeline, start: Standing) {
+  claim @decided == @seen == old @seen
+  claim has_same_rows(timeline.seconds, old timeline.seconds)
+  claim if (old self).is_sound(recipe, old timeline.seconds)
+      and start.is_sound(recipe, old timeline.seconds)
+      and start.seen <= @seen
+      and is_clear(recipe, old timeline.seconds, max(@seen - 1, 0), @seen) {
+    @is_sound(recipe, timeline.seconds)
+  }
+
   end = @seen
   stray = @stray_since(recipe, timeline, start)
   if stray is some(wash) {
@@ -97,10 +129,12 @@ fn Standing.end_run(edit self, recipe: Recipe, edit timeline: Timeline, start: S
       second => recognizer.has_arrived(recipe, telling(recipe, second), wash)
     )
     @go_back(edit timeline, start)
+    proof stays_sound(self, recipe, timeline.seconds, old timeline.seconds)
     @advance_to(recipe, edit timeline, start.seen + (dosed_from else 0), none)
     @advance_to(recipe, edit timeline, end, wash)
   }
 
+  spec (earlier, before) = (self, timeline.seconds)
   if not @recognizer.has_drained and @recognizer.current is some(stage) {
     @decide(recipe, edit timeline, stage, stray)
   }
@@ -108,6 +142,7 @@ fn Standing.end_run(edit self, recipe: Recipe, edit timeline: Timeline, start: S
   @decided = end
   @recognizer.drain()
   if @activity is not :waiting { @activity = :drained }
+  proof skip_is_sound(self, earlier, recipe, timeline.seconds, before)
 }
 
 fn Standing.stray_since(self, recipe: Recipe, timeline: Timeline, start: Standing) -> Size? {
@@ -125,16 +160,31 @@ fn Standing.is_full(self, recipe: Recipe) -> Bool {
 }
 
 fn Standing.go_back(edit self, edit timeline: Timeline, earlier: Standing) {
+  claim identical(self, earlier)
+  claim keeps_stages(timeline.seconds, old timeline.seconds, earlier.decided)
+
   for position in earlier.decided..@decided { timeline.assign(position, none) }
   self = earlier
 }
 
 fn Standing.advance_to(edit self, recipe: Recipe, edit timeline: Timeline, end: Size, dose: Size?) {
-  while @seen < end { @advance(recipe, edit timeline, dose) }
+  claim @seen == max(end, old @seen) and @decided >= old @decided
+  claim keeps_stages(timeline.seconds, old timeline.seconds, old @decided)
+  claim if (old self).is_sound(recipe, old timeline.seconds) { @is_sound(recipe, timeline.seconds) }
+
+  while @seen < end {
+    spec (earlier, before) = (self, timeline.seconds)
+    @advance(recipe, edit timeline, dose)
+    proof step_is_sound(self, earlier, recipe, timeline.seconds, before)
+  }
 }
 
 // Looks at the next second, as if it had the right dose for the wash that `dose` names, if any.
 fn Standing.advance(edit self, recipe: Recipe, edit timeline: Timeline, dose: Size?) {
+  claim @decided >= old @decided
+  claim keeps_stages(timeline.seconds, old timeline.seconds, old @decided)
+  claim @is_step_from(old self, recipe, timeline.seconds)
+
   reading = with_right_dose(recipe, telling(recipe, timeline.seconds[@seen]), dose)
   is_up_to_date = @decided == @seen
   was_in_doubt = @recognizer.has_drained or not is_up_to_date
@@ -170,6 +220,14 @@ fn Standing.advance(edit self, recipe: Recipe, edit timeline: Timeline, dose: Si
 // The undecided seconds always go together. If the readings flicker as one stage gives way to the
 // next, splitting them would interleave the two, and that would count as out of order.
 fn Standing.decide(edit self, recipe: Recipe, edit timeline: Timeline, stage: Size, dose: Size?) {
+  claim identical(self, Standing { ..old self, decided: old @seen, progress: @progress })
+  claim has_same_rows(timeline.seconds, old timeline.seconds)
+  claim every position, second in old timeline.seconds {
+    is_taken =
+      old @decided <= position < @seen and not recipe.shows_stillness(telling(recipe, second))
+    timeline.seconds[position].stage == if is_taken { stage } else { second.stage }
+  }
+
   for position in @decided..@seen {
     second = timeline.seconds[position]
     if recipe.shows_stillness(telling(recipe, second)) { continue }

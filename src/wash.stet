@@ -1,6 +1,7 @@
 // One wash as it unfolds: its readings, and the stage that each second was recognized as.
 import ./reading { Reading }
 import ./recipe { Recipe }
+import ./stretches { misses_no_stretch }
 import ./timeline { Time, Timeline, adds_row, is_backward }
 import ./tracker { Activity, Tracker }
 
@@ -10,6 +11,9 @@ pub type Wash {
   tracker: Tracker,
   backward_readings: Int = 0,
 }
+  claim if @recipe.drain_seconds > 1 { @tracker.has_followed(@recipe, @timeline.seconds) }
+  // A wash at its own temperature and strength is always recognized, however the log goes on.
+  claim if @recipe.drain_seconds > 1 { misses_no_stretch(@recipe, @timeline.seconds) }
 
 pub fn Wash.new(take recipe: Recipe) -> Wash { Wash { tracker: Tracker.new(recipe), recipe } }
 
@@ -33,9 +37,19 @@ pub fn Wash.add(edit self, at: Time, reading: Reading) {
       @backward_readings += 1
       fail Backward {}
     }
-    :same_second => @tracker.note_row(@recipe, edit @timeline)
-    :new_second(_) => @tracker.note_second(@recipe, edit @timeline)
+    :same_second => {
+      proof tracker.survives_new_row(@tracker, @recipe, @timeline.seconds, old @timeline.seconds)
+      if tracker.needs_revision(@recipe, @timeline.seconds[@timeline.seconds.size - 1]) {
+        @tracker.revise_second(@recipe, edit @timeline)
+      }
+    }
+    :new_second(_) => {
+      proof tracker.survives_new_second(@tracker, @recipe, @timeline.seconds, old @timeline.seconds)
+      @tracker.note_second(@recipe, edit @timeline)
+    }
   }
+
+  proof tracker.gives_every_stretch(@tracker, @recipe, @timeline.seconds)
 }
 
 pub fn Wash.activity(self) -> Activity { @tracker.activity() }
