@@ -1,5 +1,6 @@
 // The rules that have to hold of any recipe, tried on drawn ones.
 import json
+import ./course
 import ./reading { Reading, Value }
 import ./recipe { Kind, Range, Recipe, Stage }
 import ./report { Report }
@@ -110,10 +111,14 @@ fn with_run(recipe: Recipe, parts: [List<Spell>], place: Size, run: Spell) -> Re
 
 test "a wash that follows any recipe passes, and loses no second" (plan: Plan) {
   (recipe, steps) = plan.accepted()
-  shown = Report.of(wash_of(joined(good_parts(recipe, steps)), recipe))
+  done = wash_of(joined(good_parts(recipe, steps)), recipe)
+  shown = Report.of(done)
   expect shown.verdict is :passed and shown.causes.is_empty()
   expect shown.bars.map(bar => Int(bar.earned))
     == steps.map(step => step.seconds + step.extra_seconds)
+
+  // The proof that it passes has this for its condition.
+  claim course.follows_recipe(recipe, done.timeline.seconds)
 }
 
 // Strengths in halves of a mS/cm, from above what any of these recipes takes for water.

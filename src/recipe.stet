@@ -63,8 +63,15 @@ pub fn Stage.is_met_by(self, reading: Reading) -> Bool {
     and @conductivity.has(reading.conductivity)
 }
 
+pub spec fn is_like(reading: Reading, stage: Stage) -> Bool {
+  is_between(reading.temperature, stage.temperature)
+    and is_between(reading.conductivity, stage.conductivity)
+}
+
 // Flow is left out, since it says how well a stage is going, and not which one it is.
 pub fn fits(stage: Stage, reading: Reading) -> Bool {
+  claim result == is_like(reading, stage)
+
   stage.temperature.has(reading.temperature) and stage.conductivity.has(reading.conductivity)
 }
 
@@ -84,7 +91,21 @@ pub fn Recipe.is_still(self, flow: Value) -> Bool {
 }
 
 pub fn Recipe.shows_stillness(self, reading: Reading) -> Bool {
+  // Flow that a stage accepts is never taken for none.
+  claim every stage in @stages {
+    if is_between(reading.flow, stage.flow) { not result }
+  }
+
+  prove every stage in @stages { stage.flow.min / 10.0 <= stage.flow.min } by {
+    tenth_is_less(stage.flow.min)
+  }
+
   reading.flow is some(flow) and @is_still(flow)
+}
+
+proof fn tenth_is_less(flow: Value) {
+  require flow > 0.0
+  claim flow / 10.0 <= flow
 }
 
 // Whether a conductivity is stronger than any rinse allows. A recipe with no rinse doesn't say what
@@ -108,7 +129,21 @@ pub LookAlikes is Shown {
   }
 }
 
+pub spec fn Recipe.has_no_look_alikes(self) -> Bool {
+  opaque
+
+  every second in 0..@stages.size {
+    every first in 0..second {
+      @stages[first].kind == @stages[second].kind or every reading: Reading {
+        not (is_like(reading, @stages[first]) and is_like(reading, @stages[second]))
+      }
+    }
+  }
+}
+
 pub fn Recipe.parse(source: [u8]) -> Recipe {
+  claim if succeeds { result.has_no_look_alikes() }
+
   recipe = json.decode_strict<Recipe>(source)
   for index, second in recipe.stages {
     for first in recipe.stages[..index] {

@@ -8,14 +8,14 @@
 // A misdosed wash out of its turn looks like milk, leftovers or mixing until it drains without
 // having become anything else. So each run of flow gets a second look, whole, at its drain.
 import ./reading { Reading }
-import ./recipe { Recipe, Stage, fits }
+import ./recipe { Recipe, Stage, fits, is_like }
 import ./signs
 import ./stretches { is_only_like, is_wash, time_to_settle }
 
 pub type Recognizer {
   pub readonly current: Size? = none,     // The stage that was last recognized.
   pub readonly has_drained: Bool = true,  // The line has emptied since then.
-  is_dosed: Bool = false,                 // The current stage has reached its strength.
+  pub readonly is_dosed: Bool = false,    // The current stage has reached its strength.
   seconds_run: Int = 0,                   // The votes that the current stage has had.
   votes: Map<Size, Size> = Map(),
 }
@@ -28,7 +28,7 @@ fn is_misdosed(stage: Stage, reading: Reading) -> Bool {
     and not stage.conductivity.has(reading.conductivity)
 }
 
-fn Recognizer.next(self) -> Int {
+pub fn Recognizer.next(self) -> Int {
   if @current is some(index) { index + 1 } else { 0 }
 }
 
@@ -46,6 +46,22 @@ fn Recognizer.nearest(self, stages: [Stage], is_match: fn(Stage) -> Bool) -> Siz
   stages.find_last_where(is_match)
 }
 
+pub spec fn Recognizer.goes_on(self, stages: [Stage], reading: Reading) -> Bool {
+  not @has_drained
+    and @current is some(index)
+    and index < stages.size
+    and is_like(reading, stages[index])
+}
+
+pub spec fn Recognizer.moves_on(self, stages: [Stage], reading: Reading, is_full: Bool) -> Bool {
+  has_ended = @current is none
+    or if @has_drained { is_full } else { @is_dosed and not @goes_on(stages, reading) }
+  has_ended
+    and stages.get(@next()) is some(due)
+    and is_like(reading, due)
+    and every stage in stages { stage.kind == due.kind or not is_like(reading, stage) }
+}
+
 // Returns the stage that a reading resembles. `is_full` says whether the current stage has earned
 // all its time. The first rule that applies wins.
 fn Recognizer.likeliest(self, stages: [Stage], reading: Reading, is_full: Bool) -> Size {
@@ -54,6 +70,10 @@ fn Recognizer.likeliest(self, stages: [Stage], reading: Reading, is_full: Bool) 
   claim if stages.any(stage => stage.kind is not :rinse and fits(stage, reading)) {
     result < stages.size and fits(stages[result], reading)
   }
+
+  // A stage goes on while it fits, and then gives way to the next one.
+  claim if @goes_on(stages, reading) { result == @current }
+  claim if @moves_on(stages, reading, is_full) { result == @next() }
 
   // A stage that's still in the line goes on, and one that stopped short may resume.
   ongoing = if @has_drained and is_full { none } else { @current }
@@ -118,23 +138,43 @@ pub spec fn Recognizer.votes_for(self, stage: Size) -> Size { @votes.get(stage) 
 
 pub data Vote { stage: Size, is_deciding: Bool }
 
+// A wash at its own temperature and strength always gets the vote, and enough votes decide.
+pub spec fn Recognizer.has_voted(
+  self,
+  earlier: Recognizer,
+  recipe: Recipe,
+  reading: Reading,
+  is_full: Bool,
+  vote: Vote,
+) -> Bool {
+  count = earlier.votes_for(vote.stage) + 1
+  vote.stage < recipe.stages.size
+    and (every wash in 0..recipe.stages.size {
+      if is_wash(recipe, wash) and is_only_like(recipe, reading, wash) { vote.stage == wash }
+    })
+    and (not earlier.goes_on(recipe.stages, reading) or vote.stage == earlier.current)
+    and (not earlier.moves_on(recipe.stages, reading, is_full) or vote.stage == earlier.next())
+    and vote.is_deciding == (count >= time_to_settle(recipe, vote.stage))
+    and (if vote.is_deciding {
+      @current == vote.stage and not @has_drained
+    } else {
+      @votes_for(vote.stage) == count
+        and @current == earlier.current
+        and @has_drained == earlier.has_drained
+    })
+    and (every other: Size {
+      other == vote.stage or @votes_for(other) <= earlier.votes_for(other)
+    })
+    and if @current == vote.stage {
+      @is_dosed or not is_like(reading, recipe.stages[vote.stage])
+    } else {
+      @is_dosed == earlier.is_dosed
+    }
+}
+
 // Counts one second that can vote.
 pub fn Recognizer.vote(edit self, recipe: Recipe, reading: Reading, is_full: Bool) -> Vote {
-  // A wash at its own temperature and strength always gets the vote, and enough votes decide.
-  claim every wash in 0..recipe.stages.size {
-    if is_wash(recipe, wash) and is_only_like(recipe, reading, wash) { result.stage == wash }
-  }
-
-  claim result.stage < recipe.stages.size
-  claim result.is_deciding
-    == ((old self).votes_for(result.stage) + 1 >= time_to_settle(recipe, result.stage))
-  claim if result.is_deciding {
-    @current == result.stage and not @has_drained
-  } else {
-    @votes_for(result.stage) == (old self).votes_for(result.stage) + 1
-      and @current == old @current
-      and @has_drained == old @has_drained
-  }
+  claim @has_voted(old self, recipe, reading, is_full, result)
 
   index = @likeliest(recipe.stages, reading, is_full)
   stage = recipe.stages[index]

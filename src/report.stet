@@ -1,5 +1,6 @@
 // How a wash stands: each stage's bar and status, the verdict, and its likely causes.
 import ./clock
+import ./course
 import ./faults
 import ./judge
 import ./leaks { Leak }
@@ -143,6 +144,13 @@ pub fn Report.of(wash: Wash, is_called_over: Bool = false) -> Report {
   claim if wash.recipe.drain_seconds > 1 and result.verdict is :passed {
     stretches.has_stretches_in_turn(wash.recipe, wash.timeline.seconds)
       and not stretches.has_swapped_washes(wash.recipe, wash.timeline.seconds)
+  }
+
+  // A wash that follows any recipe passes.
+  claim if wash.recipe.has_no_look_alikes()
+      and course.follows_recipe(wash.recipe, wash.timeline.seconds)
+      and not wash.has_lost_order() {
+    result.verdict is :passed
   }
 
   is_over = is_called_over or has_ended(wash)

@@ -1,7 +1,7 @@
 // What a row shows of the line, and which of a second's rows speaks for it.
 import ./reading { Reading }
-import ./recipe { Recipe, fits }
-import ./stretches { holds_wash, is_flowing, is_like, is_only_like }
+import ./recipe { Recipe, fits, is_like, meets_all_three }
+import ./stretches { holds_wash, is_flowing, is_only_like }
 import ./timeline { Second }
 
 // Of a second's rows, the one with the sign that's latest here decides its stage. So an air slug
@@ -15,6 +15,13 @@ pub type Sign =
   | wash  // It has all three values, and the temperature and strength of a wash.
 
 pub fn sign(recipe: Recipe, reading: Reading) -> Sign {
+  claim (result is :still) == recipe.shows_stillness(reading)
+  claim every stage in recipe.stages {
+    if recipe.has_no_look_alikes() and meets_all_three(reading, stage) {
+      result == if stage.kind is :rinse { :water } else { :wash }
+    }
+  }
+
   claim (result is :wash)
     == (is_flowing(recipe, reading)
       and recipe.stages.any(stage => stage.kind is not :rinse and is_like(reading, stage)))
@@ -51,6 +58,8 @@ pub fn can_vote(recipe: Recipe, reading: Reading) -> Bool {
 
 // Returns the row that speaks for a second. If several have the same sign, it's the first.
 pub fn telling(recipe: Recipe, second: Second) -> Reading {
+  claim any row in second.readings { identical(row, result) }
+
   // No other row can hide one that shows a wash.
   claim every wash in 0..recipe.stages.size {
     if holds_wash(recipe, second.readings, wash) {
@@ -64,6 +73,12 @@ pub fn telling(recipe: Recipe, second: Second) -> Reading {
 
 // Whether a second's last row took over as the one that speaks for it.
 pub fn is_outranked(recipe: Recipe, second: Second) -> Bool {
+  claim if second.readings.size > 1
+      and sign(recipe, second.readings[0])
+        == sign(recipe, second.readings[second.readings.size - 1]) {
+    not result
+  }
+
   claim every wash in 0..recipe.stages.size {
     if not result and holds_wash(recipe, second.readings, wash) {
       holds_wash(recipe, second.readings[..second.readings.size - 1], wash)

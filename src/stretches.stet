@@ -1,15 +1,10 @@
 // What the readings alone say about a wash's liquid, for claims that don't trust recognition.
 import ./reading { Reading }
-import ./recipe { Recipe, Stage, is_between }
+import ./recipe { Recipe, is_like }
 import ./timeline { Second }
 
 pub spec fn is_flowing(recipe: Recipe, reading: Reading) -> Bool {
   reading.flow is some(flow) and recipe.stages.any(stage => flow >= stage.flow.min / 10.0)
-}
-
-pub spec fn is_like(reading: Reading, stage: Stage) -> Bool {
-  is_between(reading.temperature, stage.temperature)
-    and is_between(reading.conductivity, stage.conductivity)
 }
 
 pub spec fn is_wash(recipe: Recipe, index: Int) -> Bool {

@@ -50,7 +50,11 @@ pub fn Timeline.record(edit self, at: Time, reading: Reading) -> Recorded {
   claim match result {
     :new_second(index) => index == old @seconds.size
       and identical(@seconds, old @seconds + [Second { at, readings: [reading], stage: none }])
-    :same_second => @seconds.size == old @seconds.size
+    :same_second => @seconds.size == old @seconds.size > 0
+      and identical(
+        @seconds,
+        (old @seconds).with_item_at(@seconds.size - 1, @seconds[@seconds.size - 1]),
+      )
       and every position, second in @seconds { second.stage == (old @seconds)[position].stage }
     :backward => identical(@seconds, old @seconds)
   }
@@ -71,6 +75,11 @@ pub fn Timeline.assign(edit self, index: Size, stage: Size?) {
   require index < @seconds.size
 
   // Nothing changes but that second's stage.
+  claim identical(@seconds, (old @seconds).with_item_at(index, Second {
+    ..(old @seconds)[index],
+    stage,
+  }))
+
   claim has_same_rows(@seconds, old @seconds)
   claim every position, second in @seconds {
     second.stage == if position == index { stage } else { (old @seconds)[position].stage }

@@ -1,8 +1,11 @@
 // Follows the timeline as it grows, and gives each second of flow to a stage.
-part proofs/tracker
+part proofs/good_wash, proofs/tracker
 
-import ./recipe { Recipe }
-import ./recognizer { Recognizer, with_right_dose }
+import ./course { Course, course_of, follows_recipe, is_faultless, is_still, is_unlike, meets }
+import ./judge { good_seconds, is_ascending }
+import ./reading { Reading }
+import ./recipe { Recipe, is_like, meets_all_three }
+import ./recognizer { Recognizer, Vote, with_right_dose }
 import ./signs { telling }
 import ./stretches { holds_wash, misses_no_stretch, time_to_settle }
 import ./timeline { Second, Timeline, has_same_rows }
@@ -55,8 +58,31 @@ pub fn Tracker.note_second(edit self, recipe: Recipe, edit timeline: Timeline) {
     @has_followed(recipe, timeline.seconds)
   }
 
+  claim if (old self).is_in_step(recipe, old timeline.seconds, timeline.seconds.size - 1) {
+    @is_in_step(recipe, timeline.seconds, timeline.seconds.size)
+  }
+
   position = timeline.seconds.size - 1
   reading = telling(recipe, timeline.seconds[position])
+  spec course = course_of(recipe, timeline.seconds, position) else Course {}
+  spec next = course_of(recipe, timeline.seconds, position + 1) else Course {}
+  spec is_good = recipe.has_no_look_alikes()
+    and course_of(recipe, timeline.seconds, position + 1) is not none
+    and @is_in_step(recipe, timeline.seconds, position)
+  proof told(recipe, timeline.seconds[position].readings, reading)
+  prove if is_good {
+    @matches(recipe, timeline.seconds, course, position)
+      and identical(
+        course.then(recipe, timeline.seconds[position].at, timeline.seconds[position].readings),
+        some(next),
+      )
+  }
+
+  prove if is_good {
+    recipe.shows_stillness(reading) == is_still(recipe, timeline.seconds[position].readings)
+      and reading.flow is not none
+  }
+
   if recipe.shows_stillness(reading) {
     @still_from = @still_from else position
     if @still_seconds(timeline) >= recipe.drain_seconds and @run.take() is some(run) {
@@ -72,15 +98,35 @@ pub fn Tracker.note_second(edit self, recipe: Recipe, edit timeline: Timeline) {
   }
 
   if @run is some(run) {
-    spec before = timeline.seconds
-    @now.advance_to(recipe, edit timeline, position + 1, none)
+    spec (earlier, before) = (@now, timeline.seconds)
+    prove if is_good {
+      identical(before, old timeline.seconds)
+        and not next.has_drained
+        and run.start.is_before(recipe, next)
+    }
+
+    prove if is_good {
+      @now.seen == position and @now.matches(recipe, before, course)
+    }
+
+    prove if is_good { @now.is_on_course(recipe, before) }
+    @now.advance(recipe, edit timeline, none)
+    proof step_is_sound(@now, earlier, recipe, timeline.seconds, before)
     proof stays_sound(run.start, recipe, timeline.seconds, before)
     proof stays_sound(run.checkpoint, recipe, timeline.seconds, before)
   }
+
+  prove if is_good { @now.matches(recipe, timeline.seconds, next) }
+  prove if is_good { @matches(recipe, timeline.seconds, next, position + 1) }
+  proof same_course(recipe, timeline.seconds, old timeline.seconds, position + 1)
 }
 
 // Whether a second's last row changes what it shows, so that it has to be recognized again.
 pub fn needs_revision(recipe: Recipe, second: Second) -> Bool {
+  claim if recipe.has_no_look_alikes() and second.readings.size > 1 and is_uniform(recipe, second) {
+    not result
+  }
+
   signs.is_outranked(recipe, second) or is_just_spoiled(recipe, second)
 }
 
@@ -122,8 +168,22 @@ fn Standing.end_run(edit self, recipe: Recipe, edit timeline: Timeline, start: S
     @is_sound(recipe, timeline.seconds)
   }
 
+  spec course = course_of(recipe, old timeline.seconds, old @seen) else Course {}
+  spec is_good = (old self).matches(recipe, old timeline.seconds, course)
+    and start.is_before(recipe, course)
+    and course.is_full(recipe)
+    and not course.has_drained
+  claim if is_good {
+    @matches(recipe, timeline.seconds, Course { ..course, has_drained: true })
+  }
+
   end = @seen
   stray = @stray_since(recipe, timeline, start)
+  prove if is_good {
+    start.progress[course.stage] < recipe.stages[course.stage].seconds <= @progress[course.stage]
+      and stray is none
+  }
+
   if stray is some(wash) {
     dosed_from = timeline.seconds[start.seen..end].find_where(
       second => recognizer.has_arrived(recipe, telling(recipe, second), wash)
@@ -137,6 +197,9 @@ fn Standing.end_run(edit self, recipe: Recipe, edit timeline: Timeline, start: S
   spec (earlier, before) = (self, timeline.seconds)
   if not @recognizer.has_drained and @recognizer.current is some(stage) {
     @decide(recipe, edit timeline, stage, stray)
+    proof if is_good {
+      decision_keeps_course(self, earlier, recipe, timeline.seconds, before, course, stage)
+    }
   }
 
   @decided = end
@@ -147,6 +210,13 @@ fn Standing.end_run(edit self, recipe: Recipe, edit timeline: Timeline, start: S
 
 fn Standing.stray_since(self, recipe: Recipe, timeline: Timeline, start: Standing) -> Size? {
   // A run in which a stage earned its time is that stage's, whatever followed.
+  claim every index, stage in recipe.stages {
+    if index < min(start.progress.size, @progress.size)
+        and start.progress[index] < stage.seconds <= @progress[index] {
+      result is none
+    }
+  }
+
   for index, stage in recipe.stages {
     if start.progress[index] < stage.seconds <= @progress[index] { return none }
   }
@@ -184,6 +254,9 @@ fn Standing.advance(edit self, recipe: Recipe, edit timeline: Timeline, dose: Si
   claim @decided >= old @decided
   claim keeps_stages(timeline.seconds, old timeline.seconds, old @decided)
   claim @is_step_from(old self, recipe, timeline.seconds)
+  claim if dose is none {
+    @keeps_course(old self, recipe, timeline.seconds, old timeline.seconds)
+  }
 
   reading = with_right_dose(recipe, telling(recipe, timeline.seconds[@seen]), dose)
   is_up_to_date = @decided == @seen
@@ -191,6 +264,10 @@ fn Standing.advance(edit self, recipe: Recipe, edit timeline: Timeline, dose: Si
   @seen += 1
   if recipe.shows_stillness(reading) {
     if is_up_to_date { @decided = @seen }
+    proof if dose is none {
+      stillness_keeps_course(self, old self, recipe, timeline.seconds, reading)
+    }
+
     return
   }
 
@@ -205,6 +282,13 @@ fn Standing.advance(edit self, recipe: Recipe, edit timeline: Timeline, dose: Si
 
   is_full = @is_full(recipe)
   vote = @recognizer.vote(recipe, reading, is_full)
+  spec is_good = dose is none and (old self).is_on_course(recipe, old timeline.seconds)
+  spec course = course_of(recipe, old timeline.seconds, old @seen) else Course {}
+  spec next = course_of(recipe, old timeline.seconds, @seen) else Course {}
+  proof if is_good {
+    vote_keeps_course(self, old self, recipe, timeline.seconds, reading, vote, course, next)
+  }
+
   if @recognizer.current != vote.stage {
     @activity = :recognizing(vote.stage)
     return
@@ -213,23 +297,54 @@ fn Standing.advance(edit self, recipe: Recipe, edit timeline: Timeline, dose: Si
   // While the next stage may be arriving, only a good second extends this one.
   @activity = :running(vote.stage)
   if vote.is_deciding or not was_in_doubt or recipe.stages[vote.stage].is_met_by(reading) {
+    spec undecided = self
     @decide(recipe, edit timeline, vote.stage, dose)
+    proof if is_good {
+      decision_keeps_course(
+        self,
+        undecided,
+        recipe,
+        timeline.seconds,
+        old timeline.seconds,
+        next,
+        vote.stage,
+      )
+    }
   }
 }
 
 // The undecided seconds always go together. If the readings flicker as one stage gives way to the
 // next, splitting them would interleave the two, and that would count as out of order.
 fn Standing.decide(edit self, recipe: Recipe, edit timeline: Timeline, stage: Size, dose: Size?) {
-  claim identical(self, Standing { ..old self, decided: old @seen, progress: @progress })
-  claim has_same_rows(timeline.seconds, old timeline.seconds)
-  claim every position, second in old timeline.seconds {
-    is_taken =
-      old @decided <= position < @seen and not recipe.shows_stillness(telling(recipe, second))
-    timeline.seconds[position].stage == if is_taken { stage } else { second.stage }
+  claim @has_decided(old self, recipe, timeline.seconds, old timeline.seconds, stage)
+  spec is_true = dose is none
+    and is_backed(old @progress, recipe, old timeline.seconds)
+    and is_unassigned(old timeline.seconds, old @decided)
+  claim if is_true {
+    is_backed(@progress, recipe, timeline.seconds)
+      and has_counted_for(
+        @progress,
+        old @progress,
+        stage,
+        meeting(recipe, old timeline.seconds, old @decided, @seen, stage),
+      )
   }
 
   for position in @decided..@seen {
+    invariant has_same_rows(timeline.seconds, old timeline.seconds)
+    invariant if is_true { is_unassigned(timeline.seconds, position) }
+    invariant if is_true { is_backed(@progress, recipe, timeline.seconds) }
+    invariant if is_true {
+      has_counted_for(
+        @progress,
+        old @progress,
+        stage,
+        meeting(recipe, old timeline.seconds, @decided, position, stage),
+      )
+    }
+
     second = timeline.seconds[position]
+    proof told(recipe, second.readings, telling(recipe, second))
     if recipe.shows_stillness(telling(recipe, second)) { continue }
     is_good = second.readings.all(
       reading => recipe.stages[stage].is_met_by(with_right_dose(recipe, reading, dose))

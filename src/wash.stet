@@ -1,4 +1,5 @@
 // One wash as it unfolds: its readings, and the stage that each second was recognized as.
+import ./course { course_of, follows_recipe, is_faultless }
 import ./reading { Reading }
 import ./recipe { Recipe }
 import ./stretches { misses_no_stretch }
@@ -12,6 +13,11 @@ pub type Wash {
   backward_readings: Int = 0,
 }
   claim if @recipe.drain_seconds > 1 { @tracker.has_followed(@recipe, @timeline.seconds) }
+  claim @tracker.is_in_step(@recipe, @timeline.seconds, @timeline.seconds.size)
+  // A wash that follows its recipe is recognized without a fault.
+  claim if @recipe.has_no_look_alikes() and follows_recipe(@recipe, @timeline.seconds) {
+    is_faultless(@recipe, @timeline.seconds)
+  }
   // A wash at its own temperature and strength is always recognized, however the log goes on.
   claim if @recipe.drain_seconds > 1 { misses_no_stretch(@recipe, @timeline.seconds) }
 
@@ -39,16 +45,32 @@ pub fn Wash.add(edit self, at: Time, reading: Reading) {
     }
     :same_second => {
       proof tracker.survives_new_row(@tracker, @recipe, @timeline.seconds, old @timeline.seconds)
+      proof tracker.in_step_after_row(
+        @tracker,
+        @recipe,
+        @timeline.seconds,
+        old @timeline.seconds,
+        reading,
+      )
       if tracker.needs_revision(@recipe, @timeline.seconds[@timeline.seconds.size - 1]) {
+        spec before = @timeline.seconds
         @tracker.revise_second(@recipe, edit @timeline)
+        proof tracker.same_course(@recipe, @timeline.seconds, before, before.size)
       }
     }
     :new_second(_) => {
       proof tracker.survives_new_second(@tracker, @recipe, @timeline.seconds, old @timeline.seconds)
+      proof tracker.in_step_before_second(
+        @tracker,
+        @recipe,
+        @timeline.seconds,
+        old @timeline.seconds,
+      )
       @tracker.note_second(@recipe, edit @timeline)
     }
   }
 
+  proof tracker.finishes_in_step(@tracker, @recipe, @timeline.seconds)
   proof tracker.gives_every_stretch(@tracker, @recipe, @timeline.seconds)
 }
 
