@@ -1,9 +1,10 @@
 // What it means for a log to follow its recipe. This is a plain model for claims, which goes by the
 // rows alone.
 import ./judge { good_seconds, is_ascending }
+import ./leaks
 import ./reading { Reading }
 import ./recipe { Recipe, is_like, meets_all_three }
-import ./timeline { Second }
+import ./timeline { Second, Timeline }
 
 // How far a faultless wash has got.
 pub spec data Course {
@@ -18,6 +19,12 @@ pub spec fn is_still(recipe: Recipe, rows: [Reading]) -> Bool {
   every row in rows {
     row.flow is some(flow) and recipe.stages.all(stage => flow < stage.flow.min / 10.0)
   }
+}
+
+pub spec fn is_all_still(recipe: Recipe, seconds: [Second], start: Int, end: Int) -> Bool {
+  0 <= start
+    and end <= seconds.size
+    and every position in start..end { is_still(recipe, seconds[position].readings) }
 }
 
 pub spec fn meets(recipe: Recipe, rows: [Reading], index: Int) -> Bool {
@@ -84,4 +91,24 @@ pub spec fn is_faultless(recipe: Recipe, seconds: [Second]) -> Bool {
         is_still(recipe, second.readings)
       }
     }
+}
+
+pub proof fn faultless_wash_passes(recipe: Recipe, timeline: Timeline) {
+  claim if is_faultless(recipe, timeline.seconds) { judge.passes(recipe, timeline) }
+  claim if is_faultless(recipe, timeline.seconds) {
+    leaks.find(recipe, timeline.seconds).is_empty()
+  }
+
+  seconds = timeline.seconds
+  last = recipe.stages.size - 1
+  rinse = recipe.stages[last]
+  if is_faultless(recipe, seconds) and leaks.find(recipe, seconds).first() is some(leak) {
+    prove any position in 0..leak.first { seconds[position].stage == last }
+    prove every position in leak.first..seconds.size {
+      not leaks.carries_chemical(seconds[position], recipe, rinse)
+    } by {
+      prove is_still(recipe, seconds[position].readings)
+        or meets(recipe, seconds[position].readings, last)
+    }
+  }
 }

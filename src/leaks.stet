@@ -3,7 +3,7 @@ import ./judge { good_seconds }
 import ./recipe { Recipe, Stage }
 import ./timeline { Second }
 
-spec fn carries_chemical(second: Second, recipe: Recipe, rinse: Stage) -> Bool {
+pub spec fn carries_chemical(second: Second, recipe: Recipe, rinse: Stage) -> Bool {
   any reading in second.readings {
     reading.flow is some(flow)
       and recipe.stages.any(stage => flow >= stage.flow.min / 10.0)

@@ -17,6 +17,8 @@ pub fn Range.has(self, measured: Value?) -> Bool { @level(measured) is :within }
 
 // Returns how far a value is outside the range.
 pub fn Range.distance(self, value: Value) -> F64 {
+  claim not result.is_nan()
+
   (value - value.clamp(@min, @max else F64.max_value())).abs()
 }
 
@@ -108,9 +110,22 @@ proof fn tenth_is_less(flow: Value) {
   claim flow / 10.0 <= flow
 }
 
+pub spec fn is_stronger_than_water(recipe: Recipe, strength: Value) -> Bool {
+  has_rinse = any stage in recipe.stages { stage.kind is :rinse }
+  every stage in recipe.stages {
+    if not has_rinse {
+      strength >= stage.conductivity.min / 10.0
+    } else {
+      stage.kind is not :rinse or (stage.conductivity.max is some(allowed) and strength > allowed)
+    }
+  }
+}
+
 // Whether a conductivity is stronger than any rinse allows. A recipe with no rinse doesn't say what
 // water is like, so there water is under a tenth of the strongest wash.
 pub fn Recipe.is_chemical(self, conductivity: Value) -> Bool {
+  claim result == is_stronger_than_water(self, conductivity)
+
   if @stages.any(stage => stage.kind is :rinse) {
     @stages.all(
       stage => stage.kind is not :rinse or stage.conductivity.level(conductivity) is :high

@@ -8,8 +8,9 @@
 // A misdosed wash out of its turn looks like milk, leftovers or mixing until it drains without
 // having become anything else. So each run of flow gets a second look, whole, at its drain.
 import ./reading { Reading }
-import ./recipe { Recipe, Stage, fits, is_like }
+import ./recipe { Recipe, Stage, fits, is_between, is_like }
 import ./signs
+import ./strays { could_be_due, is_misdosed_row }
 import ./stretches { is_only_like, is_wash, time_to_settle }
 
 pub type Recognizer {
@@ -202,8 +203,22 @@ pub fn Recognizer.drain(edit self) { (@has_drained, @votes) = (true, Map()) }
 
 type Liquid = water | chemical_of(stage: Size) | unknown_chemical
 
+spec fn is_unlike_all(recipe: Recipe, reading: Reading, due: [Size]) -> Bool {
+  every index in due {
+    index < recipe.stages.size
+      and not is_between(reading.temperature, recipe.stages[index].temperature)
+      and not is_between(reading.conductivity, recipe.stages[index].conductivity)
+  }
+}
+
 // Says what a reading that can vote is, if it's what a run of its own has settled at.
 fn Recognizer.liquid(self, recipe: Recipe, reading: Reading, due: [Size]) -> Liquid {
+  claim every wash in 0..recipe.stages.size {
+    if is_misdosed_row(recipe, reading, wash) and is_unlike_all(recipe, reading, due) {
+      result is :chemical_of(index) and index == wash
+    }
+  }
+
   stages = recipe.stages
   well_dosed = @nearest(stages, stage => stage.kind is not :rinse and fits(stage, reading))
   if well_dosed is some(index) { return :chemical_of(index) }
@@ -233,9 +248,24 @@ fn Recognizer.liquid(self, recipe: Recipe, reading: Reading, due: [Size]) -> Liq
   if misdosed is some(index) { :chemical_of(index) } else { :unknown_chemical }
 }
 
+// All of the run's flow is this wash, misdosed and not due, and it lasts long enough to be a stage.
+pub spec fn Recognizer.is_stray(self, recipe: Recipe, run: [Reading], wash: Int) -> Bool {
+  run.size >= time_to_settle(recipe, wash) and every position, reading in run {
+    if recipe.shows_stillness(reading) {
+      position >= time_to_settle(recipe, wash)
+    } else {
+      is_misdosed_row(recipe, reading, wash) and not could_be_due(recipe, reading, @next() - 1)
+    }
+  }
+}
+
 // Returns the wash that a whole run settled at, unless that was due. `self` and `is_full` are as
 // they stood before the run.
 pub fn Recognizer.stray_wash(self, recipe: Recipe, run: [Reading], is_full: Bool) -> Size? {
+  claim every wash in 0..recipe.stages.size {
+    if @is_stray(recipe, run, wash) { result == wash }
+  }
+
   stages = recipe.stages
 
   // The next stage is due, and so is the rest of a wash that stopped short.
@@ -247,7 +277,15 @@ pub fn Recognizer.stray_wash(self, recipe: Recipe, run: [Reading], is_full: Bool
   if @next() < stages.size { due.push(@next()) }
 
   var settled = Liquid.water, votes = Map<Liquid, Int>(), seconds = Map<Liquid, Int>()
-  for reading in run {
+  for position, reading in run {
+    invariant every wash in 0..stages.size {
+      if @is_stray(recipe, run, wash) {
+        settled == :chemical_of(wash)
+          or (settled is :water
+            and (votes.get(:chemical_of(wash)) else 0) == position < time_to_settle(recipe, wash))
+      }
+    }
+
     // Only its temperature says which wash a misdosed one is.
     if reading.temperature is none or recipe.shows_stillness(reading) { continue }
     if not signs.can_vote(recipe, reading) { continue }
@@ -285,6 +323,17 @@ pub fn has_arrived(recipe: Recipe, reading: Reading, wash: Size) -> Bool {
 
 // Returns a reading as it would have been with the right dose for `wash`, if that names one.
 pub fn with_right_dose(recipe: Recipe, reading: Reading, wash: Size?) -> Reading {
+  claim if wash is none or recipe.stages.any(stage => is_like(reading, stage)) {
+    identical(result, reading)
+  }
+
+  claim identical(result, Reading { ..reading, conductivity: result.conductivity })
+  claim if wash is some(index)
+      and recipe.has_no_look_alikes()
+      and is_misdosed_row(recipe, reading, index) {
+    is_only_like(recipe, result, index)
+  }
+
   (some(index), some(strength)) = (wash, reading.conductivity) else return reading
   if not recipe.is_chemical(strength) or recipe.stages.any(stage => fits(stage, reading)) {
     return reading

@@ -4,6 +4,7 @@ import ./course
 import ./faults
 import ./judge
 import ./leaks { Leak }
+import ./strays
 import ./stretches
 import ./wash { Wash }
 
@@ -146,6 +147,12 @@ pub fn Report.of(wash: Wash, is_called_over: Bool = false) -> Report {
       and not stretches.has_swapped_washes(wash.recipe, wash.timeline.seconds)
   }
 
+  // Nor does it because its dose was wrong too.
+  claim if wash.recipe.has_no_look_alikes()
+      and strays.has_stray_run(wash.recipe, wash.timeline.seconds) {
+    result.verdict is not :passed
+  }
+
   // A wash that follows any recipe passes.
   claim if wash.recipe.has_no_look_alikes()
       and course.follows_recipe(wash.recipe, wash.timeline.seconds)
@@ -153,6 +160,8 @@ pub fn Report.of(wash: Wash, is_called_over: Bool = false) -> Report {
     result.verdict is :passed
   }
 
+  proof strays.stray_run_breaks_order(wash.recipe, wash.timeline.seconds)
+  proof course.faultless_wash_passes(wash.recipe, wash.timeline)
   is_over = is_called_over or has_ended(wash)
   bars = List.filled_by(wash.recipe.stages.size, index => bar(wash, index, is_over))
   found_leaks = leaks.find(wash.recipe, wash.timeline.seconds)

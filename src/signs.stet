@@ -1,6 +1,7 @@
 // What a row shows of the line, and which of a second's rows speaks for it.
 import ./reading { Reading }
 import ./recipe { Recipe, fits, is_like, meets_all_three }
+import ./strays { is_misdosed_row }
 import ./stretches { holds_wash, is_flowing, is_only_like }
 import ./timeline { Second }
 
@@ -15,6 +16,10 @@ pub type Sign =
   | wash  // It has all three values, and the temperature and strength of a wash.
 
 pub fn sign(recipe: Recipe, reading: Reading) -> Sign {
+  claim every wash in 0..recipe.stages.size {
+    if is_misdosed_row(recipe, reading, wash) { result is :chemical }
+  }
+
   claim (result is :still) == recipe.shows_stillness(reading)
   claim every stage in recipe.stages {
     if recipe.has_no_look_alikes() and meets_all_three(reading, stage) {

@@ -1,14 +1,20 @@
 // Follows the timeline as it grows, and gives each second of flow to a stage.
-part proofs/good_wash, proofs/tracker
+part proofs/dosed_wash, proofs/good_wash, proofs/stray_wash, proofs/tracker
 
-import ./course { Course, course_of, follows_recipe, is_faultless, is_still, is_unlike, meets }
+import ./course {
+  Course, course_of, follows_recipe, is_all_still, is_faultless, is_still, is_unlike, meets,
+}
 import ./judge { good_seconds, is_ascending }
 import ./reading { Reading }
 import ./recipe { Recipe, is_like, meets_all_three }
 import ./recognizer { Recognizer, Vote, with_right_dose }
 import ./signs { telling }
-import ./stretches { holds_wash, misses_no_stretch, time_to_settle }
-import ./timeline { Second, Timeline, has_same_rows }
+import ./strays {
+  could_be_due, could_be_in_turn, is_accounted_for, is_after_drain, is_all_misdosed, is_drain,
+  is_misdosed, misses_no_run, stage_before,
+}
+import ./stretches { holds_wash, misses_no_stretch, is_only_like, time_to_settle }
+import ./timeline { Second, Time, Timeline, adds_row, has_same_rows }
 
 pub type Activity =
   | waiting  // Nothing has flowed yet.
@@ -62,6 +68,11 @@ pub fn Tracker.note_second(edit self, recipe: Recipe, edit timeline: Timeline) {
     @is_in_step(recipe, timeline.seconds, timeline.seconds.size)
   }
 
+  claim if (old self).is_anchored(old timeline.seconds, timeline.seconds.size - 1) {
+    @keeps_past(old self, timeline.seconds, old timeline.seconds)
+      and @is_noted_from(old self, recipe, timeline.seconds, old timeline.seconds)
+  }
+
   position = timeline.seconds.size - 1
   reading = telling(recipe, timeline.seconds[position])
   spec course = course_of(recipe, timeline.seconds, position) else Course {}
@@ -93,6 +104,7 @@ pub fn Tracker.note_second(edit self, recipe: Recipe, edit timeline: Timeline) {
     if @run is none {
       @now = Standing { ..@now, decided: position, seen: position }
       proof skip_is_sound(@now, old @now, recipe, timeline.seconds, timeline.seconds)
+      proof stays_tidy(@now, old @now, timeline.seconds, timeline.seconds)
       @run = Run { start: @now, checkpoint: @now }
     }
   }
@@ -114,6 +126,9 @@ pub fn Tracker.note_second(edit self, recipe: Recipe, edit timeline: Timeline) {
     proof step_is_sound(@now, earlier, recipe, timeline.seconds, before)
     proof stays_sound(run.start, recipe, timeline.seconds, before)
     proof stays_sound(run.checkpoint, recipe, timeline.seconds, before)
+    proof stays_tidy(@now, earlier, timeline.seconds, before)
+    proof same_stage_before(timeline.seconds, before, run.start.decided)
+    proof same_stage_before(timeline.seconds, before, run.checkpoint.decided)
   }
 
   prove if is_good { @now.matches(recipe, timeline.seconds, next) }
@@ -127,6 +142,15 @@ pub fn needs_revision(recipe: Recipe, second: Second) -> Bool {
     not result
   }
 
+  claim if second.readings.size > 1 and is_plain(recipe, second.readings) { not result }
+
+  claim every wash in 0..recipe.stages.size {
+    if not result and holds_wash(recipe, second.readings, wash) {
+      holds_wash(recipe, second.readings[..second.readings.size - 1], wash)
+    }
+  }
+
+  proof plain_rows(recipe, second)
   signs.is_outranked(recipe, second) or is_just_spoiled(recipe, second)
 }
 
@@ -137,10 +161,17 @@ pub fn Tracker.revise_second(edit self, recipe: Recipe, edit timeline: Timeline)
     @has_followed(recipe, timeline.seconds)
   }
 
+  claim if timeline.seconds.size > 0
+      and (old self).is_anchored(old timeline.seconds, timeline.seconds.size) {
+    @keeps_past(old self, timeline.seconds, old timeline.seconds)
+  }
+
   if edit @run is some(run) {
     @now.go_back(edit timeline, run.checkpoint)
     proof stays_sound(@now, recipe, timeline.seconds, old timeline.seconds)
+    proof same_stage_before(timeline.seconds, old timeline.seconds, @now.decided)
     @now.advance_to(recipe, edit timeline, timeline.seconds.size - 1, none)
+    proof same_stage_before(timeline.seconds, old timeline.seconds, run.start.decided)
     proof stays_sound(run.start, recipe, timeline.seconds, old timeline.seconds)
     run.checkpoint = @now
   }
@@ -177,6 +208,18 @@ fn Standing.end_run(edit self, recipe: Recipe, edit timeline: Timeline, start: S
     @matches(recipe, timeline.seconds, Course { ..course, has_drained: true })
   }
 
+  spec is_anchored = (old self).is_tidy(old timeline.seconds)
+    and start.is_linked(old timeline.seconds)
+    and start.seen == start.decided <= old @decided
+  claim if is_anchored {
+    @is_tidy(timeline.seconds)
+      and keeps_stages(timeline.seconds, old timeline.seconds, start.decided)
+  }
+
+  claim if is_anchored and identical(old @progress, start.progress) {
+    has_found_stray(recipe, timeline.seconds, old timeline.seconds, start.seen, @seen)
+  }
+
   end = @seen
   stray = @stray_since(recipe, timeline, start)
   prove if is_good {
@@ -190,8 +233,20 @@ fn Standing.end_run(edit self, recipe: Recipe, edit timeline: Timeline, start: S
     )
     @go_back(edit timeline, start)
     proof stays_sound(self, recipe, timeline.seconds, old timeline.seconds)
+    proof same_stage_before(timeline.seconds, old timeline.seconds, start.decided)
+    spec is_found = recipe.has_no_look_alikes()
+      and is_stray(recipe, old timeline.seconds, start.seen, end, wash, start.recognizer.next() - 1)
+    spec settled = start.seen + time_to_settle(recipe, wash)
+    prove if is_found { dosed_from == 0 }
     @advance_to(recipe, edit timeline, start.seen + (dosed_from else 0), none)
+    prove if is_found {
+      is_all_misdosed(recipe, timeline.seconds, start.seen, settled, wash)
+    }
+
     @advance_to(recipe, edit timeline, end, wash)
+    prove if is_found {
+      is_given(timeline.seconds, start.seen, min(settled, @decided), wash)
+    }
   }
 
   spec (earlier, before) = (self, timeline.seconds)
@@ -206,6 +261,7 @@ fn Standing.end_run(edit self, recipe: Recipe, edit timeline: Timeline, start: S
   @recognizer.drain()
   if @activity is not :waiting { @activity = :drained }
   proof skip_is_sound(self, earlier, recipe, timeline.seconds, before)
+  proof stays_tidy(self, earlier, timeline.seconds, before)
 }
 
 fn Standing.stray_since(self, recipe: Recipe, timeline: Timeline, start: Standing) -> Size? {
@@ -217,11 +273,31 @@ fn Standing.stray_since(self, recipe: Recipe, timeline: Timeline, start: Standin
     }
   }
 
+  claim every wash in 0..recipe.stages.size {
+    if identical(@progress, start.progress)
+        and is_stray(
+          recipe,
+          timeline.seconds,
+          start.seen,
+          @seen,
+          wash,
+          start.recognizer.next() - 1,
+        ) {
+      result == wash
+    }
+  }
+
   for index, stage in recipe.stages {
     if start.progress[index] < stage.seconds <= @progress[index] { return none }
   }
 
   readings = timeline.seconds[start.seen..@seen].map(second => telling(recipe, second))
+  prove every wash in 0..recipe.stages.size {
+    if is_stray(recipe, timeline.seconds, start.seen, @seen, wash, start.recognizer.next() - 1) {
+      start.recognizer.is_stray(recipe, readings, wash)
+    }
+  }
+
   start.recognizer.stray_wash(recipe, readings, start.is_full(recipe))
 }
 
@@ -232,6 +308,9 @@ fn Standing.is_full(self, recipe: Recipe) -> Bool {
 fn Standing.go_back(edit self, edit timeline: Timeline, earlier: Standing) {
   claim identical(self, earlier)
   claim keeps_stages(timeline.seconds, old timeline.seconds, earlier.decided)
+  claim if is_unassigned(old timeline.seconds, old @decided) {
+    is_unassigned(timeline.seconds, earlier.decided)
+  }
 
   for position in earlier.decided..@decided { timeline.assign(position, none) }
   self = earlier
@@ -241,11 +320,31 @@ fn Standing.advance_to(edit self, recipe: Recipe, edit timeline: Timeline, end: 
   claim @seen == max(end, old @seen) and @decided >= old @decided
   claim keeps_stages(timeline.seconds, old timeline.seconds, old @decided)
   claim if (old self).is_sound(recipe, old timeline.seconds) { @is_sound(recipe, timeline.seconds) }
+  claim if (old self).is_tidy(old timeline.seconds) { @is_tidy(timeline.seconds) }
+  claim if end <= old @seen {
+    identical(self, old self) and identical(timeline, old timeline)
+  }
+
+  spec wash = dose else 0
+  spec settled = old @seen + time_to_settle(recipe, wash)
+  spec is_dosed = dose is not none
+    and recipe.has_no_look_alikes()
+    and settled <= end
+    and is_all_misdosed(recipe, old timeline.seconds, old @seen, settled, wash)
+  claim if is_dosed {
+    is_given(timeline.seconds, old @seen, min(settled, @decided), wash)
+  }
 
   while @seen < end {
+    invariant if is_dosed {
+      is_given(timeline.seconds, old @seen, min(settled, @decided), wash)
+        or (@seen < settled and @seen - old @seen <= @recognizer.votes_for(wash))
+    }
+
     spec (earlier, before) = (self, timeline.seconds)
     @advance(recipe, edit timeline, dose)
     proof step_is_sound(self, earlier, recipe, timeline.seconds, before)
+    proof stays_tidy(self, earlier, timeline.seconds, before)
   }
 }
 
@@ -254,6 +353,17 @@ fn Standing.advance(edit self, recipe: Recipe, edit timeline: Timeline, dose: Si
   claim @decided >= old @decided
   claim keeps_stages(timeline.seconds, old timeline.seconds, old @decided)
   claim @is_step_from(old self, recipe, timeline.seconds)
+  claim @is_labeled_from(old self, timeline.seconds, old timeline.seconds)
+  claim if dose is none and earns_nothing(recipe, old timeline.seconds, old @decided, @seen) {
+    identical(@progress, old @progress)
+  }
+
+  claim if dose is some(wash)
+      and recipe.has_no_look_alikes()
+      and is_misdosed(recipe, (old timeline.seconds)[old @seen].readings, wash) {
+    @has_taken_for(old self, recipe, timeline.seconds, wash)
+  }
+
   claim if dose is none {
     @keeps_course(old self, recipe, timeline.seconds, old timeline.seconds)
   }
@@ -317,6 +427,10 @@ fn Standing.advance(edit self, recipe: Recipe, edit timeline: Timeline, dose: Si
 // next, splitting them would interleave the two, and that would count as out of order.
 fn Standing.decide(edit self, recipe: Recipe, edit timeline: Timeline, stage: Size, dose: Size?) {
   claim @has_decided(old self, recipe, timeline.seconds, old timeline.seconds, stage)
+  claim if dose is none and earns_nothing(recipe, old timeline.seconds, old @decided, @seen) {
+    identical(@progress, old @progress)
+  }
+
   spec is_true = dose is none
     and is_backed(old @progress, recipe, old timeline.seconds)
     and is_unassigned(old timeline.seconds, old @decided)

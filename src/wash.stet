@@ -2,6 +2,7 @@
 import ./course { course_of, follows_recipe, is_faultless }
 import ./reading { Reading }
 import ./recipe { Recipe }
+import ./strays { misses_no_run }
 import ./stretches { misses_no_stretch }
 import ./timeline { Time, Timeline, adds_row, is_backward }
 import ./tracker { Activity, Tracker }
@@ -12,14 +13,15 @@ pub type Wash {
   tracker: Tracker,
   backward_readings: Int = 0,
 }
-  claim if @recipe.drain_seconds > 1 { @tracker.has_followed(@recipe, @timeline.seconds) }
-  claim @tracker.is_in_step(@recipe, @timeline.seconds, @timeline.seconds.size)
+  claim @tracker.is_caught_up(@recipe, @timeline.seconds)
   // A wash that follows its recipe is recognized without a fault.
   claim if @recipe.has_no_look_alikes() and follows_recipe(@recipe, @timeline.seconds) {
     is_faultless(@recipe, @timeline.seconds)
   }
   // A wash at its own temperature and strength is always recognized, however the log goes on.
   claim if @recipe.drain_seconds > 1 { misses_no_stretch(@recipe, @timeline.seconds) }
+  // So is a misdosed one in a run of its own, unless it could be a stage in its turn.
+  claim if @recipe.has_no_look_alikes() { misses_no_run(@recipe, @timeline.seconds) }
 
 pub fn Wash.new(take recipe: Recipe) -> Wash { Wash { tracker: Tracker.new(recipe), recipe } }
 
@@ -38,40 +40,23 @@ pub fn Wash.add(edit self, at: Time, reading: Reading) {
   claim @backward_readings == old @backward_readings + if fails { 1 } else { 0 }
   claim identical(@recipe, old @recipe)
 
-  match @timeline.record(at, reading) {
-    :backward => {
-      @backward_readings += 1
-      fail Backward {}
-    }
-    :same_second => {
-      proof tracker.survives_new_row(@tracker, @recipe, @timeline.seconds, old @timeline.seconds)
-      proof tracker.in_step_after_row(
-        @tracker,
-        @recipe,
-        @timeline.seconds,
-        old @timeline.seconds,
-        reading,
-      )
-      if tracker.needs_revision(@recipe, @timeline.seconds[@timeline.seconds.size - 1]) {
-        spec before = @timeline.seconds
-        @tracker.revise_second(@recipe, edit @timeline)
-        proof tracker.same_course(@recipe, @timeline.seconds, before, before.size)
-      }
-    }
-    :new_second(_) => {
-      proof tracker.survives_new_second(@tracker, @recipe, @timeline.seconds, old @timeline.seconds)
-      proof tracker.in_step_before_second(
-        @tracker,
-        @recipe,
-        @timeline.seconds,
-        old @timeline.seconds,
-      )
-      @tracker.note_second(@recipe, edit @timeline)
-    }
+  recorded = @timeline.record(at, reading)
+  if recorded is :backward {
+    @backward_readings += 1
+    fail Backward {}
   }
 
-  proof tracker.finishes_in_step(@tracker, @recipe, @timeline.seconds)
-  proof tracker.gives_every_stretch(@tracker, @recipe, @timeline.seconds)
+  spec before = @timeline
+  proof tracker.survives_record(@tracker, @recipe, before, old @timeline, at, reading)
+  if recorded is :new_second(_) {
+    @tracker.note_second(@recipe, edit @timeline)
+    proof tracker.watches_after_second(@tracker, old @tracker, @recipe, @timeline.seconds, before)
+  } else if tracker.needs_revision(@recipe, @timeline.seconds[@timeline.seconds.size - 1]) {
+    @tracker.revise_second(@recipe, edit @timeline)
+    proof tracker.survives_revision(@tracker, old @tracker, @recipe, @timeline, before)
+  }
+
+  proof tracker.recognizes_all(@tracker, @recipe, @timeline.seconds)
 }
 
 pub fn Wash.activity(self) -> Activity { @tracker.activity() }

@@ -246,12 +246,6 @@ proof fn vote_keeps_course(
   prove now.stages_match(recipe, seconds, next)
 }
 
-spec fn is_all_still(recipe: Recipe, seconds: [Second], start: Int, end: Int) -> Bool {
-  0 <= start
-    and end <= seconds.size
-    and every position in start..end { is_still(recipe, seconds[position].readings) }
-}
-
 // No stage from the course's on had earned anything when the run began.
 spec fn Standing.is_before(self, recipe: Recipe, course: Course) -> Bool {
   @progress.size == recipe.stages.size
@@ -275,7 +269,7 @@ spec fn Tracker.matches(self, recipe: Recipe, seconds: [Second], course: Course,
 }
 
 // If the seconds below `end` follow the recipe, it has recognized them as the model does.
-pub spec fn Tracker.is_in_step(self, recipe: Recipe, seconds: [Second], end: Int) -> Bool {
+spec fn Tracker.is_in_step(self, recipe: Recipe, seconds: [Second], end: Int) -> Bool {
   opaque
 
   if recipe.has_no_look_alikes() and course_of(recipe, seconds, end) is some(course) {
@@ -284,7 +278,7 @@ pub spec fn Tracker.is_in_step(self, recipe: Recipe, seconds: [Second], end: Int
 }
 
 // The model ignores stages, and any seconds after those that it's asked about.
-pub proof fn same_course(recipe: Recipe, seconds: [Second], before: [Second], end: Int) {
+proof fn same_course(recipe: Recipe, seconds: [Second], before: [Second], end: Int) {
   require end <= seconds.size, end <= before.size
   require every position in 0..end {
     seconds[position].at == before[position].at
@@ -318,7 +312,7 @@ proof fn same_meeting(
   if end > 0 { same_meeting(recipe, seconds, before, start, end - 1, stage) }
 }
 
-pub proof fn in_step_before_second(
+proof fn in_step_before_second(
   tracker: Tracker,
   recipe: Recipe,
   seconds: [Second],
@@ -343,7 +337,7 @@ pub proof fn in_step_before_second(
 }
 
 // One more row that keeps to the recipe changes neither the model nor the tracker.
-pub proof fn in_step_after_row(
+proof fn in_step_after_row(
   tracker: Tracker,
   recipe: Recipe,
   seconds: [Second],
@@ -388,7 +382,7 @@ pub proof fn in_step_after_row(
 }
 
 // Its rows are all still, or all meet one stage, which is the second's if it has one.
-pub spec fn is_uniform(recipe: Recipe, second: Second) -> Bool {
+spec fn is_uniform(recipe: Recipe, second: Second) -> Bool {
   if second.stage is some(stage) {
     meets(recipe, second.readings, stage)
   } else {
@@ -397,7 +391,7 @@ pub spec fn is_uniform(recipe: Recipe, second: Second) -> Bool {
   }
 }
 
-pub proof fn finishes_in_step(tracker: Tracker, recipe: Recipe, seconds: [Second]) {
+proof fn finishes_in_step(tracker: Tracker, recipe: Recipe, seconds: [Second]) {
   require tracker.is_in_step(recipe, seconds, seconds.size)
   claim if recipe.has_no_look_alikes() and follows_recipe(recipe, seconds) {
     is_faultless(recipe, seconds)
