@@ -104,8 +104,8 @@ fn good_parts(recipe: Recipe, steps: [Step]) -> List<List<Spell>> {
 fn joined(parts: [List<Spell>]) -> List<Spell> { parts.flat_map(part => copy part) }
 
 // Returns the report on a good wash that has a run of its own ahead of the stage at `place`.
-fn with_run(recipe: Recipe, parts: [List<Spell>], place: Size, run: Spell) -> Report {
-  spells = joined(parts[..place]) + drain(recipe) + [run] + drain(recipe) + joined(parts[place..])
+fn with_run(recipe: Recipe, parts: [List<Spell>], place: Size, run: List<Spell>) -> Report {
+  spells = joined(parts[..place]) + drain(recipe) + run + drain(recipe) + joined(parts[place..])
   Report.of(wash_of(spells, recipe), is_called_over: true)
 }
 
@@ -121,6 +121,22 @@ test "a wash that follows any recipe passes, and loses no second" (plan: Plan) {
   claim course.follows_recipe(recipe, done.timeline.seconds)
 }
 
+// What comes between a stray's seconds, or is missing from them. The proofs only cover `steady`.
+type Hitch = steady | slugs | gaps | no_conductivity | no_temperature | no_flow_value
+
+fn run_of(recipe: Recipe, stray: Reading, hitch: Hitch) -> List<Spell> {
+  beat: List<Spell> = match hitch {
+    :steady => [spell(stray, 1)]
+    :slugs => [spell(stray, 1), spell(still, recipe.drain_seconds - 1)]
+    :gaps => [spell(stray, 1), spell(none, 30)]
+    :no_conductivity => [spell(stray, 1), spell(Reading { ..stray, conductivity: none }, 2)]
+    :no_temperature => [spell(stray, 1), spell(Reading { ..stray, temperature: none }, 2)]
+    :no_flow_value => [spell(Reading { ..stray, flow: none }, 1)]
+  }
+
+  joined(List.filled(recipe.settle_seconds, beat))
+}
+
 // Strengths in halves of a mS/cm, from above what any of these recipes takes for water.
 type Dose = Int where 4 <= it <= 50
 
@@ -128,6 +144,7 @@ test "a wash out of its turn in any recipe fails, at any dose" (
   plan: Plan,
   dose: Dose,
   spot: Spot,
+  hitch: Hitch,
 ) {
   set_time_limit(120s)
   (recipe, steps) = plan.accepted()
@@ -150,7 +167,7 @@ test "a wash out of its turn in any recipe fails, at any dose" (
 
         if is_more or is_due { continue }
 
-        shown = with_run(recipe, parts, place, spell(stray, recipe.settle_seconds))
+        shown = with_run(recipe, parts, place, run_of(recipe, stray, hitch))
         expect (place, stray, shown.verdict) == (place, stray, :failed)
       }
     }

@@ -1,6 +1,7 @@
 // A Session runs the view with no terminal.
 import ./samples {
-  Spell, by_the_book, detergent, hot_water, log_of, parlor, pumped, replacing, spell, warm_water,
+  Spell, by_the_book, detergent, hot_water, log_of, parlor, pumped, replacing, spell, still,
+  warm_water,
 }
 
 const midway: List<Spell> = [spell(warm_water, 60), spell(detergent, 120)]
@@ -32,6 +33,16 @@ test "the verdict is shown with its causes" {
   var good = watching(by_the_book), bad = watching(replacing(1, [spell(hot_water, 240)]))
   expect good.screen().contains("PASSED")
   expect bad.screen().contains(each("FAILED", "The detergent drum may be empty"))
+}
+
+test "a wash that's out of order never has a pass on the screen, though its bars fill" {
+  spells = by_the_book[..1] + [spell(pumped(40.0, 4.5), 15)] + by_the_book[1..] + [spell(still, 10)]
+  count = each(3..=7)
+  var panel = watching(spells[..count])
+  text = panel.screen()
+  expect text.lines()[3].contains("✗ Hot wash") and text.lines()[3].contains("4:00 out of order")
+  expect text.contains(if count == 7 { "FAILED" } else { "CANNOT PASS" })
+  expect not text.contains("PASSED") and not text.contains("Every stage did its work")
 }
 
 test "a leak after the final rinse takes the pass off the screen" {
