@@ -41,6 +41,7 @@ spec fn is_in_order(seconds: [Second], index: Int) -> Bool {
   }
 }
 
+// From one second to a later one, the stage never goes back, as far as the recipe has stages.
 pub spec fn is_ascending(seconds: [Second], stage_count: Int) -> Bool {
   every later in 0..seconds.size {
     every earlier in 0..later {

@@ -98,16 +98,7 @@ pub fn Recipe.shows_stillness(self, reading: Reading) -> Bool {
     if is_between(reading.flow, stage.flow) { not result }
   }
 
-  prove every stage in @stages { stage.flow.min / 10.0 <= stage.flow.min } by {
-    tenth_is_less(stage.flow.min)
-  }
-
   reading.flow is some(flow) and @is_still(flow)
-}
-
-proof fn tenth_is_less(flow: Value) {
-  require flow > 0.0
-  claim flow / 10.0 <= flow
 }
 
 pub spec fn is_stronger_than_water(recipe: Recipe, strength: Value) -> Bool {

@@ -170,9 +170,6 @@ proof fn run_is_in_turn(recipe: Recipe, seconds: [Second], start: Int, end: Int,
 
   is_last_stage(seconds, start, recipe.stages.size)
   latest = stage_before(seconds, start)
-  row = seconds[start].readings[0]
-  prove is_misdosed_row(recipe, row, wash)
-  if latest <= wash <= latest + 1 { prove could_be_due(recipe, row, latest) }
   if wash > latest + 1 {
     next = recipe.stages[latest + 1]
     prove good_seconds(seconds, latest + 1, next) > 0

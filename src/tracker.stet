@@ -132,8 +132,6 @@ pub fn Tracker.note_second(edit self, recipe: Recipe, edit timeline: Timeline) {
   }
 
   prove if is_good { @now.matches(recipe, timeline.seconds, next) }
-  prove if is_good { @matches(recipe, timeline.seconds, next, position + 1) }
-  proof same_course(recipe, timeline.seconds, old timeline.seconds, position + 1)
 }
 
 // Whether a second's last row changes what it shows, so that it has to be recognized again.
@@ -169,10 +167,7 @@ pub fn Tracker.revise_second(edit self, recipe: Recipe, edit timeline: Timeline)
   if edit @run is some(run) {
     @now.go_back(edit timeline, run.checkpoint)
     proof stays_sound(@now, recipe, timeline.seconds, old timeline.seconds)
-    proof same_stage_before(timeline.seconds, old timeline.seconds, @now.decided)
     @now.advance_to(recipe, edit timeline, timeline.seconds.size - 1, none)
-    proof same_stage_before(timeline.seconds, old timeline.seconds, run.start.decided)
-    proof stays_sound(run.start, recipe, timeline.seconds, old timeline.seconds)
     run.checkpoint = @now
   }
 
@@ -233,28 +228,17 @@ fn Standing.end_run(edit self, recipe: Recipe, edit timeline: Timeline, start: S
     )
     @go_back(edit timeline, start)
     proof stays_sound(self, recipe, timeline.seconds, old timeline.seconds)
-    proof same_stage_before(timeline.seconds, old timeline.seconds, start.decided)
     spec is_found = recipe.has_no_look_alikes()
       and is_stray(recipe, old timeline.seconds, start.seen, end, wash, start.recognizer.next() - 1)
-    spec settled = start.seen + time_to_settle(recipe, wash)
     prove if is_found { dosed_from == 0 }
     @advance_to(recipe, edit timeline, start.seen + (dosed_from else 0), none)
-    prove if is_found {
-      is_all_misdosed(recipe, timeline.seconds, start.seen, settled, wash)
-    }
 
     @advance_to(recipe, edit timeline, end, wash)
-    prove if is_found {
-      is_given(timeline.seconds, start.seen, min(settled, @decided), wash)
-    }
   }
 
   spec (earlier, before) = (self, timeline.seconds)
   if not @recognizer.has_drained and @recognizer.current is some(stage) {
     @decide(recipe, edit timeline, stage, stray)
-    proof if is_good {
-      decision_keeps_course(self, earlier, recipe, timeline.seconds, before, course, stage)
-    }
   }
 
   @decided = end
@@ -445,7 +429,6 @@ fn Standing.decide(edit self, recipe: Recipe, edit timeline: Timeline, stage: Si
   }
 
   for position in @decided..@seen {
-    invariant has_same_rows(timeline.seconds, old timeline.seconds)
     invariant if is_true { is_unassigned(timeline.seconds, position) }
     invariant if is_true { is_backed(@progress, recipe, timeline.seconds) }
     invariant if is_true {
@@ -458,7 +441,6 @@ fn Standing.decide(edit self, recipe: Recipe, edit timeline: Timeline, stage: Si
     }
 
     second = timeline.seconds[position]
-    proof told(recipe, second.readings, telling(recipe, second))
     if recipe.shows_stillness(telling(recipe, second)) { continue }
     is_good = second.readings.all(
       reading => recipe.stages[stage].is_met_by(with_right_dose(recipe, reading, dose))

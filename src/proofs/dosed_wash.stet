@@ -107,21 +107,7 @@ proof fn step_is_sound(
   require now.is_step_from(earlier, recipe, seconds)
   claim if earlier.is_sound(recipe, before) { now.is_sound(recipe, seconds) }
 
-  if earlier.is_sound(recipe, before) {
-    stays_sound(earlier, recipe, seconds, before)
-    prove earlier.has_caught(recipe, seconds) and earlier.has_counted(recipe, seconds)
-    prove every wash in 0..recipe.stages.size {
-      every start in 0..=earlier.seen {
-        if is_missed(recipe, seconds, now.decided, start, now.seen, wash) {
-          is_missed(recipe, seconds, earlier.decided, start, earlier.seen, wash)
-            and now.seen - start <= now.recognizer.votes_for(wash) < time_to_settle(recipe, wash)
-        }
-      }
-    }
-
-    prove now.has_counted(recipe, seconds)
-    prove now.has_caught(recipe, seconds)
-  }
+  if earlier.is_sound(recipe, before) { stays_sound(earlier, recipe, seconds, before) }
 }
 
 // Seconds that hold no wash can be skipped, and the votes can be dropped after one.
@@ -191,33 +177,6 @@ proof fn survives_new_second(
   }
 
   stays_sound(tracker.now, recipe, seconds, before)
-  if tracker.run is some(run) {
-    stays_sound(run.start, recipe, seconds, before)
-    stays_sound(run.checkpoint, recipe, seconds, before)
-  }
-}
-
-proof fn survives_new_row(tracker: Tracker, recipe: Recipe, seconds: [Second], before: [Second]) {
-  require seconds.size == before.size, seconds.size > 0
-  require every position, second in seconds {
-    second.stage == before[position].stage
-      and if position < seconds.size - 1 { identical(second.readings, before[position].readings) }
-  }
-
-  claim if tracker.has_followed(recipe, before) { tracker.can_go_back(recipe, seconds) }
-  claim if tracker.has_followed(recipe, before) and every wash in 0..recipe.stages.size {
-    if holds_wash(recipe, seconds[seconds.size - 1].readings, wash) {
-      holds_wash(recipe, before[seconds.size - 1].readings, wash)
-    }
-  } {
-    tracker.has_followed(recipe, seconds)
-  }
-
-  stays_sound(tracker.now, recipe, seconds, before)
-  if tracker.run is some(run) {
-    stays_sound(run.start, recipe, seconds, before)
-    stays_sound(run.checkpoint, recipe, seconds, before)
-  }
 }
 
 proof fn gives_every_stretch(tracker: Tracker, recipe: Recipe, seconds: [Second]) {

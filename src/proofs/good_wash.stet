@@ -171,13 +171,7 @@ proof fn decision_keeps_course(
     (not is_still(recipe, second.readings) or recipe.shows_stillness(telling(recipe, second)))
       and (not meets(recipe, second.readings, stage)
         or not recipe.shows_stillness(telling(recipe, second)))
-  } by {
-    told(recipe, second.readings, telling(recipe, second))
   }
-
-  prove now.counts_match(recipe, course)
-  prove is_ascending(seconds, recipe.stages.size)
-  prove now.stages_match(recipe, seconds, course)
 }
 
 proof fn stillness_keeps_course(
@@ -194,8 +188,6 @@ proof fn stillness_keeps_course(
   require now.seen == earlier.seen + 1,
     now.decided == if earlier.decided == earlier.seen { now.seen } else { earlier.decided }
   claim now.keeps_course(earlier, recipe, seconds, seconds)
-
-  told(recipe, seconds[earlier.seen].readings, reading)
 }
 
 proof fn vote_keeps_course(
@@ -230,20 +222,11 @@ proof fn vote_keeps_course(
   rows = seconds[earlier.seen].readings
   told(recipe, rows, reading)
   prove meets(recipe, rows, next.stage) and is_like(reading, recipe.stages[next.stage])
-  prove every stage in recipe.stages {
-    stage.kind == recipe.stages[next.stage].kind or not is_like(reading, stage)
-  }
 
-  if next.stage == course.stage and is_recognized(course, recipe) {
-    prove earlier.recognizer.goes_on(recipe.stages, reading)
-  } else {
+  if next.stage != course.stage or not is_recognized(course, recipe) {
     prove earlier.recognizer.next() == next.stage
     prove earlier.recognizer.moves_on(recipe.stages, reading, earlier.is_full(recipe))
   }
-
-  prove vote.stage == next.stage
-  prove now.counts_match(recipe, next)
-  prove now.stages_match(recipe, seconds, next)
 }
 
 // No stage from the course's on had earned anything when the run began.
@@ -328,11 +311,7 @@ proof fn in_step_before_second(
   if tracker.is_in_step(recipe, before, before.size)
       and recipe.has_no_look_alikes()
       and course_of(recipe, before, before.size) is some(course) {
-    prove tracker.matches(recipe, before, course, before.size)
-    same_meeting(recipe, seconds, before, tracker.now.decided, tracker.now.seen, course.stage)
     prove is_backed(tracker.now.progress, recipe, seconds)
-    prove tracker.now.stages_match(recipe, seconds, course)
-    prove tracker.matches(recipe, seconds, course, before.size)
   }
 }
 
@@ -373,11 +352,8 @@ proof fn in_step_after_row(
     prove identical(course_of(recipe, before, before.size), some(course))
     prove tracker.matches(recipe, before, course, before.size)
     same_meeting(recipe, seconds, before, tracker.now.decided, tracker.now.seen, course.stage)
-    prove seconds[last].stage is none
-      or (seconds[last].stage == course.stage and meets(recipe, rows, course.stage))
     prove is_backed(tracker.now.progress, recipe, seconds)
     prove tracker.now.stages_match(recipe, seconds, course)
-    prove tracker.matches(recipe, seconds, course, seconds.size)
   }
 }
 
@@ -388,12 +364,5 @@ spec fn is_uniform(recipe: Recipe, second: Second) -> Bool {
   } else {
     is_still(recipe, second.readings)
       or any index in 0..recipe.stages.size { meets(recipe, second.readings, index) }
-  }
-}
-
-proof fn finishes_in_step(tracker: Tracker, recipe: Recipe, seconds: [Second]) {
-  require tracker.is_in_step(recipe, seconds, seconds.size)
-  claim if recipe.has_no_look_alikes() and follows_recipe(recipe, seconds) {
-    is_faultless(recipe, seconds)
   }
 }

@@ -48,22 +48,6 @@ proof fn same_stage_before(seconds: [Second], before: [Second], end: Int) {
   if end > 0 { same_stage_before(seconds, before, end - 1) }
 }
 
-proof fn one_stage_since(seconds: [Second], start: Int, end: Int, stage: Int) {
-  require 0 <= start <= end <= seconds.size
-  require every position in start..end {
-    if seconds[position].stage is some(given) { given == stage }
-  }
-
-  claim if stage_before(seconds, start) == stage
-      or any position in start..end { seconds[position].stage is not none } {
-    stage_before(seconds, end) == stage
-  }
-
-  decreases end
-
-  if end > start { one_stage_since(seconds, start, end - 1, stage) }
-}
-
 proof fn stays_tidy(now: Standing, earlier: Standing, seconds: [Second], before: [Second]) {
   claim if earlier.is_tidy(before) and now.is_labeled_from(earlier, seconds, before) {
     now.is_tidy(seconds)
@@ -71,7 +55,6 @@ proof fn stays_tidy(now: Standing, earlier: Standing, seconds: [Second], before:
 
   if earlier.is_tidy(before) and now.is_labeled_from(earlier, seconds, before) {
     same_stage_before(seconds, before, earlier.decided)
-    one_stage_since(seconds, earlier.decided, now.decided, now.recognizer.next() - 1)
   }
 }
 
@@ -212,10 +195,6 @@ proof fn was_so_before(recipe: Recipe, seconds: [Second], before: [Second], coun
         or is_misdosed(recipe, before[position].readings, wash)
     }
   }
-
-  prove every position in 0..count {
-    not is_still(recipe, seconds[position].readings) or is_still(recipe, before[position].readings)
-  }
 }
 
 spec fn Tracker.is_done_with(
@@ -249,8 +228,6 @@ proof fn stays_done(
   claim if earlier.is_done_with(recipe, before, start, end, wash) {
     now.is_done_with(recipe, seconds, start, end, wash)
   }
-
-  same_stage_before(seconds, before, start)
 }
 
 // Once it has taken in `count` seconds, a misdosed run of its own is its open run until it drains.
@@ -309,8 +286,6 @@ proof fn plain_rows(recipe: Recipe, second: Second) {
   claim every index in 0..recipe.stages.size {
     not (is_plain(recipe, second.readings) and meets(recipe, second.readings, index))
   }
-
-  told(recipe, second.readings, second.readings[0])
 }
 
 // Either the tracker is as it was, or the last second has nothing to do with such runs.
@@ -333,7 +308,6 @@ proof fn keeps_watching(
   claim now.is_watching(recipe, seconds, count)
 
   was_so_before(recipe, seconds, before, count)
-  prove now.knows_drains(recipe, seconds, count)
   prove every wash in 0..recipe.stages.size {
     every end in 0..=count {
       every start in 0..end {
@@ -361,14 +335,6 @@ proof fn watches_after_record(
   require every position, second in seconds { second.stage == before.get(position)?.stage }
   claim tracker.is_watching(recipe, seconds, before.size)
 
-  prove tracker.is_anchored(before, before.size)
-
-  same_stage_before(seconds, before, tracker.now.decided)
-  if tracker.run is some(run) {
-    same_stage_before(seconds, before, run.start.decided)
-    same_stage_before(seconds, before, run.checkpoint.decided)
-  }
-
   keeps_watching(tracker, tracker, recipe, seconds, before, before.size)
 }
 
@@ -387,8 +353,6 @@ proof fn notes_drain(
 
   claim now.knows_drains(recipe, seconds, count)
 
-  plain_rows(recipe, before.seconds[count - 1])
-  was_so_before(recipe, seconds, before.seconds, count)
   prove every start in 0..count {
     if is_all_still(recipe, before.seconds, start, count) {
       is_all_still(recipe, before.seconds, start, count - 1)
@@ -423,7 +387,6 @@ proof fn notes_run(
     was_so_before(recipe, before, seconds, count)
     prove is_own_run(recipe, before, start, end, wash)
     plain_rows(recipe, before[count - 1])
-    is_open = now.run is not none and now.frozen() == start and now.has_earned_nothing()
     was_open =
       earlier.run is not none and earlier.frozen() == start and earlier.has_earned_nothing()
     if is_all_still(recipe, before, end, count) {
@@ -434,24 +397,15 @@ proof fn notes_run(
       }
     }
 
-    if end == count {
-      prove if start < count - 1 { is_own_run(recipe, before, start, count - 1, wash) }
-      prove if start < count - 1 { was_open } else { earlier.run is none }
-      prove is_open
-    } else {
+    if end < count {
       stays_done(now, earlier, recipe, seconds, before, start, end, wash)
       if is_all_still(recipe, before, end, count) {
-        prove is_all_still(recipe, before, end, count - 1)
-        prove was_open or earlier.is_done_with(recipe, before, start, end, wash)
         if was_open and now.run is none and end - start >= time_to_settle(recipe, wash) {
           same_stage_before(seconds, before, start)
           prove could_be_in_turn(recipe, before, start, end)
             or is_stray(recipe, before, start, count - 1, wash, stage_before(before, start))
           prove is_accounted_for(recipe, seconds, start, end, wash)
         }
-
-        prove is_open or now.is_done_with(recipe, seconds, start, end, wash)
-        prove if is_drain(recipe, seconds, end, count) { now.run is none }
       }
     }
   }
@@ -482,9 +436,4 @@ pub proof fn watches_after_second(
   } by {
     notes_run(now, earlier, recipe, seconds, before.seconds, start, end, wash)
   }
-}
-
-proof fn gives_every_run(tracker: Tracker, recipe: Recipe, seconds: [Second]) {
-  require tracker.is_watching(recipe, seconds, seconds.size)
-  claim if recipe.has_no_look_alikes() { misses_no_run(recipe, seconds) }
 }

@@ -50,7 +50,6 @@ pub proof fn survives_record(
     survives_new_second(tracker, recipe, seconds, before)
     in_step_before_second(tracker, recipe, seconds, before)
   } else {
-    survives_new_row(tracker, recipe, seconds, before)
     in_step_after_row(tracker, recipe, seconds, before, reading)
   }
 }
@@ -74,7 +73,6 @@ pub proof fn survives_revision(
     and now.is_watching(recipe, timeline.seconds, count)
 
   keeps_watching(now, earlier, recipe, timeline.seconds, before.seconds, count)
-  same_course(recipe, timeline.seconds, before.seconds, count)
 }
 
 pub proof fn recognizes_all(tracker: Tracker, recipe: Recipe, seconds: [Second]) {
@@ -86,7 +84,5 @@ pub proof fn recognizes_all(tracker: Tracker, recipe: Recipe, seconds: [Second])
   claim if recipe.drain_seconds > 1 { misses_no_stretch(recipe, seconds) }
   claim if recipe.has_no_look_alikes() { misses_no_run(recipe, seconds) }
 
-  finishes_in_step(tracker, recipe, seconds)
   gives_every_stretch(tracker, recipe, seconds)
-  gives_every_run(tracker, recipe, seconds)
 }
