@@ -75,23 +75,9 @@ pub fn Tracker.note_second(edit self, recipe: Recipe, edit timeline: Timeline) {
 
   position = timeline.seconds.size - 1
   reading = telling(recipe, timeline.seconds[position])
-  spec course = course_of(recipe, timeline.seconds, position) else Course {}
-  spec next = course_of(recipe, timeline.seconds, position + 1) else Course {}
-  spec is_good = recipe.has_no_look_alikes()
-    and course_of(recipe, timeline.seconds, position + 1) is not none
-    and @is_in_step(recipe, timeline.seconds, position)
-  proof told(recipe, timeline.seconds[position].readings, reading)
-  prove if is_good {
-    @matches(recipe, timeline.seconds, course, position)
-      and identical(
-        course.then(recipe, timeline.seconds[position].at, timeline.seconds[position].readings),
-        some(next),
-      )
-  }
-
-  prove if is_good {
-    recipe.shows_stillness(reading) == is_still(recipe, timeline.seconds[position].readings)
-      and reading.flow is not none
+  spec is_good = @is_on_course(recipe, timeline.seconds)
+  proof if is_good {
+    last_second_is_on_course(self, recipe, timeline.seconds, reading)
   }
 
   if recipe.shows_stillness(reading) {
@@ -112,26 +98,16 @@ pub fn Tracker.note_second(edit self, recipe: Recipe, edit timeline: Timeline) {
   if @run is some(run) {
     spec (earlier, before) = (@now, timeline.seconds)
     prove if is_good {
-      identical(before, old timeline.seconds)
-        and not next.has_drained
-        and run.start.is_before(recipe, next)
+      identical(before, old timeline.seconds) and @now.is_on_course(recipe, before)
     }
 
-    prove if is_good {
-      @now.seen == position and @now.matches(recipe, before, course)
-    }
-
-    prove if is_good { @now.is_on_course(recipe, before) }
     @now.advance(recipe, edit timeline, none)
-    proof step_is_sound(@now, earlier, recipe, timeline.seconds, before)
-    proof stays_sound(run.start, recipe, timeline.seconds, before)
-    proof stays_sound(run.checkpoint, recipe, timeline.seconds, before)
-    proof stays_tidy(@now, earlier, timeline.seconds, before)
-    proof same_stage_before(timeline.seconds, before, run.start.decided)
-    proof same_stage_before(timeline.seconds, before, run.checkpoint.decided)
+    proof step_keeps_run(@now, earlier, run, recipe, timeline.seconds, before)
   }
 
-  prove if is_good { @now.matches(recipe, timeline.seconds, next) }
+  prove if is_good {
+    @now.matches(recipe, timeline.seconds, course_after(recipe, old timeline.seconds, position))
+  }
 }
 
 // Whether a second's last row changes what it shows, so that it has to be recognized again.
@@ -376,11 +352,11 @@ fn Standing.advance(edit self, recipe: Recipe, edit timeline: Timeline, dose: Si
 
   is_full = @is_full(recipe)
   vote = @recognizer.vote(recipe, reading, is_full)
-  spec is_good = dose is none and (old self).is_on_course(recipe, old timeline.seconds)
-  spec course = course_of(recipe, old timeline.seconds, old @seen) else Course {}
-  spec next = course_of(recipe, old timeline.seconds, @seen) else Course {}
+  spec before = timeline.seconds
+  spec is_good = dose is none and (old self).is_on_course(recipe, before)
+  spec next = course_after(recipe, before, old @seen)
   proof if is_good {
-    vote_keeps_course(self, old self, recipe, timeline.seconds, reading, vote, course, next)
+    vote_keeps_course(self, old self, recipe, before, reading, vote)
   }
 
   if @recognizer.current != vote.stage {
@@ -391,18 +367,10 @@ fn Standing.advance(edit self, recipe: Recipe, edit timeline: Timeline, dose: Si
   // While the next stage may be arriving, only a good second extends this one.
   @activity = :running(vote.stage)
   if vote.is_deciding or not was_in_doubt or recipe.stages[vote.stage].is_met_by(reading) {
-    spec undecided = self
+    spec voted = self
     @decide(recipe, edit timeline, vote.stage, dose)
     proof if is_good {
-      decision_keeps_course(
-        self,
-        undecided,
-        recipe,
-        timeline.seconds,
-        old timeline.seconds,
-        next,
-        vote.stage,
-      )
+      decision_keeps_course(self, voted, recipe, timeline.seconds, before, next)
     }
   }
 }

@@ -10,6 +10,10 @@ spec fn current_of(course: Course, recipe: Recipe) -> Int {
   if is_recognized(course, recipe) { course.stage } else { course.stage - 1 }
 }
 
+spec fn course_after(recipe: Recipe, seconds: [Second], position: Int) -> Course {
+  course_of(recipe, seconds, position + 1) else Course {}
+}
+
 spec fn Standing.counts_match(self, recipe: Recipe, course: Course) -> Bool {
   is_known = is_recognized(course, recipe)
   -1 <= course.stage < recipe.stages.size
@@ -152,11 +156,12 @@ proof fn decision_keeps_course(
   seconds: [Second],
   before: [Second],
   course: Course,
-  stage: Size,
 ) {
+  spec stage = max(course.stage, 0)
+
   require earlier.nearly_matches(recipe, before, course),
     is_recognized(course, recipe),
-    course.stage == stage
+    0 <= course.stage < recipe.stages.size
   require now.has_decided(earlier, recipe, seconds, before, stage)
   require has_counted_for(
     now.progress,
@@ -165,6 +170,7 @@ proof fn decision_keeps_course(
     meeting(recipe, before, earlier.decided, earlier.seen, stage),
   )
   require is_backed(now.progress, recipe, seconds)
+
   claim now.matches(recipe, seconds, course)
 
   prove every second in before {
@@ -197,13 +203,13 @@ proof fn vote_keeps_course(
   seconds: [Second],
   reading: Reading,
   vote: Vote,
-  course: Course,
-  next: Course,
 ) {
-  require recipe.has_no_look_alikes(), earlier.matches(recipe, seconds, course)
+  spec course = course_after(recipe, seconds, earlier.seen - 1)
+  spec next = course_after(recipe, seconds, earlier.seen)
+
+  require earlier.is_on_course(recipe, seconds)
   require earlier.seen < seconds.size,
     any row in seconds[earlier.seen].readings { identical(row, reading) }
-  require course.then(recipe, seconds[earlier.seen].at, seconds[earlier.seen].readings) == next
   require not recipe.shows_stillness(reading)
   require now.recognizer.has_voted(
     earlier.recognizer,
@@ -215,11 +221,14 @@ proof fn vote_keeps_course(
   require now.seen == earlier.seen + 1,
     now.decided == earlier.decided,
     now.progress == earlier.progress
+
   claim now.nearly_matches(recipe, seconds, next) and vote.stage == next.stage
   claim (now.recognizer.current == vote.stage) == is_recognized(next, recipe)
   claim recipe.stages[vote.stage].is_met_by(reading)
 
   rows = seconds[earlier.seen].readings
+  prove earlier.matches(recipe, seconds, course)
+    and course.then(recipe, seconds[earlier.seen].at, rows) == next
   told(recipe, rows, reading)
   prove meets(recipe, rows, next.stage) and is_like(reading, recipe.stages[next.stage])
 
@@ -258,6 +267,36 @@ spec fn Tracker.is_in_step(self, recipe: Recipe, seconds: [Second], end: Int) ->
   if recipe.has_no_look_alikes() and course_of(recipe, seconds, end) is some(course) {
     @matches(recipe, seconds, course, end)
   }
+}
+
+// Every second follows the recipe, and it's in step up to the last.
+spec fn Tracker.is_on_course(self, recipe: Recipe, seconds: [Second]) -> Bool {
+  recipe.has_no_look_alikes()
+    and course_of(recipe, seconds, seconds.size) is not none
+    and @is_in_step(recipe, seconds, seconds.size - 1)
+}
+
+proof fn last_second_is_on_course(
+  tracker: Tracker,
+  recipe: Recipe,
+  seconds: [Second],
+  reading: Reading,
+) {
+  spec last = seconds.size - 1
+  spec course = course_after(recipe, seconds, last - 1)
+
+  require last >= 0, tracker.is_on_course(recipe, seconds)
+  require any row in seconds[last].readings { identical(row, reading) }
+
+  claim tracker.matches(recipe, seconds, course, last)
+  claim identical(
+    course.then(recipe, seconds[last].at, seconds[last].readings),
+    some(course_after(recipe, seconds, last)),
+  )
+  claim recipe.shows_stillness(reading) == is_still(recipe, seconds[last].readings)
+  claim reading.flow is not none
+
+  told(recipe, seconds[last].readings, reading)
 }
 
 // The model ignores stages, and any seconds after those that it's asked about.

@@ -7,6 +7,43 @@ pub spec fn Tracker.is_caught_up(self, recipe: Recipe, seconds: [Second]) -> Boo
     and @is_watching(recipe, seconds, seconds.size)
 }
 
+// Looking at one more second leaves the run's earlier standings as good as they were.
+proof fn step_keeps_run(
+  now: Standing,
+  earlier: Standing,
+  run: Run,
+  recipe: Recipe,
+  seconds: [Second],
+  before: [Second],
+) {
+  require keeps_stages(seconds, before, earlier.decided), now.is_step_from(earlier, recipe, seconds)
+  require now.is_labeled_from(earlier, seconds, before)
+  claim if earlier.is_sound(recipe, before) { now.is_sound(recipe, seconds) }
+  claim if earlier.is_tidy(before) { now.is_tidy(seconds) }
+  claim run.start.outlasts(earlier, recipe, seconds, before)
+  claim run.checkpoint.outlasts(earlier, recipe, seconds, before)
+
+  step_is_sound(now, earlier, recipe, seconds, before)
+  stays_tidy(now, earlier, seconds, before)
+  stays_sound(run.start, recipe, seconds, before)
+  stays_sound(run.checkpoint, recipe, seconds, before)
+  same_stage_before(seconds, before, run.start.decided)
+  same_stage_before(seconds, before, run.checkpoint.decided)
+}
+
+spec fn Standing.outlasts(
+  self,
+  later: Standing,
+  recipe: Recipe,
+  seconds: [Second],
+  before: [Second],
+) -> Bool {
+  if @decided <= later.decided <= seconds.size {
+    (not @is_sound(recipe, before) or @is_sound(recipe, seconds))
+      and (not @is_linked(before) or @is_linked(seconds))
+  }
+}
+
 pub proof fn survives_record(
   tracker: Tracker,
   recipe: Recipe,
