@@ -334,9 +334,6 @@ fn Standing.advance(edit self, recipe: Recipe, edit timeline: Timeline, dose: Si
   @seen += 1
   if recipe.shows_stillness(reading) {
     if is_up_to_date { @decided = @seen }
-    proof if dose is none {
-      stillness_keeps_course(self, old self, recipe, timeline.seconds, reading)
-    }
 
     return
   }

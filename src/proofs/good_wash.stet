@@ -180,22 +180,6 @@ proof fn decision_keeps_course(
   }
 }
 
-proof fn stillness_keeps_course(
-  now: Standing,
-  earlier: Standing,
-  recipe: Recipe,
-  seconds: [Second],
-  reading: Reading,
-) {
-  require earlier.seen < seconds.size,
-    any row in seconds[earlier.seen].readings { identical(row, reading) }
-  require recipe.shows_stillness(reading)
-  require identical(now, Standing { ..earlier, seen: now.seen, decided: now.decided })
-  require now.seen == earlier.seen + 1,
-    now.decided == if earlier.decided == earlier.seen { now.seen } else { earlier.decided }
-  claim now.keeps_course(earlier, recipe, seconds, seconds)
-}
-
 proof fn vote_keeps_course(
   now: Standing,
   earlier: Standing,
@@ -295,8 +279,6 @@ proof fn last_second_is_on_course(
   )
   claim recipe.shows_stillness(reading) == is_still(recipe, seconds[last].readings)
   claim reading.flow is not none
-
-  told(recipe, seconds[last].readings, reading)
 }
 
 // The model ignores stages, and any seconds after those that it's asked about.

@@ -352,12 +352,6 @@ proof fn notes_drain(
     now.is_noted_from(earlier, recipe, seconds, before.seconds)
 
   claim now.knows_drains(recipe, seconds, count)
-
-  prove every start in 0..count {
-    if is_all_still(recipe, before.seconds, start, count) {
-      is_all_still(recipe, before.seconds, start, count - 1)
-    }
-  }
 }
 
 proof fn notes_run(
@@ -404,7 +398,6 @@ proof fn notes_run(
           same_stage_before(seconds, before, start)
           prove could_be_in_turn(recipe, before, start, end)
             or is_stray(recipe, before, start, count - 1, wash, stage_before(before, start))
-          prove is_accounted_for(recipe, seconds, start, end, wash)
         }
       }
     }

@@ -26,9 +26,6 @@ proof fn step_keeps_run(
   step_is_sound(now, earlier, recipe, seconds, before)
   stays_tidy(now, earlier, seconds, before)
   stays_sound(run.start, recipe, seconds, before)
-  stays_sound(run.checkpoint, recipe, seconds, before)
-  same_stage_before(seconds, before, run.start.decided)
-  same_stage_before(seconds, before, run.checkpoint.decided)
 }
 
 spec fn Standing.outlasts(
