@@ -48,6 +48,12 @@ fn main() {
   wait_for(terminal, edit screen, "0:30 / 0:30 done")
   wait_for(terminal, edit screen, "PASSED")
 
+  // Each second's last row changes what it shows, for two days. Then the logger's clock sticks.
+  pairs = List.filled_by(2 * seconds_in_a_day, at => "{at},70,100,0.5\n{at},70,100,12\n").join("")
+  stuck = ["70,100,0.5", "70,100,12", "70,100,8"].map(values => "172800,{values}\n".repeat(100_000))
+  io.save("wash.csv", header + pairs + stuck.join(""))
+  wait_for(terminal, edit screen, "48:00:01")
+
   // A whole day of plain hot water replaces the log.
   io.save("wash.csv", header + rows(0, seconds_in_a_day, "70,100,0.5"))
   wait_for(terminal, edit screen, "24:00:00")
