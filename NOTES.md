@@ -7,8 +7,8 @@
   with no chemical seen. A briefer gap between slugs or in the readings neither counts nor breaks it.
 - **Should a stretch that the sensors missed prevent a pass?** It could hide a wash out of its turn.
   Assumed not, if it has no rows or no conductivity: it only earns no time. But a wash that two values
-  still show is counted, so chemical that's only standing in the line while the flow meter is out for
-  `settle_seconds` can fail a good wash.
+  still show is counted, so chemical or warm milk that's only standing in the line while the flow meter
+  is out for `settle_seconds` can fail a good wash.
 
 ## Rules that must always hold
 1. A second counts toward a stage only if temperature, flow and strength all meet the recipe in

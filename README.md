@@ -56,24 +56,54 @@ order:
 - if it's like the stage that's due, as weak acid is like a warm pre-rinse with milk in it;
 - if it's no stronger than a rinse allows, or at no wash's temperature and of no wash's strength.
 
+At any dose, a wash isn't seen while the log has no rows or no conductivity, or if drains break it
+into runs that are each too brief to be a stage. With no temperature it's only seen at a wash's
+strength.
+
 Where the recipe ends with a rinse, and that rinse has earned its time, `settle_seconds` in a row of
 flow that's stronger than it allows fails the wash, at any temperature, drain or no drain. Clean water
 afterward doesn't bring the pass back. Anything briefer isn't seen, and chemical from before that
 rinse's bar is full is taken for leftovers.
 
 ## What's proved
-Given the recorded seconds, and the stage that each was recognized as:
+For any recipe that the program accepts, and any log:
+
+**The rows.** Each row that parses is recorded as it came, unless it goes back in time. Nothing else
+is recorded, and recognizing a stage never changes a row. Parsing is only tested.
+
+**The bars and the verdict,** given the stage that each second was recognized as:
 - A bar counts exactly those seconds of its stage in which all three values met the recipe. A missing
   value or a gap earns nothing, and no second is counted twice.
 - The verdict is a pass exactly when every stage has its full time, no stage has a second after a
   later stage began, no leak was found after the last rinse, and fewer than `settle_seconds` rows
-  were refused for going back in time. So a skipped or out-of-order stage never passes.
+  were refused for going back in time. So a skipped stage never passes, and nor does one that was
+  recognized out of order.
 - Once a recipe's closing rinse has earned its time, `settle_seconds` in a row of flow that's too
   strong for it always fails the wash. A leak is never found with fewer such seconds than that.
   What happens when they aren't in a row is only tested.
 - No mistake in recognition can pass a wash that has too few seconds meeting some stage.
 
-Recognizing the stages, and so noticing that one is out of its turn at any dose, is only tested, and
-only on made-up logs. [NOTES.md](NOTES.md) has its finer rules. Reading and following the files, the
-causes and the screen are only tested too. Indexes and arithmetic that aren't proved safe are checked
-at run time.
+**Recognition.** Here "long enough" is `settle_seconds`, or the wash's own time if that's less.
+- A wash that follows the recipe passes, unless `settle_seconds` rows went back in time. That means
+  that every row of flow meets its stage, and the stages run in turn for at least their time. Each
+  drains only once it has had its time, and does drain if the next looks like it. Gaps in the log and
+  between slugs are allowed. Warming up, mixing, missing values and longer pauses are only tested.
+- A wash that flows at its own temperature and strength for long enough in a row, in any row of each
+  second, is recognized. So there's no pass if a later stage was recognized before it, or an earlier
+  one after it. This is proved where `drain_seconds` is above 1, and no row of those seconds is like
+  another wash. It's only tested for a wash that the recipe has twice, or that comes in slugs, lacks a
+  value or is at the wrong temperature.
+- A misdosed wash out of its turn never passes, if it's a run of its own, between drains, that lasts
+  long enough. This is proved where every row of the run is stronger than water, outside the wash's
+  strength, and at that wash's temperature and no other wash's. Out of its turn means that no row has
+  the temperature or the strength of the stage after the last one recognized, or of that last one if
+  it's a wash. Other such runs, as when they warm up, cool or come in slugs, are only tested.
+
+**Watching.** The wash and the warnings about bad lines depend only on the recipe and on what the log
+now holds, however it grew, shrank or was replaced. The bars and the verdict are never stale. So each
+time the log is read they're those of a panel that has just been opened, unless the e key has ended
+the wash. Noticing that the file has changed is only tested.
+
+The causes, the screen and the finer rules of recognition in [NOTES.md](NOTES.md) are only tested, and
+only on made-up logs. The proofs take it that the program doesn't panic: indexes and arithmetic that
+aren't proved safe are checked at run time.
