@@ -305,3 +305,15 @@ test "one strong row among a second's clean ones is chemical" {
 
   expect Report.of(leaking).lines() == [leak_cause]
 }
+
+test "an acid drum that runs dry partway is named" {
+  finished = report_of(replacing(3, [spell(acid, 60), spell(warm_water, 60)]))
+  expect finished.statuses() == [:done, :done, :done, :fell_short, :done]
+  expect finished.lines()
+    == ["Acid wash: no acid for 1:00. The acid drum may be empty, or its pump has failed."]
+}
+
+test "an acid wash that gets its dose back, and earns its time, passes" {
+  finished = report_of(replacing(3, [spell(acid, 60), spell(warm_water, 15), spell(acid, 60)]))
+  expect finished.verdict is :passed and finished.times() == full_bars
+}
