@@ -96,7 +96,8 @@ fn good_parts(recipe: Recipe, steps: [Step]) -> List<List<Spell>> {
     step = steps[index]
     readings = step.spots.map(spot => reading_at(recipe.stages[index], spot))
     looks_alike = index > 0 and readings.any(reading => is_like(recipe.stages[index - 1], reading))
-    flow = List.filled_by(step.seconds + step.extra_seconds, at => spell(readings[at % 2], 1))
+    seconds = recipe.stages[index].seconds + step.extra_seconds
+    flow = List.filled_by(seconds, at => spell(readings[at % 2], 1))
     if step.drains or looks_alike { drain(recipe) + flow } else { flow }
   })
 }
@@ -119,6 +120,61 @@ test "a wash that follows any recipe passes, and loses no second" (plan: Plan) {
 
   // The proof that it passes has this for its condition.
   claim course.follows_recipe(recipe, done.timeline.seconds)
+}
+
+// Gives every stage time to be recognized well before its bar is full.
+fn lengthened(take recipe: Recipe) -> Recipe {
+  for edit stage in recipe.stages { stage.seconds += recipe.settle_seconds }
+  recipe
+}
+
+// Returns a good wash with an upset in one stage, which has `left` seconds still to earn.
+fn interrupted(
+  recipe: Recipe,
+  steps: [Step],
+  index: Size,
+  left: Size,
+  upset: Spell,
+) -> List<Spell> {
+  var parts = good_parts(recipe, steps)
+  parts[index].insert(parts[index].size - steps[index].extra_seconds - left, upset)
+  joined(parts)
+}
+
+fn Report.times(self) -> List<Size> { @bars.map(bar => bar.earned) }
+
+// Strengths in halves of a mS/cm.
+type Strength = Int where 0 <= it <= 50
+
+test "a wash whose dose goes wrong partway is still that wash" (
+  plan: Plan,
+  strength: Strength,
+  left: u8,
+  seconds: u8,
+  spot: Spot,
+) {
+  set_time_limit(120s)
+  (brief, steps) = plan.accepted()
+  recipe = lengthened(brief)
+  undisturbed = Report.of(wash_of(joined(good_parts(recipe, steps)), recipe))
+  for index, wash in recipe.stages {
+    if wash.kind is :rinse { continue }
+    for conductivity in [0.5, F64(strength) / 2.0] {
+      misdosed = Reading { ..reading_at(wash, spot), conductivity }
+
+      // The sensors can't tell it from another wash, or from the next stage coming early.
+      is_wash = recipe.stages.any(stage => stage.kind is not :rinse and is_like(stage, misdosed))
+      is_next = recipe.stages.get(index + 1) is some(next)
+        and is_within(conductivity, next.conductivity)
+        and (next.kind is not :rinse or is_like(next, misdosed))
+      if is_wash or is_next { continue }
+
+      upset = spell(misdosed, seconds)
+      spells = interrupted(recipe, steps, index, 1 + left % steps[index].seconds, upset)
+      shown = Report.of(wash_of(spells, recipe))
+      expect (misdosed, shown.verdict, shown.times()) == (misdosed, :passed, undisturbed.times())
+    }
+  }
 }
 
 // What comes between a stray's seconds, or is missing from them. The proofs only cover `steady`.
