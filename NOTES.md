@@ -26,6 +26,8 @@
 - Anything briefer than `settle_seconds` (or the stage's own time, if less) isn't a stage.
 - Extra plain water isn't out of order if it can be part of a neighboring rinse, or a wash waiting
   for its dose.
+- Water at an unfinished wash's temperature is that wash without its chemical. But once the wash has
+  had its dose, water that's just like the next stage is that stage.
 - Early in a rinse, chemical that isn't at its own wash's temperature is taken for leftovers.
 - A run settles at the last thing that it held for long enough to be a stage. But a wash that cools
   for less time than it was hot is still that wash.

@@ -113,6 +113,9 @@ fn Recognizer.likeliest(self, stages: [Stage], reading: Reading, is_full: Bool) 
     if @has_drained or is_full or is_new_chemical { return index }
   }
 
+  // An unfinished wash that has lost its chemical can look exactly like a rinse out of its turn.
+  if ongoing is some(index) and not is_full and is_misdosed(stages[index], reading) { return index }
+
   if @nearest(stages, stage => fits(stage, reading)) is some(index) { return index }
 
   // It fits nothing, so go by the order, unless it has a strength that only another wash explains.
