@@ -317,3 +317,17 @@ test "an acid wash that gets its dose back, and earns its time, passes" {
   finished = report_of(replacing(3, [spell(acid, 60), spell(warm_water, 15), spell(acid, 60)]))
   expect finished.verdict is :passed and finished.times() == full_bars
 }
+
+test "a pause just before the middle rinse's bar is full doesn't fail a good wash" {
+  before = each(30, 31, 44)
+  paused = [spell(cold_water, before), spell(still, 20), spell(cold_water, 80 - before)]
+  finished = report_of(replacing(2, paused[..]))
+  expect finished.verdict is :passed and finished.times() == [60, 240, 80, 120, 45]
+}
+
+test "a rinse that paused doesn't stand in for a second one that was skipped" {
+  two_final_rinses = Recipe { ..parlor(), stages: parlor().stages + [parlor().stages[4]] }
+  paused = replacing(4, [spell(cold_water, 40), spell(still, 20), spell(cold_water, 50)])
+  finished = Report.of(wash_of(paused, two_final_rinses), is_called_over: true)
+  expect finished.verdict is :failed and finished.bars[5].status is :skipped
+}
