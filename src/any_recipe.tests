@@ -9,6 +9,7 @@ import ./samples { Spell, spell, still, wash_of }
 // With so few choices, stages often repeat, overlap, or share just a temperature or a strength.
 type Band = Int where 0 <= it <= 3
 type Brief = Int where 1 <= it <= 20
+type Overrun = Int where 0 <= it <= 20  // It can be long enough to be taken for another stage.
 type Spot = bottom | middle | top
 
 // A stage of a recipe, and how a good wash runs it.
@@ -20,7 +21,7 @@ data Step {
   least_flow: Brief,
   seconds: Brief,
   spots: [Spot; 2],  // Its readings take turns between these parts of their ranges.
-  extra_seconds: Band,
+  extra_seconds: Overrun,
   drains: Bool,
 }
 
@@ -142,6 +143,21 @@ fn interrupted(
 }
 
 fn Report.times(self) -> List<Size> { @bars.map(bar => bar.earned) }
+
+test "a pause before a bar is full changes no bar" (plan: Plan) {
+  set_time_limit(120s)
+  (brief, steps) = plan.accepted()
+  recipe = lengthened(brief)
+  undisturbed = Report.of(wash_of(joined(good_parts(recipe, steps)), recipe))
+  for index, step in steps {
+    for left in 1..=step.seconds {
+      spells = interrupted(recipe, steps, index, left, spell(still, recipe.drain_seconds))
+      shown = Report.of(wash_of(spells, recipe))
+      expect (index, left, shown.verdict, shown.times())
+        == (index, left, :passed, undisturbed.times())
+    }
+  }
+}
 
 // Strengths in halves of a mS/cm.
 type Strength = Int where 0 <= it <= 50
