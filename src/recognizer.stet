@@ -204,6 +204,9 @@ pub fn Recognizer.vote(edit self, recipe: Recipe, reading: Reading, is_full: Boo
 
 pub fn Recognizer.drain(edit self) { (@has_drained, @votes) = (true, Map()) }
 
+// The current stage is back in the line, without waiting for its votes.
+pub fn Recognizer.resume(edit self) { @has_drained = false }
+
 type Liquid = water | chemical_of(stage: Size) | unknown_chemical
 
 spec fn is_unlike_all(recipe: Recipe, reading: Reading, due: [Size]) -> Bool {

@@ -369,6 +369,9 @@ fn Standing.advance(edit self, recipe: Recipe, edit timeline: Timeline, dose: Si
     proof if is_good {
       decision_keeps_course(self, voted, recipe, timeline.seconds, before, next)
     }
+
+    // Only a drain after its bar is full ends a stage, and not a pause that came just before.
+    if not is_full and @is_full(recipe) { @recognizer.resume() }
   }
 }
 
