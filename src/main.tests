@@ -3,7 +3,7 @@ import sockets { FakeSignals }
 import system { FakeDisk, FakeEnv, FakeLog, FakeStdin, FakeStdout }
 import tasks
 import unix { FakeTerminal }
-import ./samples { by_the_book, log_of, recipe_json }
+import ./samples { by_the_book, log_of, parlor, recipe_json }
 
 fn disk_with_recipe() -> FakeDisk {
   var disk = FakeDisk.new()
@@ -45,6 +45,17 @@ test "a folder isn't a log" {
   Fs.write_file("logs/monday.csv", "")
   var log = LogFile { path: "logs" }
   expect log.read_if_changed() fails io.Error { reason: :is_folder, .. }
+}
+
+test "a pass doesn't outlive its log" {
+  var panel = App.new(parlor()), log = LogFile { path: "wash.csv" }
+  Fs.write_file("wash.csv", log_of(by_the_book))
+  poll(edit log, edit panel)
+  expect panel.report.verdict is :passed
+
+  io.remove("wash.csv")
+  poll(edit log, edit panel)
+  expect panel.report.verdict is :not_started and panel.read_error is not none
 }
 
 test "Ctrl-C isn't a success" {
