@@ -58,6 +58,47 @@ test "a pass doesn't outlive its log" {
   expect panel.report.verdict is :not_started and panel.read_error is not none
 }
 
+// What can become of the log between two polls.
+type Change = written(stages: u8) | removed | moved_away | moved_back | made_a_folder
+
+fn Change.make(self) {
+  match self {
+    :written(stages) => {
+      io.remove("wash.csv")
+      io.save("wash.csv", log_of(by_the_book[..stages % 6]))
+    }
+    :removed => io.remove("wash.csv")
+    :moved_away => if io.exists("wash.csv") {
+      io.remove("old.csv")
+      io.rename("wash.csv", "old.csv")
+    }
+    :moved_back => if io.exists("old.csv") {
+      io.remove("wash.csv")
+      io.rename("old.csv", "wash.csv")
+    }
+    :made_a_folder => {
+      io.remove("wash.csv")
+      io.make_folders("wash.csv")
+    }
+  }
+}
+
+test "whatever becomes of the file, the panel is as if it had just been opened" (
+  changes: List<Change>,
+) {
+  var watching = App.new(parlor()), log = LogFile { path: "wash.csv" }
+  for change in changes {
+    _ = tasks.sleep(poll_interval)
+    change.make()
+    poll(edit log, edit watching)
+
+    var opened = App.new(parlor()), reopened = LogFile { path: "wash.csv" }
+    poll(edit reopened, edit opened)
+    expect (watching.report, watching.read_error) == (opened.report, opened.read_error)
+    expect watching.feed == opened.feed
+  }
+}
+
 test "Ctrl-C isn't a success" {
   run_as_written()
   Stdin.after(1s, "\x03")
