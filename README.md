@@ -41,7 +41,7 @@ Columns can be in any order, and others are ignored. `time` is in seconds, or RF
 `2027-01-08T06:00:00Z`. A value that isn't a number is a missing reading.
 
 A second wash, or milking, in the same file shows up as stages out of order. The panel starts afresh
-when the file is emptied or replaced.
+when the file is emptied or replaced, and shows no wash while it's gone or can't be read.
 
 ## Chemical where it shouldn't be
 A run of its own, between drains, that settles at a wash's temperature and stronger than any rinse

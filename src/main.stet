@@ -44,6 +44,9 @@ fn LogFile.read_if_changed(edit self) -> List<u8>? {
 fn poll(edit log: LogFile, edit app: App) {
   app.pass_time(poll_interval)
   changed = log.read_if_changed() catch e {
+    // A log that can't be read counts as empty, so that no verdict outlives it.
+    log.seen = none
+    app.receive([])
     app.read_error = "{e}"
     return
   }
