@@ -94,6 +94,17 @@ test "a silent log earns nothing, is pointed out, and in the end fails the wash"
   expect panel.screen().contains("PASSED")
 }
 
+test "a logger that only writes errors fails the wash as a silent one does" {
+  var panel = watching(midway), log = log_of(midway)
+  for _ in 0..10 {
+    panel.pass_time(60s)
+    log.add("ERROR sensor bus timeout\n")
+    panel.receive(log)
+  }
+
+  expect panel.screen().contains("FAILED")
+}
+
 test "a bad line is pointed out" {
   var panel = App.new(parlor())
   panel.receive(log_of([]) + "noon,1,2,3\n")
