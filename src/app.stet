@@ -34,10 +34,19 @@ fn trends_of(wash: Wash, stage: Size) -> List<Trend> {
 // The wash that's on the screen.
 pub fn App.wash(self) -> read Wash { @feed.wash }
 
+// It's the same log as before, and it has no row for a new second.
+spec fn is_idle(before: Feed, after: Feed, log: [u8]) -> Bool {
+  before.is_continued_by(log)
+    and after.wash.timeline.seconds.size == before.wash.timeline.seconds.size
+}
+
 pub fn App.receive(edit self, log: [u8]) {
   // The result doesn't depend on what the log held before, or on how long it was silent.
   claim @feed.is_reading_of(log) and identical(@feed.wash.recipe, old @feed.wash.recipe)
   claim if not old @is_called_over { identical(@report, Report.of(@feed.wash, false)) }
+
+  // Only a new second or a new log shows that the logger is at work.
+  claim if is_idle(old @feed, @feed, log) { @silence == old @silence }
 
   // Ending one wash by hand mustn't end the next.
   if not @feed.is_continued_by(log) { @is_called_over = false }
