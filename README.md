@@ -28,7 +28,7 @@ earn, and ranges for `temperature` (°C), `flow` (L/min) and `conductivity` (mS/
 |-|-|-|
 | `settle_seconds` | 15 | How long the line must resemble a stage for it to be recognized. Those seconds then count too. Raise it if milk or slow mixing is taken for a stage |
 | `drain_seconds` | 10 | How long without flow is a drain. Set it above the gap between slugs |
-| `end_seconds` | 600 | How long without flow, or without new rows, fails an unfinished wash |
+| `end_seconds` | 600 | How long without flow, or without a row for a new second, fails an unfinished wash |
 
 ## The log
 A CSV file for one wash, with a row every second. The panel only reads it, and waits if it isn't there.
@@ -101,8 +101,9 @@ is recorded, and recognizing a stage never changes a row. Parsing is only tested
 
 **Watching.** The wash and the warnings about bad lines depend only on the recipe and on what the log
 now holds, however it grew, shrank or was replaced. The bars and the verdict are never stale. So each
-time the log is read they're those of a panel that has just been opened, unless the e key has ended
-the wash. Noticing that the file has changed is only tested.
+time the log gains a second or is replaced, they're those of a panel that has just been opened, unless
+the e key has ended the wash. Nothing else puts off the end of a wash whose logger has stopped.
+Noticing that the file has changed or gone is only tested.
 
 The causes, the screen and the finer rules of recognition in [NOTES.md](NOTES.md) are only tested, and
 only on made-up logs. The proofs take it that the program doesn't panic: indexes and arithmetic that

@@ -12,7 +12,7 @@ pub type App {
   pub readonly selected: Size = 0,
   pub readonly trends: List<Trend>,  // The selected stage's, for each sensor.
   pub readonly is_called_over: Bool = false,
-  pub readonly silence: Duration = 0s,  // How long it has been since the log changed.
+  pub readonly silence: Duration = 0s,  // How long it has been since the log had a new second.
   pub read_error: Text? = none,
 }
   claim @feed.is_faithful()
@@ -41,19 +41,24 @@ spec fn is_idle(before: Feed, after: Feed, log: [u8]) -> Bool {
 }
 
 pub fn App.receive(edit self, log: [u8]) {
-  // The result doesn't depend on what the log held before, or on how long it was silent.
+  // The wash doesn't depend on what the log held before.
   claim @feed.is_reading_of(log) and identical(@feed.wash.recipe, old @feed.wash.recipe)
-  claim if not old @is_called_over { identical(@report, Report.of(@feed.wash, false)) }
 
   // Only a new second or a new log shows that the logger is at work.
-  claim if is_idle(old @feed, @feed, log) { @silence == old @silence }
+  claim if is_idle(old @feed, @feed, log) {
+    @silence == old @silence
+  } else if not old @is_called_over {
+    identical(@report, Report.of(@feed.wash, false))
+  }
 
   // Ending one wash by hand mustn't end the next.
-  if not @feed.is_continued_by(log) { @is_called_over = false }
+  is_new_log = not @feed.is_continued_by(log)
+  if is_new_log { @is_called_over = false }
 
   before = @feed.wash.latest_stage()
+  seconds_before = @feed.wash.timeline.seconds.size
   @feed.update(log)
-  @silence = 0s
+  if is_new_log or @feed.wash.timeline.seconds.size != seconds_before { @silence = 0s }
 
   // The selection moves when a new stage begins, and otherwise stays where the technician put it.
   latest = @feed.wash.latest_stage()

@@ -89,12 +89,20 @@ test "so it is if the log jumps ahead, is cut back, is replaced or falls silent"
   polls: List<(Bool, u16, u8)>,
 ) {
   (first, second) = (spliced_log(logs[0]), spliced_log(logs[1]))
-  var watching = App.new(brief())
+  var watching = App.new(brief()), lines = List<u8>(), quiet = 0s
   for (is_second, cut, silence) in polls {
     log = if is_second { second[..] } else { first[..] }
     contents = log[..log.size - cut % (log.size + 1)]
     watching.pass_time(Duration.from_seconds(silence))
     watching.receive(contents)
-    expect watching == opened_on(contents)
+
+    // The silence goes on until the log has a later second, or loses a line that it had.
+    var opened = opened_on(contents)
+    is_idle = contents.starts_with(lines)
+      and opened.wash().timeline.span() == opened_on(lines).wash().timeline.span()
+    quiet = if is_idle { quiet + Duration.from_seconds(silence) } else { 0s }
+    opened.pass_time(quiet)
+    expect watching == opened
+    lines = copy contents[..(contents.find_last('\n') else -1) + 1]
   }
 }

@@ -152,7 +152,7 @@ fn warnings(app: App) -> List<Text> {
     lines.push("Waiting for the log: {reason}")
   } else if app.silence >= normal_silence and app.report.verdict is not :passed | :failed {
     detail = if app.feed.has_unfinished_line { ", and its last line is unfinished" } else { "" }
-    lines.push("The log hasn't grown for {clock.text(app.silence.seconds())}{detail}.")
+    lines.push("The log hasn't moved on for {clock.text(app.silence.seconds())}{detail}.")
   }
 
   lines

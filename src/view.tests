@@ -87,7 +87,7 @@ test "a silent log earns nothing, is pointed out, and in the end fails the wash"
   var panel = watching(midway)
   panel.pass_time(599s)
   text = panel.screen()
-  expect text.contains("hasn't grown for 9:59") and text.contains("2:00 / 4:00 running")
+  expect text.contains("hasn't moved on for 9:59") and text.contains("2:00 / 4:00 running")
   panel.pass_time(1s)
   expect panel.screen().contains("FAILED")
   panel.receive(log_of(by_the_book))
