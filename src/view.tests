@@ -94,6 +94,12 @@ test "a silent log earns nothing, is pointed out, and in the end fails the wash"
   expect panel.screen().contains("PASSED")
 }
 
+test "a wash that failed because its logger stopped says so" {
+  var panel = watching(midway)
+  panel.pass_time(600s)
+  expect panel.screen().contains(each("FAILED", "hasn't moved on for 10:00"))
+}
+
 test "a logger that only writes errors fails the wash as a silent one does" {
   var panel = watching(midway), log = log_of(midway)
   for _ in 0..10 {
