@@ -100,6 +100,27 @@ test "a wash that failed because its logger stopped says so" {
   expect panel.screen().contains(each("FAILED", "hasn't moved on for 10:00"))
 }
 
+test "wherever a log stops short of the wash's end, the screen says that it stopped" (
+  is_faulty: Bool,
+  cut: u16,
+  silence: u16,
+  presses_e: Bool,
+) {
+  whole = log_of(replacing(1, [spell(if is_faulty { hot_water } else { detergent }, 240)]))
+  lines = whole.lines()
+
+  // The last 21 rows fill the final rinse's bar, and drain it.
+  var panel = App.new(parlor())
+  panel.receive(lines[..1 + cut % (lines.size - 21)].join("\n") + "\n")
+  panel.pass_time(Duration.from_seconds(5 + Int(silence)))
+  expect panel.screen(if presses_e { "e" } else { "" }).contains("hasn't moved on")
+
+  // A logger may stop once the wash is over.
+  panel.receive(whole)
+  panel.pass_time(Duration.from_seconds(silence))
+  expect not panel.screen().contains("hasn't moved on")
+}
+
 test "a logger that only writes errors fails the wash as a silent one does" {
   var panel = watching(midway), log = log_of(midway)
   for _ in 0..10 {
