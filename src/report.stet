@@ -40,7 +40,8 @@ fn has_reached(wash: Wash, index: Int) -> Bool {
   wash.timeline.seconds.any(second => second.stage is some(stage) and stage >= index)
 }
 
-fn has_ended(wash: Wash) -> Bool {
+// The log itself shows the wash's end.
+pub fn has_ended(wash: Wash) -> Bool {
   wash.activity() is :drained
     and (has_reached(wash, wash.recipe.stages.size - 1)
       or wash.still_seconds() >= wash.recipe.end_seconds)

@@ -141,6 +141,11 @@ fn show_verdict(app: App) {
   })
 }
 
+// A wash may have failed only because its logger stopped.
+fn needs_more_rows(app: App) -> Bool {
+  app.report.verdict is not :passed and not report.has_ended(app.wash())
+}
+
 fn warnings(app: App) -> List<Text> {
   var lines = List<Text>()
   if app.feed.first_bad_line is some(bad) {
@@ -150,7 +155,7 @@ fn warnings(app: App) -> List<Text> {
 
   if app.read_error is some(reason) {
     lines.push("Waiting for the log: {reason}")
-  } else if app.silence >= normal_silence and app.report.verdict is not :passed | :failed {
+  } else if app.silence >= normal_silence and needs_more_rows(app) {
     detail = if app.feed.has_unfinished_line { ", and its last line is unfinished" } else { "" }
     lines.push("The log hasn't moved on for {clock.text(app.silence.seconds())}{detail}.")
   }
