@@ -331,3 +331,10 @@ test "a rinse that paused doesn't stand in for a second one that was skipped" {
   finished = Report.of(wash_of(paused, two_final_rinses), is_called_over: true)
   expect finished.verdict is :failed and finished.bars[5].status is :skipped
 }
+
+test "a skipped stage isn't blamed on a probe that reads nothing in an empty pipe" {
+  dry = Reading { ..still, conductivity: none }
+  spells = (by_the_book[..2] + by_the_book[3..]).flat_map(one => [one, spell(dry, 20)])
+  expect report_of(spells).lines()
+    == ["Middle rinse: skipped. Check the washer's program and this stage's fill valve."]
+}
