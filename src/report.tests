@@ -1,4 +1,4 @@
-import ./reading { Reading, Value }
+import ./reading { Reading, Sensor, Value }
 import ./recipe { Recipe }
 import ./samples {
   Spell, acid, by_the_book, cold_water, detergent, hot_water, parlor, pumped, replacing, spell,
@@ -337,4 +337,43 @@ test "a skipped stage isn't blamed on a probe that reads nothing in an empty pip
   spells = (by_the_book[..2] + by_the_book[3..]).flat_map(one => [one, spell(dry, 20)])
   expect report_of(spells).lines()
     == ["Middle rinse: skipped. Check the washer's program and this stage's fill valve."]
+}
+
+fn without(reading: Reading, sensor: Sensor) -> Reading {
+  match sensor {
+    :temperature => Reading { ..reading, temperature: none }
+    :flow => Reading { ..reading, flow: none }
+    :conductivity => Reading { ..reading, conductivity: none }
+  }
+}
+
+test "the sensors are only blamed for a stage that could have run while they were out" (
+  dropouts: [(Sensor, u8); 5],
+  is_dry: Bool,
+  gap: u8,
+) {
+  skipped = each(1, 2, 3)
+  drain = spell(if is_dry { without(still, :conductivity) } else { still }, 20)
+  var spells = List<Spell>()
+  for index, one in by_the_book {
+    if index == skipped {
+      spells.append([spell(none, gap), drain])
+      continue
+    }
+
+    // Each stage that does run has a dropout in its middle.
+    (sensor, seconds) = dropouts[index]
+    blind = without(one.reading else panic("it has a reading"), sensor)
+    spells.append([spell(one.reading, 15), spell(blind, seconds), one, drain])
+  }
+
+  name = parlor().stages[skipped].name
+  words = if gap >= full_bars[skipped] {
+    "never seen, but readings are missing for {clock.text(gap)}."
+  } else {
+    "skipped."
+  }
+
+  [line] = report_of(spells).lines() else panic("there should be one cause")
+  expect line.starts_with("{name}: {words}")
 }
