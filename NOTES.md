@@ -56,5 +56,7 @@
   go back fail the wash, since they could hide a stage.
 - A line isn't read until it has its line ending. Lines above the header are ignored with a warning.
 - A log that has stopped for 5 seconds gets a warning, unless the wash has passed or the log shows its end.
+- A skipped stage is blamed on the sensors only if they missed enough seconds for it, between the
+  stages on either side, while the line wasn't known to be still.
 - A fault is left out of a stage's causes if it lasted under a quarter as long as the worst one.
 - Quitting exits with 0, whatever the verdict.

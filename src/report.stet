@@ -4,8 +4,10 @@ import ./course
 import ./faults
 import ./judge
 import ./leaks { Leak }
+import ./signs
 import ./strays
 import ./stretches
+import ./timeline { Second }
 import ./wash { Wash }
 
 pub type Status =
@@ -76,10 +78,39 @@ table unfinished_status(has_run: Bool, is_past: Bool, is_drained: Bool) -> Statu
   true  | false | false => :running
 }
 
-// Counts the seconds that have no row with all three values.
-fn blind_seconds(wash: Wash) -> Int {
-  complete = wash.timeline.seconds.count(second => second.readings.any(row => row.is_complete()))
-  wash.timeline.span() - complete
+// Returns a second's stage, if a whole row at that stage's temperature bears it out. Its strength
+// isn't asked, since a wash out of its turn has the same causes at any dose.
+fn sure_stage(wash: Wash, second: Second) -> Size? {
+  index = try second.stage
+  range = wash.recipe.stages[index].temperature
+  is_sure = second.readings.any(row => row.is_complete() and range.has(row.temperature))
+  if is_sure { index } else { none }
+}
+
+// Counts the seconds in which a stage could have run in its turn without being seen. Those have no
+// row with all three values, and don't show a still line.
+fn blind_seconds(wash: Wash, index: Size) -> Int {
+  all = wash.timeline.seconds
+  start = all.find_last_where(second => sure_stage(wash, second) is some(other) and other < index)
+  rest = all[(start else 0)..]
+  end = rest.find_where(second => sure_stage(wash, second) is some(other) and other > index)
+  turn = if end is some(last) { rest[..last + 1] } else { rest }
+  seen = turn.count(second => {
+    second.readings.any(row => row.is_complete())
+      or wash.recipe.shows_stillness(signs.telling(wash.recipe, second))
+  })
+
+  first = turn.first() else return 0
+  turn[turn.size - 1].at - first.at + 1 - seen
+}
+
+fn explain_skip(wash: Wash, index: Size) -> Text {
+  blind = blind_seconds(wash, index)
+  if blind >= wash.recipe.stages[index].seconds {
+    "never seen, but readings are missing for {clock.text(blind)}. Check the probes and the logger."
+  } else {
+    "skipped. Check the washer's program and this stage's fill valve."
+  }
 }
 
 // After the last rinse, any wash is out of order, and has that for its cause.
@@ -91,7 +122,6 @@ fn is_named_as_wash(wash: Wash, leak: Leak) -> Bool {
 
 fn likely_causes(wash: Wash, bars: [Bar], found_leaks: [Leak]) -> List<Cause> {
   stages = wash.recipe.stages
-  blind = blind_seconds(wash)
   var causes = List<Cause>()
   if wash.has_lost_order() {
     causes.push(Cause {
@@ -105,10 +135,7 @@ fn likely_causes(wash: Wash, bars: [Bar], found_leaks: [Leak]) -> List<Cause> {
       :waiting | :running | :paused | :done => []
       :fell_short =>
         faults.find(wash.recipe, wash.timeline, index).map(found => found.explain(stage))
-      :skipped if blind >= stage.seconds => [
-        "never seen, but readings are missing for {clock.text(blind)}. Check the probes and the logger.",
-      ]
-      :skipped => ["skipped. Check the washer's program and this stage's fill valve."]
+      :skipped => [explain_skip(wash, index)]
       :out_of_order(later) => [
         "ran after {stages[later].name}. Check the washer's program, and look for swapped drums.",
       ]
