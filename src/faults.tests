@@ -52,3 +52,7 @@ test "the advice names the stage's own chemical" {
   expect empty.explain(stages[3]).contains("acid drum")
   expect Finding { fault: :too_strong, seconds: 5 }.explain(stages[2]).contains("drain valves")
 }
+
+test "a long gap ahead of the hot wash doesn't hide its empty drum" {
+  expect found_in(1, [spell(none, 1000), spell(hot_water, 240)]).has((:no_chemical, 240))
+}
