@@ -56,3 +56,15 @@ test "the advice names the stage's own chemical" {
 test "a long gap ahead of the hot wash doesn't hide its empty drum" {
   expect found_in(1, [spell(none, 1000), spell(hot_water, 240)]).has((:no_chemical, 240))
 }
+
+test "no gap hides a fault that cost a stage a quarter of its time" (gap: u16, extra_seconds: u8) {
+  (faulty, fault) = each(
+    (hot_water, Fault.no_chemical),
+    (pumped(55.0, 12.0), Fault.too_cold),
+    (Reading { ..detergent, flow: 40.0 }, Fault.low_flow),
+  )
+  seconds = 60 + Int(extra_seconds)
+  var spells: List<Spell> = [spell(detergent, 20), spell(faulty, seconds)]
+  spells.insert(each(0..=2), spell(none, gap))
+  expect found_in(1, spells).has((fault, seconds))
+}
