@@ -59,4 +59,5 @@
 - A skipped stage is blamed on the sensors only if they missed enough seconds for it, between the
   stages on either side, while the line wasn't known to be still.
 - A fault is left out of a stage's causes if it lasted under a quarter as long as the worst one.
+  For that, gaps in the log count as no longer than the stage's time.
 - Quitting exits with 0, whatever the verdict.

@@ -84,7 +84,12 @@ pub fn find(recipe: Recipe, timeline: Timeline, index: Size) -> List<Finding> {
   }
 
   // Every stage loses a little time as it warms up and mixes, which would bury the real cause.
-  worst = affected.values().max() else 0
+  // But a gap can be any length, and can't have cost more than the stage's time.
+  costs = affected.map((fault, seconds) => {
+    if fault is :unlogged { min(seconds, stage.seconds) } else { seconds }
+  })
+
+  worst = costs.max() else 0
   affected.retain((_, seconds) => seconds > 0 and seconds * 4 >= worst)
   if duration < stage.seconds { affected[:cut_short] = stage.seconds - duration }
   affected.map((fault, seconds) => Finding { fault, seconds }).sorted_by(found => -found.seconds)
