@@ -1,10 +1,31 @@
 # Notes
 
 ## Open questions
+The examples use examples/recipe.json.
+- **Should a pause after a rinse's bar is full fail a good wash?** Assumed that the drain ends the
+  rinse. So 15 more seconds of cold water after the middle rinse, even as the acid wash fills, are the
+  final rinse, and the acid wash is out of order. The alternative is to take them back once the skipped
+  stage arrives.
+- **Can a whole run of its own be leftovers?** Assumed so, ahead of a rinse, if it's at no wash's
+  temperature or has none. So 74 s of full-strength detergent at 59 °C ahead of the pre-rinse passes,
+  and more with a longer rinse. The alternative is to go by its strength at its drain, which would
+  also take cool milk for acid.
+- **Should chemical late in the last rinse prevent a pass?** Assumed not, before its bar is full. So
+  44 s of water, 10 minutes at 2.5 mS/cm and 1 s of water passes. The alternative is to start that bar
+  again after a leak.
+- **Is water that's just like the next rinse that rinse, while a wash is unfinished?** Assumed so. So if
+  a recipe's acid is as cold as its rinse, a drum that runs dry partway reads as "stopped early".
+- **Is the line still when the flow is negative, or missing between two still rows?** Assumed so. So
+  acid out of its turn passes if the meter writes -999, or only ever reads 0 or nothing. With
+  `drain_seconds` at 1, so does acid whose every second begins with a still row. The alternative takes
+  more standing chemical for a wash.
+- **Is the logger's clock to be trusted?** Assumed so. One row that's far in the future fails a good
+  wash, since the rest go back. So do times like 4.99 and 6.01, which leave a second with no row.
 - **Is a stage that stopped short still "due"?** Assumed so for a wash, which may resume with a fault,
   and not for a rinse. So after a short pre-rinse, a warm run that never clears is taken for acid.
 - **What breaks a leak's seconds "in a row"?** Assumed that only clear flow does, or `drain_seconds`
   with no chemical seen. A briefer gap between slugs or in the readings neither counts nor breaks it.
+  So a leak passes however long it lasts, if every 15th second is clear.
 - **Should a stretch that the sensors missed prevent a pass?** It could hide a wash out of its turn.
   Assumed not, if it has no rows or no conductivity: it only earns no time. But a wash that two values
   still show is counted, so chemical or warm milk that's only standing in the line while the flow meter
@@ -17,7 +38,8 @@
 3. No second is counted twice, or toward two stages.
 4. A skipped or out-of-order stage always prevents a passing verdict.
 5. A wash passes only when every bar is full, and a wash that follows the recipe does pass.
-6. The panel shows the same result whether it watched the log grow or read it afterward.
+6. The panel shows the same result whether it watched the log grow or read it afterward, apart from
+   a wash that was ended by the e key or a silent logger.
 7. A wash that runs out of its turn never passes because its dose was wrong too.
 8. A line that took in chemical after its last rinse never passes.
 
@@ -55,7 +77,8 @@
 - A damaged row, or one that goes back in time, is ignored with a warning. `settle_seconds` rows that
   go back fail the wash, since they could hide a stage.
 - A line isn't read until it has its line ending. Lines above the header are ignored with a warning.
-- A log that has stopped for 5 seconds gets a warning, unless the wash has passed or the log shows its end.
+- A log that has stopped for 5 seconds gets a warning, unless the wash has passed or the log shows
+  its end.
 - A skipped stage is blamed on the sensors only if they missed enough seconds for it, between the
   stages on either side, while the line wasn't known to be still.
 - A fault is left out of a stage's causes if it lasted under a quarter as long as the worst one.

@@ -58,7 +58,9 @@ order:
 
 At any dose, a wash isn't seen while the log has no rows or no conductivity, or if drains break it
 into runs that are each too brief to be a stage. With no temperature it's only seen at a wash's
-strength.
+strength. Where a rinse is due, a run that has a wash's strength, but no temperature or no wash's
+temperature, is taken for leftovers until it has outlasted that rinse's time by `settle_seconds`.
+A negative flow counts as none, and so does a missing one between two still rows.
 
 Where the recipe ends with a rinse, and that rinse has earned its time, `settle_seconds` in a row of
 flow that's stronger than it allows fails the wash, at any temperature, drain or no drain. Clean water
@@ -76,8 +78,9 @@ is recorded, and recognizing a stage never changes a row. Parsing is only tested
   value or a gap earns nothing, and no second is counted twice.
 - The verdict is a pass exactly when every stage has its full time, no stage has a second after a
   later stage began, no leak was found after the last rinse, and fewer than `settle_seconds` rows
-  were refused for going back in time. So a skipped stage never passes, and nor does one that was
-  recognized out of order.
+  were refused for going back in time. So a stage that was never recognized prevents a pass, and so
+  does one that was recognized out of order. That one run never stands in for two like stages is
+  only tested.
 - Once a recipe's closing rinse has earned its time, `settle_seconds` in a row of flow that's too
   strong for it always fails the wash. A leak is never found with fewer such seconds than that.
   What happens when they aren't in a row is only tested.
@@ -86,8 +89,9 @@ is recorded, and recognizing a stage never changes a row. Parsing is only tested
 **Recognition.** Here "long enough" is `settle_seconds`, or the wash's own time if that's less.
 - A wash that follows the recipe passes, unless `settle_seconds` rows went back in time. That means
   that every row of flow meets its stage, and the stages run in turn for at least their time. Each
-  drains only once it has had its time, and does drain if the next looks like it. Gaps in the log and
-  between slugs are allowed. Warming up, mixing, missing values and longer pauses are only tested.
+  drains only at its end, and does drain if the next looks like it. Gaps in the log and between slugs
+  are allowed. Warming up, mixing, missing values and a longer pause before a bar is full are only
+  tested. Such a pause after a bar is full ends that stage, and can fail a good wash.
 - A wash that flows at its own temperature and strength for long enough in a row, in any row of each
   second, is recognized. So there's no pass if a later stage was recognized before it, or an earlier
   one after it. This is proved where `drain_seconds` is above 1, and no row of those seconds is like
@@ -102,8 +106,8 @@ is recorded, and recognizing a stage never changes a row. Parsing is only tested
 **Watching.** The wash and the warnings about bad lines depend only on the recipe and on what the log
 now holds, however it grew, shrank or was replaced. The bars and the verdict are never stale. So each
 time the log gains a second or is replaced, they're those of a panel that has just been opened, unless
-the e key has ended the wash. Nothing else puts off the end of a wash whose logger has stopped.
-Noticing that the file has changed or gone is only tested.
+the e key has ended the wash. No other change to the log restarts the wait for `end_seconds`. Timing
+that wait, and noticing that the file has changed or gone, are only tested.
 
 The causes, the screen and the finer rules of recognition in [NOTES.md](NOTES.md) are only tested, and
 only on made-up logs. The proofs take it that the program doesn't panic: indexes and arithmetic that
