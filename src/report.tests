@@ -377,3 +377,18 @@ test "the sensors are only blamed for a stage that could have run while they wer
   [line] = report_of(spells).lines() else panic("there should be one cause")
   expect line.starts_with("{name}: {words}")
 }
+
+const late_chemical_cause = "Final rinse: chemical came in during it"
+
+test "lasting chemical empties the final rinse's bar, which has to fill again" {
+  (chemical, water, verdict, earned) = each(
+    (600, 1, Verdict.failed, 1),
+    (600, 45, Verdict.passed, 45),
+    (14, 1, Verdict.passed, 45),
+    (15, 1, Verdict.failed, 1),
+  )
+  run: List<Spell> = [spell(cold_water, 44), spell(leak, chemical), spell(cold_water, water)]
+  finished = report_of(replacing(4, run))
+  expect finished.verdict == verdict and finished.times() == [60, 240, 45, 120, earned]
+  expect finished.lines().any(line => line.starts_with(late_chemical_cause)) == (verdict is :failed)
+}
