@@ -32,6 +32,18 @@ pub spec fn took_in_chemical(recipe: Recipe, seconds: [Second]) -> Bool {
   }
 }
 
+// If the recipe ends with a rinse, that had its whole time after any `settle_seconds` of chemical
+// in a row.
+pub spec fn is_rinsed_out(recipe: Recipe, seconds: [Second]) -> Bool {
+  last = recipe.stages.size - 1
+  rinse = recipe.stages[last]
+  rinse.kind is not :rinse or every end in recipe.settle_seconds..=seconds.size {
+    if is_unbroken(recipe, seconds, end - recipe.settle_seconds, end) {
+      good_seconds(seconds[end..], last, rinse) >= rinse.seconds
+    }
+  }
+}
+
 // Returns the position of the first second after the recipe's last stage had earned its time.
 fn after_last_stage(recipe: Recipe, seconds: [Second]) -> Size {
   spec last = recipe.stages.size - 1

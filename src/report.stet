@@ -169,6 +169,9 @@ pub fn Report.of(wash: Wash, is_called_over: Bool = false) -> Report {
   // A line that took in chemical after its last rinse never passes.
   claim if leaks.took_in_chemical(wash.recipe, wash.timeline.seconds) { result.verdict is :failed }
 
+  // Nor does one that wasn't rinsed in full after its last chemical, whenever that came.
+  claim if result.verdict is :passed { leaks.is_rinsed_out(wash.recipe, wash.timeline.seconds) }
+
   // A wash that the readings show out of its turn never passes, whatever it was taken for.
   claim if wash.recipe.drain_seconds > 1 and result.verdict is :passed {
     stretches.has_stretches_in_turn(wash.recipe, wash.timeline.seconds)

@@ -392,3 +392,38 @@ test "lasting chemical empties the final rinse's bar, which has to fill again" {
   expect finished.verdict == verdict and finished.times() == [60, 240, 45, 120, earned]
   expect finished.lines().any(line => line.starts_with(late_chemical_cause)) == (verdict is :failed)
 }
+
+type Piece = water | chemical | pause | gap | dry_probe
+type Length = Int where 1 <= it <= 50
+type Pieces = List<(Piece, Length)> where it.size <= 10
+
+test "a final rinse passes just if it has its whole time after the last lasting chemical" (
+  pieces: Pieces,
+) {
+  var run: List<Spell> = [spell(cold_water, 15)]
+  var earned = 15, in_a_row = 0, unseen = 0, has_leaked = false, was_emptied = false
+  for (piece, seconds) in pieces {
+    reading: Reading? = match piece {
+      :water => cold_water
+      :chemical => leak
+      :pause => still
+      :gap => none
+      :dry_probe => Reading { ..leak, conductivity: none }
+    }
+
+    run.push(spell(reading, seconds))
+    unseen = if piece is :water | :chemical { 0 } else { unseen + seconds }
+    if piece is :water or unseen >= 10 { in_a_row = 0 }
+    if piece is :water { earned += seconds }
+    if piece is :chemical { in_a_row += seconds }
+    if in_a_row < 15 { continue }
+    if earned >= 45 { has_leaked = true } else { (earned, was_emptied) = (0, true) }
+  }
+
+  finished = report_of(replacing(4, run))
+  expect finished.bars[4].earned == earned
+  expect finished.verdict == if earned >= 45 and not has_leaked { :passed } else { :failed }
+  expect finished.lines().has(leak_cause) == has_leaked
+  expect finished.lines().any(line => line.starts_with(late_chemical_cause))
+    == (was_emptied and earned < 45)
+}
