@@ -10,9 +10,6 @@ The examples use examples/recipe.json.
   temperature or has none. So 74 s of full-strength detergent at 59 °C ahead of the pre-rinse passes,
   and more with a longer rinse. The alternative is to go by its strength at its drain, which would
   also take cool milk for acid.
-- **Should chemical late in the last rinse prevent a pass?** Assumed not, before its bar is full. So
-  44 s of water, 10 minutes at 2.5 mS/cm and 1 s of water passes. The alternative is to start that bar
-  again after a leak.
 - **Is water that's just like the next rinse that rinse, while a wash is unfinished?** Assumed so. So if
   a recipe's acid is as cold as its rinse, a drum that runs dry partway reads as "stopped early".
 - **Is the line still when the flow is negative, or missing between two still rows?** Assumed so. So
@@ -41,10 +38,13 @@ The examples use examples/recipe.json.
 6. The panel shows the same result whether it watched the log grow or read it afterward, apart from
    a wash that was ended by the e key or a silent logger.
 7. A wash that runs out of its turn never passes because its dose was wrong too.
-8. A line that took in chemical after its last rinse never passes.
+8. A line that took in chemical after its last rinse never passes. A wash that ends with a rinse passes
+   only if that rinse earned its whole time after the last lasting spell of chemical.
 
 ## Other rules
 - A stage's good seconds add up, even across a pause.
+- A closing rinse that falls short is only said to have had chemical come in if that cost it seconds.
+  Its other causes follow.
 - Anything briefer than `settle_seconds` (or the stage's own time, if less) isn't a stage.
 - Extra plain water isn't out of order if it can be part of a neighboring rinse, or a wash waiting
   for its dose.

@@ -62,10 +62,10 @@ strength. Where a rinse is due, a run that has a wash's strength, but no tempera
 temperature, is taken for leftovers until it has outlasted that rinse's time by `settle_seconds`.
 A negative flow counts as none, and so does a missing one between two still rows.
 
-Where the recipe ends with a rinse, and that rinse has earned its time, `settle_seconds` in a row of
-flow that's stronger than it allows fails the wash, at any temperature, drain or no drain. Clean water
-afterward doesn't bring the pass back. Anything briefer isn't seen, and chemical from before that
-rinse's bar is full is taken for leftovers.
+Where the recipe ends with a rinse, `settle_seconds` in a row of flow that's stronger than it allows
+is a spell of chemical, at any temperature, drain or no drain. Before that rinse's bar is full, a spell
+empties it, and the rinse has to earn its whole time again. After that it's a leak, which fails the
+wash, and clean water doesn't bring the pass back. Anything briefer isn't seen.
 
 ## What's proved
 For any recipe that the program accepts, and any log:
@@ -75,15 +75,18 @@ is recorded, and recognizing a stage never changes a row. Parsing is only tested
 
 **The bars and the verdict,** given the stage that each second was recognized as:
 - A bar counts exactly those seconds of its stage in which all three values met the recipe. A missing
-  value or a gap earns nothing, and no second is counted twice.
+  value or a gap earns nothing, and no second is counted twice. A closing rinse's bar counts them
+  from where it was last emptied. It's only emptied before it's full, and by at least `settle_seconds`
+  of chemical with none of its own good seconds between them.
 - The verdict is a pass exactly when every stage has its full time, no stage has a second after a
   later stage began, no leak was found after the last rinse, and fewer than `settle_seconds` rows
   were refused for going back in time. So a stage that was never recognized prevents a pass, and so
   does one that was recognized out of order. That one run never stands in for two like stages is
   only tested.
-- Once a recipe's closing rinse has earned its time, `settle_seconds` in a row of flow that's too
-  strong for it always fails the wash. A leak is never found with fewer such seconds than that.
-  What happens when they aren't in a row is only tested.
+- A wash only passes if its closing rinse earned its whole time after any `settle_seconds` in a row of
+  flow that's too strong for it. Once that bar is full, they always fail the wash. A leak is never
+  found with fewer such seconds than that. What happens when they aren't in a row, in the rinse or
+  after it, is only tested.
 - No mistake in recognition can pass a wash that has too few seconds meeting some stage.
 
 **Recognition.** Here "long enough" is `settle_seconds`, or the wash's own time if that's less.

@@ -96,13 +96,13 @@ pub spec fn is_faultless(recipe: Recipe, seconds: [Second]) -> Bool {
 pub proof fn faultless_wash_passes(recipe: Recipe, timeline: Timeline) {
   claim if is_faultless(recipe, timeline.seconds) { judge.passes(recipe, timeline) }
   claim if is_faultless(recipe, timeline.seconds) {
-    leaks.find(recipe, timeline.seconds).is_empty()
+    leaks.find(recipe, timeline.seconds).leaks.is_empty()
   }
 
   seconds = timeline.seconds
   last = recipe.stages.size - 1
   rinse = recipe.stages[last]
-  if is_faultless(recipe, seconds) and leaks.find(recipe, seconds).first() is some(leak) {
+  if is_faultless(recipe, seconds) and leaks.find(recipe, seconds).leaks.first() is some(leak) {
     prove any position in 0..leak.first { seconds[position].stage == last }
     prove every position in leak.first..seconds.size {
       not leaks.carries_chemical(seconds[position], recipe, rinse)

@@ -1,4 +1,5 @@
 // The rules that fill a bar and pass a wash. They hold however the seconds were given to stages.
+import ./leaks
 import ./recipe { Recipe, Stage, meets_all_three }
 import ./timeline { Second, Timeline }
 
@@ -23,12 +24,22 @@ pub spec fn good_seconds(seconds: [Second], index: Int, stage: Stage) -> Int {
   )
 }
 
+// Returns the position from which a stage's bar counts. Only a closing rinse's is ever emptied.
+pub fn bar_start(recipe: Recipe, timeline: Timeline, index: Size) -> Size {
+  if index == recipe.stages.size - 1 { leaks.find(recipe, timeline.seconds).bar_start } else { 0 }
+}
+
 // Returns the number of seconds in the bar of the stage at `index`.
 pub fn earned(recipe: Recipe, timeline: Timeline, index: Size) -> Size {
   require index < recipe.stages.size
-  claim result == good_seconds(timeline.seconds, index, recipe.stages[index])
+  claim result == good_seconds(
+    timeline.seconds[bar_start(recipe, timeline, index)..],
+    index,
+    recipe.stages[index],
+  )
 
-  timeline.seconds.count(second => second.stage == index and is_good(second, recipe.stages[index]))
+  counted = timeline.seconds[bar_start(recipe, timeline, index)..]
+  counted.count(second => second.stage == index and is_good(second, recipe.stages[index]))
 }
 
 spec fn is_in_order(seconds: [Second], index: Int) -> Bool {
@@ -63,8 +74,13 @@ pub fn overtaken_by(timeline: Timeline, index: Size) -> Size? {
 
 pub fn passes(recipe: Recipe, timeline: Timeline) -> Bool {
   claim result == every index, stage in recipe.stages {
-    good_seconds(timeline.seconds, index, stage) >= stage.seconds
-      and is_in_order(timeline.seconds, index)
+    earned(recipe, timeline, index) >= stage.seconds and is_in_order(timeline.seconds, index)
+  }
+
+  claim every index, stage in recipe.stages {
+    if result {
+      good_seconds(timeline.seconds, index, stage) >= stage.seconds
+    }
   }
 
   // A wash never passes if a second of one stage follows a second of a later one.

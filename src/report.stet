@@ -113,6 +113,21 @@ fn explain_skip(wash: Wash, index: Size) -> Text {
   }
 }
 
+fn explain_shortfall(wash: Wash, index: Size) -> List<Text> {
+  stage = wash.recipe.stages[index]
+  var explanations =
+    faults.find(wash.recipe, wash.timeline, index).map(found => found.explain(stage))
+  lost = wash.timeline.seconds[..judge.bar_start(wash.recipe, wash.timeline, index)]
+  if lost.any(second => second.stage == index and judge.is_good(second, stage)) {
+    explanations.insert(
+      0,
+      "chemical came in during it, so its time began again. Check the dosing pumps.",
+    )
+  }
+
+  explanations
+}
+
 // After the last rinse, any wash is out of order, and has that for its cause.
 fn is_named_as_wash(wash: Wash, leak: Leak) -> Bool {
   wash.timeline.seconds[leak.first..leak.last + 1].any(
@@ -133,8 +148,7 @@ fn likely_causes(wash: Wash, bars: [Bar], found_leaks: [Leak]) -> List<Cause> {
   for index, stage in stages {
     explanations: List<Text> = match bars[index].status {
       :waiting | :running | :paused | :done => []
-      :fell_short =>
-        faults.find(wash.recipe, wash.timeline, index).map(found => found.explain(stage))
+      :fell_short => explain_shortfall(wash, index)
       :skipped => [explain_skip(wash, index)]
       :out_of_order(later) => [
         "ran after {stages[later].name}. Check the washer's program, and look for swapped drums.",
@@ -160,7 +174,7 @@ pub fn Report.of(wash: Wash, is_called_over: Bool = false) -> Report {
   claim (result.verdict is :passed)
     == (judge.passes(wash.recipe, wash.timeline)
       and not wash.has_lost_order()
-      and leaks.find(wash.recipe, wash.timeline.seconds).is_empty())
+      and leaks.find(wash.recipe, wash.timeline.seconds).leaks.is_empty())
   claim result.bars.size == wash.recipe.stages.size
   claim every index, shown in result.bars {
     shown.earned == judge.earned(wash.recipe, wash.timeline, index)
@@ -195,7 +209,7 @@ pub fn Report.of(wash: Wash, is_called_over: Bool = false) -> Report {
   proof course.faultless_wash_passes(wash.recipe, wash.timeline)
   is_over = is_called_over or has_ended(wash)
   bars = List.filled_by(wash.recipe.stages.size, index => bar(wash, index, is_over))
-  found_leaks = leaks.find(wash.recipe, wash.timeline.seconds)
+  found_leaks = leaks.find(wash.recipe, wash.timeline.seconds).leaks
   verdict: Verdict = if wash.has_lost_order() or not found_leaks.is_empty() {
     :failed
   } else if judge.passes(wash.recipe, wash.timeline) {

@@ -277,7 +277,7 @@ test "chemical that isn't flowing, or that the final rinse is still clearing, is
   spells = each(
     going_on([spell(Reading { ..still, conductivity: 4.5 }, 120)]),
     going_on([spell(pumped(15.0, 1.5), 120)]),
-    replacing(4, [spell(cold_water, 44), spell(leak, 120), spell(cold_water, 1)]),
+    replacing(4, [spell(leak, 120), spell(cold_water, 45)]),
   )
   expect report_of(spells).verdict is :passed
 }
