@@ -427,3 +427,22 @@ test "a final rinse passes just if it has its whole time after the last lasting 
   expect finished.lines().any(line => line.starts_with(late_chemical_cause))
     == (was_emptied and earned < 45)
 }
+
+test "a middle rinse that pauses after its bar is full doesn't fail a good wash" {
+  paused: List<Spell> = [spell(cold_water, 50), spell(still, 12), spell(cold_water, 40)]
+  var spells = replacing(2, paused)
+  spells.insert(8, spell(pumped(25.0, 4.5), each(0, 30)))
+  finished = report_of(spells)
+  expect finished.verdict is :passed and finished.times() == [60, 240, 90, 120, 45]
+}
+
+test "a middle rinse that runs twice doesn't stand in for the final rinse, or for the acid" {
+  twice = with_drains(by_the_book[..3] + [by_the_book[2]])
+  no_final_rinse = report_of(twice + [by_the_book[3], spell(still, 600)])
+  expect no_final_rinse.verdict is :failed and no_final_rinse.times() == [60, 240, 90, 120, 0]
+  expect no_final_rinse.statuses() == [:done, :done, :done, :done, :skipped]
+
+  no_acid = report_of(twice + [spell(still, 600)])
+  expect no_acid.verdict is :failed and no_acid.times() == [60, 240, 45, 0, 45]
+  expect no_acid.statuses() == [:done, :done, :done, :skipped, :done]
+}
