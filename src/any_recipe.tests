@@ -245,3 +245,27 @@ test "a wash out of its turn in any recipe fails, at any dose" (
     }
   }
 }
+
+test "running a rinse again ahead of a wash is no fault, and stands in for no other stage" (
+  plan: Plan,
+  times: Band,
+) {
+  set_time_limit(120s)
+  (recipe, steps) = plan.accepted()
+  (stages, parts) = (recipe.stages, good_parts(recipe, steps))
+  undisturbed = Report.of(wash_of(joined(parts), recipe)).times()
+  for place in 1..stages.size {
+    if stages[place - 1].kind is not :rinse or stages[place].kind is :rinse { continue }
+    again = joined(List.filled(times + 1, drain(recipe) + parts[place - 1]))
+    shown = with_run(recipe, parts, place, again)
+    expect (place, shown.verdict, shown.times()[place..]) == (place, :passed, undisturbed[place..])
+
+    // The wash and the stage after it still have to run.
+    for missing in place..min(place + 2, stages.size) {
+      var fewer = copy parts
+      fewer[missing] = drain(recipe)
+      expect (place, missing, with_run(recipe, fewer, place, again).verdict)
+        == (place, missing, :failed)
+    }
+  }
+}

@@ -446,3 +446,37 @@ test "a middle rinse that runs twice doesn't stand in for the final rinse, or fo
   expect no_acid.verdict is :failed and no_acid.times() == [60, 240, 45, 0, 45]
   expect no_acid.statuses() == [:done, :done, :done, :skipped, :done]
 }
+
+// Seconds of extra rinsing. The first run is long enough to be taken for a stage.
+type Extra = Int where 15 <= it <= 100
+type Extras = List<Length> where it.size <= 3
+
+test "however the acid wash goes, extra middle rinsing only adds to that rinse's bar" (
+  first: Extra,
+  others: Extras,
+  course: Course,
+  drains: Bool,
+) {
+  set_time_limit(120s)
+  extra = [Int(first)] + others.map(seconds => Int(seconds))
+  rinsing = extra.flat_map(seconds => [spell(still, 12), spell(cold_water, seconds)])
+  run = each(
+    run_of(course, 40.0, 4.5, 120),
+    run_of(course, 40.0, 2.5, 120),
+    [spell(pumped(25.0, 4.5), 30), spell(acid, 120)],
+    [spell(pumped(25.0, 2.0), 30), spell(acid, 120)],
+    [spell(warm_water, 120)],
+  )
+  before = with_drains(by_the_book[..2]) + [by_the_book[2]]
+  after = [spell(still, if drains { 20 } else { 0 })]
+    + run
+    + [spell(still, 20)]
+    + with_drains(by_the_book[4..])
+  (shown, plain) = (report_of(before + rinsing + after), report_of(before + after))
+  expect (shown.verdict, shown.statuses(), shown.causes)
+    == (plain.verdict, plain.statuses(), plain.causes)
+
+  var times = plain.times()
+  times[2] += extra.sum()
+  expect shown.times() == times
+}
