@@ -2,10 +2,12 @@
 
 ## Open questions
 The examples use examples/recipe.json.
-- **Should a pause after a rinse's bar is full fail a good wash?** Assumed that the drain ends the
-  rinse. So 15 more seconds of cold water after the middle rinse, even as the acid wash fills, are the
-  final rinse, and the acid wash is out of order. The alternative is to take them back once the skipped
-  stage arrives.
+- **Has a skipped wash arrived if it comes without its chemical?** Assumed so, after `settle_seconds`
+  at its temperature, if no later stage shares that. So a middle rinse that runs twice and then an
+  empty acid drum names the drum. But warm water after a skipped acid wash and the final rinse reads
+  that way too.
+- **Is extra rinsing still plain water if a few seconds of it aren't?** Assumed not, since the rule
+  says "all". So a second middle rinse that starts with 3 s of leftovers still fails a good wash.
 - **Can a whole run of its own be leftovers?** Assumed so, ahead of a rinse, if it's at no wash's
   temperature or has none. So 74 s of full-strength detergent at 59 °C ahead of the pre-rinse passes,
   and more with a longer rinse. The alternative is to go by its strength at its drain, which would
@@ -32,7 +34,7 @@ The examples use examples/recipe.json.
 1. A second counts toward a stage only if temperature, flow and strength all meet the recipe in
    that second.
 2. Missing readings earn no time.
-3. No second is counted twice, or toward two stages.
+3. No second is counted twice, or toward two stages, and one run of water never counts for two rinses.
 4. A skipped or out-of-order stage always prevents a passing verdict.
 5. A wash passes only when every bar is full, and a wash that follows the recipe does pass.
 6. The panel shows the same result whether it watched the log grow or read it afterward, apart from
@@ -59,7 +61,13 @@ The examples use examples/recipe.json.
   or two stages of different kinds that overlap in both temperature and conductivity.
 - Flow under a tenth of the recipe's lowest minimum is no flow.
 - Stages need no drain between them, unless they look alike.
-- A drain after a full bar ends that stage: the same liquid again is the next stage like it, if any.
+- A drain after a full bar ends that stage: the same liquid again is the next stage like it, if any,
+  unless a skipped wash arrives and shows that it was more of a rinse.
+- Where a recipe has a wash twice, one that follows extra rinsing is the earlier of them. So if that
+  one really was skipped, it's the later one that's called skipped.
+- After extra rinsing, a wash's warming up is any other flow that leads into it with no drain, no
+  other wash and under `settle_seconds` of clear water between. A missing value doesn't make water
+  other flow.
 - The pass shows once every bar is full, and is withdrawn if a stage then runs out of order or
   chemical follows the last rinse.
 - "Cannot pass" shows as soon as a stage is skipped, out of order or left behind short. It becomes

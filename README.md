@@ -43,6 +43,12 @@ Columns can be in any order, and others are ignored. `time` is in seconds, or RF
 A second wash, or milking, in the same file shows up as stages out of order. The panel starts afresh
 when the file is emptied or replaced, and shows no wash while it's gone or can't be read.
 
+## Extra rinsing
+A rinse may pause, or run again. Once its bar is full, more of its water looks like a later rinse, so
+the panel may call the wash between them skipped, and even show FAILED. When that wash arrives, and
+all that ran since the rinse was plain water like it, the later rinse gives those seconds back and has
+to earn its own time afterward. Neither the wash nor its warming up is then a leak.
+
 ## Chemical where it shouldn't be
 A run of its own, between drains, that settles at a wash's temperature and stronger than any rinse
 allows, is that wash, however weak or strong. The log's start counts as a drain. Out of its turn it
@@ -93,8 +99,9 @@ is recorded, and recognizing a stage never changes a row. Parsing is only tested
 - A wash that follows the recipe passes, unless `settle_seconds` rows went back in time. That means
   that every row of flow meets its stage, and the stages run in turn for at least their time. Each
   drains only at its end, and does drain if the next looks like it. Gaps in the log and between slugs
-  are allowed. Warming up, mixing, missing values and a longer pause before a bar is full are only
-  tested. Such a pause after a bar is full ends that stage, and can fail a good wash.
+  are allowed. Warming up, mixing, missing values, a longer pause and extra rinsing are only
+  tested. Such a pause after a wash's bar is full ends that wash, and can fail a good one if the
+  recipe has that wash twice.
 - A wash that flows at its own temperature and strength for long enough in a row, in any row of each
   second, is recognized. So there's no pass if a later stage was recognized before it, or an earlier
   one after it. This is proved where `drain_seconds` is above 1, and no row of those seconds is like

@@ -260,12 +260,12 @@ test "running a rinse again ahead of a wash is no fault, and stands in for no ot
     shown = with_run(recipe, parts, place, again)
     expect (place, shown.verdict, shown.times()[place..]) == (place, :passed, undisturbed[place..])
 
-    // The wash and the stage after it still have to run.
+    // It can't make up for the wash or the stage after it, though a wash that overlaps one may.
     for missing in place..min(place + 2, stages.size) {
       var fewer = copy parts
       fewer[missing] = drain(recipe)
       expect (place, missing, with_run(recipe, fewer, place, again).verdict)
-        == (place, missing, :failed)
+        == (place, missing, with_run(recipe, fewer, place, []).verdict)
     }
   }
 }

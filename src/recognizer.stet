@@ -19,9 +19,10 @@ pub type Recognizer {
   pub readonly is_dosed: Bool = false,    // The current stage has reached its strength.
   seconds_run: Int = 0,                   // The votes that the current stage has had.
   votes: Map<Size, Size> = Map(),
+  repeated: List<Size>,  // The rinses that are known to run again ahead of their wash.
 }
 
-pub fn Recognizer.new() -> Recognizer { Recognizer {} }
+pub fn Recognizer.new(take repeated: List<Size>) -> Recognizer { Recognizer { repeated } }
 
 fn is_misdosed(stage: Stage, reading: Reading) -> Bool {
   stage.kind is not :rinse
@@ -93,6 +94,9 @@ fn Recognizer.likeliest(self, stages: [Stage], reading: Reading, is_full: Bool) 
   }
 
   if due is some(index) and fits(stages[index], reading) { return index }
+  if @current is some(index) and @repeated.has(index) and fits(stages[index], reading) {
+    return index
+  }
 
   // An expected stage with one fault is likelier than a rinse out of its turn.
   if ongoing is some(index) and @has_drained and is_misdosed(stages[index], reading) {

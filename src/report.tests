@@ -472,11 +472,64 @@ test "however the acid wash goes, extra middle rinsing only adds to that rinse's
     + run
     + [spell(still, 20)]
     + with_drains(by_the_book[4..])
-  (shown, plain) = (report_of(before + rinsing + after), report_of(before + after))
+
+  // A run that's too brief to be a stage doesn't undo the drain ahead of it.
+  pause = [spell(still, if extra[extra.size - 1] < 15 { 12 } else { 0 })]
+  (shown, plain) = (report_of(before + rinsing + after), report_of(before + pause + after))
   expect (shown.verdict, shown.statuses(), shown.causes)
     == (plain.verdict, plain.statuses(), plain.causes)
 
   var times = plain.times()
   times[2] += extra.sum()
   expect shown.times() == times
+}
+
+test "water isn't given back if anything else ran between the rinse and the wash" {
+  water = spell(cold_water, 45)
+  between = each(
+    [water, spell(leak, 20), spell(cold_water, 15)],
+    [water, spell(leak, 20), spell(still, 20)],
+    [spell(leak, 5), spell(still, 20), water],
+    [water, spell(still, 20), spell(detergent, 15)],
+  )
+  finished = report_of(replacing(3, between + [spell(acid, 120)]))
+  expect finished.verdict is :failed and finished.bars[3].status == :out_of_order(4)
+  expect finished.bars[2].earned == 45
+
+  // The middle rinse's water isn't like the pre-rinse's.
+  expect report_of(with_run(1, [water])).bars[1].status == :out_of_order(2)
+}
+
+test "at no second is the acid after a repeated rinse called a leak or out of order" {
+  var growing = wash_of(with_drains(by_the_book[..3] + [by_the_book[2]]))
+  warming = each(acid, pumped(25.0, 4.5), warm_water)
+  for reading in List.filled(30, warming) + List.filled(120, acid) {
+    growing.add(growing.timeline.span(), reading)
+    expect Report.of(growing).causes.all(cause => cause.explanation.starts_with("skipped"))
+  }
+
+  expect Report.of(growing).verdict is :washing
+}
+
+test "a rinse may run twice ahead of a wash that the recipe has twice" {
+  var two_acids = Recipe { ..parlor(), stages: parlor().stages + parlor().stages[3..] }
+  seconds = each(5, 120)
+  two_acids.stages[3].seconds = seconds
+  spells = by_the_book[..3] + [by_the_book[2], spell(acid, seconds)] + by_the_book[2..]
+  finished = Report.of(wash_of(with_drains(spells), two_acids))
+  expect finished.verdict is :passed and finished.times() == [60, 240, 90, seconds, 45, 120, 45]
+}
+
+test "a rinse may run again where its water has the temperature of the washes after it" {
+  var warm = Recipe { ..parlor(), stages: [0, 3, 1].map(index => parlor().stages[index]) }
+  warm.stages[0].temperature.max = 70.0
+  spells: List<Spell> = [
+    by_the_book[0],
+    spell(warm_water, 30),
+    spell(each(pumped(55.0, 0.5), hot_water), 30),
+    by_the_book[3],
+    by_the_book[1],
+  ]
+  finished = Report.of(wash_of(with_drains(spells), warm))
+  expect finished.verdict is :passed and finished.times() == [120, 120, 240]
 }

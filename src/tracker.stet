@@ -24,7 +24,7 @@ pub type Activity =
 
 // How far recognition has got. It's small, so a copy can be kept to go back to.
 type Standing {
-  recognizer: Recognizer = Recognizer.new(),
+  recognizer: Recognizer,
   activity: Activity = :waiting,
 
   // The flow in `decided..seen` of the timeline goes to the next stage that's recognized.
@@ -43,8 +43,10 @@ type Run { start: Standing, checkpoint: Standing }
 
 pub type Tracker { now: Standing, run: Run? = none, still_from: Size? = none }
 
-pub fn Tracker.new(recipe: Recipe) -> Tracker {
-  Tracker { now: Standing { progress: List.filled(recipe.stages.size, 0) } }
+// `repeated` has the rinses that are known to run again ahead of their wash.
+pub fn Tracker.new(recipe: Recipe, take repeated: List<Size> = []) -> Tracker {
+  progress = List.filled(recipe.stages.size, 0)
+  Tracker { now: Standing { recognizer: Recognizer.new(repeated), progress } }
 }
 
 pub fn Tracker.activity(self) -> Activity { @now.activity }

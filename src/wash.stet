@@ -2,15 +2,17 @@
 import ./course { course_of, follows_recipe, is_faultless }
 import ./reading { Reading }
 import ./recipe { Recipe }
+import ./repeats { Repeats }
 import ./strays { misses_no_run }
 import ./stretches { misses_no_stretch }
-import ./timeline { Time, Timeline, adds_row, is_backward }
+import ./timeline { Time, Timeline, adds_row, has_same_rows, is_backward }
 import ./tracker { Activity, Tracker }
 
 pub type Wash {
   pub readonly recipe: Recipe,
   pub readonly timeline: Timeline = Timeline.new(),
   tracker: Tracker,
+  repeats: Repeats = Repeats.new(),
   backward_readings: Int = 0,
 }
   claim @tracker.is_caught_up(@recipe, @timeline.seconds)
@@ -35,6 +37,52 @@ pub fn Wash.add(edit self, at: Time, reading: Reading) {
   }
 
   // Only a row that goes back in time is left out, and each of those is counted.
+  claim fails == is_backward(old @timeline.seconds, at)
+  claim if fails { identical(@timeline, old @timeline) }
+  claim @backward_readings == old @backward_readings + if fails { 1 } else { 0 }
+  claim identical(@recipe, old @recipe)
+
+  @record(at, reading)
+  if @repeats.note_row(@recipe, @timeline, @tracker) { @recognize_again() }
+}
+
+// Goes through the whole log again, knowing which rinses were repeated.
+fn Wash.recognize_again(edit self) {
+  claim has_same_rows(@timeline.seconds, old @timeline.seconds)
+  claim @backward_readings == old @backward_readings and identical(@recipe, old @recipe)
+
+  seconds = @timeline.seconds
+  var again = Wash {
+    ..self,
+    timeline: Timeline.new(),
+    tracker: Tracker.new(@recipe, @repeats.rinses),
+  }
+
+  for position, second in seconds {
+    invariant has_same_rows(again.timeline.seconds, seconds[..position])
+    invariant again.backward_readings == @backward_readings and identical(again.recipe, @recipe)
+
+    for index, reading in second.readings {
+      invariant again.backward_readings == @backward_readings and identical(again.recipe, @recipe)
+      invariant again.timeline.seconds.size == position + min(index, 1)
+        and has_same_rows(again.timeline.seconds[..position], seconds[..position])
+      invariant if index > 0 {
+        again.timeline.seconds[position].at == second.at
+          and identical(again.timeline.seconds[position].readings, second.readings[..index])
+      }
+
+      again.record(second.at, reading) catch _ { panic("the timeline is in order") }
+    }
+  }
+
+  self = again
+}
+
+fn Wash.record(edit self, at: Time, reading: Reading) {
+  claim if succeeds {
+    adds_row(old @timeline.seconds, @timeline.seconds, at, reading)
+  }
+
   claim fails == is_backward(old @timeline.seconds, at)
   claim if fails { identical(@timeline, old @timeline) }
   claim @backward_readings == old @backward_readings + if fails { 1 } else { 0 }
