@@ -533,3 +533,25 @@ test "a rinse may run again where its water has the temperature of the washes af
   finished = Report.of(wash_of(with_drains(spells), warm))
   expect finished.verdict is :passed and finished.times() == [120, 120, 240]
 }
+
+// Flow at one strength whose temperature falls evenly, a second at a time.
+fn cooling(from: Value, to: Value, strength: Value, seconds: Size) -> List<Spell> {
+  List.filled_by(seconds, at => {
+    spell(pumped(from + (to - from) * F64(at) / F64(seconds - 1), strength), 1)
+  })
+}
+
+fn Report.blames_drums(self) -> Bool { @lines().any(line => line.contains("swapped drums")) }
+
+test "an empty detergent drum is named though its water cools to the pre-rinse's range" {
+  finished = report_of(replacing(1, cooling(78.0, 40.0, 0.5, 600)))
+  expect finished.verdict is :failed and finished.bars[0] == Bar { earned: 60, status: :done }
+  expect finished.lines()[0].contains("The detergent drum may be empty")
+  expect not finished.blames_drums()
+}
+
+test "a pre-rinse inside a hot wash that has had its dose is out of order" {
+  run: List<Spell> = [spell(detergent, 100), spell(warm_water, 60), spell(detergent, 240)]
+  finished = report_of(replacing(1, run))
+  expect finished.verdict is :failed and finished.bars[0].status == :out_of_order(1)
+}
