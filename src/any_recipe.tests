@@ -269,3 +269,30 @@ test "running a rinse again ahead of a wash is no fault, and stands in for no ot
     }
   }
 }
+
+test "a wash with no chemical reads the same if it cools to any earlier rinse's water" (
+  plan: Plan,
+  spot: Spot,
+  seconds: u8,
+) {
+  set_time_limit(120s)
+  (brief, steps) = plan.accepted()
+  recipe = lengthened(brief)
+  (stages, parts) = (recipe.stages, good_parts(recipe, steps))
+  for index, wash in stages {
+    if wash.kind is :rinse { continue }
+    var others = copy parts
+    others[index] = []
+    undosed = spell(Reading { ..reading_at(wash, spot), conductivity: 0.5 }, wash.seconds)
+    steady = with_run(recipe, others, index, [undosed])
+    for rinse in stages[..index].filter(stage => stage.kind is :rinse) {
+      // Water that's just like the next stage is that stage.
+      cooled = reading_at(rinse, spot)
+      is_next = stages.get(index + 1) is some(next) and is_like(next, cooled)
+      if is_next or wash.temperature.level(cooled.temperature) is not :low { continue }
+
+      shown = with_run(recipe, others, index, [undosed, spell(cooled, seconds)])
+      expect (index, cooled, shown.bars) == (index, cooled, steady.bars)
+    }
+  }
+}
