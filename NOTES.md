@@ -52,6 +52,9 @@ The examples use examples/recipe.json.
   for its dose.
 - Water at an unfinished wash's temperature is that wash without its chemical. But once the wash has
   had its dose, water that's just like the next stage is that stage.
+- A wash that has never had its dose, and cools with no drain into an earlier rinse's range, is still
+  that wash, unless that's just like the next stage. It has had its dose once it has reached its
+  minimum strength, at or after the second in which it was recognized.
 - Early in a rinse, chemical that isn't at its own wash's temperature is taken for leftovers.
 - A run settles at the last thing that it held for long enough to be a stage. But a wash that cools
   for less time than it was hot is still that wash.

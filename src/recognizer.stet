@@ -120,6 +120,15 @@ fn Recognizer.likeliest(self, stages: [Stage], reading: Reading, is_full: Bool) 
   // An unfinished wash that has lost its chemical can look exactly like a rinse out of its turn.
   if ongoing is some(index) and not is_full and is_misdosed(stages[index], reading) { return index }
 
+  // So can one that has never had it, as its water cools.
+  if ongoing is some(index)
+      and is_awaiting_dose
+      and stages[index].kind is not :rinse
+      and stages[index].temperature.level(reading.temperature) is :low
+      and stages[..index].any(stage => fits(stage, reading)) {
+    return index
+  }
+
   if @nearest(stages, stage => fits(stage, reading)) is some(index) { return index }
 
   // It fits nothing, so go by the order, unless it has a strength that only another wash explains.
