@@ -67,7 +67,8 @@ The examples use examples/recipe.json.
 - A drain after a full bar ends that stage: the same liquid again is the next stage like it, if any,
   unless a skipped wash arrives and shows that it was more of a rinse.
 - Where a recipe has a wash twice, one that follows extra rinsing is the earlier of them. So if that
-  one really was skipped, it's the later one that's called skipped.
+  one really was skipped, it's the later one that's called skipped. But water that was taken for the
+  earlier one, at its temperature, stays that wash with an empty drum.
 - After extra rinsing, a wash's warming up is any other flow that leads into it with no drain, no
   other wash and under `settle_seconds` of clear water between. A missing value doesn't make water
   other flow.

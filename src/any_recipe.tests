@@ -256,6 +256,19 @@ test "running a rinse again ahead of a wash is no fault, and stands in for no ot
   undisturbed = Report.of(wash_of(joined(parts), recipe)).times()
   for place in 1..stages.size {
     if stages[place - 1].kind is not :rinse or stages[place].kind is :rinse { continue }
+
+    // Water at a wash's temperature is that wash with an empty drum, if a like wash follows it.
+    (rinse, wash) = (stages[place - 1], stages[place])
+    is_as_warm = steps[place - 1].spots.any(spot => {
+      is_within(value_at(rinse.temperature, spot), wash.temperature)
+    })
+
+    is_twice = stages[place + 1..].any(later => {
+      steps[place].spots.any(spot => is_like(later, reading_at(wash, spot)))
+    })
+
+    if is_as_warm and is_twice { continue }
+
     again = joined(List.filled(times + 1, drain(recipe) + parts[place - 1]))
     shown = with_run(recipe, parts, place, again)
     expect (place, shown.verdict, shown.times()[place..]) == (place, :passed, undisturbed[place..])
@@ -264,8 +277,9 @@ test "running a rinse again ahead of a wash is no fault, and stands in for no ot
     for missing in place..min(place + 2, stages.size) {
       var fewer = copy parts
       fewer[missing] = drain(recipe)
+      if with_run(recipe, fewer, place, []).verdict is :passed { continue }
       expect (place, missing, with_run(recipe, fewer, place, again).verdict)
-        == (place, missing, with_run(recipe, fewer, place, []).verdict)
+        == (place, missing, :failed)
     }
   }
 }

@@ -10,10 +10,10 @@ import ./tracker { Tracker }
 // and then perhaps other flow, which could be the wash warming up.
 type Interlude {
   rinse: Size,
-  latest: Size,              // The stage that was last recognized.
-  is_misread: Bool = false,  // Recognition has done more than move on to that wash.
+  has_begun: Bool = false,   // Some of it was taken for that wash.
+  is_misread: Bool = false,  // Some was taken for a third stage, or for the rinse once more.
   last_other: Size? = none,  // The position of the latest second of other flow.
-  wash_seconds: Int = 0,     // The seconds of it that show the wash.
+  wash_seconds: Int = 0,     // The seconds of other flow that show the wash.
 }
 
 type Outcome = undecided | was_repeat | was_not
@@ -30,25 +30,21 @@ pub fn Repeats.note_row(edit self, recipe: Recipe, timeline: Timeline, tracker: 
       and is_wash_after(recipe, stage + 1, stage)
       and not @rinses.has(stage)
       and not @open.any(interlude => interlude.rinse == stage) {
-    @open.push(Interlude { rinse: stage, latest: stage })
+    @open.push(Interlude { rinse: stage })
   }
 
+  var repeated = List<Size>()
   for index in reverse 0..@open.size {
-    rinse = @open[index].rinse
-    match @open[index].note_row(recipe, timeline, tracker) {
-      :undecided => {}
-      :was_not => _ = @open.remove(index)
-      :was_repeat => {
-        @rinses.push(rinse)
-
-        // The later rinses never ran.
-        @open.retain(interlude => interlude.rinse < rinse)
-        return true
-      }
-    }
+    outcome = @open[index].note_row(recipe, timeline, tracker)
+    if outcome is :was_repeat { repeated.push(@open[index].rinse) }
+    if outcome is not :undecided { _ = @open.remove(index) }
   }
 
-  false
+  // All the water was the earliest one's, so the later rinses never ran.
+  rinse = repeated.min() else return false
+  @open.retain(interlude => interlude.rinse < rinse)
+  @rinses.push(rinse)
+  true
 }
 
 // Whether a stage is a wash that follows this rinse, with no other rinse between them.
@@ -93,16 +89,19 @@ fn Interlude.note_row(edit self, recipe: Recipe, timeline: Timeline, tracker: Tr
     (@last_other, @wash_seconds) = (none, 0)
   }
 
-  // Having gone past the wash, the tracker may take it for something else.
+  // Having skipped the wash, the tracker may take it for something else.
   wash = stages[@rinse + 1]
   has_arrived = (@last_other is not none and is_wash_after(recipe, latest, @rinse))
-    or @wash_seconds >= min(recipe.settle_seconds, wash.seconds)
+    or (not @has_begun and @wash_seconds >= min(recipe.settle_seconds, wash.seconds))
   if has_arrived {
     return if @is_misread { :was_repeat } else { :was_not }
   }
 
-  if latest != @latest and (@latest, latest) != (@rinse, @rinse + 1) { @is_misread = true }
-  @latest = latest
+  if latest == @rinse + 1 {
+    @has_begun = true
+  } else if latest != @rinse or @has_begun {
+    @is_misread = true
+  }
 
   // Other flow wasn't warming up if it drains, turns out to be another wash, or clears.
   other = seconds[@last_other else return :undecided]

@@ -511,13 +511,16 @@ test "at no second is the acid after a repeated rinse called a leak or out of or
   expect Report.of(growing).verdict is :washing
 }
 
-test "a rinse may run twice ahead of a wash that the recipe has twice" {
+test "a rinse may run again ahead of a wash that the recipe has twice" {
   var two_acids = Recipe { ..parlor(), stages: parlor().stages + parlor().stages[3..] }
-  seconds = each(5, 120)
-  two_acids.stages[3].seconds = seconds
-  spells = by_the_book[..3] + [by_the_book[2], spell(acid, seconds)] + by_the_book[2..]
+  (first, second, times) = (each(5, 15, 120), each(5, 120), each(1, 2))
+  (two_acids.stages[3].seconds, two_acids.stages[5].seconds) = (first, second)
+  spells = by_the_book[..3]
+    + List.filled(times, by_the_book[2])
+    + [spell(acid, first), by_the_book[2], spell(acid, second), by_the_book[2]]
   finished = Report.of(wash_of(with_drains(spells), two_acids))
-  expect finished.verdict is :passed and finished.times() == [60, 240, 90, seconds, 45, 120, 45]
+  expect finished.verdict is :passed
+  expect finished.times() == [60, 240, 45 + 45 * times, first, 45, second, 45]
 }
 
 test "a rinse may run again where its water has the temperature of the washes after it" {
@@ -554,4 +557,13 @@ test "a pre-rinse inside a hot wash that has had its dose is out of order" {
   run: List<Spell> = [spell(detergent, 100), spell(warm_water, 60), spell(detergent, 240)]
   finished = report_of(replacing(1, run))
   expect finished.verdict is :failed and finished.bars[0].status == :out_of_order(1)
+}
+
+test "a cold wash's empty drum isn't taken for extra rinsing when the recipe has that wash twice" {
+  var cold = Recipe { ..parlor(), stages: parlor().stages[2..] + parlor().stages[3..] }
+  for index in [1, 3] { cold.stages[index].temperature = cold.stages[0].temperature }
+  spells = [0.5, 0.5, 0.5, 4.5, 0.5].map(strength => spell(pumped(15.0, strength), 120))
+  finished = Report.of(wash_of(with_drains(spells), cold))
+  expect finished.statuses() == [:done, :fell_short, :done, :done, :done]
+  expect finished.lines()[0].contains("The acid drum may be empty")
 }
