@@ -1,5 +1,7 @@
 import ./report { Report }
-import ./samples { by_the_book, hot_water, log_of, parlor, replacing, spell, wash_of }
+import ./samples {
+  by_the_book, hot_water, log_of, parlor, replacing, spell, still, wash_of, with_drains,
+}
 
 fn fed(contents: [u8]) -> Feed {
   var made = Feed.new(parlor())
@@ -48,4 +50,23 @@ test "nothing is read under a bad header" {
   unnamed = fed(log_of(by_the_book).replace("flow", "speed"))
   expect unnamed.wash.timeline.seconds.is_empty()
   expect unnamed.first_bad_line == BadLine { number: 1, problem: :bad_header }
+}
+
+const good_wash = with_drains(by_the_book)
+
+test "one row that's far in the future is ignored, and the rest are read" {
+  garbled = fed(log_of(good_wash).replace("\n100,", "\n99999,70,100,12\n100,"))
+  expect Report.of(garbled.wash).verdict is :passed
+  expect Report.of(garbled.wash).bars == Report.of(wash_of(good_wash)).bars
+  expect garbled.bad_line_count == 1 and garbled.first_bad_line?.number == 102
+}
+
+test "a clock that's put forward, and stays there, is believed" {
+  var spells = good_wash
+  spells[1].seconds = 10
+  spells.insert(2, spell(none, 300))
+  spells.insert(3, spell(still, 10))
+  later = fed(log_of(spells))
+  expect Report.of(later.wash).verdict is :passed and later.bad_line_count == 0
+  expect later.wash == wash_of(spells)
 }
