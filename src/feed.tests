@@ -70,3 +70,42 @@ test "a clock that's put forward, and stays there, is believed" {
   expect Report.of(later.wash).verdict is :passed and later.bad_line_count == 0
   expect later.wash == wash_of(spells)
 }
+
+// Any step up to 15 is no jump.
+type Step = Int where -20 <= it <= 20
+
+test "a row is ignored for its time just if it goes back, or jumps ahead and the next returns" (
+  steps: List<Step>,
+) {
+  var times: List<Int> = [1000]
+  for step in steps.first_items(40) { times.push(times[times.size - 1] + step) }
+
+  // A jump can't be judged until there's a row after it.
+  times.append([2000, 2000])
+
+  var kept: List<Int> = [1000], ignored = List<Int>(), went_back = 0
+  for index in 1..times.size {
+    (before, at, next) = (kept[kept.size - 1], times[index], times.get(index + 1) else 2000)
+    if at < before { went_back += 1 }
+    if at < before or (at > before + 15 and before <= next < at) {
+      ignored.push(index + 2)
+    } else {
+      kept.push(at)
+    }
+  }
+
+  shown = fed(log_of([]) + times.map(at => "{at},40,100,0.5\n").join(""))
+  expect shown.wash.timeline.seconds.flat_map(second => second.readings.map(_ => Int(second.at)))
+    == kept
+  expect shown.bad_line_count == ignored.size and shown.first_bad_line?.number == ignored.first()
+  expect shown.wash.has_lost_order() == (went_back >= 15)
+}
+
+test "garbled times anywhere in a good wash leave it as it was" (garbles: List<(u16, u32)>) {
+  var lines = log_of(good_wash).lines().map(line => "{line}\n")
+  ahead = Map.of(garbles, ((place, seconds)) => (1 + place % (lines.size - 2), seconds))
+  for index, seconds in ahead { lines[index].add("{index + 15 + Int(seconds)},40,100,4.5\n") }
+
+  garbled = fed(lines.join(""))
+  expect garbled.wash == wash_of(good_wash) and garbled.bad_line_count == ahead.size
+}
