@@ -18,8 +18,8 @@ The examples use examples/recipe.json.
   acid out of its turn passes if the meter writes -999, or only ever reads 0 or nothing. With
   `drain_seconds` at 1, so does acid whose every second begins with a still row. The alternative takes
   more standing chemical for a wash.
-- **Is the logger's clock to be trusted?** Assumed so. One row that's far in the future fails a good
-  wash, since the rest go back. So do times like 4.99 and 6.01, which leave a second with no row.
+- **Is the logger's clock to be trusted?** Assumed so. So times like 4.99 and 6.01, which leave a
+  second with no row, can fail a good wash.
 - **Is a stage that stopped short still "due"?** Assumed so for a wash, which may resume with a fault,
   and not for a rinse. So after a short pre-rinse, a warm run that never clears is taken for acid.
 - **What breaks a leak's seconds "in a row"?** Assumed that only clear flow does, or `drain_seconds`
@@ -88,6 +88,9 @@ The examples use examples/recipe.json.
   earlier row of the second completed stands.
 - A damaged row, or one that goes back in time, is ignored with a warning. `settle_seconds` rows that
   go back fail the wash, since they could hide a stage.
+- A row that jumps ahead isn't shown, and doesn't end the logger's silence, until the next row comes.
+  Ignored lines don't count as the row before it or the next. If it's damaged, it isn't one of the rows
+  that go back.
 - A line isn't read until it has its line ending. Lines above the header are ignored with a warning.
 - A log that has stopped for 5 seconds gets a warning, unless the wash has passed or the log shows
   its end.

@@ -40,6 +40,10 @@ A CSV file for one wash, with a row every second. The panel only reads it, and w
 Columns can be in any order, and others are ignored. `time` is in seconds, or RFC 3339 as in
 `2027-01-08T06:00:00Z`. A value that isn't a number is a missing reading.
 
+A row that jumps ahead by more than `settle_seconds` waits for the next one. If that's earlier than it,
+and no earlier than the row before, the jump is ignored with a warning. Any other jump is believed. So
+a garbled time in the very first row, or the same one in two rows together, still fails a good wash.
+
 A second wash, or milking, in the same file shows up as stages out of order. The panel starts afresh
 when the file is emptied or replaced, and shows no wash while it's gone or can't be read.
 
@@ -76,8 +80,10 @@ wash, and clean water doesn't bring the pass back. Anything briefer isn't seen.
 ## What's proved
 For any recipe that the program accepts, and any log:
 
-**The rows.** Each row that parses is recorded as it came, unless it goes back in time. Nothing else
-is recorded, and recognizing a stage never changes a row. Parsing is only tested.
+**The rows.** Each row that parses is recorded as it came, unless it goes back in time, or is a jump
+that's still waiting or that the next row came back from. Nothing else is recorded, and recognizing a
+stage never changes a row. Parsing is only tested. Below, "the log" means the rows that were recorded,
+except under "Watching".
 
 **The bars and the verdict,** given the stage that each second was recognized as:
 - A bar counts exactly those seconds of its stage in which all three values met the recipe. A missing
@@ -115,7 +121,7 @@ is recorded, and recognizing a stage never changes a row. Parsing is only tested
 
 **Watching.** The wash and the warnings about bad lines depend only on the recipe and on what the log
 now holds, however it grew, shrank or was replaced. The bars and the verdict are never stale. So each
-time the log gains a second or is replaced, they're those of a panel that has just been opened, unless
+time a new second is recorded or the log is replaced, they're those of a panel that has just been opened, unless
 the e key has ended the wash. No other change to the log restarts the wait for `end_seconds`. Timing
 that wait, and noticing that the file has changed or gone, are only tested.
 

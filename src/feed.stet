@@ -1,10 +1,15 @@
 // Feeds a wash from the contents of a log that keeps changing.
+import ./reading { Reading }
 import ./recipe { Recipe }
 import ./rows { Columns, Problem }
-import ./timeline { adds_row, is_backward }
+import ./timeline { Second, Time, adds_row, has_same_rows, is_backward }
 import ./wash { Wash }
 
 pub data BadLine { number: Int, problem: Problem }
+
+// A row that's more than `settle_seconds` ahead of the last. Its time may be garbled, so it waits
+// for the next row.
+data Jump { at: Time, reading: Reading, line_number: Int }
 
 pub type Feed {
   pub readonly wash: Wash,
@@ -14,6 +19,12 @@ pub type Feed {
   columns: Columns? = none,
   consumed: List<u8> = [],
   line_count: Int = 0,
+  jump: Jump? = none,
+}
+  claim if @jump is some(jump) { is_jump(@wash.recipe, @wash.timeline.seconds, jump.at) }
+
+spec fn is_jump(recipe: Recipe, seconds: [Second], at: Time) -> Bool {
+  seconds.last() is some(last) and at > last.at + recipe.settle_seconds
 }
 
 pub fn Feed.new(take recipe: Recipe) -> Feed { Feed { wash: Wash.new(recipe) } }
@@ -83,17 +94,37 @@ pub fn Feed.update(edit self, contents: [u8]) {
   @has_unfinished_line = not rest.is_empty()
 }
 
+// A waiting jump has reached the wash unchanged, unless this row came back from it. So has this
+// row, unless it goes back in time, or is a jump and now waits.
+spec fn Feed.has_taken(self, earlier: Feed, at: Time, reading: Reading) -> Bool {
+  (before, after) = (earlier.wash.timeline.seconds, @wash.timeline.seconds)
+  kept = if earlier.jump is some(jump) and (is_backward(before, at) or at >= jump.at) {
+    before + [Second { at: jump.at, readings: [jump.reading], stage: none }]
+  } else {
+    before
+  }
+
+  if is_jump(@wash.recipe, kept, at) {
+    has_same_rows(after, kept)
+      and @jump is some(jump)
+      and jump.at == at
+      and identical(jump.reading, reading)
+  } else if is_backward(kept, at) {
+    has_same_rows(after, kept) and @jump is none
+  } else {
+    adds_row(kept, after, at, reading) and @jump is none
+  }
+}
+
 // Takes a line with its ending.
 fn Feed.add_line(edit self, line: [u8]) {
-  // A row that parses reaches the wash unchanged, unless it goes back in time. No other line adds
-  // anything.
+  // Only a row that parses adds anything.
   claim if old @columns is some(columns)
       and not line.trim().is_empty()
-      and columns.parse(line.trim()) returns (at, reading)
-      and not is_backward(old @wash.timeline.seconds, at) {
-    adds_row(old @wash.timeline.seconds, @wash.timeline.seconds, at, reading)
+      and columns.parse(line.trim()) returns (at, reading) {
+    @has_taken(old self, at, reading)
   } else {
-    identical(@wash.timeline, old @wash.timeline)
+    identical(@wash.timeline, old @wash.timeline) and identical(@jump, old @jump)
   }
 
   claim @consumed == old @consumed + line
@@ -101,12 +132,14 @@ fn Feed.add_line(edit self, line: [u8]) {
   claim @has_unfinished_line == old @has_unfinished_line
 
   @line_count += 1
-  @read_line(line.trim()) catch problem {
-    @bad_line_count += 1
-    @first_bad_line = @first_bad_line else BadLine { number: @line_count, problem }
-  }
-
+  @read_line(line.trim()) catch problem { @ignore(BadLine { number: @line_count, problem }) }
   @consumed.extend(line)
+}
+
+// A jump is only found out after any bad lines that follow it.
+fn Feed.ignore(edit self, line: BadLine) {
+  @bad_line_count += 1
+  if line.number < (@first_bad_line?.number else Int.max_value()) { @first_bad_line = line }
 }
 
 fn Feed.read_line(edit self, line: [u8]) {
@@ -114,8 +147,24 @@ fn Feed.read_line(edit self, line: [u8]) {
 
   if @columns is some(columns) {
     (at, reading) = columns.parse(line)
-    @wash.add(at, reading) catch _ { fail Problem.backward }
+    @add_row(at, reading)
   } else {
     @columns = Columns.of_header(line)
+  }
+}
+
+fn Feed.add_row(edit self, at: Time, reading: Reading) {
+  if @jump.take() is some(jump) {
+    if @wash.timeline.seconds.last() is some(last) and last.at <= at < jump.at {
+      @ignore(BadLine { number: jump.line_number, problem: :jumps_ahead })
+    } else {
+      @wash.add(jump.at, jump.reading) catch _ { panic("a jump is ahead") }
+    }
+  }
+
+  if @wash.timeline.seconds.last() is some(last) and at - last.at > @wash.recipe.settle_seconds {
+    @jump = Jump { at, reading, line_number: @line_count }
+  } else {
+    @wash.add(at, reading) catch _ { fail Problem.backward }
   }
 }

@@ -109,3 +109,12 @@ test "garbled times anywhere in a good wash leave it as it was" (garbles: List<(
   garbled = fed(lines.join(""))
   expect garbled.wash == wash_of(good_wash) and garbled.bad_line_count == ahead.size
 }
+
+test "a jump waits for the next row, and is still the first bad line if others come between" {
+  waiting = log_of([]) + "5,40,100,1\n99,40,100,1\noops\n"
+  expect fed(waiting).wash.timeline.span() == 1 and fed(waiting).first_bad_line?.number == 4
+
+  returned = fed(waiting + "6,40,100,1\n")
+  expect returned.wash.timeline.span() == 2 and returned.bad_line_count == 2
+  expect returned.first_bad_line == BadLine { number: 3, problem: :jumps_ahead }
+}

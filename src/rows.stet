@@ -10,6 +10,7 @@ pub table Problem  | message: Str {
   wrong_cell_count | "its cells don't match the header"
   bad_time         | "its time isn't seconds or RFC 3339"
   backward         | "its time goes backward"
+  jumps_ahead      | "its time jumps ahead of the next row's"
 }
 
 // Each line is read by itself, so that a stray quote can't swallow the lines after it.
