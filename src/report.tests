@@ -567,3 +567,17 @@ test "a cold wash's empty drum isn't taken for extra rinsing when the recipe has
   expect finished.statuses() == [:done, :fell_short, :done, :done, :done]
   expect finished.lines()[0].contains("The acid drum may be empty")
 }
+
+const outage_cause = "the flow meter was out, and the liquid may only have been standing."
+
+fn Report.blames_meter(self) -> Bool { @lines().first()?.contains(outage_cause) == true }
+
+test "milk that stands in the line while the flow meter is out isn't blamed on swapped drums" {
+  milk = pumped(35.0, 4.8)
+  blank = report_of(with_run(0, [spell(without(milk, :flow), 30)]))
+  expect blank.verdict is :failed and blank.blames_meter() and not blank.blames_drums()
+
+  flowing = report_of(with_run(0, [spell(milk, 30)]))
+  expect flowing.verdict is :failed and flowing.blames_drums() and not flowing.blames_meter()
+  expect flowing.causes.map(cause => cause.subject) == ["Pre-rinse", "Hot wash", "Middle rinse"]
+}
