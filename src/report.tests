@@ -581,3 +581,42 @@ test "milk that stands in the line while the flow meter is out isn't blamed on s
   expect flowing.verdict is :failed and flowing.blames_drums() and not flowing.blames_meter()
   expect flowing.causes.map(cause => cause.subject) == ["Pre-rinse", "Hot wash", "Middle rinse"]
 }
+
+test "a run with no flow value that breaks the order only adds the meter to a wash's causes" (
+  dose: Dose,
+  extra_seconds: u8,
+  drains: Bool,
+) {
+  set_time_limit(120s)
+  (temperature, places) = each((40.0, [0, 1, 2, 5]), (70.0, [0, 3, 4, 5]))
+  blank = without(pumped(temperature, F64(dose) / 100.0), :flow)
+  hot_wash = each(detergent, hot_water, pumped(55.0, 12.0))
+  var stages = by_the_book
+  stages[1].reading = hot_wash
+  for place in places {
+    // It may lead straight into a rinse, when the meter comes back.
+    has_drain = drains or place % 2 == 1
+    run = [spell(blank, 15 + Int(extra_seconds)), spell(still, if has_drain { 20 } else { 0 })]
+    spells = with_drains(stages[..place]) + run + with_drains(stages[place..])
+    shown = Report.of(wash_of(spells), is_called_over: true)
+    is_out_of_order = shown.statuses().any(status => status is :out_of_order(_))
+    expect (place, shown.blames_meter(), shown.blames_drums()) == (place, is_out_of_order, false)
+    if is_out_of_order {
+      expect shown.verdict is :failed
+      expect shown.causes[1..] == report_of(with_drains(stages)).causes
+    }
+  }
+}
+
+test "the meter isn't blamed if the run had a flow value, or the order is broken anyway" {
+  blank = without(acid, :flow)
+  spells = each(
+    with_run(0, [spell(blank, 29), spell(acid, 1)]),
+    with_run(0, [spell(acid, 1), spell(still, 9), spell(blank, 29)]),
+    with_run(0, [spell(blank, 15), spell(without(acid, :conductivity), 1), spell(blank, 15)]),
+    with_run(0, [spell(blank, 30)]) + with_drains([spell(detergent, 15)]),
+    replacing(3, [spell(blank, 120), spell(still, 20), spell(detergent, 15)]),
+  )
+  finished = Report.of(wash_of(spells), is_called_over: true)
+  expect finished.verdict is :failed and finished.blames_drums() and not finished.blames_meter()
+}
