@@ -94,6 +94,10 @@ The examples use examples/recipe.json.
 - A line isn't read until it has its line ending. Lines above the header are ignored with a warning.
 - A log that has stopped for 5 seconds gets a warning, unless the wash has passed or the log shows
   its end.
+- The flow meter is blamed for a broken order if that would be whole had each run of chemical with no
+  flow value been standing still. Plain water or a drain ends such a run. The other causes are then
+  those of the wash without it, though the bars still count it. Until some stage is out of order, the
+  stages that it overtook are only called skipped.
 - A skipped stage is blamed on the sensors only if they missed enough seconds for it, between the
   stages on either side, while the line wasn't known to be still.
 - A fault is left out of a stage's causes if it lasted under a quarter as long as the worst one.

@@ -72,6 +72,10 @@ strength. Where a rinse is due, a run that has a wash's strength, but no tempera
 temperature, is taken for leftovers until it has outlasted that rinse's time by `settle_seconds`.
 A negative flow counts as none, and so does a missing one between two still rows.
 
+While the flow meter gives nothing, chemical or warm milk at a wash's temperature counts as that wash,
+even if it's only standing in the line, and can fail a good wash. If nothing else broke the order, and
+that run has no flow value in any row, the first cause says that the meter was out.
+
 Where the recipe ends with a rinse, `settle_seconds` in a row of flow that's stronger than it allows
 is a spell of chemical, at any temperature, drain or no drain. Before that rinse's bar is full, a spell
 empties it, and the rinse has to earn its whole time again. After that it's a leak, which fails the

@@ -4,6 +4,7 @@ import ./course
 import ./faults
 import ./judge
 import ./leaks { Leak }
+import ./outages
 import ./signs
 import ./strays
 import ./stretches
@@ -135,21 +136,15 @@ fn is_named_as_wash(wash: Wash, leak: Leak) -> Bool {
   )
 }
 
-fn likely_causes(wash: Wash, bars: [Bar], found_leaks: [Leak]) -> List<Cause> {
+// `logged` is the same wash as its log has it, which shows what the sensors missed.
+fn washer_causes(wash: Wash, bars: [Bar], found_leaks: [Leak], logged: Wash) -> List<Cause> {
   stages = wash.recipe.stages
   var causes = List<Cause>()
-  if wash.has_lost_order() {
-    causes.push(Cause {
-      subject: "Log",
-      explanation: "its clock went back, so the order is unknown. Start a new log for each wash.",
-    })
-  }
-
   for index, stage in stages {
     explanations: List<Text> = match bars[index].status {
       :waiting | :running | :paused | :done => []
       :fell_short => explain_shortfall(wash, index)
-      :skipped => [explain_skip(wash, index)]
+      :skipped => [explain_skip(logged, index)]
       :out_of_order(later) => [
         "ran after {stages[later].name}. Check the washer's program, and look for swapped drums.",
       ]
@@ -167,6 +162,41 @@ fn likely_causes(wash: Wash, bars: [Bar], found_leaks: [Leak]) -> List<Cause> {
   }
 
   causes
+}
+
+fn is_out_of_order(bars: [Bar]) -> Bool { bars.any(shown => shown.status is :out_of_order(_)) }
+
+fn likely_causes(
+  wash: Wash,
+  bars: [Bar],
+  found_leaks: [Leak],
+  is_called_over: Bool,
+) -> List<Cause> {
+  var causes = List<Cause>()
+  if wash.has_lost_order() {
+    causes.push(Cause {
+      subject: "Log",
+      explanation: "its clock went back, so the order is unknown. Start a new log for each wash.",
+    })
+  }
+
+  // Standing liquid misleads recognition from there on, so the other causes are found without it.
+  if is_out_of_order(bars) and outages.if_standing(wash) is some(standing) {
+    is_over = is_called_over or has_ended(standing)
+    its_bars = List.filled_by(bars.size, index => bar(standing, index, is_over))
+    if not is_out_of_order(its_bars) {
+      causes.insert(0, Cause {
+        subject: "Log",
+        explanation: "the flow meter was out, and the liquid may only have been standing. "
+          + "If it flowed, it was a wash out of its turn. Check the meter and its cable.",
+      })
+
+      its_leaks = leaks.find(standing.recipe, standing.timeline.seconds).leaks
+      return causes + washer_causes(standing, its_bars, its_leaks, wash)
+    }
+  }
+
+  causes + washer_causes(wash, bars, found_leaks, wash)
 }
 
 // `is_called_over` ends the wash for a reason that isn't in the log, such as a key press.
@@ -224,5 +254,5 @@ pub fn Report.of(wash: Wash, is_called_over: Bool = false) -> Report {
     :washing
   }
 
-  Report { bars, verdict, causes: likely_causes(wash, bars, found_leaks) }
+  Report { bars, verdict, causes: likely_causes(wash, bars, found_leaks, is_called_over) }
 }

@@ -620,3 +620,10 @@ test "the meter isn't blamed if the run had a flow value, or the order is broken
   finished = Report.of(wash_of(spells), is_called_over: true)
   expect finished.verdict is :failed and finished.blames_drums() and not finished.blames_meter()
 }
+
+test "a wash that ran in its turn while the meter was out too isn't blamed on the washer" {
+  blank = without(acid, :flow)
+  finished = report_of(with_drains([spell(blank, 30)]) + replacing(3, [spell(blank, 120)]))
+  expect finished.blames_meter() and finished.causes.size == 2
+  expect finished.lines()[1].starts_with("Acid wash: never seen, but readings are missing for 2:00")
+}

@@ -1,0 +1,49 @@
+// Chemical that was in the line while the flow meter was out. It counts as a wash, since nobody can
+// know that it wasn't one, but it may only have been standing.
+import ./reading { Reading }
+import ./signs
+import ./wash { Wash }
+
+// Returns the positions of the seconds in each run of flow that isn't plain water. Water ends a
+// run, and so does a break that's as long as a drain.
+fn runs_of(wash: Wash) -> List<List<Size>> {
+  (recipe, seconds) = (wash.recipe, wash.timeline.seconds)
+  var runs = List<List<Size>>(), last: Size? = none
+  for position, second in seconds {
+    match signs.sign(recipe, signs.telling(recipe, second)) {
+      :unknown | :still => {}
+      :water => last = none
+      :incomplete | :chemical | :wash => {
+        goes_on = last is some(earlier) and second.at - seconds[earlier].at <= recipe.drain_seconds
+        if goes_on { runs[runs.size - 1].push(position) } else { runs.push([position]) }
+        last = position
+      }
+    }
+  }
+
+  runs
+}
+
+// Returns the wash as it would read if each run with no flow value in any row had been standing
+// still, or none if it has no such run.
+pub fn if_standing(wash: Wash) -> Wash? {
+  seconds = wash.timeline.seconds
+  var unmetered = Set<Size>()
+  for run in runs_of(wash) {
+    if run.all(position => seconds[position].readings.all(row => row.flow is none)) {
+      unmetered.extend(run)
+    }
+  }
+
+  if unmetered.is_empty() { return none }
+
+  var standing = Wash.new(wash.recipe)
+  for position, second in seconds {
+    for row in second.readings {
+      reading = if unmetered.has(position) { Reading { ..row, flow: 0.0 } } else { row }
+      standing.add(second.at, reading) catch _ { panic("the timeline is in order") }
+    }
+  }
+
+  standing
+}
