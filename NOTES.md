@@ -71,7 +71,7 @@ The examples use examples/recipe.json.
   earlier one, at its temperature, stays that wash with an empty drum.
 - After extra rinsing, a wash's warming up is any other flow that leads into it with no drain, no
   other wash and under `settle_seconds` of clear water between. A missing value doesn't make water
-  other flow.
+  other flow. While chemical could still be that, no cause calls it a leak.
 - The pass shows once every bar is full, and is withdrawn if a stage then runs out of order or
   chemical follows the last rinse.
 - "Cannot pass" shows as soon as a stage is skipped, out of order or left behind short. It becomes

@@ -22,6 +22,11 @@ pub type Repeats { pub readonly rinses: List<Size> = [], open: List<Interlude> =
 
 pub fn Repeats.new() -> Repeats { Repeats {} }
 
+// Whether what's flowing could yet turn out to be a skipped wash, warming up.
+pub fn Repeats.may_be_warming_up(self) -> Bool {
+  @open.any(interlude => interlude.is_misread and interlude.last_other is not none)
+}
+
 // Looks at the timeline's last row, which the tracker has taken in. Returns true if that adds to
 // `rinses`, which happens once at most for each.
 pub fn Repeats.note_row(edit self, recipe: Recipe, timeline: Timeline, tracker: Tracker) -> Bool {

@@ -137,7 +137,7 @@ fn is_named_as_wash(wash: Wash, leak: Leak) -> Bool {
 }
 
 // `logged` is the same wash as its log has it, which shows what the sensors missed.
-fn washer_causes(wash: Wash, bars: [Bar], found_leaks: [Leak], logged: Wash) -> List<Cause> {
+fn washer_causes(wash: Wash, bars: [Bar], is_called_over: Bool, logged: Wash) -> List<Cause> {
   stages = wash.recipe.stages
   var causes = List<Cause>()
   for index, stage in stages {
@@ -153,6 +153,9 @@ fn washer_causes(wash: Wash, bars: [Bar], found_leaks: [Leak], logged: Wash) -> 
     for explanation in explanations { causes.push(Cause { subject: stage.name, explanation }) }
   }
 
+  if wash.may_be_warming_up() and not is_called_over { return causes }
+
+  found_leaks = leaks.find(wash.recipe, wash.timeline.seconds).leaks
   if found_leaks.any(leak => not is_named_as_wash(wash, leak)) {
     rinse = stages[stages.size - 1]
     causes.push(Cause {
@@ -166,12 +169,7 @@ fn washer_causes(wash: Wash, bars: [Bar], found_leaks: [Leak], logged: Wash) -> 
 
 fn is_out_of_order(bars: [Bar]) -> Bool { bars.any(shown => shown.status is :out_of_order(_)) }
 
-fn likely_causes(
-  wash: Wash,
-  bars: [Bar],
-  found_leaks: [Leak],
-  is_called_over: Bool,
-) -> List<Cause> {
+fn likely_causes(wash: Wash, bars: [Bar], is_called_over: Bool) -> List<Cause> {
   var causes = List<Cause>()
   if wash.has_lost_order() {
     causes.push(Cause {
@@ -191,12 +189,11 @@ fn likely_causes(
           + "If it flowed, it was a wash out of its turn. Check the meter and its cable.",
       })
 
-      its_leaks = leaks.find(standing.recipe, standing.timeline.seconds).leaks
-      return causes + washer_causes(standing, its_bars, its_leaks, wash)
+      return causes + washer_causes(standing, its_bars, is_called_over, wash)
     }
   }
 
-  causes + washer_causes(wash, bars, found_leaks, wash)
+  causes + washer_causes(wash, bars, is_called_over, wash)
 }
 
 // `is_called_over` ends the wash for a reason that isn't in the log, such as a key press.
@@ -254,5 +251,5 @@ pub fn Report.of(wash: Wash, is_called_over: Bool = false) -> Report {
     :washing
   }
 
-  Report { bars, verdict, causes: likely_causes(wash, bars, found_leaks, is_called_over) }
+  Report { bars, verdict, causes: likely_causes(wash, bars, is_called_over) }
 }

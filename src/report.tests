@@ -502,13 +502,24 @@ test "water isn't given back if anything else ran between the rinse and the wash
 
 test "at no second is the acid after a repeated rinse called a leak or out of order" {
   var growing = wash_of(with_drains(by_the_book[..3] + [by_the_book[2]]))
-  warming = each(acid, pumped(25.0, 4.5), warm_water)
+  warming = each(acid, pumped(25.0, 4.5), leak, warm_water)
   for reading in List.filled(30, warming) + List.filled(120, acid) {
     growing.add(growing.timeline.span(), reading)
     expect Report.of(growing).causes.all(cause => cause.explanation.starts_with("skipped"))
   }
 
   expect Report.of(growing).verdict is :washing
+}
+
+test "chemical after a skipped wash and the final rinse is a leak once it can't be warming up" {
+  leaking = replacing(3, []) + [spell(leak, 30)]
+  shown = each(
+    report_of(leaking + [spell(still, 10)]),
+    report_of(leaking + [spell(cold_water, 15)]),
+    Report.of(wash_of(leaking), is_called_over: true),
+  )
+  expect shown.verdict is :failed
+    and shown.causes.map(cause => cause.subject) == ["Acid wash", "Leak"]
 }
 
 test "a rinse may run again ahead of a wash that the recipe has twice" {

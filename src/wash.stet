@@ -109,6 +109,7 @@ fn Wash.record(edit self, at: Time, reading: Reading) {
 
 pub fn Wash.activity(self) -> Activity { @tracker.activity() }
 pub fn Wash.latest_stage(self) -> Size? { @tracker.latest_stage() }
+pub fn Wash.may_be_warming_up(self) -> Bool { @repeats.may_be_warming_up() }
 pub fn Wash.still_seconds(self) -> Int { @tracker.still_seconds(@timeline) }
 
 // Enough readings have been refused to hide a stage, or a whole second wash, as when a logger
