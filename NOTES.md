@@ -8,27 +8,6 @@ The examples use examples/recipe.json.
   that way too.
 - **Is extra rinsing still plain water if a few seconds of it aren't?** Assumed not, since the rule
   says "all". So a second middle rinse that starts with 3 s of leftovers still fails a good wash.
-- **Can a whole run of its own be leftovers?** Assumed so, ahead of a rinse, if it's at no wash's
-  temperature or has none. So 74 s of full-strength detergent at 59 °C ahead of the pre-rinse passes,
-  and more with a longer rinse. The alternative is to go by its strength at its drain, which would
-  also take cool milk for acid.
-- **Is water that's just like the next rinse that rinse, while a wash is unfinished?** Assumed so. So if
-  a recipe's acid is as cold as its rinse, a drum that runs dry partway reads as "stopped early".
-- **Is the line still when the flow is negative, or missing between two still rows?** Assumed so. So
-  acid out of its turn passes if the meter writes -999, or only ever reads 0 or nothing. With
-  `drain_seconds` at 1, so does acid whose every second begins with a still row. The alternative takes
-  more standing chemical for a wash.
-- **Is the logger's clock to be trusted?** Assumed so. So times like 4.99 and 6.01, which leave a
-  second with no row, can fail a good wash.
-- **Is a stage that stopped short still "due"?** Assumed so for a wash, which may resume with a fault,
-  and not for a rinse. So after a short pre-rinse, a warm run that never clears is taken for acid.
-- **What breaks a leak's seconds "in a row"?** Assumed that only clear flow does, or `drain_seconds`
-  with no chemical seen. A briefer gap between slugs or in the readings neither counts nor breaks it.
-  So a leak passes however long it lasts, if every 15th second is clear.
-- **Should a stretch that the sensors missed prevent a pass?** It could hide a wash out of its turn.
-  Assumed not, if it has no rows or no conductivity: it only earns no time. But a wash that two values
-  still show is counted, so chemical or warm milk that's only standing in the line while the flow meter
-  is out for `settle_seconds` can fail a good wash.
 
 ## Rules that must always hold
 1. A second counts toward a stage only if temperature, flow and strength all meet the recipe in
@@ -51,18 +30,21 @@ The examples use examples/recipe.json.
 - Extra plain water isn't out of order if it can be part of a neighboring rinse, or a wash waiting
   for its dose.
 - Water at an unfinished wash's temperature is that wash without its chemical. But once the wash has
-  had its dose, water that's just like the next stage is that stage.
+  had its dose, water that's just like the next stage is that stage, even if the wash is unfinished.
 - A wash that has never had its dose, and cools with no drain into an earlier rinse's range, is still
   that wash, unless that's just like the next stage. It has had its dose once it has reached its
   minimum strength, at or after the second in which it was recognized.
-- Early in a rinse, chemical that isn't at its own wash's temperature is taken for leftovers.
+- Early in a rinse, chemical that isn't at its own wash's temperature is taken for leftovers. So is a whole
+  run of its own ahead of a rinse, if it's at no wash's temperature or has none.
+- A wash that stopped short is still due, and may resume with a fault. A rinse that did isn't due.
 - A run settles at the last thing that it held for long enough to be a stage. But a wash that cools
   for less time than it was hot is still that wash.
 - Of washes that share a temperature, a misdosed run is the one that's closest in strength.
 - In a recipe with no rinse, water is anything under a tenth of the strongest wash's minimum.
 - A recipe is refused, with exit code 2, if it has an unknown field, a minimum flow that isn't above 0,
   or two stages of different kinds that overlap in both temperature and conductivity.
-- Flow under a tenth of the recipe's lowest minimum is no flow.
+- Flow under a tenth of the recipe's lowest minimum is no flow, even if it's negative. The line is
+  also still while the flow is missing between two still rows.
 - Stages need no drain between them, unless they look alike.
 - A drain after a full bar ends that stage: the same liquid again is the next stage like it, if any,
   unless a skipped wash arrives and shows that it was more of a rinse.
@@ -77,15 +59,19 @@ The examples use examples/recipe.json.
 - "Cannot pass" shows as soon as a stage is skipped, out of order or left behind short. It becomes
   "failed" when the last stage drains, or the wash ends by `end_seconds` or the e key. Chemical after
   the last rinse is "failed" at once, and a misdosed wash there is called a leak until it drains.
+- Only clear flow, or `drain_seconds` with no chemical seen, breaks a leak's seconds "in a row". A
+  briefer gap between slugs or in the readings neither counts nor breaks them.
 - A wash that failed only by stopping early carries on if the washer does.
 - Several rows in one second earn one second, and only if they all meet the recipe. One row that's
   too strong makes it a second of a leak.
 - A row with no temperature has a say in its stage if it's flowing at a wash's strength, and reads as
   that wash would at the wrong temperature. One with no flow value has a say if it's chemical at a
   wash's temperature. No other row with a missing value has one.
+- A stretch with no rows or no conductivity only earns no time, and doesn't itself prevent a pass.
 - A second is recognized by its most telling row: a wash's own liquid, or else other chemical, water,
   flow with a value missing, or no flow, in that order. Of equals it's the first. A drain that an
   earlier row of the second completed stands.
+- The logger's clock is trusted, apart from one row that jumps ahead. A fraction of a second is dropped.
 - A damaged row, or one that goes back in time, is ignored with a warning. `settle_seconds` rows that
   go back fail the wash, since they could hide a stage.
 - A row that jumps ahead isn't shown, and doesn't end the logger's silence, until the next row comes.

@@ -43,6 +43,7 @@ Columns can be in any order, and others are ignored. `time` is in seconds, or RF
 A row that jumps ahead by more than `settle_seconds` waits for the next one. If that's earlier than it,
 and no earlier than the row before, the jump is ignored with a warning. Any other jump is believed. So
 a garbled time in the very first row, or the same one in two rows together, still fails a good wash.
+Times that jitter around a whole second can too: 4.99 and then 6.01 leave a second with no row.
 
 A second wash, or milking, in the same file shows up as stages out of order. The panel starts afresh
 when the file is emptied or replaced, and shows no wash while it's gone or can't be read.
@@ -57,7 +58,9 @@ to earn its own time afterward. Neither the wash nor its warming up is then a le
 A run of its own, between drains, that settles at a wash's temperature and stronger than any rinse
 allows, is that wash, however weak or strong. The log's start counts as a drain. Out of its turn it
 prevents a pass, just as it would with the right dose, and it earns no time. If it has the
-temperature or the strength of the stage that's due, it's that stage with a fault.
+temperature or the strength of the stage that's due, it's that stage with a fault. A wash that stopped
+short is still due, but a rinse isn't. So after a short pre-rinse, a warm run that never clears is
+taken for acid.
 
 Three sensors can't tell every misdosed wash from milk, leftovers or mixing. It isn't seen as out of
 order:
@@ -70,7 +73,11 @@ At any dose, a wash isn't seen while the log has no rows or no conductivity, or 
 into runs that are each too brief to be a stage. With no temperature it's only seen at a wash's
 strength. Where a rinse is due, a run that has a wash's strength, but no temperature or no wash's
 temperature, is taken for leftovers until it has outlasted that rinse's time by `settle_seconds`.
-A negative flow counts as none, and so does a missing one between two still rows.
+So with the example recipe, 74 s of full-strength detergent at 59 °C ahead of the pre-rinse passes.
+
+A negative flow counts as none, and so does a missing one between two still rows. So acid out of its
+turn passes if the meter writes -999, or only ever reads 0 or nothing. With `drain_seconds` at 1, so
+does acid whose every second begins with a still row.
 
 While the flow meter gives nothing, chemical or warm milk at a wash's temperature counts as that wash,
 even if it's only standing in the line, and can fail a good wash. If nothing else broke the order, and
@@ -79,7 +86,15 @@ that run has no flow value in any row, the first cause says that the meter was o
 Where the recipe ends with a rinse, `settle_seconds` in a row of flow that's stronger than it allows
 is a spell of chemical, at any temperature, drain or no drain. Before that rinse's bar is full, a spell
 empties it, and the rinse has to earn its whole time again. After that it's a leak, which fails the
-wash, and clean water doesn't bring the pass back. Anything briefer isn't seen.
+wash, and clean water doesn't bring the pass back. Anything briefer isn't seen. Only clear flow, or
+`drain_seconds` with no chemical seen, breaks a spell. So by default, chemical passes however long it
+lasts if every 15th second is clear.
+
+## An empty drum
+Water at a wash's temperature is that wash without its chemical. If it has never had its dose, it
+still is as it cools, with no drain, into an earlier rinse's range. But water that's just like the next
+rinse is that rinse. So if a recipe's acid is as cold as its rinse, a drum that runs dry partway reads
+as "stopped early".
 
 ## What's proved
 For any recipe that the program accepts, and any log:
@@ -110,8 +125,8 @@ except under "Watching".
   that every row of flow meets its stage, and the stages run in turn for at least their time. Each
   drains only at its end, and does drain if the next looks like it. Gaps in the log and between slugs
   are allowed. Warming up, mixing, missing values, a longer pause and extra rinsing are only
-  tested. Such a pause after a wash's bar is full ends that wash, and can fail a good one if the
-  recipe has that wash twice.
+  tested. Such a pause after a bar is full ends that stage. If a later stage is like it, that can
+  fail a good wash, unless it's a rinse that a wash follows.
 - A wash that flows at its own temperature and strength for long enough in a row, in any row of each
   second, is recognized. So there's no pass if a later stage was recognized before it, or an earlier
   one after it. This is proved where `drain_seconds` is above 1, and no row of those seconds is like
@@ -125,9 +140,9 @@ except under "Watching".
 
 **Watching.** The wash and the warnings about bad lines depend only on the recipe and on what the log
 now holds, however it grew, shrank or was replaced. The bars and the verdict are never stale. So each
-time a new second is recorded or the log is replaced, they're those of a panel that has just been opened, unless
-the e key has ended the wash. No other change to the log restarts the wait for `end_seconds`. Timing
-that wait, and noticing that the file has changed or gone, are only tested.
+time a new second is recorded or the log is replaced, they're those of a panel that has just been
+opened, unless the e key has ended the wash. No other change to the log restarts the wait for
+`end_seconds`. Timing that wait, and noticing that the file has changed or gone, are only tested.
 
 The causes, the screen and the finer rules of recognition in [NOTES.md](NOTES.md) are only tested, and
 only on made-up logs. The proofs take it that the program doesn't panic: indexes and arithmetic that
