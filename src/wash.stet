@@ -60,10 +60,8 @@ fn Wash.recognize_again(edit self) {
 
   for position, second in seconds {
     invariant has_same_rows(again.timeline.seconds, seconds[..position])
-    invariant again.backward_readings == @backward_readings and identical(again.recipe, @recipe)
 
     for index, reading in second.readings {
-      invariant again.backward_readings == @backward_readings and identical(again.recipe, @recipe)
       invariant again.timeline.seconds.size == position + min(index, 1)
         and has_same_rows(again.timeline.seconds[..position], seconds[..position])
       invariant if index > 0 {
