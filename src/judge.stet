@@ -26,6 +26,13 @@ pub spec fn good_seconds(seconds: [Second], index: Int, stage: Stage) -> Int {
 
 // Returns the position from which a stage's bar counts. Only a closing rinse's is ever emptied.
 pub fn bar_start(recipe: Recipe, timeline: Timeline, index: Size) -> Size {
+  claim result <= timeline.seconds.size
+  claim if result > 0 {
+    index == recipe.stages.size - 1
+      and leaks.follows_spell(recipe, timeline.seconds, result)
+      and not leaks.has_filled(recipe, timeline.seconds, result)
+  }
+
   if index == recipe.stages.size - 1 { leaks.find(recipe, timeline.seconds).bar_start } else { 0 }
 }
 

@@ -43,7 +43,7 @@ pub spec fn follows_spell(recipe: Recipe, seconds: [Second], position: Int) -> B
 }
 
 // Below `end`, the last stage earned its whole time with no spell of chemical to interrupt it.
-spec fn has_filled(recipe: Recipe, seconds: [Second], end: Int) -> Bool {
+pub spec fn has_filled(recipe: Recipe, seconds: [Second], end: Int) -> Bool {
   last = recipe.stages.size - 1
   end <= seconds.size and any full in 0..=end {
     any start in 0..full {
