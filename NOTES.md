@@ -1,13 +1,18 @@
 # Notes
 
 ## Open questions
-The examples use examples/recipe.json.
-- **Has a skipped wash arrived if it comes without its chemical?** Assumed so, after `settle_seconds`
-  at its temperature, if no later stage shares that. So a middle rinse that runs twice and then an
-  empty acid drum names the drum. But warm water after a skipped acid wash and the final rinse reads
-  that way too.
-- **Is extra rinsing still plain water if a few seconds of it aren't?** Assumed not, since the rule
-  says "all". So a second middle rinse that starts with 3 s of leftovers still fails a good wash.
+The examples use examples/all-day.json.
+- **Is a row with a missing value other flow, if its other values can't be milk?** Assumed so, or a
+  wash with a dead probe would vanish into the milking before it. So 15 s at 70 °C with flow 100 and
+  no conductivity ends a milking, and 15 s of milk with no conductivity doesn't.
+- **Is it still a wash's opening flow if a dribble came first?** Assumed so, if the dribble drained
+  and was too brief to be a stage. Otherwise 3 s of flow after a milking would fail the good wash that
+  pushes the milk out two minutes later.
+- **Do rows that go back in time fail a wash that had already ended?** Assumed so, since they count
+  against the entry that they follow. So its PASSED becomes FAILED, even hours later.
+- **If a recipe ends with a wash, has chemical that follows within `end_seconds` come "since" the
+  pass?** Assumed not, since such a recipe leaves chemical in the line, and those rows are that
+  wash's. So if it ends with acid, milk that's too brief for a milking reads as more of that acid.
 
 ## Rules that must always hold
 1. A second counts toward a stage only if temperature, flow and strength all meet the recipe in
@@ -16,11 +21,17 @@ The examples use examples/recipe.json.
 3. No second is counted twice, or toward two stages, and one run of water never counts for two rinses.
 4. A skipped or out-of-order stage always prevents a passing verdict.
 5. A wash passes only when every bar is full, and a wash that follows the recipe does pass.
-6. The panel shows the same result whether it watched the log grow or read it afterward, apart from
-   a wash that was ended by the e key or a silent logger.
+6. Watching the log grow, reading it afterward and `--report` give the same entries and results, apart
+   from a wash that was ended by the e key or a silent logger.
 7. A wash that runs out of its turn never passes because its dose was wrong too.
 8. A line that took in chemical after its last rinse never passes. A wash that ends with a rinse passes
    only if that rinse earned its whole time after the last lasting spell of chemical.
+9. The line is clean only if a wash has passed, and no milking, failed wash or lasting chemical has
+   come since.
+10. No second belongs to two entries, and no wash earns time from another.
+
+Rules 1 to 5, 7 and 8 are about one wash and its own rows. The milk that a wash pushes out after a
+milking isn't a stage.
 
 ## Other rules
 - A stage's good seconds add up, even across a pause.
@@ -48,6 +59,9 @@ The examples use examples/recipe.json.
 - Stages need no drain between them, unless they look alike.
 - A drain after a full bar ends that stage: the same liquid again is the next stage like it, if any,
   unless a skipped wash arrives and shows that it was more of a rinse.
+- A skipped wash has arrived even without its chemical, after `settle_seconds` at its temperature, if
+  no later stage shares that.
+- Extra rinsing is only given back if all of it is plain water.
 - Where a recipe has a wash twice, one that follows extra rinsing is the earlier of them. So if that
   one really was skipped, it's the later one that's called skipped. But water that was taken for the
   earlier one, at its temperature, stays that wash with an empty drum.
@@ -61,7 +75,8 @@ The examples use examples/recipe.json.
   the last rinse is "failed" at once, and a misdosed wash there is called a leak until it drains.
 - Only clear flow, or `drain_seconds` with no chemical seen, breaks a leak's seconds "in a row". A
   briefer gap between slugs or in the readings neither counts nor breaks them.
-- A wash that failed only by stopping early carries on if the washer does.
+- A wash that failed only by stopping early carries on if the washer does, unless an all-day log has
+  shown its end.
 - Several rows in one second earn one second, and only if they all meet the recipe. One row that's
   too strong makes it a second of a leak.
 - A row with no temperature has a say in its stage if it's flowing at a wash's strength, and reads as
@@ -78,8 +93,8 @@ The examples use examples/recipe.json.
   Ignored lines don't count as the row before it or the next. If it's damaged, it isn't one of the rows
   that go back.
 - A line isn't read until it has its line ending. Lines above the header are ignored with a warning.
-- A log that has stopped for 5 seconds gets a warning, unless the wash has passed or the log shows
-  its end.
+- A log that has stopped for 5 seconds gets a warning, unless it's one wash that has passed or
+  whose end it shows.
 - The flow meter is blamed for a broken order if that would be whole had each run of chemical with no
   flow value been standing still. Plain water or a drain ends such a run. The other causes are then
   those of the wash without it, though the bars still count it. Until some stage is out of order, the
@@ -89,3 +104,26 @@ The examples use examples/recipe.json.
 - A fault is left out of a stage's causes if it lasted under a quarter as long as the worst one.
   For that, gaps in the log count as no longer than the stage's time.
 - Quitting exits with 0, whatever the verdict.
+
+## Other rules for a log that runs all day
+- An entry's length runs to its last second of milk or flow. A wash's rows go on until it ends.
+- The milk seconds that start a milking have no break of `end_seconds` among them. Milk that's too
+  brief for a milking is flow like any other.
+- From the first milk second until it's known whether that's a milking, no row reaches a wash.
+- Flow is doubtful if it could be milk, but lacks a value or shares its second with a still row. It
+  begins no wash after a milking, and makes no entry of one that a milking cuts off. Anywhere else it
+  counts as flow, so that a dead probe can't keep a line clean.
+- With no flow value, only chemical at a wash's temperature is flow. But liquid like the first stage
+  gives such a wash its start.
+- A wash that passes is a wash, even if it's too brief for an entry or has no lasting chemical.
+- In a flush, chemical is what's too strong for the closing rinse or for every rinse, or is a wash's own
+  liquid. It lasts as a leak does. A wash on a clean line shows as a flush until then.
+- "After a milking" means that the entry before is one, however long ago. The opening flow is timed by
+  the clock, stops at water like the rinse, and is no fault while it could still lead into that.
+- A milking or a flush with `settle_seconds` rows that go back keeps its kind, and says so.
+- A wash that cannot pass shows how long to wait, as a failed one does. The e key doesn't shorten that.
+- The e key does nothing unless the newest entry is a wash that the log hasn't ended.
+- Enter only opens a wash. A new log closes it.
+- Without `milking`, the one entry runs from the first row to the last, and the line is clean while it
+  has passed.
+- `--report` doesn't end an unfinished wash. It exits with 2 if its output is lost.
