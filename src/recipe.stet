@@ -79,9 +79,27 @@ pub fn fits(stage: Stage, reading: Reading) -> Bool {
 
 pub type Stages = List<Stage> where it.size > 0, "needs at least one stage"
 
+// What milk looks like, and how many seconds of it make a milking.
+pub data Milking is Json { seconds: Seconds, temperature: Range, flow: Range, conductivity: Range }
+
+pub spec fn is_milk(reading: Reading, milking: Milking) -> Bool {
+  is_between(reading.temperature, milking.temperature)
+    and is_between(reading.flow, milking.flow)
+    and is_between(reading.conductivity, milking.conductivity)
+}
+
+pub fn Milking.is_met_by(self, reading: Reading) -> Bool {
+  claim result == is_milk(reading, self)
+
+  @temperature.has(reading.temperature)
+    and @flow.has(reading.flow)
+    and @conductivity.has(reading.conductivity)
+}
+
 pub data Recipe is Json {
   name: Name,
   stages: Stages,
+  milking: Milking? = none,      // With this, the log runs all day. Without it, it's one wash.
   settle_seconds: Seconds = 15,  // It takes this many seconds like a stage to recognize it.
   drain_seconds: Seconds = 10,   // This long without flow is a drain, and not a gap between slugs.
   end_seconds: Seconds = 600,    // This long without flow ends an unfinished wash.
@@ -135,6 +153,13 @@ pub LookAlikes is Shown {
   }
 }
 
+// Only its flow tells milk from a wash like acid.
+pub data FastMilk { stage: Text }
+
+pub FastMilk is Shown {
+  fn text(self) -> LogLine { "the milking's flow needs a max below the min of {@stage}" }
+}
+
 pub spec fn Recipe.has_no_look_alikes(self) -> Bool {
   opaque
 
@@ -150,6 +175,15 @@ pub spec fn Recipe.has_no_look_alikes(self) -> Bool {
 pub fn Recipe.parse(source: [u8]) -> Recipe {
   claim if succeeds { result.has_no_look_alikes() }
 
+  // A row that could earn time is never taken for milk.
+  claim if succeeds and result.milking is some(milking) {
+    every stage in result.stages {
+      every reading: Reading {
+        not (is_milk(reading, milking) and meets_all_three(reading, stage))
+      }
+    }
+  }
+
   recipe = json.decode_strict<Recipe>(source)
   for index, second in recipe.stages {
     for first in recipe.stages[..index] {
@@ -158,6 +192,13 @@ pub fn Recipe.parse(source: [u8]) -> Recipe {
           and first.conductivity.overlaps(second.conductivity) {
         fail LookAlikes { first: first.name, second: second.name }
       }
+    }
+  }
+
+  if recipe.milking is some(milking) {
+    for stage in recipe.stages {
+      is_slower = milking.flow.max is some(top) and top < stage.flow.min
+      if not is_slower { fail FastMilk { stage: stage.name } }
     }
   }
 

@@ -1,4 +1,4 @@
-import ./samples { detergent, parlor, pumped, recipe_json }
+import ./samples { all_day, all_day_json, detergent, parlor, pumped, recipe_json }
 
 // Returns why the example recipe is refused after this edit.
 fn refusal(before: Str, after: Str) -> Text {
@@ -35,4 +35,22 @@ test "a mistake in a recipe is refused, with its place" {
 test "a recipe in which plain water would pass for acid is refused" {
   expect refusal(`"min": 3,`, `"min": 1.5,`).contains(`"Acid wash" can't be told apart`)
   expect refusal(`"min": 3,`, `"min": 1.6,`) == "accepted"
+}
+
+test "a milking's flow needs a max below every stage's minimum" {
+  expect Recipe { ..all_day(), milking: none } == parlor() and all_day().milking?.seconds == 300
+
+  (flow, is_refused) = each((`8, "max": 79.9`, false), (`8, "max": 80`, true), ("8", true))
+  edited = all_day_json.replace(`8, "max": 50`, flow)
+  if is_refused {
+    expect Recipe.parse(edited) fails FastMilk { .. }
+  } else {
+    _ = Recipe.parse(edited)
+  }
+}
+
+test "it's the gentlest stage that a milking has to be slower than" {
+  var gentle = all_day()
+  gentle.stages[3].flow.min = 50.0
+  expect Recipe.parse(json.encode(gentle)) fails FastMilk { stage: "Acid wash" }
 }

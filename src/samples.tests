@@ -9,6 +9,13 @@ pub fn parlor() -> Recipe {
   Recipe.parse(recipe_json) catch e { panic("{e}") }
 }
 
+// The same, with `milking`.
+pub const all_day_json: [u8] = embed "../examples/all-day.json"
+
+pub fn all_day() -> Recipe {
+  Recipe.parse(all_day_json) catch e { panic("{e}") }
+}
+
 pub fn pumped(temperature: Value, conductivity: Value) -> Reading {
   Reading { temperature, flow: 100.0, conductivity }
 }
