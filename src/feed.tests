@@ -1,6 +1,6 @@
 import ./report { Report }
 import ./samples {
-  by_the_book, hot_water, log_of, parlor, replacing, spell, still, wash_of, with_drains,
+  by_the_book, good_wash, hot_water, log_of, parlor, replacing, spell, still, wash_of,
 }
 
 fn fed(contents: [u8]) -> Feed {
@@ -51,8 +51,6 @@ test "nothing is read under a bad header" {
   expect unnamed.wash.timeline.seconds.is_empty()
   expect unnamed.first_bad_line == BadLine { number: 1, problem: :bad_header }
 }
-
-const good_wash = with_drains(by_the_book)
 
 test "one row that's far in the future is ignored, and the rest are read" {
   garbled = fed(log_of(good_wash).replace("\n100,", "\n99999,70,100,12\n100,"))

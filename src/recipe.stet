@@ -15,6 +15,9 @@ pub fn Range.level(self, measured: Value?) -> Level {
 
 pub fn Range.has(self, measured: Value?) -> Bool { @level(measured) is :within }
 
+// A missing value is neither in a range nor out of it.
+pub fn Range.excludes(self, measured: Value?) -> Bool { @level(measured) is :low | :high }
+
 // Returns how far a value is outside the range.
 pub fn Range.distance(self, value: Value) -> F64 {
   claim not result.is_nan()

@@ -60,11 +60,9 @@ fn is_wash_after(recipe: Recipe, index: Size, rinse: Size) -> Bool {
 
 // Whether a row shows flow that can't be this rinse's water. A missing value doesn't show that.
 fn is_other_flow(recipe: Recipe, row: Reading, rinse: Stage) -> Bool {
-  is_flowing =
-    not recipe.shows_stillness(row) and (row.flow is not none or signs.can_vote(recipe, row))
-  is_flowing
-    and (rinse.temperature.level(row.temperature) is :low | :high
-      or rinse.conductivity.level(row.conductivity) is :low | :high)
+  signs.shows_flow(recipe, row)
+    and (rinse.temperature.excludes(row.temperature)
+      or rinse.conductivity.excludes(row.conductivity))
 }
 
 // Whether a row is this wash's own liquid, or can only be that with its dose wrong or still to

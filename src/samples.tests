@@ -1,6 +1,7 @@
 // The example recipe, and readings for it, which the other tests share.
 import ./reading { Reading, Value }
 import ./recipe { Recipe }
+import ./ticks { Tick }
 import ./wash { Wash }
 
 pub const recipe_json: [u8] = embed "../examples/recipe.json"
@@ -26,6 +27,8 @@ pub const cold_water = pumped(15.0, 0.5)
 pub const hot_water = pumped(70.0, 0.5)
 pub const acid = pumped(40.0, 4.5)
 pub const still = Reading { temperature: 25.0, flow: 0.3, conductivity: 0.0 }
+pub const empty_line = Reading { ..still, flow: 0.0 }
+pub const milk = Reading { temperature: 35.0, flow: 20.0, conductivity: 4.8 }
 
 // A reading that lasts some seconds. With none, the logger writes nothing for that long.
 pub data Spell { reading: Reading?, seconds: Size }
@@ -56,6 +59,26 @@ pub fn replacing(stage: Size, spells: List<Spell>) -> List<Spell> {
 // A good wash with drains, and an extra run ahead of the stage at `place`.
 pub fn with_run(place: Size, run: List<Spell>) -> List<Spell> {
   with_drains(by_the_book[..place]) + run + [spell(still, 20)] + with_drains(by_the_book[place..])
+}
+
+pub const good_wash = with_drains(by_the_book)
+pub const a_milking: List<Spell> = [spell(milk, 1800)]
+
+pub fn idle(seconds: Size) -> List<Spell> { [spell(empty_line, seconds)] }
+
+pub fn ticks_of(spells: [Spell]) -> List<Tick> {
+  var made = List<Tick>(), at = 0
+  for one in spells {
+    for _ in 0..one.seconds {
+      if one.reading is some(reading) {
+        made.push(Tick { at, written: "{at}", readings: [reading] })
+      }
+
+      at += 1
+    }
+  }
+
+  made
 }
 
 pub fn wash_of(spells: [Spell], recipe: Recipe = parlor()) -> Wash {

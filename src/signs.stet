@@ -61,6 +61,11 @@ pub fn can_vote(recipe: Recipe, reading: Reading) -> Bool {
   })
 }
 
+// With no flow value, only a row that can vote is taken to be flowing.
+pub fn shows_flow(recipe: Recipe, reading: Reading) -> Bool {
+  not recipe.shows_stillness(reading) and (reading.flow is not none or can_vote(recipe, reading))
+}
+
 // Returns the row that speaks for a second. If several have the same sign, it's the first.
 pub fn telling(recipe: Recipe, second: Second) -> Reading {
   claim any row in second.readings { identical(row, result) }

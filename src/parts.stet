@@ -1,0 +1,148 @@
+// Cuts a log that runs all day into its milkings and washes.
+//
+// Milk can't be told from slow acid until enough of it has come. So from a milk second on, seconds
+// are held back. They either go to a milking, or are let go in their order, as if there were none.
+import ./recipe { Milking, Recipe }
+import ./ticks { Flow, Tick }
+import ./timeline { Time }
+
+// The seconds from `start` to `end` are this part's. Only a wash keeps their rows.
+pub data Part {
+  is_milking: Bool,
+  start: Time,
+  written: Text,
+  last_flow: Time,
+  end: Time,
+  ticks: List<Tick> = [],
+  flow_seconds: Int = 0,
+  doubtful_seconds: Int = 0,
+  has_ended: Bool = false,
+}
+
+fn Part.beginning_at(tick: Tick, is_milking: Bool) -> Part {
+  Part { is_milking, start: tick.at, written: tick.written, last_flow: tick.at, end: tick.at }
+}
+
+// The parts that have ended, oldest first, and the one that's under way.
+type Parts { ended: List<Part> = [], open: Part? = none }
+
+fn Parts.is_milking(self) -> Bool { @open?.is_milking == true }
+
+// Ends the part that's under way. A wash with too little flow is dropped.
+fn Parts.close(edit self, recipe: Recipe, has_ended: Bool = true) {
+  part = @open.take() else return
+  if part.is_milking or part.flow_seconds + part.doubtful_seconds >= recipe.settle_seconds {
+    @ended.push(Part { ..part, has_ended })
+  }
+}
+
+// No flow has come up to `now`, apart from what's been given.
+fn Parts.wait_until(edit self, recipe: Recipe, now: Int) {
+  if @open is some(part) and now - part.last_flow >= recipe.end_seconds { @close(recipe) }
+}
+
+// Takes a second that's in no milking.
+fn Parts.add_loose(edit self, recipe: Recipe, take tick: Tick, flow: Flow) {
+  @wait_until(recipe, tick.at - 1)
+  has_flow = tick.has_flow(recipe)
+  if @open is none {
+    is_stray_milk = flow is :doubtful and @ended.last()?.is_milking == true
+    if is_stray_milk or not (has_flow or tick.may_be_first_stage(recipe)) { return }
+    @open = Part.beginning_at(tick, is_milking: false)
+  }
+
+  edit wash = @open else panic("it has begun")
+  if has_flow {
+    wash.last_flow = tick.at
+    if flow is :doubtful { wash.doubtful_seconds += 1 } else { wash.flow_seconds += 1 }
+  }
+
+  wash.end = tick.at
+  wash.ticks.push(tick)
+}
+
+// Takes a second of a milking.
+fn Parts.add_milk(edit self, recipe: Recipe, tick: Tick) {
+  if not @is_milking() {
+    // What could have been milk was this milking's, as far as anyone can tell.
+    if edit @open is some(wash) { wash.doubtful_seconds = 0 }
+    @close(recipe)
+    @open = Part.beginning_at(tick, is_milking: true)
+  }
+
+  edit milking = @open else panic("it has begun")
+  (milking.last_flow, milking.end) = (tick.at, tick.at)
+}
+
+data Held { tick: Tick, flow: Flow }
+
+pub type Splitter {
+  pub readonly recipe: Recipe,
+  milking: Milking,
+  parts: Parts = Parts {},
+
+  // In a milking, these are the seconds since its last milk. Otherwise they begin with a milk
+  // second that may start one.
+  held: Deque<Held> = Deque(),
+  held_milk: Int = 0,
+  held_other: Int = 0,
+  last_milk: Time = 0,
+}
+
+pub fn Splitter.new(take recipe: Recipe, take milking: Milking) -> Splitter {
+  Splitter { recipe, milking }
+}
+
+// Takes the next second, with all its rows.
+pub fn Splitter.add(edit self, take tick: Tick) {
+  (at, flow) = (tick.at, tick.flow(@recipe, @milking))
+  @wait_until(at - 1)
+  if flow is :milk { (@last_milk, @held_milk) = (at, @held_milk + 1) }
+  if flow is :other { @held_other += 1 }
+  @held.push_back(Held { tick, flow })
+
+  if flow is :milk and (@parts.is_milking() or @held_milk >= @milking.seconds) {
+    while @held.pop_front() is some(held) { @parts.add_milk(@recipe, held.tick) }
+    (@held_milk, @held_other) = (0, 0)
+  }
+
+  if @parts.is_milking() and @held_other >= @recipe.settle_seconds { @parts.close(@recipe) }
+  @wait_until(at)
+}
+
+// Lets go of the seconds that can't be in a milking, now that the log is known up to `now`.
+fn Splitter.wait_until(edit self, now: Int) {
+  has_milk_stopped = now - @last_milk >= @recipe.end_seconds
+  if @parts.is_milking() {
+    if not has_milk_stopped { return }
+    @parts.close(@recipe)
+  }
+
+  while @held.first() is some(first) {
+    may_start =
+      first.flow is :milk and @held_other < @recipe.settle_seconds and not has_milk_stopped
+    if may_start { break }
+
+    Held { tick, flow } = @held.pop_front() else panic("there's a first")
+    if flow is :milk { @held_milk -= 1 }
+    if flow is :other { @held_other -= 1 }
+    @parts.add_loose(@recipe, tick, flow)
+  }
+
+  @parts.wait_until(@recipe, if @held.first() is some(first) { first.tick.at - 1 } else { now })
+}
+
+// Milk that's still too brief for a milking.
+pub data EarlyMilk { written: Text, seconds: Int }
+
+pub fn Splitter.early_milk(self) -> EarlyMilk? {
+  if @parts.is_milking() { return none }
+  EarlyMilk { written: (try @held.first()).tick.written, seconds: @held_milk }
+}
+
+// Returns the parts as they stand, with any that's under way.
+pub fn Splitter.into_parts(take self) -> List<Part> {
+  var parts = take @parts
+  parts.close(@recipe, has_ended: false)
+  parts.ended
+}
