@@ -3,7 +3,8 @@
 // Milk can't be told from slow acid until enough of it has come. So from a milk second on, seconds
 // are held back. They either go to a milking, or are let go in their order, as if there were none.
 import ./recipe { Milking, Recipe }
-import ./ticks { Flow, Tick }
+import ./report { Report }
+import ./ticks { Flow, Tick, wash_of }
 import ./timeline { Time }
 
 // The seconds from `start` to `end` are this part's. Only a wash keeps their rows.
@@ -23,6 +24,14 @@ fn Part.beginning_at(tick: Tick, is_milking: Bool) -> Part {
   Part { is_milking, start: tick.at, written: tick.written, last_flow: tick.at, end: tick.at }
 }
 
+// Brief flow is no entry, unless that's all that the recipe asks for.
+fn Part.is_entry(self, recipe: Recipe) -> Bool {
+  seconds = @flow_seconds + @doubtful_seconds
+  if @is_milking or seconds >= recipe.settle_seconds { return true }
+  recipe.stages.all(stage => stage.seconds <= seconds)
+    and Report.of(wash_of(recipe, @ticks)).verdict is :passed
+}
+
 // The parts that have ended, oldest first, and the one that's under way.
 type Parts { ended: List<Part> = [], open: Part? = none }
 
@@ -31,9 +40,7 @@ fn Parts.is_milking(self) -> Bool { @open?.is_milking == true }
 // Ends the part that's under way. A wash with too little flow is dropped.
 fn Parts.close(edit self, recipe: Recipe, has_ended: Bool = true) {
   part = @open.take() else return
-  if part.is_milking or part.flow_seconds + part.doubtful_seconds >= recipe.settle_seconds {
-    @ended.push(Part { ..part, has_ended })
-  }
+  if part.is_entry(recipe) { @ended.push(Part { ..part, has_ended }) }
 }
 
 // No flow has come up to `now`, apart from what's been given.
@@ -130,6 +137,11 @@ fn Splitter.wait_until(edit self, now: Int) {
   }
 
   @parts.wait_until(@recipe, if @held.first() is some(first) { first.tick.at - 1 } else { now })
+}
+
+// Removes the oldest part, once another has ended after it.
+pub fn Splitter.take_settled(edit self) -> Part? {
+  if @parts.ended.size > 1 { @parts.ended.remove(0) } else { none }
 }
 
 // Milk that's still too brief for a milking.

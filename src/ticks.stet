@@ -3,6 +3,7 @@ import ./reading { Reading }
 import ./recipe { Milking, Recipe, fits, is_milk }
 import ./signs
 import ./timeline { Time }
+import ./wash { Wash }
 
 // `written` is its time as the log has it.
 pub data Tick { at: Time, written: Text, readings: List<Reading> } where readings.size > 0
@@ -35,4 +36,43 @@ pub fn Tick.flow(self, recipe: Recipe, milking: Milking) -> Flow {
 // With the flow meter out, a rinse can't be told from standing water, but it may begin a wash.
 pub fn Tick.may_be_first_stage(self, recipe: Recipe) -> Bool {
   @readings.any(row => row.flow is none and fits(recipe.stages[0], row))
+}
+
+// Returns the wash that these seconds would be alone.
+pub fn wash_of(recipe: Recipe, ticks: [Tick]) -> Wash {
+  var alone = Wash.new(recipe)
+  for tick in ticks {
+    for row in tick.readings {
+      alone.add(tick.at, row) catch _ { panic("the ticks are in order") }
+    }
+  }
+
+  alone
+}
+
+fn carries_chemical(recipe: Recipe, row: Reading) -> Bool {
+  strength = row.conductivity else return false
+  last = recipe.stages[recipe.stages.size - 1]
+  signs.shows_flow(recipe, row)
+    and (recipe.is_chemical(strength)
+      or (last.kind is :rinse and last.conductivity.level(strength) is :high)
+      or recipe.stages.any(stage => stage.kind is not :rinse and fits(stage, row)))
+}
+
+// As in a leak, only clear flow or a break as long as a drain ends a spell of chemical.
+pub fn has_lasting_chemical(recipe: Recipe, ticks: [Tick]) -> Bool {
+  var count = 0, last = 0
+  for tick in ticks {
+    if tick.readings.any(row => carries_chemical(recipe, row)) {
+      if tick.at - last > recipe.drain_seconds { count = 0 }
+      (count, last) = (count + 1, tick.at)
+      if count >= recipe.settle_seconds { return true }
+    } else if tick.readings.any(
+      row => row.conductivity is not none and signs.shows_flow(recipe, row)
+    ) {
+      count = 0
+    }
+  }
+
+  false
 }

@@ -1,0 +1,47 @@
+// Follows a log that runs all day, a row at a time.
+import ./history { Entry, History }
+import ./parts { Splitter }
+import ./reading { Reading }
+import ./recipe { Milking, Recipe }
+import ./ticks { Tick }
+import ./timeline { Time }
+
+pub type Day {
+  settled: List<Frozen<Entry>> = [],  // No later row can change these.
+  splitter: Splitter,
+  latest: Tick? = none,  // It may get more rows, so the splitter doesn't have it yet.
+}
+
+pub fn Day.new(take recipe: Recipe, take milking: Milking) -> Day {
+  Day { splitter: Splitter.new(recipe, milking) }
+}
+
+pub fn Day.add(edit self, at: Time, written: Str, reading: Reading) {
+  if edit @latest is some(latest) and at == latest.at {
+    latest.readings.push(reading)
+    return
+  }
+
+  if replace(edit @latest, Tick { at, written, readings: [reading] }) is some(whole) {
+    @splitter.add(whole)
+  }
+
+  while @splitter.take_settled() is some(part) {
+    @settled.push(Frozen.of(Entry.of(@splitter.recipe, part, @settled, false)))
+  }
+}
+
+// Returns the entries as they would stand if the latest second got no more rows. Only the last few
+// are judged afresh.
+pub fn Day.history(self, is_called_over: Bool = false) -> History {
+  var splitter = copy @splitter
+  if @latest is some(latest) { splitter.add(latest) }
+
+  var history = History { entries: @settled, early_milk: splitter.early_milk() }
+  for part in splitter.into_parts() {
+    entry = Entry.of(@splitter.recipe, part, history.entries, is_called_over)
+    history.entries.push(Frozen.of(entry))
+  }
+
+  history
+}

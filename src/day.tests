@@ -1,0 +1,135 @@
+import ./report { Report }
+import ./samples {
+  Spell, a_milking, all_day, by_the_book, cold_water, detergent, empty_line, good_wash, hot_water,
+  idle, milk, pumped, replacing, spell, ticks_of, wash_of,
+}
+
+fn day_of(spells: [Spell], recipe: Recipe = all_day()) -> Day {
+  var made = Day.new(recipe, recipe.milking else panic("it runs all day"))
+  for tick in ticks_of(spells) { made.add(tick.at, tick.written, tick.readings[0]) }
+  made
+}
+
+// Returns each entry's start and what it is, and then the line's state.
+fn History.outline(self) -> Text {
+  words = @entries.map(entry => match entry.kind {
+    :milking(is_marked) => "{entry.start} {if is_marked { "marked " } else { "" }}milking"
+    :flush => "{entry.start} flush"
+    :wash(shown) => "{entry.start} {shown.verdict.name}"
+  })
+
+  "{words.join(", ")}: {if @is_clean() { "clean" } else { "not clean" }}"
+}
+
+fn outline(spells: [Spell], recipe: Recipe = all_day()) -> Text {
+  day_of(spells, recipe).history().outline()
+}
+
+fn report_at(spells: [Spell], index: Size) -> Report {
+  :wash(shown) = day_of(spells).history().entries[index].kind else panic("it isn't a wash")
+  shown
+}
+
+fn Report.times(self) -> List<Size> { @bars.map(shown => shown.earned) }
+
+const full_bars: List<Size> = [60, 240, 45, 120, 45]
+const leak = pumped(15.0, 2.5)
+
+fn two_milkings(first_wash: List<Spell>) -> List<Spell> {
+  a_milking + idle(120) + first_wash + idle(3600) + a_milking + idle(120) + good_wash
+}
+
+test "two milkings and their washes are four entries" {
+  log = two_milkings(good_wash)
+  expect outline(log) == "0 milking, 1920 passed, 6130 milking, 8050 passed: clean"
+  expect report_at(log, each(1, 3)).times() == full_bars
+  expect day_of(log).history().entries.map(entry => entry.length) == [1800, 590, 1800, 590]
+  expect outline(log[..log.size - 11]) == "0 milking, 1920 passed, 6130 milking: not clean"
+  expect outline(idle(each(0, 700))) == ": not clean"
+}
+
+test "a milking after a failed wash, or none, is marked" {
+  log = two_milkings(replacing(1, [spell(hot_water, 240)]))
+  expect outline(log) == "0 milking, 1920 failed, 6130 marked milking, 8050 passed: clean"
+  expect report_at(log, 1).causes[0].explanation.contains("detergent drum")
+  expect outline(two_milkings(idle(610))) == "0 milking, 6130 marked milking, 8050 passed: clean"
+}
+
+test "a wash that's restarted too soon is the same wash" {
+  expect outline(good_wash + idle(580) + good_wash) == "0 passed, 1190 passed: clean"
+
+  hasty = good_wash + idle(579) + good_wash
+  expect outline(hasty) == "0 failed: not clean"
+  expect report_at(hasty, 0) == Report.of(wash_of(hasty))
+}
+
+test "a wash that has ended never resumes, or lends its time to the next" {
+  pause = spell(each(empty_line, none), 600)
+  halves = by_the_book[..2] + [pause] + by_the_book[2..] + idle(20)
+  expect outline(halves) == "0 failed, 900 failed: not clean"
+  expect report_at(halves, 0).times() == [60, 240, 0, 0, 0]
+  expect report_at(halves, 1) == Report.of(wash_of(halves[3..]))
+}
+
+test "water through a clean line is a flush, and lasting chemical is a failed wash" {
+  (run, expected) = each(
+    (spell(cold_water, 60), "0 passed, 4210 flush: clean"),
+    (spell(leak, 60), "0 passed, 4210 failed: not clean"),
+    (spell(leak, 15), "0 passed, 4210 failed: not clean"),
+    (spell(leak, 14), "0 passed: clean"),
+    (spell(Reading { ..leak, temperature: none }, 15), "0 passed, 4210 failed: not clean"),
+    (spell(Reading { ..detergent, flow: none }, 15), "0 passed, 4210 failed: not clean"),
+    (spell(Reading { ..milk, temperature: none }, 1800), "0 passed, 4210 failed: not clean"),
+  )
+  log = good_wash + idle(3600) + [run] + idle(600)
+  expect outline(log) == expected and report_at(log, 0).times() == full_bars
+}
+
+test "in a flush, chemical lasts just if it would as a leak" {
+  (between, is_flush) = each(
+    (spell(cold_water, 1), true),
+    (spell(empty_line, 10), true),
+    (spell(empty_line, 9), false),
+    (spell(none, 9), false),
+    (spell(Reading { ..leak, conductivity: none }, 9), false),
+  )
+  log = good_wash + idle(600) + [spell(leak, 14), between, spell(leak, 14)]
+  expect day_of(log).history().is_clean() == is_flush
+}
+
+test "a flush doesn't clean a line, or hide what came before it" {
+  water = idle(600) + [spell(cold_water, 60)] + idle(600)
+  expect outline(a_milking + water) == "0 milking, 2400 failed: not clean"
+  expect outline(good_wash + water + a_milking) == "0 passed, 1210 flush, 1870 milking: not clean"
+}
+
+test "milk straight after a wash is a milking if it lasts, and no failure until it has stopped" {
+  expect outline(good_wash + [spell(milk, 300)] + idle(600)) == "0 passed, 610 milking: not clean"
+
+  brief = good_wash + [spell(milk, 299)] + idle(600)
+  expect outline(brief) == "0 failed: not clean"
+  expect report_at(brief, 0) == Report.of(wash_of(brief))
+  expect outline(good_wash + [spell(milk, each(1, 299))]) == "0 passed: not clean"
+}
+
+test "lasting other flow cuts a milking in two" {
+  (seconds, expected) =
+    each((60, "0 milking, 900 failed, 960 marked milking: not clean"), (14, "0 milking: not clean"))
+  expect outline([spell(milk, 900), spell(detergent, seconds), spell(milk, 900 - seconds)])
+    == expected
+}
+
+test "a later row can change what the latest second is" {
+  var growing = day_of(good_wash + [spell(milk, 300)])
+  expect growing.history().entries.size == 2
+  growing.add(909, "909", detergent)
+  expect growing.history().outline() == "0 passed: not clean"
+}
+
+test "a wash that follows a brief recipe passes, though it has little flow and no lasting chemical" {
+  var brief = all_day()
+  for edit stage in brief.stages { stage.seconds = 2 }
+  quick = by_the_book.map(one => spell(one.reading, 2)) + idle(600)
+  expect outline(quick + quick, brief) == "0 passed, 610 passed: clean"
+  expect outline(quick + quick[1..], brief) == "0 passed: clean"
+}

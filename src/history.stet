@@ -1,0 +1,56 @@
+// The entries of a log, and whether they leave the line clean.
+import ./parts { EarlyMilk, Part }
+import ./recipe { Recipe }
+import ./report { Report }
+import ./ticks { has_lasting_chemical, wash_of }
+import ./timeline { Time }
+import ./wash { Wash }
+
+pub type Kind = milking(is_on_unwashed_line: Bool) | flush | wash(report: Report)
+
+pub data Entry {
+  start: Time,
+  written: Text,  // Its start, as the log has it.
+  length: Int,
+  kind: Kind,
+  has_ended: Bool = false,  // The log shows that nothing more can join it.
+  rows: Wash? = none,       // A wash keeps them, unless it's the whole log.
+}
+
+pub fn Entry.has_passed(self) -> Bool { @kind is :wash(report) and report.verdict is :passed }
+
+// The entries are oldest first. They're shared, since the panel gets new ones every second.
+pub data History { entries: List<Frozen<Entry>> = [], early_milk: EarlyMilk? = none }
+
+pub fn History.is_clean(self) -> Bool { @early_milk is none and leaves_clean(@entries) }
+
+fn leaves_clean(entries: [Frozen<Entry>]) -> Bool {
+  entries.last_where(entry => entry.kind is not :flush) is some(entry) and entry.has_passed()
+}
+
+// Judges the part that follows the entries `before`. `is_called_over` is as for a report.
+pub fn Entry.of(
+  recipe: Recipe,
+  part: Part,
+  before: [Frozen<Entry>],
+  is_called_over: Bool,
+) -> Entry {
+  was_clean = leaves_clean(before)
+  flush = Entry {
+    start: part.start,
+    written: part.written,
+    length: part.last_flow - part.start + 1,
+    kind: :flush,
+    has_ended: part.has_ended,
+  }
+
+  if part.is_milking {
+    return Entry { ..flush, kind: :milking(not was_clean and not before.is_empty()) }
+  }
+
+  rows = wash_of(recipe, part.ticks)
+  report = Report.of(rows, part.has_ended or is_called_over)
+  is_flush =
+    was_clean and report.verdict is not :passed and not has_lasting_chemical(recipe, part.ticks)
+  if is_flush { flush } else { Entry { ..flush, kind: :wash(report), rows } }
+}
