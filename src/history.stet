@@ -1,5 +1,6 @@
 // The entries of a log, and whether they leave the line clean.
 import ./parts { EarlyMilk, Part }
+import ./purge
 import ./recipe { Recipe }
 import ./report { Report }
 import ./ticks { has_lasting_chemical, wash_of }
@@ -48,8 +49,14 @@ pub fn Entry.of(
     return Entry { ..flush, kind: :milking(not was_clean and not before.is_empty()) }
   }
 
-  rows = wash_of(recipe, part.ticks)
-  report = Report.of(rows, part.has_ended or is_called_over)
+  is_over = part.has_ended or is_called_over
+  rows = if before.last()?.kind is :milking(_) {
+    purge.wash_after_milking(recipe, part.ticks, is_over)
+  } else {
+    wash_of(recipe, part.ticks)
+  }
+
+  report = Report.of(rows, is_over)
   is_flush =
     was_clean and report.verdict is not :passed and not has_lasting_chemical(recipe, part.ticks)
   if is_flush { flush } else { Entry { ..flush, kind: :wash(report), rows } }
