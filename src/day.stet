@@ -5,6 +5,7 @@ import ./reading { Reading }
 import ./recipe { Milking, Recipe }
 import ./ticks { Tick }
 import ./timeline { Time }
+import ./wash { Backward }
 
 pub type Day {
   settled: List<Frozen<Entry>> = [],  // No later row can change these.
@@ -17,7 +18,12 @@ pub fn Day.new(take recipe: Recipe, take milking: Milking) -> Day {
 }
 
 pub fn Day.add(edit self, at: Time, written: Str, reading: Reading) {
-  if edit @latest is some(latest) and at == latest.at {
+  if edit @latest is some(latest) and at <= latest.at {
+    if at < latest.at {
+      latest.refused += 1
+      fail Backward {}
+    }
+
     latest.readings.push(reading)
     return
   }

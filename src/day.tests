@@ -6,7 +6,10 @@ import ./samples {
 
 fn day_of(spells: [Spell], recipe: Recipe = all_day()) -> Day {
   var made = Day.new(recipe, recipe.milking else panic("it runs all day"))
-  for tick in ticks_of(spells) { made.add(tick.at, tick.written, tick.readings[0]) }
+  for tick in ticks_of(spells) {
+    made.add(tick.at, tick.written, tick.readings[0]) catch _ { panic("time went back") }
+  }
+
   made
 }
 
@@ -196,4 +199,52 @@ test "opening milk shows no fault on its way into the rinse, unless the wash is 
 test "a rinse that's as strong as weak milk isn't taken for the opening milk" {
   log = after_milking([spell(acid, 30)] + replacing(0, [spell(pumped(40.0, 1.5), 60)]))
   expect report_at(log, 1).verdict is :passed and report_at(log, 1).times() == full_bars
+}
+
+// Returns a log's history, with this many rows that go back after each of these times.
+fn going_back(spells: [Spell], counts: [(Int, Size)]) -> History {
+  var made = day_of([])
+  for tick in ticks_of(spells) {
+    made.add(tick.at, tick.written, tick.readings[0]) catch _ { panic("time went back") }
+    for (at, count) in counts {
+      if at == tick.at {
+        for _ in 0..count {
+          made.add(0, "0", milk) catch _ {}
+        }
+      }
+    }
+  }
+
+  made.history()
+}
+
+test "rows that go back count against the entry that they come in or follow, and no other" {
+  log = idle(10) + two_milkings(good_wash) + idle(700)
+  (at, expected) = each(
+    (each(5, 100, 1929), "10 milking, 1930 passed, 6140 milking, 8060 passed: clean"),
+    (each(1930, 2600, 6139), "10 milking, 1930 failed, 6140 marked milking, 8060 passed: clean"),
+    (each(6140, 8059), "10 milking, 1930 passed, 6140 milking, 8060 passed: clean"),
+    (each(8060, 9369), "10 milking, 1930 passed, 6140 milking, 8060 failed: not clean"),
+  )
+  shown = going_back(log, [(at, 15)])
+  expect shown.outline() == expected
+  blamed = shown.entries.find_last_where(entry => entry.start <= at)
+  for index, entry in shown.entries { expect entry.has_lost_order == (index == blamed) }
+}
+
+test "they add up within an entry, and not across entries" {
+  log = two_milkings(good_wash)
+  expect going_back(log, [(1919, 14), (1920, 14), (8049, 14), (8050, 14)]).outline() == outline(log)
+  expect going_back(log, [(2000, 14), (5000, 1)]).entries[1].kind is :wash(shown)
+    and shown.causes.map(cause => cause.subject) == ["Log"]
+  expect going_back(a_milking + idle(20), [(1799, 7), (1810, 8)]).entries[0].has_lost_order
+}
+
+test "after a flush or brief flow, they leave the line not clean until a later wash passes" {
+  (seconds, expected) = each((14, "0 failed"), (60, "0 passed, 1210 flush"))
+  log = good_wash + idle(600) + [spell(cold_water, seconds)] + idle(600)
+  at = each(1215, 1500, 1209 + seconds + 600)
+  expect going_back(log, [(at, 14)]).is_clean()
+  expect going_back(log, [(at, 15)]).outline() == "{expected}: not clean"
+  expect going_back(log + good_wash, [(at, 15)]).is_clean()
 }

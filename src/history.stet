@@ -14,6 +14,7 @@ pub data Entry {
   written: Text,  // Its start, as the log has it.
   length: Int,
   kind: Kind,
+  has_lost_order: Bool,     // Enough rows went back in time, in it or after it, to hide anything.
   has_ended: Bool = false,  // The log shows that nothing more can join it.
   rows: Wash? = none,       // A wash keeps them, unless it's the whole log.
 }
@@ -26,7 +27,8 @@ pub data History { entries: List<Frozen<Entry>> = [], early_milk: EarlyMilk? = n
 pub fn History.is_clean(self) -> Bool { @early_milk is none and leaves_clean(@entries) }
 
 fn leaves_clean(entries: [Frozen<Entry>]) -> Bool {
-  entries.last_where(entry => entry.kind is not :flush) is some(entry) and entry.has_passed()
+  entries.last_where(entry => entry.kind is not :flush or entry.has_lost_order) is some(entry)
+    and entry.has_passed()
 }
 
 // Judges the part that follows the entries `before`. `is_called_over` is as for a report.
@@ -42,6 +44,7 @@ pub fn Entry.of(
     written: part.written,
     length: part.last_flow - part.start + 1,
     kind: :flush,
+    has_lost_order: part.refused >= recipe.settle_seconds,
     has_ended: part.has_ended,
   }
 
@@ -50,12 +53,13 @@ pub fn Entry.of(
   }
 
   is_over = part.has_ended or is_called_over
-  rows = if before.last()?.kind is :milking(_) {
+  var rows = if before.last()?.kind is :milking(_) {
     purge.wash_after_milking(recipe, part.ticks, is_over)
   } else {
     wash_of(recipe, part.ticks)
   }
 
+  rows.count_refused(part.refused)
   report = Report.of(rows, is_over)
   is_flush =
     was_clean and report.verdict is not :passed and not has_lasting_chemical(recipe, part.ticks)

@@ -17,6 +17,7 @@ pub data Part {
   ticks: List<Tick> = [],
   flow_seconds: Int = 0,
   doubtful_seconds: Int = 0,
+  refused: Size = 0,  // The rows that went back in time in it, or before the next part.
   has_ended: Bool = false,
 }
 
@@ -40,7 +41,19 @@ fn Parts.is_milking(self) -> Bool { @open?.is_milking == true }
 // Ends the part that's under way. A wash with too little flow is dropped.
 fn Parts.close(edit self, recipe: Recipe, has_ended: Bool = true) {
   part = @open.take() else return
-  if part.is_entry(recipe) { @ended.push(Part { ..part, has_ended }) }
+  if part.is_entry(recipe) {
+    @ended.push(Part { ..part, has_ended })
+  } else {
+    @count_refused(part.refused)
+  }
+}
+
+fn Parts.count_refused(edit self, count: Size) {
+  if edit @open is some(part) {
+    part.refused += count
+  } else if edit @ended.last() is some(part) {
+    part.refused += count
+  }
 }
 
 // No flow has come up to `now`, apart from what's been given.
@@ -54,11 +67,13 @@ fn Parts.add_loose(edit self, recipe: Recipe, take tick: Tick, flow: Flow) {
   has_flow = tick.has_flow(recipe)
   if @open is none {
     is_stray_milk = flow is :doubtful and @ended.last()?.is_milking == true
-    if is_stray_milk or not (has_flow or tick.may_be_first_stage(recipe)) { return }
-    @open = Part.beginning_at(tick, is_milking: false)
+    if not is_stray_milk and (has_flow or tick.may_be_first_stage(recipe)) {
+      @open = Part.beginning_at(tick, is_milking: false)
+    }
   }
 
-  edit wash = @open else panic("it has begun")
+  @count_refused(tick.refused)
+  edit wash = @open else return
   if has_flow {
     wash.last_flow = tick.at
     if flow is :doubtful { wash.doubtful_seconds += 1 } else { wash.flow_seconds += 1 }
@@ -77,6 +92,7 @@ fn Parts.add_milk(edit self, recipe: Recipe, tick: Tick) {
     @open = Part.beginning_at(tick, is_milking: true)
   }
 
+  @count_refused(tick.refused)
   edit milking = @open else panic("it has begun")
   (milking.last_flow, milking.end) = (tick.at, tick.at)
 }
@@ -155,6 +171,10 @@ pub fn Splitter.early_milk(self) -> EarlyMilk? {
 // Returns the parts as they stand, with any that's under way.
 pub fn Splitter.into_parts(take self) -> List<Part> {
   var parts = take @parts
+  if parts.is_milking() {
+    parts.count_refused(@held.map(held => held.tick.refused).sum())
+  }
+
   parts.close(@recipe, has_ended: false)
   parts.ended
 }

@@ -5,8 +5,12 @@ import ./signs
 import ./timeline { Time }
 import ./wash { Wash }
 
-// `written` is its time as the log has it.
-pub data Tick { at: Time, written: Text, readings: List<Reading> } where readings.size > 0
+pub data Tick {
+  at: Time,
+  written: Text,  // Its time, as the log has it.
+  readings: List<Reading>,
+  refused: Size = 0,  // The rows that went back in time, before the next second.
+} where readings.size > 0
 
 pub type Flow =
   | milk

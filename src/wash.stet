@@ -105,6 +105,9 @@ fn Wash.record(edit self, at: Time, reading: Reading) {
   proof tracker.recognizes_all(@tracker, @recipe, @timeline.seconds)
 }
 
+// Counts rows that went back in time, and were refused before they got here.
+pub fn Wash.count_refused(edit self, count: Size) { @backward_readings += count }
+
 pub fn Wash.activity(self) -> Activity { @tracker.activity() }
 pub fn Wash.latest_stage(self) -> Size? { @tracker.latest_stage() }
 pub fn Wash.may_be_warming_up(self) -> Bool { @repeats.may_be_warming_up() }
