@@ -17,6 +17,8 @@ pub fn Day.new(take recipe: Recipe, take milking: Milking) -> Day {
   Day { splitter: Splitter.new(recipe, milking) }
 }
 
+pub fn Day.last_time(self) -> Time? { @latest?.at }
+
 pub fn Day.add(edit self, at: Time, written: Str, reading: Reading) {
   if edit @latest is some(latest) and at <= latest.at {
     if at < latest.at {

@@ -1,7 +1,9 @@
-// Feeds a wash from the contents of a log that keeps changing.
+// Feeds a wash, or a day of milkings and washes, from the contents of a log that keeps changing.
+import ./day { Day }
+import ./history { History }
 import ./reading { Reading }
 import ./recipe { Recipe }
-import ./rows { Columns, Problem }
+import ./rows { Columns, Problem, Row }
 import ./timeline { Second, Time, adds_row, has_same_rows, is_backward }
 import ./wash { Wash }
 
@@ -9,10 +11,12 @@ pub data BadLine { number: Int, problem: Problem }
 
 // A row that's more than `settle_seconds` ahead of the last. Its time may be garbled, so it waits
 // for the next row.
-data Jump { at: Time, reading: Reading, line_number: Int }
+data Jump { row: Row, line_number: Int }
 
+// If the recipe has `milking`, the rows go to `day`, and `wash` stays empty.
 pub type Feed {
   pub readonly wash: Wash,
+  pub readonly day: Day?,
   pub readonly bad_line_count: Int = 0,
   pub readonly first_bad_line: BadLine? = none,
   pub readonly has_unfinished_line: Bool = false,
@@ -20,14 +24,35 @@ pub type Feed {
   consumed: List<u8> = [],
   line_count: Int = 0,
   jump: Jump? = none,
+  first_time: Text = "",  // As the log has it.
 }
-  claim if @jump is some(jump) { is_jump(@wash.recipe, @wash.timeline.seconds, jump.at) }
+  claim if @jump is some(jump) {
+    last_time(@wash, @day) is some(last) and jump.row.at > last + @wash.recipe.settle_seconds
+  }
+
+fn last_time(wash: Wash, day: Day?) -> Time? {
+  if day is some(all_day) { all_day.last_time() } else { wash.timeline.seconds.last()?.at }
+}
 
 spec fn is_jump(recipe: Recipe, seconds: [Second], at: Time) -> Bool {
   seconds.last() is some(last) and at > last.at + recipe.settle_seconds
 }
 
-pub fn Feed.new(take recipe: Recipe) -> Feed { Feed { wash: Wash.new(recipe) } }
+pub fn Feed.new(take recipe: Recipe) -> Feed {
+  Feed { day: recipe.milking.map(milking => Day.new(recipe, milking)), wash: Wash.new(recipe) }
+}
+
+// The latest second that's been recorded.
+pub fn Feed.last_time(self) -> Time? { last_time(@wash, @day) }
+
+// `is_called_over` ends a wash that's under way, for a reason that isn't in the log.
+pub fn Feed.history(self, is_called_over: Bool = false) -> History {
+  if @day is some(day) {
+    day.history(is_called_over)
+  } else {
+    History.of_one_wash(@wash, @first_time, is_called_over)
+  }
+}
 
 pub fn Feed.is_continued_by(self, contents: [u8]) -> Bool { contents.starts_with(@consumed) }
 
@@ -98,8 +123,8 @@ pub fn Feed.update(edit self, contents: [u8]) {
 // row, unless it goes back in time, or is a jump and now waits.
 spec fn Feed.has_taken(self, earlier: Feed, at: Time, reading: Reading) -> Bool {
   (before, after) = (earlier.wash.timeline.seconds, @wash.timeline.seconds)
-  kept = if earlier.jump is some(jump) and (is_backward(before, at) or at >= jump.at) {
-    before + [Second { at: jump.at, readings: [jump.reading], stage: none }]
+  kept = if earlier.jump is some(jump) and (is_backward(before, at) or at >= jump.row.at) {
+    before + [Second { at: jump.row.at, readings: [jump.row.reading], stage: none }]
   } else {
     before
   }
@@ -107,8 +132,8 @@ spec fn Feed.has_taken(self, earlier: Feed, at: Time, reading: Reading) -> Bool 
   if is_jump(@wash.recipe, kept, at) {
     has_same_rows(after, kept)
       and @jump is some(jump)
-      and jump.at == at
-      and identical(jump.reading, reading)
+      and jump.row.at == at
+      and identical(jump.row.reading, reading)
   } else if is_backward(kept, at) {
     has_same_rows(after, kept) and @jump is none
   } else {
@@ -121,10 +146,12 @@ fn Feed.add_line(edit self, line: [u8]) {
   // Only a row that parses adds anything.
   claim if old @columns is some(columns)
       and not line.trim().is_empty()
-      and columns.parse(line.trim()) returns (at, reading) {
-    @has_taken(old self, at, reading)
+      and columns.parse(line.trim()) returns row {
+    @day is not none or @has_taken(old self, row.at, row.reading)
   } else {
-    identical(@wash.timeline, old @wash.timeline) and identical(@jump, old @jump)
+    identical(@wash.timeline, old @wash.timeline)
+      and identical(@day, old @day)
+      and identical(@jump, old @jump)
   }
 
   claim @consumed == old @consumed + line
@@ -146,25 +173,33 @@ fn Feed.read_line(edit self, line: [u8]) {
   if line.is_empty() { return }
 
   if @columns is some(columns) {
-    (at, reading) = columns.parse(line)
-    @add_row(at, reading)
+    @add_row(columns.parse(line))
   } else {
     @columns = Columns.of_header(line)
   }
 }
 
-fn Feed.add_row(edit self, at: Time, reading: Reading) {
+fn Feed.add_row(edit self, take row: Row) {
   if @jump.take() is some(jump) {
-    if @wash.timeline.seconds.last() is some(last) and last.at <= at < jump.at {
+    if @last_time() is some(last) and last <= row.at < jump.row.at {
       @ignore(BadLine { number: jump.line_number, problem: :jumps_ahead })
     } else {
-      @wash.add(jump.at, jump.reading) catch _ { panic("a jump is ahead") }
+      @record(jump.row) catch _ { panic("a jump is ahead") }
     }
   }
 
-  if @wash.timeline.seconds.last() is some(last) and at - last.at > @wash.recipe.settle_seconds {
-    @jump = Jump { at, reading, line_number: @line_count }
+  if @last_time() is some(last) and row.at - last > @wash.recipe.settle_seconds {
+    @jump = Jump { row, line_number: @line_count }
   } else {
-    @wash.add(at, reading) catch _ { fail Problem.backward }
+    @record(row) catch _ { fail Problem.backward }
+  }
+}
+
+fn Feed.record(edit self, row: Row) {
+  if @first_time.is_empty() { @first_time = row.written }
+  if edit @day is some(day) {
+    day.add(row.at, row.written, row.reading)
+  } else {
+    @wash.add(row.at, row.reading)
   }
 }

@@ -1,10 +1,11 @@
 import ./report { Report }
 import ./samples {
-  by_the_book, good_wash, hot_water, log_of, parlor, replacing, spell, still, wash_of,
+  a_milking, all_day, by_the_book, good_wash, hot_water, idle, log_of, parlor, replacing, spell,
+  still, wash_of,
 }
 
-fn fed(contents: [u8]) -> Feed {
-  var made = Feed.new(parlor())
+fn fed(contents: [u8], recipe: Recipe = parlor()) -> Feed {
+  var made = Feed.new(recipe)
   made.update(contents)
   made
 }
@@ -97,6 +98,13 @@ test "a row is ignored for its time just if it goes back, or jumps ahead and the
     == kept
   expect shown.bad_line_count == ignored.size and shown.first_bad_line?.number == ignored.first()
   expect shown.wash.has_lost_order() == (went_back >= 15)
+
+  // A log that runs all day keeps the same rows.
+  long = fed(shown.consumed, Recipe { ..all_day(), end_seconds: 2000 })
+  expect (long.bad_line_count, long.first_bad_line) == (shown.bad_line_count, shown.first_bad_line)
+  for entry in long.history().entries {
+    expect entry.rows?.timeline == shown.wash.timeline and entry.has_lost_order == (went_back >= 15)
+  }
 }
 
 test "garbled times anywhere in a good wash leave it as it was" (garbles: List<(u16, u32)>) {
@@ -115,4 +123,33 @@ test "a jump waits for the next row, and is still the first bad line if others c
   returned = fed(waiting + "6,40,100,1\n")
   expect returned.wash.timeline.span() == 2 and returned.bad_line_count == 2
   expect returned.first_bad_line == BadLine { number: 3, problem: :jumps_ahead }
+}
+
+const one_round = a_milking + idle(120) + good_wash
+
+test "with a milking in the recipe the log has entries, and without one it's a wash" {
+  log = log_of(one_round + idle(3600) + one_round)
+  split = fed(log, all_day()).history()
+  expect split.entries.map(entry => entry.written) == ["0", "1920", "6130", "8050"]
+    and split.is_clean()
+
+  whole = fed(log).history()
+  [only] = whole.entries else panic("it should be one wash")
+  expect only.kind is :wash(shown)
+    and shown == Report.of(fed(log).wash)
+    and shown.verdict is :failed
+  expect (only.written, only.length) == ("0", 8660) and not whole.is_clean()
+  expect fed(log_of(good_wash)).history().is_clean()
+}
+
+test "an entry's start is written as the log has it" {
+  rows = List.filled_by(20, at => " 2027-01-08T07:00:{at.zero_pad(2)}+01:00 ,40,100,0.5\n")
+  shown = fed(log_of([]) + rows.join(""), each(parlor(), all_day())).history()
+  expect shown.entries[0].written == "2027-01-08T07:00:00+01:00"
+}
+
+test "one garbled time doesn't end a wash or a milking" {
+  at = each(100, 2000)
+  garbled = fed(log_of(one_round).replace("\n{at},", "\n99999,70,100,12\n{at},"), all_day())
+  expect garbled.history() == fed(log_of(one_round), all_day()).history()
 }

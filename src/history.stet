@@ -10,7 +10,7 @@ import ./wash { Wash }
 pub type Kind = milking(is_on_unwashed_line: Bool) | flush | wash(report: Report)
 
 pub data Entry {
-  start: Time,
+  start: Time,  // It's 0 for a wash that's the whole log, so that its first row doesn't change it.
   written: Text,  // Its start, as the log has it.
   length: Int,
   kind: Kind,
@@ -29,6 +29,19 @@ pub fn History.is_clean(self) -> Bool { @early_milk is none and leaves_clean(@en
 fn leaves_clean(entries: [Frozen<Entry>]) -> Bool {
   entries.last_where(entry => entry.kind is not :flush or entry.has_lost_order) is some(entry)
     and entry.has_passed()
+}
+
+// Without `milking`, the log is one wash.
+pub fn History.of_one_wash(wash: Wash, written: Str, is_called_over: Bool) -> History {
+  whole = Entry {
+    start: 0,
+    written,
+    length: wash.timeline.span(),
+    kind: :wash(Report.of(wash, is_called_over)),
+    has_lost_order: wash.has_lost_order(),
+  }
+
+  History { entries: [Frozen.of(whole)] }
 }
 
 // Judges the part that follows the entries `before`. `is_called_over` is as for a report.

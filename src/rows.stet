@@ -53,15 +53,19 @@ fn parse_time(text: Str) -> Time? {
 // Loggers write all sorts of things for a failed probe, so whatever isn't a number is missing.
 fn parse_value(cell: Str) -> Value? { Value.of(try cell.trim().to_float()) }
 
-pub fn Columns.parse(self, line: [u8]) -> (Time, Reading) {
+// `written` is its time as the log has it.
+pub data Row { at: Time, written: Text, reading: Reading }
+
+pub fn Columns.parse(self, line: [u8]) -> Row {
   cells = cells_of(line)
   if cells.size != @count { fail Problem.wrong_cell_count }
-  at = parse_time(cells[@at].trim()) else fail Problem.bad_time
+  written = cells[@at].trim()
+  at = parse_time(written) else fail Problem.bad_time
   measured = Reading {
     temperature: parse_value(cells[@temperature]),
     flow: parse_value(cells[@flow]),
     conductivity: parse_value(cells[@conductivity]),
   }
 
-  (at, measured)
+  Row { at, written, reading: measured }
 }

@@ -1,12 +1,13 @@
 import ./samples { detergent }
 
 fn row(line: [u8]) -> (Time, Reading) {
-  Columns.of_header("time,temperature,flow,conductivity").parse(line)
+  parsed = Columns.of_header("time,temperature,flow,conductivity").parse(line)
+  (parsed.at, parsed.reading)
 }
 
 test "columns are found by name, and others are ignored" {
   columns = Columns.of_header("\u{feff}Flow, note ,\"conductivity\",TIME,temperature")
-  expect columns.parse(`100,"a, b", 12.0 ,7,70`) == (7, detergent)
+  expect columns.parse(`100,"a, b", 12.0 ,7,70`) == Row { at: 7, written: "7", reading: detergent }
 }
 
 test "a header needs each column once" {

@@ -102,9 +102,9 @@ fn cell(value: Value?) -> Text {
 
 pub fn log_of(spells: [Spell]) -> Text {
   var text = "time,temperature,flow,conductivity\n"
-  for second in wash_of(spells).timeline.seconds {
-    row = second.readings[0]
-    text.add("{second.at},{cell(row.temperature)},{cell(row.flow)},{cell(row.conductivity)}\n")
+  for tick in ticks_of(spells) {
+    row = tick.readings[0]
+    text.add("{tick.at},{cell(row.temperature)},{cell(row.flow)},{cell(row.conductivity)}\n")
   }
 
   text
