@@ -1,14 +1,15 @@
 // The panel's state, and what the log, the clock and the technician can do to it.
 import ./feed { Feed }
+import ./history { Entry, History }
 import ./reading { Sensor }
 import ./recipe { Recipe }
-import ./report { Report }
+import ./timeline { Time }
 import ./trend { Trend }
 import ./wash { Wash }
 
 pub type App {
   pub readonly feed: Feed,
-  pub readonly report: Report,
+  pub readonly history: History,
   pub readonly selected: Size = 0,
   pub readonly trends: List<Trend>,  // The selected stage's, for each sensor.
   pub readonly is_called_over: Bool = false,
@@ -16,82 +17,103 @@ pub type App {
   pub read_error: Text? = none,
 }
   claim @feed.is_faithful()
-  // The bars and the verdict are never stale.
-  claim identical(
-    @report,
-    Report.of(@feed.wash, @is_called_over or is_abandoned(@feed.wash, @silence)),
-  )
+  // The entries, with their bars and verdicts, are never stale.
+  claim identical(@history, @feed.history(@is_called_over or is_abandoned(@feed, @silence)))
 
 pub fn App.new(recipe: Recipe) -> App {
   empty = Feed.new(recipe)
-  App { report: Report.of(empty.wash), trends: trends_of(empty.wash, 0), feed: empty }
+  App { history: empty.history(), trends: trends_of(empty.wash, 0), feed: empty }
 }
 
 fn trends_of(wash: Wash, stage: Size) -> List<Trend> {
   Sensor.all.map(sensor => Trend.of(wash, stage, sensor))
 }
 
-// The wash that's on the screen.
-pub fn App.wash(self) -> read Wash { @feed.wash }
+// The entry that's on the screen.
+pub fn App.entry(self) -> read Entry? { (try @history.entries.last()).value }
+
+// The wash that's on the screen, which is empty if that shows something else.
+pub fn App.wash(self) -> read Wash {
+  if @entry() is some(entry) and entry.rows is some(rows) { rows } else { @feed.wash }
+}
 
 // It's the same log as before, and it has no row for a new second.
 spec fn is_idle(before: Feed, after: Feed, log: [u8]) -> Bool {
-  before.is_continued_by(log)
-    and after.wash.timeline.seconds.size == before.wash.timeline.seconds.size
+  before.is_continued_by(log) and after.last_time() == before.last_time()
 }
 
 pub fn App.receive(edit self, log: [u8]) {
-  // The wash doesn't depend on what the log held before.
+  // The entries don't depend on what the log held before.
   claim @feed.is_reading_of(log) and identical(@feed.wash.recipe, old @feed.wash.recipe)
 
   // Only a new second or a new log shows that the logger is at work.
   claim if is_idle(old @feed, @feed, log) {
     @silence == old @silence
   } else if not old @is_called_over {
-    identical(@report, Report.of(@feed.wash, false))
+    identical(@history, @feed.history(false))
   }
 
-  // Ending one wash by hand mustn't end the next.
   is_new_log = not @feed.is_continued_by(log)
-  if is_new_log { @is_called_over = false }
-
-  before = @feed.wash.latest_stage()
-  seconds_before = @feed.wash.timeline.seconds.size
+  (shown, newest, last_time) = (@progress(), @history.newest_start(), @feed.last_time())
   @feed.update(log)
-  if is_new_log or @feed.wash.timeline.seconds.size != seconds_before { @silence = 0s }
+  if is_new_log or @feed.last_time() != last_time { @silence = 0s }
+  @history = history_of(@feed, @is_called_over, @silence)
 
-  // The selection moves when a new stage begins, and otherwise stays where the technician put it.
-  latest = @feed.wash.latest_stage()
-  if latest != before { @selected = latest else 0 }
+  // Ending one wash by hand mustn't end the next.
+  if @is_called_over and (is_new_log or @history.newest_start() != newest) {
+    @is_called_over = false
+    @history = history_of(@feed, false, @silence)
+  }
 
-  @report = report_on(@feed.wash, @is_called_over, @silence)
-  @trends = trends_of(@feed.wash, @selected)
+  @follow(shown)
+}
+
+// Which entry is on the screen, and the stage that it has reached.
+data Progress { start: Time?, stage: Size? }
+
+fn App.progress(self) -> Progress {
+  Progress { start: @entry()?.start, stage: @wash().latest_stage() }
+}
+
+// The selection moves when a new stage begins, and otherwise stays where the technician put it.
+fn App.follow(edit self, before: Progress) {
+  now = @progress()
+  if now != before { @selected = now.stage else 0 }
+  @trends = trends_of(@wash(), @selected)
 }
 
 pub fn App.pass_time(edit self, time: Duration) {
-  was_abandoned = is_abandoned(@feed.wash, @silence)
+  (shown, was_abandoned) = (@progress(), is_abandoned(@feed, @silence))
   @silence += time
-  if is_abandoned(@feed.wash, @silence) != was_abandoned {
-    @report = report_on(@feed.wash, @is_called_over, @silence)
+  if is_abandoned(@feed, @silence) != was_abandoned {
+    @history = history_of(@feed, @is_called_over, @silence)
+    @follow(shown)
   }
 }
 
+pub fn App.can_call_over(self) -> Bool {
+  @history.entries.last() is some(newest) and newest.kind is :wash(_) and not newest.has_ended
+}
+
 pub fn App.toggle_called_over(edit self) {
+  shown = @progress()
   @is_called_over = not @is_called_over
-  @report = report_on(@feed.wash, @is_called_over, @silence)
+  @history = history_of(@feed, @is_called_over, @silence)
+  @follow(shown)
 }
 
 pub fn App.select(edit self, stage: Size) {
   if stage == @selected { return }
   @selected = stage
-  @trends = trends_of(@feed.wash, stage)
+  @trends = trends_of(@wash(), stage)
 }
 
-// The logger has stopped in the middle of a wash.
-fn is_abandoned(wash: Wash, silence: Duration) -> Bool {
-  wash.activity() is not :waiting and silence.seconds() >= wash.recipe.end_seconds
+// The logger has stopped, so a wash that's under way is over.
+fn is_abandoned(feed: Feed, silence: Duration) -> Bool {
+  (feed.day is not none or feed.wash.activity() is not :waiting)
+    and silence.seconds() >= feed.wash.recipe.end_seconds
 }
 
-fn report_on(wash: Wash, is_called_over: Bool, silence: Duration) -> Report {
-  Report.of(wash, is_called_over or is_abandoned(wash, silence))
+fn history_of(feed: Feed, is_called_over: Bool, silence: Duration) -> History {
+  feed.history(is_called_over or is_abandoned(feed, silence))
 }

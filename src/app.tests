@@ -69,7 +69,7 @@ fn opened_on(log: [u8]) -> App {
 }
 
 test "with nothing spliced in, that log passes" {
-  expect opened_on(spliced_log([])).report.verdict is :passed
+  expect opened_on(spliced_log([])).history.is_clean()
 }
 
 test "at every byte of any log, the panel is as if it had just been opened" (splices: Splices) {

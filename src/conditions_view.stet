@@ -54,8 +54,10 @@ fn range_text(range: Range) -> Text {
   if range.max is some(top) { "{range.min}–{top}" } else { "≥ {range.min}" }
 }
 
-// It's only compared with the selected stage while that stage is in the line.
+// It's only compared with the selected stage while that stage is in the line. A wash that has ended
+// doesn't know what's there now.
 fn latest_value(app: App, sensor: Sensor) -> Run {
+  if app.entry()?.has_ended == true { return Run { text: "" } }
   second = app.wash().timeline.seconds.last() else return Run { text: "" }
   value = second.readings[second.readings.size - 1].value(sensor)
   number = value.map(measured => "{measured.to_fixed(sensor.places)} ") else ""

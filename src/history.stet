@@ -24,6 +24,8 @@ pub fn Entry.has_passed(self) -> Bool { @kind is :wash(report) and report.verdic
 // The entries are oldest first. They're shared, since the panel gets new ones every second.
 pub data History { entries: List<Frozen<Entry>> = [], early_milk: EarlyMilk? = none }
 
+pub fn History.newest_start(self) -> Time? { @entries.last()?.start }
+
 pub fn History.is_clean(self) -> Bool { @early_milk is none and leaves_clean(@entries) }
 
 fn leaves_clean(entries: [Frozen<Entry>]) -> Bool {

@@ -51,11 +51,12 @@ test "a pass doesn't outlive its log" {
   var panel = App.new(parlor()), log = LogFile { path: "wash.csv" }
   Fs.write_file("wash.csv", log_of(by_the_book))
   poll(edit log, edit panel)
-  expect panel.report.verdict is :passed
+  expect panel.entry()?.kind is :wash(passed) and passed.verdict is :passed
 
   io.remove("wash.csv")
   poll(edit log, edit panel)
-  expect panel.report.verdict is :not_started and panel.read_error is not none
+  expect panel.entry()?.kind is :wash(gone) and gone.verdict is :not_started
+  expect panel.read_error is not none
 }
 
 // What can become of the log between two polls.
@@ -94,7 +95,7 @@ test "whatever becomes of the file, the panel is as if it had just been opened" 
 
     var opened = App.new(parlor()), reopened = LogFile { path: "wash.csv" }
     poll(edit reopened, edit opened)
-    expect (watching.report, watching.read_error) == (opened.report, opened.read_error)
+    expect (watching.history, watching.read_error) == (opened.history, opened.read_error)
     expect watching.feed == opened.feed
   }
 }

@@ -4,7 +4,8 @@ import extra/tui { Run, Style }
 import ./app { App }
 import ./clock
 import ./conditions_view
-import ./report { Bar, Status, Verdict }
+import ./looks { line_look, status_look, verdict_look }
+import ./report { Bar, Report }
 import ./recipe { Stage }
 
 // A logger that buffers its rows can be this late without anything being wrong.
@@ -14,21 +15,22 @@ const rows_for_all_panels = 19
 
 pub fn show(edit app: App) {
   ui.row(gap: 2, padding: (1, 0), () => {
+    (word, color) = line_look(app.history.is_clean())
+    ui.label(" {word} ", style: badge(color), width: :fixed(word.size + 2))
     ui.label("Milk Line Wash Watch", style: Style { bold: true })
     ui.label(app.wash().recipe.name, width: :fill)
-    ui.label(clock.text(app.wash().timeline.span()))
+    ui.label(clock.text(app.entry()?.length else 0))
   })
 
-  // On a small screen, the verdict and its causes matter most.
-  ui.with_size((_, rows) => {
-    show_stages(edit app, max_rows: max(rows / 3, 1))
-    if rows >= rows_for_all_panels { conditions_view.show(app) }
-    show_verdict(app)
-  })
+  if app.feed.day is not none and app.entry() is some(entry) {
+    ui.label(" {looks.kind_title(entry.kind)} from {entry.written}", style: theme.muted)
+  }
 
+  if app.entry()?.kind is :wash(shown) { show_wash(edit app, shown) } else { show_no_wash(app) }
   for warning in warnings(app) { ui.text(warning, style: Style { color: :yellow }) }
 
-  if ui.is_pressed(:char('e'), help: if app.is_called_over { "reopen" } else { "end wash" }) {
+  if app.can_call_over()
+      and ui.is_pressed(:char('e'), help: if app.is_called_over { "reopen" } else { "end wash" }) {
     app.toggle_called_over()
   }
 
@@ -48,23 +50,29 @@ pub fn show(edit app: App) {
   })
 }
 
-// Each look has a mark and words as well as a color, for screens and eyes that lack color.
-table status_look(status: Status) -> (Str, Str, tui.Color) {
-  :waiting         => ("·", "waiting", :usual)
-  :running         => ("►", "running", :cyan)
-  :paused          => ("‖", "paused", :yellow)
-  :done            => ("✓", "done", :green)
-  :fell_short      => ("✗", "fell short", :red)
-  :skipped         => ("✗", "skipped", :red)
-  :out_of_order(_) => ("✗", "out of order", :red)
+fn badge(color: tui.Color) -> Style { Style { color, bold: true, reverse: true } }
+
+// On a small screen, the verdict and its causes matter most.
+fn show_wash(edit app: App, shown: Report) {
+  ui.with_size((_, rows) => {
+    show_stages(edit app, shown, max_rows: max(rows / 3, 1))
+    if rows >= rows_for_all_panels { conditions_view.show(app) }
+    show_verdict(app, shown)
+  })
 }
 
-table verdict_look(verdict: Verdict) -> (Str, tui.Color) {
-  :not_started => ("WAITING", :usual)
-  :washing     => ("WASHING", :cyan)
-  :cannot_pass => ("CANNOT PASS", :red)
-  :passed      => ("PASSED", :green)
-  :failed      => ("FAILED", :red)
+fn show_no_wash(app: App) {
+  ui.panel("Line", height: :fill, padding: (1, 0), () => {
+    entry = app.entry() else return ui.text("The log has no milking or wash yet.")
+    ui.text(
+      if entry.kind is :flush {
+        "Flow with no lasting chemical, on a clean line, is only a flush."
+      } else {
+        "The line needs a wash after this milking."
+      }
+    )
+    for mark in looks.marks(entry) { ui.text("✗ {mark}", style: Style { color: :red }) }
+  })
 }
 
 // Rounds down, so that a bar that looks full is full.
@@ -75,11 +83,11 @@ fn filled_cells(earned: Size, needed: recipe.Seconds, width: Size) -> Int {
   if earned >= needed { width } else { earned * width / needed }
 }
 
-fn show_stages(edit app: App, max_rows: Size) {
+fn show_stages(edit app: App, shown: Report, max_rows: Size) {
   count = app.wash().recipe.stages.size
   ui.panel("Stages", height: :fixed(min(count, max_rows) + 2), () => {
     chosen = ui.list("stages", count, app.selected, index => {
-      show_stage(app.wash().recipe.stages[index], app.report.bars[index], index == app.selected)
+      show_stage(app.wash().recipe.stages[index], shown.bars[index], index == app.selected)
     })
 
     app.select(chosen)
@@ -110,9 +118,9 @@ fn show_stage(stage: Stage, bar: Bar, is_selected: Bool) {
 // The selected stage's name is highlighted, and not its whole row, which would invert its bar.
 pub const theme = ui.Theme { selection: Style {}, inactive_selection: Style {} }
 
-fn headline(app: App) -> Text {
+fn headline(app: App, shown: Report) -> Text {
   stages = app.wash().recipe.stages
-  match (app.report.verdict, app.wash().activity()) {
+  match (shown.verdict, app.wash().activity()) {
     (:passed, _) => "Every stage did its work, in order."
     (:failed, _) => "The line may not be clean."
     (_, :waiting) => "No stage has begun."
@@ -122,16 +130,16 @@ fn headline(app: App) -> Text {
   }
 }
 
-fn show_verdict(app: App) {
-  (word, color) = verdict_look(app.report.verdict)
+fn show_verdict(app: App, shown: Report) {
+  (word, color) = verdict_look(shown.verdict)
   ui.panel("Verdict", height: :fill, padding: (1, 0), () => {
     ui.styled_text([
-      Run { text: " {word} ", style: Style { color, bold: true, reverse: true } },
-      Run { text: " {headline(app)}" },
+      Run { text: " {word} ", style: badge(color) },
+      Run { text: " {headline(app, shown)}" },
     ])
     ui.scroll(
       "causes",
-      () => for cause in app.report.causes {
+      () => for cause in shown.causes {
         ui.styled_text([
           Run { text: "{cause.subject}: ", style: Style { bold: true } },
           Run { text: cause.explanation },
@@ -141,17 +149,15 @@ fn show_verdict(app: App) {
   })
 }
 
-// A wash may have failed only because its logger stopped.
+// A wash may have failed only because its logger stopped, and one that runs all day shouldn't.
 fn needs_more_rows(app: App) -> Bool {
-  app.report.verdict is not :passed and not report.has_ended(app.wash())
+  app.feed.day is not none or not (app.history.is_clean() or report.has_ended(app.wash()))
 }
 
 fn warnings(app: App) -> List<Text> {
   var lines = List<Text>()
-  if app.feed.first_bad_line is some(bad) {
-    count = app.feed.bad_line_count.with_noun("line", "lines")
-    lines.push("Ignored {count} of the log. Line {bad.number}: {bad.problem.message}.")
-  }
+  if looks.early_milk_notice(app.history, app.wash().recipe) is some(line) { lines.push(line) }
+  if looks.bad_lines_warning(app.feed) is some(line) { lines.push(line) }
 
   if app.read_error is some(reason) {
     lines.push("Waiting for the log: {reason}")

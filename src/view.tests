@@ -1,13 +1,14 @@
 // A Session runs the view with no terminal.
+import ./recipe { Recipe }
 import ./samples {
-  Spell, by_the_book, detergent, hot_water, log_of, parlor, pumped, replacing, spell, still,
-  warm_water,
+  Spell, a_milking, all_day, by_the_book, cold_water, detergent, good_wash, hot_water, idle, log_of,
+  milk, parlor, pumped, replacing, spell, still, warm_water,
 }
 
 const midway: List<Spell> = [spell(warm_water, 60), spell(detergent, 120)]
 
-fn watching(spells: [Spell]) -> App {
-  var panel = App.new(parlor())
+fn watching(spells: [Spell], recipe: Recipe = parlor()) -> App {
+  var panel = App.new(recipe)
   panel.receive(log_of(spells))
   panel
 }
@@ -148,4 +149,63 @@ test "on a small screen, the causes can be scrolled to their end" {
 test "it can be drawn at any size" (columns: u8, rows: u8) {
   var panel = watching(midway)
   _ = panel.screen("e", (columns, rows))
+}
+
+fn day_screen(spells: [Spell], keys: Str = "") -> Text {
+  var panel = watching(spells, all_day())
+  panel.screen(keys)
+}
+
+fn says_clean(screen: Str) -> Bool { screen.lines()[0].trim().starts_with("CLEAN") }
+fn says_not_clean(screen: Str) -> Bool { screen.lines()[0].trim().starts_with("NOT CLEAN") }
+
+const one_round = a_milking + idle(120) + good_wash
+
+test "the screen always says whether the line is clean, with or without a milking" {
+  recipe = each(parlor(), all_day())
+  size = each((80, 24), (20, 6))
+  var empty = watching([], recipe), unfinished = watching(midway, recipe)
+  var washed = watching(good_wash, recipe), soiled = watching(good_wash + a_milking, recipe)
+  expect says_not_clean(empty.screen("", size)) and says_not_clean(unfinished.screen("", size))
+  expect says_clean(washed.screen("", size)) and says_not_clean(soiled.screen("", size))
+}
+
+test "the screen follows the newest entry" {
+  expect day_screen(idle(60)).contains("no milking or wash yet")
+  expect day_screen(a_milking).contains(each("Milking from 0", "30:00", "needs a wash"))
+  expect day_screen(one_round).contains(each("Wash from 1920", "PASSED", "4:00 / 4:00 done"))
+  expect day_screen(one_round + idle(600) + [spell(cold_water, 20)]).contains("Flush from 3130")
+  expect day_screen(a_milking + idle(600) + a_milking).contains("on an unwashed line")
+  expect not day_screen(one_round + a_milking).contains("unwashed")
+}
+
+test "milk that's still too brief may be a milking, with no failure and no clean line" {
+  text = day_screen(good_wash + [spell(milk, 100)])
+  expect text.contains("This may be a milking: 1:40 / 5:00 of milk since 610.")
+  expect says_not_clean(text) and not text.contains(each("FAILED", "CANNOT PASS", "✗"))
+}
+
+test "e ends just the wash that's under way" {
+  var panel = watching(midway, all_day())
+  expect panel.screen("e").contains("FAILED")
+  panel.receive(log_of(midway + idle(30)))
+  expect panel.screen().contains("FAILED")
+  panel.receive(log_of(midway + idle(600) + midway))
+  expect panel.screen().contains("WASHING")
+
+  // With no wash under way, it has nothing to end or reopen.
+  before = each(idle(10), a_milking, midway + idle(600))
+  var early = watching(before, all_day())
+  _ = early.screen("e")
+  expect early == watching(before, all_day())
+}
+
+test "a logger that runs all day is always missed, and its silence only ends an unfinished wash" {
+  var washed = watching(good_wash + idle(600), all_day()), unfinished = watching(midway, all_day())
+  washed.pass_time(600s)
+  expect says_clean(washed.screen()) and washed.screen().contains("hasn't moved on for 10:00")
+  unfinished.pass_time(599s)
+  expect unfinished.screen().contains("WASHING")
+  unfinished.pass_time(1s)
+  expect unfinished.screen().contains("FAILED")
 }

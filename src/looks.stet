@@ -1,0 +1,56 @@
+// The words, marks and colors for how things stand.
+import extra/tui
+import ./clock
+import ./feed { Feed }
+import ./history { Entry, History, Kind }
+import ./recipe { Recipe }
+import ./report { Status, Verdict }
+
+// Each look has a mark and words as well as a color, for screens and eyes that lack color.
+pub table status_look(status: Status) -> (Str, Str, tui.Color) {
+  :waiting         => ("·", "waiting", :usual)
+  :running         => ("►", "running", :cyan)
+  :paused          => ("‖", "paused", :yellow)
+  :done            => ("✓", "done", :green)
+  :fell_short      => ("✗", "fell short", :red)
+  :skipped         => ("✗", "skipped", :red)
+  :out_of_order(_) => ("✗", "out of order", :red)
+}
+
+pub table verdict_look(verdict: Verdict) -> (Str, tui.Color) {
+  :not_started => ("WAITING", :usual)
+  :washing     => ("WASHING", :cyan)
+  :cannot_pass => ("CANNOT PASS", :red)
+  :passed      => ("PASSED", :green)
+  :failed      => ("FAILED", :red)
+}
+
+pub table line_look(is_clean: Bool) -> (Str, tui.Color) {
+  true  => ("CLEAN", :green)
+  false => ("NOT CLEAN", :red)
+}
+
+pub table kind_title(kind: Kind) -> Str {
+  :milking(_) => "Milking"
+  :flush      => "Flush"
+  :wash(_)    => "Wash"
+}
+
+// Returns what counts against a milking or a flush. A wash has causes instead.
+pub fn marks(entry: Entry) -> List<Text> {
+  var found = List<Text>()
+  if entry.kind is :milking(true) { found.push("on an unwashed line") }
+  if entry.has_lost_order and entry.kind is not :wash(_) { found.push("the log's clock went back") }
+  found
+}
+
+pub fn early_milk_notice(history: History, recipe: Recipe) -> Text? {
+  (milk, needed) = (try history.early_milk, (try recipe.milking).seconds)
+  "This may be a milking: {clock.text(milk.seconds)} / {clock.text(needed)} of milk since {milk.written}."
+}
+
+pub fn bad_lines_warning(feed: Feed) -> Text? {
+  bad = try feed.first_bad_line
+  count = feed.bad_line_count.with_noun("line", "lines")
+  "Ignored {count} of the log. Line {bad.number}: {bad.problem.message}."
+}
