@@ -43,9 +43,15 @@ pub fn Day.add(edit self, at: Time, written: Str, reading: Reading) {
 // are judged afresh.
 pub fn Day.history(self, is_called_over: Bool = false) -> History {
   var splitter = copy @splitter
-  if @latest is some(latest) { splitter.add(latest) }
+  latest = @latest else return History {}
+  splitter.add(latest)
 
-  var history = History { entries: @settled, early_milk: splitter.early_milk() }
+  var history = History {
+    entries: @settled,
+    early_milk: splitter.early_milk(),
+    seconds_to_end: splitter.seconds_to_end(latest.at),
+  }
+
   for part in splitter.into_parts() {
     entry = Entry.of(@splitter.recipe, part, history.entries, is_called_over)
     history.entries.push(Frozen.of(entry))

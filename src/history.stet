@@ -22,7 +22,11 @@ pub data Entry {
 pub fn Entry.has_passed(self) -> Bool { @kind is :wash(report) and report.verdict is :passed }
 
 // The entries are oldest first. They're shared, since the panel gets new ones every second.
-pub data History { entries: List<Frozen<Entry>> = [], early_milk: EarlyMilk? = none }
+pub data History {
+  entries: List<Frozen<Entry>> = [],
+  early_milk: EarlyMilk? = none,
+  seconds_to_end: Int? = none,  // Flow that comes sooner joins the wash that's under way.
+}
 
 pub fn History.newest_start(self) -> Time? { @entries.last()?.start }
 

@@ -49,6 +49,15 @@ pub fn early_milk_notice(history: History, recipe: Recipe) -> Text? {
   "This may be a milking: {clock.text(milk.seconds)} / {clock.text(needed)} of milk since {milk.written}."
 }
 
+// A wash that's restarted too soon is still the one that failed. Seconds with no rows count too.
+pub fn wait_notice(history: History, silence: Duration) -> Text? {
+  newest = try history.entries.last()
+  left = (try history.seconds_to_end) - silence.seconds()
+  has_failed = newest.kind is :wash(shown) and shown.verdict is :failed | :cannot_pass
+  if not has_failed or newest.has_ended or left <= 0 { return none }
+  "Wait {clock.text(left)} with no flow before washing again, or it's still the same wash."
+}
+
 pub fn bad_lines_warning(feed: Feed) -> Text? {
   bad = try feed.first_bad_line
   count = feed.bad_line_count.with_noun("line", "lines")

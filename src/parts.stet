@@ -168,6 +168,15 @@ pub fn Splitter.early_milk(self) -> EarlyMilk? {
   EarlyMilk { written: (try @held.first()).tick.written, seconds: @held_milk }
 }
 
+// Returns how long after `now` the line has to stay still to end the wash that's under way.
+pub fn Splitter.seconds_to_end(self, now: Time) -> Int? {
+  wash = try @parts.open
+  if wash.is_milking { return none }
+  held_flow =
+    @held.filter_map(held => if held.tick.has_flow(@recipe) { held.tick.at } else { none })
+  @recipe.end_seconds - (now - (held_flow.last() else wash.last_flow))
+}
+
 // Returns the parts as they stand, with any that's under way.
 pub fn Splitter.into_parts(take self) -> List<Part> {
   var parts = take @parts

@@ -157,6 +157,7 @@ fn needs_more_rows(app: App) -> Bool {
 fn warnings(app: App) -> List<Text> {
   var lines = List<Text>()
   if looks.early_milk_notice(app.history, app.wash().recipe) is some(line) { lines.push(line) }
+  if looks.wait_notice(app.history, app.silence) is some(line) { lines.push(line) }
   if looks.bad_lines_warning(app.feed) is some(line) { lines.push(line) }
 
   if app.read_error is some(reason) {

@@ -209,3 +209,19 @@ test "a logger that runs all day is always missed, and its silence only ends an 
   unfinished.pass_time(1s)
   expect unfinished.screen().contains("FAILED")
 }
+
+test "a failed wash shows how long to wait, and one that starts then is new" {
+  failed = replacing(1, [spell(hot_water, 240)])
+  expect day_screen(failed).contains("Wait 9:40 with no flow before washing again")
+  expect day_screen(failed + idle(579)).contains("Wait 0:01")
+  expect day_screen(failed + idle(579) + good_wash).contains(each("FAILED", "Wait 9:40"))
+  expect day_screen(failed + idle(580) + good_wash).contains("PASSED")
+  expect day_screen(failed + idle(100) + [spell(milk, 1)] + idle(10)).contains("Wait 9:50")
+  expect day_screen(midway, "e").contains("Wait 10:00")
+  expect not day_screen(each(good_wash, midway, failed + idle(580))).contains("Wait")
+  expect not day_screen(failed + idle(580) + [spell(cold_water, 5)]).contains("Wait")
+
+  var silent = watching(failed, all_day()), alone = watching(failed)
+  silent.pass_time(60s)
+  expect silent.screen().contains("Wait 8:40") and not alone.screen().contains("Wait")
+}
