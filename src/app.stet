@@ -10,6 +10,8 @@ import ./wash { Wash }
 pub type App {
   pub readonly feed: Feed,
   pub readonly history: History,
+  pub readonly opened: Time? = none,  // The start of a wash that was opened from the history.
+  pub cursor: Size? = none,           // The chosen entry, while the history is showing.
   pub readonly selected: Size = 0,
   pub readonly trends: List<Trend>,  // The selected stage's, for each sensor.
   pub readonly is_called_over: Bool = false,
@@ -30,7 +32,11 @@ fn trends_of(wash: Wash, stage: Size) -> List<Trend> {
 }
 
 // The entry that's on the screen.
-pub fn App.entry(self) -> read Entry? { (try @history.entries.last()).value }
+pub fn App.entry(self) -> read Entry? { @history.entries[try @position()].value }
+
+fn App.position(self) -> Size? {
+  @history.entries.find_last_where(entry => @opened is none or entry.start == @opened)
+}
 
 // The wash that's on the screen, which is empty if that shows something else.
 pub fn App.wash(self) -> read Wash {
@@ -65,6 +71,7 @@ pub fn App.receive(edit self, log: [u8]) {
     @history = history_of(@feed, false, @silence)
   }
 
+  if is_new_log or @position() is none { @opened = none }
   @follow(shown)
 }
 
@@ -89,6 +96,18 @@ pub fn App.pass_time(edit self, time: Duration) {
     @history = history_of(@feed, @is_called_over, @silence)
     @follow(shown)
   }
+}
+
+pub fn App.toggle_history(edit self) {
+  @cursor = if @cursor is none { @position() else 0 } else { none }
+}
+
+// Shows the entry at this position in the history, or with none, whichever is newest.
+pub fn App.open(edit self, position: Size?) {
+  shown = @progress()
+  @opened = position.map(index => @history.entries[index].start)
+  @cursor = none
+  @follow(shown)
 }
 
 pub fn App.can_call_over(self) -> Bool {

@@ -44,6 +44,19 @@ pub fn marks(entry: Entry) -> List<Text> {
   found
 }
 
+// Returns an entry's start, length and kind.
+pub fn heading(entry: Entry) -> Text {
+  start = if entry.written.is_empty() { "no rows" } else { entry.written[..] }
+  "{start.pad_start(7)}  {clock.text(entry.length).pad_start(7)}  {kind_title(entry.kind).pad_end(7)}"
+}
+
+// Returns an entry's verdict or its marks.
+pub fn outcome(entry: Entry) -> (Text, tui.Color) {
+  :wash(shown) = entry.kind else return (marks(entry).join(", and "), :red)
+  (word, color) = verdict_look(shown.verdict)
+  (word, color)
+}
+
 pub fn early_milk_notice(history: History, recipe: Recipe) -> Text? {
   (milk, needed) = (try history.early_milk, (try recipe.milking).seconds)
   "This may be a milking: {clock.text(milk.seconds)} / {clock.text(needed)} of milk since {milk.written}."

@@ -4,6 +4,7 @@ import extra/tui { Run, Style }
 import ./app { App }
 import ./clock
 import ./conditions_view
+import ./history_view
 import ./looks { line_look, status_look, verdict_look }
 import ./report { Bar, Report }
 import ./recipe { Stage }
@@ -22,32 +23,56 @@ pub fn show(edit app: App) {
     ui.label(clock.text(app.entry()?.length else 0))
   })
 
-  if app.feed.day is not none and app.entry() is some(entry) {
-    ui.label(" {looks.kind_title(entry.kind)} from {entry.written}", style: theme.muted)
+  if app.cursor is some(cursor) {
+    history_view.show(edit app, cursor)
+  } else {
+    show_entry(edit app)
   }
 
-  if app.entry()?.kind is :wash(shown) { show_wash(edit app, shown) } else { show_no_wash(app) }
   for warning in warnings(app) { ui.text(warning, style: Style { color: :yellow }) }
 
-  if app.can_call_over()
-      and ui.is_pressed(:char('e'), help: if app.is_called_over { "reopen" } else { "end wash" }) {
-    app.toggle_called_over()
+  is_following = app.cursor is none and app.opened is none
+  if not is_following and ui.is_pressed(:escape, help: "newest") { app.open(none) }
+  if ui.is_pressed(:char('h'), help: "history") { app.toggle_history() }
+
+  ending = if app.is_called_over {
+    "reopen"
+  } else if is_following {
+    "end wash"
+  } else {
+    "end newest"
   }
+
+  if app.can_call_over() and ui.is_pressed(:char('e'), help: ending) { app.toggle_called_over() }
 
   if ui.is_pressed(:char('q'), help: "quit") { ui.quit() }
   ui.row(gap: 2, () => {
-    for (key, help) in [("↑↓", "move"), ("tab", "stages or causes")] {
-      ui.styled_text(
-        [
-          Run { text: key, style: Style { bold: true } },
-          Run { text: " {help}", style: theme.muted },
-        ],
-        wraps: false,
-      )
+    if app.cursor is not none or app.entry()?.kind is :wash(_) { show_key("↑↓", "move") }
+    if app.cursor is none and app.entry()?.kind is :wash(_) {
+      show_key("tab", if is_following { "stages or causes" } else { "causes" })
     }
 
     ui.key_help()
   })
+}
+
+fn show_key(key: Str, help: Str) {
+  ui.styled_text(
+    [Run { text: key, style: Style { bold: true } }, Run { text: " {help}", style: theme.muted }],
+    wraps: false,
+  )
+}
+
+fn show_entry(edit app: App) {
+  if app.entry() is some(entry) {
+    if app.opened is not none {
+      ui.label(" OLD WASH from {entry.written}", style: badge(:yellow))
+    } else if app.feed.day is not none {
+      ui.label(" {looks.kind_title(entry.kind)} from {entry.written}", style: theme.muted)
+    }
+  }
+
+  if app.entry()?.kind is :wash(shown) { show_wash(edit app, shown) } else { show_no_wash(app) }
 }
 
 fn badge(color: tui.Color) -> Style { Style { color, bold: true, reverse: true } }

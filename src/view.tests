@@ -225,3 +225,72 @@ test "a failed wash shows how long to wait, and one that starts then is new" {
   silent.pass_time(60s)
   expect silent.screen().contains("Wait 8:40") and not alone.screen().contains("Wait")
 }
+
+const up = "\x1b[A"
+const escape = "\x1b"
+
+const bad_day =
+  a_milking + idle(120) + replacing(1, [spell(hot_water, 240)]) + idle(3600) + one_round
+
+test "h shows and hides each entry's start, length and kind, and its verdict and cause or its mark" {
+  var panel = watching(bad_day, all_day())
+  lines = panel.screen("h").lines().map(line => line.replace("│", "").words().list().join(" "))
+  expect lines[2..8] == [
+    "0 30:00 Milking",
+    "1920 9:50 Wash FAILED",
+    "Hot wash: no detergent for 4:00. The detergent drum may be empty,",
+    "or its pump has failed.",
+    "6130 30:00 Milking on an unwashed line",
+    "► 8050 9:50 Wash PASSED",
+  ]
+  expect says_clean(panel.screen())
+  expect panel.screen(each("h", escape)) == day_screen(bad_day)
+}
+
+test "an old wash stays open as the log grows, until Esc" {
+  var panel = watching(bad_day, all_day())
+  opened = panel.screen("h{up}{up}\r")
+  expect opened.contains("OLD WASH from 1920") and opened.contains("FAILED") and says_clean(opened)
+  expect opened.contains("0:00 / 4:00 fell short")
+  expect panel.screen(up.repeat(3)).contains("0.50–0.50")
+
+  panel.receive(log_of(bad_day + a_milking + idle(120) + midway))
+  grown = panel.screen()
+  expect grown.contains("OLD WASH from 1920") and says_not_clean(grown) and panel.selected == 1
+
+  following = panel.screen(escape)
+  expect following.contains("Wash from 10580") and not following.contains("OLD")
+}
+
+test "e leaves an old wash as it was, and ends the newest" {
+  var panel = watching(one_round + idle(600) + midway, all_day())
+  _ = panel.screen("h{up}\r")
+  expect panel.screen("e").contains("PASSED")
+  expect panel.screen(escape).contains("FAILED")
+}
+
+test "Enter doesn't open a milking, and a new log closes an old wash" {
+  var panel = watching(bad_day, all_day())
+  expect panel.screen("h{up}\r").contains("History") and panel.opened is none
+  expect panel.screen("{up}\r").contains("OLD")
+  panel.receive(log_of(each(one_round, [])))
+  expect not panel.screen().contains("OLD")
+}
+
+test "no keys, at any size, change the entries or upset the screen as the log changes" (
+  steps: List<(u8, u8)>,
+  columns: u8,
+  rows: u8,
+) {
+  var brief = Recipe { ..each(parlor(), all_day()), end_seconds: 30 }
+  if edit brief.milking is some(milking) { milking.seconds = 20 }
+  log = List.filled(4, [spell(milk, 20), spell(hot_water, 20), spell(still, 30)])
+    .flat_map(run => run)
+  var panel = App.new(brief), session = ui.Session.new((columns, rows), theme)
+  for (key, size) in steps.first_items(20) {
+    panel.receive(log_of(log.first_items(size % 13)))
+    session.send_keys(["h", up, "\x1b[B", "\r", escape, "\t"][key % 6])
+    _ = session.render((edit provider) => with ui.View = edit provider { show(edit panel) })
+    expect panel.history == watching(log.first_items(size % 13), brief).history
+  }
+}
