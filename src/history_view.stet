@@ -8,7 +8,7 @@ import ./looks
 pub fn show(edit app: App, cursor: Size) {
   ui.panel("History", height: :fill, padding: (1, 0), () => {
     count = app.history.entries.size
-    if count == 0 { return ui.text("The log has no milking or wash yet.") }
+    if count == 0 { return ui.text(looks.no_entries) }
 
     chosen = ui.list("entries", count, min(cursor, count - 1), index => {
       show_entry(app.history.entries[index].value, is_chosen: index == cursor)

@@ -57,13 +57,24 @@ pub fn outcome(entry: Entry) -> (Text, tui.Color) {
   (word, color)
 }
 
-pub fn early_milk_notice(history: History, recipe: Recipe) -> Text? {
+pub const no_entries = "The log has no milking or wash yet."
+
+// Returns what there is to say of the log, besides its entries.
+pub fn notices(feed: Feed, history: History, silence: Duration) -> List<Text> {
+  [
+    early_milk_notice(history, feed.wash.recipe),
+    wait_notice(history, silence),
+    bad_lines_warning(feed),
+  ].filter_map(notice => notice)
+}
+
+fn early_milk_notice(history: History, recipe: Recipe) -> Text? {
   (milk, needed) = (try history.early_milk, (try recipe.milking).seconds)
   "This may be a milking: {clock.text(milk.seconds)} / {clock.text(needed)} of milk since {milk.written}."
 }
 
 // A wash that's restarted too soon is still the one that failed. Seconds with no rows count too.
-pub fn wait_notice(history: History, silence: Duration) -> Text? {
+fn wait_notice(history: History, silence: Duration) -> Text? {
   newest = try history.entries.last()
   left = (try history.seconds_to_end) - silence.seconds()
   has_failed = newest.kind is :wash(shown) and shown.verdict is :failed | :cannot_pass
@@ -71,7 +82,7 @@ pub fn wait_notice(history: History, silence: Duration) -> Text? {
   "Wait {clock.text(left)} with no flow before washing again, or it's still the same wash."
 }
 
-pub fn bad_lines_warning(feed: Feed) -> Text? {
+fn bad_lines_warning(feed: Feed) -> Text? {
   bad = try feed.first_bad_line
   count = feed.bad_line_count.with_noun("line", "lines")
   "Ignored {count} of the log. Line {bad.number}: {bad.problem.message}."

@@ -1,4 +1,4 @@
-// washwatch RECIPE LOG
+// washwatch [--report] RECIPE LOG
 //
 // Follows the log of a pipe wash, and shows whether each stage did its work.
 import cli
@@ -8,6 +8,8 @@ import system
 import terminal
 import extra/term_ui as ui
 import ./app { App }
+import ./feed { Feed }
+import ./printout
 import ./recipe { Recipe }
 import ./view
 
@@ -15,6 +17,7 @@ import ./view
 data Options {
   recipe: cli.File,  // the intended stages, in JSON
   log: cli.File,     // a growing CSV file of time, temperature, flow and conductivity
+  report: Bool,      // print every entry and the line's state, and exit with 0 only if it's clean
 }
 
 Options is cli.Cli { recipe as "RECIPE", log as "LOG" }
@@ -72,13 +75,31 @@ fn run_on_screen(edit log: LogFile, edit app: App) -> ui.Ending {
   ending
 }
 
+fn print_report(recipe: Recipe, edit log: LogFile) -> u8 {
+  contents = log.read_if_changed() catch e {
+    return io.report(2, "washwatch: can't read the log: {e}")
+  }
+
+  var whole = Feed.new(recipe)
+  whole.update(contents else panic("it hasn't been read before"))
+  history = whole.history()
+  io.write_stdout(printout.text(whole, history)) catch e {
+    return io.report(2, "washwatch: the report was lost: {e}")
+  }
+
+  if history.is_clean() { 0 } else { 1 }
+}
+
 fn main() -> u8 {
   options = cli.read<Options>("washwatch") catch e { return cli.report(e) }
   intended = Recipe.parse(io.read(options.recipe.path())) catch e {
     return io.report(2, "washwatch: can't use the recipe: {e}")
   }
 
-  var app = App.new(intended), log = LogFile { path: options.log.path() }
+  var log = LogFile { path: options.log.path() }
+  if options.report { return print_report(intended, edit log) }
+
+  var app = App.new(intended)
   poll(edit log, edit app)
   ending = run_on_screen(edit log, edit app) catch e {
     return io.report(1, "washwatch: can't use the terminal: {e}")

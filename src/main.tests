@@ -3,7 +3,10 @@ import sockets { FakeSignals }
 import system { FakeDisk, FakeEnv, FakeLog, FakeStdin, FakeStdout }
 import tasks
 import unix { FakeTerminal }
-import ./samples { by_the_book, log_of, parlor, recipe_json }
+import ./samples {
+  a_milking, all_day_json, by_the_book, cold_water, good_wash, hot_water, idle, log_of, milk,
+  parlor, recipe_json, replacing, spell,
+}
 
 fn disk_with_recipe() -> FakeDisk {
   var disk = FakeDisk.new()
@@ -116,4 +119,93 @@ test "the terminal is put back after SIGTERM" {
 test "it says so if there's no terminal" {
   Terminal.attached = false
   expect main() == 1 and Log.lines.any(line => line.contains("can't use the terminal"))
+}
+
+// Returns the exit code and the output of --report, with no terminal.
+fn reported(recipe: [u8], log: Str?) -> (u8, Text) {
+  Terminal.attached = false
+  Env.arguments = ["--report", "recipe.json", "wash.csv"]
+  Fs.write_file("recipe.json", recipe)
+  if log is some(text) { Fs.write_file("wash.csv", text) }
+  code = main()
+  (code, Stdout.out.utf8_lossy())
+}
+
+const one_round = a_milking + idle(120) + good_wash
+
+test "--report prints every entry, each wash's bars and causes, the warnings and the line's state" {
+  failed = replacing(1, [spell(hot_water, 200)])
+  log = a_milking
+    + idle(120)
+    + failed
+    + idle(3640)
+    + one_round
+    + idle(600)
+    + [spell(cold_water, 60)]
+  (code, text) = reported(all_day_json, log_of(log) + "noon,1,2,3\n9999,")
+  expect code == 0
+  expect text == """
+    Recipe: Parlor line
+
+          0    30:00  Milking
+       1920     9:10  Wash     FAILED
+        Pre-rinse       1:00 / 1:00  done
+        Hot wash        0:00 / 4:00  fell short
+        Middle rinse    0:45 / 0:45  done
+        Acid wash       2:00 / 2:00  done
+        Final rinse     0:45 / 0:45  done
+        Hot wash: no detergent for 3:20. The detergent drum may be empty, or its pump has failed.
+        Hot wash: stopped 0:40 early. Check the washer's timer, and that the pump didn't trip.
+       6130    30:00  Milking  on an unwashed line
+       8050     9:50  Wash     PASSED
+        Pre-rinse       1:00 / 1:00  done
+        Hot wash        4:00 / 4:00  done
+        Middle rinse    0:45 / 0:45  done
+        Acid wash       2:00 / 2:00  done
+        Final rinse     0:45 / 0:45  done
+       9260     1:00  Flush
+
+    Ignored 1 line of the log. Line 9322: its time isn't seconds or RFC 3339.
+    The log's last line is unfinished, and wasn't read.
+    The line is CLEAN.
+
+    """
+}
+
+test "--report exits with 1 if the line isn't clean" {
+  (log, words) = each(
+    (one_round + idle(3600) + a_milking, "6130    30:00  Milking"),
+    (good_wash + [spell(milk, 10)], "This may be a milking"),
+    (by_the_book[..2] + idle(5), "WASHING"),
+    (idle(0), "no milking or wash"),
+  )
+  (code, text) = reported(all_day_json, log_of(log))
+  expect code == 1 and text.contains(words) and text.ends_with("The line is NOT CLEAN.\n")
+}
+
+test "without a milking, --report prints the log as one wash" {
+  (log, verdict, expected) = each(
+    (one_round + idle(3600) + one_round, "FAILED", 1),
+    (good_wash, "PASSED", 0),
+    (idle(0), "WAITING", 1),
+  )
+  (code, text) = reported(recipe_json, log_of(log))
+  expect Int(code) == expected and text.count("  Wash  ") == 1 and text.contains(verdict)
+}
+
+test "--report exits with 2 if it can't read the log or use the recipe" {
+  (recipe, log, words) = each<(List<u8>, Text?, Str)>(
+    (copy all_day_json, none, "can't read the log"),
+    (
+      all_day_json.replace(`8, "max": 50`, each("8", `8, "max": 80`)),
+      some(log_of(good_wash)),
+      "needs a max below",
+    ),
+  )
+  expect reported(recipe, log) == (2, "") and Log.lines.any(line => line.contains(words))
+}
+
+test "a name can't add a line to the report" {
+  forged = recipe_json.replace("Parlor line", `x\nThe line is CLEAN.`)
+  expect not reported(forged, "").1.lines().has("The line is CLEAN.")
 }

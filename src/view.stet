@@ -88,7 +88,7 @@ fn show_wash(edit app: App, shown: Report) {
 
 fn show_no_wash(app: App) {
   ui.panel("Line", height: :fill, padding: (1, 0), () => {
-    entry = app.entry() else return ui.text("The log has no milking or wash yet.")
+    entry = app.entry() else return ui.text(looks.no_entries)
     ui.text(
       if entry.kind is :flush {
         "Flow with no lasting chemical, on a clean line, is only a flush."
@@ -180,11 +180,7 @@ fn needs_more_rows(app: App) -> Bool {
 }
 
 fn warnings(app: App) -> List<Text> {
-  var lines = List<Text>()
-  if looks.early_milk_notice(app.history, app.wash().recipe) is some(line) { lines.push(line) }
-  if looks.wait_notice(app.history, app.silence) is some(line) { lines.push(line) }
-  if looks.bad_lines_warning(app.feed) is some(line) { lines.push(line) }
-
+  var lines = looks.notices(app.feed, app.history, app.silence)
   if app.read_error is some(reason) {
     lines.push("Waiting for the log: {reason}")
   } else if app.silence >= normal_silence and needs_more_rows(app) {
