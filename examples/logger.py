@@ -1,4 +1,5 @@
-"""Stands in for a farm's logger: prints a wash for recipe.json, with a fault if you like."""
+"""Stands in for a farm's logger: prints a wash for recipe.json, with a fault if you like, or a
+whole day for all-day.json."""
 import argparse
 import random
 import time
@@ -33,12 +34,37 @@ def readings(stages):
             yield temperature, noise.uniform(0, 1), conductivity
 
 
+def idle(seconds):
+    return [(18, 0, 0)] * seconds
+
+
+def milking(seconds):
+    noise = random.Random(2)
+    for second in range(seconds):  # The milk pump runs for 20 s of each minute.
+        flow = noise.uniform(15, 35) if second % 60 < 20 else 0
+        yield noise.uniform(33, 36), flow, noise.uniform(4.5, 5.2)
+
+
+def day():
+    """Three milkings. The second one's wash has no detergent, and a flush follows each good wash."""
+    pushed_milk = (30, 35, 105, 4.6)
+    for wash in ["good", "empty-drum", "good"]:
+        yield from milking(3600)
+        yield from idle(180)
+        yield from readings([pushed_milk] + WASHES[wash])
+        yield from idle(6 * 3600)
+        if wash == "good":
+            yield from [(14, 105, 0.5)] * 60
+        yield from idle(2700)
+
+
 parser = argparse.ArgumentParser(description=__doc__)
-parser.add_argument("wash", choices=WASHES)
+parser.add_argument("wash", choices=[*WASHES, "all-day"])
 parser.add_argument("--speed", type=float, default=20, help="rows a second (default: 20)")
 options = parser.parse_args()
 
 print("time,temperature,flow,conductivity")
-for at, (temperature, flow, conductivity) in enumerate(readings(WASHES[options.wash])):
+rows = day() if options.wash == "all-day" else readings(WASHES[options.wash])
+for at, (temperature, flow, conductivity) in enumerate(rows):
     print(f"{at},{temperature:.1f},{flow:.1f},{conductivity:.2f}", flush=True)
     time.sleep(1 / options.speed)
