@@ -147,6 +147,7 @@ fn headline(app: App, shown: Report) -> Text {
   stages = app.wash().recipe.stages
   match (shown.verdict, app.wash().activity()) {
     (:passed, _) => "Every stage did its work, in order."
+    (:failed, _) if app.opened is not none => "It may not have left the line clean."
     (:failed, _) => "The line may not be clean."
     (_, :waiting) => "No stage has begun."
     (_, :recognizing(index)) => "This looks like {stages[index].name}…"

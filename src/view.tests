@@ -251,7 +251,7 @@ test "an old wash stays open as the log grows, until Esc" {
   var panel = watching(bad_day, all_day())
   opened = panel.screen("h{up}{up}\r")
   expect opened.contains("OLD WASH from 1920") and opened.contains("FAILED") and says_clean(opened)
-  expect opened.contains("0:00 / 4:00 fell short")
+  expect opened.contains("0:00 / 4:00 fell short") and not opened.contains("The line may not")
   expect panel.screen(up.repeat(3)).contains("0.50–0.50")
 
   panel.receive(log_of(bad_day + a_milking + idle(120) + midway))
