@@ -92,6 +92,8 @@ milking isn't a stage.
 - A row that jumps ahead isn't shown, and doesn't end the logger's silence, until the next row comes.
   Ignored lines don't count as the row before it or the next. If it's damaged, it isn't one of the rows
   that go back.
+- Once a log is over 8 MB, an edit that keeps its lines' lengths, made as it grows, may take a second to
+  show for each 32 MB of the log.
 - A line isn't read until it has its line ending. Lines above the header are ignored with a warning.
 - A log that has stopped for 5 seconds gets a warning, unless it's one wash that has passed or
   whose end it shows.

@@ -22,7 +22,7 @@ pub type App {
   // The entries, with their bars and verdicts, are never stale.
   claim identical(@history, @feed.history(@is_called_over or is_abandoned(@feed, @silence)))
 
-pub fn App.new(recipe: Recipe) -> App {
+pub fn App.new(take recipe: Recipe) -> App {
   empty = Feed.new(recipe)
   App { history: empty.history(), trends: trends_of(empty.wash, 0), feed: empty }
 }
@@ -59,19 +59,33 @@ pub fn App.receive(edit self, log: [u8]) {
     identical(@history, @feed.history(false))
   }
 
-  is_new_log = not @feed.is_continued_by(log)
+  // What the technician did to one log doesn't carry over to the next.
+  if not @feed.is_continued_by(log) {
+    self = App { ..App.new(@feed.wash.recipe), cursor: @cursor, read_error: @read_error }
+  }
+
+  @receive_more(log[@feed.consumed.size..])
+}
+
+// Takes all of the log that follows the lines that the feed has consumed.
+pub fn App.receive_more(edit self, more: [u8]) {
+  claim @feed.is_reading_of(old @feed.consumed + more)
+  claim identical(@feed.wash.recipe, old @feed.wash.recipe)
+  claim @silence == if @feed.last_time() == (old @feed).last_time() { old @silence } else { 0s }
+  claim old @is_called_over or not @is_called_over
+
   (shown, newest, last_time) = (@progress(), @history.newest_start(), @feed.last_time())
-  @feed.update(log)
-  if is_new_log or @feed.last_time() != last_time { @silence = 0s }
+  @feed.extend(more)
+  if @feed.last_time() != last_time { @silence = 0s }
   @history = history_of(@feed, @is_called_over, @silence)
 
   // Ending one wash by hand mustn't end the next.
-  if @is_called_over and (is_new_log or @history.newest_start() != newest) {
+  if @is_called_over and @history.newest_start() != newest {
     @is_called_over = false
     @history = history_of(@feed, false, @silence)
   }
 
-  if is_new_log or @position() is none { @opened = none }
+  if @position() is none { @opened = none }
   @follow(shown)
 }
 

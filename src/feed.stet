@@ -21,7 +21,7 @@ pub type Feed {
   pub readonly first_bad_line: BadLine? = none,
   pub readonly has_unfinished_line: Bool = false,
   columns: Columns? = none,
-  consumed: List<u8> = [],
+  pub readonly consumed: List<u8> = [],
   line_count: Int = 0,
   jump: Jump? = none,
   first_time: Text = "",  // As the log has it.
@@ -103,12 +103,20 @@ pub fn Feed.update(edit self, contents: [u8]) {
   claim identical(@wash.recipe, old @wash.recipe)
 
   if not @is_continued_by(contents) { self = Feed.new(@wash.recipe) }
+  @extend(contents[@consumed.size..])
+}
+
+// Takes all of the log that follows the lines that have been consumed.
+pub fn Feed.extend(edit self, more: [u8]) {
+  claim if (old self).is_faithful() { @is_reading_of(old @consumed + more) }
+  claim identical(@wash.recipe, old @wash.recipe)
+
   @has_unfinished_line = false
 
   // A line waits for its ending, since "1" may be the start of "12.5".
-  var rest = contents[@consumed.size..]
+  var rest = more
   while rest.find('\n') is some(end) {
-    invariant @consumed + rest == contents and not @has_unfinished_line
+    invariant @consumed + rest == old @consumed + more and not @has_unfinished_line
     invariant identical(@wash.recipe, old @wash.recipe)
     invariant if (old self).is_faithful() { @is_faithful() }
 

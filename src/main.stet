@@ -4,11 +4,11 @@
 import cli
 import io
 import screen_io { ScreenIo }
-import system
 import terminal
 import extra/term_ui as ui
 import ./app { App }
 import ./feed { Feed }
+import ./log_file { LogFile }
 import ./printout
 import ./recipe { Recipe }
 import ./view
@@ -27,35 +27,22 @@ const poll_interval = 250ms
 // How long the program has to finish after a signal such as SIGTERM.
 const time_to_stop = 5s
 
-// `seen` is how the file stood when it was last read.
-type LogFile { path: Path, seen: system.Stat? = none }
-
-// It's opened by name each time, in case the logger has replaced it.
-fn LogFile.read_if_changed(edit self) -> List<u8>? {
-  file = io.open(@path)
-  stat = file.stat()
-  if stat.kind is :folder { fail file.error(:is_folder) }
-  if stat.kind is not :file { fail file.error(:not_file) }
-  if @seen == stat { return none }
-
-  contents = file.read_exact(0, stat.size) else fail file.error(:changed)
-  @seen = stat
-  contents
-}
-
 // The logger may not have started yet, so a failure is shown, and the next poll tries again.
 fn poll(edit log: LogFile, edit app: App) {
   app.pass_time(poll_interval)
-  changed = log.read_if_changed() catch e {
+  news = log.news(app.feed.consumed) catch e {
     // A log that can't be read counts as empty, so that no verdict outlives it.
-    log.seen = none
     app.receive([])
     app.read_error = "{e}"
     return
   }
 
   app.read_error = none
-  if changed is some(contents) { app.receive(contents) }
+  match news {
+    :unchanged => {}
+    :more(bytes) => app.receive_more(bytes)
+    :whole(contents) => app.receive(contents)
+  }
 }
 
 fn run_on_screen(edit log: LogFile, edit app: App) -> ui.Ending {
@@ -75,13 +62,13 @@ fn run_on_screen(edit log: LogFile, edit app: App) -> ui.Ending {
   ending
 }
 
-fn print_report(recipe: Recipe, edit log: LogFile) -> u8 {
-  contents = log.read_if_changed() catch e {
+fn print_report(recipe: Recipe, log: Path) -> u8 {
+  contents = log_file.read_whole(log) catch e {
     return io.report(2, "washwatch: can't read the log: {e}")
   }
 
   var whole = Feed.new(recipe)
-  whole.update(contents else panic("it hasn't been read before"))
+  whole.update(contents)
   history = whole.history()
   io.write_stdout(printout.text(whole, history)) catch e {
     return io.report(2, "washwatch: the report was lost: {e}")
@@ -96,10 +83,9 @@ fn main() -> u8 {
     return io.report(2, "washwatch: can't use the recipe: {e}")
   }
 
-  var log = LogFile { path: options.log.path() }
-  if options.report { return print_report(intended, edit log) }
+  if options.report { return print_report(intended, options.log.path()) }
 
-  var app = App.new(intended)
+  var app = App.new(intended), log = LogFile.new(options.log.path())
   poll(edit log, edit app)
   ending = run_on_screen(edit log, edit app) catch e {
     return io.report(1, "washwatch: can't use the terminal: {e}")

@@ -4,8 +4,8 @@ import system { FakeDisk, FakeEnv, FakeLog, FakeStdin, FakeStdout }
 import tasks
 import unix { FakeTerminal }
 import ./samples {
-  a_milking, all_day_json, by_the_book, cold_water, good_wash, hot_water, idle, log_of, milk,
-  parlor, recipe_json, replacing, spell,
+  a_milking, all_day, all_day_json, by_the_book, cold_water, good_wash, hot_water, idle, log_of,
+  milk, parlor, recipe_json, replacing, spell,
 }
 
 fn disk_with_recipe() -> FakeDisk {
@@ -46,12 +46,12 @@ test "a bad recipe stops it before it takes the screen" {
 
 test "a folder isn't a log" {
   Fs.write_file("logs/monday.csv", "")
-  var log = LogFile { path: "logs" }
-  expect log.read_if_changed() fails io.Error { reason: :is_folder, .. }
+  var log = LogFile.new("logs")
+  expect log.news([]) fails io.Error { reason: :is_folder, .. }
 }
 
 test "a pass doesn't outlive its log" {
-  var panel = App.new(parlor()), log = LogFile { path: "wash.csv" }
+  var panel = App.new(parlor()), log = LogFile.new("wash.csv")
   Fs.write_file("wash.csv", log_of(by_the_book))
   poll(edit log, edit panel)
   expect panel.entry()?.kind is :wash(passed) and passed.verdict is :passed
@@ -90,13 +90,13 @@ fn Change.make(self) {
 test "whatever becomes of the file, the panel is as if it had just been opened" (
   changes: List<Change>,
 ) {
-  var watching = App.new(parlor()), log = LogFile { path: "wash.csv" }
+  var watching = App.new(parlor()), log = LogFile.new("wash.csv", piece_size: each(100, 1 << 20))
   for change in changes {
     _ = tasks.sleep(poll_interval)
     change.make()
     poll(edit log, edit watching)
 
-    var opened = App.new(parlor()), reopened = LogFile { path: "wash.csv" }
+    var opened = App.new(parlor()), reopened = LogFile.new("wash.csv")
     poll(edit reopened, edit opened)
     expect (watching.history, watching.read_error) == (opened.history, opened.read_error)
     expect watching.feed == opened.feed
@@ -208,4 +208,53 @@ test "--report exits with 2 if it can't read the log or use the recipe" {
 test "a name can't add a line to the report" {
   forged = recipe_json.replace("Parlor line", `x\nThe line is CLEAN.`)
   expect not reported(forged, "").1.lines().has("The line is CLEAN.")
+}
+
+// What a logger or an editor can do to the log without replacing the file.
+type Edit = append(bytes: u16) | overwrite(place: u16) | cut(place: u16) | wait
+
+test "a long log that's changed in place is soon read as if it had just been opened" (
+  edits: List<Edit>,
+) {
+  set_time_limit(120s)
+  source = log_of(good_wash + [spell(milk, 300)] + good_wash).into_bytes()
+  var watching = App.new(all_day()), log = LogFile.new("wash.csv", piece_size: 1000)
+  io.save("wash.csv", source[..8000])
+  poll(edit log, edit watching)
+  for change in edits.first_items(12) {
+    _ = tasks.sleep(poll_interval)
+    file = io.open_to_write("wash.csv")
+    size = file.size()
+    match change {
+      :append(bytes) => file.add(source[size..].first_items(bytes % 3000))
+      :overwrite(place) => if size > 0 {
+        // It grows too, or the edit would be plain from its size.
+        file.write_at(place % size, "7")
+        file.add(source[size..].first_items(20))
+      }
+      :cut(place) => file.resize(size - place % (size / 4 + 1))
+      :wait => {}
+    }
+
+    poll(edit log, edit watching)
+  }
+
+  for _ in 0..source.size / 1000 + 2 { poll(edit log, edit watching) }
+  var opened = App.new(all_day())
+  opened.receive(io.read("wash.csv"))
+  expect (watching.feed, watching.history) == (opened.feed, opened.history)
+}
+
+test "of a long log that has only grown, just the new part is passed on" {
+  (first, rest) = (log_of(good_wash), "610,25,0,0\n611,")
+  var log = LogFile.new("wash.csv", piece_size: 1000)
+  io.save("wash.csv", first)
+  expect log.news([]) == :whole(copy first.bytes)
+  io.open_to_write("wash.csv").add(rest)
+  expect log.news(first) == :more(copy rest.bytes)
+  for _ in 0..20 { expect log.news(first) is :unchanged }
+
+  // A line that has changed its length is noticed at once.
+  io.open_to_write("wash.csv").write_at(0, first.replace("\n300,", "\n300.0,") + rest)
+  expect log.news(first) is :whole(_)
 }
