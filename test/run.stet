@@ -10,6 +10,9 @@ const recipe =
   `{"name": "Short", "stages": [{"name": "Hot wash", "kind": "detergent", "seconds": 30,`
     + `"temperature": {"min": 60}, "flow": {"min": 80}, "conductivity": {"min": 9}}]}`
 
+const milking = `"milking": {"seconds": 300, "temperature": {"min": 10, "max": 40},`
+  + `"flow": {"min": 8, "max": 50}, "conductivity": {"min": 1.5, "max": 7}},`
+
 const header = "time,temperature,flow,conductivity\n"
 const seconds_in_a_day = 86_400
 
@@ -25,7 +28,8 @@ fn wait_for(terminal: net.Conn, edit screen: tui.Pane, text: Str) {
   }
 }
 
-fn main() {
+// Starts the program on recipe.json and wash.csv, and gives `steps` its terminal.
+fn with_panel<E>(steps: fn(net.Conn, edit tui.Pane) fails E) {
   program = settings.program("PROGRAM") else panic("PROGRAM isn't set")
   options = exec.Start {
     input: :terminal,
@@ -35,11 +39,19 @@ fn main() {
     input_permit: exec.any_input(),
   }
 
-  io.save("recipe.json", recipe)
   :started(child) =
     exec.start("{program} recipe.json wash.csv", options) else panic("it didn't start")
   terminal = Exec.stream(child, :input) else panic("it has no terminal")
   var screen = tui.Pane.new(80, 24, 0)
+  steps(terminal, edit screen)
+  terminal.add("q".bytes)
+
+  // Read to the end, since it can't end while the terminal's buffer is full.
+  while tasks.limit_waits(10s, () => terminal.next()) is not none {}
+  if not exec.wait_for_end(child) is :exited(0) { panic("it didn't end cleanly") }
+}
+
+fn follow_one_wash(terminal: net.Conn, edit screen: tui.Pane) {
   wait_for(terminal, edit screen, "Waiting for the log")
 
   io.save("wash.csv", header + rows(0, 20, "70,100,12"))
@@ -59,9 +71,34 @@ fn main() {
   wait_for(terminal, edit screen, "24:00:00")
   terminal.add("e".bytes)
   wait_for(terminal, edit screen, "drum may be empty")
-  terminal.add("q".bytes)
+}
 
-  // Read to the end, since it can't end while the terminal's buffer is full.
-  while tasks.limit_waits(10s, () => terminal.next()) is not none {}
-  if not exec.wait_for_end(child) is :exited(0) { panic("it didn't end cleanly") }
+// Each day has a milking and a wash, and the last day's wash has no detergent.
+fn follow_a_month(terminal: net.Conn, edit screen: tui.Pane) {
+  days = List.filled_by(31, day => {
+    start = day * seconds_in_a_day
+    rows(start, 1800, "35,20,4.8")
+      + rows(start + 1800, 60, if day < 30 { "70,100,12" } else { "70,100,0.5" })
+      + rows(start + 1860, seconds_in_a_day - 1860, "25,0,0")
+  })
+
+  io.save("wash.csv", header + days.join(""))
+  wait_for(terminal, edit screen, "Wash from 2593800")
+  terminal.add("h\x1b[H\x1b[B\r".bytes)
+  wait_for(terminal, edit screen, "OLD WASH from 1800")
+  wait_for(terminal, edit screen, "NOT CLEAN")
+
+  io.append_lines("wash.csv", rows(31 * seconds_in_a_day, 45, "70,100,12"))
+  wait_for(terminal, edit screen, "  CLEAN")
+  terminal.add("\x1b".bytes)
+  wait_for(terminal, edit screen, "0:45 / 0:30 done")
+}
+
+fn main() {
+  io.save("recipe.json", recipe)
+  with_panel(follow_one_wash)
+
+  io.remove("wash.csv")
+  io.save("recipe.json", recipe.replace(`"stages"`, milking + `"stages"`))
+  with_panel(follow_a_month)
 }
