@@ -204,6 +204,8 @@ fn Feed.add_row(edit self, take row: Row) {
 }
 
 fn Feed.record(edit self, row: Row) {
+  proved require @jump is none
+
   if @first_time.is_empty() { @first_time = row.written }
   if edit @day is some(day) {
     day.add(row.at, row.written, row.reading)
