@@ -3,7 +3,7 @@ import ./parts { EarlyMilk, Part }
 import ./purge
 import ./recipe { Recipe }
 import ./report { Report }
-import ./ticks { has_lasting_chemical, wash_of }
+import ./ticks { has_lasting_chemical, has_unbroken_chemical, wash_of }
 import ./timeline { Time }
 import ./wash { Wash }
 
@@ -30,9 +30,26 @@ pub data History {
 
 pub fn History.newest_start(self) -> Time? { @entries.last()?.start }
 
-pub fn History.is_clean(self) -> Bool { @early_milk is none and leaves_clean(@entries) }
+// A wash has passed, and only flushes have come since, with the log's clock in order.
+spec fn is_washed(entries: [Frozen<Entry>]) -> Bool {
+  any position in 0..entries.size {
+    entries[position].kind is :wash(report)
+      and report.verdict is :passed
+      and every later in position + 1..entries.size {
+        entries[later].kind is :flush and not entries[later].has_lost_order
+      }
+  }
+}
+
+pub fn History.is_clean(self) -> Bool {
+  claim result == (is_washed(@entries) and @early_milk is none)
+
+  @early_milk is none and leaves_clean(@entries)
+}
 
 fn leaves_clean(entries: [Frozen<Entry>]) -> Bool {
+  claim result == is_washed(entries)
+
   entries.last_where(entry => entry.kind is not :flush or entry.has_lost_order) is some(entry)
     and entry.has_passed()
 }
@@ -57,6 +74,23 @@ pub fn Entry.of(
   before: [Frozen<Entry>],
   is_called_over: Bool,
 ) -> Entry {
+  claim (result.kind is :milking(_)) == part.is_milking
+  claim if result.kind is :milking(is_marked) {
+    is_marked == (before.size > 0 and not is_washed(before))
+  }
+
+  // Lasting chemical is never let off as a flush, and a flush never cleans a line.
+  claim if result.kind is :flush {
+    is_washed(before) and not has_unbroken_chemical(recipe, part.ticks)
+  }
+
+  claim if result.kind is :wash(report) and part.has_ended { report.verdict is :passed | :failed }
+
+  // Rows that go back in time could hide anything.
+  claim if part.refused >= recipe.settle_seconds {
+    result.has_lost_order and not result.has_passed()
+  }
+
   was_clean = leaves_clean(before)
   flush = Entry {
     start: part.start,

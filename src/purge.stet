@@ -54,6 +54,8 @@ fn leads_into_first_stage(ticks: [Tick], start: Size, rest: Wash) -> Bool? {
 // Returns the wash that these seconds make after a milking. It leaves out any opening milk that
 // leads into the recipe's opening rinse, or that still may.
 pub fn wash_after_milking(recipe: Recipe, ticks: [Tick], is_over: Bool) -> Wash {
+  claim identical(result.recipe, recipe)
+
   alone = wash_of(recipe, ticks)
   milking = recipe.milking else return alone
   if recipe.stages[0].kind is not :rinse { return alone }

@@ -207,6 +207,8 @@ pub fn Report.of(wash: Wash, is_called_over: Bool = false) -> Report {
     shown.earned == judge.earned(wash.recipe, wash.timeline, index)
   }
 
+  claim if is_called_over { result.verdict is :passed | :failed }
+
   // A line that took in chemical after its last rinse never passes.
   claim if leaks.took_in_chemical(wash.recipe, wash.timeline.seconds) { result.verdict is :failed }
 

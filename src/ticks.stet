@@ -1,6 +1,6 @@
 // One second of a log that runs all day, and what flowed in it.
 import ./reading { Reading }
-import ./recipe { Milking, Recipe, fits, is_milk }
+import ./recipe { Milking, Recipe, fits, is_milk, is_stronger_than_water }
 import ./signs
 import ./timeline { Time }
 import ./wash { Wash }
@@ -44,6 +44,8 @@ pub fn Tick.may_be_first_stage(self, recipe: Recipe) -> Bool {
 
 // Returns the wash that these seconds would be alone.
 pub fn wash_of(recipe: Recipe, ticks: [Tick]) -> Wash {
+  claim identical(result.recipe, recipe)
+
   var alone = Wash.new(recipe)
   for tick in ticks {
     for row in tick.readings {
@@ -63,10 +65,45 @@ fn carries_chemical(recipe: Recipe, row: Reading) -> Bool {
       or recipe.stages.any(stage => stage.kind is not :rinse and fits(stage, row)))
 }
 
+// A row shows flow that's stronger than any rinse allows.
+pub spec fn is_chemical(recipe: Recipe, tick: Tick) -> Bool {
+  any row in tick.readings {
+    row.flow is some(flow)
+      and recipe.stages.any(stage => flow >= stage.flow.min / 10.0)
+      and row.conductivity is some(strength)
+      and is_stronger_than_water(recipe, strength)
+  }
+}
+
+// These positions hold chemical, in one second after another.
+spec fn is_unbroken(recipe: Recipe, ticks: [Tick], start: Int, end: Int) -> Bool {
+  0 <= start and end <= ticks.size and every position in start..end {
+    is_chemical(recipe, ticks[position])
+      and ticks[position].at - ticks[start].at == position - start
+  }
+}
+
+pub spec fn has_unbroken_chemical(recipe: Recipe, ticks: [Tick]) -> Bool {
+  any end in 0..=ticks.size { is_unbroken(recipe, ticks, end - recipe.settle_seconds, end) }
+}
+
 // As in a leak, only clear flow or a break as long as a drain ends a spell of chemical.
 pub fn has_lasting_chemical(recipe: Recipe, ticks: [Tick]) -> Bool {
+  claim if has_unbroken_chemical(recipe, ticks) { result }
+
   var count = 0, last = 0
-  for tick in ticks {
+  for position, tick in ticks {
+    invariant 0 <= count < recipe.settle_seconds
+    invariant every start in 0..position {
+      if is_unbroken(recipe, ticks, start, position) {
+        count >= position - start and last == ticks[position - 1].at
+      }
+    }
+
+    invariant every end in 0..=position {
+      not is_unbroken(recipe, ticks, end - recipe.settle_seconds, end)
+    }
+
     if tick.readings.any(row => carries_chemical(recipe, row)) {
       if tick.at - last > recipe.drain_seconds { count = 0 }
       (count, last) = (count + 1, tick.at)

@@ -13,7 +13,7 @@ pub type Wash {
   pub readonly timeline: Timeline = Timeline.new(),
   tracker: Tracker,
   repeats: Repeats = Repeats.new(),
-  backward_readings: Int = 0,
+  backward_readings: Size = 0,
 }
   claim @tracker.is_caught_up(@recipe, @timeline.seconds)
   // A wash that follows its recipe is recognized without a fault.
