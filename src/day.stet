@@ -1,5 +1,5 @@
 // Follows a log that runs all day, a row at a time.
-import ./history { Entry, History }
+import ./history { Entry, History, share_nothing }
 import ./parts { Splitter }
 import ./reading { Reading }
 import ./recipe { Milking, Recipe }
@@ -12,6 +12,11 @@ pub type Day {
   splitter: Splitter,
   latest: Tick? = none,  // It may get more rows, so the splitter doesn't have it yet.
 }
+  claim share_nothing(@settled)
+  claim every entry in @settled {
+    @splitter.first_start() is some(next) and entry.is_before(next)
+  }
+  claim @splitter.is_before(@latest?.at else 0)
 
 pub fn Day.new(take recipe: Recipe, take milking: Milking) -> Day {
   Day { splitter: Splitter.new(recipe, milking) }
@@ -42,6 +47,8 @@ pub fn Day.add(edit self, at: Time, written: Str, reading: Reading) {
 // Returns the entries as they would stand if the latest second got no more rows. Only the last few
 // are judged afresh.
 pub fn Day.history(self, is_called_over: Bool = false) -> History {
+  claim share_nothing(result.entries)
+
   var splitter = copy @splitter
   latest = @latest else return History {}
   splitter.add(latest)
@@ -52,7 +59,13 @@ pub fn Day.history(self, is_called_over: Bool = false) -> History {
     seconds_to_end: splitter.seconds_to_end(latest.at),
   }
 
-  for part in splitter.into_parts() {
+  parts = splitter.into_parts()
+  for index, part in parts {
+    invariant share_nothing(history.entries)
+    invariant every entry in history.entries {
+      every later in index..parts.size { entry.is_before(parts[later].start) }
+    }
+
     entry = Entry.of(@splitter.recipe, part, history.entries, is_called_over)
     history.entries.push(Frozen.of(entry))
   }

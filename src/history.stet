@@ -21,6 +21,29 @@ pub data Entry {
 
 pub fn Entry.has_passed(self) -> Bool { @kind is :wash(report) and report.verdict is :passed }
 
+// It's over by then, and none of the rows that its bars count is from then on.
+pub spec fn Entry.is_before(self, at: Int) -> Bool {
+  @start + @length <= at
+    and if @rows is some(wash) {
+      every second in wash.timeline.seconds { second.at < at }
+    }
+}
+
+pub spec fn Entry.has_no_earlier_rows(self) -> Bool {
+  @length > 0
+    and if @rows is some(wash) {
+      every second in wash.timeline.seconds { second.at >= @start }
+    }
+}
+
+// They're in order, no second is in two of them, and no wash has a row of another's.
+pub spec fn share_nothing(entries: [Frozen<Entry>]) -> Bool {
+  every later in 0..entries.size {
+    entries[later].has_no_earlier_rows()
+      and every earlier in 0..later { entries[earlier].is_before(entries[later].start) }
+  }
+}
+
 // The entries are oldest first. They're shared, since the panel gets new ones every second.
 pub data History {
   entries: List<Frozen<Entry>> = [],
@@ -74,6 +97,16 @@ pub fn Entry.of(
   before: [Frozen<Entry>],
   is_called_over: Bool,
 ) -> Entry {
+  claim result.start == part.start
+  claim if part.is_within_bounds() {
+    result.has_no_earlier_rows() and result.is_before(part.end + 1)
+  }
+
+  claim if result.kind is :wash(report) {
+    result.rows is some(rows)
+      and identical(report, Report.of(rows, part.has_ended or is_called_over))
+  }
+
   claim (result.kind is :milking(_)) == part.is_milking
   claim if result.kind is :milking(is_marked) {
     is_marked == (before.size > 0 and not is_washed(before))

@@ -21,6 +21,18 @@ pub data Part {
   has_ended: Bool = false,
 }
 
+pub spec fn Part.is_within_bounds(self) -> Bool {
+  @start <= @last_flow <= @end and every tick in @ticks { @start <= tick.at <= @end }
+}
+
+// They're in order, and no second is in two of them.
+pub spec fn are_apart(parts: [Part]) -> Bool {
+  every later in 0..parts.size {
+    parts[later].is_within_bounds()
+      and every earlier in 0..later { parts[earlier].end < parts[later].start }
+  }
+}
+
 fn Part.beginning_at(tick: Tick, is_milking: Bool) -> Part {
   Part { is_milking, start: tick.at, written: tick.written, last_flow: tick.at, end: tick.at }
 }
@@ -35,11 +47,30 @@ fn Part.is_entry(self, recipe: Recipe) -> Bool {
 
 // The parts that have ended, oldest first, and the one that's under way.
 type Parts { ended: List<Part> = [], open: Part? = none }
+  claim are_apart(@ended)
+  claim if @open is some(part) {
+    part.is_within_bounds() and every earlier in @ended { earlier.end < part.start }
+  }
+
+spec fn Parts.are_before(self, at: Int) -> Bool {
+  (every part in @ended { part.end < at }) and if @open is some(part) { part.end < at }
+}
+
+spec fn Parts.keep_first(self, earlier: Parts) -> Bool {
+  if earlier.ended.size > 0 {
+    @ended.size > 0 and @ended[0].start == earlier.ended[0].start
+  }
+}
 
 fn Parts.is_milking(self) -> Bool { @open?.is_milking == true }
 
 // Ends the part that's under way. A wash with too little flow is dropped.
 fn Parts.close(edit self, recipe: Recipe, has_ended: Bool = true) {
+  claim @open is none and @keep_first(old self)
+  claim every at: Int {
+    if (old self).are_before(at) { @are_before(at) }
+  }
+
   part = @open.take() else return
   if part.is_entry(recipe) {
     @ended.push(Part { ..part, has_ended })
@@ -63,6 +94,9 @@ fn Parts.wait_until(edit self, recipe: Recipe, now: Int) {
 
 // Takes a second that's in no milking.
 fn Parts.add_loose(edit self, recipe: Recipe, take tick: Tick, flow: Flow) {
+  proved require @are_before(tick.at)
+  claim @are_before(tick.at + 1) and @keep_first(old self)
+
   @wait_until(recipe, tick.at - 1)
   has_flow = tick.has_flow(recipe)
   if @open is none {
@@ -85,6 +119,9 @@ fn Parts.add_loose(edit self, recipe: Recipe, take tick: Tick, flow: Flow) {
 
 // Takes a second of a milking.
 fn Parts.add_milk(edit self, recipe: Recipe, tick: Tick) {
+  proved require @are_before(tick.at)
+  claim @are_before(tick.at + 1) and @keep_first(old self)
+
   if not @is_milking() {
     // What could have been milk was this milking's, as far as anyone can tell.
     if edit @open is some(wash) { wash.doubtful_seconds = 0 }
@@ -111,6 +148,22 @@ pub type Splitter {
   held_other: Int = 0,
   last_milk: Time = 0,
 }
+  claim are_in_turn(@parts, @held.items())
+
+// The held seconds are in order, after all those that have been given to a part.
+spec fn are_in_turn(parts: Parts, held: [Held]) -> Bool {
+  every later in 0..held.size {
+    parts.are_before(held[later].tick.at)
+      and every earlier in 0..later { held[earlier].tick.at < held[later].tick.at }
+  }
+}
+
+pub spec fn Splitter.is_before(self, at: Int) -> Bool {
+  @parts.are_before(at) and every held in @held.items() { held.tick.at < at }
+}
+
+// The start of the oldest part that has ended, and hasn't been taken.
+pub spec fn Splitter.first_start(self) -> Time? { @parts.ended.first()?.start }
 
 pub fn Splitter.new(take recipe: Recipe, take milking: Milking) -> Splitter {
   Splitter { recipe, milking }
@@ -118,6 +171,10 @@ pub fn Splitter.new(take recipe: Recipe, take milking: Milking) -> Splitter {
 
 // Takes the next second, with all its rows.
 pub fn Splitter.add(edit self, take tick: Tick) {
+  proved require @is_before(tick.at)
+  claim @is_before(tick.at + 1)
+  claim if (old self).first_start() is some(start) { @first_start() == start }
+
   (at, flow) = (tick.at, tick.flow(@recipe, @milking))
   @wait_until(at - 1)
   if flow is :milk { (@last_milk, @held_milk) = (at, @held_milk + 1) }
@@ -125,7 +182,14 @@ pub fn Splitter.add(edit self, take tick: Tick) {
   @held.push_back(Held { tick, flow })
 
   if flow is :milk and (@parts.is_milking() or @held_milk >= @milking.seconds) {
-    while @held.pop_front() is some(held) { @parts.add_milk(@recipe, held.tick) }
+    while @held.pop_front() is some(held) {
+      invariant are_in_turn(@parts, @held.items())
+        and @is_before(at + 1)
+        and @parts.keep_first(old @parts)
+
+      @parts.add_milk(@recipe, held.tick)
+    }
+
     (@held_milk, @held_other) = (0, 0)
   }
 
@@ -135,6 +199,9 @@ pub fn Splitter.add(edit self, take tick: Tick) {
 
 // Lets go of the seconds that can't be in a milking, now that the log is known up to `now`.
 fn Splitter.wait_until(edit self, now: Int) {
+  claim if (old self).is_before(now + 1) { @is_before(now + 1) }
+  claim @parts.keep_first(old @parts)
+
   has_milk_stopped = now - @last_milk >= @recipe.end_seconds
   if @parts.is_milking() {
     if not has_milk_stopped { return }
@@ -142,6 +209,9 @@ fn Splitter.wait_until(edit self, now: Int) {
   }
 
   while @held.first() is some(first) {
+    invariant are_in_turn(@parts, @held.items()) and @parts.keep_first(old @parts)
+    invariant if (old self).is_before(now + 1) { @is_before(now + 1) }
+
     may_start =
       first.flow is :milk and @held_other < @recipe.settle_seconds and not has_milk_stopped
     if may_start { break }
@@ -157,6 +227,19 @@ fn Splitter.wait_until(edit self, now: Int) {
 
 // Removes the oldest part, once another has ended after it.
 pub fn Splitter.take_settled(edit self) -> Part? {
+  claim if result is some(part) {
+    part.is_within_bounds()
+      and (old self).first_start() == part.start
+      and @first_start() is some(next)
+      and part.end < next
+  } else {
+    identical(self, old self)
+  }
+
+  claim every at: Int {
+    if (old self).is_before(at) { @is_before(at) }
+  }
+
   if @parts.ended.size > 1 { @parts.ended.remove(0) } else { none }
 }
 
@@ -179,6 +262,9 @@ pub fn Splitter.seconds_to_end(self, now: Time) -> Int? {
 
 // Returns the parts as they stand, with any that's under way.
 pub fn Splitter.into_parts(take self) -> List<Part> {
+  claim are_apart(result)
+  claim if (old self).first_start() is some(start) { result.first()?.start == start }
+
   var parts = take @parts
   if parts.is_milking() {
     parts.count_refused(@held.map(held => held.tick.refused).sum())

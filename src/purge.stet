@@ -2,7 +2,7 @@
 // acid out of its turn.
 import ./recipe { Milking, Recipe, fits }
 import ./signs
-import ./ticks { Tick, wash_of }
+import ./ticks { Tick, is_made_of, wash_of }
 import ./wash { Wash }
 
 // Whether the flow in a second has milk's temperature and strength. It's none if it doesn't say.
@@ -54,7 +54,7 @@ fn leads_into_first_stage(ticks: [Tick], start: Size, rest: Wash) -> Bool? {
 // Returns the wash that these seconds make after a milking. It leaves out any opening milk that
 // leads into the recipe's opening rinse, or that still may.
 pub fn wash_after_milking(recipe: Recipe, ticks: [Tick], is_over: Bool) -> Wash {
-  claim identical(result.recipe, recipe)
+  claim identical(result.recipe, recipe) and is_made_of(result, ticks)
 
   alone = wash_of(recipe, ticks)
   milking = recipe.milking else return alone

@@ -42,13 +42,23 @@ pub fn Tick.may_be_first_stage(self, recipe: Recipe) -> Bool {
   @readings.any(row => row.flow is none and fits(recipe.stages[0], row))
 }
 
+pub spec fn is_made_of(wash: Wash, ticks: [Tick]) -> Bool {
+  every second in wash.timeline.seconds {
+    any tick in ticks { tick.at == second.at }
+  }
+}
+
 // Returns the wash that these seconds would be alone.
 pub fn wash_of(recipe: Recipe, ticks: [Tick]) -> Wash {
-  claim identical(result.recipe, recipe)
+  claim identical(result.recipe, recipe) and is_made_of(result, ticks)
 
   var alone = Wash.new(recipe)
   for tick in ticks {
+    invariant is_made_of(alone, ticks)
+
     for row in tick.readings {
+      invariant is_made_of(alone, ticks)
+
       alone.add(tick.at, row) catch _ { panic("the ticks are in order") }
     }
   }
