@@ -1,4 +1,4 @@
-import ./samples { parlor }
+import ./samples { all_day, parlor }
 
 // Rows that may be good, misdosed, still, incomplete or damaged.
 table Cells       | text: Str {
@@ -9,6 +9,7 @@ table Cells       | text: Str {
   acid            | "40,100,4.5"
   weak_acid       | "40,100,2.5"
   leak            | "15,100,2.5"
+  milk            | "35,20,4.8"
   still           | "25,0.3,0"
   no_temperature  | ",100,4.5"
   no_flow         | "70,,12"
@@ -37,8 +38,9 @@ data Rows { cells: Cells, pace: Pace, count: Count, ending: Ending }
 type Splices = List<(u8, Rows)> where it.size <= 12
 
 // The example recipe, at three seconds a stage.
-fn brief() -> Recipe {
-  var made = Recipe { ..parlor(), settle_seconds: 2, drain_seconds: 2, end_seconds: 6 }
+fn brief(recipe: Recipe) -> Recipe {
+  var made = Recipe { ..recipe, settle_seconds: 2, drain_seconds: 2, end_seconds: 6 }
+  if edit made.milking is some(milking) { milking.seconds = 3 }
   for edit stage in made.stages { stage.seconds = 3 }
   made
 }
@@ -62,25 +64,26 @@ fn spliced_log(splices: Splices) -> List<u8> {
   text.into_bytes()
 }
 
-fn opened_on(log: [u8]) -> App {
-  var panel = App.new(brief())
+fn opened_on(log: [u8], recipe: Recipe) -> App {
+  var panel = App.new(recipe)
   panel.receive(log)
   panel
 }
 
 test "with nothing spliced in, that log passes" {
-  expect opened_on(spliced_log([])).history.is_clean()
+  expect opened_on(spliced_log([]), brief(each(parlor(), all_day()))).history.is_clean()
 }
 
 test "at every byte of any log, the panel is as if it had just been opened" (splices: Splices) {
   set_time_limit(120s)
   log = spliced_log(splices)
-  var watching = App.new(brief())
+  recipe = brief(each(parlor(), all_day()))
+  var watching = App.new(recipe)
   for size in 0..=log.size {
     watching.receive(log[..size])
 
     // Between line endings, one byte is much like another.
-    if size % 16 == 0 or log[size - 1] == '\n' { expect watching == opened_on(log[..size]) }
+    if size % 16 == 0 or log[size - 1] == '\n' { expect watching == opened_on(log[..size], recipe) }
   }
 }
 
@@ -89,7 +92,8 @@ test "so it is if the log jumps ahead, is cut back, is replaced or falls silent"
   polls: List<(Bool, u16, u8)>,
 ) {
   (first, second) = (spliced_log(logs[0]), spliced_log(logs[1]))
-  var watching = App.new(brief()), lines = List<u8>(), quiet = 0s
+  recipe = brief(each(parlor(), all_day()))
+  var watching = App.new(recipe), lines = List<u8>(), quiet = 0s
   for (is_second, cut, silence) in polls {
     log = if is_second { second[..] } else { first[..] }
     contents = log[..log.size - cut % (log.size + 1)]
@@ -97,9 +101,9 @@ test "so it is if the log jumps ahead, is cut back, is replaced or falls silent"
     watching.receive(contents)
 
     // The silence goes on until the log has a later second, or loses a line that it had.
-    var opened = opened_on(contents)
+    var opened = opened_on(contents, recipe)
     is_idle = contents.starts_with(lines)
-      and opened.wash().timeline.span() == opened_on(lines).wash().timeline.span()
+      and opened.feed.last_time() == opened_on(lines, recipe).feed.last_time()
     quiet = if is_idle { quiet + Duration.from_seconds(silence) } else { 0s }
     opened.pass_time(quiet)
     expect watching == opened

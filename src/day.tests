@@ -248,3 +248,76 @@ test "after a flush or brief flow, they leave the line not clean until a later w
   expect going_back(log, [(at, 15)]).outline() == "{expected}: not clean"
   expect going_back(log + good_wash, [(at, 15)]).is_clean()
 }
+
+// The example recipe, at four seconds a stage.
+fn brief_day() -> Recipe {
+  var made = Recipe { ..all_day(), settle_seconds: 3, drain_seconds: 2, end_seconds: 8 }
+  for edit stage in made.stages { stage.seconds = 4 }
+  if edit made.milking is some(milking) { milking.seconds = 6 }
+  made
+}
+
+const liquids: List<Reading?> = [
+  none,
+  empty_line,
+  milk,
+  Reading { ..milk, temperature: none },
+  Reading { ..milk, flow: none },
+  pushed_milk,
+  warm_water,
+  cold_water,
+  detergent,
+  leak,
+]
+
+type Event = good_wash | rest | milking | run(liquid: u8, seconds: u8)
+
+fn Event.spells(self) -> List<Spell> {
+  match self {
+    :good_wash => idle(8) + by_the_book.map(one => spell(one.reading, 4))
+    :rest => idle(8)
+    :milking => [spell(milk, 6)]
+    :run(liquid, seconds) => [spell(liquids[liquid % liquids.size], 1 + seconds % 9)]
+  }
+}
+
+// Returns the ticks that follow the last run of this many like seconds in a row.
+fn after_last_run(log: [Tick], seconds: Size, is_like: fn(Reading) -> Bool) -> [Tick] {
+  for end in reverse seconds..log.size + 1 {
+    run = log[end - seconds..end]
+    is_unbroken = run[seconds - 1].at - run[0].at == seconds - 1
+    if is_unbroken and run.all(tick => is_like(tick.readings[0])) { return log[end..] }
+  }
+
+  log
+}
+
+test "at no second is the line clean with milk or chemical left in it" (events: List<Event>) {
+  set_time_limit(120s)
+  (recipe, log) = (brief_day(), ticks_of(events.first_items(12).flat_map(event => event.spells())))
+  var growing = day_of([], recipe)
+  for position, tick in log {
+    growing.add(tick.at, tick.written, tick.readings[0])
+    if not growing.history().is_clean() { continue }
+
+    since_milk = after_last_run(log[..position + 1], 6, row => row == milk)
+    for stage in recipe.stages {
+      expect since_milk.count(one => stage.is_met_by(one.readings[0])) >= 4
+    }
+
+    since_chemical = after_last_run(log[..position + 1], 3, row => {
+      row.flow is not none and row.conductivity is some(strength) and strength > 1.5
+    })
+
+    expect since_chemical.count(one => one.readings[0] == cold_water) >= 4
+  }
+}
+
+test "whatever came before, a good wash on a line that has rested leaves it clean" (
+  events: List<Event>,
+) {
+  log = (events + [Event.good_wash]).flat_map(event => event.spells())
+  shown = day_of(log, brief_day()).history()
+  expect shown.is_clean()
+  expect shown.entries.last()?.kind is :wash(last) and last.times() == [4, 4, 4, 4, 4]
+}
