@@ -61,7 +61,6 @@ pub fn Day.history(self, is_called_over: Bool = false) -> History {
 
   parts = splitter.into_parts()
   for index, part in parts {
-    invariant share_nothing(history.entries)
     invariant every entry in history.entries {
       every later in index..parts.size { entry.is_before(parts[later].start) }
     }

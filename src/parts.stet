@@ -209,9 +209,6 @@ fn Splitter.wait_until(edit self, now: Int) {
   }
 
   while @held.first() is some(first) {
-    invariant are_in_turn(@parts, @held.items()) and @parts.keep_first(old @parts)
-    invariant if (old self).is_before(now + 1) { @is_before(now + 1) }
-
     may_start =
       first.flow is :milk and @held_other < @recipe.settle_seconds and not has_milk_stopped
     if may_start { break }

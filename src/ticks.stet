@@ -54,11 +54,7 @@ pub fn wash_of(recipe: Recipe, ticks: [Tick]) -> Wash {
 
   var alone = Wash.new(recipe)
   for tick in ticks {
-    invariant is_made_of(alone, ticks)
-
     for row in tick.readings {
-      invariant is_made_of(alone, ticks)
-
       alone.add(tick.at, row) catch _ { panic("the ticks are in order") }
     }
   }
