@@ -9,14 +9,26 @@ It ends with a verdict and likely causes, such as an empty detergent drum.
     tmp/main examples/recipe.json tmp/wash.csv
 
 That plays a pretend wash at 20 times its speed. Also try `good`, `no-acid`, `cold`, `low-flow`,
-`skipped` and `swapped`.
+`skipped` and `swapped`. For a day of milkings and washes, and then its record:
+
+    python3 examples/logger.py all-day --speed 500 > tmp/day.csv &
+    tmp/main examples/all-day.json tmp/day.csv
+    tmp/main --report examples/all-day.json tmp/day.csv
 
 | Key | What it does |
 |-|-|
 | ↑ ↓ | Chooses a stage. Its strips show when each sensor was in range (━), low (▼), high (▲) or missing (?) |
 | Tab | Moves between the stages and the causes, to scroll a long list |
-| e | Ends an unfinished wash and gives its verdict, or reopens it |
+| e | Ends the newest wash if it's unfinished, and gives its verdict, or reopens it |
+| h | Shows or hides the history. There ↑ ↓ and Enter open an old wash, which stays open as the log grows |
+| Esc | Goes back to following the newest entry |
 | q | Quits |
+
+The top of the screen always says whether the line is CLEAN or NOT CLEAN.
+
+`--report` needs no terminal. It prints the recipe's name, every entry oldest first, each wash's bars
+and causes, the warnings about bad lines, and the line's state. It exits with 0 if the line is clean,
+1 if it isn't, and 2 if the log can't be read or the recipe is refused.
 
 ## The recipe
 A JSON file with a `name` and its `stages` in order, like [examples/recipe.json](examples/recipe.json).
@@ -28,10 +40,13 @@ earn, and ranges for `temperature` (°C), `flow` (L/min) and `conductivity` (mS/
 |-|-|-|
 | `settle_seconds` | 15 | How long the line must resemble a stage for it to be recognized. Those seconds then count too. Raise it if milk or slow mixing is taken for a stage |
 | `drain_seconds` | 10 | How long without flow is a drain. Set it above the gap between slugs |
-| `end_seconds` | 600 | How long without flow, or without a row for a new second, fails an unfinished wash |
+| `end_seconds` | 600 | How long without flow, or without a row for a new second, fails an unfinished wash. In an all-day log, it ends any wash or milking |
+
+For a log that runs all day, add `milking`, with `seconds` and the three ranges, as in
+[examples/all-day.json](examples/all-day.json). Its flow needs a `max` below every stage's `min`.
 
 ## The log
-A CSV file for one wash, with a row every second. The panel only reads it, and waits if it isn't there.
+A CSV file with a row every second. The panel only reads it, and waits if it isn't there.
 
     time,temperature,flow,conductivity
     0,38.2,104.0,0.61
@@ -45,8 +60,42 @@ and no earlier than the row before, the jump is ignored with a warning. Any othe
 a garbled time in the very first row, or the same one in two rows together, still fails a good wash.
 Times that jitter around a whole second can too: 4.99 and then 6.01 leave a second with no row.
 
-A second wash, or milking, in the same file shows up as stages out of order. The panel starts afresh
-when the file is emptied or replaced, and shows no wash while it's gone or can't be read.
+Without `milking`, the log is one wash, and a second wash or a milking in it shows up as stages out of
+order. The panel starts afresh when the file is emptied or replaced, and shows no wash while it's gone
+or can't be read.
+
+## A log that runs all day
+With `milking`, the log has entries.
+
+- **A milking** starts where its `seconds` of milk come with fewer than `settle_seconds` of other flow
+  among them. Until there's enough, the panel says that it may be one, and that the line isn't clean.
+  It ends at its last milk before `settle_seconds` of other flow, or `end_seconds`, pass with none. It's
+  marked "on an unwashed line" if the line wasn't clean, unless it's the log's first entry.
+- **A wash** begins with any other flow, and ends at a milking or after `end_seconds` with no flow. It's
+  judged on its own rows, and one that has ended without passing has failed. If it's restarted sooner
+  it's the same wash, so a failed one shows how long to wait. With fewer than `settle_seconds` of flow,
+  it isn't an entry. After a milking, it may push milk out for as long as its opening rinse's time, if
+  that leads into the rinse with no drain.
+- **A flush** is a wash with no lasting chemical, on a clean line. The line stays clean.
+
+The line starts as not clean, and is clean from a pass until a milking or another wash. Rows that go
+back in time count against the entry that they come in or follow, and `settle_seconds` of them leave
+the line not clean until a later wash passes.
+
+Its limits:
+- **Slow acid or a slow leak can pass for milk,** since only the flow tells them apart. An acid wash with
+  a blocked filter can show as a milking, between two failed washes.
+- **A logger that's off can hide a milking,** and the line then stays CLEAN. The panel warns while the
+  log is silent, but the history doesn't show the gap. A dead conductivity probe can hide one too, as
+  a flush, and so can a dead flow meter if the milk is at no wash's temperature.
+- One second that looks like milk after a pass keeps the line from showing CLEAN for `end_seconds`.
+- Milk that's too brief for a milking is taken for a wash, and usually fails as acid out of its turn.
+  In slugs that are each too brief to be lasting chemical, it leaves a clean line clean.
+- On a clean line, a wash with every drum empty is only a flush.
+
+A month of rows opens in about a second, and takes about twice the log's size in memory. Keys only lag
+if one wash goes on for days, as when the flow never rests and no milking is seen: by up to half a
+second after a month.
 
 ## Extra rinsing
 A rinse may pause, or run again. Once its bar is full, more of its water looks like a later rinse, so
@@ -99,10 +148,10 @@ as "stopped early".
 ## What's proved
 For any recipe that the program accepts, and any log:
 
-**The rows.** Each row that parses is recorded as it came, unless it goes back in time, or is a jump
-that's still waiting or that the next row came back from. Nothing else is recorded, and recognizing a
-stage never changes a row. Parsing is only tested. Below, "the log" means the rows that were recorded,
-except under "Watching".
+**The rows.** Without `milking`, each row that parses is recorded as it came, unless it goes back in
+time, or is a jump that's still waiting or that the next row came back from. Nothing else is recorded.
+With `milking`, that's only tested. Recognizing a stage never changes a row. Parsing is only tested.
+For the bars, the verdict and recognition, "the log" means the rows that one wash was given.
 
 **The bars and the verdict,** given the stage that each second was recognized as:
 - A bar counts exactly those seconds of its stage in which all three values met the recipe. A missing
@@ -138,12 +187,28 @@ except under "Watching".
   the temperature or the strength of the stage after the last one recognized, or of that last one if
   it's a wash. Other such runs, as when they warm up, cool or come in slugs, are only tested.
 
-**Watching.** The wash and the warnings about bad lines depend only on the recipe and on what the log
-now holds, however it grew, shrank or was replaced. The bars and the verdict are never stale. So each
-time a new second is recorded or the log is replaced, they're those of a panel that has just been
-opened, unless the e key has ended the wash. No other change to the log restarts the wait for
-`end_seconds`. Timing that wait, and noticing that the file has changed or gone, are only tested.
+**A log that runs all day.**
+- The entries are in order, no second is in two of them, and no wash's bars count a second of another
+  entry. A row that meets a stage is never milk.
+- Given the entries, the line is clean exactly when a wash has passed, only flushes have come since with
+  their clock in order, and no milk is waiting to be a milking. A milking is marked exactly when there
+  are entries before it, and they didn't leave the line clean.
+- A flush only comes on a clean line, and never has `settle_seconds` in a row of flow that's stronger
+  than every rinse allows.
+- A wash that has ended has passed or failed. It hasn't passed if `settle_seconds` rows that went back
+  were counted against it.
 
-The causes, the screen and the finer rules of recognition in [NOTES.md](NOTES.md) are only tested, and
-only on made-up logs. The proofs take it that the program doesn't panic: indexes and arithmetic that
-aren't proved safe are checked at run time.
+Finding where each entry starts and ends is only tested, against a plain model. So are which entry a row
+that goes back counts against, the milk that a wash pushes out, and that a wash gets all its rows.
+
+**Watching.** The entries and the warnings about bad lines depend only on the recipe and on what the
+log now holds, however it grew, shrank or was replaced. The bars and the verdict are never stale. So
+each time a new second is recorded or the log is replaced, they're those of a panel that has just
+been opened, unless the e key has ended the wash. No other change to the log restarts the wait for
+`end_seconds`. Timing that wait, and noticing that the file has changed or gone, are only tested. In
+a log of over 8 MB, an edit in place that keeps its lines' lengths can take a few seconds to be
+noticed.
+
+The causes, the screen, the text and exit code of `--report` and the finer rules of recognition in
+[NOTES.md](NOTES.md) are only tested, and only on made-up logs. The proofs take it that the program
+doesn't panic: indexes and arithmetic that aren't proved safe are checked at run time.
