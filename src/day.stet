@@ -1,5 +1,5 @@
 // Follows a log that runs all day, a row at a time.
-import ./history { Entry, History, share_nothing }
+import ./history { Entry, History, follow_each_other, share_nothing }
 import ./parts { Splitter }
 import ./reading { Reading }
 import ./recipe { Milking, Recipe }
@@ -12,7 +12,7 @@ pub type Day {
   splitter: Splitter,
   latest: Tick? = none,  // It may get more rows, so the splitter doesn't have it yet.
 }
-  claim share_nothing(@settled)
+  claim share_nothing(@settled) and follow_each_other(@settled)
   claim every entry in @settled {
     @splitter.first_start() is some(next) and entry.is_before(next)
   }
@@ -47,7 +47,7 @@ pub fn Day.add(edit self, at: Time, written: Str, reading: Reading) {
 // Returns the entries as they would stand if the latest second got no more rows. Only the last few
 // are judged afresh.
 pub fn Day.history(self, is_called_over: Bool = false) -> History {
-  claim share_nothing(result.entries)
+  claim share_nothing(result.entries) and follow_each_other(result.entries)
 
   var splitter = copy @splitter
   latest = @latest else return History {}

@@ -3,6 +3,7 @@ import ./day { Day }
 import ./history { History }
 import ./reading { Reading }
 import ./recipe { Recipe }
+import ./report { Report }
 import ./rows { Columns, Problem, Row }
 import ./timeline { Second, Time, adds_row, has_same_rows, is_backward }
 import ./wash { Wash }
@@ -47,6 +48,13 @@ pub fn Feed.last_time(self) -> Time? { last_time(@wash, @day) }
 
 // `is_called_over` ends a wash that's under way, for a reason that isn't in the log.
 pub fn Feed.history(self, is_called_over: Bool = false) -> History {
+  // Without `milking`, the log is one wash, with the report that it always had.
+  claim if @day is none {
+    result.entries.size == 1
+      and result.entries[0].kind is :wash(shown)
+      and identical(shown, Report.of(@wash, is_called_over))
+  }
+
   if @day is some(day) {
     day.history(is_called_over)
   } else {

@@ -64,6 +64,19 @@ spec fn is_washed(entries: [Frozen<Entry>]) -> Bool {
   }
 }
 
+// A flush comes on a clean line, and a milking is marked just if it doesn't, unless it's the first.
+pub spec fn Entry.may_follow(self, before: [Frozen<Entry>]) -> Bool {
+  match @kind {
+    :milking(is_marked) => is_marked == (before.size > 0 and not is_washed(before))
+    :flush => is_washed(before)
+    :wash(_) => true
+  }
+}
+
+pub spec fn follow_each_other(entries: [Frozen<Entry>]) -> Bool {
+  every position in 0..entries.size { entries[position].may_follow(entries[..position]) }
+}
+
 pub fn History.is_clean(self) -> Bool {
   claim result == (is_washed(@entries) and @early_milk is none)
 
@@ -108,14 +121,10 @@ pub fn Entry.of(
   }
 
   claim (result.kind is :milking(_)) == part.is_milking
-  claim if result.kind is :milking(is_marked) {
-    is_marked == (before.size > 0 and not is_washed(before))
-  }
+  claim result.may_follow(before)
 
-  // Lasting chemical is never let off as a flush, and a flush never cleans a line.
-  claim if result.kind is :flush {
-    is_washed(before) and not has_unbroken_chemical(recipe, part.ticks)
-  }
+  // Lasting chemical is never let off as a flush.
+  claim if result.kind is :flush { not has_unbroken_chemical(recipe, part.ticks) }
 
   claim if result.kind is :wash(report) and part.has_ended { report.verdict is :passed | :failed }
 
