@@ -1,18 +1,7 @@
 # Notes
 
 ## Open questions
-The examples use examples/all-day.json.
-- **Is a row with a missing value other flow, if its other values can't be milk?** Assumed so, or a
-  wash with a dead probe would vanish into the milking before it. So 15 s at 70 °C with flow 100 and
-  no conductivity ends a milking, and 15 s of milk with no conductivity doesn't.
-- **Is it still a wash's opening flow if a dribble came first?** Assumed so, if the dribble drained
-  and was too brief to be a stage. Otherwise 3 s of flow after a milking would fail the good wash that
-  pushes the milk out two minutes later.
-- **Do rows that go back in time fail a wash that had already ended?** Assumed so, since they count
-  against the entry that they follow. So its PASSED becomes FAILED, even hours later.
-- **If a recipe ends with a wash, has chemical that follows within `end_seconds` come "since" the
-  pass?** Assumed not, since such a recipe leaves chemical in the line, and those rows are that
-  wash's. So if it ends with acid, milk that's too brief for a milking reads as more of that acid.
+None.
 
 ## Rules that must always hold
 1. A second counts toward a stage only if temperature, flow and strength all meet the recipe in
@@ -112,6 +101,7 @@ milking isn't a stage.
 - The milk seconds that start a milking have no break of `end_seconds` among them. Milk that's too
   brief for a milking is flow like any other.
 - From the first milk second until it's known whether that's a milking, no row reaches a wash.
+- A row with a missing value is other flow if its other values can't be milk.
 - Flow is doubtful if it could be milk, but lacks a value or shares its second with a still row. It
   begins no wash after a milking, and makes no entry of one that a milking cuts off. Anywhere else it
   counts as flow, so that a dead probe can't keep a line clean.
@@ -122,6 +112,9 @@ milking isn't a stage.
   liquid. It lasts as a leak does. A wash on a clean line shows as a flush until then.
 - "After a milking" means that the entry before is one, however long ago. The opening flow is timed by
   the clock, stops at water like the rinse, and is no fault while it could still lead into that.
+- Flow is still a wash's opening if a dribble came first, which drained and was too brief to be a stage.
+- Rows that go back in time fail the wash that they follow, even hours after it ended.
+- If a recipe ends with a wash, chemical that follows within `end_seconds` is still that wash's.
 - A milking or a flush with `settle_seconds` rows that go back keeps its kind, and says so.
 - A wash that cannot pass shows how long to wait, as a failed one does. The e key doesn't shorten that.
 - The e key does nothing unless the newest entry is a wash that the log hasn't ended.
