@@ -1,7 +1,9 @@
+import ./reading { Value }
 import ./report { Report }
 import ./samples {
   Spell, a_milking, acid, all_day, by_the_book, cold_water, detergent, empty_line, good_wash,
-  hot_water, idle, milk, pumped, replacing, spell, ticks_of, warm_water, wash_of,
+  hot_water, idle, milk, on_clean_line, pumped, replacing, spell, ticks_of, warm_water, wash_of,
+  with_probe,
 }
 
 fn day_of(spells: [Spell], recipe: Recipe = all_day()) -> Day {
@@ -247,6 +249,64 @@ test "after a flush or brief flow, they leave the line not clean until a later w
   expect going_back(log, [(at, 14)]).is_clean()
   expect going_back(log, [(at, 15)]).outline() == "{expected}: not clean"
   expect going_back(log + good_wash, [(at, 15)]).is_clean()
+}
+
+const blank_milk = Reading { ..milk, conductivity: none }
+const blank_water = Reading { ..cold_water, conductivity: none }
+
+// Returns the sensors that a wash's first cause says were out.
+fn Report.blamed(self) -> List<Str> {
+  ["conductivity probe", "flow meter"].filter(
+    name => @causes[0].subject == "Sensor" and @causes[0].explanation.contains(name)
+  )
+}
+
+test "a milking that a dead probe hides is a failed wash, from its 15th second" {
+  dead = each<Value?>(none, -999.0)
+  hidden = with_probe(dead, a_milking + idle(120) + good_wash + idle(3600) + a_milking + idle(600))
+  log = on_clean_line(hidden)
+  expect outline(log) == "0 passed, 4210 failed, 10340 failed: not clean"
+  expect report_at(log, 1).blamed() == ["conductivity probe"]
+  expect not day_of(on_clean_line(with_probe(dead, [spell(milk, 15)]))).history().is_clean()
+  expect outline(on_clean_line(with_probe(dead, [spell(milk, 14)]))) == "0 passed: clean"
+}
+
+test "so is one that comes in bursts" {
+  slugs = List.filled(30, [spell(blank_milk, 10)] + idle(50)).flat_map(minute => minute)
+  expect outline(on_clean_line(slugs + idle(600))) == "0 passed, 4210 failed: not clean"
+}
+
+test "after a hidden milking, the line needs a wash" {
+  (next, expected) = each(
+    (a_milking, "0 passed, 4210 failed, 6610 marked milking: not clean"),
+    (good_wash, "0 passed, 4210 failed, 6610 passed: clean"),
+  )
+  expect outline(on_clean_line([spell(blank_milk, 1800)] + idle(600) + next + idle(600)))
+    == expected
+}
+
+test "a flush with a lasting dropout is a failed wash, and one with brief ones is a flush" {
+  (water, blank) = (spell(cold_water, 30), spell(blank_water, 14))
+  lasting = on_clean_line([water, spell(blank_water, 15), water] + idle(600))
+  expect outline(lasting) == "0 passed, 4210 failed: not clean"
+  expect report_at(lasting, 1).blamed() == ["conductivity probe"]
+  expect outline(on_clean_line([water, blank, spell(cold_water, 1), blank, water] + idle(600)))
+    == "0 passed, 4210 flush: clean"
+}
+
+test "a dead probe takes no pass away while the line is still, or before the wash has ended" {
+  log = each(
+    on_clean_line(with_probe(none, idle(7200))),
+    good_wash[..9] + [spell(blank_water, 60)] + idle(20),
+  )
+  expect outline(log + idle(600)) == "0 passed: clean"
+}
+
+test "a probe that's late for a milking makes no entry" {
+  log = on_clean_line(
+    [spell(blank_milk, 60), spell(milk, 1740)] + idle(120) + good_wash + idle(600)
+  )
+  expect outline(log) == "0 passed, 4270 milking, 6130 passed: clean"
 }
 
 // The example recipe, at four seconds a stage.

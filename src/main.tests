@@ -5,7 +5,7 @@ import tasks
 import unix { FakeTerminal }
 import ./samples {
   a_milking, all_day, all_day_json, by_the_book, cold_water, good_wash, hot_water, idle, log_of,
-  milk, parlor, recipe_json, replacing, spell,
+  milk, on_clean_line, parlor, recipe_json, replacing, spell, with_probe,
 }
 
 fn disk_with_recipe() -> FakeDisk {
@@ -181,6 +181,14 @@ test "--report exits with 1 if the line isn't clean" {
   )
   (code, text) = reported(all_day_json, log_of(log))
   expect code == 1 and text.contains(words) and text.ends_with("The line is NOT CLEAN.\n")
+}
+
+test "--report says to check a dead probe, and exits with 1" {
+  hidden = one_round + idle(3600) + a_milking + idle(600)
+  log = on_clean_line(with_probe(each(none, some(-999.0)), hidden))
+  (code, text) = reported(all_day_json, log_of(log))
+  expect code == 1 and text.ends_with("The line is NOT CLEAN.\n")
+  expect text.contains("Sensor: the conductivity probe was out") and not text.contains("Flush")
 }
 
 test "without a milking, --report prints the log as one wash" {

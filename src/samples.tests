@@ -66,6 +66,14 @@ pub const a_milking: List<Spell> = [spell(milk, 1800)]
 
 pub fn idle(seconds: Size) -> List<Spell> { [spell(empty_line, seconds)] }
 
+// The same, from a conductivity probe that gives this in every row.
+pub fn with_probe(conductivity: Value?, spells: [Spell]) -> List<Spell> {
+  spells.map(one => spell(one.reading.map(row => Reading { ..row, conductivity }), one.seconds))
+}
+
+// A good wash and an hour's rest, so that these spells start at 4210.
+pub fn on_clean_line(spells: List<Spell>) -> List<Spell> { good_wash + idle(3600) + spells }
+
 pub fn ticks_of(spells: [Spell]) -> List<Tick> {
   var made = List<Tick>(), at = 0
   for one in spells {
