@@ -328,6 +328,7 @@ const liquids: List<Reading?> = [
   cold_water,
   detergent,
   leak,
+  blank_milk,
 ]
 
 type Event = good_wash | rest | milking | run(liquid: u8, seconds: u8)
@@ -380,4 +381,41 @@ test "whatever came before, a good wash on a line that has rested leaves it clea
   shown = day_of(log, brief_day()).history()
   expect shown.is_clean()
   expect shown.entries.last()?.kind is :wash(last) and last.times() == [4, 4, 4, 4, 4]
+}
+
+// What can run through a line that no wash or milking reaches.
+table Doubt       | reading: Reading?                            | is_unchecked: Bool {
+  no_rows         | none                                         | false
+  still           | empty_line                                   | false
+  blank_and_still | Reading { ..empty_line, conductivity: none } | false
+  water           | cold_water                                   | false
+  blank_milk      | blank_milk                                   | true
+  blank_water     | blank_water                                  | true
+  negative        | Reading { ..milk, conductivity: -999.0 }     | true
+}
+
+type Length = Int where 1 <= it <= 9
+
+test "a clean line stays clean just until it has had enough unchecked seconds" (
+  events: List<Event>,
+  runs: List<(Doubt, Length)>,
+) {
+  set_time_limit(120s)
+  washed = (events.first_items(4) + [Event.good_wash, Event.rest]).flat_map(event => event.spells())
+  start = washed.sum(one => one.seconds)
+  seconds = runs.first_items(16).flat_map(((doubt, length)) => {
+    List.filled(if doubt.is_unchecked { 1 + length / 5 } else { length }, doubt)
+  })
+
+  var growing = day_of(washed, brief_day()), count = 0, since = 0
+  for offset, doubt in seconds {
+    if count < 3 {
+      since = if doubt.is_unchecked { 0 } else { since + 1 }
+      if doubt.is_unchecked { count += 1 }
+      if doubt is :water or since >= 8 { count = 0 }
+    }
+
+    growing.add(start + offset, "", doubt.reading else continue)
+    expect growing.history().is_clean() == (count < 3)
+  }
 }

@@ -5,6 +5,7 @@ import ./recipe { Recipe }
 import ./report { Report }
 import ./ticks { has_lasting_chemical, has_unbroken_chemical, wash_of }
 import ./timeline { Time }
+import ./unchecked { has_unchecked_run }
 import ./wash { Wash }
 
 pub type Kind = milking(is_on_unwashed_line: Bool) | flush | wash(report: Report)
@@ -125,6 +126,9 @@ pub fn Entry.of(
 
   // Lasting chemical is never let off as a flush.
   claim if result.kind is :flush { not has_unbroken_chemical(recipe, part.ticks) }
+
+  // Nor is what a dead sensor could have hidden.
+  claim if result.kind is :flush { not has_unchecked_run(recipe, part.ticks) }
 
   claim if result.kind is :wash(report) and part.has_ended { report.verdict is :passed | :failed }
 
