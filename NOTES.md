@@ -16,7 +16,8 @@ None.
 8. A line that took in chemical after its last rinse never passes. A wash that ends with a rinse passes
    only if that rinse earned its whole time after the last lasting spell of chemical.
 9. The line is clean only if a wash has passed, and no milking, failed wash or lasting chemical has
-   come since.
+   come since. It never stays clean through `settle_seconds` unchecked seconds, as README.md counts
+   them, but a flush of clear water with a brief dropout in its readings leaves it clean.
 10. No second belongs to two entries, and no wash earns time from another.
 
 Rules 1 to 5, 7 and 8 are about one wash and its own rows. The milk that a wash pushes out after a
@@ -110,6 +111,10 @@ milking isn't a stage.
 - A wash that passes is a wash, even if it's too brief for an entry or has no lasting chemical.
 - In a flush, chemical is what's too strong for the closing rinse or for every rinse, or is a wash's own
   liquid. It lasts as a leak does. A wash on a clean line shows as a flush until then.
+- A second is clear flow if it has flow with a strength, and none of its rows is chemical or unchecked.
+  A break among unchecked seconds is the time from one to the next, whatever else flows in it.
+- A wash that only unchecked seconds made names the sensor from the start, and not just once it has
+  failed. If it has lasting chemical too, it has just the causes of any other wash.
 - "After a milking" means that the entry before is one, however long ago. The opening flow is timed by
   the clock, stops at water like the rinse, and is no fault while it could still lead into that.
 - Flow is still a wash's opening if a dribble came first, which drained and was too brief to be a stage.

@@ -77,6 +77,10 @@ With `milking`, the log has entries.
   it isn't an entry. After a milking, it may push milk out for as long as its opening rinse's time, if
   that leads into the rinse with no drain.
 - **A flush** is a wash with no lasting chemical, on a clean line. The line stays clean.
+- **A dead sensor** makes a wash of what might have been a flush. On a clean line, once the wash that
+  passed has ended, a second is *unchecked* if a row has flow, and its conductivity is missing or
+  negative. `settle_seconds` of them make a wash, if there's no other second of clear flow, and no break
+  of `end_seconds`, among them. It passes or fails on its rows, and its first cause names the sensor.
 
 The line starts as not clean, and is clean from a pass until a milking or another wash. Rows that go
 back in time count against the entry that they come in or follow, and `settle_seconds` of them leave
@@ -86,8 +90,8 @@ Its limits:
 - **Slow acid or a slow leak can pass for milk,** since only the flow tells them apart. An acid wash with
   a blocked filter can show as a milking, between two failed washes.
 - **A logger that's off can hide a milking,** and the line then stays CLEAN. The panel warns while the
-  log is silent, but the history doesn't show the gap. A dead conductivity probe can hide one too, as
-  a flush, and so can a dead flow meter if the milk is at no wash's temperature.
+  log is silent, but the history doesn't show the gap. A dead flow meter can hide one too, if the
+  milk is at no wash's temperature.
 - One second that looks like milk after a pass keeps the line from showing CLEAN for `end_seconds`.
 - Milk that's too brief for a milking is taken for a wash, and usually fails as acid out of its turn.
   In slugs that are each too brief to be lasting chemical, it leaves a clean line clean.

@@ -302,6 +302,35 @@ test "a dead probe takes no pass away while the line is still, or before the was
   expect outline(log + idle(600)) == "0 passed: clean"
 }
 
+test "a wash that unchecked seconds began passes or fails on its rows" {
+  opening = [spell(blank_milk, 1800)] + idle(120)
+  passing = on_clean_line(opening + good_wash)
+  expect outline(passing) == "0 passed, 4210 passed: clean" and report_at(passing, 1).causes == []
+
+  // Its detergent would have made it a wash anyway, so the probe isn't its first cause.
+  short = opening + good_wash[..4] + idle(600)
+  expect report_at(on_clean_line(short), 1) == Report.of(wash_of(short))
+}
+
+test "only clear flow with no unchecked row, or a long break, starts the count again" {
+  (between, is_clean) = each(
+    (spell(cold_water, 1), true),
+    (spell(leak, 14), false),
+    (spell(Reading { ..cold_water, flow: none }, 60), false),
+    (spell(each(empty_line, none), 599), false),
+    (spell(each(empty_line, none), 600), true),
+  )
+  log = on_clean_line([spell(blank_water, 14), between, spell(blank_water, 1)])
+  expect day_of(log).history().is_clean() == is_clean
+
+  var mixed = day_of(on_clean_line([]))
+  for at in 4210..4225 {
+    for row in [cold_water, blank_water, cold_water] { mixed.add(at, "{at}", row) }
+  }
+
+  expect not mixed.history().is_clean()
+}
+
 test "a probe that's late for a milking makes no entry" {
   log = on_clean_line(
     [spell(blank_milk, 60), spell(milk, 1740)] + idle(120) + good_wash + idle(600)

@@ -5,7 +5,7 @@ import ./recipe { Recipe }
 import ./report { Report }
 import ./ticks { has_lasting_chemical, has_unbroken_chemical, wash_of }
 import ./timeline { Time }
-import ./unchecked { has_unchecked_run }
+import ./unchecked { dead_sensors, has_unchecked_run }
 import ./wash { Wash }
 
 pub type Kind = milking(is_on_unwashed_line: Bool) | flush | wash(report: Report)
@@ -159,8 +159,9 @@ pub fn Entry.of(
   }
 
   rows.count_refused(part.refused)
+  may_be_flush = was_clean and not has_lasting_chemical(recipe, part.ticks)
+  if may_be_flush { rows.dead_sensors = dead_sensors(recipe, part.ticks) }
   report = Report.of(rows, is_over)
-  is_flush =
-    was_clean and report.verdict is not :passed and not has_lasting_chemical(recipe, part.ticks)
+  is_flush = may_be_flush and report.verdict is not :passed and rows.dead_sensors.is_empty()
   if is_flush { flush } else { Entry { ..flush, kind: :wash(report), rows } }
 }

@@ -188,7 +188,7 @@ test "--report says to check a dead probe, and exits with 1" {
   log = on_clean_line(with_probe(each(none, some(-999.0)), hidden))
   (code, text) = reported(all_day_json, log_of(log))
   expect code == 1 and text.ends_with("The line is NOT CLEAN.\n")
-  expect text.contains("Sensor: the conductivity probe was out") and not text.contains("Flush")
+  expect text.contains("Sensor: check the conductivity probe.") and not text.contains("Flush")
 }
 
 test "without a milking, --report prints the log as one wash" {

@@ -1,9 +1,9 @@
 // What the sensors report.
 
-pub table Sensor | title: Str    | unit: Str | places: Size {
-  temperature    | "Temperature" | "°C"      | 1
-  flow           | "Flow"        | "L/min"   | 1
-  conductivity   | "Strength"    | "mS/cm"   | 2
+pub table Sensor | title: Str    | unit: Str | places: Size | device: Str {
+  temperature    | "Temperature" | "°C"      | 1            | "temperature probe"
+  flow           | "Flow"        | "L/min"   | 1            | "flow meter"
+  conductivity   | "Strength"    | "mS/cm"   | 2            | "conductivity probe"
 }
 
 pub type Value = F64 where it.is_finite()

@@ -5,6 +5,7 @@ import ./faults
 import ./judge
 import ./leaks { Leak }
 import ./outages
+import ./reading { Sensor }
 import ./signs
 import ./strays
 import ./stretches
@@ -196,6 +197,14 @@ fn likely_causes(wash: Wash, bars: [Bar], is_called_over: Bool) -> List<Cause> {
   causes + washer_causes(wash, bars, is_called_over, wash)
 }
 
+fn sensor_cause(sensors: [Sensor]) -> Cause {
+  names = sensors.map(sensor => "the {sensor.device}").join(" and ")
+  Cause {
+    subject: "Sensor",
+    explanation: "check {names}. With a sensor out, milk may have run unseen.",
+  }
+}
+
 // `is_called_over` ends the wash for a reason that isn't in the log, such as a key press.
 pub fn Report.of(wash: Wash, is_called_over: Bool = false) -> Report {
   claim (result.verdict is :passed)
@@ -253,5 +262,10 @@ pub fn Report.of(wash: Wash, is_called_over: Bool = false) -> Report {
     :washing
   }
 
-  Report { bars, verdict, causes: likely_causes(wash, bars, is_called_over) }
+  var causes = likely_causes(wash, bars, is_called_over)
+  if verdict is not :passed and not wash.dead_sensors.is_empty() {
+    causes.insert(0, sensor_cause(wash.dead_sensors))
+  }
+
+  Report { bars, verdict, causes }
 }

@@ -71,6 +71,12 @@ fn carries_chemical(recipe: Recipe, row: Reading) -> Bool {
       or recipe.stages.any(stage => stage.kind is not :rinse and fits(stage, row)))
 }
 
+// It has flow of a known strength, and none of that is chemical.
+pub fn Tick.is_clear(self, recipe: Recipe) -> Bool {
+  @readings.any(row => row.conductivity is not none and signs.shows_flow(recipe, row))
+    and not @readings.any(row => carries_chemical(recipe, row))
+}
+
 // A row shows flow that's stronger than any rinse allows.
 pub spec fn is_chemical(recipe: Recipe, tick: Tick) -> Bool {
   any row in tick.readings {
@@ -114,9 +120,7 @@ pub fn has_lasting_chemical(recipe: Recipe, ticks: [Tick]) -> Bool {
       if tick.at - last > recipe.drain_seconds { count = 0 }
       (count, last) = (count + 1, tick.at)
       if count >= recipe.settle_seconds { return true }
-    } else if tick.readings.any(
-      row => row.conductivity is not none and signs.shows_flow(recipe, row)
-    ) {
+    } else if tick.is_clear(recipe) {
       count = 0
     }
   }

@@ -1,7 +1,9 @@
 // Seconds in which a dead sensor could have hidden milk. Enough of them end a clean line.
+import ./reading { Reading, Sensor }
 import ./recipe { Recipe, is_stronger_than_water }
 import ./stretches { is_flowing }
 import ./ticks { Tick }
+import ./timeline { Time }
 
 pub spec fn is_unchecked(recipe: Recipe, tick: Tick) -> Bool {
   any row in tick.readings {
@@ -40,4 +42,52 @@ pub spec fn has_unchecked_run(recipe: Recipe, ticks: [Tick]) -> Bool {
         and ticks[start..end].count(tick => is_unchecked(recipe, tick)) >= recipe.settle_seconds
     }
   }
+}
+
+// Returns the sensor that left this row unchecked, if one did.
+fn dead_sensor(recipe: Recipe, row: Reading) -> Sensor? {
+  flow = try row.flow
+  has_strength = row.conductivity is some(strength) and strength >= 0.0
+  if has_strength or recipe.is_still(flow) { none } else { :conductivity }
+}
+
+fn has_dead_sensor(recipe: Recipe, tick: Tick) -> Bool {
+  claim result == is_unchecked(recipe, tick)
+
+  tick.readings.any(row => dead_sensor(recipe, row) is not none)
+}
+
+// The unchecked seconds since the last clear flow or long break. Drains don't end the count, since
+// milk comes in bursts.
+data Count { seconds: Int = 0, last: Time = 0, sensors: List<Sensor> = [] }
+
+fn Count.has_lapsed(self, recipe: Recipe, now: Int) -> Bool { now - @last >= recipe.end_seconds }
+
+fn Count.is_ended_by(self, recipe: Recipe, tick: Tick) -> Bool {
+  @seconds > 0
+    and (@has_lapsed(recipe, tick.at - 1)
+      or (tick.is_clear(recipe) and not has_dead_sensor(recipe, tick)))
+}
+
+fn Count.add(edit self, recipe: Recipe, tick: Tick) {
+  if not has_dead_sensor(recipe, tick) { return }
+  (@seconds, @last) = (@seconds + 1, tick.at)
+  for row in tick.readings { @sensors.push_unique(dead_sensor(recipe, row) else continue) }
+}
+
+fn Count.is_complete(self, recipe: Recipe) -> Bool { @seconds >= recipe.settle_seconds }
+
+// Returns the sensors that were out in the first count that these seconds complete, if there is
+// one.
+pub fn dead_sensors(recipe: Recipe, ticks: [Tick]) -> List<Sensor> {
+  claim if has_unchecked_run(recipe, ticks) { not result.is_empty() }
+
+  var count = Count {}
+  for tick in ticks {
+    if count.is_ended_by(recipe, tick) { count = Count {} }
+    count.add(recipe, tick)
+    if count.is_complete(recipe) { return count.sensors }
+  }
+
+  []
 }
