@@ -338,6 +338,31 @@ test "a probe that's late for a milking makes no entry" {
   expect outline(log) == "0 passed, 4270 milking, 6130 passed: clean"
 }
 
+// It's at no wash's temperature, so nothing shows that it's flowing.
+const unmetered_milk = Reading { temperature: 34.0, flow: none, conductivity: 4.8 }
+
+test "a milking that a dead flow meter hides is a failed wash, from its 15th second" {
+  log = on_clean_line([spell(unmetered_milk, 1800)] + idle(600))
+  expect outline(log) == "0 passed, 4210 failed: not clean"
+  expect report_at(log, 1).blamed() == ["flow meter"]
+  expect day_of(log).history().entries[1].length == 1800
+  expect not day_of(on_clean_line([spell(unmetered_milk, 15)])).history().is_clean()
+
+  harmless =
+    each(spell(unmetered_milk, 14), spell(Reading { ..unmetered_milk, conductivity: 0.5 }, 1800))
+  expect outline(on_clean_line([harmless] + idle(each(0, 600)))) == "0 passed: clean"
+}
+
+test "on a line that isn't clean, a dead flow meter begins no wash and prolongs none" {
+  unseen = [spell(Reading { ..unmetered_milk, temperature: 30.0 }, 1800)]
+  (before, expected) = each(
+    (a_milking, "0 milking, 3720 passed: clean"),
+    (idle(0), "1920 passed: clean"),
+    (on_clean_line([spell(leak, 15)]), "0 passed, 4210 failed, 6145 passed: clean"),
+  )
+  expect outline(before + unseen + idle(120) + good_wash + idle(600)) == expected
+}
+
 // The example recipe, at four seconds a stage.
 fn brief_day() -> Recipe {
   var made = Recipe { ..all_day(), settle_seconds: 3, drain_seconds: 2, end_seconds: 8 }
