@@ -383,6 +383,7 @@ const liquids: List<Reading?> = [
   detergent,
   leak,
   blank_milk,
+  unmetered_milk,
 ]
 
 type Event = good_wash | rest | milking | run(liquid: u8, seconds: u8)
@@ -446,6 +447,10 @@ table Doubt       | reading: Reading?                            | is_unchecked:
   blank_milk      | blank_milk                                   | true
   blank_water     | blank_water                                  | true
   negative        | Reading { ..milk, conductivity: -999.0 }     | true
+  unmetered_milk  | unmetered_milk                               | true
+  unmetered_lye   | Reading { ..unmetered_milk, conductivity: 12.0 } | true
+  unmetered_water | Reading { ..cold_water, flow: none }         | false
+  both_out        | Reading { ..unmetered_milk, conductivity: none } | false
 }
 
 type Length = Int where 1 <= it <= 9

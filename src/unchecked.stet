@@ -7,7 +7,11 @@ import ./timeline { Time }
 
 pub spec fn is_unchecked(recipe: Recipe, tick: Tick) -> Bool {
   any row in tick.readings {
-    is_flowing(recipe, row) and (row.conductivity else -1.0) < 0.0
+    (is_flowing(recipe, row) and (row.conductivity else -1.0) < 0.0)
+      or (row.flow is none
+        and row.conductivity is some(strength)
+        and is_stronger_than_water(recipe, strength)
+        and recipe.stages[recipe.stages.size - 1].kind is :rinse)
   }
 }
 
