@@ -1,7 +1,18 @@
 # Notes
 
 ## Open questions
-None.
+The examples use examples/all-day.json.
+- **Should a flow of -999 be unchecked?** Assumed not, since it's a flow value, and a negative flow is
+  no flow. So a meter that fails that way hides a milking, and the line stays CLEAN.
+- **Is a conductivity of -999 "a value missing" where a milking cuts it off?** Assumed not, since it
+  rules milk out everywhere else. So 15 s of it ahead of a milking are a failed wash, and the milking is
+  marked, where a blank would make no entry.
+- **Do unchecked seconds that a milking cuts off still make a wash of the flush that they're in?**
+  Assumed so, since that's an entry without them. So 30 s of water, 60 s of blank milk and a milking
+  are a failed wash and a marked milking.
+- **Do seconds with no flow value keep the wash that they made going?** Assumed so, until clear flow
+  or a break of `end_seconds`, as they would at a wash's temperature. So a good wash two minutes after
+  such a milking is the same entry, which passes and names no sensor.
 
 ## Rules that must always hold
 1. A second counts toward a stage only if temperature, flow and strength all meet the recipe in
@@ -106,15 +117,16 @@ milking isn't a stage.
 - Flow is doubtful if it could be milk, but lacks a value or shares its second with a still row. It
   begins no wash after a milking, and makes no entry of one that a milking cuts off. Anywhere else it
   counts as flow, so that a dead probe can't keep a line clean.
-- With no flow value, only chemical at a wash's temperature is flow. But liquid like the first stage
-  gives such a wash its start.
+- With no flow value, only chemical at a wash's temperature is flow, or unchecked seconds that make a
+  wash. But liquid like the first stage gives such a wash its start, and so does a dribble.
 - A wash that passes is a wash, even if it's too brief for an entry or has no lasting chemical.
 - In a flush, chemical is what's too strong for the closing rinse or for every rinse, or is a wash's own
   liquid. It lasts as a leak does. A wash on a clean line shows as a flush until then.
 - A second is clear flow if it has flow with a strength, and none of its rows is chemical or unchecked.
   A break among unchecked seconds is the time from one to the next, whatever else flows in it.
 - A wash that only unchecked seconds made names the sensor from the start, and not just once it has
-  failed. If it has lasting chemical too, it has just the causes of any other wash.
+  failed. It names both if both were out among the seconds that were counted. If it has lasting chemical
+  too, it has just the causes of any other wash.
 - "After a milking" means that the entry before is one, however long ago. The opening flow is timed by
   the clock, stops at water like the rinse, and is no fault while it could still lead into that.
 - Flow is still a wash's opening if a dribble came first, which drained and was too brief to be a stage.

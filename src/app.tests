@@ -14,6 +14,8 @@ table Cells       | text: Str {
   no_temperature  | ",100,4.5"
   no_flow         | "70,,12"
   no_conductivity | "40,100,"
+  dead_probe      | "35,20,-999"
+  dead_meter      | "34,,4.8"
   too_few         | "40,100"
   open_quote      | "40,\"100,0.5"
   not_ascii       | "40°,100,0.5"

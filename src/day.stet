@@ -1,5 +1,5 @@
 // Follows a log that runs all day, a row at a time.
-import ./history { Entry, History, follow_each_other, share_nothing }
+import ./history { Entry, History, entries_with, follow_each_other, share_nothing }
 import ./parts { Splitter }
 import ./reading { Reading }
 import ./recipe { Milking, Recipe }
@@ -36,7 +36,7 @@ pub fn Day.add(edit self, at: Time, written: Str, reading: Reading) {
   }
 
   if replace(edit @latest, Tick { at, written, readings: [reading] }) is some(whole) {
-    @splitter.add(whole)
+    @splitter.add(whole, @settled)
   }
 
   while @splitter.take_settled() is some(part) {
@@ -51,23 +51,11 @@ pub fn Day.history(self, is_called_over: Bool = false) -> History {
 
   var splitter = copy @splitter
   latest = @latest else return History {}
-  splitter.add(latest)
-
-  var history = History {
-    entries: @settled,
+  splitter.add(latest, @settled)
+  splitter.stop_counting(latest.at, @settled)
+  History {
     early_milk: splitter.early_milk(),
     seconds_to_end: splitter.seconds_to_end(latest.at),
+    entries: entries_with(@splitter.recipe, @settled, splitter.into_parts(), is_called_over),
   }
-
-  parts = splitter.into_parts()
-  for index, part in parts {
-    invariant every entry in history.entries {
-      every later in index..parts.size { entry.is_before(parts[later].start) }
-    }
-
-    entry = Entry.of(@splitter.recipe, part, history.entries, is_called_over)
-    history.entries.push(Frozen.of(entry))
-  }
-
-  history
 }

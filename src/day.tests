@@ -353,6 +353,69 @@ test "a milking that a dead flow meter hides is a failed wash, from its 15th sec
   expect outline(on_clean_line([harmless] + idle(each(0, 600)))) == "0 passed: clean"
 }
 
+test "unchecked seconds make a wash from their first, or from the start of the flush they're in" {
+  (rest, expected) = each(
+    (599, "0 passed, 4210 failed: not clean"),
+    (600, "0 passed, 4210 flush, 4840 failed: not clean"),
+  )
+  burst = [spell(unmetered_milk, 5)] + idle(599)
+  log = on_clean_line([spell(cold_water, 30)] + idle(rest) + burst + burst + [spell(blank_milk, 5)])
+  expect outline(log + idle(600)) == expected
+  expect day_of(log).history().entries.last()?.kind is :wash(shown) and shown.blamed().size == 2
+}
+
+test "too few of them neither begin an entry nor join two" {
+  (water, blip) = ([spell(cold_water, 30)], idle(400) + [spell(unmetered_milk, 14)] + idle(400))
+  expect outline(on_clean_line(water + blip + water)) == "0 passed, 4210 flush, 5054 flush: clean"
+  expect outline(on_clean_line(blip + good_wash)) == "0 passed, 5024 passed: clean"
+  expect outline(on_clean_line(blip + a_milking)) == "0 passed, 5024 milking: not clean"
+  expect day_of(on_clean_line(water + blip)).history().entries[1].has_ended
+}
+
+test "they only count once the wash that passed has ended, and don't put that off" {
+  // A wash of rinses alone passes with no chemical.
+  rinsing = Recipe { ..all_day(), stages: all_day().stages[4..] }
+  (recipe, wash) = each((all_day(), good_wash), (rinsing, [spell(cold_water, 590)] + idle(20)))
+  twice = wash + idle(600) + wash
+  late = each(0, 570)
+  expect outline(twice + idle(late) + [spell(unmetered_milk, 594 - late)], recipe)
+    == "0 passed, 1210 passed: clean"
+  expect outline(twice + idle(late) + [spell(unmetered_milk, 595 - late)] + idle(600), recipe)
+    == "0 passed, 1210 passed, 2400 failed: not clean"
+}
+
+test "a milking only takes over the unchecked seconds that could have been milk" {
+  (run, expected) = each(
+    (unmetered_milk, "0 passed, 4270 milking: not clean"),
+    (blank_water, "0 passed, 4210 failed, 4270 marked milking: not clean"),
+    (
+      Reading { ..unmetered_milk, temperature: 55.0 },
+      "0 passed, 4210 failed, 4270 marked milking: not clean",
+    ),
+  )
+  expect outline(on_clean_line([spell(run, 60)] + a_milking)) == expected
+  expect outline(on_clean_line([spell(cold_water, 30), spell(run, 30)] + a_milking))
+    == "0 passed, 4210 failed, 4270 marked milking: not clean"
+}
+
+test "a second of milk doesn't hide the unchecked seconds that follow it" {
+  log = on_clean_line([spell(milk, 1), spell(unmetered_milk, 15)] + idle(600))
+  expect outline(log) == "0 passed, 4210 failed: not clean"
+}
+
+test "if a recipe ends with a wash, chemical may stand in the line with no flow value" {
+  recipe = Recipe { ..all_day(), stages: all_day().stages[..4] }
+  (run, expected) =
+    each((unmetered_milk, "0 passed: clean"), (blank_milk, "0 passed, 1145 failed: not clean"))
+  expect outline(good_wash[..8] + idle(600) + [spell(run, 1800)] + idle(600), recipe) == expected
+}
+
+test "rows that go back among unchecked seconds count against their wash, if they make one" {
+  (seconds, expected) = each((14, "0 failed"), (15, "0 passed, 4210 failed"))
+  log = on_clean_line([spell(unmetered_milk, seconds)] + idle(600))
+  expect going_back(log, [(4215, 15)]).outline() == "{expected}: not clean"
+}
+
 test "on a line that isn't clean, a dead flow meter begins no wash and prolongs none" {
   unseen = [spell(Reading { ..unmetered_milk, temperature: 30.0 }, 1800)]
   (before, expected) = each(

@@ -1,5 +1,5 @@
 // The entries of a log, and whether they leave the line clean.
-import ./parts { EarlyMilk, Part }
+import ./parts { EarlyMilk, Part, are_apart }
 import ./purge
 import ./recipe { Recipe }
 import ./report { Report }
@@ -21,6 +21,11 @@ pub data Entry {
 }
 
 pub fn Entry.has_passed(self) -> Bool { @kind is :wash(report) and report.verdict is :passed }
+
+// It would be no wash if its sensors had worked, and it hasn't passed.
+pub fn Entry.is_only_unchecked(self) -> Bool {
+  @rows is some(wash) and not wash.dead_sensors.is_empty() and not @has_passed()
+}
 
 // It's over by then, and none of the rows that its bars count is from then on.
 pub spec fn Entry.is_before(self, at: Int) -> Bool {
@@ -164,4 +169,32 @@ pub fn Entry.of(
   report = Report.of(rows, is_over)
   is_flush = may_be_flush and report.verdict is not :passed and rows.dead_sensors.is_empty()
   if is_flush { flush } else { Entry { ..flush, kind: :wash(report), rows } }
+}
+
+// Returns the entries `before`, and then one for each of the parts that follow them.
+pub fn entries_with(
+  recipe: Recipe,
+  before: [Frozen<Entry>],
+  parts: [Part],
+  is_called_over: Bool,
+) -> List<Frozen<Entry>> {
+  spec is_apart = share_nothing(before) and are_apart(parts) and every entry in before {
+    every part in parts { entry.is_before(part.start) }
+  }
+
+  claim if is_apart { share_nothing(result) }
+  claim if follow_each_other(before) { follow_each_other(result) }
+
+  var entries = copy before
+  for index, part in parts {
+    invariant if is_apart {
+      share_nothing(entries) and every entry in entries {
+        every later in index..parts.size { entry.is_before(parts[later].start) }
+      }
+    }
+
+    entries.push(Frozen.of(Entry.of(recipe, part, entries, is_called_over)))
+  }
+
+  entries
 }

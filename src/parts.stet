@@ -2,10 +2,15 @@
 //
 // Milk can't be told from slow acid until enough of it has come. So from a milk second on, seconds
 // are held back. They either go to a milking, or are let go in their order, as if there were none.
+//
+// Unchecked seconds wait in the same way, since with no flow value they're only flow once there are
+// enough of them, on a clean line.
+import ./history { Entry, entries_with }
 import ./recipe { Milking, Recipe }
 import ./report { Report }
 import ./ticks { Flow, Tick, wash_of }
 import ./timeline { Time }
+import ./unchecked { Count }
 
 // The seconds from `start` to `end` are this part's. Only a wash keeps their rows.
 pub data Part {
@@ -45,8 +50,16 @@ fn Part.is_entry(self, recipe: Recipe) -> Bool {
     and Report.of(wash_of(recipe, @ticks)).verdict is :passed
 }
 
+data Held { tick: Tick, flow: Flow }
+
 // The parts that have ended, oldest first, and the one that's under way.
-type Parts { ended: List<Part> = [], open: Part? = none }
+type Parts {
+  ended: List<Part> = [],
+  open: Part? = none,
+  count: Count = Count {},    // Once it's complete, its seconds keep their wash going.
+  waiting: List<Held> = [],   // Until then, these are the seconds from its first on.
+  may_be_clean: Bool = true,  // If it's false, nothing is counted until a part has ended.
+}
   claim are_apart(@ended)
   claim if @open is some(part) {
     part.is_within_bounds() and every earlier in @ended { earlier.end < part.start }
@@ -72,6 +85,7 @@ fn Parts.close(edit self, recipe: Recipe, has_ended: Bool = true) {
   }
 
   part = @open.take() else return
+  @may_be_clean = true
   if part.is_entry(recipe) {
     @ended.push(Part { ..part, has_ended })
   } else {
@@ -87,18 +101,57 @@ fn Parts.count_refused(edit self, count: Size) {
   }
 }
 
-// No flow has come up to `now`, apart from what's been given.
-fn Parts.wait_until(edit self, recipe: Recipe, now: Int) {
+fn Parts.close_if_rested(edit self, recipe: Recipe, now: Int) {
   if @open is some(part) and now - part.last_flow >= recipe.end_seconds { @close(recipe) }
 }
 
-// Takes a second that's in no milking.
-fn Parts.add_loose(edit self, recipe: Recipe, take tick: Tick, flow: Flow) {
-  proved require @are_before(tick.at)
-  claim @are_before(tick.at + 1) and @keep_first(old self)
+// No flow has come up to `now`, apart from what's been given.
+fn Parts.wait_until(edit self, recipe: Recipe, now: Int) {
+  if @count.has_lapsed(recipe, now) { @stop_counting(recipe) }
+  if @waiting.is_empty() { @close_if_rested(recipe, now) }
+}
 
-  @wait_until(recipe, tick.at - 1)
-  has_flow = tick.has_flow(recipe)
+// Takes a second that's in no milking. `before` has the entries that came before these parts.
+fn Parts.add_loose(edit self, recipe: Recipe, take held: Held, before: [Frozen<Entry>]) {
+  if @count.is_ended_by(recipe, held.tick) { @stop_counting(recipe) }
+  @count_or_place(recipe, held)
+  if @waiting.is_empty() or not @count.is_complete(recipe) { return }
+
+  var counted = copy self
+  counted.place_waiting(recipe)
+  entries = entries_with(recipe, before, (copy counted).as_they_stand(recipe), false)
+  if entries.last() is some(newest) and newest.is_only_unchecked() {
+    self = counted
+    @may_be_clean = false
+    return
+  }
+
+  // The line wasn't clean, or they began in a wash. Any that came after its end are counted again.
+  (@count, @may_be_clean) = (Count {}, false)
+  for earlier in take replace(edit @waiting, []) { @count_or_place(recipe, earlier) }
+}
+
+fn Parts.count_or_place(edit self, recipe: Recipe, take held: Held) {
+  if @waiting.is_empty() { @close_if_rested(recipe, held.tick.at - 1) }
+  was_complete = @count.is_complete(recipe)
+  if @may_be_clean or was_complete { @count.add(recipe, held.tick) }
+  if @count.seconds > 0 and not was_complete { @waiting.push(held) } else { @place(recipe, held) }
+}
+
+fn Parts.stop_counting(edit self, recipe: Recipe) {
+  @count = Count {}
+  @place_waiting(recipe)
+}
+
+fn Parts.place_waiting(edit self, recipe: Recipe) {
+  for held in take replace(edit @waiting, []) { @place(recipe, held) }
+}
+
+// Gives a second to the wash that's under way, or that it begins.
+fn Parts.place(edit self, recipe: Recipe, take held: Held) {
+  Held { tick, flow } = take held
+  @close_if_rested(recipe, tick.at - 1)
+  has_flow = tick.has_flow(recipe) or (flow is :unmetered(_) and @count.is_complete(recipe))
   if @open is none {
     is_stray_milk = flow is :doubtful and @ended.last()?.is_milking == true
     if not is_stray_milk and (has_flow or tick.may_be_first_stage(recipe)) {
@@ -110,7 +163,11 @@ fn Parts.add_loose(edit self, recipe: Recipe, take tick: Tick, flow: Flow) {
   edit wash = @open else return
   if has_flow {
     wash.last_flow = tick.at
-    if flow is :doubtful { wash.doubtful_seconds += 1 } else { wash.flow_seconds += 1 }
+    if flow is :doubtful | :unmetered(true) {
+      wash.doubtful_seconds += 1
+    } else {
+      wash.flow_seconds += 1
+    }
   }
 
   wash.end = tick.at
@@ -123,6 +180,8 @@ fn Parts.add_milk(edit self, recipe: Recipe, tick: Tick) {
   claim @are_before(tick.at + 1) and @keep_first(old self)
 
   if not @is_milking() {
+    @stop_counting(recipe)
+
     // What could have been milk was this milking's, as far as anyone can tell.
     if edit @open is some(wash) { wash.doubtful_seconds = 0 }
     @close(recipe)
@@ -134,7 +193,12 @@ fn Parts.add_milk(edit self, recipe: Recipe, tick: Tick) {
   (milking.last_flow, milking.end) = (tick.at, tick.at)
 }
 
-data Held { tick: Tick, flow: Flow }
+// Returns the parts, with any that's under way.
+fn Parts.as_they_stand(take self, recipe: Recipe) -> List<Part> {
+  var parts = self
+  parts.close(recipe, has_ended: false)
+  parts.ended
+}
 
 pub type Splitter {
   pub readonly recipe: Recipe,
@@ -169,14 +233,14 @@ pub fn Splitter.new(take recipe: Recipe, take milking: Milking) -> Splitter {
   Splitter { recipe, milking }
 }
 
-// Takes the next second, with all its rows.
-pub fn Splitter.add(edit self, take tick: Tick) {
+// Takes the next second, with all its rows. `before` has the entries of the parts that were taken.
+pub fn Splitter.add(edit self, take tick: Tick, before: [Frozen<Entry>]) {
   proved require @is_before(tick.at)
   claim @is_before(tick.at + 1)
   claim if (old self).first_start() is some(start) { @first_start() == start }
 
   (at, flow) = (tick.at, tick.flow(@recipe, @milking))
-  @wait_until(at - 1)
+  @wait_until(at - 1, before)
   if flow is :milk { (@last_milk, @held_milk) = (at, @held_milk + 1) }
   if flow is :other { @held_other += 1 }
   @held.push_back(Held { tick, flow })
@@ -194,11 +258,11 @@ pub fn Splitter.add(edit self, take tick: Tick) {
   }
 
   if @parts.is_milking() and @held_other >= @recipe.settle_seconds { @parts.close(@recipe) }
-  @wait_until(at)
+  @wait_until(at, before)
 }
 
 // Lets go of the seconds that can't be in a milking, now that the log is known up to `now`.
-fn Splitter.wait_until(edit self, now: Int) {
+fn Splitter.wait_until(edit self, now: Int, before: [Frozen<Entry>]) {
   claim if (old self).is_before(now + 1) { @is_before(now + 1) }
   claim @parts.keep_first(old @parts)
 
@@ -213,13 +277,20 @@ fn Splitter.wait_until(edit self, now: Int) {
       first.flow is :milk and @held_other < @recipe.settle_seconds and not has_milk_stopped
     if may_start { break }
 
-    Held { tick, flow } = @held.pop_front() else panic("there's a first")
-    if flow is :milk { @held_milk -= 1 }
-    if flow is :other { @held_other -= 1 }
-    @parts.add_loose(@recipe, tick, flow)
+    held = @held.pop_front() else panic("there's a first")
+    if held.flow is :milk { @held_milk -= 1 }
+    if held.flow is :other { @held_other -= 1 }
+    @parts.add_loose(@recipe, held, before)
   }
 
   @parts.wait_until(@recipe, if @held.first() is some(first) { first.tick.at - 1 } else { now })
+}
+
+// Lets go of the seconds that wait for a count, as if no more unchecked ones could come after
+// `now`.
+pub fn Splitter.stop_counting(edit self, now: Time, before: [Frozen<Entry>]) {
+  @parts.stop_counting(@recipe)
+  @wait_until(now, before)
 }
 
 // Removes the oldest part, once another has ended after it.
@@ -267,6 +338,5 @@ pub fn Splitter.into_parts(take self) -> List<Part> {
     parts.count_refused(@held.map(held => held.tick.refused).sum())
   }
 
-  parts.close(@recipe, has_ended: false)
-  parts.ended
+  parts.as_they_stand(@recipe)
 }

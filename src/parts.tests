@@ -6,7 +6,8 @@ import ./samples {
 
 fn split(log: [Tick], recipe: Recipe = all_day()) -> Splitter {
   var splitter = Splitter.new(recipe, recipe.milking else panic("it runs all day"))
-  for tick in log { splitter.add(tick) }
+  for tick in log { splitter.add(tick, []) }
+  splitter.stop_counting(log.last()?.at else 0, [])
   splitter
 }
 

@@ -99,6 +99,13 @@ pub fn Milking.is_met_by(self, reading: Reading) -> Bool {
     and @conductivity.has(reading.conductivity)
 }
 
+// One of the values that it has rules milk out.
+pub fn Milking.excludes(self, reading: Reading) -> Bool {
+  @temperature.excludes(reading.temperature)
+    or @flow.excludes(reading.flow)
+    or @conductivity.excludes(reading.conductivity)
+}
+
 pub data Recipe is Json {
   name: Name,
   stages: Stages,

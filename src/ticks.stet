@@ -3,6 +3,7 @@ import ./reading { Reading }
 import ./recipe { Milking, Recipe, fits, is_milk, is_stronger_than_water }
 import ./signs
 import ./timeline { Time }
+import ./unchecked { is_unmetered }
 import ./wash { Wash }
 
 pub data Tick {
@@ -14,8 +15,9 @@ pub data Tick {
 
 pub type Flow =
   | milk
-  | other     // One of its values rules milk out.
+  | other  // One of its values rules milk out.
   | doubtful  // It could be milk, but it lacks a value or shares its second with a still row.
+  | unmetered(could_be_milk: Bool)  // It shows no flow, but is unchecked for want of a flow value.
   | unseen
 
 pub fn Tick.has_flow(self, recipe: Recipe) -> Bool {
@@ -26,14 +28,12 @@ pub fn Tick.flow(self, recipe: Recipe, milking: Milking) -> Flow {
   claim (result is :milk) == every row in @readings { is_milk(row, milking) }
 
   if @readings.all(row => milking.is_met_by(row)) { return :milk }
-  if not @has_flow(recipe) { return :unseen }
-  is_other = @readings.any(row => {
-    signs.shows_flow(recipe, row)
-      and (milking.temperature.excludes(row.temperature)
-        or milking.flow.excludes(row.flow)
-        or milking.conductivity.excludes(row.conductivity))
-  })
+  if not @has_flow(recipe) {
+    if not @readings.any(row => is_unmetered(recipe, row)) { return :unseen }
+    return :unmetered(not @readings.any(row => is_unmetered(recipe, row) and milking.excludes(row)))
+  }
 
+  is_other = @readings.any(row => signs.shows_flow(recipe, row) and milking.excludes(row))
   if is_other { :other } else { :doubtful }
 }
 

@@ -48,11 +48,19 @@ pub spec fn has_unchecked_run(recipe: Recipe, ticks: [Tick]) -> Bool {
   }
 }
 
+// A recipe that ends with a wash may leave chemical standing in the line.
+pub fn is_unmetered(recipe: Recipe, row: Reading) -> Bool {
+  row.flow is none
+    and recipe.stages[recipe.stages.size - 1].kind is :rinse
+    and row.conductivity is some(strength)
+    and recipe.is_chemical(strength)
+}
+
 // Returns the sensor that left this row unchecked, if one did.
 fn dead_sensor(recipe: Recipe, row: Reading) -> Sensor? {
-  flow = try row.flow
+  if is_unmetered(recipe, row) { return :flow }
   has_strength = row.conductivity is some(strength) and strength >= 0.0
-  if has_strength or recipe.is_still(flow) { none } else { :conductivity }
+  if has_strength or recipe.is_still(try row.flow) { none } else { :conductivity }
 }
 
 fn has_dead_sensor(recipe: Recipe, tick: Tick) -> Bool {
@@ -63,23 +71,24 @@ fn has_dead_sensor(recipe: Recipe, tick: Tick) -> Bool {
 
 // The unchecked seconds since the last clear flow or long break. Drains don't end the count, since
 // milk comes in bursts.
-data Count { seconds: Int = 0, last: Time = 0, sensors: List<Sensor> = [] }
+pub data Count { seconds: Int = 0, last: Time = 0, sensors: List<Sensor> = [] }
 
-fn Count.has_lapsed(self, recipe: Recipe, now: Int) -> Bool { now - @last >= recipe.end_seconds }
-
-fn Count.is_ended_by(self, recipe: Recipe, tick: Tick) -> Bool {
-  @seconds > 0
-    and (@has_lapsed(recipe, tick.at - 1)
-      or (tick.is_clear(recipe) and not has_dead_sensor(recipe, tick)))
+pub fn Count.has_lapsed(self, recipe: Recipe, now: Int) -> Bool {
+  @seconds > 0 and now - @last >= recipe.end_seconds
 }
 
-fn Count.add(edit self, recipe: Recipe, tick: Tick) {
+pub fn Count.is_ended_by(self, recipe: Recipe, tick: Tick) -> Bool {
+  @has_lapsed(recipe, tick.at - 1)
+    or (@seconds > 0 and tick.is_clear(recipe) and not has_dead_sensor(recipe, tick))
+}
+
+pub fn Count.add(edit self, recipe: Recipe, tick: Tick) {
   if not has_dead_sensor(recipe, tick) { return }
   (@seconds, @last) = (@seconds + 1, tick.at)
   for row in tick.readings { @sensors.push_unique(dead_sensor(recipe, row) else continue) }
 }
 
-fn Count.is_complete(self, recipe: Recipe) -> Bool { @seconds >= recipe.settle_seconds }
+pub fn Count.is_complete(self, recipe: Recipe) -> Bool { @seconds >= recipe.settle_seconds }
 
 // Returns the sensors that were out in the first count that these seconds complete, if there is
 // one.

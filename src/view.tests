@@ -1,8 +1,9 @@
 // A Session runs the view with no terminal.
+import ./reading { Reading }
 import ./recipe { Recipe }
 import ./samples {
   Spell, a_milking, all_day, by_the_book, cold_water, detergent, good_wash, hot_water, idle, log_of,
-  milk, parlor, pumped, replacing, spell, still, warm_water,
+  milk, on_clean_line, parlor, pumped, replacing, spell, still, warm_water,
 }
 
 const midway: List<Spell> = [spell(warm_water, 60), spell(detergent, 120)]
@@ -183,6 +184,23 @@ test "milk that's still too brief may be a milking, with no failure and no clean
   text = day_screen(good_wash + [spell(milk, 100)])
   expect text.contains("This may be a milking: 1:40 / 5:00 of milk since 610.")
   expect says_not_clean(text) and not text.contains(each("FAILED", "CANNOT PASS", "✗"))
+}
+
+test "a dead sensor is named as soon as it has ended a clean line, and stays in the history" {
+  (run, name) = each(
+    (Reading { ..milk, conductivity: none }, "conductivity probe"),
+    (Reading { ..milk, temperature: 34.0, flow: none }, "flow meter"),
+  )
+  var panel = watching(on_clean_line([spell(run, 14)]), all_day())
+  expect says_clean(panel.screen())
+  panel.receive(log_of(on_clean_line([spell(run, 15)])))
+  expect says_not_clean(panel.screen()) and panel.screen().contains("Sensor: check the {name}.")
+
+  // It's the same as for a panel that's opened afterward.
+  log = on_clean_line([spell(run, 15)] + idle(600) + good_wash)
+  panel.receive(log_of(log))
+  expect panel.history == watching(log, all_day()).history
+  expect says_clean(panel.screen()) and panel.screen("h").contains("Sensor: check the {name}.")
 }
 
 test "e ends just the wash that's under way" {
