@@ -15,9 +15,9 @@ pub table Problem  | message: Str {
 
 // Each line is read by itself, so that a stray quote can't swallow the lines after it.
 fn cells_of(line: [u8]) -> List<Text> {
-  parsed = csv.rows(line.utf8_lossy(), ',') catch _ { fail Problem.not_csv }
-  [cells] = parsed else fail Problem.not_csv
-  cells
+  var parsed = csv.rows(line.utf8_lossy(), ',') catch _ { fail Problem.not_csv }
+  if parsed.size != 1 { fail Problem.not_csv }
+  parsed.remove(0)
 }
 
 pub type Columns { count: Size, at: Size, temperature: Size, flow: Size, conductivity: Size }
