@@ -52,6 +52,12 @@ fn Part.is_entry(self, recipe: Recipe) -> Bool {
 
 data Held { tick: Tick, flow: Flow }
 
+spec fn are_in_order(held: [Held]) -> Bool {
+  every later in 0..held.size {
+    every earlier in 0..later { held[earlier].tick.at < held[later].tick.at }
+  }
+}
+
 // The parts that have ended, oldest first, and the one that's under way.
 type Parts {
   ended: List<Part> = [],
@@ -64,9 +70,15 @@ type Parts {
   claim if @open is some(part) {
     part.is_within_bounds() and every earlier in @ended { earlier.end < part.start }
   }
+  claim are_in_order(@waiting)
+    and every held in @waiting { end_before(@ended, @open, held.tick.at) }
+
+spec fn end_before(ended: [Part], open: Part?, at: Int) -> Bool {
+  (every part in ended { part.end < at }) and if open is some(part) { part.end < at }
+}
 
 spec fn Parts.are_before(self, at: Int) -> Bool {
-  (every part in @ended { part.end < at }) and if @open is some(part) { part.end < at }
+  end_before(@ended, @open, at) and every held in @waiting { held.tick.at < at }
 }
 
 spec fn Parts.keep_first(self, earlier: Parts) -> Bool {
@@ -107,12 +119,21 @@ fn Parts.close_if_rested(edit self, recipe: Recipe, now: Int) {
 
 // No flow has come up to `now`, apart from what's been given.
 fn Parts.wait_until(edit self, recipe: Recipe, now: Int) {
+  claim @keep_first(old self)
+  claim every at: Int {
+    if (old self).are_before(at) { @are_before(at) }
+  }
+
   if @count.has_lapsed(recipe, now) { @stop_counting(recipe) }
   if @waiting.is_empty() { @close_if_rested(recipe, now) }
 }
 
 // Takes a second that's in no milking. `before` has the entries that came before these parts.
 fn Parts.add_loose(edit self, recipe: Recipe, take held: Held, before: [Frozen<Entry>]) {
+  proved require @are_before(held.tick.at)
+  claim @are_before(held.tick.at + 1) and @keep_first(old self)
+
+  spec at = held.tick.at
   if @count.is_ended_by(recipe, held.tick) { @stop_counting(recipe) }
   @count_or_place(recipe, held)
   if @waiting.is_empty() or not @count.is_complete(recipe) { return }
@@ -128,14 +149,23 @@ fn Parts.add_loose(edit self, recipe: Recipe, take held: Held, before: [Frozen<E
 
   // The line wasn't clean, or they began in a wash. Any that came after its end are counted again.
   (@count, @may_be_clean) = (Count {}, false)
-  for earlier in take replace(edit @waiting, []) { @count_or_place(recipe, earlier) }
+  again = replace(edit @waiting, [])
+  for index, earlier in again {
+    invariant are_in_turn(self, again[index..]) and @are_before(at + 1) and @keep_first(old self)
+
+    @count_or_place(recipe, earlier)
+  }
 }
 
 fn Parts.count_or_place(edit self, recipe: Recipe, take held: Held) {
+  proved require @are_before(held.tick.at)
+  claim @are_before(held.tick.at + 1) and @keep_first(old self)
+
   if @waiting.is_empty() { @close_if_rested(recipe, held.tick.at - 1) }
   was_complete = @count.is_complete(recipe)
   if @may_be_clean or was_complete { @count.add(recipe, held.tick) }
-  if @count.seconds > 0 and not was_complete { @waiting.push(held) } else { @place(recipe, held) }
+  is_decided = @waiting.is_empty() and (@count.seconds == 0 or was_complete)
+  if is_decided { @place(recipe, held) } else { @waiting.push(held) }
 }
 
 fn Parts.stop_counting(edit self, recipe: Recipe) {
@@ -144,11 +174,27 @@ fn Parts.stop_counting(edit self, recipe: Recipe) {
 }
 
 fn Parts.place_waiting(edit self, recipe: Recipe) {
-  for held in take replace(edit @waiting, []) { @place(recipe, held) }
+  claim @waiting.is_empty() and @keep_first(old self)
+  claim every at: Int {
+    if (old self).are_before(at) { @are_before(at) }
+  }
+
+  waited = replace(edit @waiting, [])
+  for index, held in waited {
+    invariant are_in_turn(self, waited[index..]) and @waiting.is_empty() and @keep_first(old self)
+    invariant every at: Int {
+      if (old self).are_before(at) { @are_before(at) }
+    }
+
+    @place(recipe, held)
+  }
 }
 
 // Gives a second to the wash that's under way, or that it begins.
 fn Parts.place(edit self, recipe: Recipe, take held: Held) {
+  proved require @waiting.is_empty() and @are_before(held.tick.at)
+  claim @waiting.is_empty() and @are_before(held.tick.at + 1) and @keep_first(old self)
+
   Held { tick, flow } = take held
   @close_if_rested(recipe, tick.at - 1)
   has_flow = tick.has_flow(recipe) or (flow is :unmetered(_) and @count.is_complete(recipe))
@@ -179,9 +225,8 @@ fn Parts.add_milk(edit self, recipe: Recipe, tick: Tick) {
   proved require @are_before(tick.at)
   claim @are_before(tick.at + 1) and @keep_first(old self)
 
+  @stop_counting(recipe)
   if not @is_milking() {
-    @stop_counting(recipe)
-
     // What could have been milk was this milking's, as far as anyone can tell.
     if edit @open is some(wash) { wash.doubtful_seconds = 0 }
     @close(recipe)
@@ -216,10 +261,7 @@ pub type Splitter {
 
 // The held seconds are in order, after all those that have been given to a part.
 spec fn are_in_turn(parts: Parts, held: [Held]) -> Bool {
-  every later in 0..held.size {
-    parts.are_before(held[later].tick.at)
-      and every earlier in 0..later { held[earlier].tick.at < held[later].tick.at }
-  }
+  are_in_order(held) and every one in held { parts.are_before(one.tick.at) }
 }
 
 pub spec fn Splitter.is_before(self, at: Int) -> Bool {
@@ -289,6 +331,8 @@ fn Splitter.wait_until(edit self, now: Int, before: [Frozen<Entry>]) {
 // Lets go of the seconds that wait for a count, as if no more unchecked ones could come after
 // `now`.
 pub fn Splitter.stop_counting(edit self, now: Time, before: [Frozen<Entry>]) {
+  claim if (old self).first_start() is some(start) { @first_start() == start }
+
   @parts.stop_counting(@recipe)
   @wait_until(now, before)
 }

@@ -23,27 +23,28 @@ spec fn shows_water(recipe: Recipe, tick: Tick) -> Bool {
   }
 }
 
-// From `start` to `end`, no other second shows water, and no unchecked second is followed by a
-// break of `end_seconds` before the next.
+// From `start` to `end`, no other second shows water, and each is within `end_seconds` of the last
+// unchecked one.
 spec fn is_run(recipe: Recipe, ticks: [Tick], start: Int, end: Int) -> Bool {
   0 <= start <= end <= ticks.size and every later in start..end {
-    if is_unchecked(recipe, ticks[later]) {
-      every earlier in start..later {
+    (is_unchecked(recipe, ticks[later]) or not shows_water(recipe, ticks[later]))
+      and every earlier in start..later {
         ticks[later].at - ticks[earlier].at <= recipe.end_seconds
           or not is_unchecked(recipe, ticks[earlier])
           or any between in earlier + 1..later { is_unchecked(recipe, ticks[between]) }
       }
-    } else {
-      not shows_water(recipe, ticks[later])
-    }
   }
+}
+
+spec fn unchecked_seconds(recipe: Recipe, ticks: [Tick]) -> Int {
+  ticks.count(tick => is_unchecked(recipe, tick))
 }
 
 pub spec fn has_unchecked_run(recipe: Recipe, ticks: [Tick]) -> Bool {
   any end in 0..=ticks.size {
     any start in 0..end {
       is_run(recipe, ticks, start, end)
-        and ticks[start..end].count(tick => is_unchecked(recipe, tick)) >= recipe.settle_seconds
+        and unchecked_seconds(recipe, ticks[start..end]) >= recipe.settle_seconds
     }
   }
 }
@@ -78,14 +79,31 @@ pub fn Count.has_lapsed(self, recipe: Recipe, now: Int) -> Bool {
 }
 
 pub fn Count.is_ended_by(self, recipe: Recipe, tick: Tick) -> Bool {
+  claim if result {
+    @seconds > 0
+      and (tick.at - @last > recipe.end_seconds
+        or (shows_water(recipe, tick) and not is_unchecked(recipe, tick)))
+  }
+
   @has_lapsed(recipe, tick.at - 1)
     or (@seconds > 0 and tick.is_clear(recipe) and not has_dead_sensor(recipe, tick))
 }
 
 pub fn Count.add(edit self, recipe: Recipe, tick: Tick) {
+  claim if is_unchecked(recipe, tick) {
+    @seconds == old @seconds + 1 and @last == tick.at and not @sensors.is_empty()
+  } else {
+    identical(self, old self)
+  }
+
   if not has_dead_sensor(recipe, tick) { return }
   (@seconds, @last) = (@seconds + 1, tick.at)
-  for row in tick.readings { @sensors.push_unique(dead_sensor(recipe, row) else continue) }
+  for index, row in tick.readings {
+    invariant not @sensors.is_empty()
+      or every earlier in 0..index { dead_sensor(recipe, tick.readings[earlier]) is none }
+
+    @sensors.push_unique(dead_sensor(recipe, row) else continue)
+  }
 }
 
 pub fn Count.is_complete(self, recipe: Recipe) -> Bool { @seconds >= recipe.settle_seconds }
@@ -96,10 +114,46 @@ pub fn dead_sensors(recipe: Recipe, ticks: [Tick]) -> List<Sensor> {
   claim if has_unchecked_run(recipe, ticks) { not result.is_empty() }
 
   var count = Count {}
-  for tick in ticks {
-    if count.is_ended_by(recipe, tick) { count = Count {} }
+  spec var last = 0
+  for position, tick in ticks {
+    invariant 0 <= count.seconds < recipe.settle_seconds
+    invariant if count.seconds > 0 {
+      0 <= last < position
+        and ticks[last].at == count.last
+        and is_unchecked(recipe, ticks[last])
+        and every later in last + 1..position { not is_unchecked(recipe, ticks[later]) }
+    }
+
+    invariant every start in 0..=position {
+      if is_run(recipe, ticks, start, position) {
+        unchecked_seconds(recipe, ticks[start..position]) <= count.seconds
+      }
+    }
+
+    invariant every end in 0..=position {
+      every start in 0..end {
+        if is_run(recipe, ticks, start, end) {
+          unchecked_seconds(recipe, ticks[start..end]) < recipe.settle_seconds
+        }
+      }
+    }
+
+    prove every start in 0..=position {
+      if is_run(recipe, ticks, start, position + 1) { is_run(recipe, ticks, start, position) }
+    }
+
+    if count.is_ended_by(recipe, tick) {
+      prove every start in 0..=last { not is_run(recipe, ticks, start, position + 1) }
+      prove every start in last + 1..=position {
+        unchecked_seconds(recipe, ticks[start..position]) == 0
+      }
+
+      count = Count {}
+    }
+
     count.add(recipe, tick)
     if count.is_complete(recipe) { return count.sensors }
+    spec last = if is_unchecked(recipe, tick) { position } else { last }
   }
 
   []
