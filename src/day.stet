@@ -3,8 +3,8 @@ import ./history { Entry, History, entries_with, follow_each_other, share_nothin
 import ./parts { Splitter }
 import ./reading { Reading }
 import ./recipe { Milking, Recipe }
-import ./ticks { Tick }
-import ./timeline { Time }
+import ./ticks { Tick, seconds_of }
+import ./timeline { Second, Time, adds_row, has_same_rows, is_backward }
 import ./wash { Backward }
 
 pub type Day {
@@ -17,14 +17,33 @@ pub type Day {
     @splitter.first_start() is some(next) and entry.is_before(next)
   }
   claim @splitter.is_before(@latest?.at else 0)
+  claim @latest is not none or @splitter.ticks().size == 0
+
+spec fn Day.ticks(self) -> [Tick] {
+  @splitter.ticks() + if @latest is some(latest) { [latest] } else { [] }
+}
+
+// Every row that has been recorded, though only a wash keeps its own.
+pub spec fn Day.seconds(self) -> [Second] { seconds_of(@ticks()) }
 
 pub fn Day.new(take recipe: Recipe, take milking: Milking) -> Day {
+  claim result.seconds().size == 0
+
   Day { splitter: Splitter.new(recipe, milking) }
 }
 
-pub fn Day.last_time(self) -> Time? { @latest?.at }
+pub fn Day.last_time(self) -> Time? {
+  claim result == @seconds().last()?.at
+
+  @latest?.at
+}
 
 pub fn Day.add(edit self, at: Time, written: Str, reading: Reading) {
+  // Only a row that goes back in time is left out, and any other is kept as it came.
+  claim fails == is_backward((old self).seconds(), at)
+  claim if fails { identical(@seconds(), (old self).seconds()) }
+  claim if succeeds { adds_row((old self).seconds(), @seconds(), at, reading) }
+
   if edit @latest is some(latest) and at <= latest.at {
     if at < latest.at {
       latest.refused += 1
@@ -39,7 +58,10 @@ pub fn Day.add(edit self, at: Time, written: Str, reading: Reading) {
     @splitter.add(whole, @settled)
   }
 
+  spec given = @splitter.ticks()
   while @splitter.take_settled() is some(part) {
+    invariant identical(@splitter.ticks(), given)
+
     @settled.push(Frozen.of(Entry.of(@splitter.recipe, part, @settled, false)))
   }
 }

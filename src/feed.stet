@@ -35,16 +35,27 @@ fn last_time(wash: Wash, day: Day?) -> Time? {
   if day is some(all_day) { all_day.last_time() } else { wash.timeline.seconds.last()?.at }
 }
 
+// Every row that has been recorded.
+spec fn Feed.seconds(self) -> [Second] {
+  if @day is some(day) { day.seconds() } else { @wash.timeline.seconds }
+}
+
 spec fn is_jump(recipe: Recipe, seconds: [Second], at: Time) -> Bool {
   seconds.last() is some(last) and at > last.at + recipe.settle_seconds
 }
 
 pub fn Feed.new(take recipe: Recipe) -> Feed {
+  claim result.seconds().size == 0
+
   Feed { day: recipe.milking.map(milking => Day.new(recipe, milking)), wash: Wash.new(recipe) }
 }
 
 // The latest second that's been recorded.
-pub fn Feed.last_time(self) -> Time? { last_time(@wash, @day) }
+pub fn Feed.last_time(self) -> Time? {
+  claim result == @seconds().last()?.at
+
+  last_time(@wash, @day)
+}
 
 // `is_called_over` ends a wash that's under way, for a reason that isn't in the log.
 pub fn Feed.history(self, is_called_over: Bool = false) -> History {
@@ -135,10 +146,10 @@ pub fn Feed.extend(edit self, more: [u8]) {
   @has_unfinished_line = not rest.is_empty()
 }
 
-// A waiting jump has reached the wash unchanged, unless this row came back from it. So has this
+// A waiting jump has been recorded unchanged, unless this row came back from it. So has this
 // row, unless it goes back in time, or is a jump and now waits.
 spec fn Feed.has_taken(self, earlier: Feed, at: Time, reading: Reading) -> Bool {
-  (before, after) = (earlier.wash.timeline.seconds, @wash.timeline.seconds)
+  (before, after) = (earlier.seconds(), @seconds())
   kept = if earlier.jump is some(jump) and (is_backward(before, at) or at >= jump.row.at) {
     before + [Second { at: jump.row.at, readings: [jump.row.reading], stage: none }]
   } else {
@@ -163,7 +174,7 @@ fn Feed.add_line(edit self, line: [u8]) {
   claim if old @columns is some(columns)
       and not line.trim().is_empty()
       and columns.parse(line.trim()) returns row {
-    @day is not none or @has_taken(old self, row.at, row.reading)
+    @has_taken(old self, row.at, row.reading)
   } else {
     identical(@wash.timeline, old @wash.timeline)
       and identical(@day, old @day)
@@ -196,6 +207,8 @@ fn Feed.read_line(edit self, line: [u8]) {
 }
 
 fn Feed.add_row(edit self, take row: Row) {
+  claim @has_taken(old self, (old row).at, (old row).reading)
+
   if @jump.take() is some(jump) {
     if @last_time() is some(last) and last <= row.at < jump.row.at {
       @ignore(BadLine { number: jump.line_number, problem: :jumps_ahead })
@@ -213,6 +226,11 @@ fn Feed.add_row(edit self, take row: Row) {
 
 fn Feed.record(edit self, row: Row) {
   proved require @jump is none
+  claim fails == is_backward((old self).seconds(), row.at)
+  claim if fails { identical(@seconds(), (old self).seconds()) }
+  claim if succeeds {
+    adds_row((old self).seconds(), @seconds(), row.at, row.reading)
+  }
 
   if @first_time.is_empty() { @first_time = row.written }
   if edit @day is some(day) {

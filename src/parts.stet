@@ -52,10 +52,20 @@ fn Part.is_entry(self, recipe: Recipe) -> Bool {
 
 data Held { tick: Tick, flow: Flow }
 
+spec fn ticks_in(held: [Held]) -> [Tick] { held.map(one => one.tick) }
+
 spec fn are_in_order(held: [Held]) -> Bool {
   every later in 0..held.size {
     every earlier in 0..later { held[earlier].tick.at < held[later].tick.at }
   }
+}
+
+// Every second that has gone to a part, or been passed over as idle. Only proofs have them, so they
+// make no difference to `==`.
+type Placed { ticks: ProofOnly<List<Tick>> = proof_only([]) }
+
+Placed is Equal {
+  fn equals(self, _other: Placed) -> Bool { true }
 }
 
 // The parts that have ended, oldest first, and the one that's under way.
@@ -65,6 +75,7 @@ type Parts {
   count: Count = Count {},    // Once it's complete, its seconds keep their wash going.
   waiting: List<Held> = [],   // Until then, these are the seconds from its first on.
   may_be_clean: Bool = true,  // If it's false, nothing is counted until a part has ended.
+  placed: Placed = Placed {},
 }
   claim are_apart(@ended)
   claim if @open is some(part) {
@@ -80,6 +91,8 @@ spec fn end_before(ended: [Part], open: Part?, at: Int) -> Bool {
 spec fn Parts.are_before(self, at: Int) -> Bool {
   end_before(@ended, @open, at) and every held in @waiting { held.tick.at < at }
 }
+
+spec fn Parts.ticks(self) -> [Tick] { @placed.ticks + ticks_in(@waiting) }
 
 spec fn Parts.keep_first(self, earlier: Parts) -> Bool {
   if earlier.ended.size > 0 {
@@ -119,6 +132,7 @@ fn Parts.close_if_rested(edit self, recipe: Recipe, now: Int) {
 
 // No flow has come up to `now`, apart from what's been given.
 fn Parts.wait_until(edit self, recipe: Recipe, now: Int) {
+  claim identical(@ticks(), (old self).ticks())
   claim @keep_first(old self)
   claim every at: Int {
     if (old self).are_before(at) { @are_before(at) }
@@ -131,6 +145,7 @@ fn Parts.wait_until(edit self, recipe: Recipe, now: Int) {
 // Takes a second that's in no milking. `before` has the entries that came before these parts.
 fn Parts.add_loose(edit self, recipe: Recipe, take held: Held, before: [Frozen<Entry>]) {
   proved require @are_before(held.tick.at)
+  claim identical(@ticks(), (old self).ticks() + [held.tick])
   claim @are_before(held.tick.at + 1) and @keep_first(old self)
 
   spec at = held.tick.at
@@ -149,8 +164,10 @@ fn Parts.add_loose(edit self, recipe: Recipe, take held: Held, before: [Frozen<E
 
   // The line wasn't clean, or they began in a wash. Any that came after its end are counted again.
   (@count, @may_be_clean) = (Count {}, false)
+  spec given = @ticks()
   again = replace(edit @waiting, [])
   for index, earlier in again {
+    invariant identical(@ticks() + ticks_in(again[index..]), given)
     invariant are_in_turn(self, again[index..]) and @are_before(at + 1) and @keep_first(old self)
 
     @count_or_place(recipe, earlier)
@@ -159,6 +176,7 @@ fn Parts.add_loose(edit self, recipe: Recipe, take held: Held, before: [Frozen<E
 
 fn Parts.count_or_place(edit self, recipe: Recipe, take held: Held) {
   proved require @are_before(held.tick.at)
+  claim identical(@ticks(), (old self).ticks() + [held.tick])
   claim @are_before(held.tick.at + 1) and @keep_first(old self)
 
   if @waiting.is_empty() { @close_if_rested(recipe, held.tick.at - 1) }
@@ -174,6 +192,7 @@ fn Parts.stop_counting(edit self, recipe: Recipe) {
 }
 
 fn Parts.place_waiting(edit self, recipe: Recipe) {
+  claim identical(@ticks(), (old self).ticks())
   claim @waiting.is_empty() and @keep_first(old self)
   claim every at: Int {
     if (old self).are_before(at) { @are_before(at) }
@@ -181,6 +200,7 @@ fn Parts.place_waiting(edit self, recipe: Recipe) {
 
   waited = replace(edit @waiting, [])
   for index, held in waited {
+    invariant identical(@ticks() + ticks_in(waited[index..]), (old self).ticks())
     invariant are_in_turn(self, waited[index..]) and @waiting.is_empty() and @keep_first(old self)
     invariant every at: Int {
       if (old self).are_before(at) { @are_before(at) }
@@ -193,6 +213,7 @@ fn Parts.place_waiting(edit self, recipe: Recipe) {
 // Gives a second to the wash that's under way, or that it begins.
 fn Parts.place(edit self, recipe: Recipe, take held: Held) {
   proved require @waiting.is_empty() and @are_before(held.tick.at)
+  claim identical(@ticks(), (old self).ticks() + [held.tick])
   claim @waiting.is_empty() and @are_before(held.tick.at + 1) and @keep_first(old self)
 
   Held { tick, flow } = take held
@@ -205,6 +226,7 @@ fn Parts.place(edit self, recipe: Recipe, take held: Held) {
     }
   }
 
+  @placed.ticks = proof_only(@placed.ticks + [tick])
   @count_refused(tick.refused)
   edit wash = @open else return
   if has_flow {
@@ -223,6 +245,7 @@ fn Parts.place(edit self, recipe: Recipe, take held: Held) {
 // Takes a second of a milking.
 fn Parts.add_milk(edit self, recipe: Recipe, tick: Tick) {
   proved require @are_before(tick.at)
+  claim identical(@ticks(), (old self).ticks() + [tick])
   claim @are_before(tick.at + 1) and @keep_first(old self)
 
   @stop_counting(recipe)
@@ -233,6 +256,7 @@ fn Parts.add_milk(edit self, recipe: Recipe, tick: Tick) {
     @open = Part.beginning_at(tick, is_milking: true)
   }
 
+  @placed.ticks = proof_only(@placed.ticks + [tick])
   @count_refused(tick.refused)
   edit milking = @open else panic("it has begun")
   (milking.last_flow, milking.end) = (tick.at, tick.at)
@@ -268,6 +292,9 @@ pub spec fn Splitter.is_before(self, at: Int) -> Bool {
   @parts.are_before(at) and every held in @held.items() { held.tick.at < at }
 }
 
+// Every second that it has been given.
+pub spec fn Splitter.ticks(self) -> [Tick] { @parts.ticks() + ticks_in(@held.items()) }
+
 // The start of the oldest part that has ended, and hasn't been taken.
 pub spec fn Splitter.first_start(self) -> Time? { @parts.ended.first()?.start }
 
@@ -278,6 +305,7 @@ pub fn Splitter.new(take recipe: Recipe, take milking: Milking) -> Splitter {
 // Takes the next second, with all its rows. `before` has the entries of the parts that were taken.
 pub fn Splitter.add(edit self, take tick: Tick, before: [Frozen<Entry>]) {
   proved require @is_before(tick.at)
+  claim identical(@ticks(), (old self).ticks() + [tick])
   claim @is_before(tick.at + 1)
   claim if (old self).first_start() is some(start) { @first_start() == start }
 
@@ -289,6 +317,7 @@ pub fn Splitter.add(edit self, take tick: Tick, before: [Frozen<Entry>]) {
 
   if flow is :milk and (@parts.is_milking() or @held_milk >= @milking.seconds) {
     while @held.pop_front() is some(held) {
+      invariant identical(@ticks(), (old self).ticks() + [old tick])
       invariant are_in_turn(@parts, @held.items())
         and @is_before(at + 1)
         and @parts.keep_first(old @parts)
@@ -305,6 +334,7 @@ pub fn Splitter.add(edit self, take tick: Tick, before: [Frozen<Entry>]) {
 
 // Lets go of the seconds that can't be in a milking, now that the log is known up to `now`.
 fn Splitter.wait_until(edit self, now: Int, before: [Frozen<Entry>]) {
+  claim identical(@ticks(), (old self).ticks())
   claim if (old self).is_before(now + 1) { @is_before(now + 1) }
   claim @parts.keep_first(old @parts)
 
@@ -315,6 +345,8 @@ fn Splitter.wait_until(edit self, now: Int, before: [Frozen<Entry>]) {
   }
 
   while @held.first() is some(first) {
+    invariant identical(@ticks(), (old self).ticks())
+
     may_start =
       first.flow is :milk and @held_other < @recipe.settle_seconds and not has_milk_stopped
     if may_start { break }
@@ -331,6 +363,7 @@ fn Splitter.wait_until(edit self, now: Int, before: [Frozen<Entry>]) {
 // Lets go of the seconds that wait for a count, as if no more unchecked ones could come after
 // `now`.
 pub fn Splitter.stop_counting(edit self, now: Time, before: [Frozen<Entry>]) {
+  claim identical(@ticks(), (old self).ticks())
   claim if (old self).first_start() is some(start) { @first_start() == start }
 
   @parts.stop_counting(@recipe)
@@ -339,6 +372,7 @@ pub fn Splitter.stop_counting(edit self, now: Time, before: [Frozen<Entry>]) {
 
 // Removes the oldest part, once another has ended after it.
 pub fn Splitter.take_settled(edit self) -> Part? {
+  claim identical(@ticks(), (old self).ticks())
   claim if result is some(part) {
     part.is_within_bounds()
       and (old self).first_start() == part.start

@@ -2,7 +2,7 @@
 import ./reading { Reading }
 import ./recipe { Milking, Recipe, fits, is_milk, is_stronger_than_water }
 import ./signs
-import ./timeline { Time }
+import ./timeline { Second, Time }
 import ./unchecked { is_unmetered }
 import ./wash { Wash }
 
@@ -12,6 +12,10 @@ pub data Tick {
   readings: List<Reading>,
   refused: Size = 0,  // The rows that went back in time, before the next second.
 } where readings.size > 0
+
+pub spec fn seconds_of(ticks: [Tick]) -> [Second] {
+  ticks.map(tick => Second { at: tick.at, readings: tick.readings, stage: none })
+}
 
 pub type Flow =
   | milk
