@@ -1,5 +1,5 @@
 // Follows a log that runs all day, a row at a time.
-import ./history { Entry, History, entries_with, follow_each_other, share_nothing }
+import ./history { Entry, History, are_cut_from, entries_with, follow_each_other, share_nothing }
 import ./parts { Splitter }
 import ./reading { Reading }
 import ./recipe { Milking, Recipe }
@@ -17,9 +17,10 @@ pub type Day {
     @splitter.first_start() is some(next) and entry.is_before(next)
   }
   claim @splitter.is_before(@latest?.at else 0)
+  claim are_cut_from(@settled, @splitter.ticks())
   claim @latest is not none or @splitter.ticks().size == 0
 
-spec fn Day.ticks(self) -> [Tick] {
+pub spec fn Day.ticks(self) -> [Tick] {
   @splitter.ticks() + if @latest is some(latest) { [latest] } else { [] }
 }
 
@@ -55,14 +56,17 @@ pub fn Day.add(edit self, at: Time, written: Str, reading: Reading) {
   }
 
   if replace(edit @latest, Tick { at, written, readings: [reading] }) is some(whole) {
+    proof history.stay_cut(@settled, @splitter.ticks(), [whole])
     @splitter.add(whole, @settled)
   }
 
   spec given = @splitter.ticks()
   while @splitter.take_settled() is some(part) {
-    invariant identical(@splitter.ticks(), given)
+    invariant identical(@splitter.ticks(), given) and are_cut_from(@settled, given)
 
-    @settled.push(Frozen.of(Entry.of(@splitter.recipe, part, @settled, false)))
+    entry = Entry.of(@splitter.recipe, part, @settled, false)
+    proof history.is_cut_as_its_part(entry, part, given, @settled.last()?.kind is :milking(_))
+    @settled.push(Frozen.of(entry))
   }
 }
 
@@ -70,14 +74,15 @@ pub fn Day.add(edit self, at: Time, written: Str, reading: Reading) {
 // are judged afresh.
 pub fn Day.history(self, is_called_over: Bool = false) -> History {
   claim share_nothing(result.entries) and follow_each_other(result.entries)
+  claim are_cut_from(result.entries, @ticks())
 
   var splitter = copy @splitter
   latest = @latest else return History {}
   splitter.add(latest, @settled)
   splitter.stop_counting(latest.at, @settled)
-  History {
-    early_milk: splitter.early_milk(),
-    seconds_to_end: splitter.seconds_to_end(latest.at),
-    entries: entries_with(@splitter.recipe, @settled, splitter.into_parts(), is_called_over),
-  }
+  proof history.stay_cut(@settled, @splitter.ticks(), [latest])
+  (early_milk, seconds_to_end) = (splitter.early_milk(), splitter.seconds_to_end(latest.at))
+  parts = splitter.into_parts()
+  entries = entries_with(@splitter.recipe, @settled, parts, is_called_over, proof_only(@ticks()))
+  History { entries, early_milk, seconds_to_end }
 }

@@ -1,6 +1,6 @@
 // Feeds a wash, or a day of milkings and washes, from the contents of a log that keeps changing.
 import ./day { Day }
-import ./history { History }
+import ./history { History, are_cut_from }
 import ./reading { Reading }
 import ./recipe { Recipe }
 import ./report { Report }
@@ -65,6 +65,9 @@ pub fn Feed.history(self, is_called_over: Bool = false) -> History {
       and result.entries[0].kind is :wash(shown)
       and identical(shown, Report.of(@wash, is_called_over))
   }
+
+  // With it, each wash is judged on the rows that were recorded.
+  claim if @day is some(day) { are_cut_from(result.entries, day.ticks()) }
 
   if @day is some(day) {
     day.history(is_called_over)

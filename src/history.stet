@@ -3,7 +3,7 @@ import ./parts { EarlyMilk, Part, are_apart }
 import ./purge
 import ./recipe { Recipe }
 import ./report { Report }
-import ./ticks { has_lasting_chemical, has_unbroken_chemical, wash_of }
+import ./ticks { Tick, has_lasting_chemical, has_rows_of, has_unbroken_chemical, wash_of }
 import ./timeline { Time }
 import ./unchecked { dead_sensors, has_unchecked_run }
 import ./wash { Wash }
@@ -47,6 +47,87 @@ pub spec fn share_nothing(entries: [Frozen<Entry>]) -> Bool {
   every later in 0..entries.size {
     entries[later].has_no_earlier_rows()
       and every earlier in 0..later { entries[earlier].is_before(entries[later].start) }
+  }
+}
+
+// A wash has the rows of `log[first..end]`, which runs from its start to its last flow or beyond.
+// Only one that `may_skip` leaves any out, and those are at its opening.
+spec fn Entry.is_found_at(self, log: [Tick], first: Int, end: Int, may_skip: Bool) -> Bool {
+  0 <= first < end <= log.size
+    and log[first].at == @start
+    and log[end - 1].at >= @start + @length - 1
+    and @rows is some(wash)
+    and has_rows_of(wash, log[first..end], end - first - wash.timeline.seconds.size)
+    and (may_skip or wash.timeline.seconds.size == end - first)
+}
+
+pub spec fn Entry.is_cut_from(self, log: [Tick], may_skip: Bool) -> Bool {
+  opaque
+
+  @kind is not :wash(_) or any first in 0..log.size {
+    any end in first + 1..=log.size { @is_found_at(log, first, end, may_skip) }
+  }
+}
+
+// Each wash has the log's own rows, less any that it opens with after a milking.
+pub spec fn are_cut_from(entries: [Frozen<Entry>], log: [Tick]) -> Bool {
+  every position in 0..entries.size {
+    entries[position].is_cut_from(log, position > 0 and entries[position - 1].kind is :milking(_))
+  }
+}
+
+pub spec fn Entry.has_rows_of(self, part: Part, may_skip: Bool) -> Bool {
+  if @kind is :wash(_) and part.is_within_bounds() {
+    not part.is_milking
+      and if part.is_found_at(part.ticks, 0) {
+        @is_found_at(part.ticks, 0, part.ticks.size, may_skip)
+      }
+  }
+}
+
+pub proof fn is_cut_as_its_part(entry: Entry, part: Part, log: [Tick], may_skip: Bool) {
+  claim if part.is_within_bounds() and part.is_cut_from(log) and entry.has_rows_of(part, may_skip) {
+    entry.is_cut_from(log, may_skip)
+  }
+
+  prove every first in 0..log.size {
+    if entry.kind is :wash(_)
+        and part.is_within_bounds()
+        and part.is_found_at(log, first)
+        and entry.has_rows_of(part, may_skip) {
+      entry.is_found_at(log, first, first + part.ticks.size, may_skip)
+    }
+  }
+}
+
+proof fn stays_cut(entry: Entry, log: [Tick], more: [Tick], may_skip: Bool) {
+  claim if entry.is_cut_from(log, may_skip) { entry.is_cut_from(log + more, may_skip) }
+
+  prove every first in 0..log.size {
+    every end in first + 1..=log.size {
+      if entry.is_found_at(log, first, end, may_skip) {
+        entry.is_found_at(log + more, first, end, may_skip)
+      }
+    }
+  }
+}
+
+pub proof fn stay_cut(entries: [Frozen<Entry>], log: [Tick], more: [Tick]) {
+  require are_cut_from(entries, log)
+  claim are_cut_from(entries, log + more)
+
+  prove every position in 0..entries.size {
+    entries[position].is_cut_from(
+      log + more,
+      position > 0 and entries[position - 1].kind is :milking(_),
+    )
+  } by {
+    stays_cut(
+      entries[position].value,
+      log,
+      more,
+      position > 0 and entries[position - 1].kind is :milking(_),
+    )
   }
 }
 
@@ -126,6 +207,8 @@ pub fn Entry.of(
       and identical(report, Report.of(rows, part.has_ended or is_called_over))
   }
 
+  claim result.has_rows_of(part, before.last()?.kind is :milking(_))
+
   claim (result.kind is :milking(_)) == part.is_milking
   claim result.may_follow(before)
 
@@ -177,23 +260,31 @@ pub fn entries_with(
   before: [Frozen<Entry>],
   parts: [Part],
   is_called_over: Bool,
+  log: ProofOnly<List<Tick>>,
 ) -> List<Frozen<Entry>> {
   spec is_apart = share_nothing(before) and are_apart(parts) and every entry in before {
     every part in parts { entry.is_before(part.start) }
   }
 
+  spec is_cut = are_cut_from(before, log)
+    and every part in parts { part.is_within_bounds() and part.is_cut_from(log) }
+
   claim if is_apart { share_nothing(result) }
+  claim if is_cut { are_cut_from(result, log) }
   claim if follow_each_other(before) { follow_each_other(result) }
 
   var entries = copy before
   for index, part in parts {
+    invariant if is_cut { are_cut_from(entries, log) }
     invariant if is_apart {
       share_nothing(entries) and every entry in entries {
         every later in index..parts.size { entry.is_before(parts[later].start) }
       }
     }
 
-    entries.push(Frozen.of(Entry.of(recipe, part, entries, is_called_over)))
+    next = Entry.of(recipe, part, entries, is_called_over)
+    proof is_cut_as_its_part(next, part, log, entries.last()?.kind is :milking(_))
+    entries.push(Frozen.of(next))
   }
 
   entries

@@ -8,7 +8,7 @@
 import ./history { Entry, entries_with }
 import ./recipe { Milking, Recipe }
 import ./report { Report }
-import ./ticks { Flow, Tick, wash_of }
+import ./ticks { Flow, Tick, is_ascending, wash_of }
 import ./timeline { Time }
 import ./unchecked { Count }
 
@@ -28,6 +28,31 @@ pub data Part {
 
 pub spec fn Part.is_within_bounds(self) -> Bool {
   @start <= @last_flow <= @end and every tick in @ticks { @start <= tick.at <= @end }
+}
+
+// A wash has every second from its start to its end, and they're those of `log` from `first` on.
+pub spec fn Part.is_found_at(self, log: [Tick], first: Int) -> Bool {
+  0 <= first
+    and first + @ticks.size <= log.size
+    and identical(@ticks, log[first..first + @ticks.size])
+    and is_ascending(@ticks)
+    and @ticks.first()?.at == @start
+    and @ticks.last()?.at == @end
+}
+
+pub spec fn Part.is_cut_from(self, log: [Tick]) -> Bool {
+  @is_milking or any first in 0..log.size { @is_found_at(log, first) }
+}
+
+proof fn stay_cut(parts: [Part], log: [Tick], more: [Tick]) {
+  require every part in parts { part.is_cut_from(log) }
+  claim every part in parts { part.is_cut_from(log + more) }
+
+  prove every part in parts {
+    every first in 0..log.size {
+      if part.is_found_at(log, first) { part.is_found_at(log + more, first) }
+    }
+  }
 }
 
 // They're in order, and no second is in two of them.
@@ -83,6 +108,10 @@ type Parts {
   }
   claim are_in_order(@waiting)
     and every held in @waiting { end_before(@ended, @open, held.tick.at) }
+  claim every part in @ended { part.is_cut_from(@placed.ticks) }
+  claim if @open is some(part) and not part.is_milking {
+    part.is_found_at(@placed.ticks, @placed.ticks.size - part.ticks.size)
+  }
 
 spec fn end_before(ended: [Part], open: Part?, at: Int) -> Bool {
   (every part in ended { part.end < at }) and if open is some(part) { part.end < at }
@@ -155,7 +184,8 @@ fn Parts.add_loose(edit self, recipe: Recipe, take held: Held, before: [Frozen<E
 
   var counted = copy self
   counted.place_waiting(recipe)
-  entries = entries_with(recipe, before, (copy counted).as_they_stand(recipe), false)
+  parts = (copy counted).as_they_stand(recipe)
+  entries = entries_with(recipe, before, parts, false, counted.placed.ticks)
   if entries.last() is some(newest) and newest.is_only_unchecked() {
     self = counted
     @may_be_clean = false
@@ -226,9 +256,9 @@ fn Parts.place(edit self, recipe: Recipe, take held: Held) {
     }
   }
 
+  proof stay_cut(@ended, @placed.ticks, [tick])
   @placed.ticks = proof_only(@placed.ticks + [tick])
-  @count_refused(tick.refused)
-  edit wash = @open else return
+  edit wash = @open else return @count_refused(tick.refused)
   if has_flow {
     wash.last_flow = tick.at
     if flow is :doubtful | :unmetered(true) {
@@ -239,6 +269,7 @@ fn Parts.place(edit self, recipe: Recipe, take held: Held) {
   }
 
   wash.end = tick.at
+  wash.refused += tick.refused
   wash.ticks.push(tick)
 }
 
@@ -256,6 +287,7 @@ fn Parts.add_milk(edit self, recipe: Recipe, tick: Tick) {
     @open = Part.beginning_at(tick, is_milking: true)
   }
 
+  proof stay_cut(@ended, @placed.ticks, [tick])
   @placed.ticks = proof_only(@placed.ticks + [tick])
   @count_refused(tick.refused)
   edit milking = @open else panic("it has begun")
@@ -264,8 +296,11 @@ fn Parts.add_milk(edit self, recipe: Recipe, tick: Tick) {
 
 // Returns the parts, with any that's under way.
 fn Parts.as_they_stand(take self, recipe: Recipe) -> List<Part> {
+  claim every part in result { part.is_cut_from((old self).ticks()) }
+
   var parts = self
   parts.close(recipe, has_ended: false)
+  proof stay_cut(parts.ended, parts.placed.ticks, ticks_in(parts.waiting))
   parts.ended
 }
 
@@ -375,6 +410,7 @@ pub fn Splitter.take_settled(edit self) -> Part? {
   claim identical(@ticks(), (old self).ticks())
   claim if result is some(part) {
     part.is_within_bounds()
+      and part.is_cut_from(@ticks())
       and (old self).first_start() == part.start
       and @first_start() is some(next)
       and part.end < next
@@ -386,6 +422,11 @@ pub fn Splitter.take_settled(edit self) -> Part? {
     if (old self).is_before(at) { @is_before(at) }
   }
 
+  proof stay_cut(
+    @parts.ended,
+    @parts.placed.ticks,
+    ticks_in(@parts.waiting) + ticks_in(@held.items()),
+  )
   if @parts.ended.size > 1 { @parts.ended.remove(0) } else { none }
 }
 
@@ -409,6 +450,7 @@ pub fn Splitter.seconds_to_end(self, now: Time) -> Int? {
 // Returns the parts as they stand, with any that's under way.
 pub fn Splitter.into_parts(take self) -> List<Part> {
   claim are_apart(result)
+  claim every part in result { part.is_cut_from((old self).ticks()) }
   claim if (old self).first_start() is some(start) { result.first()?.start == start }
 
   var parts = take @parts
@@ -416,5 +458,8 @@ pub fn Splitter.into_parts(take self) -> List<Part> {
     parts.count_refused(@held.map(held => held.tick.refused).sum())
   }
 
-  parts.as_they_stand(@recipe)
+  spec given = parts.ticks()
+  standing = parts.as_they_stand(@recipe)
+  proof stay_cut(standing, given, ticks_in((old @held).items()))
+  standing
 }

@@ -2,7 +2,7 @@
 // acid out of its turn.
 import ./recipe { Milking, Recipe, fits }
 import ./signs
-import ./ticks { Tick, is_made_of, wash_of }
+import ./ticks { Tick, has_rows_of, is_ascending, is_made_of, wash_of }
 import ./wash { Wash }
 
 // Whether the flow in a second has milk's temperature and strength. It's none if it doesn't say.
@@ -55,6 +55,9 @@ fn leads_into_first_stage(ticks: [Tick], start: Size, rest: Wash) -> Bool? {
 // leads into the recipe's opening rinse, or that still may.
 pub fn wash_after_milking(recipe: Recipe, ticks: [Tick], is_over: Bool) -> Wash {
   claim identical(result.recipe, recipe) and is_made_of(result, ticks)
+  claim if is_ascending(ticks) {
+    has_rows_of(result, ticks, ticks.size - result.timeline.seconds.size)
+  }
 
   alone = wash_of(recipe, ticks)
   milking = recipe.milking else return alone

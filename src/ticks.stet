@@ -2,7 +2,7 @@
 import ./reading { Reading }
 import ./recipe { Milking, Recipe, fits, is_milk, is_stronger_than_water }
 import ./signs
-import ./timeline { Second, Time }
+import ./timeline { Second, Time, has_same_rows }
 import ./unchecked { is_unmetered }
 import ./wash { Wash }
 
@@ -52,13 +52,44 @@ pub spec fn is_made_of(wash: Wash, ticks: [Tick]) -> Bool {
   }
 }
 
+pub spec fn is_ascending(ticks: [Tick]) -> Bool {
+  every later in 0..ticks.size {
+    every earlier in 0..later { ticks[earlier].at < ticks[later].at }
+  }
+}
+
+// The wash has just the rows of these seconds as they came, once `skipped` seconds are left out.
+pub spec fn has_rows_of(wash: Wash, ticks: [Tick], skipped: Int) -> Bool {
+  0 <= skipped
+    and skipped + wash.timeline.seconds.size == ticks.size
+    and every position, second in wash.timeline.seconds {
+      second.at == ticks[skipped + position].at
+        and identical(second.readings, ticks[skipped + position].readings)
+    }
+}
+
 // Returns the wash that these seconds would be alone.
 pub fn wash_of(recipe: Recipe, ticks: [Tick]) -> Wash {
   claim identical(result.recipe, recipe) and is_made_of(result, ticks)
+  claim if is_ascending(ticks) { has_rows_of(result, ticks, 0) }
 
   var alone = Wash.new(recipe)
-  for tick in ticks {
-    for row in tick.readings {
+  for position, tick in ticks {
+    invariant if is_ascending(ticks) { has_rows_of(alone, ticks[..position], 0) }
+
+    for index, row in tick.readings {
+      invariant if is_ascending(ticks) {
+        alone.timeline.seconds.size == position + min(index, 1)
+          and every earlier in 0..position {
+            alone.timeline.seconds[earlier].at == ticks[earlier].at
+              and identical(alone.timeline.seconds[earlier].readings, ticks[earlier].readings)
+          }
+          and if index > 0 {
+            alone.timeline.seconds[position].at == tick.at
+              and identical(alone.timeline.seconds[position].readings, tick.readings[..index])
+          }
+      }
+
       alone.add(tick.at, row) catch _ { panic("the ticks are in order") }
     }
   }
