@@ -92,6 +92,15 @@ fn follow_a_month(terminal: net.Conn, edit screen: tui.Pane) {
   wait_for(terminal, edit screen, "  CLEAN")
   terminal.add("\x1b".bytes)
   wait_for(terminal, edit screen, "0:45 / 0:30 done")
+
+  // Then the conductivity probe dies, and milk runs for a day.
+  rested = 31 * seconds_in_a_day + 45
+  io.append_lines(
+    "wash.csv",
+    rows(rested, 600, "25,0,0") + rows(rested + 600, seconds_in_a_day, "35,20,"),
+  )
+  wait_for(terminal, edit screen, "check the conductivity probe")
+  wait_for(terminal, edit screen, "NOT CLEAN")
 }
 
 fn main() {
