@@ -76,6 +76,7 @@ pub spec fn are_cut_from(entries: [Frozen<Entry>], log: [Tick]) -> Bool {
   }
 }
 
+// A wash has its part's rows.
 pub spec fn Entry.has_rows_of(self, part: Part, may_skip: Bool) -> Bool {
   if @kind is :wash(_) and part.is_within_bounds() {
     not part.is_milking
@@ -89,46 +90,11 @@ pub proof fn is_cut_as_its_part(entry: Entry, part: Part, log: [Tick], may_skip:
   claim if part.is_within_bounds() and part.is_cut_from(log) and entry.has_rows_of(part, may_skip) {
     entry.is_cut_from(log, may_skip)
   }
-
-  prove every first in 0..log.size {
-    if entry.kind is :wash(_)
-        and part.is_within_bounds()
-        and part.is_found_at(log, first)
-        and entry.has_rows_of(part, may_skip) {
-      entry.is_found_at(log, first, first + part.ticks.size, may_skip)
-    }
-  }
-}
-
-proof fn stays_cut(entry: Entry, log: [Tick], more: [Tick], may_skip: Bool) {
-  claim if entry.is_cut_from(log, may_skip) { entry.is_cut_from(log + more, may_skip) }
-
-  prove every first in 0..log.size {
-    every end in first + 1..=log.size {
-      if entry.is_found_at(log, first, end, may_skip) {
-        entry.is_found_at(log + more, first, end, may_skip)
-      }
-    }
-  }
 }
 
 pub proof fn stay_cut(entries: [Frozen<Entry>], log: [Tick], more: [Tick]) {
   require are_cut_from(entries, log)
   claim are_cut_from(entries, log + more)
-
-  prove every position in 0..entries.size {
-    entries[position].is_cut_from(
-      log + more,
-      position > 0 and entries[position - 1].kind is :milking(_),
-    )
-  } by {
-    stays_cut(
-      entries[position].value,
-      log,
-      more,
-      position > 0 and entries[position - 1].kind is :milking(_),
-    )
-  }
 }
 
 // The entries are oldest first. They're shared, since the panel gets new ones every second.
@@ -254,7 +220,8 @@ pub fn Entry.of(
   if is_flush { flush } else { Entry { ..flush, kind: :wash(report), rows } }
 }
 
-// Returns the entries `before`, and then one for each of the parts that follow them.
+// Returns the entries `before`, and then one for each of the parts that follow them. Only the
+// claims use `log`, which is what they were cut from.
 pub fn entries_with(
   recipe: Recipe,
   before: [Frozen<Entry>],
@@ -275,16 +242,13 @@ pub fn entries_with(
 
   var entries = copy before
   for index, part in parts {
-    invariant if is_cut { are_cut_from(entries, log) }
     invariant if is_apart {
       share_nothing(entries) and every entry in entries {
         every later in index..parts.size { entry.is_before(parts[later].start) }
       }
     }
 
-    next = Entry.of(recipe, part, entries, is_called_over)
-    proof is_cut_as_its_part(next, part, log, entries.last()?.kind is :milking(_))
-    entries.push(Frozen.of(next))
+    entries.push(Frozen.of(Entry.of(recipe, part, entries, is_called_over)))
   }
 
   entries

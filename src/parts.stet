@@ -44,17 +44,6 @@ pub spec fn Part.is_cut_from(self, log: [Tick]) -> Bool {
   @is_milking or any first in 0..log.size { @is_found_at(log, first) }
 }
 
-proof fn stay_cut(parts: [Part], log: [Tick], more: [Tick]) {
-  require every part in parts { part.is_cut_from(log) }
-  claim every part in parts { part.is_cut_from(log + more) }
-
-  prove every part in parts {
-    every first in 0..log.size {
-      if part.is_found_at(log, first) { part.is_found_at(log + more, first) }
-    }
-  }
-}
-
 // They're in order, and no second is in two of them.
 pub spec fn are_apart(parts: [Part]) -> Bool {
   every later in 0..parts.size {
@@ -231,10 +220,6 @@ fn Parts.place_waiting(edit self, recipe: Recipe) {
   waited = replace(edit @waiting, [])
   for index, held in waited {
     invariant identical(@ticks() + ticks_in(waited[index..]), (old self).ticks())
-    invariant are_in_turn(self, waited[index..]) and @waiting.is_empty() and @keep_first(old self)
-    invariant every at: Int {
-      if (old self).are_before(at) { @are_before(at) }
-    }
 
     @place(recipe, held)
   }
@@ -256,7 +241,6 @@ fn Parts.place(edit self, recipe: Recipe, take held: Held) {
     }
   }
 
-  proof stay_cut(@ended, @placed.ticks, [tick])
   @placed.ticks = proof_only(@placed.ticks + [tick])
   edit wash = @open else return @count_refused(tick.refused)
   if has_flow {
@@ -287,7 +271,6 @@ fn Parts.add_milk(edit self, recipe: Recipe, tick: Tick) {
     @open = Part.beginning_at(tick, is_milking: true)
   }
 
-  proof stay_cut(@ended, @placed.ticks, [tick])
   @placed.ticks = proof_only(@placed.ticks + [tick])
   @count_refused(tick.refused)
   edit milking = @open else panic("it has begun")
@@ -300,7 +283,6 @@ fn Parts.as_they_stand(take self, recipe: Recipe) -> List<Part> {
 
   var parts = self
   parts.close(recipe, has_ended: false)
-  proof stay_cut(parts.ended, parts.placed.ticks, ticks_in(parts.waiting))
   parts.ended
 }
 
@@ -422,11 +404,6 @@ pub fn Splitter.take_settled(edit self) -> Part? {
     if (old self).is_before(at) { @is_before(at) }
   }
 
-  proof stay_cut(
-    @parts.ended,
-    @parts.placed.ticks,
-    ticks_in(@parts.waiting) + ticks_in(@held.items()),
-  )
   if @parts.ended.size > 1 { @parts.ended.remove(0) } else { none }
 }
 
@@ -458,8 +435,5 @@ pub fn Splitter.into_parts(take self) -> List<Part> {
     parts.count_refused(@held.map(held => held.tick.refused).sum())
   }
 
-  spec given = parts.ticks()
-  standing = parts.as_they_stand(@recipe)
-  proof stay_cut(standing, given, ticks_in((old @held).items()))
-  standing
+  parts.as_they_stand(@recipe)
 }

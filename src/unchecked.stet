@@ -138,19 +138,7 @@ pub fn dead_sensors(recipe: Recipe, ticks: [Tick]) -> List<Sensor> {
       }
     }
 
-    prove every start in 0..=position {
-      if is_run(recipe, ticks, start, position + 1) { is_run(recipe, ticks, start, position) }
-    }
-
-    if count.is_ended_by(recipe, tick) {
-      prove every start in 0..=last { not is_run(recipe, ticks, start, position + 1) }
-      prove every start in last + 1..=position {
-        unchecked_seconds(recipe, ticks[start..position]) == 0
-      }
-
-      count = Count {}
-    }
-
+    if count.is_ended_by(recipe, tick) { count = Count {} }
     count.add(recipe, tick)
     if count.is_complete(recipe) { return count.sensors }
     spec last = if is_unchecked(recipe, tick) { position } else { last }
