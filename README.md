@@ -76,7 +76,7 @@ With `milking`, the log has entries.
   it's the same wash, so a failed one shows how long to wait. With fewer than `settle_seconds` of flow,
   it isn't an entry. After a milking, it may push milk out for as long as its opening rinse's time, if
   that leads into the rinse with no drain.
-- **A flush** is a wash with no lasting chemical, on a clean line. The line stays clean.
+- **A flush** is a wash with no lasting chemical or dead sensor, on a clean line. The line stays clean.
 - **A dead sensor** makes a wash of what might have been a flush. On a clean line, once the wash that
   passed has ended, a second is *unchecked* if a row has flow, and its conductivity is missing or
   negative. If the recipe ends with a rinse, it also is if a row has no flow value, and is stronger than
@@ -104,8 +104,8 @@ Its limits:
 - On a clean line, a wash with every drum empty is only a flush.
 
 A month of rows opens in about a second, and takes about twice the log's size in memory. Keys only lag
-if one wash goes on for days, as when the flow never rests and no milking is seen: by up to half a
-second after a month.
+if one wash goes on for days, as when the flow never rests and no milking is seen, or strong liquid
+stands in the line with the flow meter out: by up to half a second after a month.
 
 ## Extra rinsing
 A rinse may pause, or run again. Once its bar is full, more of its water looks like a later rinse, so
@@ -158,9 +158,12 @@ as "stopped early".
 ## What's proved
 For any recipe that the program accepts, and any log:
 
-**The rows.** Without `milking`, each row that parses is recorded as it came, unless it goes back in
-time, or is a jump that's still waiting or that the next row came back from. Nothing else is recorded.
-With `milking`, that's only tested. Recognizing a stage never changes a row. Parsing is only tested.
+**The rows.** Each row that parses is recorded as it came, unless it goes back in time, or is a jump
+that's still waiting or that the next row came back from. Nothing else is recorded. With `milking`, each
+recorded second goes on once, in order, to be cut into entries, and only a wash keeps its rows. It has
+every recorded row from its start to its last flow, unchanged, and none that wasn't recorded. Only after
+a milking can it leave out some at its opening. Recognizing a stage never changes a row. Parsing is only
+tested.
 For the bars, the verdict and recognition, "the log" means the rows that one wash was given.
 
 **The bars and the verdict,** given the stage that each second was recognized as:
@@ -204,12 +207,15 @@ For the bars, the verdict and recognition, "the log" means the rows that one was
   their clock in order, and no milk is waiting to be a milking. A milking is marked exactly when there
   are entries before it, and they didn't leave the line clean.
 - A flush only comes on a clean line, and never has `settle_seconds` in a row of flow that's stronger
-  than every rinse allows.
+  than every rinse allows. Nor does it have `settle_seconds` unchecked seconds with no other second of
+  water, and no break of `end_seconds`, among them.
 - A wash that has ended has passed or failed. It hasn't passed if `settle_seconds` rows that went back
   were counted against it.
 
 Finding where each entry starts and ends is only tested, against a plain model. So are which entry a row
-that goes back counts against, the milk that a wash pushes out, and that a wash gets all its rows.
+that goes back counts against, and how much milk a wash pushes out. It's also only tested that enough
+unchecked seconds on a clean line always end up in one entry, and that a brief dropout leaves a flush a
+flush.
 
 **Watching.** The entries and the warnings about bad lines depend only on the recipe and on what the
 log now holds, however it grew, shrank or was replaced. The bars and the verdict are never stale. So
