@@ -1,18 +1,19 @@
 # Notes
 
 ## Open questions
-The examples use examples/all-day.json.
-- **Should a flow of -999 be unchecked?** Assumed not, since it's a flow value, and a negative flow is
-  no flow. So a meter that fails that way hides a milking, and the line stays CLEAN.
-- **Is a conductivity of -999 "a value missing" where a milking cuts it off?** Assumed not, since it
-  rules milk out everywhere else. So 15 s of it ahead of a milking are a failed wash, and the milking is
-  marked, where a blank would make no entry.
-- **Do unchecked seconds that a milking cuts off still make a wash of the flush that they're in?**
-  Assumed so, since that's an entry without them. So 30 s of water, 60 s of blank milk and a milking
-  are a failed wash and a marked milking.
-- **Do seconds with no flow value keep the wash that they made going?** Assumed so, until clear flow
-  or a break of `end_seconds`, as they would at a wash's temperature. So a good wash two minutes after
-  such a milking is the same entry, which passes and names no sensor.
+The examples use examples/all-day.json in `America/Chicago`, where 01:00 to 01:59 comes twice on
+2027-11-07, and 02:00 to 02:59 is skipped on 2027-03-14.
+- **In the repeated hour, is a step back the clocks' change or a fault?** Assumed a fault if it's under
+  `end_seconds` and under half of the change. So after 01:40, rows from 01:35 go backward, though the
+  logger may have been off for 55 minutes. Rows from 01:20 follow a gap of 40 minutes, though its clock
+  may have slipped.
+- **Which time round is it when a log starts, or resumes after a gap, in the repeated hour?** Assumed the
+  first, until it runs straight on into the second's end, as from 01:59:59 to 02:00:00. So if it starts in
+  the second and has another gap at 02:00, that gap seems an hour longer, and can fail a good wash.
+- **Is a time that the clocks skipped a bad line?** Assumed so, like a date that isn't in the calendar. So
+  a logger that isn't put forward loses that hour with a warning, and a milking in it isn't seen.
+- **Does milk with a flow of -999 make an entry where a milking cuts it off?** Assumed not, as with a
+  missing flow. A conductivity of -999 there still makes a failed wash.
 
 ## Rules that must always hold
 1. A second counts toward a stage only if temperature, flow and strength all meet the recipe in
@@ -30,6 +31,8 @@ The examples use examples/all-day.json.
    come since. It never stays clean through `settle_seconds` unchecked seconds, as README.md counts
    them, but a flush of clear water with a brief dropout in its readings leaves it clean.
 10. No second belongs to two entries, and no wash earns time from another.
+11. Adding `time_zone` changes nothing for a log that has no local times.
+12. The entries and verdicts don't depend on the zone or the date that the panel's computer is set to.
 
 Rules 1 to 5, 7 and 8 are about one wash and its own rows. The milk that a wash pushes out after a
 milking isn't a stage.
@@ -88,6 +91,10 @@ milking isn't a stage.
   flow with a value missing, or no flow, in that order. Of equals it's the first. A drain that an
   earlier row of the second completed stands.
 - The logger's clock is trusted, apart from one row that jumps ahead. A fraction of a second is dropped.
+- Lengths and waits are in time that really passed, so a change of the clocks is no gap and no step back.
+- A local time needs its seconds, and one space or a capital `T`. A zone's name is case-sensitive.
+- In the repeated hour, a gap is a jump of more than `settle_seconds` that's believed. A time in seconds
+  or with an offset shows which time round it is for the local times that it runs into or out of.
 - A damaged row, or one that goes back in time, is ignored with a warning. `settle_seconds` rows that
   go back fail the wash, since they could hide a stage.
 - A row that jumps ahead isn't shown, and doesn't end the logger's silence, until the next row comes.
@@ -119,6 +126,12 @@ milking isn't a stage.
   counts as flow, so that a dead probe can't keep a line clean.
 - With no flow value, only chemical at a wash's temperature is flow, or unchecked seconds that make a
   wash. But liquid like the first stage gives such a wash its start, and so does a dribble.
+- A flow of -999 or less is unchecked just where a missing one would be. Everywhere else it's no flow,
+  even with chemical at a wash's temperature.
+- A negative conductivity rules milk out, so `settle_seconds` of it ahead of a milking are a failed wash.
+- Unchecked seconds that a milking cuts off still make a wash of the flush that they're in.
+- Seconds that a dead flow meter left unchecked keep the wash that they made going, until clear flow or
+  a break of `end_seconds`. A good wash that comes sooner is the same entry, and names no sensor.
 - A wash that passes is a wash, even if it's too brief for an entry or has no lasting chemical.
 - In a flush, chemical is what's too strong for the closing rinse or for every rinse, or is a wash's own
   liquid. It lasts as a leak does. A wash on a clean line shows as a flush until then.
