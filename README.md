@@ -79,11 +79,12 @@ With `milking`, the log has entries.
 - **A flush** is a wash with no lasting chemical or dead sensor, on a clean line. The line stays clean.
 - **A dead sensor** makes a wash of what might have been a flush. On a clean line, once the wash that
   passed has ended, a second is *unchecked* if a row has flow, and its conductivity is missing or
-  negative. If the recipe ends with a rinse, it also is if a row has no flow value, and is stronger than
-  any rinse allows. `settle_seconds` of them make a wash, if there's no other second of clear flow, and
-  no break of `end_seconds`, among them. It starts with the first of them, or with the flush that
-  they're in. It passes or fails on its rows, and unless it passes or has lasting chemical, its first
-  cause names the sensor. But what could be milk makes no entry of its own if a milking cuts it off.
+  negative. If the recipe ends with a rinse, it also is if a row's flow is missing, or -999 or less, and
+  it's stronger than any rinse allows. `settle_seconds` of them make a wash, if there's no other second
+  of clear flow, and no break of `end_seconds`, among them. It starts with the first of them, or with
+  the flush that they're in. It passes or fails on its rows, and unless it passes or has lasting
+  chemical, its first cause names the sensor. But what could be milk makes no entry of its own if a
+  milking cuts it off.
 
 The line starts as not clean, and is clean from a pass until a milking or another wash. Rows that go
 back in time count against the entry that they come in or follow, and `settle_seconds` of them leave
@@ -96,8 +97,8 @@ Its limits:
   log is silent, but the history doesn't show the gap.
 - **Some dead sensors can still hide one:** a sensor that's stuck at a believable number, the probe and
   the flow meter out together, or a probe that dies before the passed wash has ended. A negative flow
-  counts as none, so a meter that writes -999 is like one that's stuck at 0. If the recipe ends with a
-  wash, a blank meter also hides milk that's at no wash's temperature.
+  above -999 counts as none, so a meter that writes -1 is like one that's stuck at 0. If the recipe ends
+  with a wash, so is one that writes -999, and a blank meter hides milk that's at no wash's temperature.
 - One second that looks like milk after a pass keeps the line from showing CLEAN for `end_seconds`.
 - Milk that's too brief for a milking is taken for a wash, and usually fails as acid out of its turn.
   In slugs that are each too brief to be lasting chemical, it leaves a clean line clean.

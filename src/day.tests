@@ -426,6 +426,38 @@ test "on a line that isn't clean, a dead flow meter begins no wash and prolongs 
   expect outline(before + unseen + idle(120) + good_wash + idle(600)) == expected
 }
 
+const misread_milk = Reading { ..unmetered_milk, flow: -999.0 }
+
+test "a meter that writes -999 or less can't hide a milking" {
+  hidden = Reading { ..milk, temperature: each(34.0, 35.0), flow: each(-999.0, -9999.0) }
+  log = on_clean_line([spell(hidden, 1800)] + idle(600))
+  expect outline(log) == "0 passed, 4210 failed: not clean"
+  expect report_at(log, 1).blamed() == ["flow meter"]
+  expect day_of(log).history().entries[1].length == 1800
+}
+
+test "any other negative flow is no flow, and so is -999 with water in the line" {
+  harmless = each(
+    Reading { ..misread_milk, flow: each(-1.0, -998.9) },
+    Reading { ..misread_milk, conductivity: 0.5 },
+  )
+  expect outline(on_clean_line([spell(harmless, 1800)] + idle(600))) == "0 passed: clean"
+}
+
+test "where it isn't unchecked, -999 is no flow, even at a wash's temperature" {
+  standing = [spell(Reading { ..acid, flow: -999.0 }, 120)]
+  expect outline(good_wash[..2] + standing + good_wash[2..] + standing) == "0 passed: clean"
+  expect outline(a_milking + standing + good_wash) == "0 milking, 1920 passed: clean"
+
+  ends_with_acid = Recipe { ..all_day(), stages: all_day().stages[..4] }
+  expect outline(good_wash[..8] + idle(600) + standing, ends_with_acid) == "0 passed: clean"
+}
+
+test "a meter that writes -999 until a milking is under way makes no entry" {
+  expect outline(on_clean_line([spell(misread_milk, 60)] + a_milking))
+    == "0 passed, 4270 milking: not clean"
+}
+
 // The example recipe, at four seconds a stage.
 fn brief_day() -> Recipe {
   var made = Recipe { ..all_day(), settle_seconds: 3, drain_seconds: 2, end_seconds: 8 }
@@ -501,6 +533,23 @@ test "whatever came before, a good wash on a line that has rested leaves it clea
   expect shown.entries.last()?.kind is :wash(last) and last.times() == [4, 4, 4, 4, 4]
 }
 
+test "unchecked seconds make the same entries with a flow of -999 as with none" (
+  events: List<Event>,
+) {
+  // They aren't unchecked until a good wash has ended. Before that, only -999 is a drain.
+  blank = ([Event.good_wash] + events).flat_map(event => {
+    event.spells() + idle(if event is :good_wash { 8 } else { 0 }) + [spell(unmetered_milk, 2)]
+  })
+
+  misread = blank.map(one => if one.reading == unmetered_milk {
+    spell(misread_milk, one.seconds)
+  } else {
+    one
+  })
+
+  expect outline(misread + idle(8), brief_day()) == outline(blank + idle(8), brief_day())
+}
+
 // What can run through a line that no wash or milking reaches.
 table Doubt       | reading: Reading?                            | is_unchecked: Bool {
   no_rows         | none                                         | false
@@ -513,6 +562,9 @@ table Doubt       | reading: Reading?                            | is_unchecked:
   unmetered_milk  | unmetered_milk                               | true
   unmetered_lye   | Reading { ..unmetered_milk, conductivity: 12.0 } | true
   unmetered_water | Reading { ..cold_water, flow: none }         | false
+  misread_milk    | misread_milk                                 | true
+  misread_water   | Reading { ..cold_water, flow: -999.0 }       | false
+  backflow        | Reading { ..milk, flow: -1.0 }               | false
   both_out        | Reading { ..unmetered_milk, conductivity: none } | false
 }
 

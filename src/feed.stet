@@ -1,6 +1,7 @@
 // Feeds a wash, or a day of milkings and washes, from the contents of a log that keeps changing.
 import ./day { Day }
 import ./history { History, are_cut_from }
+import ./local_time { Zone }
 import ./reading { Reading }
 import ./recipe { Recipe }
 import ./report { Report }
@@ -21,6 +22,7 @@ pub type Feed {
   pub readonly bad_line_count: Int = 0,
   pub readonly first_bad_line: BadLine? = none,
   pub readonly has_unfinished_line: Bool = false,
+  zone: Zone?,
   columns: Columns? = none,
   pub readonly consumed: List<u8> = [],
   line_count: Int = 0,
@@ -47,7 +49,11 @@ spec fn is_jump(recipe: Recipe, seconds: [Second], at: Time) -> Bool {
 pub fn Feed.new(take recipe: Recipe) -> Feed {
   claim result.seconds().size == 0
 
-  Feed { day: recipe.milking.map(milking => Day.new(recipe, milking)), wash: Wash.new(recipe) }
+  Feed {
+    day: recipe.milking.map(milking => Day.new(recipe, milking)),
+    zone: recipe.time_zone.map(name => Zone.new(name)),
+    wash: Wash.new(recipe),
+  }
 }
 
 // The latest second that's been recorded.
@@ -176,7 +182,7 @@ fn Feed.add_line(edit self, line: [u8]) {
   // Only a row that parses adds anything.
   claim if old @columns is some(columns)
       and not line.trim().is_empty()
-      and columns.parse(line.trim()) returns row {
+      and columns.parse(line.trim(), old @zone) returns row {
     @has_taken(old self, row.at, row.reading)
   } else {
     identical(@wash.timeline, old @wash.timeline)
@@ -203,7 +209,7 @@ fn Feed.read_line(edit self, line: [u8]) {
   if line.is_empty() { return }
 
   if @columns is some(columns) {
-    @add_row(columns.parse(line))
+    @add_row(columns.parse(line, @zone))
   } else {
     @columns = Columns.of_header(line)
   }

@@ -4,8 +4,8 @@ import system { FakeDisk, FakeEnv, FakeLog, FakeStdin, FakeStdout }
 import tasks
 import unix { FakeTerminal }
 import ./samples {
-  a_milking, all_day, all_day_json, by_the_book, cold_water, good_wash, hot_water, idle, log_of,
-  milk, on_clean_line, parlor, recipe_json, replacing, spell, with_probe,
+  a_milking, all_day, all_day_json, by_the_book, chicago, cold_water, good_wash, header, hot_water,
+  idle, local_rows, log_of, milk, on_clean_line, parlor, recipe_json, replacing, spell, with_probe,
 }
 
 fn disk_with_recipe() -> FakeDisk {
@@ -216,6 +216,95 @@ test "--report exits with 2 if it can't read the log or use the recipe" {
 test "a name can't add a line to the report" {
   forged = recipe_json.replace("Parlor line", `x\nThe line is CLEAN.`)
   expect not reported(forged, "").1.lines().has("The line is CLEAN.")
+}
+
+fn in_zone(zone: Str, recipe: [u8] = all_day_json) -> List<u8> {
+  recipe.replace(`"stages"`, "\"time_zone\": \"{zone}\", \"stages\"")
+}
+
+// Returns the exit code of --report, and its lines apart from the recipe's name, bars and causes.
+fn summary(recipe: [u8], rows: Str) -> (u8, List<Text>) {
+  (code, text) = reported(recipe, header + rows)
+  (
+    code,
+    text.lines()[1..]
+      .filter(line => line != "" and not line.starts_with("    "))
+      .map(line => "{line}"),
+  )
+}
+
+const six_am = "2027-01-08T06:00:00-06:00"
+const morning = one_round + idle(600)
+
+test "local times are read in the recipe's zone, and shown as they were written" {
+  (between, fraction) = each((" ", ""), ("T", ""), (" ", ".250"))
+  rows = local_rows(six_am, morning, pattern: "%F{between}%T{fraction}")
+  (code, lines) = summary(in_zone(chicago), rows)
+  expect code == 0
+  expect lines == [
+    "2027-01-08{between}06:00:00{fraction}    30:00  Milking",
+    "2027-01-08{between}06:32:00{fraction}     9:50  Wash     PASSED",
+    "The line is CLEAN.",
+  ]
+}
+
+test "without a zone they're ignored, and the warning says to set one" {
+  (code, lines) = summary(all_day_json, local_rows(six_am, morning))
+  expect code == 1
+  expect lines == [
+    "The log has no milking or wash yet.",
+    "Ignored 3,130 lines of the log. Line 2: its time is local, so set time_zone in the recipe.",
+    "The line is NOT CLEAN.",
+  ]
+}
+
+test "a log may change to local times, whatever the computer's own zone and date" {
+  run_as_written()
+  Env.vars["TZ"] = each("UTC", "Asia/Tokyo")
+  _ = tasks.sleep(24h * each(0, 182))
+
+  start = each("2027-01-08T12:00:00Z", "2027-07-08T12:00:00Z")
+  wash = good_wash + idle(600)
+  (before, after) = (local_rows(start, wash, "UTC", "%FT%TZ"), local_rows(start, wash))
+  rows = (before.lines()[..200] + after.lines()[200..]).join("\n") + "\n"
+  expect summary(in_zone(chicago), rows)
+    == (0, ["{start}     9:50  Wash     PASSED", "The line is CLEAN."])
+}
+
+test "one wash may have local times, and run into the new year" {
+  rows = local_rows("2027-12-31T23:55:00+13:00", good_wash + idle(600), "Pacific/Auckland")
+  expect summary(in_zone("Pacific/Auckland", recipe_json), rows)
+    == (0, ["2027-12-31 23:55:00    20:10  Wash     PASSED", "The line is CLEAN."])
+}
+
+test "other forms of local time are bad lines" {
+  bad = "2027-02-30 06:00:00,25,0,0\n08/01/2027 06:00:00,25,0,0\n2027-01-08 06:00,25,0,0\n"
+  rows = local_rows(six_am, morning).replace("2027-01-08 06:00:10", bad + "2027-01-08 06:00:10")
+  (code, lines) = summary(in_zone(chicago), rows)
+  expect code == 0
+  expect lines == [
+    "2027-01-08 06:00:00    30:00  Milking",
+    "2027-01-08 06:32:00     9:50  Wash     PASSED",
+    "Ignored 3 lines of the log. Line 12: its time isn't seconds or RFC 3339.",
+    "The line is CLEAN.",
+  ]
+}
+
+test "local times that go back fail the wash" {
+  rows = local_rows(six_am, morning) + local_rows("2027-01-08T06:10:00-06:00", idle(60))
+  (code, lines) = summary(in_zone(chicago), rows)
+  expect code == 1
+  expect lines == [
+    "2027-01-08 06:00:00    30:00  Milking",
+    "2027-01-08 06:32:00     9:50  Wash     FAILED",
+    "Ignored 60 lines of the log. Line 3132: its time goes backward.",
+    "The line is NOT CLEAN.",
+  ]
+}
+
+test "an unknown zone refuses the recipe" {
+  expect reported(in_zone(each("America/Chicgo", "")), header) == (2, "")
+  expect Log.lines.any(line => line.contains("time_zone"))
 }
 
 // What a logger or an editor can do to the log without replacing the file.

@@ -1,5 +1,6 @@
 // The wash that the technician intends, and what it takes for a reading to meet it.
 import json { Json }
+import ./local_time { ZoneName }
 import ./reading { Reading, Sensor, Value }
 
 // Both ends are included.
@@ -110,6 +111,7 @@ pub data Recipe is Json {
   name: Name,
   stages: Stages,
   milking: Milking? = none,      // With this, the log runs all day. Without it, it's one wash.
+  time_zone: ZoneName? = none,   // With this, the log may have local times.
   settle_seconds: Seconds = 15,  // It takes this many seconds like a stage to recognize it.
   drain_seconds: Seconds = 10,   // This long without flow is a drain, and not a gap between slugs.
   end_seconds: Seconds = 600,    // This long without flow ends an unfinished wash.

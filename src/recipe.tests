@@ -54,3 +54,11 @@ test "it's the gentlest stage that a milking has to be slower than" {
   gentle.stages[3].flow.min = 50.0
   expect Recipe.parse(json.encode(gentle)) fails FastMilk { stage: "Acid wash" }
 }
+
+test "a time zone needs its standard name" {
+  known = each("America/Chicago", "UTC", "US/Central")
+  expect refusal(`"stages"`, "\"time_zone\": \"{known}\", \"stages\"") == "accepted"
+
+  unknown = each("America/Chicgo", "", "America", "utc", "localtime", "posixrules", "-06:00")
+  expect refusal(`"stages"`, "\"time_zone\": \"{unknown}\", \"stages\"").contains("time_zone")
+}

@@ -1,6 +1,7 @@
 // The log's format: CSV with a header, and a reading on each line.
 import csv
 import time
+import ./local_time { When, Zone }
 import ./reading { Reading, Value }
 import ./timeline { Time }
 
@@ -9,6 +10,8 @@ pub table Problem  | message: Str {
   not_csv          | "it isn't CSV"
   wrong_cell_count | "its cells don't match the header"
   bad_time         | "its time isn't seconds or RFC 3339"
+  needs_zone       | "its time is local, so set time_zone in the recipe"
+  not_in_zone      | "its time isn't one that the recipe's time_zone has"
   backward         | "its time goes backward"
   jumps_ahead      | "its time jumps ahead of the next row's"
 }
@@ -40,7 +43,7 @@ pub fn Columns.of_header(line: [u8]) -> Columns {
 }
 
 // Drops any fraction of a second.
-fn parse_time(text: Str) -> Time? {
+fn parse_exact_time(text: Str) -> Time? {
   (whole, fraction) = text.cut('.')
   if whole.parse_digits(10) is some(seconds) and (fraction else "").bytes.all(c => c.is_digit()) {
     return Time.of(seconds)
@@ -50,17 +53,24 @@ fn parse_time(text: Str) -> Time? {
   Time.of(moment.seconds())
 }
 
+fn parse_time(text: Str, zone: Zone?) -> When {
+  if parse_exact_time(text) is some(at) { return When.exactly(at) }
+  shown = local_time.parse(text) else fail Problem.bad_time
+  clocks = zone else fail Problem.needs_zone
+  clocks.when(shown) else fail Problem.not_in_zone
+}
+
 // Loggers write all sorts of things for a failed probe, so whatever isn't a number is missing.
 fn parse_value(cell: Str) -> Value? { Value.of(try cell.trim().to_float()) }
 
 // `written` is its time as the log has it.
 pub data Row { at: Time, written: Text, reading: Reading }
 
-pub fn Columns.parse(self, line: [u8]) -> Row {
+pub fn Columns.parse(self, line: [u8], zone: Zone?) -> Row {
   cells = cells_of(line)
   if cells.size != @count { fail Problem.wrong_cell_count }
   written = cells[@at].trim()
-  at = parse_time(written) else fail Problem.bad_time
+  at = parse_time(written, zone).first
   measured = Reading {
     temperature: parse_value(cells[@temperature]),
     flow: parse_value(cells[@flow]),

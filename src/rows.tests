@@ -1,13 +1,14 @@
 import ./samples { detergent }
 
-fn row(line: [u8]) -> (Time, Reading) {
-  parsed = Columns.of_header("time,temperature,flow,conductivity").parse(line)
+fn row(line: [u8], zone: Zone? = none) -> (Time, Reading) {
+  parsed = Columns.of_header("time,temperature,flow,conductivity").parse(line, zone)
   (parsed.at, parsed.reading)
 }
 
 test "columns are found by name, and others are ignored" {
   columns = Columns.of_header("\u{feff}Flow, note ,\"conductivity\",TIME,temperature")
-  expect columns.parse(`100,"a, b", 12.0 ,7,70`) == Row { at: 7, written: "7", reading: detergent }
+  expect columns.parse(`100,"a, b", 12.0 ,7,70`, none)
+    == Row { at: 7, written: "7", reading: detergent }
 }
 
 test "a header needs each column once" {
@@ -31,6 +32,34 @@ test "other times are refused" {
     "1960-01-01T00:00:00Z",
   )
   expect row("{at},70,100,12") fails :bad_time
+}
+
+test "a local time is read in the recipe's zone, and needs one" {
+  at = "2027-01-08{each(" ", "T")}00:00:00{each("", ".250", ".9999999999")}"
+  expect row("{at},70,100,12", Zone.new("America/Chicago")) == (1_799_388_000, detergent)
+  expect row("{at},70,100,12", Zone.new("UTC")) == (1_799_366_400, detergent)
+  expect row("{at},70,100,12") fails :needs_zone
+}
+
+test "other local times are refused, with a zone or without" {
+  at = each(
+    "2027-02-30 06:00:00",
+    "08/01/2027 06:00:00",
+    "2027-01-08 06:00",
+    "2027-01-08 06:00.250",
+    "2027-01-08 06:00:00.",
+    "2027-01-08 24:00:00",
+    "2027-01-08  6:00:00",
+    "2027-01-08_06:00:00",
+    "2027-01-08 06:00:00 PM",
+    "2027-01-08",
+  )
+  expect row("{at},70,100,12", each(none, some(Zone.new("UTC")))) fails :bad_time
+}
+
+test "a time that the clocks skipped is refused, and so is one before 1970 or after 9999" {
+  at = each("2027-03-14 02:30:00", "1969-12-31 17:59:59", "9999-12-31 23:59:59")
+  expect row("{at},70,100,12", Zone.new("America/Chicago")) fails :not_in_zone
 }
 
 test "what isn't a number is a missing value" {

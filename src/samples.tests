@@ -1,4 +1,6 @@
 // The example recipe, and readings for it, which the other tests share.
+import time
+import tzdata
 import ./reading { Reading, Value }
 import ./recipe { Recipe }
 import ./ticks { Tick }
@@ -108,12 +110,32 @@ fn cell(value: Value?) -> Text {
   if value is some(number) { "{number}" } else { "" }
 }
 
-pub fn log_of(spells: [Spell]) -> Text {
-  var text = "time,temperature,flow,conductivity\n"
+fn rows_of(spells: [Spell], written: fn(Int) -> Text) -> Text {
+  var text = ""
   for tick in ticks_of(spells) {
     row = tick.readings[0]
-    text.add("{tick.at},{cell(row.temperature)},{cell(row.flow)},{cell(row.conductivity)}\n")
+    text.add(
+      "{written(tick.at)},{cell(row.temperature)},{cell(row.flow)},{cell(row.conductivity)}\n"
+    )
   }
 
   text
+}
+
+pub const header = "time,temperature,flow,conductivity\n"
+
+pub fn log_of(spells: [Spell]) -> Text { header + rows_of(spells, at => "{at}") }
+
+pub const chicago = "America/Chicago"
+
+// Returns rows with the times that a zone's clocks show from `start` on, which is in RFC 3339.
+pub fn local_rows(
+  start: Str,
+  spells: [Spell],
+  zone: Str = chicago,
+  pattern: Str = "%F %T",
+) -> Text {
+  first = time.parse(start) else panic("it isn't a time")
+  rules = tzdata.load(zone) else panic("it isn't a zone")
+  rows_of(spells, at => rules.format(pattern, first + 1s * at))
 }

@@ -34,7 +34,11 @@ pub fn Tick.flow(self, recipe: Recipe, milking: Milking) -> Flow {
   if @readings.all(row => milking.is_met_by(row)) { return :milk }
   if not @has_flow(recipe) {
     if not @readings.any(row => is_unmetered(recipe, row)) { return :unseen }
-    return :unmetered(not @readings.any(row => is_unmetered(recipe, row) and milking.excludes(row)))
+
+    // What a dead meter writes can't rule milk out.
+    return :unmetered(not @readings.any(row => {
+      is_unmetered(recipe, row) and milking.excludes(Reading { ..row, flow: none })
+    }))
   }
 
   is_other = @readings.any(row => signs.shows_flow(recipe, row) and milking.excludes(row))

@@ -8,7 +8,7 @@ import ./timeline { Time }
 pub spec fn is_unchecked(recipe: Recipe, tick: Tick) -> Bool {
   any row in tick.readings {
     (is_flowing(recipe, row) and (row.conductivity else -1.0) < 0.0)
-      or (row.flow is none
+      or ((row.flow else -999.0) <= -999.0
         and row.conductivity is some(strength)
         and is_stronger_than_water(recipe, strength)
         and recipe.stages[recipe.stages.size - 1].kind is :rinse)
@@ -49,9 +49,13 @@ pub spec fn has_unchecked_run(recipe: Recipe, ticks: [Tick]) -> Bool {
   }
 }
 
+// A meter that has failed may write this, or less, in place of a blank.
+const dead_flow = -999.0
+
 // A recipe that ends with a wash may leave chemical standing in the line.
 pub fn is_unmetered(recipe: Recipe, row: Reading) -> Bool {
-  row.flow is none
+  is_metered = row.flow is some(flow) and flow > dead_flow
+  not is_metered
     and recipe.stages[recipe.stages.size - 1].kind is :rinse
     and row.conductivity is some(strength)
     and recipe.is_chemical(strength)
