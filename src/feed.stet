@@ -1,7 +1,7 @@
 // Feeds a wash, or a day of milkings and washes, from the contents of a log that keeps changing.
 import ./day { Day }
 import ./history { History, are_cut_from }
-import ./local_time { Zone }
+import ./local_time { When, Zone }
 import ./reading { Reading }
 import ./recipe { Recipe }
 import ./report { Report }
@@ -13,7 +13,7 @@ pub data BadLine { number: Int, problem: Problem }
 
 // A row that's more than `settle_seconds` ahead of the last. Its time may be garbled, so it waits
 // for the next row.
-data Jump { row: Row, line_number: Int }
+data Jump { at: Time, row: Row, line_number: Int }
 
 // If the recipe has `milking`, the rows go to `day`, and `wash` stays empty.
 pub type Feed {
@@ -30,7 +30,7 @@ pub type Feed {
   first_time: Text = "",  // As the log has it.
 }
   claim if @jump is some(jump) {
-    last_time(@wash, @day) is some(last) and jump.row.at > last + @wash.recipe.settle_seconds
+    last_time(@wash, @day) is some(last) and jump.at > last + @wash.recipe.settle_seconds
   }
 
 fn last_time(wash: Wash, day: Day?) -> Time? {
@@ -159,8 +159,8 @@ pub fn Feed.extend(edit self, more: [u8]) {
 // row, unless it goes back in time, or is a jump and now waits.
 spec fn Feed.has_taken(self, earlier: Feed, at: Time, reading: Reading) -> Bool {
   (before, after) = (earlier.seconds(), @seconds())
-  kept = if earlier.jump is some(jump) and (is_backward(before, at) or at >= jump.row.at) {
-    before + [Second { at: jump.row.at, readings: [jump.row.reading], stage: none }]
+  kept = if earlier.jump is some(jump) and (is_backward(before, at) or at >= jump.at) {
+    before + [Second { at: jump.at, readings: [jump.row.reading], stage: none }]
   } else {
     before
   }
@@ -168,7 +168,7 @@ spec fn Feed.has_taken(self, earlier: Feed, at: Time, reading: Reading) -> Bool 
   if is_jump(@wash.recipe, kept, at) {
     has_same_rows(after, kept)
       and @jump is some(jump)
-      and jump.row.at == at
+      and jump.at == at
       and identical(jump.row.reading, reading)
   } else if is_backward(kept, at) {
     has_same_rows(after, kept) and @jump is none
@@ -183,7 +183,7 @@ fn Feed.add_line(edit self, line: [u8]) {
   claim if old @columns is some(columns)
       and not line.trim().is_empty()
       and columns.parse(line.trim(), old @zone) returns row {
-    @has_taken(old self, row.at, row.reading)
+    @has_taken(old self, (old self).time_of(row.when), row.reading)
   } else {
     identical(@wash.timeline, old @wash.timeline)
       and identical(@day, old @day)
@@ -209,42 +209,52 @@ fn Feed.read_line(edit self, line: [u8]) {
   if line.is_empty() { return }
 
   if @columns is some(columns) {
-    @add_row(columns.parse(line, @zone))
+    row = columns.parse(line, @zone)
+    @add_row(@time_of(row.when), row)
   } else {
     @columns = Columns.of_header(line)
   }
 }
 
-fn Feed.add_row(edit self, take row: Row) {
-  claim @has_taken(old self, (old row).at, (old row).reading)
+// Returns the second that the next row's time means.
+fn Feed.time_of(self, when: When) -> Time {
+  last = @last_time() else return when.first
+  at = when.after(last, @wash.recipe.end_seconds)
+  jump = @jump else return at
+
+  // The jump may be garbled, so the row follows whichever of the two it comes sooner after.
+  onward = when.after(jump.at, @wash.recipe.end_seconds)
+  if onward < jump.at or 0 <= at - last < onward - jump.at { at } else { onward }
+}
+
+fn Feed.add_row(edit self, at: Time, take row: Row) {
+  claim @has_taken(old self, at, (old row).reading)
 
   if @jump.take() is some(jump) {
-    if @last_time() is some(last) and last <= row.at < jump.row.at {
+    if @last_time() is some(last) and last <= at < jump.at {
       @ignore(BadLine { number: jump.line_number, problem: :jumps_ahead })
     } else {
-      @record(jump.row) catch _ { panic("a jump is ahead") }
+      @record(jump.at, jump.row) catch _ { panic("a jump is ahead") }
     }
   }
 
-  if @last_time() is some(last) and row.at - last > @wash.recipe.settle_seconds {
-    @jump = Jump { row, line_number: @line_count }
+  if @last_time() is some(last) and at - last > @wash.recipe.settle_seconds {
+    @jump = Jump { at, row, line_number: @line_count }
   } else {
-    @record(row) catch _ { fail Problem.backward }
+    @record(at, row) catch _ { fail Problem.backward }
   }
 }
 
-fn Feed.record(edit self, row: Row) {
+fn Feed.record(edit self, at: Time, row: Row) {
   proved require @jump is none
-  claim fails == is_backward((old self).seconds(), row.at)
+  claim fails == is_backward((old self).seconds(), at)
   claim if fails { identical(@seconds(), (old self).seconds()) }
-  claim if succeeds {
-    adds_row((old self).seconds(), @seconds(), row.at, row.reading)
-  }
+  claim if succeeds { adds_row((old self).seconds(), @seconds(), at, row.reading) }
 
   if @first_time.is_empty() { @first_time = row.written }
   if edit @day is some(day) {
-    day.add(row.at, row.written, row.reading)
+    day.add(at, row.written, row.reading)
   } else {
-    @wash.add(row.at, row.reading)
+    @wash.add(at, row.reading)
   }
 }

@@ -1,7 +1,9 @@
+import time
+import ./printout
 import ./report { Report }
 import ./samples {
-  a_milking, all_day, by_the_book, good_wash, hot_water, idle, log_of, parlor, replacing, spell,
-  still, wash_of,
+  a_milking, all_day, by_the_book, chicago, good_wash, header, hot_water, idle, local_rows, log_of,
+  parlor, replacing, spell, still, wash_of,
 }
 
 fn fed(contents: [u8], recipe: Recipe = parlor()) -> Feed {
@@ -152,4 +154,80 @@ test "one garbled time doesn't end a wash or a milking" {
   at = each(100, 2000)
   garbled = fed(log_of(one_round).replace("\n{at},", "\n99999,70,100,12\n{at},"), all_day())
   expect garbled.history() == fed(log_of(one_round), all_day()).history()
+}
+
+fn fed_in(zone: Str, rows: Str, recipe: Recipe = all_day()) -> Feed {
+  fed(header + rows, Recipe { ..recipe, time_zone: zone })
+}
+
+// All that it has found, apart from how the times were written.
+fn Feed.findings(self) -> (List<(Time, Int, history.Kind)>, Int) {
+  (@history().entries.map(entry => (entry.start, entry.length, entry.kind)), @bad_line_count)
+}
+
+table Change    | zone: Str             | at: Str {
+  back          | "America/Chicago"     | "2027-11-07T07:00:00Z"
+  forward       | "America/Chicago"     | "2027-03-14T08:00:00Z"
+  back_by_half  | "Australia/Lord_Howe" | "2027-04-03T15:00:00Z"
+  back_into_eve | "America/Santiago"    | "2027-04-04T03:00:00Z"
+}
+
+fn Change.plus(self, seconds: Int) -> Text {
+  time.format((time.parse(@at) else panic("it's a time")) + 1s * seconds)
+}
+
+// The spells begin this many seconds after the change.
+fn expect_same_as_in_seconds(change: Change, start: Int, spells: [samples.Spell]) {
+  local = local_rows(change.plus(start), spells, change.zone)
+  exact = local_rows(change.plus(start), spells, pattern: "%s")
+  for recipe in [parlor(), all_day()] {
+    expect fed_in(change.zone, local, recipe).findings() == fed(header + exact, recipe).findings()
+  }
+}
+
+test "a change of the clocks makes no difference to a milking or a wash" {
+  (change, start) = (each(Change.all), each(-1800, -2000, -4000, -5200))
+  expect_same_as_in_seconds(change, start, one_round + idle(600) + one_round)
+  expect fed_in(change.zone, local_rows(change.plus(start), one_round, change.zone))
+    .history()
+    .is_clean()
+}
+
+test "the clocks may go back while the logger is off" {
+  (off_at, gap) = each((-5, each(10, 20, 2999)), (-1200, each(1500, 1800, 2400, 2999)))
+  expect_same_as_in_seconds(:back, off_at - 60, idle(60) + [spell(none, gap)] + good_wash)
+}
+
+test "or just after it has come on again" {
+  expect_same_as_in_seconds(:back, -7201, idle(60) + [spell(none, 7140)] + good_wash)
+}
+
+test "a short step back in the repeated hour goes backward, as at any other time" {
+  (end, step) = (each(-1200, 30, 1800), each(61, 599))
+  rows = local_rows(Change.back.plus(end - 4210), good_wash + idle(3600))
+  shown = fed_in(chicago, rows + local_rows(Change.back.plus(end - step), idle(60)))
+  expect shown.bad_line_count == 60 and shown.first_bad_line?.problem == :backward
+  expect not shown.history().is_clean()
+}
+
+test "one garbled time leaves a wash in the repeated hour as it was" (place: u16, second: u16) {
+  rows = local_rows(Change.back.plus(-300), good_wash)
+  var lines = rows.lines().map(line => "{line}\n")
+  index = 1 + Int(place) % (lines.size - 1)
+  garbled = index - 300 + each(-3600, 0) + 15 + Int(second) % 3584
+  lines.insert(index, local_rows(Change.back.plus(garbled), idle(1)))
+  expect fed_in(chicago, lines.join("")).findings() == (fed_in(chicago, rows).findings().0, 1)
+}
+
+test "a zone changes nothing for a log with no local times" (steps: List<(Step, u8)>) {
+  patterns = ["%s", "%FT%T%:z", "%F %T.5%z", "%F %R", "%F"]
+  var rows = "", at = 0
+  for (step, form) in steps {
+    at += step
+    rows.add(local_rows(Change.back.plus(at), [spell(hot_water, 9)], pattern: patterns[form % 5]))
+  }
+
+  recipe = each(parlor(), all_day())
+  (zoned, plain) = (fed_in(chicago, rows, recipe), fed(header + rows, recipe))
+  expect printout.text(zoned, zoned.history()) == printout.text(plain, plain.history())
 }

@@ -30,6 +30,13 @@ pub data When { first: Time, last: Time }
 
 pub fn When.exactly(at: Time) -> When { When { first: at, last: at } }
 
+// Returns the second that it means in a row that follows one at `before`. A short step back is the
+// logger's fault, as on any other night, and a longer one is the clocks' change.
+pub fn When.after(self, before: Time, end_seconds: Int) -> Time {
+  step_back = before - @first
+  if step_back < min(end_seconds, @last - before) { @first } else { @last }
+}
+
 // Returns none if the clocks skipped this time, or if it's beyond a Time's range.
 pub fn Zone.when(self, shown: LocalTime) -> When? {
   match @rules.to_moment(shown) {

@@ -64,18 +64,18 @@ fn parse_time(text: Str, zone: Zone?) -> When {
 fn parse_value(cell: Str) -> Value? { Value.of(try cell.trim().to_float()) }
 
 // `written` is its time as the log has it.
-pub data Row { at: Time, written: Text, reading: Reading }
+pub data Row { when: When, written: Text, reading: Reading }
 
 pub fn Columns.parse(self, line: [u8], zone: Zone?) -> Row {
   cells = cells_of(line)
   if cells.size != @count { fail Problem.wrong_cell_count }
   written = cells[@at].trim()
-  at = parse_time(written, zone).first
+  when = parse_time(written, zone)
   measured = Reading {
     temperature: parse_value(cells[@temperature]),
     flow: parse_value(cells[@flow]),
     conductivity: parse_value(cells[@conductivity]),
   }
 
-  Row { at, written, reading: measured }
+  Row { when, written, reading: measured }
 }

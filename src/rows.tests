@@ -2,13 +2,14 @@ import ./samples { detergent }
 
 fn row(line: [u8], zone: Zone? = none) -> (Time, Reading) {
   parsed = Columns.of_header("time,temperature,flow,conductivity").parse(line, zone)
-  (parsed.at, parsed.reading)
+  expect parsed.when.first == parsed.when.last
+  (parsed.when.first, parsed.reading)
 }
 
 test "columns are found by name, and others are ignored" {
   columns = Columns.of_header("\u{feff}Flow, note ,\"conductivity\",TIME,temperature")
   expect columns.parse(`100,"a, b", 12.0 ,7,70`, none)
-    == Row { at: 7, written: "7", reading: detergent }
+    == Row { when: When.exactly(7), written: "7", reading: detergent }
 }
 
 test "a header needs each column once" {
