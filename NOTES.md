@@ -95,6 +95,9 @@ milking isn't a stage.
 - A local time needs its seconds, and one space or a capital `T`. A zone's name is case-sensitive.
 - In the repeated hour, a gap is a jump of more than `settle_seconds` that's believed. A time in seconds
   or with an offset shows which time round it is for the local times that it runs into or out of.
+- If the clocks turn out to have gone back unseen, they did so before the log's first row if that's in the
+  repeated hour, or else in the longest gap that ends in it. The log is then read again, which can change
+  a verdict. In an all-day log, a wash that moves is no longer opened, or ended by the e key.
 - A damaged row, or one that goes back in time, is ignored with a warning. `settle_seconds` rows that
   go back fail the wash, since they could hide a stage.
 - A row that jumps ahead isn't shown, and doesn't end the logger's silence, until the next row comes.

@@ -1,5 +1,6 @@
 // Feeds a wash, or a day of milkings and washes, from the contents of a log that keeps changing.
 import ./day { Day }
+import ./guesses { Guesses }
 import ./history { History, are_cut_from }
 import ./local_time { When, Zone }
 import ./reading { Reading }
@@ -23,6 +24,7 @@ pub type Feed {
   pub readonly first_bad_line: BadLine? = none,
   pub readonly has_unfinished_line: Bool = false,
   zone: Zone?,
+  guesses: Guesses = Guesses.new([]),
   columns: Columns? = none,
   pub readonly consumed: List<u8> = [],
   line_count: Int = 0,
@@ -99,7 +101,7 @@ spec fn whole_lines(log: [u8]) -> [u8] {
 
 fn with_line(feed: Feed, line: [u8]) -> Feed? {
   var next = copy feed
-  next.add_line(line)
+  next.take_line(line)
   next
 }
 
@@ -148,11 +150,39 @@ pub fn Feed.extend(edit self, more: [u8]) {
     invariant identical(@wash.recipe, old @wash.recipe)
     invariant if (old self).is_faithful() { @is_faithful() }
 
-    @add_line(rest[..end + 1])
+    @take_line(rest[..end + 1])
     rest = rest[end + 1..]
   }
 
   @has_unfinished_line = not rest.is_empty()
+}
+
+// Takes a line with its ending. If it shows that earlier rows came the second time round, the whole
+// log is read again, knowing that.
+fn Feed.take_line(edit self, line: [u8]) {
+  claim @consumed == old @consumed + line
+  claim identical(@wash.recipe, old @wash.recipe)
+  claim @has_unfinished_line == old @has_unfinished_line
+
+  known = @guesses.wrong_lines.size
+  @add_line(line)
+  if @guesses.wrong_lines.size > known { self = @read_again() }
+}
+
+fn Feed.read_again(self) -> Feed {
+  var again = Feed {
+    ..Feed.new(@wash.recipe),
+    guesses: Guesses.new(@guesses.wrong_lines),
+    has_unfinished_line: @has_unfinished_line,
+  }
+
+  while again.consumed.size < @consumed.size {
+    rest = @consumed[again.consumed.size..]
+    end = rest.find('\n') else panic("only whole lines are consumed")
+    again.add_line(rest[..end + 1])
+  }
+
+  again
 }
 
 // A waiting jump has been recorded unchanged, unless this row came back from it. So has this
@@ -183,7 +213,7 @@ fn Feed.add_line(edit self, line: [u8]) {
   claim if old @columns is some(columns)
       and not line.trim().is_empty()
       and columns.parse(line.trim(), old @zone) returns row {
-    @has_taken(old self, (old self).time_of(row.when), row.reading)
+    @has_taken(old self, (old self).time_of(row.when, @line_count), row.reading)
   } else {
     identical(@wash.timeline, old @wash.timeline)
       and identical(@day, old @day)
@@ -210,14 +240,15 @@ fn Feed.read_line(edit self, line: [u8]) {
 
   if @columns is some(columns) {
     row = columns.parse(line, @zone)
-    @add_row(@time_of(row.when), row)
+    @add_row(@time_of(row.when, @line_count), row)
   } else {
     @columns = Columns.of_header(line)
   }
 }
 
 // Returns the second that the next row's time means.
-fn Feed.time_of(self, when: When) -> Time {
+fn Feed.time_of(self, when: When, line_number: Int) -> Time {
+  if when.first == when.last or @guesses.wrong_lines.has(line_number) { return when.last }
   last = @last_time() else return when.first
   at = when.after(last, @wash.recipe.end_seconds)
   jump = @jump else return at
@@ -234,27 +265,30 @@ fn Feed.add_row(edit self, at: Time, take row: Row) {
     if @last_time() is some(last) and last <= at < jump.at {
       @ignore(BadLine { number: jump.line_number, problem: :jumps_ahead })
     } else {
-      @record(jump.at, jump.row) catch _ { panic("a jump is ahead") }
+      @record(jump.at, jump.row, jump.line_number) catch _ { panic("a jump is ahead") }
     }
   }
 
   if @last_time() is some(last) and at - last > @wash.recipe.settle_seconds {
     @jump = Jump { at, row, line_number: @line_count }
   } else {
-    @record(at, row) catch _ { fail Problem.backward }
+    @record(at, row, @line_count) catch _ { fail Problem.backward }
   }
 }
 
-fn Feed.record(edit self, at: Time, row: Row) {
+fn Feed.record(edit self, at: Time, row: Row, line_number: Int) {
   proved require @jump is none
   claim fails == is_backward((old self).seconds(), at)
   claim if fails { identical(@seconds(), (old self).seconds()) }
   claim if succeeds { adds_row((old self).seconds(), @seconds(), at, row.reading) }
 
+  before = @last_time()
   if @first_time.is_empty() { @first_time = row.written }
   if edit @day is some(day) {
     day.add(at, row.written, row.reading)
   } else {
     @wash.add(at, row.reading)
   }
+
+  @guesses.note_row(line_number, row.when, at, before, @wash.recipe.settle_seconds)
 }

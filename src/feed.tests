@@ -202,6 +202,51 @@ test "or just after it has come on again" {
   expect_same_as_in_seconds(:back, -7201, idle(60) + [spell(none, 7140)] + good_wash)
 }
 
+test "a log may start or resume either time round" {
+  change = each(Change.back, Change.back_into_eve)
+  (start, wash) = (each(-300, 3300), good_wash + idle(600))
+  expect_same_as_in_seconds(change, start, wash)
+  expect_same_as_in_seconds(change, start - 9000, a_milking + [spell(none, 7200)] + wash)
+}
+
+test "if the clocks weren't seen to go back, they did in the longest gap" {
+  (brief, long) = (idle(30) + [spell(none, 30)], idle(30) + [spell(none, 5970)])
+  expect_same_as_in_seconds(:back, -3660, idle(60) + brief + long + brief + good_wash + idle(600))
+}
+
+test "a wash doesn't stay passed once a pause in it turns out to have been an hour longer" {
+  halves = good_wash[..4] + [spell(none, 3700)] + good_wash[4..] + idle(3600)
+  expect_same_as_in_seconds(:back, -4000, halves)
+  expect not fed_in(chicago, local_rows(Change.back.plus(-4000), halves)).history().is_clean()
+}
+
+test "a time with an offset shows which time round its neighbors are" {
+  (start, forms) = (each(-2000, 1000), each(("%F %T", "%FT%T%:z"), ("%FT%T%:z", "%F %T")))
+  rows = local_rows(Change.back.plus(start), good_wash[..4], pattern: forms.0)
+    + local_rows(Change.back.plus(start + 340), good_wash[4..], pattern: forms.1)
+  exact = local_rows(Change.back.plus(start), good_wash, pattern: "%s")
+  expect fed_in(chicago, rows).findings() == fed_in(chicago, exact).findings()
+}
+
+test "a log that's read again keeps its warnings, wherever it's cut as it grows" (cut: u16) {
+  whole = header + "oops\n" + local_rows(Change.back.plus(3300), good_wash) + "2027-"
+  var growing = fed_in(chicago, "")
+  growing.update(whole.bytes[..cut % whole.size])
+  growing.update(whole)
+  expect growing == fed(whole, growing.wash.recipe) and growing.history().is_clean()
+  expect growing.bad_line_count == 1 and growing.has_unfinished_line
+}
+
+type NearChange = Int where -4000 <= it <= 4000
+
+test "an unbroken log that runs past a change is read as it would be in seconds" (
+  change: Change,
+  start: NearChange,
+) {
+  set_time_limit(120s)
+  expect_same_as_in_seconds(change, start, good_wash + idle(4000 - start))
+}
+
 test "a short step back in the repeated hour goes backward, as at any other time" {
   (end, step) = (each(-1200, 30, 1800), each(61, 599))
   rows = local_rows(Change.back.plus(end - 4210), good_wash + idle(3600))

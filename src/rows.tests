@@ -2,7 +2,7 @@ import ./samples { detergent }
 
 fn row(line: [u8], zone: Zone? = none) -> (Time, Reading) {
   parsed = Columns.of_header("time,temperature,flow,conductivity").parse(line, zone)
-  expect parsed.when.first == parsed.when.last
+  if parsed.when.first != parsed.when.last { panic("the clocks showed it twice") }
   (parsed.when.first, parsed.reading)
 }
 
