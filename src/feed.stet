@@ -169,14 +169,44 @@ fn Feed.take_line(edit self, line: [u8]) {
   if @guesses.wrong_lines.size > known { self = @read_again() }
 }
 
-fn Feed.read_again(self) -> Feed {
-  var again = Feed {
-    ..Feed.new(@wash.recipe),
-    guesses: Guesses.new(@guesses.wrong_lines),
+// Returns an empty feed that knows which lines came the second time round.
+fn Feed.restarted(self) -> Feed {
+  claim result.seconds().size == 0
+
+  Feed {
+    ..Feed.new(copy @wash.recipe),
+    guesses: Guesses.new(copy @guesses.wrong_lines),
     has_unfinished_line: @has_unfinished_line,
   }
+}
 
+fn with_added_line(feed: Feed, line: [u8]) -> Feed? {
+  var next = copy feed
+  next.add_line(line)
+  next
+}
+
+// What the feed makes of these whole lines, if it never reads them again.
+spec fn with_added_lines(feed: Feed, lines: [u8]) -> Feed? {
+  if lines.is_empty() { return feed }
+  start = whole_lines(lines[..lines.size - 1]).size
+  with_added_line(try with_added_lines(feed, lines[..start]), lines[start..])
+}
+
+fn Feed.read_again(self) -> Feed {
+  // Each line is added once and in its order, so no row is lost or doubled.
+  claim identical(with_added_lines(@restarted(), @consumed), some(result))
+  claim result.consumed == @consumed and result.has_unfinished_line == @has_unfinished_line
+  claim identical(result.wash.recipe, @wash.recipe)
+
+  var again = @restarted()
   while again.consumed.size < @consumed.size {
+    invariant again.consumed.is_prefix_of(@consumed)
+      and again.consumed == whole_lines(again.consumed)
+    invariant identical(with_added_lines(@restarted(), again.consumed), some(again))
+    invariant identical(again.wash.recipe, @wash.recipe)
+    invariant again.has_unfinished_line == @has_unfinished_line
+
     rest = @consumed[again.consumed.size..]
     end = rest.find('\n') else panic("only whole lines are consumed")
     again.add_line(rest[..end + 1])
@@ -248,6 +278,8 @@ fn Feed.read_line(edit self, line: [u8]) {
 
 // Returns the second that the next row's time means.
 fn Feed.time_of(self, when: When, line_number: Int) -> Time {
+  claim result == when.first or result == when.last
+
   if when.first == when.last or @guesses.wrong_lines.has(line_number) { return when.last }
   last = @last_time() else return when.first
   at = when.after(last, @wash.recipe.end_seconds)

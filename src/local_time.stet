@@ -33,12 +33,30 @@ pub fn When.exactly(at: Time) -> When { When { first: at, last: at } }
 // Returns the second that it means in a row that follows one at `before`. A short step back is the
 // logger's fault, as on any other night, and a longer one is the clocks' change.
 pub fn When.after(self, before: Time, end_seconds: Int) -> Time {
+  // A row that was logged near the one before gets its true time, whichever time round that was.
+  claim every logged in [@first, @last] {
+    if 2 * (logged - before).abs() < @last - @first and before - logged < end_seconds {
+      result == logged
+    }
+  }
+
   step_back = before - @first
   if step_back < min(end_seconds, @last - before) { @first } else { @last }
 }
 
 // Returns none if the clocks skipped this time, or if it's beyond a Time's range.
 pub fn Zone.when(self, shown: LocalTime) -> When? {
+  // No time that the clocks showed is refused, and they did show it in the seconds that it gets.
+  claim every at: Time {
+    if 1970 < shown.date.year < 9999 and @rules.shows(Moment.from_seconds(at), shown) {
+      result is some(found) and found.first <= at <= found.last
+    }
+  }
+
+  claim if result is some(found) and 0 < shown.date.year < 9999 and shown.time.ms == 0 {
+    every at in [found.first, found.last] { @rules.shows(Moment.from_seconds(at), shown) }
+  }
+
   match @rules.to_moment(shown) {
     :unique(only) => When.exactly(try Time.of(only.seconds()))
     :ambiguous(first, last) => When {

@@ -60,6 +60,16 @@ fn parse_time(text: Str, zone: Zone?) -> When {
   clocks.when(shown) else fail Problem.not_in_zone
 }
 
+// A zone makes no difference to a time that isn't local, or to why it's refused.
+pub proof fn only_local_times_need_a_zone(text: Str, zone: Zone) {
+  require local_time.parse(text) is none
+  claim if parse_time(text, none) returns plain {
+    parse_time(text, zone) returns zoned and zoned == plain and plain.first == plain.last
+  } else {
+    parse_time(text, zone) fails :bad_time
+  }
+}
+
 // Loggers write all sorts of things for a failed probe, so whatever isn't a number is missing.
 fn parse_value(cell: Str) -> Value? { Value.of(try cell.trim().to_float()) }
 
