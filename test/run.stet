@@ -4,6 +4,8 @@ import io
 import net
 import settings
 import tasks
+import time
+import tzdata
 import extra/tui
 
 const recipe =
@@ -103,6 +105,24 @@ fn follow_a_month(terminal: net.Conn, edit screen: tui.Pane) {
   wait_for(terminal, edit screen, "NOT CLEAN")
 }
 
+fn chicago_rows(start: Str, count: Size, values: Str) -> Text {
+  first = time.parse(start) else panic("it isn't a time")
+  zone = tzdata.load("America/Chicago") else panic("it isn't a zone")
+  List.filled_by(count, index => "{zone.format("%F %T", first + 1s * index)},{values}\n").join("")
+}
+
+// After a month the logger is off as the clocks go back, so all of it is read again at 02:00.
+fn follow_local_times(terminal: net.Conn, edit screen: tui.Pane) {
+  io.save(
+    "wash.csv",
+    header + chicago_rows("2027-10-07T00:00:00-05:00", 31 * seconds_in_a_day, "25,0,0"),
+  )
+  io.append_lines("wash.csv", chicago_rows("2027-11-07T01:59:40-06:00", 20, "70,100,12"))
+  wait_for(terminal, edit screen, "Wash from 2027-11-07 01:59:40")
+  io.append_lines("wash.csv", chicago_rows("2027-11-07T02:00:00-06:00", 10, "70,100,12"))
+  wait_for(terminal, edit screen, "0:30 / 0:30 done")
+}
+
 fn main() {
   io.save("recipe.json", recipe)
   with_panel(follow_one_wash)
@@ -110,4 +130,11 @@ fn main() {
   io.remove("wash.csv")
   io.save("recipe.json", recipe.replace(`"stages"`, milking + `"stages"`))
   with_panel(follow_a_month)
+
+  io.remove("wash.csv")
+  io.save(
+    "recipe.json",
+    recipe.replace(`"stages"`, milking + `"time_zone": "America/Chicago", "stages"`),
+  )
+  with_panel(follow_local_times)
 }
