@@ -6,7 +6,7 @@ The examples use examples/all-day.json in `America/Chicago`, where 01:00 to 01:5
 - **In the repeated hour, is a step back the clocks' change or a fault?** Assumed a fault if it's under
   `end_seconds` and under half of the change. So after 01:40, rows from 01:35 go backward, though the
   logger may have been off for 55 minutes. Rows from 01:20 follow a gap of 40 minutes, though its clock
-  may have slipped.
+  may have slipped. If it had, the real change then goes backward for an hour.
 - **Which time round is it when a log starts, or resumes after a gap, in the repeated hour?** Assumed the
   first, until it runs straight on into the second's end, as from 01:59:59 to 02:00:00. So if it starts in
   the second and has another gap at 02:00, that gap seems an hour longer, and can fail a good wash.

@@ -34,13 +34,14 @@ and causes, the warnings about bad lines, and the line's state. It exits with 0 
 A JSON file with a `name` and its `stages` in order, like [examples/recipe.json](examples/recipe.json).
 A stage has a `name`, a `kind` (`rinse`, `detergent`, `acid` or `sanitizer`), the `seconds` it has to
 earn, and ranges for `temperature` (°C), `flow` (L/min) and `conductivity` (mS/cm). A range has a
-`min` and may have a `max`, and includes both. Three settings may go beside `stages`:
+`min` and may have a `max`, and includes both. Four settings may go beside `stages`:
 
 | Setting | Default | Meaning |
 |-|-|-|
 | `settle_seconds` | 15 | How long the line must resemble a stage for it to be recognized. Those seconds then count too. Raise it if milk or slow mixing is taken for a stage |
 | `drain_seconds` | 10 | How long without flow is a drain. Set it above the gap between slugs |
 | `end_seconds` | 600 | How long without flow, or without a row for a new second, fails an unfinished wash. In an all-day log, it ends any wash or milking |
+| `time_zone` | none | The farm's zone, by a standard name such as `America/Chicago` or `UTC`. Set it if the logger writes local times. An unknown name refuses the recipe |
 
 For a log that runs all day, add `milking`, with `seconds` and the three ranges, as in
 [examples/all-day.json](examples/all-day.json). Its flow needs a `max` below every stage's `min`.
@@ -53,7 +54,8 @@ A CSV file with a row every second. The panel only reads it, and waits if it isn
     1,38.4,,0.60
 
 Columns can be in any order, and others are ignored. `time` is in seconds, or RFC 3339 as in
-`2027-01-08T06:00:00Z`. A value that isn't a number is a missing reading.
+`2027-01-08T06:00:00Z`. With `time_zone` it may also be local, as in `2027-01-08 06:00:00` or
+`2027-01-08T06:00:00`. One log may mix these. A value that isn't a number is a missing reading.
 
 A row that jumps ahead by more than `settle_seconds` waits for the next one. If that's earlier than it,
 and no earlier than the row before, the jump is ignored with a warning. Any other jump is believed. So
@@ -63,6 +65,19 @@ Times that jitter around a whole second can too: 4.99 and then 6.01 leave a seco
 Without `milking`, the log is one wash, and a second wash or a milking in it shows up as stages out of
 order. The panel starts afresh when the file is emptied or replaced, and shows no wash while it's gone
 or can't be read.
+
+### When the clocks change
+A wash or a milking with local times carries on through a change of the clocks. A time that they skipped
+is a bad line. In the hour that they repeat, a row goes by the one before it. A log that starts or
+resumes in that hour is taken for the first time round, and is read again if it runs straight on into
+the end of the second. Local times can't settle everything in that hour, as times with an offset do:
+- A step back of `end_seconds` or more, or of half an hour, is taken for the change. If it was a fault of
+  two rows or more, the real change then looks like an hour of rows that go back.
+- A shorter one is taken for a fault. So by default, a logger that's off for 50 to 60 minutes, and comes
+  on the second time round, seems to have gone back.
+
+The zones' rules are built in, and the computer's own zone and date aren't used. If the law changes the
+farm's clocks, build the panel again with a newer Stet.
 
 ## A log that runs all day
 With `milking`, the log has entries.
@@ -166,6 +181,13 @@ every recorded row from its start to its last flow, unchanged, and none that was
 a milking can it leave out some at its opening. Recognizing a stage never changes a row. Parsing is only
 tested.
 For the bars, the verdict and recognition, "the log" means the rows that one wash was given.
+
+**Local times.** From 1971 to 9998, a time that the zone's clocks showed is never refused by the zone, and
+is only taken for a second in which they showed it. A zone makes no difference to how any other form of
+time is read. In the repeated hour, a time gets its true second if that's within half of the change of
+the row that it goes by, and not `end_seconds` before it. Choosing that row is only tested, and so is
+finding that the first time round was a wrong guess. Reading again then takes each line once, in order.
+That `time_zone` leaves the whole report of a log with no local times as it was is only tested.
 
 **The bars and the verdict,** given the stage that each second was recognized as:
 - A bar counts exactly those seconds of its stage in which all three values met the recipe. A missing
