@@ -174,20 +174,24 @@ as "stopped early".
 ## What's proved
 For any recipe that the program accepts, and any log:
 
-**The rows.** Each row that parses is recorded as it came, unless it goes back in time, or is a jump
-that's still waiting or that the next row came back from. Nothing else is recorded. With `milking`, each
-recorded second goes on once, in order, to be cut into entries, and only a wash keeps its rows. It has
-every recorded row from its start to its last flow, unchanged, and none that wasn't recorded. Only after
-a milking can it leave out some at its opening. Recognizing a stage never changes a row. Parsing is only
-tested.
-For the bars, the verdict and recognition, "the log" means the rows that one wash was given.
+**The rows.** Turning a line into a row is only tested. From there on:
+- Each row is recorded as it came, unless it goes back in time, or is a jump that's still waiting or that
+  the next row came back from. Nothing else is recorded, and recognizing a stage never changes a row.
+- With `milking`, a wash has every recorded row from its start to its last flow, unchanged, and no row
+  that wasn't recorded. Only after a milking can it leave out some at its opening.
 
-**Local times.** From 1971 to 9998, a time that the zone's clocks showed is never refused by the zone, and
-is only taken for a second in which they showed it. A zone makes no difference to how any other form of
-time is read. In the repeated hour, a time gets its true second if that's within half of the change of
-the row that it goes by, and not `end_seconds` before it. Choosing that row is only tested, and so is
-finding that the first time round was a wrong guess. Reading again then takes each line once, in order.
-That `time_zone` leaves the whole report of a log with no local times as it was is only tested.
+**Local times,** from 1971 to 9998, by the zone rules that are built in:
+- A time that the farm's clocks showed is always taken for a second in which they showed it.
+- `time_zone` doesn't change how any other form of time is read. That it leaves the whole report of a log
+  with no local times as it was is only tested.
+- When the log is read again, each line is taken once, in order.
+
+In the hour that the clocks repeat, it isn't proved that a row is put in the right time round. The rule
+for picking is proved right for a row that's close to the one it's compared with. How the panel uses that
+rule, and finds a wrong guess, is only tested. It can pick wrongly, and that can pass or fail a wash.
+
+In the next two parts, "the log" means the rows that one wash was given. From here on, "flow" is at least
+a tenth of the lowest minimum of any stage, even if the recipe's milk can be slower.
 
 **The bars and the verdict,** given the stage that each second was recognized as:
 - A bar counts exactly those seconds of its stage in which all three values met the recipe. A missing
@@ -235,18 +239,17 @@ That `time_zone` leaves the whole report of a log with no local times as it was 
 - A wash that has ended has passed or failed. It hasn't passed if `settle_seconds` rows that went back
   were counted against it.
 
-Finding where each entry starts and ends is only tested, against a plain model. So are which entry a row
-that goes back counts against, and how much milk a wash pushes out. It's also only tested that enough
-unchecked seconds on a clean line always end up in one entry, and that a brief dropout leaves a flush a
-flush.
+It isn't proved that a milking, lasting chemical or a dead sensor always ends a clean line. That depends
+on finding where each entry starts and ends, which is only tested. A dead temperature probe makes no second
+unchecked, so the rule for a flush doesn't cover it. [REVIEWS.md](REVIEWS.md) has logs in which milk ran
+and the line stayed CLEAN. Also only tested are which entry a row that goes back counts against, how much
+milk a wash pushes out, and that a brief dropout leaves a flush a flush.
 
-**Watching.** The entries and the warnings about bad lines depend only on the recipe and on what the
-log now holds, however it grew, shrank or was replaced. The bars and the verdict are never stale. So
-each time a new second is recorded or the log is replaced, they're those of a panel that has just
-been opened, unless the e key has ended the wash. No other change to the log restarts the wait for
-`end_seconds`. Timing that wait, and noticing that the file has changed or gone, are only tested. In
-a log of over 8 MB, an edit in place that keeps its lines' lengths can take a few seconds to be
-noticed.
+**Watching.** However the log grew, shrank or was replaced, the panel has the entries, bars, verdicts and
+warnings about bad lines that it would have if it had just been opened. The exception is a wash that was
+ended by the e key, or by `end_seconds` of silence from the logger. Only a row for a new second, or a new
+log, ends that silence. Timing it, and noticing that the file has changed or gone, are only tested. In a log
+of over 8 MB, an edit in place that keeps its lines' lengths can take a few seconds to be noticed.
 
 The causes, the screen, the text and exit code of `--report` and the finer rules of recognition in
 [NOTES.md](NOTES.md) are only tested, and only on made-up logs. The proofs take it that the program
