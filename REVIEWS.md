@@ -69,3 +69,74 @@ And without `time_zone`, a line of units under the header hides the advice to se
 - A month of rows in 14 patterns. Most took about a second, and the worst took 7 s, for about 50,000 washes.
 - The screen: a log that grows, is read again, is replaced, is removed or is behind a link, the keys, and
   sizes down to 1 by 1. For `--report`: a byte order mark, CR LF, a log twice over, a pipe and a full disk.
+
+## 2027-01-09, at 719adf5
+The code is the same as above, so those two bugs stand, and the terms are the same. This review looked
+at the causes, other recipes, a conductivity or temperature of -999, the logger's clock and the terminal.
+
+### Bugs, worst first
+**3. A conductivity of -999 counts as clear water, so a line with chemical left in it is CLEAN.**
+- Input: the good wash, whose final rinse goes straight on into 600 s at 15 °C, flow 100 and 2.5. Every
+  tenth of those rows has a conductivity of -999.
+- Right answer: FAILED for a leak, NOT CLEAN, and exit code 1, as it is with a blank for each -999. The
+  probe never showed clear water, and README.md says that "only clear flow, or `drain_seconds` with no
+  chemical seen, breaks a spell". NOTES.md's rule 8 says that such a line never passes.
+- The program: PASSED, no warning, CLEAN, and exit code 0. It's the same on the screen, with
+  examples/recipe.json, and if those 600 s come just before the final rinse's last second.
+- It also lets chemical off as a flush. On a clean line, run 14 times over 14 s at 70 °C, flow 100 and 12,
+  and then 1 s of that with -999. NOTES.md says that an unchecked second isn't clear flow, and with blanks
+  it's a FAILED wash. The program has `4210 3:30 Flush` and CLEAN. It's the same with milk's values.
+
+**4. A dead flow meter gets the heater and both drums blamed.**
+- Input: the good wash, with a blank flow in each of its 610 rows.
+- Right answer: FAILED, with causes that only speak of the missing readings. Every row of both washes has
+  the right temperature and strength.
+- The program: FAILED, and it names the meter. But four of its nine causes are false: "Hot wash: too cold
+  for 2:45. The water heater may have failed", "Hot wash: no detergent for 2:45. The detergent drum may be
+  empty", and the same two for the acid, for 1:25. It also says that the 4:00 hot wash had no flow reading
+  for 6:45. It's the same with examples/recipe.json.
+
+**5. A probe that writes -999 in a wash gets a drum or the heater blamed, and isn't named.**
+- Input: the good wash, with a conductivity of -999 through the hot wash.
+- Right answer: FAILED, with a cause that says to check the probe, as with blanks. No liquid reads -999,
+  and on a clean line the program itself takes that for a dead probe.
+- The program: FAILED, and the only cause is "no detergent for 4:00. The detergent drum may be empty, or
+  its pump has failed". With a temperature of -999 instead, the only cause is "too cold for 4:00. The water
+  heater may have failed or run out".
+
+### Gaps for the owner to decide
+Each of these was seen, and follows a rule in README.md or NOTES.md.
+
+The line stays CLEAN, with exit code 0, and README.md's limits don't give the case:
+- **A logger's clock that stops hides everything after it.** Take a clean line and a milking, and write
+  each time above 4000 as 4000. The milking isn't listed, and `--report` has no warning, even after a
+  month of such rows. The screen does say that the log hasn't moved on. Likewise one wash passes with
+  240 rows of detergent after its final rinse, if they share a time.
+- **A logger that slows to a row a minute** turns a milking into a flush, with no warning.
+
+A wash whose stages all had their time is FAILED, and its cause says to look for swapped drums:
+- **The hot wash fills cold.** 15 s of water at 25 °C lead into it with no drain, or the water heats from
+  20 to 70 °C over 120 s before it's dosed. It "ran after Middle rinse".
+- **Extra rinsing has one odd second.** The middle rinse runs twice, or pauses with its bar full, and is at
+  31 °C in its first second back. Without that second it passes. In a simulated line with warm rinses,
+  whose probe cools in the drains, 26 of 95 washes with a rinse run twice ahead of a wash failed.
+- **The milk that a wash pushes out has one odd second.** After a milking, 41 s at 36 °C, flow 100 and 4.5
+  lead into the good wash. It fails if the first of them is water, or the 11th reads 1.0 or -999. It
+  passes if that one is blank.
+
+A wash that should fail does, but its causes or bars mislead:
+- With the temperature blank through the good wash, both rinses ahead of a wash are "not clear", and
+  both washes "stopped early". The probe is named too.
+- Weak detergent at 5 mS/cm, which cools from 78 to 40 °C over 600 s, fills the acid's bar. After the true
+  cause, the middle rinse is called skipped, and the drums swapped.
+- With flow -999 throughout, one wash stays WAITING, and nothing names the meter.
+
+### Also tried, with no bug found
+- About 16,000 simulated washes in 14 recipes, with sanitizers, cold acid, like rinses or a wash last.
+  They were good, or had a stage skipped, swapped, paused, repeated or empty. No bad one passed, each
+  empty drum was named, and the only good ones that failed had the extra rinsing above.
+- 2,500 days in those recipes, with up to 4 rows a second, pump ramps, and milk in bursts and pushed out.
+  Every order of up to six liquids in six more recipes, and 480 dropouts in a wash with time to spare.
+- A year of rows (7 s, 1.1 GB), a recipe of 200 stages, and days of seconds whose rows disagree.
+- On a real terminal: the history, an old wash, the e key, a hangup, a pipe or a device as the log, and
+  the timing of silence while keys are held. Silence isn't counted while the program is suspended.
