@@ -2,8 +2,8 @@ import time
 import ./printout
 import ./report { Report }
 import ./samples {
-  a_milking, all_day, by_the_book, chicago, good_wash, header, hot_water, idle, local_rows, log_of,
-  parlor, replacing, spell, still, wash_of,
+  Spell, a_milking, all_day, by_the_book, chicago, detergent, good_wash, header, hot_water, idle,
+  local_rows, log_of, on_clean_line, parlor, pumped, repeated, replacing, spell, still, wash_of,
 }
 
 fn fed(contents: [u8], recipe: Recipe = parlor()) -> Feed {
@@ -177,7 +177,7 @@ fn Change.plus(self, seconds: Int) -> Text {
 }
 
 // The spells begin this many seconds after the change.
-fn expect_same_as_in_seconds(change: Change, start: Int, spells: [samples.Spell]) {
+fn expect_same_as_in_seconds(change: Change, start: Int, spells: [Spell]) {
   local = local_rows(change.plus(start), spells, change.zone)
   exact = local_rows(change.plus(start), spells, pattern: "%s")
   for recipe in [parlor(), all_day()] {
@@ -274,5 +274,32 @@ test "a zone changes nothing for a log with no local times" (steps: List<(Step, 
 
   recipe = each(parlor(), all_day())
   (zoned, plain) = (fed_in(chicago, rows, recipe), fed(header + rows, recipe))
-  expect printout.text(zoned, zoned.history()) == printout.text(plain, plain.history())
+  expect zoned.printed() == plain.printed()
+}
+
+// Returns what --report prints.
+fn Feed.printed(self) -> Text { printout.text(self, @history()) }
+
+fn printed(spells: List<Spell>, recipe: Recipe = all_day()) -> Text {
+  fed(log_of(spells + idle(600)), recipe).printed()
+}
+
+test "a conductivity of -999 doesn't pass for clear water" {
+  leak = repeated(60, [spell(pumped(15.0, 2.5), 9), spell(pumped(15.0, -999.0), 1)])
+  expect printed(good_wash[..9] + leak, each(parlor(), all_day()))
+    .contains(each("FAILED", "Leak: chemical got into the line", "NOT CLEAN"))
+
+  unrinsed = repeated(14, [spell(detergent, 14), spell(pumped(70.0, -999.0), 1)])
+  expect printed(on_clean_line(unrinsed)).contains("4210     3:30  Wash     FAILED")
+  expect printed(on_clean_line(unrinsed)).contains("NOT CLEAN")
+}
+
+test "a probe's -999 in a wash isn't blamed on a drum or the heater" {
+  (row, cause) = each(
+    (pumped(70.0, -999.0), "Hot wash: never seen, but readings are missing for 4:00."),
+    (pumped(-999.0, 12.0), "Hot wash: no temperature reading for 4:00."),
+  )
+  text = printed(replacing(1, [spell(row, 240)]))
+  expect text.contains("FAILED") and text.contains(cause)
+  expect not text.contains("drum") and not text.contains("heater")
 }

@@ -68,6 +68,10 @@ pub const a_milking: List<Spell> = [spell(milk, 1800)]
 
 pub fn idle(seconds: Size) -> List<Spell> { [spell(empty_line, seconds)] }
 
+pub fn repeated(times: Size, spells: List<Spell>) -> List<Spell> {
+  List.filled(times, spells).flat_map(once => once)
+}
+
 // The same, from a conductivity probe that gives this in every row.
 pub fn with_probe(conductivity: Value?, spells: [Spell]) -> List<Spell> {
   spells.map(one => spell(one.reading.map(row => Reading { ..row, conductivity }), one.seconds))
