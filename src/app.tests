@@ -112,3 +112,27 @@ test "so it is if the log jumps ahead, is cut back, is replaced or falls silent"
     lines = copy contents[..(contents.find_last('\n') else -1) + 1]
   }
 }
+
+// Returns the log with this in place of the temperature, or else the conductivity, of some lines.
+fn with_cells(log: [u8], places: [(u8, Bool)], cell: Str) -> Text {
+  var lines = log.utf8_lossy().lines().map(line => line.split(',').map(text => "{text}"))
+  for (place, is_temperature) in places {
+    edit cells = lines[1 + place % (lines.size - 1)]
+    if cells.size == 4 {
+      cells[if is_temperature { 1 } else { 3 }] = cell
+    }
+  }
+
+  lines.map(cells => "{cells.join(",")}\n").join("")
+}
+
+test "in any log, a probe's -999 or less gives just the answers that a blank does" (
+  splices: Splices,
+  places: List<(u8, Bool)>,
+  below: u16,
+) {
+  (log, recipe) = (spliced_log(splices), brief(each(parlor(), all_day())))
+  blank = opened_on(with_cells(log, places, ""), recipe)
+  dead = opened_on(with_cells(log, places, "{-999.0 - F64(below) / 4.0}"), recipe)
+  expect (dead.history, dead.wash(), dead.trends) == (blank.history, blank.wash(), blank.trends)
+}

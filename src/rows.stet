@@ -76,7 +76,20 @@ fn parse_value(cell: Str) -> Value? { Value.of(try cell.trim().to_float()) }
 // `written` is its time as the log has it.
 pub data Row { when: When, written: Text, reading: Reading }
 
+// A probe's value is its cell's number, unless there's none or it's what a dead probe writes.
+spec fn is_probe_value(value: Value?, cell: Str) -> Bool {
+  written = parse_value(cell)
+  if (written else -999.0) <= -999.0 { value is none } else { identical(value, written) }
+}
+
 pub fn Columns.parse(self, line: [u8], zone: Zone?) -> Row {
+  // Every row comes through here, so no rule can tell a probe's -999 from a blank.
+  claim if succeeds and cells_of(line) returns cells {
+    is_probe_value(result.reading.temperature, cells[@temperature])
+      and is_probe_value(result.reading.conductivity, cells[@conductivity])
+      and identical(result.reading.flow, parse_value(cells[@flow]))
+  }
+
   cells = cells_of(line)
   if cells.size != @count { fail Problem.wrong_cell_count }
   written = cells[@at].trim()
