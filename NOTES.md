@@ -1,19 +1,7 @@
 # Notes
 
 ## Open questions
-The examples use examples/all-day.json in `America/Chicago`, where 01:00 to 01:59 comes twice on
-2027-11-07, and 02:00 to 02:59 is skipped on 2027-03-14.
-- **In the repeated hour, is a step back the clocks' change or a fault?** Assumed a fault if it's under
-  `end_seconds` and under half of the change. So after 01:40, rows from 01:35 go backward, though the
-  logger may have been off for 55 minutes. Rows from 01:20 follow a gap of 40 minutes, though its clock
-  may have slipped. If it had, the real change then goes backward for an hour.
-- **Which time round is it when a log starts, or resumes after a gap, in the repeated hour?** Assumed the
-  first, until it runs straight on into the second's end, as from 01:59:59 to 02:00:00. So if it starts in
-  the second and has another gap at 02:00, that gap seems an hour longer, and can fail a good wash.
-- **Is a time that the clocks skipped a bad line?** Assumed so, like a date that isn't in the calendar. So
-  a logger that isn't put forward loses that hour with a warning, and a milking in it isn't seen.
-- **Does milk with a flow of -999 make an entry where a milking cuts it off?** Assumed not, as with a
-  missing flow. A conductivity of -999 there still makes a failed wash.
+None.
 
 ## Rules that must always hold
 1. A second counts toward a stage only if temperature, flow and strength all meet the recipe in
@@ -33,6 +21,7 @@ The examples use examples/all-day.json in `America/Chicago`, where 01:00 to 01:5
 10. No second belongs to two entries, and no wash earns time from another.
 11. Adding `time_zone` changes nothing for a log that has no local times.
 12. The entries and verdicts don't depend on the zone or the date that the panel's computer is set to.
+13. A log with -999 for a temperature or a conductivity gives just the answers that it gives with a blank.
 
 Rules 1 to 5, 7 and 8 are about one wash and its own rows. The milk that a wash pushes out after a
 milking isn't a stage.
@@ -131,7 +120,9 @@ milking isn't a stage.
   wash. But liquid like the first stage gives such a wash its start, and so does a dribble.
 - A flow of -999 or less is unchecked just where a missing one would be. Everywhere else it's no flow,
   even with chemical at a wash's temperature.
-- A negative conductivity rules milk out, so `settle_seconds` of it ahead of a milking are a failed wash.
+- Milk with a flow of -999 makes no entry where a milking cuts it off, as with a missing flow.
+- A negative conductivity above -999 rules milk out, so `settle_seconds` of it ahead of a milking are a
+  failed wash.
 - Unchecked seconds that a milking cuts off still make a wash of the flush that they're in.
 - Seconds that a dead flow meter left unchecked keep the wash that they made going, until clear flow or
   a break of `end_seconds`. A good wash that comes sooner is the same entry, and names no sensor.

@@ -55,7 +55,8 @@ A CSV file with a row every second. The panel only reads it, and waits if it isn
 
 Columns can be in any order, and others are ignored. `time` is in seconds, or RFC 3339 as in
 `2027-01-08T06:00:00Z`. With `time_zone` it may also be local, as in `2027-01-08 06:00:00` or
-`2027-01-08T06:00:00`. One log may mix these. A value that isn't a number is a missing reading.
+`2027-01-08T06:00:00`. One log may mix these. A value that isn't a number is a missing reading, and so
+is a temperature or a conductivity of -999 or less.
 
 A row that jumps ahead by more than `settle_seconds` waits for the next one. If that's earlier than it,
 and no earlier than the row before, the jump is ignored with a warning. Any other jump is believed. So

@@ -8,6 +8,9 @@ pub table Sensor | title: Str    | unit: Str | places: Size | device: Str {
 
 pub type Value = F64 where it.is_finite()
 
+// A sensor that has failed may write this, or less, in place of a blank.
+pub const dead_value = -999.0
+
 // One row of the log. A value is none if its sensor didn't give a number.
 pub data Reading { temperature: Value?, flow: Value?, conductivity: Value? }
 

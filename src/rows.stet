@@ -2,7 +2,7 @@
 import csv
 import time
 import ./local_time { When, Zone }
-import ./reading { Reading, Value }
+import ./reading { Reading, Value, dead_value }
 import ./timeline { Time }
 
 pub table Problem  | message: Str {
@@ -73,6 +73,11 @@ pub proof fn only_local_times_need_a_zone(text: Str, zone: Zone) {
 // Loggers write all sorts of things for a failed probe, so whatever isn't a number is missing.
 fn parse_value(cell: Str) -> Value? { Value.of(try cell.trim().to_float()) }
 
+fn parse_probe_value(cell: Str) -> Value? {
+  value = try parse_value(cell)
+  if value > dead_value { value } else { none }
+}
+
 // `written` is its time as the log has it.
 pub data Row { when: When, written: Text, reading: Reading }
 
@@ -95,9 +100,9 @@ pub fn Columns.parse(self, line: [u8], zone: Zone?) -> Row {
   written = cells[@at].trim()
   when = parse_time(written, zone)
   measured = Reading {
-    temperature: parse_value(cells[@temperature]),
+    temperature: parse_probe_value(cells[@temperature]),
     flow: parse_value(cells[@flow]),
-    conductivity: parse_value(cells[@conductivity]),
+    conductivity: parse_probe_value(cells[@conductivity]),
   }
 
   Row { when, written, reading: measured }

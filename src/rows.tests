@@ -68,6 +68,12 @@ test "what isn't a number is a missing value" {
   expect row("1,70,{cell},12") == (1, Reading { ..detergent, flow: none })
 }
 
+test "so is a probe's -999 or less, but not the meter's, or any other negative value" {
+  expect row("1,-999,-999,-1e9").1
+    == Reading { temperature: none, flow: -999.0, conductivity: none }
+  expect row("1,-998.9,-1,-1").1 == Reading { temperature: -998.9, flow: -1.0, conductivity: -1.0 }
+}
+
 test "a damaged line is refused" {
   expect row(each("1,70,100", "1,70,100,1,2")) fails :wrong_cell_count
   expect row(`1,70,"100,12`) fails :not_csv

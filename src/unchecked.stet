@@ -1,5 +1,5 @@
 // Seconds in which a dead sensor could have hidden milk. Enough of them end a clean line.
-import ./reading { Reading, Sensor }
+import ./reading { Reading, Sensor, dead_value }
 import ./recipe { Recipe, is_stronger_than_water }
 import ./stretches { is_flowing }
 import ./ticks { Tick }
@@ -49,12 +49,9 @@ pub spec fn has_unchecked_run(recipe: Recipe, ticks: [Tick]) -> Bool {
   }
 }
 
-// A meter that has failed may write this, or less, in place of a blank.
-const dead_flow = -999.0
-
 // A recipe that ends with a wash may leave chemical standing in the line.
 pub fn is_unmetered(recipe: Recipe, row: Reading) -> Bool {
-  is_metered = row.flow is some(flow) and flow > dead_flow
+  is_metered = row.flow is some(flow) and flow > dead_value
   not is_metered
     and recipe.stages[recipe.stages.size - 1].kind is :rinse
     and row.conductivity is some(strength)
