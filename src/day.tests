@@ -2,8 +2,8 @@ import ./reading { Value }
 import ./report { Report }
 import ./samples {
   Spell, a_milking, acid, all_day, by_the_book, cold_water, detergent, empty_line, good_wash,
-  hot_water, idle, milk, on_clean_line, pumped, replacing, spell, ticks_of, warm_water, wash_of,
-  with_probe,
+  hot_water, idle, milk, on_clean_line, pumped, repeated, replacing, spell, ticks_of, warm_water,
+  wash_of, with_probe,
 }
 
 fn day_of(spells: [Spell], recipe: Recipe = all_day()) -> Day {
@@ -256,7 +256,7 @@ const blank_water = Reading { ..cold_water, conductivity: none }
 
 // Returns the sensors that a wash's first cause says were out.
 fn Report.blamed(self) -> List<Str> {
-  ["conductivity probe", "flow meter"].filter(
+  ["temperature probe", "conductivity probe", "flow meter"].filter(
     name => @causes[0].subject == "Sensor" and @causes[0].explanation.contains(name)
   )
 }
@@ -272,8 +272,18 @@ test "a milking that a dead probe hides is a failed wash, from its 15th second" 
 }
 
 test "so is one that comes in bursts" {
-  slugs = List.filled(30, [spell(blank_milk, 10)] + idle(50)).flat_map(minute => minute)
+  slugs = repeated(30, [spell(blank_milk, 10)] + idle(50))
   expect outline(on_clean_line(slugs + idle(600))) == "0 passed, 4210 failed: not clean"
+}
+
+test "or one whose bursts have no temperature, unless they're water" {
+  burst = Reading { ..milk, temperature: none }
+  log = on_clean_line(repeated(30, [spell(burst, 10)] + idle(50)) + idle(600))
+  expect outline(log) == "0 passed, 4210 failed: not clean"
+  expect report_at(log, 1).blamed() == ["temperature probe"]
+
+  water = repeated(30, [spell(Reading { ..burst, conductivity: 0.5 }, 10)] + idle(50))
+  expect outline(on_clean_line(water + idle(600))) == "0 passed, 4210 flush: clean"
 }
 
 test "after a hidden milking, the line needs a wash" {

@@ -3,7 +3,8 @@ import ./printout
 import ./report { Report }
 import ./samples {
   Spell, a_milking, all_day, by_the_book, chicago, detergent, good_wash, header, hot_water, idle,
-  local_rows, log_of, on_clean_line, parlor, pumped, repeated, replacing, spell, still, wash_of,
+  local_rows, log_of, milk, on_clean_line, parlor, pumped, repeated, replacing, spell, still,
+  wash_of,
 }
 
 fn fed(contents: [u8], recipe: Recipe = parlor()) -> Feed {
@@ -292,6 +293,12 @@ test "a conductivity of -999 doesn't pass for clear water" {
   unrinsed = repeated(14, [spell(detergent, 14), spell(pumped(70.0, -999.0), 1)])
   expect printed(on_clean_line(unrinsed)).contains("4210     3:30  Wash     FAILED")
   expect printed(on_clean_line(unrinsed)).contains("NOT CLEAN")
+}
+
+test "a temperature of -999 doesn't hide a milking that comes in bursts" {
+  burst = spell(Reading { ..milk, temperature: -999.0 }, 10)
+  expect printed(on_clean_line(repeated(30, [burst] + idle(50))))
+    .contains(each("4210    29:10  Wash     FAILED", "check the temperature probe", "NOT CLEAN"))
 }
 
 test "a probe's -999 in a wash isn't blamed on a drum or the heater" {
