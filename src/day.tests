@@ -575,6 +575,7 @@ table Doubt       | reading: Reading?                            | is_unchecked:
   misread_milk    | misread_milk                                 | true
   misread_water   | Reading { ..cold_water, flow: -999.0 }       | false
   backflow        | Reading { ..milk, flow: -1.0 }               | false
+  unprobed_milk   | Reading { ..milk, temperature: none }        | true
   both_out        | Reading { ..unmetered_milk, conductivity: none } | false
 }
 
@@ -602,4 +603,29 @@ test "a clean line stays clean just until it has had enough unchecked seconds" (
     growing.add(start + offset, "", doubt.reading else continue)
     expect growing.history().is_clean() == (count < 3)
   }
+}
+
+// What a logger can lose of a row of milk, and still show that something's there.
+type Loss = nothing | temperature | conductivity | both_probes | flow
+
+fn Loss.of_row(self, row: Reading) -> Reading {
+  match self {
+    :nothing => row
+    :temperature => Reading { ..row, temperature: none }
+    :conductivity => Reading { ..row, conductivity: none }
+    :both_probes => Reading { ..row, temperature: none, conductivity: none }
+    :flow => Reading { ..row, flow: none }
+  }
+}
+
+type Pause = Int where 0 <= it <= 6
+
+// In eight seconds of milk, either six make a milking or three have lost a reading.
+test "however a milking is broken up, and whatever it loses, it never leaves the line clean" (
+  seconds: [(Loss, Pause); 8],
+) {
+  recipe = Recipe { ..brief_day(), end_seconds: 60 }
+  milking = seconds.flat_map(((loss, pause)) => [spell(loss.of_row(milk), 1)] + idle(pause))
+  log = Event.good_wash.spells() + idle(60) + milking + idle(each(0, 60))
+  expect not day_of(log, recipe).history().is_clean()
 }

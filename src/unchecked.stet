@@ -1,9 +1,17 @@
 // Seconds in which a dead sensor could have hidden milk. Enough of them end a clean line.
 import ./reading { Reading, Sensor, dead_value }
-import ./recipe { Recipe, is_stronger_than_water }
+import ./recipe { Recipe, is_between, is_stronger_than_water }
 import ./stretches { is_flowing }
 import ./ticks { Tick }
 import ./timeline { Time }
+
+spec fn is_milk_but_for_a_probe(recipe: Recipe, row: Reading) -> Bool {
+  recipe.milking is some(milking)
+    and is_between(row.flow, milking.flow)
+    and (row.temperature is none or row.conductivity is none)
+    and (row.temperature is none or is_between(row.temperature, milking.temperature))
+    and (row.conductivity is none or is_between(row.conductivity, milking.conductivity))
+}
 
 pub spec fn is_unchecked(recipe: Recipe, tick: Tick) -> Bool {
   any row in tick.readings {
@@ -12,6 +20,7 @@ pub spec fn is_unchecked(recipe: Recipe, tick: Tick) -> Bool {
         and row.conductivity is some(strength)
         and is_stronger_than_water(recipe, strength)
         and recipe.stages[recipe.stages.size - 1].kind is :rinse)
+      or is_milk_but_for_a_probe(recipe, row)
   }
 }
 
