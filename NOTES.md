@@ -132,7 +132,7 @@ milking isn't a stage.
 - A second is clear flow if it has flow with a strength, and none of its rows is chemical or unchecked.
   A break among unchecked seconds is the time from one to the next, whatever else flows in it.
 - A wash that only unchecked seconds made names the sensor from the start, and not just once it has
-  failed. It names both if both were out among the seconds that were counted. If it has lasting chemical
+  failed. It names each that was out among the seconds that were counted. If it has lasting chemical
   too, it has just the causes of any other wash.
 - "After a milking" means that the entry before is one, however long ago. The opening flow is timed by
   the clock, stops at water like the rinse, and is no fault while it could still lead into that.

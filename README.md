@@ -95,7 +95,9 @@ With `milking`, the log has entries.
 - **A flush** is a wash with no lasting chemical or dead sensor, on a clean line. The line stays clean.
 - **A dead sensor** makes a wash of what might have been a flush. On a clean line, once the wash that
   passed has ended, a second is *unchecked* if a row has flow, and its conductivity is missing or
-  negative. If the recipe ends with a rinse, it also is if a row's flow is missing, or -999 or less, and
+  negative. It also is if a row's flow is in the milking's range, it lacks a temperature or a
+  conductivity, and any that it has is in the milking's range too.
+  If the recipe ends with a rinse, it also is if a row's flow is missing, or -999 or less, and
   it's stronger than any rinse allows. `settle_seconds` of them make a wash, if there's no other second
   of clear flow, and no break of `end_seconds`, among them. It starts with the first of them, or with
   the flush that they're in. It passes or fails on its rows, and unless it passes or has lasting
@@ -241,8 +243,7 @@ a tenth of the lowest minimum of any stage, even if the recipe's milk can be slo
   were counted against it.
 
 It isn't proved that a milking, lasting chemical or a dead sensor always ends a clean line. That depends
-on finding where each entry starts and ends, which is only tested. A dead temperature probe makes no second
-unchecked, so the rule for a flush doesn't cover it. [REVIEWS.md](REVIEWS.md) has logs in which milk ran
+on finding where each entry starts and ends, which is only tested. [REVIEWS.md](REVIEWS.md) has logs in which milk ran
 and the line stayed CLEAN. Also only tested are which entry a row that goes back counts against, how much
 milk a wash pushes out, and that a brief dropout leaves a flush a flush.
 

@@ -67,17 +67,30 @@ pub fn is_unmetered(recipe: Recipe, row: Reading) -> Bool {
     and recipe.is_chemical(strength)
 }
 
-// Returns the sensor that left this row unchecked, if one did.
-fn dead_sensor(recipe: Recipe, row: Reading) -> Sensor? {
-  if is_unmetered(recipe, row) { return :flow }
-  has_strength = row.conductivity is some(strength) and strength >= 0.0
-  if has_strength or recipe.is_still(try row.flow) { none } else { :conductivity }
+// It has the flow of milk, and no other value rules that out.
+fn flows_like_milk(recipe: Recipe, row: Reading) -> Bool {
+  recipe.milking is some(milking) and milking.flow.has(row.flow) and not milking.excludes(row)
+}
+
+fn is_left_unchecked_by(sensor: Sensor, recipe: Recipe, row: Reading) -> Bool {
+  match sensor {
+    :temperature => row.temperature is none and flows_like_milk(recipe, row)
+    :flow => is_unmetered(recipe, row)
+    :conductivity => {
+      has_strength = row.conductivity is some(strength) and strength >= 0.0
+      not has_strength and row.flow is some(flow) and not recipe.is_still(flow)
+    }
+  }
+}
+
+fn has_dead_sensor_in(recipe: Recipe, row: Reading) -> Bool {
+  Sensor.all.any(sensor => is_left_unchecked_by(sensor, recipe, row))
 }
 
 fn has_dead_sensor(recipe: Recipe, tick: Tick) -> Bool {
   claim result == is_unchecked(recipe, tick)
 
-  tick.readings.any(row => dead_sensor(recipe, row) is not none)
+  tick.readings.any(row => has_dead_sensor_in(recipe, row))
 }
 
 // The unchecked seconds since the last clear flow or long break. Drains don't end the count, since
@@ -108,11 +121,10 @@ pub fn Count.add(edit self, recipe: Recipe, tick: Tick) {
 
   if not has_dead_sensor(recipe, tick) { return }
   (@seconds, @last) = (@seconds + 1, tick.at)
-  for index, row in tick.readings {
-    invariant not @sensors.is_empty()
-      or every earlier in 0..index { dead_sensor(recipe, tick.readings[earlier]) is none }
-
-    @sensors.push_unique(dead_sensor(recipe, row) else continue)
+  for sensor in Sensor.all {
+    if tick.readings.any(row => is_left_unchecked_by(sensor, recipe, row)) {
+      @sensors.push_unique(sensor)
+    }
   }
 }
 
