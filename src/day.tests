@@ -468,6 +468,39 @@ test "a meter that writes -999 until a milking is under way makes no entry" {
     == "0 passed, 4270 milking: not clean"
 }
 
+// Milk may flow at under a tenth of every stage's minimum.
+fn with_slow_milk(take recipe: Recipe, least_flow: Value = 2.0) -> Recipe {
+  if edit recipe.milking is some(milking) { milking.flow.min = least_flow }
+  recipe
+}
+
+const slow_milk = Reading { ..milk, flow: 5.0 }
+
+test "a dead probe can't hide milk that flows slowly" {
+  (run, name) = each(
+    (Reading { ..slow_milk, conductivity: none }, "conductivity probe"),
+    (Reading { ..slow_milk, temperature: none }, "temperature probe"),
+  )
+  shown = day_of(on_clean_line([spell(run, 1800)] + idle(600)), with_slow_milk(all_day())).history()
+  expect shown.outline() == "0 passed, 4210 failed: not clean" and shown.entries[1].length == 1800
+  expect shown.entries[1].kind is :wash(hidden) and hidden.blamed() == [name]
+
+  // As at any flow, a probe that's only late makes no entry.
+  expect outline(on_clean_line([spell(run, 60), spell(slow_milk, 300)]), with_slow_milk(all_day()))
+    == "0 passed, 4270 milking: not clean"
+}
+
+test "any other slow flow is a milking or no flow" {
+  (run, expected) = each(
+    (slow_milk, "0 passed, 4210 milking: not clean"),
+    (Reading { ..slow_milk, conductivity: each(0.5, -1.0) }, "0 passed: clean"),
+    (Reading { ..slow_milk, temperature: none, conductivity: 0.5 }, "0 passed: clean"),
+    (Reading { ..slow_milk, flow: 1.9, conductivity: none }, "0 passed: clean"),
+  )
+  expect outline(on_clean_line([spell(run, 1800)] + idle(600)), with_slow_milk(all_day()))
+    == expected
+}
+
 // The example recipe, at four seconds a stage.
 fn brief_day() -> Recipe {
   var made = Recipe { ..all_day(), settle_seconds: 3, drain_seconds: 2, end_seconds: 8 }
