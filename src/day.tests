@@ -652,13 +652,17 @@ fn Loss.of_row(self, row: Reading) -> Reading {
 }
 
 type Pause = Int where 0 <= it <= 6
+type MilkFlow = Int where 1 <= it <= 50
 
 // In eight seconds of milk, either six make a milking or three have lost a reading.
 test "however a milking is broken up, and whatever it loses, it never leaves the line clean" (
   seconds: [(Loss, Pause); 8],
+  drawn_flow: MilkFlow,
 ) {
-  recipe = Recipe { ..brief_day(), end_seconds: 60 }
-  milking = seconds.flat_map(((loss, pause)) => [spell(loss.of_row(milk), 1)] + idle(pause))
+  flow = F64(drawn_flow) / each(1.0, 10.0)
+  recipe = with_slow_milk(Recipe { ..brief_day(), end_seconds: 60 }, least_flow: flow)
+  row = Reading { ..milk, flow }
+  milking = seconds.flat_map(((loss, pause)) => [spell(loss.of_row(row), 1)] + idle(pause))
   log = Event.good_wash.spells() + idle(60) + milking + idle(each(0, 60))
   expect not day_of(log, recipe).history().is_clean()
 }

@@ -3,7 +3,7 @@ import ./reading { Reading }
 import ./recipe { Milking, Recipe, fits, is_milk, is_stronger_than_water }
 import ./signs
 import ./timeline { Second, Time, has_same_rows }
-import ./unchecked { is_unmetered }
+import ./unchecked { is_unchecked, is_unmetered }
 import ./wash { Wash }
 
 pub data Tick {
@@ -30,6 +30,9 @@ pub fn Tick.has_flow(self, recipe: Recipe) -> Bool {
 
 pub fn Tick.flow(self, recipe: Recipe, milking: Milking) -> Flow {
   claim (result is :milk) == every row in @readings { is_milk(row, milking) }
+
+  // However little flows in an unchecked second, it's never passed over as idle.
+  claim if is_unchecked(recipe, self) { result is not :unseen }
 
   if @readings.all(row => milking.is_met_by(row)) { return :milk }
   if not @has_flow(recipe) {
