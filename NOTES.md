@@ -1,7 +1,10 @@
 # Notes
 
 ## Open questions
-None.
+The examples use examples/all-day.json.
+- **Is water under a tenth of the stages' flow "clear flow", if the milking's range has that flow?**
+  Assumed not, since slow flow with all its readings is still no flow. So with the milking's `min` at 2,
+  two dropouts of 10 s in a trickle of water at 5 L/min add up to a failed wash. At 20 L/min they don't.
 
 ## Rules that must always hold
 1. A second counts toward a stage only if temperature, flow and strength all meet the recipe in
@@ -47,8 +50,8 @@ milking isn't a stage.
 - In a recipe with no rinse, water is anything under a tenth of the strongest wash's minimum.
 - A recipe is refused, with exit code 2, if it has an unknown field, a minimum flow that isn't above 0,
   or two stages of different kinds that overlap in both temperature and conductivity.
-- Flow under a tenth of the recipe's lowest minimum is no flow, even if it's negative. The line is
-  also still while the flow is missing between two still rows.
+- Flow under a tenth of the stages' lowest minimum is no flow, even if it's negative, unless it's a
+  milking's or unchecked. The line is also still while the flow is missing between two still rows.
 - Stages need no drain between them, unless they look alike.
 - A drain after a full bar ends that stage: the same liquid again is the next stage like it, if any,
   unless a skipped wash arrives and shows that it was more of a rinse.
@@ -124,8 +127,8 @@ milking isn't a stage.
 - A negative conductivity above -999 rules milk out, so `settle_seconds` of it ahead of a milking are a
   failed wash.
 - Unchecked seconds that a milking cuts off still make a wash of the flush that they're in.
-- Seconds that a dead flow meter left unchecked keep the wash that they made going, until clear flow or
-  a break of `end_seconds`. A good wash that comes sooner is the same entry, and names no sensor.
+- Unchecked seconds with no flow value, or too slow a one, keep the wash that they made going, until clear
+  flow or a break of `end_seconds`. A good wash that comes sooner is the same entry, and names no sensor.
 - A wash that passes is a wash, even if it's too brief for an entry or has no lasting chemical.
 - In a flush, chemical is what's too strong for the closing rinse or for every rinse, or is a wash's own
   liquid. It lasts as a leak does. A wash on a clean line shows as a flush until then.

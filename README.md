@@ -96,9 +96,9 @@ With `milking`, the log has entries.
 - **A dead sensor** makes a wash of what might have been a flush. On a clean line, once the wash that
   passed has ended, a second is *unchecked* if a row has flow, and its conductivity is missing or
   negative. It also is if a row's flow is in the milking's range, it lacks a temperature or a
-  conductivity, and any that it has is in the milking's range too.
-  If the recipe ends with a rinse, it also is if a row's flow is missing, or -999 or less, and
-  it's stronger than any rinse allows. `settle_seconds` of them make a wash, if there's no other second
+  conductivity, and any that it has is in the milking's range too. That holds however slow the flow is.
+  And if the recipe ends with a rinse, it is if a row's flow is missing, or -999 or less, and it's
+  stronger than any rinse allows. `settle_seconds` of them make a wash, if there's no other second
   of clear flow, and no break of `end_seconds`, among them. It starts with the first of them, or with
   the flush that they're in. It passes or fails on its rows, and unless it passes or has lasting
   chemical, its first cause names the sensor. But what could be milk makes no entry of its own if a

@@ -3,8 +3,8 @@
 // Milk can't be told from slow acid until enough of it has come. So from a milk second on, seconds
 // are held back. They either go to a milking, or are let go in their order, as if there were none.
 //
-// Unchecked seconds wait in the same way, since with no flow value they're only flow once there are
-// enough of them, on a clean line.
+// Unchecked seconds wait in the same way, since those with no flow value, or too slow a one, are
+// only flow once there are enough of them, on a clean line.
 import ./history { Entry, entries_with }
 import ./recipe { Milking, Recipe }
 import ./report { Report }
@@ -233,7 +233,7 @@ fn Parts.place(edit self, recipe: Recipe, take held: Held) {
 
   Held { tick, flow } = take held
   @close_if_rested(recipe, tick.at - 1)
-  has_flow = tick.has_flow(recipe) or (flow is :unmetered(_) and @count.is_complete(recipe))
+  has_flow = tick.has_flow(recipe) or (flow is :unchecked(_) and @count.is_complete(recipe))
   if @open is none {
     is_stray_milk = flow is :doubtful and @ended.last()?.is_milking == true
     if not is_stray_milk and (has_flow or tick.may_be_first_stage(recipe)) {
@@ -245,7 +245,7 @@ fn Parts.place(edit self, recipe: Recipe, take held: Held) {
   edit wash = @open else return @count_refused(tick.refused)
   if has_flow {
     wash.last_flow = tick.at
-    if flow is :doubtful | :unmetered(true) {
+    if flow is :doubtful | :unchecked(true) {
       wash.doubtful_seconds += 1
     } else {
       wash.flow_seconds += 1

@@ -3,7 +3,7 @@ import ./reading { Reading }
 import ./recipe { Milking, Recipe, fits, is_milk, is_stronger_than_water }
 import ./signs
 import ./timeline { Second, Time, has_same_rows }
-import ./unchecked { is_unchecked, is_unmetered }
+import ./unchecked { has_dead_sensor, is_unchecked, is_unmetered }
 import ./wash { Wash }
 
 pub data Tick {
@@ -21,7 +21,7 @@ pub type Flow =
   | milk
   | other  // One of its values rules milk out.
   | doubtful  // It could be milk, but it lacks a value or shares its second with a still row.
-  | unmetered(could_be_milk: Bool)  // It shows no flow, but is unchecked for want of a flow value.
+  | unchecked(could_be_milk: Bool)  // It shows no flow, but a dead sensor could have hidden some.
   | unseen
 
 pub fn Tick.has_flow(self, recipe: Recipe) -> Bool {
@@ -36,10 +36,10 @@ pub fn Tick.flow(self, recipe: Recipe, milking: Milking) -> Flow {
 
   if @readings.all(row => milking.is_met_by(row)) { return :milk }
   if not @has_flow(recipe) {
-    if not @readings.any(row => is_unmetered(recipe, row)) { return :unseen }
+    if not has_dead_sensor(recipe, self) { return :unseen }
 
     // What a dead meter writes can't rule milk out.
-    return :unmetered(not @readings.any(row => {
+    return :unchecked(not @readings.any(row => {
       is_unmetered(recipe, row) and milking.excludes(Reading { ..row, flow: none })
     }))
   }

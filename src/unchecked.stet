@@ -13,15 +13,17 @@ spec fn is_milk_but_for_a_probe(recipe: Recipe, row: Reading) -> Bool {
     and (row.conductivity is none or is_between(row.conductivity, milking.conductivity))
 }
 
+spec fn is_unchecked_row(recipe: Recipe, row: Reading) -> Bool {
+  (is_flowing(recipe, row) and (row.conductivity else -1.0) < 0.0)
+    or ((row.flow else -999.0) <= -999.0
+      and row.conductivity is some(strength)
+      and is_stronger_than_water(recipe, strength)
+      and recipe.stages[recipe.stages.size - 1].kind is :rinse)
+    or is_milk_but_for_a_probe(recipe, row)
+}
+
 pub spec fn is_unchecked(recipe: Recipe, tick: Tick) -> Bool {
-  any row in tick.readings {
-    (is_flowing(recipe, row) and (row.conductivity else -1.0) < 0.0)
-      or ((row.flow else -999.0) <= -999.0
-        and row.conductivity is some(strength)
-        and is_stronger_than_water(recipe, strength)
-        and recipe.stages[recipe.stages.size - 1].kind is :rinse)
-      or is_milk_but_for_a_probe(recipe, row)
-  }
+  any row in tick.readings { is_unchecked_row(recipe, row) }
 }
 
 spec fn shows_water(recipe: Recipe, tick: Tick) -> Bool {
@@ -67,7 +69,7 @@ pub fn is_unmetered(recipe: Recipe, row: Reading) -> Bool {
     and recipe.is_chemical(strength)
 }
 
-// It has the flow of milk, and no other value rules that out.
+// It has the flow of milk, however slow that is, and no other value rules that out.
 fn flows_like_milk(recipe: Recipe, row: Reading) -> Bool {
   recipe.milking is some(milking) and milking.flow.has(row.flow) and not milking.excludes(row)
 }
@@ -78,16 +80,19 @@ fn is_left_unchecked_by(sensor: Sensor, recipe: Recipe, row: Reading) -> Bool {
     :flow => is_unmetered(recipe, row)
     :conductivity => {
       has_strength = row.conductivity is some(strength) and strength >= 0.0
-      not has_strength and row.flow is some(flow) and not recipe.is_still(flow)
+      has_flow = row.flow is some(flow) and not recipe.is_still(flow)
+      (has_flow and not has_strength) or (row.conductivity is none and flows_like_milk(recipe, row))
     }
   }
 }
 
 fn has_dead_sensor_in(recipe: Recipe, row: Reading) -> Bool {
+  claim result == is_unchecked_row(recipe, row)
+
   Sensor.all.any(sensor => is_left_unchecked_by(sensor, recipe, row))
 }
 
-fn has_dead_sensor(recipe: Recipe, tick: Tick) -> Bool {
+pub fn has_dead_sensor(recipe: Recipe, tick: Tick) -> Bool {
   claim result == is_unchecked(recipe, tick)
 
   tick.readings.any(row => has_dead_sensor_in(recipe, row))
