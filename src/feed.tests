@@ -1,10 +1,11 @@
 import time
+import ./looks
 import ./printout
 import ./report { Report }
 import ./samples {
-  Spell, a_milking, all_day, by_the_book, chicago, detergent, good_wash, header, hot_water, idle,
-  local_rows, log_of, milk, on_clean_line, parlor, pumped, repeated, replacing, spell, still,
-  wash_of,
+  Spell, a_milking, all_day, by_the_book, chicago, cold_water, detergent, good_wash, header,
+  hot_water, idle, local_rows, log_of, milk, on_clean_line, parlor, pumped, repeated, replacing,
+  spell, still, wash_of, with_bad_lines,
 }
 
 fn fed(contents: [u8], recipe: Recipe = parlor()) -> Feed {
@@ -309,4 +310,69 @@ test "a probe's -999 in a wash isn't blamed on a drum or the heater" {
   text = printed(replacing(1, [spell(row, 240)]))
   expect text.contains("FAILED") and text.contains(cause)
   expect not text.contains("drum") and not text.contains("heater")
+}
+
+// Returns each entry's start and what the history says of it, and then the line's state.
+fn Feed.outline(self) -> Text {
+  shown = @history()
+  words = shown.entries.map(entry => {
+    (outcome, _) = looks.outcome(entry.value)
+    "{entry.written} {looks.kind_title(entry.kind)} {outcome}".trim_end() + ", "
+  })
+
+  "{words.join("")}{looks.line_look(shown.is_clean()).0}"
+}
+
+fn with_ignored(spells: List<Spell>, start: Size, count: Size, recipe: Recipe = all_day()) -> Feed {
+  fed(with_bad_lines(log_of(spells + idle(600)), start, count), recipe)
+}
+
+const ignored_notice = "The line isn't clean because 300 or more lines in a row were ignored"
+
+test "a milking's worth of ignored lines in a row ends a clean line, and the report says so" {
+  count = each(299, 300, 1800)
+  shown = with_ignored(on_clean_line([spell(milk, count)]), 4210, count)
+  expect shown.outline() == "0 Wash PASSED, {if count < 300 { "CLEAN" } else { "NOT CLEAN" }}"
+  expect shown.bad_line_count == count
+  expect shown.printed().contains(ignored_notice) == (count >= 300)
+}
+
+test "a row that's taken breaks the run" {
+  between = each(1, 10)
+  log = log_of(on_clean_line([spell(milk, 299)] + idle(between) + [spell(milk, 299)] + idle(600)))
+  shown = fed(with_bad_lines(with_bad_lines(log, 4210, 299), 4509 + between, 299), all_day())
+  expect shown.outline() == "0 Wash PASSED, CLEAN" and shown.bad_line_count == 598
+}
+
+test "after them, the line is like any other that isn't clean" {
+  (next, expected) = each<(List<Spell>, Str)>(
+    (good_wash, "6610 Wash PASSED, CLEAN"),
+    (a_milking, "6610 Milking on an unwashed line, NOT CLEAN"),
+    ([spell(cold_water, 60)], "6610 Wash FAILED, NOT CLEAN"),
+    ([spell(cold_water, 14)], "NOT CLEAN"),
+    ([spell(Reading { ..milk, temperature: 34.0, flow: none }, 60)], "NOT CLEAN"),
+  )
+  shown = with_ignored(on_clean_line(a_milking + idle(600) + next), 4210, 1800)
+  expect shown.outline() == "0 Wash PASSED, {expected}"
+  expect shown.printed().contains(ignored_notice) == (expected == "NOT CLEAN")
+}
+
+test "they count from the second of the pass, though its wash or a flush goes on around them" {
+  (before, expected) = each((44, "0 Wash PASSED, CLEAN"), (45, "0 Wash PASSED, NOT CLEAN"))
+  rinsing = good_wash[..8] + [spell(cold_water, before + 300 + 60)]
+  expect with_ignored(rinsing, 545 + before, 300).outline() == expected
+  expect with_ignored(on_clean_line([spell(cold_water, 360)]), 4240, 300).outline()
+    == "0 Wash PASSED, 4210 Flush, NOT CLEAN"
+}
+
+test "a logger that isn't put forward in spring leaves the line not clean" {
+  spells = good_wash + idle(3590) + a_milking + idle(3000)
+  shown = fed_in(chicago, local_rows("2027-03-14T01:00:00Z", spells, "UTC"))
+  expect shown.outline() == "2027-03-14 01:00:00 Wash PASSED, NOT CLEAN"
+  expect shown.bad_line_count == 3600 and shown.printed().contains(ignored_notice)
+}
+
+test "without a milking, ignored lines leave a pass as it was" {
+  expect with_ignored(on_clean_line(a_milking), 4210, 1800, parlor()).outline()
+    == "0 Wash PASSED, CLEAN"
 }

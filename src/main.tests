@@ -5,7 +5,8 @@ import tasks
 import unix { FakeTerminal }
 import ./samples {
   a_milking, all_day, all_day_json, by_the_book, chicago, cold_water, good_wash, header, hot_water,
-  idle, local_rows, log_of, milk, on_clean_line, parlor, recipe_json, replacing, spell, with_probe,
+  idle, local_rows, log_of, milk, on_clean_line, parlor, recipe_json, replacing, spell,
+  with_bad_lines, with_probe,
 }
 
 fn disk_with_recipe() -> FakeDisk {
@@ -189,6 +190,12 @@ test "--report says to check a dead probe, and exits with 1" {
   (code, text) = reported(all_day_json, log_of(log))
   expect code == 1 and text.ends_with("The line is NOT CLEAN.\n")
   expect text.contains("Sensor: check the conductivity probe.") and not text.contains("Flush")
+}
+
+test "--report exits with 1 once a milking's worth of lines have been ignored" {
+  log = with_bad_lines(log_of(on_clean_line(a_milking + idle(600))), 4210, 1800)
+  (code, text) = reported(all_day_json, log)
+  expect code == 1 and text.ends_with("The line is NOT CLEAN.\n")
 }
 
 test "without a milking, --report prints the log as one wash" {

@@ -3,7 +3,7 @@ import ./reading { Reading }
 import ./recipe { Recipe }
 import ./samples {
   Spell, a_milking, all_day, by_the_book, cold_water, detergent, good_wash, hot_water, idle, log_of,
-  milk, on_clean_line, parlor, pumped, replacing, spell, still, warm_water,
+  milk, on_clean_line, parlor, pumped, replacing, spell, still, warm_water, with_bad_lines,
 }
 
 const midway: List<Spell> = [spell(warm_water, 60), spell(detergent, 120)]
@@ -201,6 +201,16 @@ test "a dead sensor is named as soon as it has ended a clean line, and stays in 
   panel.receive(log_of(log))
   expect panel.history == watching(log, all_day()).history
   expect says_clean(panel.screen()) and panel.screen("h").contains("Sensor: check the {name}.")
+}
+
+test "ignored lines end a clean line as they come, and the screen says that they did" {
+  var panel = watching(on_clean_line([]), all_day())
+  for count in [299, 300] {
+    panel.receive(with_bad_lines(log_of(on_clean_line([spell(milk, count)])), 4210, count))
+    text = panel.screen()
+    expect text.contains("PASSED") and says_not_clean(text) == (count == 300)
+    expect text.contains("isn't clean because 300 or more lines in a row") == (count == 300)
+  }
 }
 
 test "e ends just the wash that's under way" {
