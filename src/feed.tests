@@ -376,3 +376,63 @@ test "without a milking, ignored lines leave a pass as it was" {
   expect with_ignored(on_clean_line(a_milking), 4210, 1800, parlor()).outline()
     == "0 Wash PASSED, CLEAN"
 }
+
+// What a logger can write on a line. A row's time is this long after the last one that it wrote.
+table Line    | text: Str                    | step: Int? {
+  next_second | "25,0,0"                     | 1
+  same_second | "25,0,0"                     | 0
+  water       | "15,100,0.5"                 | 1
+  far_ahead   | "25,0,0"                     | 700
+  far_back    | "25,0,0"                     | -700
+  blank       | ""                           | none
+  extra_cell  | "1,25,0,0,1"                 | none
+  open_quote  | "1,\"25,0,0"                 | none
+  bad_time    | "noon,25,0,0"                | none
+  local_time  | "2027-01-08 06:00:00,25,0,0" | none
+}
+
+// Returns the most lines in a row that are ignored after a row at `last`. Each line has its time,
+// or none if it can't be read.
+fn longest_ignored_run(start: Int, times: [Int?]) -> Int {
+  var last = start, run = 0, longest = 0
+  for index, written in times {
+    if written is some(at) and at >= last {
+      // A jump is neither taken nor ignored until there's a row after it.
+      next = if at <= last + 15 {
+        at
+      } else {
+        times[index + 1..].filter_map(t => t).first() else continue
+      }
+
+      if next >= at or next < last {
+        (last, run) = (at, 0)
+        continue
+      }
+    }
+
+    run += 1
+    longest = max(longest, run)
+  }
+
+  longest
+}
+
+test "after a pass, the line is clean just until enough lines in a row are ignored, for any reasons" (
+  lines: List<Line>,
+) {
+  var recipe = all_day()
+  if edit recipe.milking is some(milking) { milking.seconds = 3 }
+  for edit stage in recipe.stages { stage.seconds = 2 }
+  washed = [spell(none, 10_000)] + by_the_book.map(one => spell(one.reading, 2))
+  var growing = fed(log_of(washed), recipe), times = List<Int?>(), at = 10_009
+
+  // With no more than this, too few can go back to fail the wash by their own rule.
+  for line in lines.first_items(14) {
+    at += line.step else 0
+    growing.extend(if line.step is none { "{line.text}\n" } else { "{at},{line.text}\n" })
+    if line is not :blank { times.push(line.step.map(_ => at)) }
+    is_clean = longest_ignored_run(10_009, times) < 3
+    expect growing.history().entries[0].has_passed() and growing.history().is_clean() == is_clean
+    expect growing.printed().contains("in a row were ignored") == not is_clean
+  }
+}
