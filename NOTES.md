@@ -5,6 +5,9 @@ The examples use examples/all-day.json.
 - **Is water under a tenth of the stages' flow "clear flow", if the milking's range has that flow?**
   Assumed not, since slow flow with all its readings is still no flow. So with the milking's `min` at 2,
   two dropouts of 10 s in a trickle of water at 5 L/min add up to a failed wash. At 20 L/min they don't.
+- **Do ignored lines in the middle of a wash count against the line?** Assumed not, unless they come after
+  the second that fills its last bar. So 300 of them with a second of the final rinse still to go are only
+  a gap, and the line is CLEAN once that second comes.
 
 ## Rules that must always hold
 1. A second counts toward a stage only if temperature, flow and strength all meet the recipe in
@@ -25,6 +28,8 @@ The examples use examples/all-day.json.
 11. Adding `time_zone` changes nothing for a log that has no local times.
 12. The entries and verdicts don't depend on the zone or the date that the panel's computer is set to.
 13. A log with -999 for a temperature or a conductivity gives just the answers that it gives with a blank.
+14. In an all-day log, the line is never CLEAN if a milking's worth of lines in a row have been ignored
+    since its pass.
 
 Rules 1 to 5, 7 and 8 are about one wash and its own rows. The milk that a wash pushes out after a
 milking isn't a stage.
@@ -143,6 +148,10 @@ milking isn't a stage.
 - Rows that go back in time fail the wash that they follow, even hours after it ended.
 - If a recipe ends with a wash, chemical that follows within `end_seconds` is still that wash's.
 - A milking or a flush with `settle_seconds` rows that go back keeps its kind, and says so.
+- A blank line neither adds to a run of ignored lines nor breaks it. Nor does a row that jumps ahead, until
+  the next row shows which it does. So the line can show NOT CLEAN until a jump is believed.
+- A flush or a milking that began before such a run is still one on a clean line. Ignored lines are only
+  given as the reason while the entries would leave the line clean.
 - A wash that cannot pass shows how long to wait, as a failed one does. The e key doesn't shorten that.
 - The e key does nothing unless the newest entry is a wash that the log hasn't ended.
 - Enter only opens a wash. A new log closes it.

@@ -108,6 +108,11 @@ The line starts as not clean, and is clean from a pass until a milking or anothe
 back in time count against the entry that they come in or follow, and `settle_seconds` of them leave
 the line not clean until a later wash passes.
 
+**Ignored lines** could hide a milking. So a clean line stops being clean once as many lines in a row as
+the milking's `seconds` have been ignored with a warning, for whatever reasons, and the screen and
+`--report` say so. A row that's taken breaks the run. They make no entry, and the wash that passed keeps
+its verdict. The line is then like any other that isn't clean, until a later wash passes.
+
 Its limits:
 - **Slow acid or a slow leak can pass for milk,** since only the flow tells them apart. An acid wash with
   a blocked filter can show as a milking, between two failed washes.

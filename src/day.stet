@@ -39,7 +39,7 @@ pub fn Day.last_time(self) -> Time? {
   @latest?.at
 }
 
-pub fn Day.add(edit self, at: Time, written: Str, reading: Reading) {
+pub fn Day.add(edit self, at: Time, written: Str, reading: Reading, lost_after: Time? = none) {
   // Only a row that goes back in time is left out, and any other is kept as it came.
   claim fails == is_backward((old self).seconds(), at)
   claim if fails { identical(@seconds(), (old self).seconds()) }
@@ -55,7 +55,7 @@ pub fn Day.add(edit self, at: Time, written: Str, reading: Reading) {
     return
   }
 
-  if replace(edit @latest, Tick { at, written, readings: [reading] }) is some(whole) {
+  if replace(edit @latest, Tick { at, written, readings: [reading], lost_after }) is some(whole) {
     proof history.stay_cut(@settled, @splitter.ticks(), [whole])
     @splitter.add(whole, @settled)
   }

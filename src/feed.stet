@@ -13,8 +13,8 @@ import ./wash { Wash }
 pub data BadLine { number: Int, problem: Problem }
 
 // A row that's more than `settle_seconds` ahead of the last. Its time may be garbled, so it waits
-// for the next row.
-data Jump { at: Time, row: Row, line_number: Int }
+// for the next row. `ignored_run` is the feed's, as it was when the row came.
+data Jump { at: Time, row: Row, line_number: Int, ignored_run: Int }
 
 // If the recipe has `milking`, the rows go to `day`, and `wash` stays empty.
 pub type Feed {
@@ -30,6 +30,8 @@ pub type Feed {
   line_count: Int = 0,
   jump: Jump? = none,
   first_time: Text = "",  // As the log has it.
+  ignored_run: Int = 0,  // The lines that have been ignored since the last row that was recorded.
+  lost_after: Time? = none,  // As for a history, at that row.
 }
   claim if @jump is some(jump) {
     last_time(@wash, @day) is some(last) and jump.at > last + @wash.recipe.settle_seconds
@@ -65,6 +67,12 @@ pub fn Feed.last_time(self) -> Time? {
   last_time(@wash, @day)
 }
 
+// Returns a history's `lost_after`, if this many ignored lines follow the last recorded row.
+fn Feed.lost_after_run(self, ignored_run: Int) -> Time? {
+  could_hide_milking = @wash.recipe.milking is some(milking) and ignored_run >= milking.seconds
+  if could_hide_milking { @last_time() } else { @lost_after }
+}
+
 // `is_called_over` ends a wash that's under way, for a reason that isn't in the log.
 pub fn Feed.history(self, is_called_over: Bool = false) -> History {
   // Without `milking`, the log is one wash, with the report that it always had.
@@ -78,7 +86,7 @@ pub fn Feed.history(self, is_called_over: Bool = false) -> History {
   claim if @day is some(day) { are_cut_from(result.entries, day.ticks()) }
 
   if @day is some(day) {
-    day.history(is_called_over)
+    History { ..day.history(is_called_over), lost_after: @lost_after_run(@ignored_run) }
   } else {
     History.of_one_wash(@wash, @first_time, is_called_over)
   }
@@ -262,6 +270,7 @@ fn Feed.add_line(edit self, line: [u8]) {
 // A jump is only found out after any bad lines that follow it.
 fn Feed.ignore(edit self, line: BadLine) {
   @bad_line_count += 1
+  @ignored_run += 1
   if line.number < (@first_bad_line?.number else Int.max_value()) { @first_bad_line = line }
 }
 
@@ -297,30 +306,34 @@ fn Feed.add_row(edit self, at: Time, take row: Row) {
     if @last_time() is some(last) and last <= at < jump.at {
       @ignore(BadLine { number: jump.line_number, problem: :jumps_ahead })
     } else {
-      @record(jump.at, jump.row, jump.line_number) catch _ { panic("a jump is ahead") }
+      @record(jump.at, jump.row, jump.line_number, jump.ignored_run) catch _ {
+        panic("a jump is ahead")
+      }
     }
   }
 
   if @last_time() is some(last) and at - last > @wash.recipe.settle_seconds {
-    @jump = Jump { at, row, line_number: @line_count }
+    @jump = Jump { at, row, line_number: @line_count, ignored_run: @ignored_run }
   } else {
-    @record(at, row, @line_count) catch _ { fail Problem.backward }
+    @record(at, row, @line_count, @ignored_run) catch _ { fail Problem.backward }
   }
 }
 
-fn Feed.record(edit self, at: Time, row: Row, line_number: Int) {
+// `ignored_run` counts the ignored lines just ahead of this row. Any others came while it waited.
+fn Feed.record(edit self, at: Time, row: Row, line_number: Int, ignored_run: Int) {
   proved require @jump is none
   claim fails == is_backward((old self).seconds(), at)
   claim if fails { identical(@seconds(), (old self).seconds()) }
   claim if succeeds { adds_row((old self).seconds(), @seconds(), at, row.reading) }
 
-  before = @last_time()
+  (before, lost_after) = (@last_time(), @lost_after_run(ignored_run))
   if @first_time.is_empty() { @first_time = row.written }
   if edit @day is some(day) {
-    day.add(at, row.written, row.reading)
+    day.add(at, row.written, row.reading, lost_after)
   } else {
     @wash.add(at, row.reading)
   }
 
+  (@ignored_run, @lost_after) = (@ignored_run - ignored_run, lost_after)
   @guesses.note_row(line_number, row.when, at, before, @wash.recipe.settle_seconds)
 }

@@ -423,15 +423,15 @@ test "after a pass, the line is clean just until enough lines in a row are ignor
   var recipe = all_day()
   if edit recipe.milking is some(milking) { milking.seconds = 3 }
   for edit stage in recipe.stages { stage.seconds = 2 }
-  washed = [spell(none, 10_000)] + by_the_book.map(one => spell(one.reading, 2))
-  var growing = fed(log_of(washed), recipe), times = List<Int?>(), at = 10_009
+  washed = [spell(none, 10_000)] + by_the_book.map(one => spell(one.reading, 2)) + idle(1)
+  var growing = fed(log_of(washed), recipe), times = List<Int?>(), at = 10_010
 
   // With no more than this, too few can go back to fail the wash by their own rule.
   for line in lines.first_items(14) {
     at += line.step else 0
     growing.extend(if line.step is none { "{line.text}\n" } else { "{at},{line.text}\n" })
     if line is not :blank { times.push(line.step.map(_ => at)) }
-    is_clean = longest_ignored_run(10_009, times) < 3
+    is_clean = longest_ignored_run(10_010, times) < 3
     expect growing.history().entries[0].has_passed() and growing.history().is_clean() == is_clean
     expect growing.printed().contains("in a row were ignored") == not is_clean
   }

@@ -1,4 +1,5 @@
 // The entries of a log, and whether they leave the line clean.
+import ./judge
 import ./parts { EarlyMilk, Part, are_apart }
 import ./purge
 import ./recipe { Recipe }
@@ -15,9 +16,11 @@ pub data Entry {
   written: Text,  // Its start, as the log has it.
   length: Int,
   kind: Kind,
-  has_lost_order: Bool,     // Enough rows went back in time, in it or after it, to hide anything.
-  has_ended: Bool = false,  // The log shows that nothing more can join it.
-  rows: Wash? = none,       // A wash keeps them, unless it's the whole log.
+  has_lost_order: Bool,      // Enough rows went back in time, in it or after it, to hide anything.
+  has_ended: Bool = false,   // The log shows that nothing more can join it.
+  rows: Wash? = none,        // A wash keeps them, unless it's the whole log.
+  passed_at: Time? = none,   // The second that gave it its pass, unless it's the whole log.
+  lost_after: Time? = none,  // As for a history, at its start.
 }
 
 pub fn Entry.has_passed(self) -> Bool { @kind is :wash(report) and report.verdict is :passed }
@@ -102,15 +105,20 @@ pub data History {
   entries: List<Frozen<Entry>> = [],
   early_milk: EarlyMilk? = none,
   seconds_to_end: Int? = none,  // Flow that comes sooner joins the wash that's under way.
+
+  // The latest second after which enough lines in a row were ignored to hide a milking.
+  lost_after: Time? = none,
 }
 
 pub fn History.newest_start(self) -> Time? { @entries.last()?.start }
 
-// A wash has passed, and only flushes have come since, with the log's clock in order.
-spec fn is_washed(entries: [Frozen<Entry>]) -> Bool {
+// A wash has passed, and only flushes have come since, with the log's clock in order. Any lines
+// that were lost came before the pass.
+spec fn is_washed(entries: [Frozen<Entry>], lost_after: Time?) -> Bool {
   any position in 0..entries.size {
     entries[position].kind is :wash(report)
       and report.verdict is :passed
+      and (if lost_after is some(lost) { entries[position].passed_at is some(at) and lost < at })
       and every later in position + 1..entries.size {
         entries[later].kind is :flush and not entries[later].has_lost_order
       }
@@ -120,8 +128,8 @@ spec fn is_washed(entries: [Frozen<Entry>]) -> Bool {
 // A flush comes on a clean line, and a milking is marked just if it doesn't, unless it's the first.
 pub spec fn Entry.may_follow(self, before: [Frozen<Entry>]) -> Bool {
   match @kind {
-    :milking(is_marked) => is_marked == (before.size > 0 and not is_washed(before))
-    :flush => is_washed(before)
+    :milking(is_marked) => is_marked == (before.size > 0 and not is_washed(before, @lost_after))
+    :flush => is_washed(before, @lost_after)
     :wash(_) => true
   }
 }
@@ -131,16 +139,22 @@ pub spec fn follow_each_other(entries: [Frozen<Entry>]) -> Bool {
 }
 
 pub fn History.is_clean(self) -> Bool {
-  claim result == (is_washed(@entries) and @early_milk is none)
+  claim result == (is_washed(@entries, @lost_after) and @early_milk is none)
 
-  @early_milk is none and leaves_clean(@entries)
+  @early_milk is none and leaves_clean(@entries, @lost_after)
 }
 
-fn leaves_clean(entries: [Frozen<Entry>]) -> Bool {
-  claim result == is_washed(entries)
+// The entries would leave the line clean, but for lines that were ignored.
+pub fn History.is_spoiled_by_lost_lines(self) -> Bool {
+  leaves_clean(@entries, none) and not leaves_clean(@entries, @lost_after)
+}
+
+fn leaves_clean(entries: [Frozen<Entry>], lost_after: Time?) -> Bool {
+  claim result == is_washed(entries, lost_after)
 
   entries.last_where(entry => entry.kind is not :flush or entry.has_lost_order) is some(entry)
     and entry.has_passed()
+    and if lost_after is some(lost) { entry.passed_at is some(at) and lost < at } else { true }
 }
 
 // Without `milking`, the log is one wash.
@@ -191,7 +205,7 @@ pub fn Entry.of(
     result.has_lost_order and not result.has_passed()
   }
 
-  was_clean = leaves_clean(before)
+  was_clean = leaves_clean(before, part.lost_after)
   flush = Entry {
     start: part.start,
     written: part.written,
@@ -199,6 +213,7 @@ pub fn Entry.of(
     kind: :flush,
     has_lost_order: part.refused >= recipe.settle_seconds,
     has_ended: part.has_ended,
+    lost_after: part.lost_after,
   }
 
   if part.is_milking {
@@ -217,7 +232,10 @@ pub fn Entry.of(
   if may_be_flush { rows.dead_sensors = dead_sensors(recipe, part.ticks) }
   report = Report.of(rows, is_over)
   is_flush = may_be_flush and report.verdict is not :passed and rows.dead_sensors.is_empty()
-  if is_flush { flush } else { Entry { ..flush, kind: :wash(report), rows } }
+  if is_flush { return flush }
+
+  passed_at = if report.verdict is :passed { judge.filled_at(recipe, rows.timeline) } else { none }
+  Entry { ..flush, kind: :wash(report), rows, passed_at }
 }
 
 // Returns the entries `before`, and then one for each of the parts that follow them. Only the

@@ -1,7 +1,7 @@
 // The rules that fill a bar and pass a wash. They hold however the seconds were given to stages.
 import ./leaks
 import ./recipe { Recipe, Stage, meets_all_three }
-import ./timeline { Second, Timeline }
+import ./timeline { Second, Time, Timeline }
 
 // If a second has several readings, they all have to meet the stage.
 pub fn is_good(second: Second, stage: Stage) -> Bool {
@@ -47,6 +47,20 @@ pub fn earned(recipe: Recipe, timeline: Timeline, index: Size) -> Size {
 
   counted = timeline.seconds[bar_start(recipe, timeline, index)..]
   counted.count(second => second.stage == index and is_good(second, recipe.stages[index]))
+}
+
+// Returns the second that filled the last stage's bar, if that's full.
+pub fn filled_at(recipe: Recipe, timeline: Timeline) -> Time? {
+  last = recipe.stages.size - 1
+  stage = recipe.stages[last]
+  counted = timeline.seconds[bar_start(recipe, timeline, last)..]
+  var count = 0
+  for second in counted {
+    if second.stage == last and is_good(second, stage) { count += 1 }
+    if count == stage.seconds { return second.at }
+  }
+
+  none
 }
 
 spec fn is_in_order(seconds: [Second], index: Int) -> Bool {

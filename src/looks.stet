@@ -62,10 +62,17 @@ pub const no_entries = "The log has no milking or wash yet."
 // Returns what there is to say of the log, besides its entries.
 pub fn notices(feed: Feed, history: History, silence: Duration) -> List<Text> {
   [
+    lost_lines_notice(history, feed.wash.recipe),
     early_milk_notice(history, feed.wash.recipe),
     wait_notice(history, silence),
     bad_lines_warning(feed),
   ].filter_map(notice => notice)
+}
+
+fn lost_lines_notice(history: History, recipe: Recipe) -> Text? {
+  if not history.is_spoiled_by_lost_lines() { return none }
+  count = (try recipe.milking).seconds.with_commas()
+  "The line isn't clean because {count} or more lines in a row were ignored, and could hide a milking."
 }
 
 fn early_milk_notice(history: History, recipe: Recipe) -> Text? {

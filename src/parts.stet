@@ -24,6 +24,7 @@ pub data Part {
   doubtful_seconds: Int = 0,
   refused: Size = 0,  // The rows that went back in time in it, or before the next part.
   has_ended: Bool = false,
+  lost_after: Time?,  // As for a history, at its start.
 }
 
 pub spec fn Part.is_within_bounds(self) -> Bool {
@@ -53,7 +54,14 @@ pub spec fn are_apart(parts: [Part]) -> Bool {
 }
 
 fn Part.beginning_at(tick: Tick, is_milking: Bool) -> Part {
-  Part { is_milking, start: tick.at, written: tick.written, last_flow: tick.at, end: tick.at }
+  Part {
+    is_milking,
+    start: tick.at,
+    written: tick.written,
+    last_flow: tick.at,
+    end: tick.at,
+    lost_after: tick.lost_after,
+  }
 }
 
 // Brief flow is no entry, unless that's all that the recipe asks for.
