@@ -187,6 +187,14 @@ pub fn Entry.of(
       and identical(report, Report.of(rows, part.has_ended or is_called_over))
   }
 
+  // Lines that are lost before the last bar is full don't spoil a pass, and any later ones do.
+  claim result.lost_after == part.lost_after
+  claim if result.has_passed() {
+    result.rows is some(rows)
+      and result.passed_at is some(at)
+      and judge.was_filled_at(recipe, rows.timeline, at)
+  }
+
   claim result.has_rows_of(part, before.last()?.kind is :milking(_))
 
   claim (result.kind is :milking(_)) == part.is_milking

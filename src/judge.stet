@@ -49,13 +49,32 @@ pub fn earned(recipe: Recipe, timeline: Timeline, index: Size) -> Size {
   counted.count(second => second.stage == index and is_good(second, recipe.stages[index]))
 }
 
+// The last stage's bar was a second short until this one, which earned that.
+pub spec fn was_filled_at(recipe: Recipe, timeline: Timeline, at: Time) -> Bool {
+  last = recipe.stages.size - 1
+  stage = recipe.stages[last]
+  counted = timeline.seconds[bar_start(recipe, timeline, last)..]
+  any position in 0..counted.size {
+    counted[position].at == at
+      and good_seconds(counted[..position], last, stage) == stage.seconds - 1
+      and good_seconds(counted[..position + 1], last, stage) == stage.seconds
+  }
+}
+
 // Returns the second that filled the last stage's bar, if that's full.
 pub fn filled_at(recipe: Recipe, timeline: Timeline) -> Time? {
+  claim (result is none)
+    == (earned(recipe, timeline, recipe.stages.size - 1)
+      < recipe.stages[recipe.stages.size - 1].seconds)
+  claim if result is some(at) { was_filled_at(recipe, timeline, at) }
+
   last = recipe.stages.size - 1
   stage = recipe.stages[last]
   counted = timeline.seconds[bar_start(recipe, timeline, last)..]
   var count = 0
-  for second in counted {
+  for position, second in counted {
+    invariant count == good_seconds(counted[..position], last, stage) < stage.seconds
+
     if second.stage == last and is_good(second, stage) { count += 1 }
     if count == stage.seconds { return second.at }
   }
