@@ -75,6 +75,7 @@ pub fn Day.add(edit self, at: Time, written: Str, reading: Reading, lost_after: 
 pub fn Day.history(self, is_called_over: Bool = false) -> History {
   claim share_nothing(result.entries) and follow_each_other(result.entries)
   claim are_cut_from(result.entries, @ticks())
+  claim every entry in result.entries { @last_time() is some(last) and entry.is_before(last + 1) }
 
   var splitter = copy @splitter
   latest = @latest else return History {}

@@ -85,6 +85,13 @@ pub fn Feed.history(self, is_called_over: Bool = false) -> History {
   // With it, each wash is judged on the rows that were recorded.
   claim if @day is some(day) { are_cut_from(result.entries, day.ticks()) }
 
+  // Whatever came before, a log that ends in a milking's worth of ignored lines isn't clean.
+  claim if @day is not none
+      and @wash.recipe.milking is some(milking)
+      and @ignored_run >= milking.seconds {
+    not result.is_clean()
+  }
+
   if @day is some(day) {
     History { ..day.history(is_called_over), lost_after: @lost_after_run(@ignored_run) }
   } else {

@@ -33,6 +33,7 @@ pub fn Entry.is_only_unchecked(self) -> Bool {
 // It's over by then, and none of the rows that its bars count is from then on.
 pub spec fn Entry.is_before(self, at: Int) -> Bool {
   @start + @length <= at
+    and (if @passed_at is some(passed) { passed < at })
     and if @rows is some(wash) {
       every second in wash.timeline.seconds { second.at < at }
     }
@@ -263,6 +264,10 @@ pub fn entries_with(
     and every part in parts { part.is_within_bounds() and part.is_cut_from(log) }
 
   claim if is_apart { share_nothing(result) }
+  claim if is_apart and parts.last() is some(last) {
+    every entry in result { entry.is_before(last.end + 1) }
+  }
+
   claim if is_cut { are_cut_from(result, log) }
   claim if follow_each_other(before) { follow_each_other(result) }
 

@@ -435,6 +435,12 @@ pub fn Splitter.seconds_to_end(self, now: Time) -> Int? {
 // Returns the parts as they stand, with any that's under way.
 pub fn Splitter.into_parts(take self) -> List<Part> {
   claim are_apart(result)
+  claim every at: Int {
+    if (old self).is_before(at) {
+      every part in result { part.end < at }
+    }
+  }
+
   claim every part in result { part.is_cut_from((old self).ticks()) }
   claim if (old self).first_start() is some(start) { result.first()?.start == start }
 
