@@ -1,9 +1,9 @@
-import ./reading { Value }
+import ./reading { Sensor, Value }
 import ./report { Report }
 import ./samples {
-  Spell, a_milking, acid, all_day, by_the_book, cold_water, detergent, empty_line, good_wash,
-  hot_water, idle, milk, on_clean_line, pumped, repeated, replacing, spell, ticks_of, warm_water,
-  wash_of, with_probe,
+  Spell, a_milking, acid, all_day, blanked, by_the_book, cold_water, detergent, empty_line,
+  good_wash, hot_water, idle, milk, on_clean_line, pumped, repeated, replacing, spell, ticks_of,
+  warm_water, wash_of, with_probe,
 }
 
 fn day_of(spells: [Spell], recipe: Recipe = all_day()) -> Day {
@@ -499,6 +499,37 @@ test "any other slow flow is a milking or no flow" {
   )
   expect outline(on_clean_line([spell(run, 1800)] + idle(600)), with_slow_milk(all_day()))
     == expected
+}
+
+fn Report.lines(self) -> List<Text> { @causes.map(cause => "{cause.subject}: {cause.explanation}") }
+
+test "a sensor that's out through a good wash is its one cause, whatever came before" {
+  (sensor, before) = (each(Sensor.all), each(idle(0), on_clean_line([]), after_milking([])))
+  shown = day_of(before + blanked(sensor, good_wash) + idle(600)).history()
+  expect shown.entries.last()?.kind is :wash(last)
+    and last.verdict is :failed
+    and last.causes.size == 1
+    and last.blamed() == [sensor.device]
+}
+
+test "so is one that hid a milking" {
+  (run, names) = each<(Reading, List<Str>)>(
+    (blank_milk, ["conductivity probe"]),
+    (Reading { ..milk, temperature: none }, ["temperature probe"]),
+    (Reading { ..blank_water, temperature: none }, ["temperature probe", "conductivity probe"]),
+    (unmetered_milk, ["flow meter"]),
+    (Reading { ..slow_milk, conductivity: none }, ["conductivity probe"]),
+  )
+  shown = day_of(on_clean_line([spell(run, 1800)] + idle(600)), with_slow_milk(all_day())).history()
+  expect shown.entries[1].kind is :wash(last) and last.causes.size == 1 and last.blamed() == names
+}
+
+test "a flow meter that dies partway gets nothing else blamed, and hides no earlier fault" {
+  cold = replacing(1, [spell(pumped(50.0, 12.0), 240)])
+  shown = report_at(cold[..4] + blanked(:flow, cold[4..]) + idle(600), 0)
+  expect shown.verdict is :failed and shown.lines()[0].starts_with("Hot wash: too cold for 4:00.")
+  expect shown.lines().filter(line => line.starts_with("Acid wash"))
+    == ["Acid wash: no flow reading for 4:30. Check the flow meter and its cable."]
 }
 
 // The example recipe, at four seconds a stage.

@@ -1,8 +1,8 @@
 import ./reading { Reading, Sensor, Value }
 import ./recipe { Recipe }
 import ./samples {
-  Spell, acid, by_the_book, cold_water, detergent, hot_water, parlor, pumped, replacing, spell,
-  still, warm_water, wash_of, with_drains, with_run,
+  Spell, acid, blanked, by_the_book, cold_water, detergent, hot_water, parlor, pumped, replacing,
+  spell, still, warm_water, wash_of, with_drains, with_run, without,
 }
 
 fn report_of(spells: [Spell]) -> Report { Report.of(wash_of(spells)) }
@@ -339,14 +339,6 @@ test "a skipped stage isn't blamed on a probe that reads nothing in an empty pip
     == ["Middle rinse: skipped. Check the washer's program and this stage's fill valve."]
 }
 
-fn without(reading: Reading, sensor: Sensor) -> Reading {
-  match sensor {
-    :temperature => Reading { ..reading, temperature: none }
-    :flow => Reading { ..reading, flow: none }
-    :conductivity => Reading { ..reading, conductivity: none }
-  }
-}
-
 test "the sensors are only blamed for a stage that could have run while they were out" (
   dropouts: [(Sensor, u8); 5],
   is_dry: Bool,
@@ -637,4 +629,10 @@ test "a wash that ran in its turn while the meter was out too isn't blamed on th
   finished = report_of(with_drains([spell(blank, 30)]) + replacing(3, [spell(blank, 120)]))
   expect finished.blames_meter() and finished.causes.size == 2
   expect finished.lines()[1].starts_with("Acid wash: never seen, but readings are missing for 2:00")
+}
+
+test "a flow meter that's out through a good wash is its one cause" {
+  finished = report_of(blanked(:flow, with_drains(by_the_book)) + [spell(still, 600)])
+  [line] = finished.lines() else panic("there should be one cause")
+  expect finished.verdict is :failed and line.starts_with("Sensor: check the flow meter.")
 }

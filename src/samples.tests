@@ -1,7 +1,7 @@
 // The example recipe, and readings for it, which the other tests share.
 import time
 import tzdata
-import ./reading { Reading, Value }
+import ./reading { Reading, Sensor, Value }
 import ./recipe { Recipe }
 import ./ticks { Tick }
 import ./wash { Wash }
@@ -75,6 +75,19 @@ pub fn repeated(times: Size, spells: List<Spell>) -> List<Spell> {
 // The same, from a conductivity probe that gives this in every row.
 pub fn with_probe(conductivity: Value?, spells: [Spell]) -> List<Spell> {
   spells.map(one => spell(one.reading.map(row => Reading { ..row, conductivity }), one.seconds))
+}
+
+pub fn without(reading: Reading, sensor: Sensor) -> Reading {
+  match sensor {
+    :temperature => Reading { ..reading, temperature: none }
+    :flow => Reading { ..reading, flow: none }
+    :conductivity => Reading { ..reading, conductivity: none }
+  }
+}
+
+// The same, with a blank for this sensor in every row.
+pub fn blanked(sensor: Sensor, spells: [Spell]) -> List<Spell> {
+  spells.map(one => spell(one.reading.map(row => without(row, sensor)), one.seconds))
 }
 
 // A good wash and an hour's rest, so that these spells start at 4210.
