@@ -1,5 +1,5 @@
 import ./samples {
-  Spell, cold_water, detergent, hot_water, parlor, pumped, replacing, spell, wash_of,
+  Spell, blanked, cold_water, detergent, hot_water, parlor, pumped, replacing, spell, wash_of,
 }
 
 // Returns what's found when these spells take the place of a stage.
@@ -67,4 +67,34 @@ test "no gap hides a fault that cost a stage a quarter of its time" (gap: u16, e
   var spells: List<Spell> = [spell(detergent, 20), spell(faulty, seconds)]
   spells.insert(each(0..=2), spell(none, gap))
   expect found_in(1, spells).has((fault, seconds))
+}
+
+// Seconds of a good wash's log, in which the flow meter gives nothing.
+type Outages = List<(u16, u8)> where it.size <= 4
+
+test "wherever the flow meter is out, only metered seconds count against the heat or the dose" (
+  outages: Outages,
+) {
+  hot_wash = each(detergent, hot_water, pumped(50.0, 12.0), pumped(90.0, 20.0))
+  var rows = replacing(1, [spell(hot_wash, 240)])
+    .flat_map(one => List.filled(one.seconds, spell(one.reading, 1)))
+  for (place, seconds) in outages {
+    start = Int(place) % rows.size
+    end = min(start + seconds, rows.size)
+    rows = rows[..start] + blanked(:flow, rows[start..end]) + rows[end..]
+  }
+
+  done = wash_of(rows)
+  for index, stage in done.recipe.stages {
+    metered = done.timeline.seconds
+      .filter(second => second.stage == index and second.readings[0].flow is not none)
+      .map(second => second.readings[0])
+    for found in find(done.recipe, done.timeline, index) {
+      if found.fault is :too_cold | :too_hot {
+        expect found.seconds <= metered.count(row => not stage.temperature.has(row.temperature))
+      } else if found.fault is :no_chemical | :too_weak | :too_strong {
+        expect found.seconds <= metered.count(row => not stage.conductivity.has(row.conductivity))
+      }
+    }
+  }
 }

@@ -636,3 +636,20 @@ test "a flow meter that's out through a good wash is its one cause" {
   [line] = finished.lines() else panic("there should be one cause")
   expect finished.verdict is :failed and line.starts_with("Sensor: check the flow meter.")
 }
+
+test "in any failed wash, a sensor that gave nothing is the one cause, and no other is named" (
+  splices: List<(u8, u8, u8)>,
+  sensor: Sensor,
+) {
+  var spells = with_drains(by_the_book)
+  for (place, liquid, seconds) in splices {
+    spells.insert(place % (spells.size + 1), spell(liquids[liquid % liquids.size], seconds))
+  }
+
+  // It works while the line is still, before and afterward.
+  idle = [spell(still, each(0, 30))]
+  finished = Report.of(wash_of(idle + blanked(sensor, spells) + idle), is_called_over: true)
+  [cause] = finished.causes else panic("there should be one cause")
+  expect finished.verdict is :failed
+    and Sensor.all.filter(named => cause.explanation.contains(named.device)) == [sensor]
+}
