@@ -8,6 +8,11 @@ The examples use examples/all-day.json.
 - **Do ignored lines in the middle of a wash count against the line?** Assumed not, unless they come after
   the second that fills its last bar. So 300 of them with a second of the final rinse still to go are only
   a gap, and the line is CLEAN once that second comes.
+- **Does a sensor that has given nothing replace the stages' causes while a wash "cannot pass"?** Assumed
+  so, as once it has failed. With no temperature, the good wash names just that probe from the hot wash on.
+- **May a second with no flow reading add to "no temperature reading" or "no conductivity reading"?**
+  Assumed so, since those name a probe that really was out. So if all three values are blank for 140 s of
+  the hot wash, it has a cause for each.
 
 ## Rules that must always hold
 1. A second counts toward a stage only if temperature, flow and strength all meet the recipe in
@@ -109,6 +114,9 @@ milking isn't a stage.
   flow value been standing still. Plain water or a drain ends such a run. The other causes are then
   those of the wash without it, though the bars still count it. Until some stage is out of order, the
   stages that it overtook are only called skipped.
+- A second has a flow reading if any of its rows does. A flow of -999 is a reading.
+- Sensors that gave nothing through a wash share one cause, which comes first. A reading in a drain between
+  its stages counts, and a wash with no flow names none. A clock that went back is still a cause.
 - A skipped stage is blamed on the sensors only if they missed enough seconds for it, between the
   stages on either side, while the line wasn't known to be still.
 - A fault is left out of a stage's causes if it lasted under a quarter as long as the worst one.
@@ -141,7 +149,8 @@ milking isn't a stage.
   A break among unchecked seconds is the time from one to the next, whatever else flows in it.
 - A wash that only unchecked seconds made names the sensor from the start, and not just once it has
   failed. It names each that was out among the seconds that were counted. If it has lasting chemical
-  too, it has just the causes of any other wash.
+  too, it has just the causes of any other wash. A sensor that gave nothing throughout is named in the same
+  cause.
 - "After a milking" means that the entry before is one, however long ago. The opening flow is timed by
   the clock, stops at water like the rinse, and is no fault while it could still lead into that.
 - Flow is still a wash's opening if a dribble came first, which drained and was too brief to be a stage.

@@ -179,6 +179,11 @@ still is as it cools, with no drain, into an earlier rinse's range. But water th
 rinse is that rinse. So if a recipe's acid is as cold as its rinse, a drum that runs dry partway reads
 as "stopped early".
 
+## A sensor that's out
+If a sensor gave no reading from a failed wash's first flow to its last, one cause names it, in place of
+all the stages' causes. And a second with no flow reading never adds to a cause that says the liquid was
+too hot, cold, weak or strong. Neither changes a bar or a verdict.
+
 ## What's proved
 For any recipe that the program accepts, and any log:
 

@@ -52,6 +52,11 @@ fn strength_fault(recipe: Recipe, stage: Stage, measured: Value?) -> Fault? {
   }
 }
 
+// It says that the liquid was wrong, rather than its flow or a sensor.
+fn Fault.blames_liquid(self) -> Bool {
+  self is :no_chemical | :too_weak | :too_strong | :too_cold | :too_hot
+}
+
 fn faults_in(recipe: Recipe, stage: Stage, reading: Reading) -> [Fault?; 3] {
   [
     temperature_fault(stage.temperature.level(reading.temperature)),
@@ -78,6 +83,11 @@ pub fn find(recipe: Recipe, timeline: Timeline, index: Size) -> List<Finding> {
     var present = List<Fault>()
     for reading in second.readings {
       for found in faults_in(recipe, stage, reading) { present.push_unique(found else continue) }
+    }
+
+    // With no flow reading, the probes may only be showing what stands in a drained line.
+    if second.readings.all(row => row.flow is none) {
+      present.retain(fault => not fault.blames_liquid())
     }
 
     for fault in present { affected.increment(fault) }

@@ -1,8 +1,30 @@
-// Chemical that was in the line while the flow meter was out. It counts as a wash, since nobody can
+// What a sensor that was out explains about a wash.
+//
+// Chemical that was in the line while the flow meter was out counts as a wash, since nobody can
 // know that it wasn't one, but it may only have been standing.
-import ./reading { Reading }
+import ./reading { Reading, Sensor }
 import ./signs
+import ./timeline { Second }
+import ./unchecked { has_dead_sensor_in }
 import ./wash { Wash }
+
+// If unchecked seconds made the wash, they're its flow too.
+fn has_flow(wash: Wash, second: Second) -> Bool {
+  second.readings.any(row => {
+    signs.shows_flow(wash.recipe, row)
+      or (not wash.dead_sensors.is_empty() and has_dead_sensor_in(wash.recipe, row))
+  })
+}
+
+// Returns the sensors that gave no reading from the wash's first flow to its last, if it had any.
+pub fn silent_sensors(wash: Wash) -> List<Sensor> {
+  seconds = wash.timeline.seconds
+  first = seconds.find_where(second => has_flow(wash, second)) else return []
+  last = seconds.find_last_where(second => has_flow(wash, second)) else panic("there's a first")
+  Sensor.all.filter(sensor => {
+    seconds[first..last + 1].all(second => second.readings.all(row => row.value(sensor) is none))
+  })
+}
 
 // Returns the positions of the seconds in each run of flow that isn't plain water. Water ends a
 // run, and so does a break that's as long as a drain.

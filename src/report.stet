@@ -170,7 +170,7 @@ fn washer_causes(wash: Wash, bars: [Bar], is_called_over: Bool, logged: Wash) ->
 
 fn is_out_of_order(bars: [Bar]) -> Bool { bars.any(shown => shown.status is :out_of_order(_)) }
 
-fn likely_causes(wash: Wash, bars: [Bar], is_called_over: Bool) -> List<Cause> {
+fn likely_causes(wash: Wash, bars: [Bar], is_called_over: Bool, silent: [Sensor]) -> List<Cause> {
   var causes = List<Cause>()
   if wash.has_lost_order() {
     causes.push(Cause {
@@ -178,6 +178,9 @@ fn likely_causes(wash: Wash, bars: [Bar], is_called_over: Bool) -> List<Cause> {
       explanation: "its clock went back, so the order is unknown. Start a new log for each wash.",
     })
   }
+
+  // Two sensors can't tell the stages apart, so what they say of any stage may be false.
+  if not silent.is_empty() { return causes }
 
   // Standing liquid misleads recognition from there on, so the other causes are found without it.
   if is_out_of_order(bars) and outages.if_standing(wash) is some(standing) {
@@ -197,12 +200,19 @@ fn likely_causes(wash: Wash, bars: [Bar], is_called_over: Bool) -> List<Cause> {
   causes + washer_causes(wash, bars, is_called_over, wash)
 }
 
-fn sensor_cause(sensors: [Sensor]) -> Cause {
+// Names any sensors that made it a wash, and those that were `silent` throughout.
+fn sensor_cause(wash: Wash, silent: [Sensor]) -> Cause? {
+  sensors = wash.dead_sensors + silent.filter(sensor => not wash.dead_sensors.has(sensor))
+  if sensors.is_empty() { return none }
+
   names = sensors.map(sensor => "the {sensor.device}").join(" and ")
-  Cause {
-    subject: "Sensor",
-    explanation: "check {names}. With a sensor out, milk may have run unseen.",
+  harm = if wash.dead_sensors.is_empty() {
+    "With a sensor out for the whole wash, no stage could earn its time."
+  } else {
+    "With a sensor out, milk may have run unseen."
   }
+
+  Cause { subject: "Sensor", explanation: "check {names}. {harm}" }
 }
 
 // `is_called_over` ends the wash for a reason that isn't in the log, such as a key press.
@@ -262,9 +272,10 @@ pub fn Report.of(wash: Wash, is_called_over: Bool = false) -> Report {
     :washing
   }
 
-  var causes = likely_causes(wash, bars, is_called_over)
-  if verdict is not :passed and not wash.dead_sensors.is_empty() {
-    causes.insert(0, sensor_cause(wash.dead_sensors))
+  silent = if verdict is :failed | :cannot_pass { outages.silent_sensors(wash) } else { [] }
+  var causes = likely_causes(wash, bars, is_called_over, silent)
+  if verdict is not :passed and sensor_cause(wash, silent) is some(cause) {
+    causes.insert(0, cause)
   }
 
   Report { bars, verdict, causes }

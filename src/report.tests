@@ -637,6 +637,20 @@ test "a flow meter that's out through a good wash is its one cause" {
   expect finished.verdict is :failed and line.starts_with("Sensor: check the flow meter.")
 }
 
+test "a dead probe is also the one cause while the wash cannot pass, but not if it gave a reading" {
+  blind = blanked(:temperature, with_drains(by_the_book[..2]))
+  midway = report_of(blind)
+  expect midway.verdict is :cannot_pass and midway.causes.map(cause => cause.subject) == ["Sensor"]
+
+  // It's enough that it read in a drain.
+  expect report_of(blind[..1] + [spell(still, 20)] + blind[2..]).causes[0].subject == "Pre-rinse"
+}
+
+test "a wash with no flow blames no sensor" {
+  unwashed = wash_of(blanked(each(Sensor.all), [spell(still, 60)]))
+  expect Report.of(unwashed, is_called_over: true).causes.all(cause => cause.subject != "Sensor")
+}
+
 test "in any failed wash, a sensor that gave nothing is the one cause, and no other is named" (
   splices: List<(u8, u8, u8)>,
   sensor: Sensor,

@@ -86,7 +86,7 @@ fn is_left_unchecked_by(sensor: Sensor, recipe: Recipe, row: Reading) -> Bool {
   }
 }
 
-fn has_dead_sensor_in(recipe: Recipe, row: Reading) -> Bool {
+pub fn has_dead_sensor_in(recipe: Recipe, row: Reading) -> Bool {
   claim result == is_unchecked_row(recipe, row)
 
   Sensor.all.any(sensor => is_left_unchecked_by(sensor, recipe, row))
