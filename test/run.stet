@@ -95,8 +95,15 @@ fn follow_a_month(terminal: net.Conn, edit screen: tui.Pane) {
   terminal.add("\x1b".bytes)
   wait_for(terminal, edit screen, "0:45 / 0:30 done")
 
+  // A new logger adds a column for a day, and then the line is washed again.
+  io.append_lines("wash.csv", rows(31 * seconds_in_a_day + 45, seconds_in_a_day, "35,20,4.8,1"))
+  wait_for(terminal, edit screen, "lines in a row were ignored")
+  wait_for(terminal, edit screen, "NOT CLEAN")
+  io.append_lines("wash.csv", rows(32 * seconds_in_a_day + 45, 45, "70,100,12"))
+  wait_for(terminal, edit screen, "  CLEAN")
+
   // Then the conductivity probe dies, and milk runs for a day.
-  rested = 31 * seconds_in_a_day + 45
+  rested = 32 * seconds_in_a_day + 90
   io.append_lines(
     "wash.csv",
     rows(rested, 600, "25,0,0") + rows(rested + 600, seconds_in_a_day, "35,20,"),
