@@ -75,7 +75,11 @@ the end of the second. Local times can't settle everything in that hour, as time
 - A step back of `end_seconds` or more, or of half an hour, is taken for the change. If it was a fault of
   two rows or more, the real change then looks like an hour of rows that go back.
 - A shorter one is taken for a fault. So by default, a logger that's off for 50 to 60 minutes, and comes
-  on the second time round, seems to have gone back.
+  on the second time round, seems to have gone back. That fails the wash before it.
+- A logger that's off for over an hour, from the first time round to the second, seems to have been off for
+  an hour less. So two halves of a wash that were an hour apart can pass as one.
+- If a log starts the second time round, and has a gap at that hour's end, the gap seems an hour longer, and
+  can fail a good wash.
 
 The zones' rules are built in, and the computer's own zone and date aren't used. If the law changes the
 farm's clocks, build the panel again with a newer Stet.
@@ -116,16 +120,28 @@ its verdict. The line is then like any other that isn't clean, until a later was
 Its limits:
 - **Slow acid or a slow leak can pass for milk,** since only the flow tells them apart. An acid wash with
   a blocked filter can show as a milking, between two failed washes.
+- **A logger whose clock stops hides everything after it.** All its rows share one second, so no milking
+  is listed, and the line stays CLEAN. The screen says that the log hasn't moved on, but `--report` gives no
+  warning. Chemical after the final rinse is hidden in the same way, with or without `milking`.
+- **A logger that slows down,** as to a row a minute, turns a milking into a flush, with no warning.
 - **A logger that's off can hide a milking,** and the line then stays CLEAN. The panel warns while the
   log is silent, but the history doesn't show the gap.
-- **Some dead sensors can still hide one:** a sensor that's stuck at a believable number, the probe and
-  the flow meter out together, or a probe that dies before the passed wash has ended. A negative flow
-  above -999 counts as none, so a meter that writes -1 is like one that's stuck at 0. If the recipe ends
+- **So can ignored lines,** if a row that's taken breaks them into runs that are each too short.
+- **Some dead sensors can still hide one:** a sensor that's stuck at a believable number, the conductivity
+  probe and the flow meter out together, or a probe that dies before the passed wash has ended. A negative
+  flow above -999 counts as none, so a meter that writes -1 is like one that's stuck at 0. If the recipe ends
   with a wash, so is one that writes -999, and a blank meter hides milk that's at no wash's temperature.
+  A probe's error code above -999 is believed too. So a temperature of -127 hides milk that comes in bursts,
+  and a conductivity of -1 hides milk that's under a tenth of the stages' flow.
+- If the milking's flow has a `min` of 0, a probe that's blank in a still line can end a clean one.
 - One second that looks like milk after a pass keeps the line from showing CLEAN for `end_seconds`.
 - Milk that's too brief for a milking is taken for a wash, and usually fails as acid out of its turn.
-  In slugs that are each too brief to be lasting chemical, it leaves a clean line clean.
-- On a clean line, a wash with every drum empty is only a flush.
+  In slugs that are each too brief to be lasting chemical, it leaves a clean line clean. So does a whole
+  milking in such slugs, if each opens with a surge above the milking's flow.
+- On a clean line, a wash with every drum empty is only a flush. So is full-strength chemical with no rinse,
+  if drains break it up, as at 14 s on and 10 s off.
+- One odd second in the milk that a wash pushes out can fail a good wash, as if its drums were swapped. It's
+  enough that the first is water, or that a later one reads as water does.
 
 A month of rows opens in about a second, and takes about twice the log's size in memory. Keys only lag
 if one wash goes on for days, as when the flow never rests and no milking is seen, or strong liquid
@@ -136,6 +152,11 @@ A rinse may pause, or run again. Once its bar is full, more of its water looks l
 the panel may call the wash between them skipped, and even show FAILED. When that wash arrives, and
 all that ran since the rinse was plain water like it, the later rinse gives those seconds back and has
 to earn its own time afterward. Neither the wash nor its warming up is then a leak.
+
+Two things can still fail a good wash, with a cause that says to look for swapped drums:
+- Extra rinsing has one odd second, such as 31 °C as a cold rinse starts again.
+- A hot wash fills cold. `settle_seconds` of water like a later rinse are taken for that rinse, even if
+  they lead into the wash with no drain, or are heating up before their dose.
 
 ## Chemical where it shouldn't be
 A run of its own, between drains, that settles at a wash's temperature and stronger than any rinse
@@ -187,7 +208,9 @@ too hot, cold, weak or strong. Neither changes a bar or a verdict.
 ## What's proved
 For any recipe that the program accepts, and any log:
 
-**The rows.** Turning a line into a row is only tested. From there on:
+**The rows.** A temperature or a conductivity of -999 or less becomes a missing value, just as a cell with
+no number does, and every other number is kept. The rest of turning a line into a row is only tested. From
+there on:
 - Each row is recorded as it came, unless it goes back in time, or is a jump that's still waiting or that
   the next row came back from. Nothing else is recorded, and recognizing a stage never changes a row.
 - With `milking`, a wash has every recorded row from its start to its last flow, unchanged, and no row
@@ -204,7 +227,8 @@ for picking is proved right for a row that's close to the one it's compared with
 rule, and finds a wrong guess, is only tested. It can pick wrongly, and that can pass or fail a wash.
 
 In the next two parts, "the log" means the rows that one wash was given. From here on, "flow" is at least
-a tenth of the lowest minimum of any stage, even if the recipe's milk can be slower.
+a tenth of the lowest minimum of any stage, even if the recipe's milk can be slower. Unchecked seconds
+include the slower ones.
 
 **The bars and the verdict,** given the stage that each second was recognized as:
 - A bar counts exactly those seconds of its stage in which all three values met the recipe. A missing
@@ -243,18 +267,21 @@ a tenth of the lowest minimum of any stage, even if the recipe's milk can be slo
 **A log that runs all day.**
 - The entries are in order, no second is in two of them, and no wash's bars count a second of another
   entry. A row that meets a stage is never milk.
-- Given the entries, the line is clean exactly when a wash has passed, only flushes have come since with
-  their clock in order, and no milk is waiting to be a milking. A milking is marked exactly when there
-  are entries before it, and they didn't leave the line clean.
-- A flush only comes on a clean line, and never has `settle_seconds` in a row of flow that's stronger
+- Given the entries, and where each run of ignored lines came, the line is clean exactly when a wash has
+  passed, only flushes have come since with their clock in order, no milking's worth of ignored lines has
+  come since the second that filled its last bar, and no milk is waiting to be a milking. A milking is marked
+  exactly when there are entries before it, and they and any ignored lines didn't leave the line clean.
+- The line is never clean while a milking's worth of ignored lines have been counted since the last row that
+  was taken. Counting them, and remembering the run once rows come again, are only tested.
+- A flush only begins on a clean line, and never has `settle_seconds` in a row of flow that's stronger
   than every rinse allows. Nor does it have `settle_seconds` unchecked seconds with no other second of
   water, and no break of `end_seconds`, among them.
 - A wash that has ended has passed or failed. It hasn't passed if `settle_seconds` rows that went back
   were counted against it.
 
 It isn't proved that a milking, lasting chemical or a dead sensor always ends a clean line. That depends
-on finding where each entry starts and ends, which is only tested. [REVIEWS.md](REVIEWS.md) has logs in which milk ran
-and the line stayed CLEAN. Also only tested are which entry a row that goes back counts against, how much
+on finding where each entry starts and ends, which is only tested. The limits above give logs in which milk
+runs and the line stays CLEAN. Also only tested are which entry a row that goes back counts against, how much
 milk a wash pushes out, and that a brief dropout leaves a flush a flush.
 
 **Watching.** However the log grew, shrank or was replaced, the panel has the entries, bars, verdicts and

@@ -1,4 +1,6 @@
 # Reviews
+Bugs 1 to 5 have since been fixed, and so has the gap about ignored lines. The other gaps stay as limits,
+and README.md gives those that can leave the line CLEAN or fail a good wash.
 
 ## 2027-01-08, at a599a28
 The recipe is examples/all-day.json, unless a case says otherwise. Logs have a row each second from
