@@ -60,8 +60,6 @@ fn Wash.recognize_again(edit self) {
   }
 
   for position, second in seconds {
-    invariant has_same_rows(again.timeline.seconds, seconds[..position])
-
     for index, reading in second.readings {
       invariant again.timeline.seconds.size == position + min(index, 1)
         and has_same_rows(again.timeline.seconds[..position], seconds[..position])
