@@ -4,7 +4,7 @@ import ./course
 import ./reading { Reading, Value }
 import ./recipe { Kind, Range, Recipe, Stage }
 import ./report { Report }
-import ./samples { Spell, spell, still, wash_of }
+import ./samples { Spell, bar_times, repeated, spell, still, wash_of }
 
 // With so few choices, stages often repeat, overlap, or share just a temperature or a strength.
 type Band = Int where 0 <= it <= 3
@@ -142,8 +142,6 @@ fn interrupted(
   joined(parts)
 }
 
-fn Report.times(self) -> List<Size> { @bars.map(bar => bar.earned) }
-
 test "a pause before a bar is full changes no bar" (plan: Plan) {
   set_time_limit(120s)
   (brief, steps) = plan.accepted()
@@ -153,8 +151,8 @@ test "a pause before a bar is full changes no bar" (plan: Plan) {
     for left in 1..=step.seconds {
       spells = interrupted(recipe, steps, index, left, spell(still, recipe.drain_seconds))
       shown = Report.of(wash_of(spells, recipe))
-      expect (index, left, shown.verdict, shown.times())
-        == (index, left, :passed, undisturbed.times())
+      expect (index, left, shown.verdict, bar_times(shown))
+        == (index, left, :passed, bar_times(undisturbed))
     }
   }
 }
@@ -188,7 +186,8 @@ test "a wash whose dose goes wrong partway is still that wash" (
       upset = spell(misdosed, seconds)
       spells = interrupted(recipe, steps, index, 1 + left % steps[index].seconds, upset)
       shown = Report.of(wash_of(spells, recipe))
-      expect (misdosed, shown.verdict, shown.times()) == (misdosed, :passed, undisturbed.times())
+      expect (misdosed, shown.verdict, bar_times(shown))
+        == (misdosed, :passed, bar_times(undisturbed))
     }
   }
 }
@@ -206,7 +205,7 @@ fn run_of(recipe: Recipe, stray: Reading, hitch: Hitch) -> List<Spell> {
     :no_flow_value => [spell(Reading { ..stray, flow: none }, 1)]
   }
 
-  joined(List.filled(recipe.settle_seconds, beat))
+  repeated(recipe.settle_seconds, beat)
 }
 
 // Strengths in halves of a mS/cm, from above what any of these recipes takes for water.
@@ -253,7 +252,7 @@ test "running a rinse again ahead of a wash is no fault, and stands in for no ot
   set_time_limit(120s)
   (recipe, steps) = plan.accepted()
   (stages, parts) = (recipe.stages, good_parts(recipe, steps))
-  undisturbed = Report.of(wash_of(joined(parts), recipe)).times()
+  undisturbed = bar_times(Report.of(wash_of(joined(parts), recipe)))
   for place in 1..stages.size {
     if stages[place - 1].kind is not :rinse or stages[place].kind is :rinse { continue }
 
@@ -269,9 +268,10 @@ test "running a rinse again ahead of a wash is no fault, and stands in for no ot
 
     if is_as_warm and is_twice { continue }
 
-    again = joined(List.filled(times + 1, drain(recipe) + parts[place - 1]))
+    again = repeated(times + 1, drain(recipe) + parts[place - 1])
     shown = with_run(recipe, parts, place, again)
-    expect (place, shown.verdict, shown.times()[place..]) == (place, :passed, undisturbed[place..])
+    expect (place, shown.verdict, bar_times(shown)[place..])
+      == (place, :passed, undisturbed[place..])
 
     // It can't make up for the wash or the stage after it, though a wash that overlaps one may.
     for missing in place..min(place + 2, stages.size) {

@@ -1,4 +1,6 @@
-import ./samples { all_day, parlor }
+import ./samples {
+  acid, all_day, cold_water, detergent, leak, milk, parlor, repeated, shortened, still, warm_water,
+}
 
 // Rows that may be good, misdosed, still, incomplete or damaged.
 table Cells       | text: Str {
@@ -39,12 +41,8 @@ type Count = Int where 1 <= it <= 4
 data Rows { cells: Cells, pace: Pace, count: Count, ending: Ending }
 type Splices = List<(u8, Rows)> where it.size <= 12
 
-// The example recipe, at three seconds a stage.
 fn brief(recipe: Recipe) -> Recipe {
-  var made = Recipe { ..recipe, settle_seconds: 2, drain_seconds: 2, end_seconds: 6 }
-  if edit made.milking is some(milking) { milking.seconds = 3 }
-  for edit stage in made.stages { stage.seconds = 3 }
-  made
+  shortened(recipe, stages: 3, milking: 3, settle: 2, drain: 2, end: 6)
 }
 
 // Returns the log of a good wash, with these rows spliced into it.

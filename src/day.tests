@@ -1,9 +1,9 @@
 import ./reading { Sensor, Value }
 import ./report { Report }
 import ./samples {
-  Spell, a_milking, acid, all_day, blanked, by_the_book, cold_water, detergent, empty_line,
-  good_wash, hot_water, idle, milk, on_clean_line, pumped, repeated, replacing, spell, ticks_of,
-  warm_water, wash_of, with_probe,
+  Spell, a_milking, acid, all_day, bar_times, blanked, by_the_book, cause_lines, cold_water,
+  detergent, empty_line, full_bars, good_wash, hot_water, idle, leak, milk, on_clean_line, pumped,
+  repeated, replacing, shortened, spell, still, ticks_of, warm_water, wash_of, with_probe, without,
 }
 
 fn day_of(spells: [Spell], recipe: Recipe = all_day()) -> Day {
@@ -35,11 +35,6 @@ fn report_at(spells: [Spell], index: Size) -> Report {
   shown
 }
 
-fn Report.times(self) -> List<Size> { @bars.map(shown => shown.earned) }
-
-const full_bars: List<Size> = [60, 240, 45, 120, 45]
-const leak = pumped(15.0, 2.5)
-
 fn two_milkings(first_wash: List<Spell>) -> List<Spell> {
   a_milking + idle(120) + first_wash + idle(3600) + a_milking + idle(120) + good_wash
 }
@@ -47,7 +42,7 @@ fn two_milkings(first_wash: List<Spell>) -> List<Spell> {
 test "two milkings and their washes are four entries" {
   log = two_milkings(good_wash)
   expect outline(log) == "0 milking, 1920 passed, 6130 milking, 8050 passed: clean"
-  expect report_at(log, each(1, 3)).times() == full_bars
+  expect bar_times(report_at(log, each(1, 3))) == full_bars
   expect day_of(log).history().entries.map(entry => entry.length) == [1800, 590, 1800, 590]
   expect outline(log[..log.size - 11]) == "0 milking, 1920 passed, 6130 milking: not clean"
   expect outline(idle(each(0, 700))) == ": not clean"
@@ -72,7 +67,7 @@ test "a wash that has ended never resumes, or lends its time to the next" {
   pause = spell(each(empty_line, none), 600)
   halves = by_the_book[..2] + [pause] + by_the_book[2..] + idle(20)
   expect outline(halves) == "0 failed, 900 failed: not clean"
-  expect report_at(halves, 0).times() == [60, 240, 0, 0, 0]
+  expect bar_times(report_at(halves, 0)) == [60, 240, 0, 0, 0]
   expect report_at(halves, 1) == Report.of(wash_of(halves[3..]))
 }
 
@@ -87,7 +82,7 @@ test "water through a clean line is a flush, and lasting chemical is a failed wa
     (spell(Reading { ..milk, temperature: none }, 1800), "0 passed, 4210 failed: not clean"),
   )
   log = good_wash + idle(3600) + [run] + idle(600)
-  expect outline(log) == expected and report_at(log, 0).times() == full_bars
+  expect outline(log) == expected and bar_times(report_at(log, 0)) == full_bars
 }
 
 test "in a flush, chemical lasts just if it would as a leak" {
@@ -132,8 +127,7 @@ test "a later row can change what the latest second is" {
 }
 
 test "a wash that follows a brief recipe passes, though it has little flow and no lasting chemical" {
-  var brief = all_day()
-  for edit stage in brief.stages { stage.seconds = 2 }
+  brief = shortened(all_day(), stages: 2)
   quick = by_the_book.map(one => spell(one.reading, 2)) + idle(600)
   expect outline(quick + quick, brief) == "0 passed, 610 passed: clean"
   expect outline(quick + quick[1..], brief) == "0 passed: clean"
@@ -158,7 +152,8 @@ test "the milk that a wash pushes out earns nothing, and is no fault" {
     [spell(cold_water, 3), spell(empty_line, 100), spell(pushed_milk, 60)],
   )
   log = after_milking(opening + good_wash)
-  expect outline(log) == "0 milking, 1920 passed: clean" and report_at(log, 1).times() == full_bars
+  expect outline(log) == "0 milking, 1920 passed: clean"
+    and bar_times(report_at(log, 1)) == full_bars
 }
 
 test "any other opening flow is judged as it would be alone" {
@@ -200,7 +195,7 @@ test "opening milk shows no fault on its way into the rinse, unless the wash is 
 
 test "a rinse that's as strong as weak milk isn't taken for the opening milk" {
   log = after_milking([spell(acid, 30)] + replacing(0, [spell(pumped(40.0, 1.5), 60)]))
-  expect report_at(log, 1).verdict is :passed and report_at(log, 1).times() == full_bars
+  expect report_at(log, 1).verdict is :passed and bar_times(report_at(log, 1)) == full_bars
 }
 
 // Returns a log's history, with this many rows that go back after each of these times.
@@ -501,8 +496,6 @@ test "any other slow flow is a milking or no flow" {
     == expected
 }
 
-fn Report.lines(self) -> List<Text> { @causes.map(cause => "{cause.subject}: {cause.explanation}") }
-
 test "a sensor that's out through a good wash is its one cause, whatever came before" {
   (sensor, before) = (each(Sensor.all), each(idle(0), on_clean_line([]), after_milking([])))
   shown = day_of(before + blanked(sensor, good_wash) + idle(600)).history()
@@ -527,17 +520,14 @@ test "so is one that hid a milking" {
 test "a flow meter that dies partway gets nothing else blamed, and hides no earlier fault" {
   cold = replacing(1, [spell(pumped(50.0, 12.0), 240)])
   shown = report_at(cold[..4] + blanked(:flow, cold[4..]) + idle(600), 0)
-  expect shown.verdict is :failed and shown.lines()[0].starts_with("Hot wash: too cold for 4:00.")
-  expect shown.lines().filter(line => line.starts_with("Acid wash"))
+  expect shown.verdict is :failed
+    and cause_lines(shown)[0].starts_with("Hot wash: too cold for 4:00.")
+  expect cause_lines(shown).filter(line => line.starts_with("Acid wash"))
     == ["Acid wash: no flow reading for 4:30. Check the flow meter and its cable."]
 }
 
-// The example recipe, at four seconds a stage.
 fn brief_day() -> Recipe {
-  var made = Recipe { ..all_day(), settle_seconds: 3, drain_seconds: 2, end_seconds: 8 }
-  for edit stage in made.stages { stage.seconds = 4 }
-  if edit made.milking is some(milking) { milking.seconds = 6 }
-  made
+  shortened(all_day(), stages: 4, milking: 6, settle: 3, drain: 2, end: 8)
 }
 
 const liquids: List<Reading?> = [
@@ -604,7 +594,7 @@ test "whatever came before, a good wash on a line that has rested leaves it clea
   log = (events + [Event.good_wash]).flat_map(event => event.spells())
   shown = day_of(log, brief_day()).history()
   expect shown.is_clean()
-  expect shown.entries.last()?.kind is :wash(last) and last.times() == [4, 4, 4, 4, 4]
+  expect shown.entries.last()?.kind is :wash(last) and bar_times(last) == [4, 4, 4, 4, 4]
 }
 
 test "unchecked seconds make the same entries with a flow of -999 as with none" (
@@ -670,16 +660,12 @@ test "a clean line stays clean just until it has had enough unchecked seconds" (
 }
 
 // What a logger can lose of a row of milk, and still show that something's there.
-type Loss = nothing | temperature | conductivity | both_probes | flow
-
-fn Loss.of_row(self, row: Reading) -> Reading {
-  match self {
-    :nothing => row
-    :temperature => Reading { ..row, temperature: none }
-    :conductivity => Reading { ..row, conductivity: none }
-    :both_probes => Reading { ..row, temperature: none, conductivity: none }
-    :flow => Reading { ..row, flow: none }
-  }
+table Loss     | sensors: List<Sensor> {
+  nothing      | []
+  temperature  | [:temperature]
+  conductivity | [:conductivity]
+  both_probes  | [:temperature, :conductivity]
+  flow         | [:flow]
 }
 
 type Pause = Int where 0 <= it <= 6
@@ -692,8 +678,13 @@ test "however a milking is broken up, and whatever it loses, it never leaves the
 ) {
   flow = F64(drawn_flow) / each(1.0, 10.0)
   recipe = with_slow_milk(Recipe { ..brief_day(), end_seconds: 60 }, least_flow: flow)
-  row = Reading { ..milk, flow }
-  milking = seconds.flat_map(((loss, pause)) => [spell(loss.of_row(row), 1)] + idle(pause))
+  var milking = List<Spell>()
+  for (loss, pause) in seconds {
+    var row = Reading { ..milk, flow }
+    for sensor in loss.sensors { row = without(row, sensor) }
+    milking.append([spell(row, 1)] + idle(pause))
+  }
+
   log = Event.good_wash.spells() + idle(60) + milking + idle(each(0, 60))
   expect not day_of(log, recipe).history().is_clean()
 }

@@ -4,8 +4,8 @@ import ./printout
 import ./report { Report }
 import ./samples {
   Spell, a_milking, all_day, by_the_book, chicago, cold_water, detergent, good_wash, header,
-  hot_water, idle, local_rows, log_of, milk, on_clean_line, parlor, pumped, repeated, replacing,
-  spell, still, wash_of, with_bad_lines,
+  hot_water, idle, leak, local_rows, log_of, milk, on_clean_line, one_round, parlor, pumped,
+  repeated, replacing, shortened, spell, still, wash_of, with_bad_lines,
 }
 
 fn fed(contents: [u8], recipe: Recipe = parlor()) -> Feed {
@@ -128,8 +128,6 @@ test "a jump waits for the next row, and is still the first bad line if others c
   expect returned.wash.timeline.span() == 2 and returned.bad_line_count == 2
   expect returned.first_bad_line == BadLine { number: 3, problem: :jumps_ahead }
 }
-
-const one_round = a_milking + idle(120) + good_wash
 
 test "with a milking in the recipe the log has entries, and without one it's a wash" {
   log = log_of(one_round + idle(3600) + one_round)
@@ -287,8 +285,8 @@ fn printed(spells: List<Spell>, recipe: Recipe = all_day()) -> Text {
 }
 
 test "a conductivity of -999 doesn't pass for clear water" {
-  leak = repeated(60, [spell(pumped(15.0, 2.5), 9), spell(pumped(15.0, -999.0), 1)])
-  expect printed(good_wash[..9] + leak, each(parlor(), all_day()))
+  leaking = repeated(60, [spell(leak, 9), spell(pumped(15.0, -999.0), 1)])
+  expect printed(good_wash[..9] + leaking, each(parlor(), all_day()))
     .contains(each("FAILED", "Leak: chemical got into the line", "NOT CLEAN"))
 
   unrinsed = repeated(14, [spell(detergent, 14), spell(pumped(70.0, -999.0), 1)])
@@ -420,9 +418,7 @@ fn longest_ignored_run(start: Int, times: [Int?]) -> Int {
 test "after a pass, the line is clean just until enough lines in a row are ignored, for any reasons" (
   lines: List<Line>,
 ) {
-  var recipe = all_day()
-  if edit recipe.milking is some(milking) { milking.seconds = 3 }
-  for edit stage in recipe.stages { stage.seconds = 2 }
+  recipe = shortened(all_day(), stages: 2, milking: 3)
   washed = [spell(none, 10_000)] + by_the_book.map(one => spell(one.reading, 2)) + idle(1)
   var growing = fed(log_of(washed), recipe), times = List<Int?>(), at = 10_010
 

@@ -4,9 +4,9 @@ import system { FakeDisk, FakeEnv, FakeLog, FakeStdin, FakeStdout }
 import tasks
 import unix { FakeTerminal }
 import ./samples {
-  a_milking, all_day, all_day_json, by_the_book, chicago, cold_water, good_wash, header, hot_water,
-  idle, local_rows, log_of, milk, on_clean_line, parlor, recipe_json, replacing, spell,
-  with_bad_lines, with_probe,
+  a_milking, all_day, all_day_json, by_the_book, chicago, cold_water, detergent, good_wash, header,
+  hot_water, idle, local_rows, log_of, milk, on_clean_line, one_round, parlor, recipe_json,
+  replacing, spell, with_bad_lines, with_probe,
 }
 
 fn disk_with_recipe() -> FakeDisk {
@@ -131,8 +131,6 @@ fn reported(recipe: [u8], log: Str?) -> (u8, Text) {
   code = main()
   (code, Stdout.out.utf8_lossy())
 }
-
-const one_round = a_milking + idle(120) + good_wash
 
 test "--report prints every entry, each wash's bars and causes, the warnings and the line's state" {
   failed = replacing(1, [spell(hot_water, 200)])

@@ -1,7 +1,7 @@
 import ./reading { Reading }
 import ./samples {
-  Spell, a_milking, all_day, cold_water, detergent, empty_line, good_wash, idle, milk, spell,
-  ticks_of,
+  Spell, a_milking, all_day, blanked, cold_water, detergent, empty_line, good_wash, idle, milk,
+  repeated, shortened, spell, still, ticks_of,
 }
 
 fn split(log: [Tick], recipe: Recipe = all_day()) -> Splitter {
@@ -20,7 +20,7 @@ fn outline(spells: [Spell]) -> Text {
 }
 
 test "a milking may come in slugs" {
-  slugs = List.filled(30, [spell(milk, 10)] + idle(50)).flat_map(minute => minute)
+  slugs = repeated(30, [spell(milk, 10)] + idle(50))
   expect outline(a_milking + idle(120) + good_wash) == "milking 0-1799, wash 1920-2509"
   expect outline(slugs + idle(120) + good_wash) == "milking 0-1749, wash 1920-2509"
 }
@@ -74,16 +74,8 @@ test "a second is only milk if all its rows are" {
 }
 
 test "a wash whose flow meter is out is still a wash, from its first stage" {
-  blind =
-    good_wash.map(one => spell(one.reading.map(row => Reading { ..row, flow: none }), one.seconds))
+  blind = blanked(:flow, good_wash)
   expect outline(a_milking + idle(120) + blind) == "milking 0-1799, wash 1920-2444"
-}
-
-// With these settings, a few drawn seconds reach every rule.
-fn brief() -> Recipe {
-  var made = Recipe { ..all_day(), settle_seconds: 3, drain_seconds: 2, end_seconds: 6 }
-  if edit made.milking is some(milking) { milking.seconds = 5 }
-  made
 }
 
 type Piece = milk | other | still | no_rows
@@ -102,7 +94,7 @@ fn model_milking(log: [Piece], start: Size) -> Size? {
   if count >= 5 { last } else { none }
 }
 
-// The ticket's rules for a whole log. Each entry is (is a milking, start, last flow).
+// A plain model of how a whole log is cut. Each entry is (is a milking, start, last flow).
 fn model(log: [Piece]) -> List<(Bool, Int, Int)> {
   var entries = List<(Bool, Int, Int)>(), at = 0
   while at < log.size {
@@ -139,7 +131,7 @@ test "any log is cut as a plain model cuts it, and a wash has just its own rows"
     :no_rows => spell(none, 1)
   }))
 
-  found = split(log, brief()).into_parts()
+  found = split(log, shortened(all_day(), milking: 5, settle: 3, drain: 2, end: 6)).into_parts()
   expect found.map(part => (part.is_milking, Int(part.start), Int(part.last_flow)))
     == model(seconds)
   for index, part in found {

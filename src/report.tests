@@ -1,13 +1,13 @@
 import ./reading { Reading, Sensor, Value }
 import ./recipe { Recipe }
 import ./samples {
-  Spell, acid, blanked, by_the_book, cold_water, detergent, hot_water, parlor, pumped, replacing,
-  spell, still, warm_water, wash_of, with_drains, with_run, without,
+  Spell, acid, bar_times, blanked, by_the_book, cause_lines, cold_water, detergent, full_bars,
+  hot_water, idle, leak, parlor, pumped, replacing, spell, still, warm_water, wash_of, with_drains,
+  with_run, without,
 }
 
 fn report_of(spells: [Spell]) -> Report { Report.of(wash_of(spells)) }
 fn Report.statuses(self) -> List<Status> { @bars.map(shown => shown.status) }
-fn Report.lines(self) -> List<Text> { @causes.map(cause => "{cause.subject}: {cause.explanation}") }
 
 test "a good wash goes from not started to passed" {
   expect report_of([]).verdict is :not_started
@@ -25,7 +25,7 @@ test "an empty detergent drum is named" {
   finished = report_of(replacing(1, [spell(hot_water, 240)]))
   expect finished.verdict is :failed
   expect finished.statuses() == [:done, :fell_short, :done, :done, :done]
-  expect finished.lines()
+  expect cause_lines(finished)
     == ["Hot wash: no detergent for 4:00. The detergent drum may be empty, or its pump has failed."]
 }
 
@@ -40,7 +40,7 @@ test "swapped drums put the hot wash out of order" {
   spells.swap(1, 3)
   finished = report_of(with_drains(spells))
   expect finished.verdict is :failed and finished.bars[1].status == :out_of_order(3)
-  expect finished.lines()[0].starts_with("Hot wash: ran after Acid wash.")
+  expect cause_lines(finished)[0].starts_with("Hot wash: ran after Acid wash.")
 }
 
 test "a pass is withdrawn if a chemical follows the last rinse" {
@@ -60,7 +60,8 @@ test "a stage that the sensors missed isn't blamed on the washer" {
   blind: List<Reading?> = [none, Reading { ..acid, conductivity: none }]
   finished = report_of(replacing(3, [spell(blind[each(0, 1)], 120)]))
   expect finished.verdict is :failed
-  expect finished.lines()[0].starts_with("Acid wash: never seen, but readings are missing for 2:00")
+  expect cause_lines(finished)[0]
+    .starts_with("Acid wash: never seen, but readings are missing for 2:00")
 }
 
 const liquids: List<Reading?> = [
@@ -91,24 +92,21 @@ test "whatever is spliced into a wash, a failure has a cause and a pass has none
   expect finished.verdict is :passed | :failed
   expect (finished.verdict is :passed) == finished.causes.is_empty()
   expect (finished.verdict is :passed)
-    == (finished.bars.all(shown => shown.status is :done) and not finished.lines().has(leak_cause))
+    == (finished.bars.all(shown => shown.status is :done)
+      and not cause_lines(finished).has(leak_cause))
 }
-
-fn Report.times(self) -> List<Size> { @bars.map(shown => shown.earned) }
-
-const full_bars: List<Size> = [60, 240, 45, 120, 45]
 
 test "a misdosed hot wash after the last rinse is out of order" {
   finished = report_of(with_run(5, [spell(pumped(70.0, each(20.0, 8.0)), 240)]))
-  expect finished.verdict is :failed and finished.times() == full_bars
+  expect finished.verdict is :failed and bar_times(finished) == full_bars
   expect finished.statuses() == [:done, :out_of_order(2), :done, :done, :done]
 }
 
 test "weak acid ahead of the hot wash puts that out of order" {
   finished = report_of(with_run(1, [spell(pumped(40.0, 2.5), 120)]))
-  expect finished.verdict is :failed and finished.times() == full_bars
+  expect finished.verdict is :failed and bar_times(finished) == full_bars
   expect finished.bars[1].status == :out_of_order(3)
-  expect finished.lines()[0].starts_with("Hot wash: ran after Acid wash.")
+  expect cause_lines(finished)[0].starts_with("Hot wash: ran after Acid wash.")
 }
 
 test "a weak hot wash at the log's start reads as a full one does" {
@@ -131,7 +129,7 @@ test "a wash out of its turn fails even if its flow or its temperature is missin
   finished = report_of(with_run(place, [spell(stray, seconds)]))
   expect finished.verdict == if seconds == 15 { :failed } else { :passed }
   expect finished.statuses().any(status => status is :out_of_order(_)) == (seconds == 15)
-  expect finished.times() == full_bars
+  expect bar_times(finished) == full_bars
 }
 
 test "seconds with no temperature can't outvote those that show a wash out of its turn" {
@@ -170,14 +168,14 @@ test "milk, mixing and leftovers that lead into a stage aren't a wash" {
   spells.insert(2, spell(murky, 30))
   spells.insert(0, spell(murky, 40))
   finished = report_of(spells)
-  expect finished.verdict is :passed and finished.times() == full_bars
+  expect finished.verdict is :passed and bar_times(finished) == full_bars
 }
 
 test "a wash in its turn with one fault is still that wash" {
   (faulty, cause) = each((pumped(40.0, 12.0), "too cold"), (pumped(70.0, 8.0), "too weak"))
   finished = report_of(replacing(1, [spell(faulty, 240)]))
   expect finished.verdict is :failed and finished.causes.size == 1
-  expect finished.lines()[0].starts_with("Hot wash: {cause} for 4:00.")
+  expect cause_lines(finished)[0].starts_with("Hot wash: {cause} for 4:00.")
 }
 
 // What else happens in a run, besides holding its temperature and strength.
@@ -233,7 +231,6 @@ test "out of its turn, a wash reads the same at any dose" (dose: Dose, extra_sec
   }
 }
 
-const leak = pumped(15.0, 2.5)
 const leak_cause = "Leak: chemical got into the line after Final rinse. Check the dosing pumps."
 
 // A good wash whose final rinse goes straight on into these spells.
@@ -241,7 +238,7 @@ fn going_on(spells: List<Spell>) -> List<Spell> { replacing(4, [by_the_book[4]] 
 
 test "chemical after the final rinse fails the wash, and clean water doesn't mend it" {
   finished = report_of(going_on([spell(leak, 120), spell(cold_water, each(0, 60))]))
-  expect finished.verdict is :failed and finished.lines() == [leak_cause]
+  expect finished.verdict is :failed and cause_lines(finished) == [leak_cause]
 }
 
 test "it takes fifteen seconds in a row, at any temperature, drain or no drain" {
@@ -256,7 +253,7 @@ test "it takes fifteen seconds in a row, at any temperature, drain or no drain" 
     + [by_the_book[4], spell(still, each(0, 20)), spell(chemical, seconds)]
   shown = report_of(log)
   expect shown.verdict == if seconds == 15 { :failed } else { :passed }
-  expect shown.lines() == if seconds == 15 { [leak_cause] } else { [] }
+  expect cause_lines(shown) == if seconds == 15 { [leak_cause] } else { [] }
 }
 
 test "clear flow or a drain ends a leak, and a gap between slugs or in the readings doesn't" {
@@ -303,26 +300,26 @@ test "one strong row among a second's clean ones is chemical" {
     for reading in [cold_water, leak] { leaking.add(at, reading) }
   }
 
-  expect Report.of(leaking).lines() == [leak_cause]
+  expect cause_lines(Report.of(leaking)) == [leak_cause]
 }
 
 test "an acid drum that runs dry partway is named" {
   finished = report_of(replacing(3, [spell(acid, 60), spell(warm_water, 60)]))
   expect finished.statuses() == [:done, :done, :done, :fell_short, :done]
-  expect finished.lines()
+  expect cause_lines(finished)
     == ["Acid wash: no acid for 1:00. The acid drum may be empty, or its pump has failed."]
 }
 
 test "an acid wash that gets its dose back, and earns its time, passes" {
   finished = report_of(replacing(3, [spell(acid, 60), spell(warm_water, 15), spell(acid, 60)]))
-  expect finished.verdict is :passed and finished.times() == full_bars
+  expect finished.verdict is :passed and bar_times(finished) == full_bars
 }
 
 test "a pause just before the middle rinse's bar is full doesn't fail a good wash" {
   before = each(30, 31, 44)
   paused = [spell(cold_water, before), spell(still, 20), spell(cold_water, 80 - before)]
   finished = report_of(replacing(2, paused[..]))
-  expect finished.verdict is :passed and finished.times() == [60, 240, 80, 120, 45]
+  expect finished.verdict is :passed and bar_times(finished) == [60, 240, 80, 120, 45]
 }
 
 test "a rinse that paused doesn't stand in for a second one that was skipped" {
@@ -335,7 +332,7 @@ test "a rinse that paused doesn't stand in for a second one that was skipped" {
 test "a skipped stage isn't blamed on a probe that reads nothing in an empty pipe" {
   dry = Reading { ..still, conductivity: none }
   spells = (by_the_book[..2] + by_the_book[3..]).flat_map(one => [one, spell(dry, 20)])
-  expect report_of(spells).lines()
+  expect cause_lines(report_of(spells))
     == ["Middle rinse: skipped. Check the washer's program and this stage's fill valve."]
 }
 
@@ -366,7 +363,7 @@ test "the sensors are only blamed for a stage that could have run while they wer
     "skipped."
   }
 
-  [line] = report_of(spells).lines() else panic("there should be one cause")
+  [line] = cause_lines(report_of(spells)) else panic("there should be one cause")
   expect line.starts_with("{name}: {words}")
 }
 
@@ -381,8 +378,9 @@ test "lasting chemical empties the final rinse's bar, which has to fill again" {
   )
   run: List<Spell> = [spell(cold_water, 44), spell(leak, chemical), spell(cold_water, water)]
   finished = report_of(replacing(4, run))
-  expect finished.verdict == verdict and finished.times() == [60, 240, 45, 120, earned]
-  expect finished.lines().any(line => line.starts_with(late_chemical_cause)) == (verdict is :failed)
+  expect finished.verdict == verdict and bar_times(finished) == [60, 240, 45, 120, earned]
+  expect cause_lines(finished).any(line => line.starts_with(late_chemical_cause))
+    == (verdict is :failed)
 }
 
 type Piece = water | chemical | pause | gap | dry_probe
@@ -415,8 +413,8 @@ test "a final rinse passes just if it has its whole time after the last lasting 
   finished = report_of(replacing(4, run))
   expect finished.bars[4].earned == earned
   expect finished.verdict == if earned >= 45 and not has_leaked { :passed } else { :failed }
-  expect finished.lines().has(leak_cause) == has_leaked
-  expect finished.lines().any(line => line.starts_with(late_chemical_cause))
+  expect cause_lines(finished).has(leak_cause) == has_leaked
+  expect cause_lines(finished).any(line => line.starts_with(late_chemical_cause))
     == (was_emptied and earned < 45)
 }
 
@@ -425,17 +423,17 @@ test "a middle rinse that pauses after its bar is full doesn't fail a good wash"
   var spells = replacing(2, paused)
   spells.insert(8, spell(pumped(25.0, 4.5), each(0, 30)))
   finished = report_of(spells)
-  expect finished.verdict is :passed and finished.times() == [60, 240, 90, 120, 45]
+  expect finished.verdict is :passed and bar_times(finished) == [60, 240, 90, 120, 45]
 }
 
 test "a middle rinse that runs twice doesn't stand in for the final rinse, or for the acid" {
   twice = with_drains(by_the_book[..3] + [by_the_book[2]])
   no_final_rinse = report_of(twice + [by_the_book[3], spell(still, 600)])
-  expect no_final_rinse.verdict is :failed and no_final_rinse.times() == [60, 240, 90, 120, 0]
+  expect no_final_rinse.verdict is :failed and bar_times(no_final_rinse) == [60, 240, 90, 120, 0]
   expect no_final_rinse.statuses() == [:done, :done, :done, :done, :skipped]
 
   no_acid = report_of(twice + [spell(still, 600)])
-  expect no_acid.verdict is :failed and no_acid.times() == [60, 240, 45, 0, 45]
+  expect no_acid.verdict is :failed and bar_times(no_acid) == [60, 240, 45, 0, 45]
   expect no_acid.statuses() == [:done, :done, :done, :skipped, :done]
 }
 
@@ -471,9 +469,9 @@ test "however the acid wash goes, extra middle rinsing only adds to that rinse's
   expect (shown.verdict, shown.statuses(), shown.causes)
     == (plain.verdict, plain.statuses(), plain.causes)
 
-  var times = plain.times()
+  var times = bar_times(plain)
   times[2] += extra.sum()
-  expect shown.times() == times
+  expect bar_times(shown) == times
 }
 
 test "water isn't given back if anything else ran between the rinse and the wash" {
@@ -523,7 +521,7 @@ test "a rinse may run again ahead of a wash that the recipe has twice" {
     + [spell(acid, first), by_the_book[2], spell(acid, second), by_the_book[2]]
   finished = Report.of(wash_of(with_drains(spells), two_acids))
   expect finished.verdict is :passed
-  expect finished.times() == [60, 240, 45 + 45 * times, first, 45, second, 45]
+  expect bar_times(finished) == [60, 240, 45 + 45 * times, first, 45, second, 45]
 }
 
 test "a rinse may run again where its water has the temperature of the washes after it" {
@@ -537,7 +535,7 @@ test "a rinse may run again where its water has the temperature of the washes af
     by_the_book[1],
   ]
   finished = Report.of(wash_of(with_drains(spells), warm))
-  expect finished.verdict is :passed and finished.times() == [120, 120, 240]
+  expect finished.verdict is :passed and bar_times(finished) == [120, 120, 240]
 }
 
 // Flow at one strength whose temperature falls evenly, a second at a time.
@@ -547,12 +545,14 @@ fn cooling(from: Value, to: Value, strength: Value, seconds: Size) -> List<Spell
   })
 }
 
-fn Report.blames_drums(self) -> Bool { @lines().any(line => line.contains("swapped drums")) }
+fn Report.blames_drums(self) -> Bool {
+  cause_lines(self).any(line => line.contains("swapped drums"))
+}
 
 test "an empty detergent drum is named though its water cools to the pre-rinse's range" {
   finished = report_of(replacing(1, cooling(78.0, 40.0, 0.5, 600)))
   expect finished.verdict is :failed and finished.bars[0] == Bar { earned: 60, status: :done }
-  expect finished.lines()[0].contains("The detergent drum may be empty")
+  expect cause_lines(finished)[0].contains("The detergent drum may be empty")
   expect not finished.blames_drums()
 }
 
@@ -568,19 +568,19 @@ test "a cold wash's empty drum isn't taken for extra rinsing when the recipe has
   spells = [0.5, 0.5, 0.5, 4.5, 0.5].map(strength => spell(pumped(15.0, strength), 120))
   finished = Report.of(wash_of(with_drains(spells), cold))
   expect finished.statuses() == [:done, :fell_short, :done, :done, :done]
-  expect finished.lines()[0].contains("The acid drum may be empty")
+  expect cause_lines(finished)[0].contains("The acid drum may be empty")
 }
 
 const outage_cause = "the flow meter was out, and the liquid may only have been standing."
 
-fn Report.blames_meter(self) -> Bool { @lines().first()?.contains(outage_cause) == true }
+fn Report.blames_meter(self) -> Bool { cause_lines(self).first()?.contains(outage_cause) == true }
 
 test "milk that stands in the line while the flow meter is out isn't blamed on swapped drums" {
-  milk = pumped(35.0, 4.8)
-  blank = report_of(with_run(0, [spell(without(milk, :flow), 30)]))
+  fast_milk = pumped(35.0, 4.8)
+  blank = report_of(with_run(0, [spell(without(fast_milk, :flow), 30)]))
   expect blank.verdict is :failed and blank.blames_meter() and not blank.blames_drums()
 
-  flowing = report_of(with_run(0, [spell(milk, 30)]))
+  flowing = report_of(with_run(0, [spell(fast_milk, 30)]))
   expect flowing.verdict is :failed and flowing.blames_drums() and not flowing.blames_meter()
   expect flowing.causes.map(cause => cause.subject) == ["Pre-rinse", "Hot wash", "Middle rinse"]
 }
@@ -628,12 +628,13 @@ test "a wash that ran in its turn while the meter was out too isn't blamed on th
   blank = without(acid, :flow)
   finished = report_of(with_drains([spell(blank, 30)]) + replacing(3, [spell(blank, 120)]))
   expect finished.blames_meter() and finished.causes.size == 2
-  expect finished.lines()[1].starts_with("Acid wash: never seen, but readings are missing for 2:00")
+  expect cause_lines(finished)[1]
+    .starts_with("Acid wash: never seen, but readings are missing for 2:00")
 }
 
 test "a flow meter that's out through a good wash is its one cause" {
   finished = report_of(blanked(:flow, with_drains(by_the_book)) + [spell(still, 600)])
-  [line] = finished.lines() else panic("there should be one cause")
+  [line] = cause_lines(finished) else panic("there should be one cause")
   expect finished.verdict is :failed and line.starts_with("Sensor: check the flow meter.")
 }
 

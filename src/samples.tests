@@ -1,8 +1,9 @@
-// The example recipe, and readings for it, which the other tests share.
+// The example recipe, and the readings, logs and helpers that the other tests share.
 import time
 import tzdata
 import ./reading { Reading, Sensor, Value }
-import ./recipe { Recipe }
+import ./recipe { Recipe, Seconds }
+import ./report { Report }
 import ./ticks { Tick }
 import ./wash { Wash }
 
@@ -19,6 +20,23 @@ pub fn all_day() -> Recipe {
   Recipe.parse(all_day_json) catch e { panic("{e}") }
 }
 
+// Returns the recipe with any of its times cut to these seconds, so that a few rows reach a rule.
+pub fn shortened(
+  take recipe: Recipe,
+  stages: Seconds? = none,
+  milking: Seconds? = none,
+  settle: Seconds? = none,
+  drain: Seconds? = none,
+  end: Seconds? = none,
+) -> Recipe {
+  for edit stage in recipe.stages { stage.seconds = stages else stage.seconds }
+  if edit recipe.milking is some(its) { its.seconds = milking else its.seconds }
+  recipe.settle_seconds = settle else recipe.settle_seconds
+  recipe.drain_seconds = drain else recipe.drain_seconds
+  recipe.end_seconds = end else recipe.end_seconds
+  recipe
+}
+
 pub fn pumped(temperature: Value, conductivity: Value) -> Reading {
   Reading { temperature, flow: 100.0, conductivity }
 }
@@ -28,6 +46,7 @@ pub const warm_water = pumped(40.0, 0.5)
 pub const cold_water = pumped(15.0, 0.5)
 pub const hot_water = pumped(70.0, 0.5)
 pub const acid = pumped(40.0, 4.5)
+pub const leak = pumped(15.0, 2.5)
 pub const still = Reading { temperature: 25.0, flow: 0.3, conductivity: 0.0 }
 pub const empty_line = Reading { ..still, flow: 0.0 }
 pub const milk = Reading { temperature: 35.0, flow: 20.0, conductivity: 4.8 }
@@ -45,6 +64,8 @@ pub const by_the_book: List<Spell> = [
   spell(acid, 120),
   spell(cold_water, 45),
 ]
+
+pub const full_bars: List<Size> = [60, 240, 45, 120, 45]
 
 pub fn with_drains(spells: [Spell]) -> List<Spell> {
   spells.flat_map(one => [one, spell(still, 20)])
@@ -67,6 +88,8 @@ pub const good_wash = with_drains(by_the_book)
 pub const a_milking: List<Spell> = [spell(milk, 1800)]
 
 pub fn idle(seconds: Size) -> List<Spell> { [spell(empty_line, seconds)] }
+
+pub const one_round = a_milking + idle(120) + good_wash
 
 pub fn repeated(times: Size, spells: List<Spell>) -> List<Spell> {
   List.filled(times, spells).flat_map(once => once)
@@ -121,6 +144,12 @@ pub fn wash_of(spells: [Spell], recipe: Recipe = parlor()) -> Wash {
   }
 
   made
+}
+
+pub fn bar_times(shown: Report) -> List<Size> { shown.bars.map(bar => bar.earned) }
+
+pub fn cause_lines(shown: Report) -> List<Text> {
+  shown.causes.map(cause => "{cause.subject}: {cause.explanation}")
 }
 
 fn cell(value: Value?) -> Text {

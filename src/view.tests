@@ -2,8 +2,9 @@
 import ./reading { Reading }
 import ./recipe { Recipe }
 import ./samples {
-  Spell, a_milking, all_day, by_the_book, cold_water, detergent, good_wash, hot_water, idle, log_of,
-  milk, on_clean_line, parlor, pumped, replacing, spell, still, warm_water, with_bad_lines,
+  Spell, a_milking, all_day, by_the_book, cold_water, detergent, good_wash, hot_water, idle, leak,
+  log_of, milk, on_clean_line, one_round, parlor, pumped, repeated, replacing, shortened, spell,
+  still, warm_water, with_bad_lines,
 }
 
 const midway: List<Spell> = [spell(warm_water, 60), spell(detergent, 120)]
@@ -50,7 +51,7 @@ test "a wash that's out of order never has a pass on the screen, though its bars
 test "a leak after the final rinse takes the pass off the screen" {
   var panel = watching(by_the_book)
   expect panel.screen().contains("PASSED")
-  panel.receive(log_of(by_the_book + [spell(pumped(15.0, 2.5), 15)]))
+  panel.receive(log_of(by_the_book + [spell(leak, 15)]))
   expect panel.screen().contains(each("FAILED", "after Final rinse. Check the dosing pumps."))
 }
 
@@ -159,8 +160,6 @@ fn day_screen(spells: [Spell], keys: Str = "") -> Text {
 
 fn says_clean(screen: Str) -> Bool { screen.lines()[0].trim().starts_with("CLEAN") }
 fn says_not_clean(screen: Str) -> Bool { screen.lines()[0].trim().starts_with("NOT CLEAN") }
-
-const one_round = a_milking + idle(120) + good_wash
 
 test "the screen always says whether the line is clean, with or without a milking" {
   recipe = each(parlor(), all_day())
@@ -310,10 +309,8 @@ test "no keys, at any size, change the entries or upset the screen as the log ch
   columns: u8,
   rows: u8,
 ) {
-  var brief = Recipe { ..each(parlor(), all_day()), end_seconds: 30 }
-  if edit brief.milking is some(milking) { milking.seconds = 20 }
-  log = List.filled(4, [spell(milk, 20), spell(hot_water, 20), spell(still, 30)])
-    .flat_map(run => run)
+  brief = shortened(each(parlor(), all_day()), milking: 20, end: 30)
+  log = repeated(4, [spell(milk, 20), spell(hot_water, 20), spell(still, 30)])
   var panel = App.new(brief), session = ui.Session.new((columns, rows), theme)
   for (key, size) in steps.first_items(20) {
     panel.receive(log_of(log.first_items(size % 13)))

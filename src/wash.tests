@@ -1,7 +1,7 @@
 import ./judge
 import ./samples {
-  Spell, acid, by_the_book, cold_water, detergent, hot_water, parlor, pumped, replacing, spell,
-  still, warm_water, wash_of, with_drains, with_run,
+  Spell, acid, by_the_book, cold_water, detergent, full_bars, hot_water, parlor, pumped, repeated,
+  replacing, shortened, spell, still, warm_water, wash_of, with_drains, with_run,
 }
 
 fn Wash.bars(self) -> List<Size> {
@@ -21,7 +21,7 @@ fn drained_or_not(spells: List<Spell>) -> List<Spell> { each(spells, with_drains
 
 test "a wash by the book passes, and loses no second to recognition" {
   done = wash_of(drained_or_not(by_the_book))
-  expect done.bars() == [60, 240, 45, 120, 45] and done.passes()
+  expect done.bars() == full_bars and done.passes()
 }
 
 test "a stage is recognized at its fifteenth second" {
@@ -33,8 +33,7 @@ test "a stage is recognized at its fifteenth second" {
 }
 
 test "a stage that's briefer than that is still recognized" {
-  var brief = parlor()
-  for edit stage in brief.stages { stage.seconds = 3 }
+  brief = shortened(parlor(), stages: 3)
   expect wash_of(drained_or_not(by_the_book.map(one => spell(one.reading, 3))), brief).passes()
 }
 
@@ -113,7 +112,7 @@ test "a wash that stopped short is still due, and a rinse isn't" {
 
 test "what follows a full stage with no drain isn't a run of its own" {
   done = wash_of(replacing(1, [spell(detergent, 240), spell(pumped(45.0, 8.0), 300)]))
-  expect done.bars() == [60, 240, 45, 120, 45] and done.passes()
+  expect done.bars() == full_bars and done.passes()
 }
 
 test "of two washes at one temperature, a misdosed run is the one that's closer in strength" {
@@ -152,8 +151,7 @@ test "what a failed stage leaves in the pipes doesn't resume it" {
 }
 
 test "a noisy probe can't hide a chemical out of its turn" {
-  noisy = List.filled(10, [spell(acid, 5), spell(pumped(40.0, 7.0), 1)])
-    .flat_map(pair => [pair[0], pair[1]])
+  noisy = repeated(10, [spell(acid, 5), spell(pumped(40.0, 7.0), 1)])
   expect wash_of(by_the_book + noisy).sequence() == [0, 1, 2, 3, 4, 3]
 }
 
@@ -180,7 +178,7 @@ test "a faulty stage is still recognized, and earns nothing" {
     (3, warm_water),
     (3, pumped(15.0, 4.5)),
   )
-  var spells = by_the_book, bars: List<Size> = [60, 240, 45, 120, 45]
+  var spells = by_the_book, bars = full_bars
   spells[stage].reading = faulty
   bars[stage] = 0
   done = wash_of(drained_or_not(spells))
@@ -208,7 +206,7 @@ test "what happens in any real line doesn't fail a wash" {
     ),
   )
   done = wash_of(spells)
-  expect done.bars() == [60, 240, 45, 120, 45] and done.passes()
+  expect done.bars() == full_bars and done.passes()
 }
 
 type Upset = no_row | no_temperature | no_flow | no_conductivity | weak_flow
