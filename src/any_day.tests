@@ -107,7 +107,7 @@ table Doubt       | reading: Reading?                            | is_unchecked:
   water           | cold_water                                   | false
   blank_milk      | blank_milk                                   | true
   blank_water     | blank_water                                  | true
-  negative        | Reading { ..milk, conductivity: -999.0 }     | true
+  negative        | Reading { ..milk, conductivity: -1.0 }       | true
   unmetered_milk  | unmetered_milk                               | true
   unmetered_lye   | Reading { ..unmetered_milk, conductivity: 12.0 } | true
   unmetered_water | Reading { ..cold_water, flow: none }         | false

@@ -10,7 +10,7 @@ import ./samples {
 }
 
 test "a milking that a dead probe hides is a failed wash, from its 15th second" {
-  dead = each<Value?>(none, -999.0)
+  dead = each<Value?>(none, -1.0, -998.9)
   hidden = with_probe(dead, a_milking + idle(120) + good_wash + idle(3600) + a_milking + idle(600))
   log = on_clean_line(hidden)
   expect outline(log) == "0 passed, 4210 failed, 10340 failed: not clean"
