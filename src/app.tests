@@ -70,7 +70,7 @@ fn opened_on(log: [u8], recipe: Recipe) -> App {
   panel
 }
 
-test "with nothing spliced in, that log passes" {
+test "the log that rows are spliced into passes without them" {
   expect opened_on(spliced_log([]), brief(each(parlor(), all_day()))).history.is_clean()
 }
 
@@ -87,7 +87,7 @@ test "at every byte of any log, the panel is as if it had just been opened" (spl
   }
 }
 
-test "so it is if the log jumps ahead, is cut back, is replaced or falls silent" (
+test "if a log jumps, shrinks, is replaced or falls silent, the panel is as if just opened" (
   logs: [Splices; 2],
   polls: List<(Bool, u16, u8)>,
 ) {

@@ -14,7 +14,7 @@ test "the model takes a wash by the book, with or without drains, gaps and slugs
   claim follows_recipe(done.recipe, done.timeline.seconds)
 }
 
-test "it doesn't take one with a stage that's missing, short or faulty" {
+test "the model doesn't take a wash with a stage that's missing, short or faulty" {
   runs: List<List<Spell>> = [[], [spell(detergent, 239)], [spell(hot_water, 240)]]
   done = wash_of(replacing(1, runs[each(0..3)]))
   claim not follows_recipe(done.recipe, done.timeline.seconds)

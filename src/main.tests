@@ -253,7 +253,7 @@ test "local times are read in the recipe's zone, and shown as they were written"
   ]
 }
 
-test "without a zone they're ignored, and the warning says to set one" {
+test "without a zone, local times are ignored, and the warning says to set one" {
   (code, lines) = summary(all_day_json, local_rows(six_am, morning))
   expect code == 1
   expect lines == [
@@ -282,7 +282,7 @@ test "one wash may have local times, and run into the new year" {
     == (0, ["2027-12-31 23:55:00    20:10  Wash     PASSED", "The line is CLEAN."])
 }
 
-test "other forms of local time are bad lines" {
+test "a line with a malformed local time is ignored" {
   bad = "2027-02-30 06:00:00,25,0,0\n08/01/2027 06:00:00,25,0,0\n2027-01-08 06:00,25,0,0\n"
   rows = local_rows(six_am, morning).replace("2027-01-08 06:00:10", bad + "2027-01-08 06:00:10")
   (code, lines) = summary(in_zone(chicago), rows)

@@ -22,7 +22,7 @@ test "a time is seconds or a timestamp" {
   expect row("{at},70,100,12") == (1_799_388_000, detergent)
 }
 
-test "other times are refused" {
+test "a time that isn't seconds or a timestamp in range is refused" {
   at = each(
     "",
     "-1",
@@ -42,7 +42,7 @@ test "a local time is read in the recipe's zone, and needs one" {
   expect row("{at},70,100,12") fails :needs_zone
 }
 
-test "other local times are refused, with a zone or without" {
+test "a malformed local time is refused, with a zone or without" {
   at = each(
     "2027-02-30 06:00:00",
     "08/01/2027 06:00:00",
@@ -68,7 +68,7 @@ test "what isn't a number is a missing value" {
   expect row("1,70,{cell},12") == (1, Reading { ..detergent, flow: none })
 }
 
-test "so is a probe's -999 or less, but not the meter's, or any other negative value" {
+test "a probe's -999 or less is missing, but not the meter's, or any other negative value" {
   expect row("1,-999,-999,-1e9").1
     == Reading { temperature: none, flow: -999.0, conductivity: none }
   expect row("1,-998.9,-1,-1").1 == Reading { temperature: -998.9, flow: -1.0, conductivity: -1.0 }

@@ -32,7 +32,7 @@ test "a stage is recognized at its fifteenth second" {
   expect wash_of([spell(warm_water, 15), spell(still, 10)]).activity() is :drained
 }
 
-test "a stage that's briefer than that is still recognized" {
+test "a stage that's briefer than fifteen seconds is still recognized" {
   brief = shortened(parlor(), stages: 3)
   expect wash_of(drained_or_not(by_the_book.map(one => spell(one.reading, 3))), brief).passes()
 }
@@ -73,7 +73,7 @@ test "a chemical out of its turn fails a wash whose bars are all full" {
   expect not wash_of(drained_or_not(spells)).passes()
 }
 
-test "so does one that's at the wrong temperature" {
+test "a chemical out of its turn fails a wash even at the wrong temperature" {
   var spells = by_the_book
   (strength, place) = each((4.5, 1), (4.5, 5), (12.0, 3), (12.0, 5))
   spells.insert(place, spell(pumped(20.0, strength), 15))
