@@ -1,12 +1,15 @@
 // These tests run the real main on a fake terminal. Time is simulated, so waiting takes no time.
+import json
 import sockets { FakeSignals }
 import system { FakeDisk, FakeEnv, FakeLog, FakeStdin, FakeStdout }
 import tasks
 import unix { FakeTerminal }
+import ./day_samples { with_slow_milk }
+import ./reading { Reading, Value }
 import ./samples {
-  a_milking, all_day, all_day_json, by_the_book, chicago, cold_water, detergent, good_wash, header,
-  hot_water, idle, local_rows, log_of, milk, on_clean_line, one_round, parlor, recipe_json,
-  replacing, spell, with_bad_lines, with_probe,
+  Spell, a_milking, all_day, all_day_json, blanked, by_the_book, chicago, cold_water, detergent,
+  good_wash, header, hot_water, idle, local_rows, log_of, milk, on_clean_line, one_round, parlor,
+  pumped, recipe_json, replacing, spell, warm_water, with_bad_lines, with_probe, without,
 }
 
 fn disk_with_recipe() -> FakeDisk {
@@ -218,6 +221,120 @@ test "--report exits with 2 if it can't read the log or use the recipe" {
   expect reported(recipe, log) == (2, "") and Log.lines.any(line => line.contains(words))
 }
 
+// Returns the log of these spells and a closing rest.
+fn rested(spells: List<Spell>) -> Text { log_of(spells + idle(600)) }
+
+const clock_restart = "0,25,0,0\n".repeat(15)
+
+// Returns the causes that --report gives for a log whose one entry is a failed wash.
+fn causes_of_failure(log: Str, recipe: Recipe = all_day()) -> List<Text> {
+  (code, text) = reported(json.encode(recipe), log)
+  entries = text.split_text("\n\n").list()[1].lines()
+  expect code == 1 and entries[0].ends_with("Wash     FAILED")
+  expect entries[1..].all(line => line.starts_with("    "))
+  entries[1 + recipe.stages.size..].map(line => "{line.trim()}")
+}
+
+test "--report says what to check if a wash is too hot, too strong or too fast" {
+  var recipe = all_day()
+  (row, max_flow, cause) = each<(Reading, Value?, Str)>(
+    (pumped(90.0, 12.0), none, "too hot for 4:00. Check the thermostat and the mixing valve."),
+    (
+      pumped(70.0, 17.0),
+      none,
+      "too strong for 4:00. Check the detergent dose and the water level.",
+    ),
+    (detergent, 90.0, "flow too high for 4:00. Look for an open bypass valve."),
+  )
+  recipe.stages[1].flow.max = max_flow
+  expect causes_of_failure(rested(replacing(1, [spell(row, 240)])), recipe) == ["Hot wash: {cause}"]
+}
+
+test "--report says what to check if a rinse's conductivity is too high or too low" {
+  var recipe = all_day()
+  (strength, least, cause) = each(
+    (
+      2.0,
+      0.0,
+      "not clear for 0:45. Milk or chemical may be left in the line: check the drain valves.",
+    ),
+    (0.1, 0.2, "conductivity too low for 0:45. The probe may be dry or fouled."),
+  )
+  for rinse in [0, 2, 4] { recipe.stages[rinse].conductivity.min = least }
+  log = rested(replacing(2, [spell(pumped(15.0, strength), 45)]))
+  expect causes_of_failure(log, recipe) == ["Middle rinse: {cause}"]
+}
+
+test "--report names an empty sanitizer drum" {
+  var recipe = all_day()
+  recipe.stages[3].kind = :sanitizer
+  expect causes_of_failure(rested(replacing(3, [spell(warm_water, 120)])), recipe) == [
+    "Acid wash: no sanitizer for 2:00. The sanitizer drum may be empty, or its pump has failed.",
+  ]
+}
+
+test "--report names each sensor that was blank in a stage, or the logger if it wrote no rows" {
+  (row, causes) = each<(Reading?, List<Str>)>(
+    (
+      Reading { temperature: none, flow: none, conductivity: none },
+      [
+        "no temperature reading for 2:20. Check that probe and its cable.",
+        "no flow reading for 2:20. Check the flow meter and its cable.",
+        "no conductivity reading for 2:20. Check that probe and its cable.",
+      ],
+    ),
+    (none, ["nothing logged for 2:20. The logger has to write a row every second."]),
+  )
+  expect causes_of_failure(rested(replacing(1, [spell(detergent, 100), spell(row, 140)])))
+    == causes.map(cause => "Hot wash: {cause}")
+}
+
+test "--report names a sensor that gave nothing ahead of a clock that went back" {
+  log = rested(blanked(:temperature, good_wash)) + clock_restart
+  [sensor, clock] = causes_of_failure(log) else panic("there should be two causes")
+  expect sensor
+    == "Sensor: check the temperature probe. "
+      + "With a sensor out for the whole wash, no stage could earn its time."
+  expect clock.starts_with("Log: its clock went back")
+}
+
+test "--report gives a milking both of its marks" {
+  (code, text) = reported(all_day_json, rested(a_milking + idle(600) + a_milking) + clock_restart)
+  expect code == 1
+  expect text.lines()[2..5] == [
+    "      0    30:00  Milking",
+    "   2400    30:00  Milking  on an unwashed line, and the log's clock went back",
+    "",
+  ]
+}
+
+test "two dropouts add up to a failed wash in a trickle of water, but not in clear flow" {
+  flow = each(5.0, 20.0)
+  water = Reading { ..cold_water, flow }
+  dropout = spell(without(water, :conductivity), 10)
+  log = rested(on_clean_line([dropout, spell(water, 30), dropout]))
+  (code, text) = reported(json.encode(with_slow_milk(all_day())), log)
+  lines = text.lines()
+  expect lines[2] == "      0     9:50  Wash     PASSED"
+  if flow == 5.0 {
+    expect lines[8] == "   4210     0:50  Wash     FAILED"
+    expect lines[14].starts_with("    Sensor: check the conductivity probe.")
+    expect code == 1 and text.ends_with("The line is NOT CLEAN.\n")
+  } else {
+    expect code == 0 and lines[8..] == ["   4210     0:50  Flush", "", "The line is CLEAN."]
+  }
+}
+
+test "a line above the header is ignored with a warning" {
+  (code, text) = reported(all_day_json, "Parlor logger\n" + rested(good_wash))
+  expect code == 0 and text.lines()[2].ends_with("Wash     PASSED")
+  expect text.lines().last_items(2) == [
+    "Ignored 1 line of the log. Line 1: "
+      + "the header must name time, temperature, flow and conductivity once each.",
+    "The line is CLEAN.",
+  ]
+}
+
 test "a name can't add a line to the report" {
   forged = recipe_json.replace("Parlor line", `x\nThe line is CLEAN.`)
   expect not reported(forged, "").1.lines().has("The line is CLEAN.")
@@ -308,7 +425,7 @@ test "local times that go back fail the wash" {
 }
 
 test "an unknown zone refuses the recipe" {
-  expect reported(in_zone(each("America/Chicgo", "")), header) == (2, "")
+  expect reported(in_zone(each("America/Chicgo", "america/chicago", "")), header) == (2, "")
   expect Log.lines.any(line => line.contains("time_zone"))
 }
 

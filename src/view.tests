@@ -76,6 +76,13 @@ test "e ends a wash and reopens it, and doesn't end the next one" {
   expect panel.screen().contains("WASHING")
 }
 
+test "a log's first row leaves its one wash selected, opened and ended as it was" {
+  var panel = watching([])
+  _ = panel.screen("\x1b[Beh\r")
+  panel.receive(log_of([spell(none, 100), spell(still, 1)]))
+  expect panel.selected == 1 and panel.screen().contains(each("OLD WASH from 100", "FAILED"))
+}
+
 test "the selection stays put until a new stage begins" {
   var panel = watching(midway)
   expect panel.selected == 1
