@@ -33,7 +33,7 @@ test "rows that go back count against the entry that they come in or follow, and
   shown = going_back(log, [(at, 15)])
   expect outline_of(shown) == expected
   blamed = shown.entries.find_last_where(entry => entry.start <= at)
-  for index, entry in shown.entries { expect entry.has_lost_order == (index == blamed) }
+  for index, entry in shown.entries { expect entry.has_clock_gone_back == (index == blamed) }
 }
 
 test "rows that go back add up within an entry, and not across entries" {
@@ -42,7 +42,7 @@ test "rows that go back add up within an entry, and not across entries" {
     == outline(log)
   expect going_back(log, [(2000, 14), (5000, 1)]).entries[1].kind is :wash(shown)
     and shown.causes.map(cause => cause.subject) == ["Log"]
-  expect going_back(a_milking + idle(20), [(1799, 7), (1810, 8)]).entries[0].has_lost_order
+  expect going_back(a_milking + idle(20), [(1799, 7), (1810, 8)]).entries[0].has_clock_gone_back
 }
 
 test "rows that go back after a flush or brief flow leave the line not clean until a wash passes" {

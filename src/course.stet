@@ -105,7 +105,7 @@ pub proof fn faultless_wash_passes(recipe: Recipe, timeline: Timeline) {
   if is_faultless(recipe, seconds) and leaks.find(recipe, seconds).leaks.first() is some(leak) {
     prove any position in 0..leak.first { seconds[position].stage == last }
     prove every position in leak.first..seconds.size {
-      not leaks.carries_chemical(seconds[position], recipe, rinse)
+      not leaks.is_too_strong(seconds[position], recipe, rinse)
     } by {
       prove is_still(recipe, seconds[position].readings)
         or meets(recipe, seconds[position].readings, last)

@@ -47,7 +47,7 @@ pub fn Day.add(edit self, at: Time, written: Str, reading: Reading, lost_after: 
 
   if edit @latest is some(latest) and at <= latest.at {
     if at < latest.at {
-      latest.refused += 1
+      latest.backward_rows += 1
       fail Backward {}
     }
 

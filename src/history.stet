@@ -16,11 +16,11 @@ pub data Entry {
   written: Text,  // Its start, as the log has it.
   length: Int,
   kind: Kind,
-  has_lost_order: Bool,      // Enough rows went back in time, in it or after it, to hide anything.
-  has_ended: Bool = false,   // The log shows that nothing more can join it.
-  rows: Wash? = none,        // A wash keeps them, unless it's the whole log.
-  passed_at: Time? = none,   // The second that gave it its pass, unless it's the whole log.
-  lost_after: Time? = none,  // As for a history, at its start.
+  has_clock_gone_back: Bool,  // Enough rows went back, in it or after it, to hide anything.
+  has_ended: Bool = false,    // The log shows that nothing more can join it.
+  rows: Wash? = none,         // A wash keeps them, unless it's the whole log.
+  passed_at: Time? = none,    // The second that gave it its pass, unless it's the whole log.
+  lost_after: Time? = none,   // As for a history, at its start.
 }
 
 pub fn Entry.has_passed(self) -> Bool { @kind is :wash(report) and report.verdict is :passed }
@@ -121,7 +121,7 @@ spec fn is_washed(entries: [Frozen<Entry>], lost_after: Time?) -> Bool {
       and report.verdict is :passed
       and (if lost_after is some(lost) { entries[position].passed_at is some(at) and lost < at })
       and every later in position + 1..entries.size {
-        entries[later].kind is :flush and not entries[later].has_lost_order
+        entries[later].kind is :flush and not entries[later].has_clock_gone_back
       }
   }
 }
@@ -153,7 +153,7 @@ pub fn History.is_spoiled_by_lost_lines(self) -> Bool {
 fn leaves_clean(entries: [Frozen<Entry>], lost_after: Time?) -> Bool {
   claim result == is_washed(entries, lost_after)
 
-  entries.last_where(entry => entry.kind is not :flush or entry.has_lost_order) is some(entry)
+  entries.last_where(entry => entry.kind is not :flush or entry.has_clock_gone_back) is some(entry)
     and entry.has_passed()
     and if lost_after is some(lost) { entry.passed_at is some(at) and lost < at } else { true }
 }
@@ -165,7 +165,7 @@ pub fn History.of_one_wash(wash: Wash, written: Str, is_called_over: Bool) -> Hi
     written,
     length: wash.timeline.span(),
     kind: :wash(Report.of(wash, is_called_over)),
-    has_lost_order: wash.has_lost_order(),
+    has_clock_gone_back: wash.has_clock_gone_back(),
   }
 
   History { entries: [Frozen.of(whole)] }
@@ -210,8 +210,8 @@ pub fn Entry.of(
   claim if result.kind is :wash(report) and part.has_ended { report.verdict is :passed | :failed }
 
   // Rows that go back in time could hide anything.
-  claim if part.refused >= recipe.settle_seconds {
-    result.has_lost_order and not result.has_passed()
+  claim if part.backward_rows >= recipe.settle_seconds {
+    result.has_clock_gone_back and not result.has_passed()
   }
 
   was_clean = leaves_clean(before, part.lost_after)
@@ -220,7 +220,7 @@ pub fn Entry.of(
     written: part.written,
     length: part.last_flow - part.start + 1,
     kind: :flush,
-    has_lost_order: part.refused >= recipe.settle_seconds,
+    has_clock_gone_back: part.backward_rows >= recipe.settle_seconds,
     has_ended: part.has_ended,
     lost_after: part.lost_after,
   }
@@ -236,7 +236,7 @@ pub fn Entry.of(
     wash_of(recipe, part.ticks)
   }
 
-  rows.count_refused(part.refused)
+  rows.count_backward_rows(part.backward_rows)
   may_be_flush = was_clean and not has_lasting_chemical(recipe, part.ticks)
   if may_be_flush { rows.dead_sensors = dead_sensors(recipe, part.ticks) }
   report = Report.of(rows, is_over)

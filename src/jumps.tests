@@ -54,13 +54,14 @@ test "a row is ignored for its time just if it goes back, or jumps ahead and the
   expect shown.wash.timeline.seconds.flat_map(second => second.readings.map(_ => Int(second.at)))
     == kept
   expect shown.bad_line_count == ignored.size and shown.first_bad_line?.number == ignored.first()
-  expect shown.wash.has_lost_order() == (went_back >= 15)
+  expect shown.wash.has_clock_gone_back() == (went_back >= 15)
 
   // A log that runs all day keeps the same rows.
   long = fed(shown.consumed, Recipe { ..all_day(), end_seconds: 2000 })
   expect (long.bad_line_count, long.first_bad_line) == (shown.bad_line_count, shown.first_bad_line)
   for entry in long.history().entries {
-    expect entry.rows?.timeline == shown.wash.timeline and entry.has_lost_order == (went_back >= 15)
+    expect entry.rows?.timeline == shown.wash.timeline
+      and entry.has_clock_gone_back == (went_back >= 15)
   }
 }
 

@@ -4,7 +4,8 @@ import ./judge { good_seconds }
 import ./recipe { Recipe, Stage, meets_all_three }
 import ./timeline { Second }
 
-pub spec fn carries_chemical(second: Second, recipe: Recipe, rinse: Stage) -> Bool {
+// A row shows flow that's stronger than this rinse allows.
+pub spec fn is_too_strong(second: Second, recipe: Recipe, rinse: Stage) -> Bool {
   any reading in second.readings {
     reading.flow is some(flow)
       and recipe.stages.any(stage => flow >= stage.flow.min / 10.0)
@@ -17,7 +18,7 @@ pub spec fn carries_chemical(second: Second, recipe: Recipe, rinse: Stage) -> Bo
 // These positions hold chemical, in one second after another.
 spec fn is_unbroken(recipe: Recipe, seconds: [Second], start: Int, end: Int) -> Bool {
   0 <= start and end <= seconds.size and every position in start..end {
-    carries_chemical(seconds[position], recipe, recipe.stages[recipe.stages.size - 1])
+    is_too_strong(seconds[position], recipe, recipe.stages[recipe.stages.size - 1])
       and seconds[position].at - seconds[start].at == position - start
   }
 }
@@ -29,9 +30,9 @@ spec fn is_spell(recipe: Recipe, seconds: [Second], start: Int, end: Int, at_lea
   rinse = recipe.stages[last]
   rinse.kind is :rinse
     and 0 <= start < end <= seconds.size
-    and carries_chemical(seconds[end - 1], recipe, rinse)
+    and is_too_strong(seconds[end - 1], recipe, rinse)
     and good_seconds(seconds[start..end], last, rinse) == 0
-    and seconds[start..end].count(second => carries_chemical(second, recipe, rinse)) >= at_least
+    and seconds[start..end].count(second => is_too_strong(second, recipe, rinse)) >= at_least
 }
 
 pub spec fn follows_spell(recipe: Recipe, seconds: [Second], position: Int) -> Bool {
@@ -75,15 +76,15 @@ pub spec fn is_rinsed_out(recipe: Recipe, seconds: [Second]) -> Bool {
   }
 }
 
-type Flow = chemical | clear | unseen
+type Rinsing = chemical | clear | unseen
 
-fn flow_in(second: Second, recipe: Recipe, rinse: Stage) -> Flow {
-  claim (result is :chemical) == carries_chemical(second, recipe, rinse)
+fn rinsing_in(second: Second, recipe: Recipe, rinse: Stage) -> Rinsing {
+  claim (result is :chemical) == is_too_strong(second, recipe, rinse)
   spec is_met = (any stage in recipe.stages { identical(stage, rinse) })
     and every reading in second.readings { meets_all_three(reading, rinse) }
   claim if is_met { result is :clear }
 
-  var found = Flow.unseen
+  var found = Rinsing.unseen
   for index, reading in second.readings {
     invariant if is_met and index > 0 { found is :clear }
 
@@ -163,9 +164,9 @@ pub fn find(recipe: Recipe, seconds: [Second]) -> Found {
     }
 
     if second.stage == index and judge.is_good(second, rinse) { earned += 1 }
-    flow = flow_in(second, recipe, rinse)
-    if flow is :clear { count = 0 }
-    if flow is not :chemical { continue }
+    rinsing = rinsing_in(second, recipe, rinse)
+    if rinsing is :clear { count = 0 }
+    if rinsing is not :chemical { continue }
 
     if count == 0 or second.at - seconds[latest.last].at > recipe.drain_seconds {
       (latest.first, count) = (position, 0)

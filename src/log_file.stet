@@ -16,7 +16,7 @@ pub type LogFile {
   // A file that grew may have been edited too. So each poll compares a piece of it with what was
   // read, until they've gone all the way round since it last changed.
   next_piece: Size = 0,
-  unchecked: Int = 0,
+  bytes_to_compare: Int = 0,
 }
 
 pub fn LogFile.new(take path: Path, piece_size: Size = default_piece_size) -> LogFile {
@@ -49,7 +49,7 @@ pub fn LogFile.news(edit self, known: [u8]) -> News {
   before = @seen.take()
   (file, stat) = open(@path)
   has_grown = before is some(earlier) and earlier.is_same_file(stat) and earlier.size < stat.size
-  if has_grown { @unchecked = stat.size }
+  if has_grown { @bytes_to_compare = stat.size }
 
   found: News = if before == stat and @check_piece(file, known) {
     :unchanged
@@ -59,7 +59,7 @@ pub fn LogFile.news(edit self, known: [u8]) -> News {
       and @check_piece(file, known) {
     :more(read_range(file, known.size, stat.size))
   } else {
-    (@next_piece, @unchecked) = (0, 0)
+    (@next_piece, @bytes_to_compare) = (0, 0)
     :whole(read_range(file, 0, stat.size))
   }
 
@@ -73,9 +73,9 @@ fn holds(file: io.File, known: [u8], start: Size, end: Size) -> Bool {
 
 // Returns false if the next piece that's due has changed.
 fn LogFile.check_piece(edit self, file: io.File, known: [u8]) -> Bool {
-  if @unchecked <= 0 { return true }
+  if @bytes_to_compare <= 0 { return true }
   (start, end) = (@next_piece, min(@next_piece + @piece_size, known.size))
   @next_piece = if end < known.size { end } else { 0 }
-  @unchecked -= end - start
+  @bytes_to_compare -= end - start
   holds(file, known, start, end)
 }

@@ -40,7 +40,10 @@ pub table kind_title(kind: Kind) -> Str {
 pub fn marks(entry: Entry) -> List<Text> {
   var found = List<Text>()
   if entry.kind is :milking(true) { found.push("on an unwashed line") }
-  if entry.has_lost_order and entry.kind is not :wash(_) { found.push("the log's clock went back") }
+  if entry.has_clock_gone_back and entry.kind is not :wash(_) {
+    found.push("the log's clock went back")
+  }
+
   found
 }
 

@@ -22,7 +22,7 @@ pub data Part {
   ticks: List<Tick> = [],
   flow_seconds: Int = 0,
   doubtful_seconds: Int = 0,
-  refused: Size = 0,  // The rows that went back in time in it, or before the next part.
+  backward_rows: Size = 0,  // They went back in time in it, or before the next part.
   has_ended: Bool = false,
   lost_after: Time?,  // As for a history, at its start.
 }
@@ -140,15 +140,15 @@ fn Parts.close(edit self, recipe: Recipe, has_ended: Bool = true) {
   if part.is_entry(recipe) {
     @ended.push(Part { ..part, has_ended })
   } else {
-    @count_refused(part.refused)
+    @count_backward_rows(part.backward_rows)
   }
 }
 
-fn Parts.count_refused(edit self, count: Size) {
+fn Parts.count_backward_rows(edit self, count: Size) {
   if edit @open is some(part) {
-    part.refused += count
+    part.backward_rows += count
   } else if edit @ended.last() is some(part) {
-    part.refused += count
+    part.backward_rows += count
   }
 }
 
@@ -250,7 +250,7 @@ fn Parts.place(edit self, recipe: Recipe, take held: Held) {
   }
 
   @placed.ticks = proof_only(@placed.ticks + [tick])
-  edit wash = @open else return @count_refused(tick.refused)
+  edit wash = @open else return @count_backward_rows(tick.backward_rows)
   if has_flow {
     wash.last_flow = tick.at
     if flow is :doubtful | :unchecked(true) {
@@ -261,7 +261,7 @@ fn Parts.place(edit self, recipe: Recipe, take held: Held) {
   }
 
   wash.end = tick.at
-  wash.refused += tick.refused
+  wash.backward_rows += tick.backward_rows
   wash.ticks.push(tick)
 }
 
@@ -280,7 +280,7 @@ fn Parts.add_milk(edit self, recipe: Recipe, tick: Tick) {
   }
 
   @placed.ticks = proof_only(@placed.ticks + [tick])
-  @count_refused(tick.refused)
+  @count_backward_rows(tick.backward_rows)
   edit milking = @open else panic("it has begun")
   (milking.last_flow, milking.end) = (tick.at, tick.at)
 }
@@ -446,7 +446,7 @@ pub fn Splitter.into_parts(take self) -> List<Part> {
 
   var parts = take @parts
   if parts.is_milking() {
-    parts.count_refused(@held.map(held => held.tick.refused).sum())
+    parts.count_backward_rows(@held.map(held => held.tick.backward_rows).sum())
   }
 
   parts.as_they_stand(@recipe)

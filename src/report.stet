@@ -172,7 +172,7 @@ fn is_out_of_order(bars: [Bar]) -> Bool { bars.any(shown => shown.status is :out
 
 fn likely_causes(wash: Wash, bars: [Bar], is_called_over: Bool, silent: [Sensor]) -> List<Cause> {
   var causes = List<Cause>()
-  if wash.has_lost_order() {
+  if wash.has_clock_gone_back() {
     causes.push(Cause {
       subject: "Log",
       explanation: "its clock went back, so the order is unknown. Start a new log for each wash.",
@@ -219,7 +219,7 @@ fn sensor_cause(wash: Wash, silent: [Sensor]) -> Cause? {
 pub fn Report.of(wash: Wash, is_called_over: Bool = false) -> Report {
   claim (result.verdict is :passed)
     == (judge.passes(wash.recipe, wash.timeline)
-      and not wash.has_lost_order()
+      and not wash.has_clock_gone_back()
       and leaks.find(wash.recipe, wash.timeline.seconds).leaks.is_empty())
   claim result.bars.size == wash.recipe.stages.size
   claim every index, shown in result.bars {
@@ -249,7 +249,7 @@ pub fn Report.of(wash: Wash, is_called_over: Bool = false) -> Report {
   // A wash that follows any recipe passes.
   claim if wash.recipe.has_no_look_alikes()
       and course.follows_recipe(wash.recipe, wash.timeline.seconds)
-      and not wash.has_lost_order() {
+      and not wash.has_clock_gone_back() {
     result.verdict is :passed
   }
 
@@ -258,7 +258,7 @@ pub fn Report.of(wash: Wash, is_called_over: Bool = false) -> Report {
   is_over = is_called_over or has_ended(wash)
   bars = List.filled_by(wash.recipe.stages.size, index => bar(wash, index, is_over))
   found_leaks = leaks.find(wash.recipe, wash.timeline.seconds).leaks
-  verdict: Verdict = if wash.has_lost_order() or not found_leaks.is_empty() {
+  verdict: Verdict = if wash.has_clock_gone_back() or not found_leaks.is_empty() {
     :failed
   } else if judge.passes(wash.recipe, wash.timeline) {
     :passed

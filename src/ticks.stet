@@ -10,7 +10,7 @@ pub data Tick {
   at: Time,
   written: Text,  // Its time, as the log has it.
   readings: List<Reading>,
-  refused: Size = 0,         // The rows that went back in time, before the next second.
+  backward_rows: Size = 0,   // They went back in time, before the next second.
   lost_after: Time? = none,  // As for a history, at its first row.
 } where readings.size > 0
 

@@ -13,7 +13,7 @@ pub type Wash {
   pub readonly timeline: Timeline = Timeline.new(),
   tracker: Tracker,
   repeats: Repeats = Repeats.new(),
-  backward_readings: Size = 0,
+  backward_rows: Size = 0,
   pub dead_sensors: List<Sensor> = [],  // But for these, it would be no more than a flush.
 }
   claim @tracker.is_caught_up(@recipe, @timeline.seconds)
@@ -40,7 +40,7 @@ pub fn Wash.add(edit self, at: Time, reading: Reading) {
   // Only a row that goes back in time is left out, and each of those is counted.
   claim fails == is_backward(old @timeline.seconds, at)
   claim if fails { identical(@timeline, old @timeline) }
-  claim @backward_readings == old @backward_readings + if fails { 1 } else { 0 }
+  claim @backward_rows == old @backward_rows + if fails { 1 } else { 0 }
   claim identical(@recipe, old @recipe)
 
   @record(at, reading)
@@ -50,7 +50,7 @@ pub fn Wash.add(edit self, at: Time, reading: Reading) {
 // Goes through the whole log again, knowing which rinses were repeated.
 fn Wash.recognize_again(edit self) {
   claim has_same_rows(@timeline.seconds, old @timeline.seconds)
-  claim @backward_readings == old @backward_readings and identical(@recipe, old @recipe)
+  claim @backward_rows == old @backward_rows and identical(@recipe, old @recipe)
 
   seconds = @timeline.seconds
   var again = Wash {
@@ -82,12 +82,12 @@ fn Wash.record(edit self, at: Time, reading: Reading) {
 
   claim fails == is_backward(old @timeline.seconds, at)
   claim if fails { identical(@timeline, old @timeline) }
-  claim @backward_readings == old @backward_readings + if fails { 1 } else { 0 }
+  claim @backward_rows == old @backward_rows + if fails { 1 } else { 0 }
   claim identical(@recipe, old @recipe)
 
   recorded = @timeline.record(at, reading)
   if recorded is :backward {
-    @backward_readings += 1
+    @backward_rows += 1
     fail Backward {}
   }
 
@@ -104,14 +104,14 @@ fn Wash.record(edit self, at: Time, reading: Reading) {
   proof tracker.recognizes_all(@tracker, @recipe, @timeline.seconds)
 }
 
-// Counts rows that went back in time, and were refused before they got here.
-pub fn Wash.count_refused(edit self, count: Size) { @backward_readings += count }
+// Counts rows that went back in time, and were left out before they got here.
+pub fn Wash.count_backward_rows(edit self, count: Size) { @backward_rows += count }
 
 pub fn Wash.activity(self) -> Activity { @tracker.activity() }
 pub fn Wash.latest_stage(self) -> Size? { @tracker.latest_stage() }
 pub fn Wash.may_be_warming_up(self) -> Bool { @repeats.may_be_warming_up() }
 pub fn Wash.still_seconds(self) -> Int { @tracker.still_seconds(@timeline) }
 
-// Enough readings have been refused to hide a stage, or a whole second wash, as when a logger
+// Enough rows have gone back in time to hide a stage, or a whole second wash, as when a logger
 // restarts its clock.
-pub fn Wash.has_lost_order(self) -> Bool { @backward_readings >= @recipe.settle_seconds }
+pub fn Wash.has_clock_gone_back(self) -> Bool { @backward_rows >= @recipe.settle_seconds }
