@@ -11,7 +11,7 @@ import ./timeline { Time }
 
 // All that it has found, apart from how the times were written.
 fn Feed.findings(self) -> (List<(Time, Int, history.Kind)>, Int) {
-  (@history().entries.map(entry => (entry.start, entry.length, entry.kind)), @bad_line_count)
+  (@history().entries.map(entry => (entry.start, entry.length, entry.kind)), @ignored.count)
 }
 
 table Change    | zone: Str             | at: Str {
@@ -83,7 +83,7 @@ test "a log that's read again keeps its warnings, wherever it's cut as it grows"
   growing.update(whole.bytes[..cut % whole.size])
   growing.update(whole)
   expect growing == fed(whole, growing.wash.recipe) and growing.history().is_clean()
-  expect growing.bad_line_count == 1 and growing.has_unfinished_line
+  expect growing.ignored.count == 1 and growing.has_unfinished_line
 }
 
 type NearChange = Int where -4000 <= it <= 4000
@@ -100,7 +100,7 @@ test "a short step back in the repeated hour goes backward, as at any other time
   (end, step) = (each(-1200, 30, 1800), each(61, 599))
   rows = local_rows(Change.back.plus(end - 4210), good_wash + idle(3600))
   shown = fed_in(chicago, rows + local_rows(Change.back.plus(end - step), idle(60)))
-  expect shown.bad_line_count == 60 and shown.first_bad_line?.problem == :backward
+  expect shown.ignored.count == 60 and shown.ignored.first?.problem == :backward
   expect not shown.history().is_clean()
 }
 

@@ -1,5 +1,6 @@
 // Follows a log that runs all day, a row at a time.
 import ./history { Entry, History, are_cut_from, entries_with, follow_each_other, share_nothing }
+import ./ignored { IgnoredRun }
 import ./parts { Splitter }
 import ./reading { Reading }
 import ./recipe { Milking, Recipe }
@@ -39,7 +40,13 @@ pub fn Day.last_time(self) -> Time? {
   @latest?.at
 }
 
-pub fn Day.add(edit self, at: Time, written: Str, reading: Reading, lost_after: Time? = none) {
+pub fn Day.add(
+  edit self,
+  at: Time,
+  written: Str,
+  reading: Reading,
+  ignored_run: IgnoredRun? = none,
+) {
   // Only a row that goes back in time is left out, and any other is kept as it came.
   claim fails == is_backward((old self).seconds(), at)
   claim if fails { identical(@seconds(), (old self).seconds()) }
@@ -55,7 +62,7 @@ pub fn Day.add(edit self, at: Time, written: Str, reading: Reading, lost_after: 
     return
   }
 
-  if replace(edit @latest, Tick { at, written, readings: [reading], lost_after }) is some(whole) {
+  if replace(edit @latest, Tick { at, written, readings: [reading], ignored_run }) is some(whole) {
     proof history.stay_cut(@settled, @splitter.ticks(), [whole])
     @splitter.add(whole, @settled)
   }

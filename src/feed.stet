@@ -2,6 +2,7 @@
 import ./day { Day }
 import ./guesses { Guesses }
 import ./history { History, are_cut_from }
+import ./ignored { Ignored, IgnoredLine }
 import ./local_time { When, Zone }
 import ./reading { Reading }
 import ./recipe { Recipe }
@@ -10,18 +11,15 @@ import ./rows { Columns, Problem, Row }
 import ./timeline { Second, Time, adds_row, has_same_rows, is_backward }
 import ./wash { Wash }
 
-pub data BadLine { number: Int, problem: Problem }
-
 // A row that's more than `settle_seconds` ahead of the last. Its time may be garbled, so it waits
-// for the next row. `ignored_run` is the feed's, as it was when the row came.
-data Jump { at: Time, row: Row, line_number: Int, ignored_run: Int }
+// for the next row. `ignored_ahead` counts the ignored lines just ahead of it.
+data Jump { at: Time, row: Row, line_number: Int, ignored_ahead: Int }
 
 // If the recipe has `milking`, the rows go to `day`, and `wash` stays empty.
 pub type Feed {
   pub readonly wash: Wash,
   pub readonly day: Day?,
-  pub readonly bad_line_count: Int = 0,
-  pub readonly first_bad_line: BadLine? = none,
+  pub readonly ignored: Ignored = Ignored.new(),
   pub readonly has_unfinished_line: Bool = false,
   zone: Zone?,
   guesses: Guesses = Guesses.new([]),
@@ -30,8 +28,6 @@ pub type Feed {
   line_count: Int = 0,
   jump: Jump? = none,
   first_time: Text = "",  // As the log has it.
-  ignored_run: Int = 0,  // The lines that have been ignored since the last row that was recorded.
-  lost_after: Time? = none,  // As for a history, at that row.
 }
   claim if @jump is some(jump) {
     last_time(@wash, @day) is some(last) and jump.at > last + @wash.recipe.settle_seconds
@@ -67,12 +63,6 @@ pub fn Feed.last_time(self) -> Time? {
   last_time(@wash, @day)
 }
 
-// Returns a history's `lost_after`, if this many ignored lines follow the last recorded row.
-fn Feed.lost_after_run(self, ignored_run: Int) -> Time? {
-  could_hide_milking = @wash.recipe.milking is some(milking) and ignored_run >= milking.seconds
-  if could_hide_milking { @last_time() } else { @lost_after }
-}
-
 // `is_called_over` ends a wash that's under way, for a reason that isn't in the log.
 pub fn Feed.history(self, is_called_over: Bool = false) -> History {
   // Without `milking`, the log is one wash, with the report that it always had.
@@ -88,12 +78,13 @@ pub fn Feed.history(self, is_called_over: Bool = false) -> History {
   // Whatever came before, a log that ends in a milking's worth of ignored lines isn't clean.
   claim if @day is not none
       and @wash.recipe.milking is some(milking)
-      and @ignored_run >= milking.seconds {
+      and @ignored.in_a_row >= milking.seconds {
     not result.is_clean()
   }
 
   if @day is some(day) {
-    History { ..day.history(is_called_over), lost_after: @lost_after_run(@ignored_run) }
+    ignored_run = @ignored.latest_run(@wash.recipe, @last_time(), @ignored.in_a_row)
+    History { ..day.history(is_called_over), ignored_run }
   } else {
     History.of_one_wash(@wash, @first_time, is_called_over)
   }
@@ -270,15 +261,11 @@ fn Feed.add_line(edit self, line: [u8]) {
   claim @has_unfinished_line == old @has_unfinished_line
 
   @line_count += 1
-  @read_line(line.trim()) catch problem { @ignore(BadLine { number: @line_count, problem }) }
-  @consumed.extend(line)
-}
+  @read_line(line.trim()) catch problem {
+    @ignored.add(IgnoredLine { number: @line_count, problem })
+  }
 
-// A jump is only found out after any bad lines that follow it.
-fn Feed.ignore(edit self, line: BadLine) {
-  @bad_line_count += 1
-  @ignored_run += 1
-  if line.number < (@first_bad_line?.number else Int.max_value()) { @first_bad_line = line }
+  @consumed.extend(line)
 }
 
 fn Feed.read_line(edit self, line: [u8]) {
@@ -311,36 +298,36 @@ fn Feed.add_row(edit self, at: Time, take row: Row) {
 
   if @jump.take() is some(jump) {
     if @last_time() is some(last) and last <= at < jump.at {
-      @ignore(BadLine { number: jump.line_number, problem: :jumps_ahead })
+      @ignored.add(IgnoredLine { number: jump.line_number, problem: :jumps_ahead })
     } else {
-      @record(jump.at, jump.row, jump.line_number, jump.ignored_run) catch _ {
+      @record(jump.at, jump.row, jump.line_number, jump.ignored_ahead) catch _ {
         panic("a jump is ahead")
       }
     }
   }
 
   if @last_time() is some(last) and at - last > @wash.recipe.settle_seconds {
-    @jump = Jump { at, row, line_number: @line_count, ignored_run: @ignored_run }
+    @jump = Jump { at, row, line_number: @line_count, ignored_ahead: @ignored.in_a_row }
   } else {
-    @record(at, row, @line_count, @ignored_run) catch _ { fail Problem.backward }
+    @record(at, row, @line_count, @ignored.in_a_row) catch _ { fail Problem.backward }
   }
 }
 
-// `ignored_run` counts the ignored lines just ahead of this row. Any others came while it waited.
-fn Feed.record(edit self, at: Time, row: Row, line_number: Int, ignored_run: Int) {
+fn Feed.record(edit self, at: Time, row: Row, line_number: Int, ignored_ahead: Int) {
   proved require @jump is none
   claim fails == is_backward((old self).seconds(), at)
   claim if fails { identical(@seconds(), (old self).seconds()) }
   claim if succeeds { adds_row((old self).seconds(), @seconds(), at, row.reading) }
 
-  (before, lost_after) = (@last_time(), @lost_after_run(ignored_run))
+  before = @last_time()
+  ignored_run = @ignored.latest_run(@wash.recipe, before, ignored_ahead)
   if @first_time.is_empty() { @first_time = row.written }
   if edit @day is some(day) {
-    day.add(at, row.written, row.reading, lost_after)
+    day.add(at, row.written, row.reading, ignored_run)
   } else {
     @wash.add(at, row.reading)
   }
 
-  (@ignored_run, @lost_after) = (@ignored_run - ignored_run, lost_after)
+  @ignored.note_row(ignored_ahead, ignored_run)
   @guesses.note_row(line_number, row.when, at, before, @wash.recipe.settle_seconds)
 }

@@ -1,4 +1,5 @@
 import ./feed_samples { fed, text_of }
+import ./ignored { IgnoredLine }
 import ./report { Report }
 import ./samples {
   Spell, all_day, by_the_book, detergent, good_wash, hot_water, idle, leak, log_of, milk,
@@ -27,17 +28,17 @@ test "a log that's emptied or rewritten starts a new wash" {
   expect watched == fed(next) and Report.of(watched.wash).verdict is not :passed
 }
 
-test "bad lines are counted, and the rest are still read" {
+test "ignored lines are counted, and the rest are still read" {
   damaged = fed(log_of([]) + "5,40,100,1\n\n\"oops\n4,40,100,1\n6,40,100,1\n")
   expect damaged.wash.timeline.seconds.map(second => second.at) == [5, 6]
-  expect damaged.bad_line_count == 2
-  expect damaged.first_bad_line == BadLine { number: 4, problem: :not_csv }
+  expect damaged.ignored.count == 2
+  expect damaged.ignored.first == IgnoredLine { number: 4, problem: :not_csv }
 }
 
 test "nothing is read under a bad header" {
   unnamed = fed(log_of(by_the_book).replace("flow", "speed"))
   expect unnamed.wash.timeline.seconds.is_empty()
-  expect unnamed.first_bad_line == BadLine { number: 1, problem: :bad_header }
+  expect unnamed.ignored.first == IgnoredLine { number: 1, problem: :bad_header }
 }
 
 test "with a milking in the recipe the log has entries, and without one it's a wash" {

@@ -1,4 +1,5 @@
 // The entries of a log, and whether they leave the line clean.
+import ./ignored { IgnoredRun }
 import ./judge
 import ./parts { EarlyMilk, Part, are_apart }
 import ./purge
@@ -16,11 +17,11 @@ pub data Entry {
   written: Text,  // Its start, as the log has it.
   length: Int,
   kind: Kind,
-  has_clock_gone_back: Bool,  // Enough rows went back, in it or after it, to hide anything.
-  has_ended: Bool = false,    // The log shows that nothing more can join it.
-  rows: Wash? = none,         // A wash keeps them, unless it's the whole log.
-  passed_at: Time? = none,    // The second that gave it its pass, unless it's the whole log.
-  lost_after: Time? = none,   // As for a history, at its start.
+  has_clock_gone_back: Bool,        // Enough rows went back, in it or after it, to hide anything.
+  has_ended: Bool = false,          // The log shows that nothing more can join it.
+  rows: Wash? = none,               // A wash keeps them, unless it's the whole log.
+  passed_at: Time? = none,          // The second that gave it its pass, unless it's the whole log.
+  ignored_run: IgnoredRun? = none,  // The latest one before its start.
 }
 
 pub fn Entry.has_passed(self) -> Bool { @kind is :wash(report) and report.verdict is :passed }
@@ -105,21 +106,21 @@ pub proof fn stay_cut(entries: [Frozen<Entry>], log: [Tick], more: [Tick]) {
 pub data History {
   entries: List<Frozen<Entry>> = [],
   early_milk: EarlyMilk? = none,
-  seconds_to_end: Int? = none,  // Flow that comes sooner joins the wash that's under way.
-
-  // The latest second after which enough lines in a row were ignored to hide a milking.
-  lost_after: Time? = none,
+  seconds_to_end: Int? = none,      // Flow that comes sooner joins the wash that's under way.
+  ignored_run: IgnoredRun? = none,  // The latest one in the log.
 }
 
 pub fn History.newest_start(self) -> Time? { @entries.last()?.start }
 
-// A wash has passed, and only flushes have come since, with the log's clock in order. Any lines
-// that were lost came before the pass.
-spec fn is_washed(entries: [Frozen<Entry>], lost_after: Time?) -> Bool {
+// A wash has passed, and only flushes have come since, with the log's clock in order. Any run of
+// ignored lines came before the pass.
+spec fn is_washed(entries: [Frozen<Entry>], ignored_run: IgnoredRun?) -> Bool {
   any position in 0..entries.size {
     entries[position].kind is :wash(report)
       and report.verdict is :passed
-      and (if lost_after is some(lost) { entries[position].passed_at is some(at) and lost < at })
+      and (if ignored_run is some(run) {
+        entries[position].passed_at is some(at) and run.after < at
+      })
       and every later in position + 1..entries.size {
         entries[later].kind is :flush and not entries[later].has_clock_gone_back
       }
@@ -129,8 +130,8 @@ spec fn is_washed(entries: [Frozen<Entry>], lost_after: Time?) -> Bool {
 // A flush comes on a clean line, and a milking is marked just if it doesn't, unless it's the first.
 pub spec fn Entry.may_follow(self, before: [Frozen<Entry>]) -> Bool {
   match @kind {
-    :milking(is_marked) => is_marked == (before.size > 0 and not is_washed(before, @lost_after))
-    :flush => is_washed(before, @lost_after)
+    :milking(is_marked) => is_marked == (before.size > 0 and not is_washed(before, @ignored_run))
+    :flush => is_washed(before, @ignored_run)
     :wash(_) => true
   }
 }
@@ -140,22 +141,22 @@ pub spec fn follow_each_other(entries: [Frozen<Entry>]) -> Bool {
 }
 
 pub fn History.is_clean(self) -> Bool {
-  claim result == (is_washed(@entries, @lost_after) and @early_milk is none)
+  claim result == (is_washed(@entries, @ignored_run) and @early_milk is none)
 
-  @early_milk is none and leaves_clean(@entries, @lost_after)
+  @early_milk is none and leaves_clean(@entries, @ignored_run)
 }
 
 // The entries would leave the line clean, but for lines that were ignored.
-pub fn History.is_spoiled_by_lost_lines(self) -> Bool {
-  leaves_clean(@entries, none) and not leaves_clean(@entries, @lost_after)
+pub fn History.is_spoiled_by_ignored_run(self) -> Bool {
+  leaves_clean(@entries, none) and not leaves_clean(@entries, @ignored_run)
 }
 
-fn leaves_clean(entries: [Frozen<Entry>], lost_after: Time?) -> Bool {
-  claim result == is_washed(entries, lost_after)
+fn leaves_clean(entries: [Frozen<Entry>], ignored_run: IgnoredRun?) -> Bool {
+  claim result == is_washed(entries, ignored_run)
 
   entries.last_where(entry => entry.kind is not :flush or entry.has_clock_gone_back) is some(entry)
     and entry.has_passed()
-    and if lost_after is some(lost) { entry.passed_at is some(at) and lost < at } else { true }
+    and if ignored_run is some(run) { entry.passed_at is some(at) and run.after < at } else { true }
 }
 
 // Without `milking`, the log is one wash.
@@ -188,8 +189,8 @@ pub fn Entry.of(
       and identical(report, Report.of(rows, part.has_ended or is_called_over))
   }
 
-  // Lines that are lost before the last bar is full don't spoil a pass, and any later ones do.
-  claim result.lost_after == part.lost_after
+  // Lines that are ignored before the last bar is full don't spoil a pass, and any later ones do.
+  claim result.ignored_run == part.ignored_run
   claim if result.has_passed() {
     result.rows is some(rows)
       and result.passed_at is some(at)
@@ -214,7 +215,7 @@ pub fn Entry.of(
     result.has_clock_gone_back and not result.has_passed()
   }
 
-  was_clean = leaves_clean(before, part.lost_after)
+  was_clean = leaves_clean(before, part.ignored_run)
   flush = Entry {
     start: part.start,
     written: part.written,
@@ -222,7 +223,7 @@ pub fn Entry.of(
     kind: :flush,
     has_clock_gone_back: part.backward_rows >= recipe.settle_seconds,
     has_ended: part.has_ended,
-    lost_after: part.lost_after,
+    ignored_run: part.ignored_run,
   }
 
   if part.is_milking {

@@ -2,10 +2,9 @@ import ./feed { Feed }
 import ./feed_samples { fed, fed_in, text_of }
 import ./looks
 import ./reading { Reading }
-import ./recipe { Recipe }
 import ./samples {
   Spell, a_milking, all_day, by_the_book, chicago, cold_water, good_wash, idle, local_rows, log_of,
-  milk, on_clean_line, parlor, shortened, spell, with_bad_lines,
+  milk, on_clean_line, parlor, shortened, spell, with_ignored_lines,
 }
 
 // Returns each entry's start and what the history says of it, and then the line's state.
@@ -20,7 +19,7 @@ fn Feed.outline(self) -> Text {
 }
 
 fn with_ignored(spells: List<Spell>, start: Size, count: Size, recipe: Recipe = all_day()) -> Feed {
-  fed(with_bad_lines(log_of(spells + idle(600)), start, count), recipe)
+  fed(with_ignored_lines(log_of(spells + idle(600)), start, count), recipe)
 }
 
 const ignored_notice = "The line isn't clean because 300 or more lines in a row were ignored"
@@ -29,15 +28,16 @@ test "a milking's worth of ignored lines in a row ends a clean line, and the rep
   count = each(299, 300, 1800)
   shown = with_ignored(on_clean_line([spell(milk, count)]), 4210, count)
   expect shown.outline() == "0 Wash PASSED, {if count < 300 { "CLEAN" } else { "NOT CLEAN" }}"
-  expect shown.bad_line_count == count
+  expect shown.ignored.count == count
   expect text_of(shown).contains(ignored_notice) == (count >= 300)
 }
 
 test "a row that's taken breaks a run of ignored lines" {
   between = each(1, 10)
   log = log_of(on_clean_line([spell(milk, 299)] + idle(between) + [spell(milk, 299)] + idle(600)))
-  shown = fed(with_bad_lines(with_bad_lines(log, 4210, 299), 4509 + between, 299), all_day())
-  expect shown.outline() == "0 Wash PASSED, CLEAN" and shown.bad_line_count == 598
+  shown =
+    fed(with_ignored_lines(with_ignored_lines(log, 4210, 299), 4509 + between, 299), all_day())
+  expect shown.outline() == "0 Wash PASSED, CLEAN" and shown.ignored.count == 598
 }
 
 test "after a run of ignored lines, the line is like any other that isn't clean" {
@@ -65,7 +65,7 @@ test "a logger that isn't put forward in spring leaves the line not clean" {
   spells = good_wash + idle(3590) + a_milking + idle(3000)
   shown = fed_in(chicago, local_rows("2027-03-14T01:00:00Z", spells, "UTC"))
   expect shown.outline() == "2027-03-14 01:00:00 Wash PASSED, NOT CLEAN"
-  expect shown.bad_line_count == 3600 and text_of(shown).contains(ignored_notice)
+  expect shown.ignored.count == 3600 and text_of(shown).contains(ignored_notice)
 }
 
 test "without a milking, ignored lines leave a pass as it was" {

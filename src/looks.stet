@@ -65,15 +65,15 @@ pub const no_entries = "The log has no milking or wash yet."
 // Returns what there is to say of the log, besides its entries.
 pub fn notices(feed: Feed, history: History, silence: Duration) -> List<Text> {
   [
-    lost_lines_notice(history, feed.wash.recipe),
+    ignored_run_notice(history, feed.wash.recipe),
     early_milk_notice(history, feed.wash.recipe),
     wait_notice(history, silence),
-    bad_lines_warning(feed),
+    ignored_lines_warning(feed),
   ].filter_map(notice => notice)
 }
 
-fn lost_lines_notice(history: History, recipe: Recipe) -> Text? {
-  if not history.is_spoiled_by_lost_lines() { return none }
+fn ignored_run_notice(history: History, recipe: Recipe) -> Text? {
+  if not history.is_spoiled_by_ignored_run() { return none }
   count = (try recipe.milking).seconds.with_commas()
   "The line isn't clean because {count} or more lines in a row were ignored, and could hide a milking."
 }
@@ -92,8 +92,8 @@ fn wait_notice(history: History, silence: Duration) -> Text? {
   "Wait {clock.text(left)} with no flow before washing again, or it's still the same wash."
 }
 
-fn bad_lines_warning(feed: Feed) -> Text? {
-  bad = try feed.first_bad_line
-  count = feed.bad_line_count.with_noun("line", "lines")
-  "Ignored {count} of the log. Line {bad.number}: {bad.problem.message}."
+fn ignored_lines_warning(feed: Feed) -> Text? {
+  first = try feed.ignored.first
+  count = feed.ignored.count.with_noun("line", "lines")
+  "Ignored {count} of the log. Line {first.number}: {first.problem.message}."
 }

@@ -9,7 +9,7 @@ import ./reading { Reading, Value }
 import ./samples {
   Spell, a_milking, all_day, all_day_json, blanked, by_the_book, chicago, cold_water, detergent,
   good_wash, header, hot_water, idle, local_rows, log_of, milk, on_clean_line, one_round, parlor,
-  pumped, recipe_json, replacing, spell, warm_water, with_bad_lines, with_probe, without,
+  pumped, recipe_json, replacing, spell, warm_water, with_ignored_lines, with_probe, without,
 }
 
 fn disk_with_recipe() -> FakeDisk {
@@ -194,7 +194,7 @@ test "--report says to check a dead probe, and exits with 1" {
 }
 
 test "--report exits with 1 once a milking's worth of lines have been ignored" {
-  log = with_bad_lines(log_of(on_clean_line(a_milking + idle(600))), 4210, 1800)
+  log = with_ignored_lines(log_of(on_clean_line(a_milking + idle(600))), 4210, 1800)
   (code, text) = reported(all_day_json, log)
   expect code == 1 and text.ends_with("The line is NOT CLEAN.\n")
 }

@@ -6,6 +6,7 @@
 // Unchecked seconds wait in the same way, since those with no flow value, or too slow a one, are
 // only flow once there are enough of them, on a clean line.
 import ./history { Entry, entries_with }
+import ./ignored { IgnoredRun }
 import ./recipe { Milking, Recipe }
 import ./report { Report }
 import ./ticks { Flow, Tick, is_ascending, wash_of }
@@ -24,7 +25,7 @@ pub data Part {
   doubtful_seconds: Int = 0,
   backward_rows: Size = 0,  // They went back in time in it, or before the next part.
   has_ended: Bool = false,
-  lost_after: Time?,  // As for a history, at its start.
+  ignored_run: IgnoredRun?,  // The latest one before its start.
 }
 
 pub spec fn Part.is_within_bounds(self) -> Bool {
@@ -60,7 +61,7 @@ fn Part.beginning_at(tick: Tick, is_milking: Bool) -> Part {
     written: tick.written,
     last_flow: tick.at,
     end: tick.at,
-    lost_after: tick.lost_after,
+    ignored_run: tick.ignored_run,
   }
 }
 

@@ -173,7 +173,7 @@ pub const header = "time,temperature,flow,conductivity\n"
 pub fn log_of(spells: [Spell]) -> Text { header + rows_of(spells, at => "{at}") }
 
 // Returns the log with a fifth cell in `count` rows from the one at `start`, so they're ignored.
-pub fn with_bad_lines(log: Str, start: Size, count: Size) -> Text {
+pub fn with_ignored_lines(log: Str, start: Size, count: Size) -> Text {
   var lines = log.lines().map(line => "{line}")
   for edit line in lines[start + 1..start + 1 + count] { line.add(",1") }
   lines.join("\n") + "\n"

@@ -1,4 +1,5 @@
 // One second of a log that runs all day, and what flowed in it.
+import ./ignored { IgnoredRun }
 import ./reading { Reading }
 import ./recipe { Milking, Recipe, fits, is_milk, is_stronger_than_water }
 import ./signs
@@ -10,8 +11,8 @@ pub data Tick {
   at: Time,
   written: Text,  // Its time, as the log has it.
   readings: List<Reading>,
-  backward_rows: Size = 0,   // They went back in time, before the next second.
-  lost_after: Time? = none,  // As for a history, at its first row.
+  backward_rows: Size = 0,          // They went back in time, before the next second.
+  ignored_run: IgnoredRun? = none,  // The latest one before its first row.
 } where readings.size > 0
 
 pub spec fn seconds_of(ticks: [Tick]) -> [Second] {

@@ -4,7 +4,7 @@ import ./recipe { Recipe }
 import ./samples {
   Spell, a_milking, all_day, by_the_book, cold_water, detergent, good_wash, hot_water, idle, leak,
   log_of, milk, on_clean_line, one_round, parlor, pumped, repeated, replacing, shortened, spell,
-  still, warm_water, with_bad_lines,
+  still, warm_water, with_ignored_lines,
 }
 
 const midway: List<Spell> = [spell(warm_water, 60), spell(detergent, 120)]
@@ -142,7 +142,7 @@ test "a logger that only writes errors fails the wash as a silent one does" {
   expect panel.screen().contains("FAILED")
 }
 
-test "a bad line is pointed out" {
+test "an ignored line is pointed out" {
   var panel = App.new(parlor())
   panel.receive(log_of([]) + "noon,1,2,3\n")
   expect panel.screen().contains("Ignored 1 line of the log. Line 2: its time isn't")
@@ -212,7 +212,7 @@ test "a dead sensor is named as soon as it has ended a clean line, and stays in 
 test "ignored lines end a clean line as they come, and the screen says that they did" {
   var panel = watching(on_clean_line([]), all_day())
   for count in [299, 300] {
-    panel.receive(with_bad_lines(log_of(on_clean_line([spell(milk, count)])), 4210, count))
+    panel.receive(with_ignored_lines(log_of(on_clean_line([spell(milk, count)])), 4210, count))
     text = panel.screen()
     expect text.contains("PASSED") and says_not_clean(text) == (count == 300)
     expect text.contains("isn't clean because 300 or more lines in a row") == (count == 300)
