@@ -79,7 +79,7 @@ test "whatever came before, a good wash on a line that has rested leaves it clea
   log = (events + [Event.good_wash]).flat_map(event => event.spells())
   shown = day_of(log, brief_day()).history()
   expect shown.is_clean()
-  expect shown.entries.last()?.kind is :wash(last) and bar_times(last) == [4, 4, 4, 4, 4]
+  expect shown.entries.last()?.kind is :wash(last, _) and bar_times(last) == [4, 4, 4, 4, 4]
 }
 
 test "unchecked seconds make the same entries with a flow of -999 as with none" (

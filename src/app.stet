@@ -1,19 +1,18 @@
 // The panel's state, and what the log, the clock and the technician can do to it.
 import ./feed { Feed }
-import ./history { Entry, History }
+import ./history { Entry, History, Start }
 import ./reading { Sensor }
 import ./recipe { Recipe }
-import ./timeline { Time }
 import ./trend { Trend }
 import ./wash { Wash }
 
 pub type App {
   pub readonly feed: Feed,
   pub readonly history: History,
-  pub readonly opened: Time? = none,  // The start of a wash that was opened from the history.
-  pub cursor: Size? = none,           // The chosen entry, while the history is showing.
+  pub readonly opened: Start? = none,  // The start of a wash that was opened from the history.
+  pub cursor: Size? = none,            // The chosen entry, while the history is showing.
   pub readonly selected: Size = 0,
-  pub readonly trends: List<Trend>,  // The selected stage's, for each sensor.
+  pub readonly trends: List<Trend> = [],  // The selected stage's, if a wash is on the screen.
   pub readonly is_called_over: Bool = false,
   pub readonly silence: Duration = 0s,  // How long it has been since the log had a new second.
   pub read_error: Text? = none,
@@ -24,11 +23,17 @@ pub type App {
 
 pub fn App.new(take recipe: Recipe) -> App {
   empty = Feed.new(recipe)
-  App { history: empty.history(), trends: trends_of(empty.wash, 0), feed: empty }
+  var made = App { history: empty.history(), feed: empty }
+  made.update_trends()
+  made
 }
 
-fn trends_of(wash: Wash, stage: Size) -> List<Trend> {
-  Sensor.all.map(sensor => Trend.of(wash, stage, sensor))
+fn App.update_trends(edit self) {
+  @trends = if @wash() is some(wash) {
+    Sensor.all.map(sensor => Trend.of(wash, @selected, sensor))
+  } else {
+    []
+  }
 }
 
 // The entry that's on the screen.
@@ -38,9 +43,9 @@ fn App.position(self) -> Size? {
   @history.entries.find_last_where(entry => @opened is none or entry.start == @opened)
 }
 
-// The wash that's on the screen, which is empty if that shows something else.
-pub fn App.wash(self) -> read Wash {
-  if @entry() is some(entry) and entry.rows is some(rows) { rows } else { @feed.wash }
+// The wash that's on the screen, unless that shows something else.
+fn App.wash(self) -> read Wash? {
+  if (try @entry()).kind is :wash(_, rows) { rows.value } else { none }
 }
 
 // It's the same log as before, and it has no row for a new second.
@@ -50,7 +55,7 @@ spec fn is_idle(before: Feed, after: Feed, log: [u8]) -> Bool {
 
 pub fn App.receive(edit self, log: [u8]) {
   // The entries don't depend on what the log held before.
-  claim @feed.is_reading_of(log) and identical(@feed.wash.recipe, old @feed.wash.recipe)
+  claim @feed.is_reading_of(log) and identical(@feed.recipe(), (old @feed).recipe())
 
   // Only a new second or a new log shows that the logger is at work.
   claim if is_idle(old @feed, @feed, log) {
@@ -61,7 +66,7 @@ pub fn App.receive(edit self, log: [u8]) {
 
   // What the technician did to one log doesn't carry over to the next.
   if not @feed.is_continued_by(log) {
-    self = App { ..App.new(@feed.wash.recipe), cursor: @cursor, read_error: @read_error }
+    self = App { ..App.new(@feed.recipe()), cursor: @cursor, read_error: @read_error }
   }
 
   @receive_more(log[@feed.consumed.size..])
@@ -70,11 +75,14 @@ pub fn App.receive(edit self, log: [u8]) {
 // Takes all of the log that follows the lines that the feed has consumed.
 pub fn App.receive_more(edit self, more: [u8]) {
   claim @feed.is_reading_of(old @feed.consumed + more)
-  claim identical(@feed.wash.recipe, old @feed.wash.recipe)
+  claim identical(@feed.recipe(), (old @feed).recipe())
   claim @silence == if @feed.last_time() == (old @feed).last_time() { old @silence } else { 0s }
   claim old @is_called_over or not @is_called_over
 
   (shown, newest, last_time) = (@progress(), @history.newest_start(), @feed.last_time())
+
+  // A wash that's the whole log would have to be copied, if its old entry still shared it.
+  @history = History {}
   @feed.extend(more)
   if @feed.last_time() != last_time { @silence = 0s }
   @history = history_of(@feed, @is_called_over, @silence)
@@ -90,17 +98,17 @@ pub fn App.receive_more(edit self, more: [u8]) {
 }
 
 // Which entry is on the screen, and the stage that it has reached.
-data Progress { start: Time?, stage: Size? }
+data Progress { start: Start?, stage: Size? }
 
 fn App.progress(self) -> Progress {
-  Progress { start: @entry()?.start, stage: @wash().latest_stage() }
+  Progress { start: @entry()?.start, stage: @wash()?.latest_stage() }
 }
 
 // The selection moves when a new stage begins, and otherwise stays where the technician put it.
 fn App.follow(edit self, before: Progress) {
   now = @progress()
   if now != before { @selected = now.stage else 0 }
-  @trends = trends_of(@wash(), @selected)
+  @update_trends()
 }
 
 pub fn App.pass_time(edit self, time: Duration) {
@@ -125,7 +133,7 @@ pub fn App.open(edit self, position: Size?) {
 }
 
 pub fn App.can_call_over(self) -> Bool {
-  @history.entries.last() is some(newest) and newest.kind is :wash(_) and not newest.has_ended
+  @history.entries.last() is some(newest) and newest.kind is :wash(_, _) and not newest.has_ended
 }
 
 pub fn App.toggle_called_over(edit self) {
@@ -138,13 +146,13 @@ pub fn App.toggle_called_over(edit self) {
 pub fn App.select(edit self, stage: Size) {
   if stage == @selected { return }
   @selected = stage
-  @trends = trends_of(@wash(), stage)
+  @update_trends()
 }
 
 // The logger has stopped, so a wash that's under way is over.
 fn is_abandoned(feed: Feed, silence: Duration) -> Bool {
-  (feed.day is not none or feed.wash.activity() is not :waiting)
-    and silence.seconds() >= feed.wash.recipe.end_seconds
+  is_yet_to_begin = feed.recording is :one_wash(wash, _) and wash.activity() is :waiting
+  not is_yet_to_begin and silence.seconds() >= feed.recipe().end_seconds
 }
 
 fn history_of(feed: Feed, is_called_over: Bool, silence: Duration) -> History {

@@ -1,5 +1,5 @@
 // Rows that go back in time, in a log that runs all day.
-import ./day_samples { day_of, outline, outline_of, two_milkings, unmetered_milk }
+import ./day_samples { day_of, outline, outline_of, start_of, two_milkings, unmetered_milk }
 import ./history { History }
 import ./samples {
   Spell, a_milking, cold_water, good_wash, idle, milk, on_clean_line, spell, ticks_of,
@@ -32,7 +32,7 @@ test "rows that go back count against the entry that they come in or follow, and
   )
   shown = going_back(log, [(at, 15)])
   expect outline_of(shown) == expected
-  blamed = shown.entries.find_last_where(entry => entry.start <= at)
+  blamed = shown.entries.find_last_where(entry => start_of(entry.value) <= at)
   for index, entry in shown.entries { expect entry.has_clock_gone_back == (index == blamed) }
 }
 
@@ -40,7 +40,7 @@ test "rows that go back add up within an entry, and not across entries" {
   log = two_milkings(good_wash)
   expect outline_of(going_back(log, [(1919, 14), (1920, 14), (8049, 14), (8050, 14)]))
     == outline(log)
-  expect going_back(log, [(2000, 14), (5000, 1)]).entries[1].kind is :wash(shown)
+  expect going_back(log, [(2000, 14), (5000, 1)]).entries[1].kind is :wash(shown, _)
     and shown.causes.map(cause => cause.subject) == ["Log"]
   expect going_back(a_milking + idle(20), [(1799, 7), (1810, 8)]).entries[0].has_clock_gone_back
 }

@@ -2,16 +2,29 @@
 import time
 import ./feed { Feed }
 import ./feed_samples { Step, fed, fed_in, text_of }
-import ./history
+import ./history { Start }
+import ./report { Report }
 import ./samples {
   Spell, a_milking, all_day, chicago, good_wash, header, hot_water, idle, local_rows, one_round,
   parlor, spell,
 }
-import ./timeline { Time }
+
+// An entry's kind without a wash's rows, since those hold the recipe and its zone.
+type Finding = milking(is_marked: Bool) | flush | wash(Report)
 
 // All that it has found, apart from how the times were written.
-fn Feed.findings(self) -> (List<(Time, Int, history.Kind)>, Int) {
-  (@history().entries.map(entry => (entry.start, entry.length, entry.kind)), @ignored.count)
+fn Feed.findings(self) -> (List<(Start, Int, Finding)>, Int) {
+  found = @history().entries.map(entry => {
+    finding: Finding = match entry.kind {
+      :milking(is_marked) => :milking(is_marked)
+      :flush => :flush
+      :wash(shown, _) => :wash(shown)
+    }
+
+    (entry.start, entry.length, finding)
+  })
+
+  (found, @ignored.count)
 }
 
 table Change    | zone: Str             | at: Str {
@@ -82,7 +95,7 @@ test "a log that's read again keeps its warnings, wherever it's cut as it grows"
   var growing = fed_in(chicago, "")
   growing.update(whole.bytes[..cut % whole.size])
   growing.update(whole)
-  expect growing == fed(whole, growing.wash.recipe) and growing.history().is_clean()
+  expect growing == fed(whole, growing.recipe()) and growing.history().is_clean()
   expect growing.ignored.count == 1 and growing.has_unfinished_line
 }
 

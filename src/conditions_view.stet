@@ -4,6 +4,7 @@ import extra/tui { Run, Style }
 import ./app { App }
 import ./reading { Sensor }
 import ./recipe { Level, Range }
+import ./wash { Wash }
 
 table level_look(level: Level) -> (Str, Str, tui.Color) {
   :missing => ("?", "no reading", :yellow)
@@ -12,8 +13,8 @@ table level_look(level: Level) -> (Str, Str, tui.Color) {
   :high    => ("▲", "high", :red)
 }
 
-pub fn show(app: App) {
-  stage = app.wash().recipe.stages[app.selected]
+pub fn show(app: App, wash: Wash) {
+  stage = wash.recipe.stages[app.selected]
   ui.panel(stage.name, padding: (1, 0), () => {
     muted = Style { dim: true }
     show_row(["", "Needs", "Now", "Seen"].map(text => Run { text, style: muted }), [
@@ -27,7 +28,7 @@ pub fn show(app: App) {
       cells = [
         Run { text: sensor.title },
         Run { text: "{range_text(stage.range(sensor))} {sensor.unit}" },
-        latest_value(app, sensor),
+        latest_value(app, wash, sensor),
         Run { text: seen else "" },
       ]
       show_row(cells, shown.strip.map(level => {
@@ -56,14 +57,14 @@ fn range_text(range: Range) -> Text {
 
 // It's only compared with the selected stage while that stage is in the line. A wash that has ended
 // doesn't know what's there now.
-fn latest_value(app: App, sensor: Sensor) -> Run {
+fn latest_value(app: App, wash: Wash, sensor: Sensor) -> Run {
   if app.entry()?.has_ended == true { return Run { text: "" } }
-  second = app.wash().timeline.seconds.last() else return Run { text: "" }
+  second = wash.timeline.seconds.last() else return Run { text: "" }
   value = second.readings[second.readings.size - 1].value(sensor)
   number = value.map(measured => "{measured.to_fixed(sensor.places)} ") else ""
-  is_live = app.wash().activity() is :running(stage) | :recognizing(stage) and stage == app.selected
+  is_live = wash.activity() is :running(stage) | :recognizing(stage) and stage == app.selected
   if value is not none and not is_live { return Run { text: number } }
 
-  (_, word, color) = level_look(app.wash().recipe.stages[app.selected].range(sensor).level(value))
+  (_, word, color) = level_look(wash.recipe.stages[app.selected].range(sensor).level(value))
   Run { text: "{number}{word}", style: Style { color } }
 }

@@ -34,6 +34,8 @@ pub fn Day.new(take recipe: Recipe, take milking: Milking) -> Day {
   Day { splitter: Splitter.new(recipe, milking) }
 }
 
+pub fn Day.recipe(self) -> read Recipe { @splitter.recipe }
+
 pub fn Day.last_time(self) -> Time? {
   claim result == @seconds().last()?.at
 

@@ -1,6 +1,6 @@
 // What the tests of a log that runs all day share.
 import ./day { Day }
-import ./history { History }
+import ./history { Entry, History }
 import ./reading { Reading, Value }
 import ./recipe { Recipe }
 import ./report { Report }
@@ -25,12 +25,17 @@ pub fn day_of(spells: [Spell], recipe: Recipe = all_day()) -> Day {
   made
 }
 
+pub fn start_of(entry: Entry) -> Int {
+  :at(start) = entry.start else panic("it's the whole log")
+  start
+}
+
 // Returns each entry's start and what it is, and then the line's state.
 pub fn outline_of(shown: History) -> Text {
   words = shown.entries.map(entry => match entry.kind {
-    :milking(is_marked) => "{entry.start} {if is_marked { "marked " } else { "" }}milking"
-    :flush => "{entry.start} flush"
-    :wash(judged) => "{entry.start} {judged.verdict.name}"
+    :milking(is_marked) => "{start_of(entry.value)} {if is_marked { "marked " } else { "" }}milking"
+    :flush => "{start_of(entry.value)} flush"
+    :wash(judged, _) => "{start_of(entry.value)} {judged.verdict.name}"
   })
 
   "{words.join(", ")}: {if shown.is_clean() { "clean" } else { "not clean" }}"
@@ -41,7 +46,7 @@ pub fn outline(spells: [Spell], recipe: Recipe = all_day()) -> Text {
 }
 
 pub fn report_at(spells: [Spell], index: Size) -> Report {
-  :wash(shown) = day_of(spells).history().entries[index].kind else panic("it isn't a wash")
+  :wash(shown, _) = day_of(spells).history().entries[index].kind else panic("it isn't a wash")
   shown
 }
 

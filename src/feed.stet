@@ -1,24 +1,21 @@
 // Feeds a wash, or a day of milkings and washes, from the contents of a log that keeps changing.
-import ./day { Day }
 import ./guesses { Guesses }
 import ./history { History, are_cut_from }
 import ./ignored { Ignored, IgnoredLine }
 import ./local_time { When, Zone }
 import ./reading { Reading }
 import ./recipe { Recipe }
+import ./recording { Recording }
 import ./report { Report }
 import ./rows { Columns, Problem, Row }
 import ./timeline { Second, Time, adds_row, has_same_rows, is_backward }
-import ./wash { Wash }
 
 // A row that's more than `settle_seconds` ahead of the last. Its time may be garbled, so it waits
 // for the next row. `ignored_ahead` counts the ignored lines just ahead of it.
 data Jump { at: Time, row: Row, line_number: Int, ignored_ahead: Int }
 
-// If the recipe has `milking`, the rows go to `day`, and `wash` stays empty.
 pub type Feed {
-  pub readonly wash: Wash,
-  pub readonly day: Day?,
+  pub readonly recording: Recording,
   pub readonly ignored: Ignored = Ignored.new(),
   pub readonly has_unfinished_line: Bool = false,
   zone: Zone?,
@@ -27,67 +24,54 @@ pub type Feed {
   pub readonly consumed: List<u8> = [],
   line_count: Int = 0,
   jump: Jump? = none,
-  first_time: Text = "",  // As the log has it.
 }
   claim if @jump is some(jump) {
-    last_time(@wash, @day) is some(last) and jump.at > last + @wash.recipe.settle_seconds
+    @recording.last_time() is some(last) and jump.at > last + @recording.recipe().settle_seconds
   }
-
-fn last_time(wash: Wash, day: Day?) -> Time? {
-  if day is some(all_day) { all_day.last_time() } else { wash.timeline.seconds.last()?.at }
-}
-
-// Every row that has been recorded.
-spec fn Feed.seconds(self) -> [Second] {
-  if @day is some(day) { day.seconds() } else { @wash.timeline.seconds }
-}
 
 spec fn is_jump(recipe: Recipe, seconds: [Second], at: Time) -> Bool {
   seconds.last() is some(last) and at > last.at + recipe.settle_seconds
 }
 
 pub fn Feed.new(take recipe: Recipe) -> Feed {
-  claim result.seconds().size == 0
+  claim result.recording.seconds().size == 0
 
-  Feed {
-    day: recipe.milking.map(milking => Day.new(recipe, milking)),
-    zone: recipe.time_zone.map(name => Zone.new(name)),
-    wash: Wash.new(recipe),
-  }
+  Feed { zone: recipe.time_zone.map(name => Zone.new(name)), recording: Recording.new(recipe) }
 }
+
+pub fn Feed.recipe(self) -> read Recipe { @recording.recipe() }
 
 // The latest second that's been recorded.
 pub fn Feed.last_time(self) -> Time? {
-  claim result == @seconds().last()?.at
+  claim result == @recording.seconds().last()?.at
 
-  last_time(@wash, @day)
+  @recording.last_time()
 }
 
 // `is_called_over` ends a wash that's under way, for a reason that isn't in the log.
 pub fn Feed.history(self, is_called_over: Bool = false) -> History {
-  // Without `milking`, the log is one wash, with the report that it always had.
-  claim if @day is none {
+  // Without `milking`, the one entry is the report on every row that was recorded.
+  claim if @recording is :one_wash(wash, _) {
     result.entries.size == 1
-      and result.entries[0].kind is :wash(shown)
-      and identical(shown, Report.of(@wash, is_called_over))
+      and result.entries[0].kind is :wash(shown, rows)
+      and identical(rows, wash)
+      and identical(shown, Report.of(wash.value, is_called_over))
   }
 
   // With it, each wash is judged on the rows that were recorded.
-  claim if @day is some(day) { are_cut_from(result.entries, day.ticks()) }
+  claim if @recording is :all_day(day) { are_cut_from(result.entries, day.ticks()) }
 
   // Whatever came before, a log that ends in a milking's worth of ignored lines isn't clean.
-  claim if @day is not none
-      and @wash.recipe.milking is some(milking)
+  claim if @recording is :all_day(_)
+      and @recipe().milking is some(milking)
       and @ignored.in_a_row >= milking.seconds {
     not result.is_clean()
   }
 
-  if @day is some(day) {
-    ignored_run = @ignored.latest_run(@wash.recipe, @last_time(), @ignored.in_a_row)
-    History { ..day.history(is_called_over), ignored_run }
-  } else {
-    History.of_one_wash(@wash, @first_time, is_called_over)
-  }
+  @recording.history(
+    @ignored.latest_run(@recipe(), @last_time(), @ignored.in_a_row),
+    is_called_over,
+  )
 }
 
 pub fn Feed.is_continued_by(self, contents: [u8]) -> Bool { contents.starts_with(@consumed) }
@@ -120,14 +104,14 @@ pub spec fn Feed.is_reading_of(self, log: [u8]) -> Bool {
 
 // The feed is what a new one would make of the lines that it has consumed.
 pub spec fn Feed.is_faithful(self) -> Bool {
-  fed_lines(@wash.recipe, @consumed) is some(fresh)
+  fed_lines(@recipe(), @consumed) is some(fresh)
     and identical(fresh, Feed { ..self, has_unfinished_line: false })
     and @consumed == whole_lines(@consumed)
 }
 
 // A log gives the same wash and warnings, however it grew, shrank or was replaced on the way.
 pub proof fn one_log_one_result(watched: Feed, opened: Feed, log: [u8]) {
-  require identical(watched.wash.recipe, opened.wash.recipe)
+  require identical(watched.recipe(), opened.recipe())
   require watched.is_reading_of(log), opened.is_reading_of(log)
   claim identical(watched, opened)
 }
@@ -136,16 +120,16 @@ pub proof fn one_log_one_result(watched: Feed, opened: Feed, log: [u8]) {
 // so that an old verdict never stands for a new log.
 pub fn Feed.update(edit self, contents: [u8]) {
   claim if (old self).is_faithful() { @is_reading_of(contents) }
-  claim identical(@wash.recipe, old @wash.recipe)
+  claim identical(@recipe(), (old self).recipe())
 
-  if not @is_continued_by(contents) { self = Feed.new(@wash.recipe) }
+  if not @is_continued_by(contents) { self = Feed.new(@recipe()) }
   @extend(contents[@consumed.size..])
 }
 
 // Takes all of the log that follows the lines that have been consumed.
 pub fn Feed.extend(edit self, more: [u8]) {
   claim if (old self).is_faithful() { @is_reading_of(old @consumed + more) }
-  claim identical(@wash.recipe, old @wash.recipe)
+  claim identical(@recipe(), (old self).recipe())
 
   @has_unfinished_line = false
 
@@ -153,7 +137,7 @@ pub fn Feed.extend(edit self, more: [u8]) {
   var rest = more
   while rest.find('\n') is some(end) {
     invariant @consumed + rest == old @consumed + more and not @has_unfinished_line
-    invariant identical(@wash.recipe, old @wash.recipe)
+    invariant identical(@recipe(), (old self).recipe())
     invariant if (old self).is_faithful() { @is_faithful() }
 
     @take_line(rest[..end + 1])
@@ -167,7 +151,7 @@ pub fn Feed.extend(edit self, more: [u8]) {
 // log is read again, knowing that.
 fn Feed.take_line(edit self, line: [u8]) {
   claim @consumed == old @consumed + line
-  claim identical(@wash.recipe, old @wash.recipe)
+  claim identical(@recipe(), (old self).recipe())
   claim @has_unfinished_line == old @has_unfinished_line
 
   known = @guesses.wrong_lines.size
@@ -177,10 +161,10 @@ fn Feed.take_line(edit self, line: [u8]) {
 
 // Returns an empty feed that knows which lines came the second time round.
 fn Feed.restarted(self) -> Feed {
-  claim result.seconds().size == 0
+  claim result.recording.seconds().size == 0
 
   Feed {
-    ..Feed.new(copy @wash.recipe),
+    ..Feed.new(copy @recipe()),
     guesses: Guesses.new(copy @guesses.wrong_lines),
     has_unfinished_line: @has_unfinished_line,
   }
@@ -203,14 +187,14 @@ fn Feed.read_again(self) -> Feed {
   // Each line is added once and in its order, so no row is lost or doubled.
   claim identical(with_added_lines(@restarted(), @consumed), some(result))
   claim result.consumed == @consumed and result.has_unfinished_line == @has_unfinished_line
-  claim identical(result.wash.recipe, @wash.recipe)
+  claim identical(result.recipe(), @recipe())
 
   var again = @restarted()
   while again.consumed.size < @consumed.size {
     invariant again.consumed.is_prefix_of(@consumed)
       and again.consumed == whole_lines(again.consumed)
     invariant identical(with_added_lines(@restarted(), again.consumed), some(again))
-    invariant identical(again.wash.recipe, @wash.recipe)
+    invariant identical(again.recipe(), @recipe())
     invariant again.has_unfinished_line == @has_unfinished_line
 
     rest = @consumed[again.consumed.size..]
@@ -224,14 +208,14 @@ fn Feed.read_again(self) -> Feed {
 // A waiting jump has been recorded unchanged, unless this row came back from it. So has this
 // row, unless it goes back in time, or is a jump and now waits.
 spec fn Feed.has_taken(self, earlier: Feed, at: Time, reading: Reading) -> Bool {
-  (before, after) = (earlier.seconds(), @seconds())
+  (before, after) = (earlier.recording.seconds(), @recording.seconds())
   kept = if earlier.jump is some(jump) and (is_backward(before, at) or at >= jump.at) {
     before + [Second { at: jump.at, readings: [jump.row.reading], stage: none }]
   } else {
     before
   }
 
-  if is_jump(@wash.recipe, kept, at) {
+  if is_jump(@recipe(), kept, at) {
     has_same_rows(after, kept)
       and @jump is some(jump)
       and jump.at == at
@@ -251,13 +235,11 @@ fn Feed.add_line(edit self, line: [u8]) {
       and columns.parse(line.trim(), old @zone) returns row {
     @has_taken(old self, (old self).time_of(row.when, @line_count), row.reading)
   } else {
-    identical(@wash.timeline, old @wash.timeline)
-      and identical(@day, old @day)
-      and identical(@jump, old @jump)
+    identical(@recording, old @recording) and identical(@jump, old @jump)
   }
 
   claim @consumed == old @consumed + line
-  claim identical(@wash.recipe, old @wash.recipe)
+  claim identical(@recipe(), (old self).recipe())
   claim @has_unfinished_line == old @has_unfinished_line
 
   @line_count += 1
@@ -285,11 +267,11 @@ fn Feed.time_of(self, when: When, line_number: Int) -> Time {
 
   if when.first == when.last or @guesses.wrong_lines.has(line_number) { return when.last }
   last = @last_time() else return when.first
-  at = when.after(last, @wash.recipe.end_seconds)
+  at = when.after(last, @recipe().end_seconds)
   jump = @jump else return at
 
   // The jump may be garbled, so the row follows whichever of the two it comes sooner after.
-  onward = when.after(jump.at, @wash.recipe.end_seconds)
+  onward = when.after(jump.at, @recipe().end_seconds)
   if onward < jump.at or 0 <= at - last < onward - jump.at { at } else { onward }
 }
 
@@ -306,7 +288,7 @@ fn Feed.add_row(edit self, at: Time, take row: Row) {
     }
   }
 
-  if @last_time() is some(last) and at - last > @wash.recipe.settle_seconds {
+  if @last_time() is some(last) and at - last > @recipe().settle_seconds {
     @jump = Jump { at, row, line_number: @line_count, ignored_ahead: @ignored.in_a_row }
   } else {
     @record(at, row, @line_count, @ignored.in_a_row) catch _ { fail Problem.backward }
@@ -315,19 +297,18 @@ fn Feed.add_row(edit self, at: Time, take row: Row) {
 
 fn Feed.record(edit self, at: Time, row: Row, line_number: Int, ignored_ahead: Int) {
   proved require @jump is none
-  claim fails == is_backward((old self).seconds(), at)
-  claim if fails { identical(@seconds(), (old self).seconds()) }
-  claim if succeeds { adds_row((old self).seconds(), @seconds(), at, row.reading) }
-
-  before = @last_time()
-  ignored_run = @ignored.latest_run(@wash.recipe, before, ignored_ahead)
-  if @first_time.is_empty() { @first_time = row.written }
-  if edit @day is some(day) {
-    day.add(at, row.written, row.reading, ignored_run)
-  } else {
-    @wash.add(at, row.reading)
+  claim fails == is_backward((old self).recording.seconds(), at)
+  claim if fails {
+    identical(@recording.seconds(), (old self).recording.seconds())
   }
 
+  claim if succeeds {
+    adds_row((old self).recording.seconds(), @recording.seconds(), at, row.reading)
+  }
+
+  before = @last_time()
+  ignored_run = @ignored.latest_run(@recipe(), before, ignored_ahead)
+  @recording.add(at, row, ignored_run)
   @ignored.note_row(ignored_ahead, ignored_run)
-  @guesses.note_row(line_number, row.when, at, before, @wash.recipe.settle_seconds)
+  @guesses.note_row(line_number, row.when, at, before, @recipe().settle_seconds)
 }

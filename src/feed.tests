@@ -1,4 +1,4 @@
-import ./feed_samples { fed, text_of }
+import ./feed_samples { fed, text_of, wash_in }
 import ./ignored { IgnoredLine }
 import ./report { Report }
 import ./samples {
@@ -11,33 +11,33 @@ test "a log gives the same wash, wherever it's cut as it grows" (cuts: List<u16>
   var growing = Feed.new(parlor())
   for size in cuts.map(cut => cut % whole.size).sorted() { growing.update(whole.bytes[..size]) }
   growing.update(whole)
-  expect growing.wash == wash_of(by_the_book) and growing == fed(whole)
+  expect wash_in(growing) == wash_of(by_the_book) and growing == fed(whole)
 }
 
 test "half a line isn't a reading" {
   partial = fed(log_of([]) + "0,40,100,1")
-  expect partial.wash.timeline.seconds.is_empty() and partial.has_unfinished_line
+  expect wash_in(partial).timeline.seconds.is_empty() and partial.has_unfinished_line
 }
 
 test "a log that's emptied or rewritten starts a new wash" {
   var watched = fed(log_of(by_the_book))
-  expect Report.of(watched.wash).verdict is :passed
+  expect Report.of(wash_in(watched)).verdict is :passed
 
   next = each("", log_of(replacing(1, [spell(hot_water, 240)])))
   watched.update(next)
-  expect watched == fed(next) and Report.of(watched.wash).verdict is not :passed
+  expect watched == fed(next) and Report.of(wash_in(watched)).verdict is not :passed
 }
 
 test "ignored lines are counted, and the rest are still read" {
   damaged = fed(log_of([]) + "5,40,100,1\n\n\"oops\n4,40,100,1\n6,40,100,1\n")
-  expect damaged.wash.timeline.seconds.map(second => second.at) == [5, 6]
+  expect wash_in(damaged).timeline.seconds.map(second => second.at) == [5, 6]
   expect damaged.ignored.count == 2
   expect damaged.ignored.first == IgnoredLine { number: 4, problem: :not_csv }
 }
 
 test "nothing is read under a bad header" {
   unnamed = fed(log_of(by_the_book).replace("flow", "speed"))
-  expect unnamed.wash.timeline.seconds.is_empty()
+  expect wash_in(unnamed).timeline.seconds.is_empty()
   expect unnamed.ignored.first == IgnoredLine { number: 1, problem: :bad_header }
 }
 
@@ -49,8 +49,8 @@ test "with a milking in the recipe the log has entries, and without one it's a w
 
   whole = fed(log).history()
   [only] = whole.entries else panic("it should be one wash")
-  expect only.kind is :wash(shown)
-    and shown == Report.of(fed(log).wash)
+  expect only.kind is :wash(shown, _)
+    and shown == Report.of(wash_in(fed(log)))
     and shown.verdict is :failed
   expect (only.written, only.length) == ("0", 8660) and not whole.is_clean()
   expect fed(log_of(good_wash)).history().is_clean()

@@ -10,40 +10,50 @@ import ./timeline { Time }
 import ./unchecked { dead_sensors, has_unchecked_run }
 import ./wash { Wash }
 
-pub type Kind = milking(is_on_unwashed_line: Bool) | flush | wash(report: Report)
+pub type Kind =
+  | milking(is_on_unwashed_line: Bool)
+  | flush
+  | wash(report: Report, rows: Frozen<Wash>)
+
+// The panel knows an entry by its start. So a wash that's the whole log starts with the log, and is
+// the same entry before and after its first row comes.
+pub type Start = with_log | at(Time)
 
 pub data Entry {
-  start: Time,  // It's 0 for a wash that's the whole log, so that its first row doesn't change it.
-  written: Text,  // Its start, as the log has it.
+  start: Start,
+  written: Text,  // Its first row's time, as the log has it.
   length: Int,
   kind: Kind,
-  has_clock_gone_back: Bool,        // Enough rows went back, in it or after it, to hide anything.
+  has_clock_gone_back: Bool,  // Enough rows went back, in it or after it, to hide anything.
+
+  // The rest only apply to a log that runs all day.
   has_ended: Bool = false,          // The log shows that nothing more can join it.
-  rows: Wash? = none,               // A wash keeps them, unless it's the whole log.
-  passed_at: Time? = none,          // The second that gave it its pass, unless it's the whole log.
+  passed_at: Time? = none,          // The second that gave it its pass.
   ignored_run: IgnoredRun? = none,  // The latest one before its start.
 }
 
-pub fn Entry.has_passed(self) -> Bool { @kind is :wash(report) and report.verdict is :passed }
+pub fn Entry.has_passed(self) -> Bool { @kind is :wash(report, _) and report.verdict is :passed }
 
 // It would be no wash if its sensors had worked, and it hasn't passed.
 pub fn Entry.is_only_unchecked(self) -> Bool {
-  @rows is some(wash) and not wash.dead_sensors.is_empty() and not @has_passed()
+  @kind is :wash(_, wash) and not wash.dead_sensors.is_empty() and not @has_passed()
 }
 
 // It's over by then, and none of the rows that its bars count is from then on.
 pub spec fn Entry.is_before(self, at: Int) -> Bool {
-  @start + @length <= at
+  @start is :at(start)
+    and start + @length <= at
     and (if @passed_at is some(passed) { passed < at })
-    and if @rows is some(wash) {
+    and if @kind is :wash(_, wash) {
       every second in wash.timeline.seconds { second.at < at }
     }
 }
 
 pub spec fn Entry.has_no_earlier_rows(self) -> Bool {
-  @length > 0
-    and if @rows is some(wash) {
-      every second in wash.timeline.seconds { second.at >= @start }
+  @start is :at(start)
+    and @length > 0
+    and if @kind is :wash(_, wash) {
+      every second in wash.timeline.seconds { second.at >= start }
     }
 }
 
@@ -51,7 +61,8 @@ pub spec fn Entry.has_no_earlier_rows(self) -> Bool {
 pub spec fn share_nothing(entries: [Frozen<Entry>]) -> Bool {
   every later in 0..entries.size {
     entries[later].has_no_earlier_rows()
-      and every earlier in 0..later { entries[earlier].is_before(entries[later].start) }
+      and entries[later].start is :at(start)
+      and every earlier in 0..later { entries[earlier].is_before(start) }
   }
 }
 
@@ -59,17 +70,18 @@ pub spec fn share_nothing(entries: [Frozen<Entry>]) -> Bool {
 // Only one that `may_skip` leaves any out, and those are at its opening.
 spec fn Entry.is_found_at(self, log: [Tick], first: Int, end: Int, may_skip: Bool) -> Bool {
   0 <= first < end <= log.size
-    and log[first].at == @start
-    and log[end - 1].at >= @start + @length - 1
-    and @rows is some(wash)
-    and has_rows_of(wash, log[first..end], end - first - wash.timeline.seconds.size)
+    and @start is :at(start)
+    and log[first].at == start
+    and log[end - 1].at >= start + @length - 1
+    and @kind is :wash(_, wash)
+    and has_rows_of(wash.value, log[first..end], end - first - wash.timeline.seconds.size)
     and (may_skip or wash.timeline.seconds.size == end - first)
 }
 
 pub spec fn Entry.is_cut_from(self, log: [Tick], may_skip: Bool) -> Bool {
   opaque
 
-  @kind is not :wash(_) or any first in 0..log.size {
+  @kind is not :wash(_, _) or any first in 0..log.size {
     any end in first + 1..=log.size { @is_found_at(log, first, end, may_skip) }
   }
 }
@@ -83,7 +95,7 @@ pub spec fn are_cut_from(entries: [Frozen<Entry>], log: [Tick]) -> Bool {
 
 // A wash has its part's rows.
 pub spec fn Entry.has_rows_of(self, part: Part, may_skip: Bool) -> Bool {
-  if @kind is :wash(_) and part.is_within_bounds() {
+  if @kind is :wash(_, _) and part.is_within_bounds() {
     not part.is_milking
       and if part.is_found_at(part.ticks, 0) {
         @is_found_at(part.ticks, 0, part.ticks.size, may_skip)
@@ -110,13 +122,13 @@ pub data History {
   ignored_run: IgnoredRun? = none,  // The latest one in the log.
 }
 
-pub fn History.newest_start(self) -> Time? { @entries.last()?.start }
+pub fn History.newest_start(self) -> Start? { @entries.last()?.start }
 
 // A wash has passed, and only flushes have come since, with the log's clock in order. Any run of
 // ignored lines came before the pass.
 spec fn is_washed(entries: [Frozen<Entry>], ignored_run: IgnoredRun?) -> Bool {
   any position in 0..entries.size {
-    entries[position].kind is :wash(report)
+    entries[position].kind is :wash(report, _)
       and report.verdict is :passed
       and (if ignored_run is some(run) {
         entries[position].passed_at is some(at) and run.after < at
@@ -132,7 +144,7 @@ pub spec fn Entry.may_follow(self, before: [Frozen<Entry>]) -> Bool {
   match @kind {
     :milking(is_marked) => is_marked == (before.size > 0 and not is_washed(before, @ignored_run))
     :flush => is_washed(before, @ignored_run)
-    :wash(_) => true
+    :wash(_, _) => true
   }
 }
 
@@ -160,12 +172,12 @@ fn leaves_clean(entries: [Frozen<Entry>], ignored_run: IgnoredRun?) -> Bool {
 }
 
 // Without `milking`, the log is one wash.
-pub fn History.of_one_wash(wash: Wash, written: Str, is_called_over: Bool) -> History {
+pub fn History.of_one_wash(wash: Frozen<Wash>, written: Str, is_called_over: Bool) -> History {
   whole = Entry {
-    start: 0,
+    start: :with_log,
     written,
     length: wash.timeline.span(),
-    kind: :wash(Report.of(wash, is_called_over)),
+    kind: :wash(Report.of(wash.value, is_called_over), wash),
     has_clock_gone_back: wash.has_clock_gone_back(),
   }
 
@@ -179,20 +191,19 @@ pub fn Entry.of(
   before: [Frozen<Entry>],
   is_called_over: Bool,
 ) -> Entry {
-  claim result.start == part.start
+  claim result.start == :at(part.start)
   claim if part.is_within_bounds() {
     result.has_no_earlier_rows() and result.is_before(part.end + 1)
   }
 
-  claim if result.kind is :wash(report) {
-    result.rows is some(rows)
-      and identical(report, Report.of(rows, part.has_ended or is_called_over))
+  claim if result.kind is :wash(report, rows) {
+    identical(report, Report.of(rows.value, part.has_ended or is_called_over))
   }
 
   // Lines that are ignored before the last bar is full don't spoil a pass, and any later ones do.
   claim result.ignored_run == part.ignored_run
   claim if result.has_passed() {
-    result.rows is some(rows)
+    result.kind is :wash(_, rows)
       and result.passed_at is some(at)
       and judge.was_filled_at(recipe, rows.timeline, at)
   }
@@ -208,7 +219,9 @@ pub fn Entry.of(
   // Nor is what a dead sensor could have hidden.
   claim if result.kind is :flush { not has_unchecked_run(recipe, part.ticks) }
 
-  claim if result.kind is :wash(report) and part.has_ended { report.verdict is :passed | :failed }
+  claim if result.kind is :wash(report, _) and part.has_ended {
+    report.verdict is :passed | :failed
+  }
 
   // Rows that go back in time could hide anything.
   claim if part.backward_rows >= recipe.settle_seconds {
@@ -217,7 +230,7 @@ pub fn Entry.of(
 
   was_clean = leaves_clean(before, part.ignored_run)
   flush = Entry {
-    start: part.start,
+    start: :at(part.start),
     written: part.written,
     length: part.last_flow - part.start + 1,
     kind: :flush,
@@ -245,7 +258,7 @@ pub fn Entry.of(
   if is_flush { return flush }
 
   passed_at = if report.verdict is :passed { judge.filled_at(recipe, rows.timeline) } else { none }
-  Entry { ..flush, kind: :wash(report), rows, passed_at }
+  Entry { ..flush, kind: :wash(report, Frozen.of(rows)), passed_at }
 }
 
 // Returns the entries `before`, and then one for each of the parts that follow them. Only the

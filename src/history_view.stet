@@ -15,7 +15,7 @@ pub fn show(edit app: App, cursor: Size) {
     })
 
     app.cursor = chosen
-    if app.history.entries[chosen].kind is :wash(_) and ui.is_pressed(:enter, help: "open") {
+    if app.history.entries[chosen].kind is :wash(_, _) and ui.is_pressed(:enter, help: "open") {
       app.open(chosen)
     }
   })
@@ -31,7 +31,7 @@ fn show_entry(entry: Entry, is_chosen: Bool) {
     ui.label(outcome, style: Style { color, bold: true })
   })
 
-  if entry.kind is :wash(shown) and shown.causes.first() is some(cause) {
+  if entry.kind is :wash(shown, _) and shown.causes.first() is some(cause) {
     ui.column(padding: (4, 0), () => ui.text("{cause.subject}: {cause.explanation}"))
   }
 }

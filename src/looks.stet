@@ -33,14 +33,14 @@ pub table line_look(is_clean: Bool) -> (Str, tui.Color) {
 pub table kind_title(kind: Kind) -> Str {
   :milking(_) => "Milking"
   :flush      => "Flush"
-  :wash(_)    => "Wash"
+  :wash(_, _) => "Wash"
 }
 
 // Returns what counts against a milking or a flush. A wash has causes instead.
 pub fn marks(entry: Entry) -> List<Text> {
   var found = List<Text>()
   if entry.kind is :milking(true) { found.push("on an unwashed line") }
-  if entry.has_clock_gone_back and entry.kind is not :wash(_) {
+  if entry.has_clock_gone_back and entry.kind is not :wash(_, _) {
     found.push("the log's clock went back")
   }
 
@@ -55,7 +55,7 @@ pub fn heading(entry: Entry) -> Text {
 
 // Returns an entry's verdict or its marks.
 pub fn outcome(entry: Entry) -> (Text, tui.Color) {
-  :wash(shown) = entry.kind else return (marks(entry).join(", and "), :red)
+  :wash(shown, _) = entry.kind else return (marks(entry).join(", and "), :red)
   (word, color) = verdict_look(shown.verdict)
   (word, color)
 }
@@ -65,8 +65,8 @@ pub const no_entries = "The log has no milking or wash yet."
 // Returns what there is to say of the log, besides its entries.
 pub fn notices(feed: Feed, history: History, silence: Duration) -> List<Text> {
   [
-    ignored_run_notice(history, feed.wash.recipe),
-    early_milk_notice(history, feed.wash.recipe),
+    ignored_run_notice(history, feed.recipe()),
+    early_milk_notice(history, feed.recipe()),
     wait_notice(history, silence),
     ignored_lines_warning(feed),
   ].filter_map(notice => notice)
@@ -87,7 +87,7 @@ fn early_milk_notice(history: History, recipe: Recipe) -> Text? {
 fn wait_notice(history: History, silence: Duration) -> Text? {
   newest = try history.entries.last()
   left = (try history.seconds_to_end) - silence.seconds()
-  has_failed = newest.kind is :wash(shown) and shown.verdict is :failed | :cannot_pass
+  has_failed = newest.kind is :wash(shown, _) and shown.verdict is :failed | :cannot_pass
   if not has_failed or newest.has_ended or left <= 0 { return none }
   "Wait {clock.text(left)} with no flow before washing again, or it's still the same wash."
 }

@@ -58,11 +58,11 @@ test "a pass doesn't outlive its log" {
   var panel = App.new(parlor()), log = LogFile.new("wash.csv")
   Fs.write_file("wash.csv", log_of(by_the_book))
   poll(edit log, edit panel)
-  expect panel.entry()?.kind is :wash(passed) and passed.verdict is :passed
+  expect panel.entry()?.kind is :wash(passed, _) and passed.verdict is :passed
 
   io.remove("wash.csv")
   poll(edit log, edit panel)
-  expect panel.entry()?.kind is :wash(gone) and gone.verdict is :not_started
+  expect panel.entry()?.kind is :wash(gone, _) and gone.verdict is :not_started
   expect panel.read_error is not none
 }
 

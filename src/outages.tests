@@ -14,7 +14,7 @@ import ./samples {
 test "a sensor that's out through a good wash is its one cause, whatever came before" {
   (sensor, before) = (each(Sensor.all), each(idle(0), on_clean_line([]), after_milking([])))
   shown = day_of(before + blanked(sensor, good_wash) + idle(600)).history()
-  expect shown.entries.last()?.kind is :wash(last)
+  expect shown.entries.last()?.kind is :wash(last, _)
     and last.verdict is :failed
     and last.causes.size == 1
     and blamed_in(last) == [sensor.device]
@@ -29,7 +29,9 @@ test "a sensor that hid a milking is its wash's one cause" {
     (Reading { ..slow_milk, conductivity: none }, ["conductivity probe"]),
   )
   shown = day_of(on_clean_line([spell(run, 1800)] + idle(600)), with_slow_milk(all_day())).history()
-  expect shown.entries[1].kind is :wash(last) and last.causes.size == 1 and blamed_in(last) == names
+  expect shown.entries[1].kind is :wash(last, _)
+    and last.causes.size == 1
+    and blamed_in(last) == names
 }
 
 test "a flow meter that dies partway gets nothing else blamed, and hides no earlier fault" {

@@ -21,12 +21,12 @@ fn wash_lines(recipe: Recipe, shown: Report) -> List<Text> {
 }
 
 pub fn text(feed: Feed, history: History) -> Text {
-  recipe = feed.wash.recipe
+  recipe = feed.recipe()
   var lines: List<Text> = ["Recipe: {recipe.name}", ""]
   for entry in history.entries {
     (outcome, _) = looks.outcome(entry.value)
     lines.push("{looks.heading(entry.value)}  {outcome}".trim_end())
-    if entry.kind is :wash(shown) { lines.append(wash_lines(recipe, shown)) }
+    if entry.kind is :wash(shown, _) { lines.append(wash_lines(recipe, shown)) }
   }
 
   if history.entries.is_empty() { lines.push(looks.no_entries) }

@@ -57,7 +57,7 @@ test "opening milk shows no fault on its way into the rinse, unless the wash is 
   var growing = day_of(after_milking([spell(pushed_milk, 15)]))
   for tick in ticks_of([spell(none, 1935), spell(pushed_milk, 45), spell(warm_water, 60)]) {
     growing.add(tick.at, tick.written, tick.readings[0])
-    expect growing.history().entries[1].kind is :wash(shown) and shown.causes.is_empty()
+    expect growing.history().entries[1].kind is :wash(shown, _) and shown.causes.is_empty()
     expect outline_of(growing.history(is_called_over: true)) == "0 milking, 1920 failed: not clean"
   }
 }

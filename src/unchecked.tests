@@ -116,7 +116,8 @@ test "unchecked seconds make a wash from their first, or from the start of the f
   burst = [spell(unmetered_milk, 5)] + idle(599)
   log = on_clean_line([spell(cold_water, 30)] + idle(rest) + burst + burst + [spell(blank_milk, 5)])
   expect outline(log + idle(600)) == expected
-  expect day_of(log).history().entries.last()?.kind is :wash(shown) and blamed_in(shown).size == 2
+  expect day_of(log).history().entries.last()?.kind is :wash(shown, _)
+    and blamed_in(shown).size == 2
 }
 
 test "too few unchecked seconds neither begin an entry nor join two" {
@@ -212,7 +213,7 @@ test "a dead probe can't hide milk that flows slowly" {
   )
   shown = day_of(on_clean_line([spell(run, 1800)] + idle(600)), with_slow_milk(all_day())).history()
   expect outline_of(shown) == "0 passed, 4210 failed: not clean" and shown.entries[1].length == 1800
-  expect shown.entries[1].kind is :wash(hidden) and blamed_in(hidden) == [name]
+  expect shown.entries[1].kind is :wash(hidden, _) and blamed_in(hidden) == [name]
 
   // As at any flow, a probe that's only late makes no entry.
   expect outline(on_clean_line([spell(run, 60), spell(slow_milk, 300)]), with_slow_milk(all_day()))

@@ -8,6 +8,7 @@ import ./history_view
 import ./looks { line_look, status_look, verdict_look }
 import ./report { Bar, Report }
 import ./recipe { Stage }
+import ./wash { Wash }
 
 // A logger that buffers its rows can be this late without anything being wrong.
 const normal_silence = 5s
@@ -19,7 +20,7 @@ pub fn show(edit app: App) {
     (word, color) = line_look(app.history.is_clean())
     ui.label(" {word} ", style: badge(color), width: :fixed(word.size + 2))
     ui.label("Milk Line Wash Watch", style: Style { bold: true })
-    ui.label(app.wash().recipe.name, width: :fill)
+    ui.label(app.feed.recipe().name, width: :fill)
     ui.label(clock.text(app.entry()?.length else 0))
   })
 
@@ -47,8 +48,8 @@ pub fn show(edit app: App) {
 
   if ui.is_pressed(:char('q'), help: "quit") { ui.quit() }
   ui.row(gap: 2, () => {
-    if app.cursor is not none or app.entry()?.kind is :wash(_) { show_key("↑↓", "move") }
-    if app.cursor is none and app.entry()?.kind is :wash(_) {
+    if app.cursor is not none or app.entry()?.kind is :wash(_, _) { show_key("↑↓", "move") }
+    if app.cursor is none and app.entry()?.kind is :wash(_, _) {
       show_key("tab", if is_following { "stages or causes" } else { "causes" })
     }
 
@@ -67,22 +68,26 @@ fn show_entry(edit app: App) {
   if app.entry() is some(entry) {
     if app.opened is not none {
       ui.label(" OLD WASH from {entry.written}", style: badge(:yellow))
-    } else if app.feed.day is not none {
+    } else if app.feed.recording is :all_day(_) {
       ui.label(" {looks.kind_title(entry.kind)} from {entry.written}", style: theme.muted)
     }
   }
 
-  if app.entry()?.kind is :wash(shown) { show_wash(edit app, shown) } else { show_no_wash(app) }
+  if app.entry()?.kind is :wash(shown, rows) {
+    show_wash(edit app, shown, rows)
+  } else {
+    show_no_wash(app)
+  }
 }
 
 fn badge(color: tui.Color) -> Style { Style { color, bold: true, reverse: true } }
 
 // On a small screen, the verdict and its causes matter most.
-fn show_wash(edit app: App, shown: Report) {
+fn show_wash(edit app: App, shown: Report, wash: Frozen<Wash>) {
   ui.with_size((_, rows) => {
     show_stages(edit app, shown, max_rows: max(rows / 3, 1))
-    if rows >= rows_for_all_panels { conditions_view.show(app) }
-    show_verdict(app, shown)
+    if rows >= rows_for_all_panels { conditions_view.show(app, wash.value) }
+    show_verdict(app, shown, wash.value)
   })
 }
 
@@ -109,10 +114,10 @@ fn filled_cells(earned: Size, needed: recipe.Seconds, width: Size) -> Int {
 }
 
 fn show_stages(edit app: App, shown: Report, max_rows: Size) {
-  count = app.wash().recipe.stages.size
+  count = app.feed.recipe().stages.size
   ui.panel("Stages", height: :fixed(min(count, max_rows) + 2), () => {
     chosen = ui.list("stages", count, app.selected, index => {
-      show_stage(app.wash().recipe.stages[index], shown.bars[index], index == app.selected)
+      show_stage(app.feed.recipe().stages[index], shown.bars[index], index == app.selected)
     })
 
     app.select(chosen)
@@ -143,9 +148,9 @@ fn show_stage(stage: Stage, bar: Bar, is_selected: Bool) {
 // The selected stage's name is highlighted, and not its whole row, which would invert its bar.
 pub const theme = ui.Theme { selection: Style {}, inactive_selection: Style {} }
 
-fn headline(app: App, shown: Report) -> Text {
-  stages = app.wash().recipe.stages
-  match (shown.verdict, app.wash().activity()) {
+fn headline(app: App, shown: Report, wash: Wash) -> Text {
+  stages = wash.recipe.stages
+  match (shown.verdict, wash.activity()) {
     (:passed, _) => "Every stage did its work, in order."
     (:failed, _) if app.opened is not none => "It may not have left the line clean."
     (:failed, _) => "The line may not be clean."
@@ -156,12 +161,12 @@ fn headline(app: App, shown: Report) -> Text {
   }
 }
 
-fn show_verdict(app: App, shown: Report) {
+fn show_verdict(app: App, shown: Report, wash: Wash) {
   (word, color) = verdict_look(shown.verdict)
   ui.panel("Verdict", height: :fill, padding: (1, 0), () => {
     ui.styled_text([
       Run { text: " {word} ", style: badge(color) },
-      Run { text: " {headline(app, shown)}" },
+      Run { text: " {headline(app, shown, wash)}" },
     ])
     ui.scroll(
       "causes",
@@ -177,7 +182,10 @@ fn show_verdict(app: App, shown: Report) {
 
 // A wash may have failed only because its logger stopped, and one that runs all day shouldn't.
 fn needs_more_rows(app: App) -> Bool {
-  app.feed.day is not none or not (app.history.is_clean() or report.has_ended(app.wash()))
+  match app.feed.recording {
+    :one_wash(wash, _) => not (app.history.is_clean() or report.has_ended(wash.value))
+    :all_day(_) => true
+  }
 }
 
 fn warnings(app: App) -> List<Text> {
