@@ -151,7 +151,7 @@ pub fn App.select(edit self, stage: Size) {
 
 // The logger has stopped, so a wash that's under way is over.
 fn is_abandoned(feed: Feed, silence: Duration) -> Bool {
-  is_yet_to_begin = feed.recording is :one_wash(wash, _) and wash.activity() is :waiting
+  is_yet_to_begin = feed.intake.recording is :one_wash(wash, _) and wash.activity() is :waiting
   not is_yet_to_begin and silence.seconds() >= feed.recipe().end_seconds
 }
 

@@ -24,7 +24,7 @@ fn Feed.findings(self) -> (List<(Start, Int, Finding)>, Int) {
     (entry.start, entry.length, finding)
   })
 
-  (found, @ignored.count)
+  (found, @intake.ignored.count)
 }
 
 table Change    | zone: Str             | at: Str {
@@ -96,7 +96,7 @@ test "a log that's read again keeps its warnings, wherever it's cut as it grows"
   growing.update(whole.bytes[..cut % whole.size])
   growing.update(whole)
   expect growing == fed(whole, growing.recipe()) and growing.history().is_clean()
-  expect growing.ignored.count == 1 and growing.has_unfinished_line
+  expect growing.intake.ignored.count == 1 and growing.has_unfinished_line
 }
 
 type NearChange = Int where -4000 <= it <= 4000
@@ -113,7 +113,7 @@ test "a short step back in the repeated hour goes backward, as at any other time
   (end, step) = (each(-1200, 30, 1800), each(61, 599))
   rows = local_rows(Change.back.plus(end - 4210), good_wash + idle(3600))
   shown = fed_in(chicago, rows + local_rows(Change.back.plus(end - step), idle(60)))
-  expect shown.ignored.count == 60 and shown.ignored.first?.problem == :backward
+  expect shown.intake.ignored.count == 60 and shown.intake.ignored.first?.problem == :backward
   expect not shown.history().is_clean()
 }
 

@@ -1,57 +1,41 @@
-// Feeds a wash, or a day of milkings and washes, from the contents of a log that keeps changing.
-import ./guesses { Guesses }
+// Follows the contents of a log that keeps changing: it cuts them into lines, and those into rows.
 import ./history { History, are_cut_from }
-import ./ignored { Ignored, IgnoredLine }
-import ./local_time { When, Zone }
-import ./reading { Reading }
+import ./ignored { IgnoredLine }
+import ./intake { Intake }
+import ./local_time { Zone }
 import ./recipe { Recipe }
-import ./recording { Recording }
 import ./report { Report }
-import ./rows { Columns, Problem, Row }
-import ./timeline { Second, Time, adds_row, has_same_rows, is_backward }
-
-// A row that's more than `settle_seconds` ahead of the last. Its time may be garbled, so it waits
-// for the next row. `ignored_ahead` counts the ignored lines just ahead of it.
-data Jump { at: Time, row: Row, line_number: Int, ignored_ahead: Int }
+import ./rows { Columns }
+import ./timeline { Time }
 
 pub type Feed {
-  pub readonly recording: Recording,
-  pub readonly ignored: Ignored = Ignored.new(),
+  pub readonly intake: Intake,
+  pub readonly consumed: List<u8> = [],  // The whole lines that have been taken.
   pub readonly has_unfinished_line: Bool = false,
-  zone: Zone?,
-  guesses: Guesses = Guesses.new([]),
-  columns: Columns? = none,
-  pub readonly consumed: List<u8> = [],
   line_count: Int = 0,
-  jump: Jump? = none,
-}
-  claim if @jump is some(jump) {
-    @recording.last_time() is some(last) and jump.at > last + @recording.recipe().settle_seconds
-  }
-
-spec fn is_jump(recipe: Recipe, seconds: [Second], at: Time) -> Bool {
-  seconds.last() is some(last) and at > last.at + recipe.settle_seconds
+  columns: Columns? = none,
+  zone: Zone?,
 }
 
 pub fn Feed.new(take recipe: Recipe) -> Feed {
-  claim result.recording.seconds().size == 0
+  claim result.intake.seconds().size == 0
 
-  Feed { zone: recipe.time_zone.map(name => Zone.new(name)), recording: Recording.new(recipe) }
+  Feed { zone: recipe.time_zone.map(name => Zone.new(name)), intake: Intake.new(recipe) }
 }
 
-pub fn Feed.recipe(self) -> read Recipe { @recording.recipe() }
+pub fn Feed.recipe(self) -> read Recipe { @intake.recording.recipe() }
 
 // The latest second that's been recorded.
 pub fn Feed.last_time(self) -> Time? {
-  claim result == @recording.seconds().last()?.at
+  claim result == @intake.seconds().last()?.at
 
-  @recording.last_time()
+  @intake.recording.last_time()
 }
 
 // `is_called_over` ends a wash that's under way, for a reason that isn't in the log.
 pub fn Feed.history(self, is_called_over: Bool = false) -> History {
   // Without `milking`, the one entry is the report on every row that was recorded.
-  claim if @recording is :one_wash(wash, _) {
+  claim if @intake.recording is :one_wash(wash, _) {
     result.entries.size == 1
       and result.entries[0].kind is :wash(shown, rows)
       and identical(rows, wash)
@@ -59,19 +43,16 @@ pub fn Feed.history(self, is_called_over: Bool = false) -> History {
   }
 
   // With it, each wash is judged on the rows that were recorded.
-  claim if @recording is :all_day(day) { are_cut_from(result.entries, day.ticks()) }
+  claim if @intake.recording is :all_day(day) { are_cut_from(result.entries, day.ticks()) }
 
   // Whatever came before, a log that ends in a milking's worth of ignored lines isn't clean.
-  claim if @recording is :all_day(_)
+  claim if @intake.recording is :all_day(_)
       and @recipe().milking is some(milking)
-      and @ignored.in_a_row >= milking.seconds {
+      and @intake.ignored.in_a_row >= milking.seconds {
     not result.is_clean()
   }
 
-  @recording.history(
-    @ignored.latest_run(@recipe(), @last_time(), @ignored.in_a_row),
-    is_called_over,
-  )
+  @intake.history(is_called_over)
 }
 
 pub fn Feed.is_continued_by(self, contents: [u8]) -> Bool { contents.starts_with(@consumed) }
@@ -154,18 +135,18 @@ fn Feed.take_line(edit self, line: [u8]) {
   claim identical(@recipe(), (old self).recipe())
   claim @has_unfinished_line == old @has_unfinished_line
 
-  known = @guesses.wrong_lines.size
+  known = @intake.wrong_guesses()
   @add_line(line)
-  if @guesses.wrong_lines.size > known { self = @read_again() }
+  if @intake.wrong_guesses() > known { self = @read_again() }
 }
 
 // Returns an empty feed that knows which lines came the second time round.
 fn Feed.restarted(self) -> Feed {
-  claim result.recording.seconds().size == 0
+  claim result.intake.seconds().size == 0
 
   Feed {
     ..Feed.new(copy @recipe()),
-    guesses: Guesses.new(copy @guesses.wrong_lines),
+    intake: @intake.restarted(),
     has_unfinished_line: @has_unfinished_line,
   }
 }
@@ -205,37 +186,15 @@ fn Feed.read_again(self) -> Feed {
   again
 }
 
-// A waiting jump has been recorded unchanged, unless this row came back from it. So has this
-// row, unless it goes back in time, or is a jump and now waits.
-spec fn Feed.has_taken(self, earlier: Feed, at: Time, reading: Reading) -> Bool {
-  (before, after) = (earlier.recording.seconds(), @recording.seconds())
-  kept = if earlier.jump is some(jump) and (is_backward(before, at) or at >= jump.at) {
-    before + [Second { at: jump.at, readings: [jump.row.reading], stage: none }]
-  } else {
-    before
-  }
-
-  if is_jump(@recipe(), kept, at) {
-    has_same_rows(after, kept)
-      and @jump is some(jump)
-      and jump.at == at
-      and identical(jump.row.reading, reading)
-  } else if is_backward(kept, at) {
-    has_same_rows(after, kept) and @jump is none
-  } else {
-    adds_row(kept, after, at, reading) and @jump is none
-  }
-}
-
 // Takes a line with its ending.
 fn Feed.add_line(edit self, line: [u8]) {
   // Only a row that parses adds anything.
   claim if old @columns is some(columns)
       and not line.trim().is_empty()
       and columns.parse(line.trim(), old @zone) returns row {
-    @has_taken(old self, (old self).time_of(row.when, @line_count), row.reading)
+    @intake.has_taken(old @intake, (old @intake).time_of(row.when, @line_count), row.reading)
   } else {
-    identical(@recording, old @recording) and identical(@jump, old @jump)
+    @intake.has_taken_nothing(old @intake)
   }
 
   claim @consumed == old @consumed + line
@@ -244,7 +203,7 @@ fn Feed.add_line(edit self, line: [u8]) {
 
   @line_count += 1
   @read_line(line.trim()) catch problem {
-    @ignored.add(IgnoredLine { number: @line_count, problem })
+    @intake.ignore(IgnoredLine { number: @line_count, problem })
   }
 
   @consumed.extend(line)
@@ -255,60 +214,8 @@ fn Feed.read_line(edit self, line: [u8]) {
 
   if @columns is some(columns) {
     row = columns.parse(line, @zone)
-    @add_row(@time_of(row.when, @line_count), row)
+    @intake.add(row, @line_count)
   } else {
     @columns = Columns.of_header(line)
   }
-}
-
-// Returns the second that the next row's time means.
-fn Feed.time_of(self, when: When, line_number: Int) -> Time {
-  claim result == when.first or result == when.last
-
-  if when.first == when.last or @guesses.wrong_lines.has(line_number) { return when.last }
-  last = @last_time() else return when.first
-  at = when.after(last, @recipe().end_seconds)
-  jump = @jump else return at
-
-  // The jump may be garbled, so the row follows whichever of the two it comes sooner after.
-  onward = when.after(jump.at, @recipe().end_seconds)
-  if onward < jump.at or 0 <= at - last < onward - jump.at { at } else { onward }
-}
-
-fn Feed.add_row(edit self, at: Time, take row: Row) {
-  claim @has_taken(old self, at, (old row).reading)
-
-  if @jump.take() is some(jump) {
-    if @last_time() is some(last) and last <= at < jump.at {
-      @ignored.add(IgnoredLine { number: jump.line_number, problem: :jumps_ahead })
-    } else {
-      @record(jump.at, jump.row, jump.line_number, jump.ignored_ahead) catch _ {
-        panic("a jump is ahead")
-      }
-    }
-  }
-
-  if @last_time() is some(last) and at - last > @recipe().settle_seconds {
-    @jump = Jump { at, row, line_number: @line_count, ignored_ahead: @ignored.in_a_row }
-  } else {
-    @record(at, row, @line_count, @ignored.in_a_row) catch _ { fail Problem.backward }
-  }
-}
-
-fn Feed.record(edit self, at: Time, row: Row, line_number: Int, ignored_ahead: Int) {
-  proved require @jump is none
-  claim fails == is_backward((old self).recording.seconds(), at)
-  claim if fails {
-    identical(@recording.seconds(), (old self).recording.seconds())
-  }
-
-  claim if succeeds {
-    adds_row((old self).recording.seconds(), @recording.seconds(), at, row.reading)
-  }
-
-  before = @last_time()
-  ignored_run = @ignored.latest_run(@recipe(), before, ignored_ahead)
-  @recording.add(at, row, ignored_run)
-  @ignored.note_row(ignored_ahead, ignored_run)
-  @guesses.note_row(line_number, row.when, at, before, @recipe().settle_seconds)
 }

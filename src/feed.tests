@@ -1,5 +1,6 @@
 import ./feed_samples { fed, text_of, wash_in }
 import ./ignored { IgnoredLine }
+import ./reading { Reading }
 import ./report { Report }
 import ./samples {
   Spell, all_day, by_the_book, detergent, good_wash, hot_water, idle, leak, log_of, milk,
@@ -31,14 +32,14 @@ test "a log that's emptied or rewritten starts a new wash" {
 test "ignored lines are counted, and the rest are still read" {
   damaged = fed(log_of([]) + "5,40,100,1\n\n\"oops\n4,40,100,1\n6,40,100,1\n")
   expect wash_in(damaged).timeline.seconds.map(second => second.at) == [5, 6]
-  expect damaged.ignored.count == 2
-  expect damaged.ignored.first == IgnoredLine { number: 4, problem: :not_csv }
+  expect damaged.intake.ignored.count == 2
+  expect damaged.intake.ignored.first == IgnoredLine { number: 4, problem: :not_csv }
 }
 
 test "nothing is read under a bad header" {
   unnamed = fed(log_of(by_the_book).replace("flow", "speed"))
   expect wash_in(unnamed).timeline.seconds.is_empty()
-  expect unnamed.ignored.first == IgnoredLine { number: 1, problem: :bad_header }
+  expect unnamed.intake.ignored.first == IgnoredLine { number: 1, problem: :bad_header }
 }
 
 test "with a milking in the recipe the log has entries, and without one it's a wash" {

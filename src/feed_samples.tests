@@ -13,7 +13,7 @@ pub fn fed(contents: [u8], recipe: Recipe = parlor()) -> Feed {
 
 // Returns the rows of a log that's one wash.
 pub fn wash_in(whole: Feed) -> Wash {
-  :one_wash(wash, _) = whole.recording else panic("it runs all day")
+  :one_wash(wash, _) = whole.intake.recording else panic("it runs all day")
   wash.value
 }
 

@@ -1,5 +1,6 @@
-// A log that starts or resumes in the hour that the clocks repeat doesn't say which time round it
-// is. It's taken for the first, and a later row may show that it was the second.
+// Picks the time round for a local time in the hour that the clocks repeat. A log that starts or
+// resumes in that hour doesn't say which it is. It's taken for the first, and a later row may show
+// that it was the second.
 import ./local_time { When }
 import ./timeline { Time }
 
@@ -12,6 +13,26 @@ pub type Guesses {
 }
 
 pub fn Guesses.new(take wrong_lines: List<Int>) -> Guesses { Guesses { wrong_lines } }
+
+// Returns the second that a row's time means. The row follows one that was recorded at `before`,
+// and perhaps one at `jump` that's still waiting.
+pub fn Guesses.pick(
+  self,
+  line_number: Int,
+  when: When,
+  before: Time?,
+  jump: Time?,
+  end_seconds: Int,
+) -> Time {
+  if when.first == when.last or @wrong_lines.has(line_number) { return when.last }
+  last = before else return when.first
+  at = when.after(last, end_seconds)
+  ahead = jump else return at
+
+  // The jump may be garbled, so the row follows whichever of the two it comes sooner after.
+  onward = when.after(ahead, end_seconds)
+  if onward < ahead or 0 <= at - last < onward - ahead { at } else { onward }
+}
 
 // Takes a row that was recorded `at`, after one at `before`.
 pub fn Guesses.note_row(

@@ -28,7 +28,7 @@ test "a milking's worth of ignored lines in a row ends a clean line, and the rep
   count = each(299, 300, 1800)
   shown = with_ignored(on_clean_line([spell(milk, count)]), 4210, count)
   expect shown.outline() == "0 Wash PASSED, {if count < 300 { "CLEAN" } else { "NOT CLEAN" }}"
-  expect shown.ignored.count == count
+  expect shown.intake.ignored.count == count
   expect text_of(shown).contains(ignored_notice) == (count >= 300)
 }
 
@@ -37,7 +37,7 @@ test "a row that's taken breaks a run of ignored lines" {
   log = log_of(on_clean_line([spell(milk, 299)] + idle(between) + [spell(milk, 299)] + idle(600)))
   shown =
     fed(with_ignored_lines(with_ignored_lines(log, 4210, 299), 4509 + between, 299), all_day())
-  expect shown.outline() == "0 Wash PASSED, CLEAN" and shown.ignored.count == 598
+  expect shown.outline() == "0 Wash PASSED, CLEAN" and shown.intake.ignored.count == 598
 }
 
 test "after a run of ignored lines, the line is like any other that isn't clean" {
@@ -65,7 +65,7 @@ test "a logger that isn't put forward in spring leaves the line not clean" {
   spells = good_wash + idle(3590) + a_milking + idle(3000)
   shown = fed_in(chicago, local_rows("2027-03-14T01:00:00Z", spells, "UTC"))
   expect shown.outline() == "2027-03-14 01:00:00 Wash PASSED, NOT CLEAN"
-  expect shown.ignored.count == 3600 and text_of(shown).contains(ignored_notice)
+  expect shown.intake.ignored.count == 3600 and text_of(shown).contains(ignored_notice)
 }
 
 test "without a milking, ignored lines leave a pass as it was" {

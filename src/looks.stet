@@ -93,7 +93,7 @@ fn wait_notice(history: History, silence: Duration) -> Text? {
 }
 
 fn ignored_lines_warning(feed: Feed) -> Text? {
-  first = try feed.ignored.first
-  count = feed.ignored.count.with_noun("line", "lines")
+  first = try feed.intake.ignored.first
+  count = feed.intake.ignored.count.with_noun("line", "lines")
   "Ignored {count} of the log. Line {first.number}: {first.problem.message}."
 }

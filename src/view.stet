@@ -68,7 +68,7 @@ fn show_entry(edit app: App) {
   if app.entry() is some(entry) {
     if app.opened is not none {
       ui.label(" OLD WASH from {entry.written}", style: badge(:yellow))
-    } else if app.feed.recording is :all_day(_) {
+    } else if app.feed.intake.recording is :all_day(_) {
       ui.label(" {looks.kind_title(entry.kind)} from {entry.written}", style: theme.muted)
     }
   }
@@ -182,7 +182,7 @@ fn show_verdict(app: App, shown: Report, wash: Wash) {
 
 // A wash may have failed only because its logger stopped, and one that runs all day shouldn't.
 fn needs_more_rows(app: App) -> Bool {
-  match app.feed.recording {
+  match app.feed.intake.recording {
     :one_wash(wash, _) => not (app.history.is_clean() or report.has_ended(wash.value))
     :all_day(_) => true
   }

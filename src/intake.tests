@@ -1,7 +1,4 @@
-// Rows whose times jump ahead or go back.
 import ./feed_samples { Step, fed, wash_in }
-import ./ignored { IgnoredLine }
-import ./recipe { Recipe }
 import ./report { Report }
 import ./samples { all_day, by_the_book, good_wash, log_of, one_round, spell, still, wash_of }
 
@@ -17,7 +14,7 @@ test "one row that's far in the future is ignored, and the rest are read" {
   garbled = fed(log_of(good_wash).replace("\n100,", "\n99999,70,100,12\n100,"))
   expect Report.of(wash_in(garbled)).verdict is :passed
   expect Report.of(wash_in(garbled)).bars == Report.of(wash_of(good_wash)).bars
-  expect garbled.ignored.count == 1 and garbled.ignored.first?.number == 102
+  expect garbled.intake.ignored.count == 1 and garbled.intake.ignored.first?.number == 102
 }
 
 test "a clock that's put forward, and stays there, is believed" {
@@ -26,7 +23,7 @@ test "a clock that's put forward, and stays there, is believed" {
   spells.insert(2, spell(none, 300))
   spells.insert(3, spell(still, 10))
   later = fed(log_of(spells))
-  expect Report.of(wash_in(later)).verdict is :passed and later.ignored.count == 0
+  expect Report.of(wash_in(later)).verdict is :passed and later.intake.ignored.count == 0
   expect wash_in(later) == wash_of(spells)
 }
 
@@ -54,12 +51,14 @@ test "a row is ignored for its time just if it goes back, or jumps ahead and the
   expect wash_in(shown).timeline.seconds
       .flat_map(second => second.readings.map(_ => Int(second.at)))
     == kept
-  expect shown.ignored.count == ignored.size and shown.ignored.first?.number == ignored.first()
+  expect shown.intake.ignored.count == ignored.size
+    and shown.intake.ignored.first?.number == ignored.first()
   expect wash_in(shown).has_clock_gone_back() == (went_back >= 15)
 
   // A log that runs all day keeps the same rows.
   long = fed(shown.consumed, Recipe { ..all_day(), end_seconds: 2000 })
-  expect (long.ignored.count, long.ignored.first) == (shown.ignored.count, shown.ignored.first)
+  expect (long.intake.ignored.count, long.intake.ignored.first)
+    == (shown.intake.ignored.count, shown.intake.ignored.first)
   for entry in long.history().entries {
     expect entry.kind is :wash(_, rows)
       and rows.timeline == wash_in(shown).timeline
@@ -73,16 +72,17 @@ test "garbled times anywhere in a good wash leave it as it was" (garbles: List<(
   for index, seconds in ahead { lines[index].add("{index + 15 + Int(seconds)},40,100,4.5\n") }
 
   garbled = fed(lines.join(""))
-  expect wash_in(garbled) == wash_of(good_wash) and garbled.ignored.count == ahead.size
+  expect wash_in(garbled) == wash_of(good_wash) and garbled.intake.ignored.count == ahead.size
 }
 
 test "a jump waits for the next row, and is still the first ignored line if others come between" {
   waiting = log_of([]) + "5,40,100,1\n99,40,100,1\noops\n"
-  expect wash_in(fed(waiting)).timeline.span() == 1 and fed(waiting).ignored.first?.number == 4
+  expect wash_in(fed(waiting)).timeline.span() == 1
+    and fed(waiting).intake.ignored.first?.number == 4
 
   returned = fed(waiting + "6,40,100,1\n")
-  expect wash_in(returned).timeline.span() == 2 and returned.ignored.count == 2
-  expect returned.ignored.first == IgnoredLine { number: 3, problem: :jumps_ahead }
+  expect wash_in(returned).timeline.span() == 2 and returned.intake.ignored.count == 2
+  expect returned.intake.ignored.first == IgnoredLine { number: 3, problem: :jumps_ahead }
 }
 
 test "one garbled time doesn't end a wash or a milking" {
