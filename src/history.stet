@@ -7,7 +7,7 @@ import ./recipe { Recipe }
 import ./report { Report }
 import ./ticks { Tick, has_lasting_chemical, has_rows_of, has_unbroken_chemical, wash_of }
 import ./timeline { Time }
-import ./unchecked { dead_sensors, has_unchecked_run }
+import ./unchecked { Grounds, grounds_in, has_unchecked_run }
 import ./wash { Wash }
 
 pub type Kind =
@@ -36,7 +36,7 @@ pub fn Entry.has_passed(self) -> Bool { @kind is :wash(report, _) and report.ver
 
 // It would be no wash if its sensors had worked, and it hasn't passed.
 pub fn Entry.is_only_unchecked(self) -> Bool {
-  @kind is :wash(_, wash) and not wash.dead_sensors.is_empty() and not @has_passed()
+  @kind is :wash(report, _) and report.grounds is :unchecked_seconds(_) and not @has_passed()
 }
 
 // It's over by then, and none of the rows that its bars count is from then on.
@@ -197,7 +197,7 @@ pub fn Entry.of(
   }
 
   claim if result.kind is :wash(report, rows) {
-    identical(report, Report.of(rows.value, part.has_ended or is_called_over))
+    identical(report, Report.of(rows.value, part.has_ended or is_called_over, report.grounds))
   }
 
   // Lines that are ignored before the last bar is full don't spoil a pass, and any later ones do.
@@ -229,36 +229,61 @@ pub fn Entry.of(
   }
 
   was_clean = leaves_clean(before, part.ignored_run)
-  flush = Entry {
+  kind: Kind = if part.is_milking {
+    :milking(not was_clean and not before.is_empty())
+  } else {
+    is_over = part.has_ended or is_called_over
+    rows = rows_of(recipe, part, before.last()?.kind is :milking(_), is_over)
+    wash_or_flush(recipe, part, rows, was_clean, is_over)
+  }
+
+  passed_at = if kind is :wash(report, rows) and report.verdict is :passed {
+    judge.filled_at(recipe, rows.timeline)
+  } else {
+    none
+  }
+
+  Entry {
     start: :at(part.start),
     written: part.written,
     length: part.last_flow - part.start + 1,
-    kind: :flush,
+    kind,
     has_clock_gone_back: part.backward_rows >= recipe.settle_seconds,
     has_ended: part.has_ended,
+    passed_at,
     ignored_run: part.ignored_run,
   }
+}
 
-  if part.is_milking {
-    return Entry { ..flush, kind: :milking(not was_clean and not before.is_empty()) }
-  }
-
-  is_over = part.has_ended or is_called_over
-  var rows = if before.last()?.kind is :milking(_) {
+// Returns the rows that a part is judged on, if it's no milking.
+fn rows_of(recipe: Recipe, part: Part, is_after_milking: Bool, is_over: Bool) -> Wash {
+  var rows = if is_after_milking {
     purge.wash_after_milking(recipe, part.ticks, is_over)
   } else {
     wash_of(recipe, part.ticks)
   }
 
   rows.count_backward_rows(part.backward_rows)
-  may_be_flush = was_clean and not has_lasting_chemical(recipe, part.ticks)
-  if may_be_flush { rows.dead_sensors = dead_sensors(recipe, part.ticks) }
-  report = Report.of(rows, is_over)
-  is_flush = may_be_flush and report.verdict is not :passed and rows.dead_sensors.is_empty()
-  if is_flush { return flush }
+  rows
+}
 
-  passed_at = if report.verdict is :passed { judge.filled_at(recipe, rows.timeline) } else { none }
-  Entry { ..flush, kind: :wash(report, Frozen.of(rows)), passed_at }
+// On a clean line, it takes lasting chemical, unchecked seconds or a pass to make a wash.
+fn wash_or_flush(
+  recipe: Recipe,
+  part: Part,
+  take rows: Wash,
+  was_clean: Bool,
+  is_over: Bool,
+) -> Kind {
+  grounds: Grounds? = if not was_clean or has_lasting_chemical(recipe, part.ticks) {
+    :flow
+  } else {
+    grounds_in(recipe, part.ticks)
+  }
+
+  report = Report.of(rows, is_over, grounds else :flow)
+  is_flush = grounds is none and report.verdict is not :passed
+  if is_flush { :flush } else { :wash(report, Frozen.of(rows)) }
 }
 
 // Returns the entries `before`, and then one for each of the parts that follow them. Only the

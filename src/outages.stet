@@ -5,22 +5,23 @@
 import ./reading { Reading, Sensor }
 import ./signs
 import ./timeline { Second }
-import ./unchecked { has_dead_sensor_in }
+import ./unchecked { Grounds, has_dead_sensor_in }
 import ./wash { Wash }
 
 // If unchecked seconds made the wash, they're its flow too.
-fn has_flow(wash: Wash, second: Second) -> Bool {
+fn has_flow(wash: Wash, grounds: Grounds, second: Second) -> Bool {
   second.readings.any(row => {
     signs.shows_flow(wash.recipe, row)
-      or (not wash.dead_sensors.is_empty() and has_dead_sensor_in(wash.recipe, row))
+      or (grounds is :unchecked_seconds(_) and has_dead_sensor_in(wash.recipe, row))
   })
 }
 
 // Returns the sensors that gave no reading from the wash's first flow to its last, if it had any.
-pub fn silent_sensors(wash: Wash) -> List<Sensor> {
+pub fn silent_sensors(wash: Wash, grounds: Grounds) -> List<Sensor> {
   seconds = wash.timeline.seconds
-  first = seconds.find_where(second => has_flow(wash, second)) else return []
-  last = seconds.find_last_where(second => has_flow(wash, second)) else panic("there's a first")
+  first = seconds.find_where(second => has_flow(wash, grounds, second)) else return []
+  last =
+    seconds.find_last_where(second => has_flow(wash, grounds, second)) else panic("there's a first")
   Sensor.all.filter(sensor => {
     seconds[first..last + 1].all(second => second.readings.all(row => row.value(sensor) is none))
   })

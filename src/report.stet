@@ -10,6 +10,7 @@ import ./signs
 import ./strays
 import ./stretches
 import ./timeline { Second }
+import ./unchecked { Grounds }
 import ./wash { Wash }
 
 pub type Status =
@@ -35,6 +36,7 @@ pub type Verdict =
 pub data Cause { subject: Text, explanation: Text }
 
 pub type Report {
+  pub readonly grounds: Grounds,
   pub readonly bars: List<Bar>,
   pub readonly verdict: Verdict,
   pub readonly causes: List<Cause>,
@@ -170,53 +172,74 @@ fn washer_causes(wash: Wash, bars: [Bar], is_called_over: Bool, logged: Wash) ->
 
 fn is_out_of_order(bars: [Bar]) -> Bool { bars.any(shown => shown.status is :out_of_order(_)) }
 
-fn likely_causes(wash: Wash, bars: [Bar], is_called_over: Bool, silent: [Sensor]) -> List<Cause> {
-  var causes = List<Cause>()
-  if wash.has_clock_gone_back() {
-    causes.push(Cause {
-      subject: "Log",
-      explanation: "its clock went back, so the order is unknown. Start a new log for each wash.",
-    })
-  }
-
-  // Two sensors can't tell the stages apart, so what they say of any stage may be false.
-  if not silent.is_empty() { return causes }
-
-  // Standing liquid misleads recognition from there on, so the other causes are found without it.
-  if is_out_of_order(bars) and outages.if_standing(wash) is some(standing) {
-    is_over = is_called_over or has_ended(standing)
-    its_bars = List.filled_by(bars.size, index => bar(standing, index, is_over))
-    if not is_out_of_order(its_bars) {
-      causes.insert(0, Cause {
-        subject: "Log",
-        explanation: "the flow meter was out, and the liquid may only have been standing. "
-          + "If it flowed, it was a wash out of its turn. Check the meter and its cable.",
-      })
-
-      return causes + washer_causes(standing, its_bars, is_called_over, wash)
-    }
-  }
-
-  causes + washer_causes(wash, bars, is_called_over, wash)
+// Returns the wash and its bars as they would be if the liquid that the flow meter missed had been
+// standing still, provided that would mend a broken order.
+fn mended_by_standing(wash: Wash, bars: [Bar], is_called_over: Bool) -> (Wash, List<Bar>)? {
+  if not is_out_of_order(bars) { return none }
+  standing = try outages.if_standing(wash)
+  is_over = is_called_over or has_ended(standing)
+  its_bars = List.filled_by(bars.size, index => bar(standing, index, is_over))
+  if is_out_of_order(its_bars) { none } else { (standing, its_bars) }
 }
 
-// Names any sensors that made it a wash, and those that were `silent` throughout.
-fn sensor_cause(wash: Wash, silent: [Sensor]) -> Cause? {
-  sensors = wash.dead_sensors + silent.filter(sensor => not wash.dead_sensors.has(sensor))
-  if sensors.is_empty() { return none }
+// Returns one cause for any sensors that made it a wash and any that were `silent` throughout.
+fn sensor_causes(grounds: Grounds, silent: [Sensor]) -> List<Cause> {
+  (sensors, harm) = match grounds {
+    :flow => (copy silent, "With a sensor out for the whole wash, no stage could earn its time.")
+    :unchecked_seconds(dead) => (
+      dead + silent.filter(sensor => not dead.has(sensor)),
+      "With a sensor out, milk may have run unseen.",
+    )
+  }
 
+  if sensors.is_empty() { return [] }
   names = sensors.map(sensor => "the {sensor.device}").join(" and ")
-  harm = if wash.dead_sensors.is_empty() {
-    "With a sensor out for the whole wash, no stage could earn its time."
-  } else {
-    "With a sensor out, milk may have run unseen."
-  }
-
-  Cause { subject: "Sensor", explanation: "check {names}. {harm}" }
+  [Cause { subject: "Sensor", explanation: "check {names}. {harm}" }]
 }
 
-// `is_called_over` ends the wash for a reason that isn't in the log, such as a key press.
-pub fn Report.of(wash: Wash, is_called_over: Bool = false) -> Report {
+const meter_cause = Cause {
+  subject: "Log",
+  explanation: "the flow meter was out, and the liquid may only have been standing. "
+    + "If it flowed, it was a wash out of its turn. Check the meter and its cable.",
+}
+
+const clock_cause = Cause {
+  subject: "Log",
+  explanation: "its clock went back, so the order is unknown. Start a new log for each wash.",
+}
+
+// Returns all of a wash's causes, in the order that they're shown.
+fn likely_causes(
+  wash: Wash,
+  grounds: Grounds,
+  bars: [Bar],
+  verdict: Verdict,
+  is_called_over: Bool,
+) -> List<Cause> {
+  if verdict is :passed { return [] }
+
+  silent = if verdict is :failed | :cannot_pass {
+    outages.silent_sensors(wash, grounds)
+  } else {
+    []
+  }
+
+  of_sensors = sensor_causes(grounds, silent)
+  of_clock: List<Cause> = if wash.has_clock_gone_back() { [clock_cause] } else { [] }
+  if not silent.is_empty() {
+    // Two sensors can't tell the stages apart, so what they say of any stage may be false.
+    of_sensors + of_clock
+  } else if mended_by_standing(wash, bars, is_called_over) is some((standing, its_bars)) {
+    // Standing liquid misleads recognition from there on, so the washer is judged without it.
+    of_sensors + [meter_cause] + of_clock + washer_causes(standing, its_bars, is_called_over, wash)
+  } else {
+    of_sensors + of_clock + washer_causes(wash, bars, is_called_over, wash)
+  }
+}
+
+// `is_called_over` ends the wash for a reason that isn't in the log, such as a key press. The
+// `grounds` only affect the causes.
+pub fn Report.of(wash: Wash, is_called_over: Bool = false, grounds: Grounds = :flow) -> Report {
   claim (result.verdict is :passed)
     == (judge.passes(wash.recipe, wash.timeline)
       and not wash.has_clock_gone_back()
@@ -272,11 +295,6 @@ pub fn Report.of(wash: Wash, is_called_over: Bool = false) -> Report {
     :washing
   }
 
-  silent = if verdict is :failed | :cannot_pass { outages.silent_sensors(wash) } else { [] }
-  var causes = likely_causes(wash, bars, is_called_over, silent)
-  if verdict is not :passed and sensor_cause(wash, silent) is some(cause) {
-    causes.insert(0, cause)
-  }
-
-  Report { bars, verdict, causes }
+  causes = likely_causes(wash, grounds, bars, verdict, is_called_over)
+  Report { grounds, bars, verdict, causes }
 }

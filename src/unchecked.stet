@@ -135,10 +135,16 @@ pub fn Count.add(edit self, recipe: Recipe, tick: Tick) {
 
 pub fn Count.is_complete(self, recipe: Recipe) -> Bool { @seconds >= recipe.settle_seconds }
 
-// Returns the sensors that were out in the first count that these seconds complete, if there is
-// one.
-pub fn dead_sensors(recipe: Recipe, ticks: [Tick]) -> List<Sensor> {
-  claim if has_unchecked_run(recipe, ticks) { not result.is_empty() }
+// Why some seconds are judged as a wash.
+pub type Grounds =
+  | flow                                           // It's because of what was seen to flow.
+  | unchecked_seconds(dead_sensors: List<Sensor>)  // Otherwise they'd be no more than a flush.
+
+// Returns the grounds that the first complete count in these seconds gives, if there is one.
+pub fn grounds_in(recipe: Recipe, ticks: [Tick]) -> Grounds? {
+  claim if has_unchecked_run(recipe, ticks) {
+    result is :unchecked_seconds(dead_sensors) and not dead_sensors.is_empty()
+  }
 
   var count = Count {}
   spec var last = 0
@@ -167,9 +173,9 @@ pub fn dead_sensors(recipe: Recipe, ticks: [Tick]) -> List<Sensor> {
 
     if count.is_ended_by(recipe, tick) { count = Count {} }
     count.add(recipe, tick)
-    if count.is_complete(recipe) { return count.sensors }
+    if count.is_complete(recipe) { return :unchecked_seconds(count.sensors) }
     spec last = if is_unchecked(recipe, tick) { position } else { last }
   }
 
-  []
+  none
 }

@@ -1,6 +1,6 @@
 // One wash as it unfolds: its readings, and the stage that each second was recognized as.
 import ./course { course_of, follows_recipe, is_faultless }
-import ./reading { Reading, Sensor }
+import ./reading { Reading }
 import ./recipe { Recipe }
 import ./repeats { Repeats }
 import ./strays { misses_no_run }
@@ -14,7 +14,6 @@ pub type Wash {
   tracker: Tracker,
   repeats: Repeats = Repeats.new(),
   backward_rows: Size = 0,
-  pub dead_sensors: List<Sensor> = [],  // But for these, it would be no more than a flush.
 }
   claim @tracker.is_caught_up(@recipe, @timeline.seconds)
   // A wash that follows its recipe is recognized without a fault.
