@@ -73,6 +73,7 @@ fn Part.is_entry(self, recipe: Recipe) -> Bool {
     and Report.of(wash_of(recipe, @ticks)).verdict is :passed
 }
 
+// A second that hasn't gone to a part yet, and what flowed in it.
 data Held { tick: Tick, flow: Flow }
 
 spec fn ticks_in(held: [Held]) -> [Tick] { held.map(one => one.tick) }
@@ -95,17 +96,19 @@ Placed is Equal {
 type Parts {
   ended: List<Part> = [],
   open: Part? = none,
-  count: Count = Count {},    // Once it's complete, its seconds keep their wash going.
-  waiting: List<Held> = [],   // Until then, these are the seconds from its first on.
-  may_be_clean: Bool = true,  // If it's false, nothing is counted until a part has ended.
+  count: Count = Count {},          // Once it's complete, its seconds keep their wash going.
+  awaiting_count: List<Held> = [],  // Until then, these are the seconds from its first on.
+
+  // Until a part ends, another count couldn't make a wash, so none is begun.
+  has_judged_count: Bool = false,
   placed: Placed = Placed {},
 }
   claim are_apart(@ended)
   claim if @open is some(part) {
     part.is_within_bounds() and every earlier in @ended { earlier.end < part.start }
   }
-  claim are_in_order(@waiting)
-    and every held in @waiting { end_before(@ended, @open, held.tick.at) }
+  claim are_in_order(@awaiting_count)
+    and every held in @awaiting_count { end_before(@ended, @open, held.tick.at) }
   claim every part in @ended { part.is_cut_from(@placed.ticks) }
   claim if @open is some(part) and not part.is_milking {
     part.is_found_at(@placed.ticks, @placed.ticks.size - part.ticks.size)
@@ -116,10 +119,10 @@ spec fn end_before(ended: [Part], open: Part?, at: Int) -> Bool {
 }
 
 spec fn Parts.are_before(self, at: Int) -> Bool {
-  end_before(@ended, @open, at) and every held in @waiting { held.tick.at < at }
+  end_before(@ended, @open, at) and every held in @awaiting_count { held.tick.at < at }
 }
 
-spec fn Parts.ticks(self) -> [Tick] { @placed.ticks + ticks_in(@waiting) }
+spec fn Parts.ticks(self) -> [Tick] { @placed.ticks + ticks_in(@awaiting_count) }
 
 spec fn Parts.keep_first(self, earlier: Parts) -> Bool {
   if earlier.ended.size > 0 {
@@ -137,7 +140,7 @@ fn Parts.close(edit self, recipe: Recipe, has_ended: Bool = true) {
   }
 
   part = @open.take() else return
-  @may_be_clean = true
+  @has_judged_count = false
   if part.is_entry(recipe) {
     @ended.push(Part { ..part, has_ended })
   } else {
@@ -166,37 +169,50 @@ fn Parts.wait_until(edit self, recipe: Recipe, now: Int) {
   }
 
   if @count.has_lapsed(recipe, now) { @stop_counting(recipe) }
-  if @waiting.is_empty() { @close_if_rested(recipe, now) }
+  if @awaiting_count.is_empty() { @close_if_rested(recipe, now) }
 }
 
 // Takes a second that's in no milking. `before` has the entries that came before these parts.
-fn Parts.add_loose(edit self, recipe: Recipe, take held: Held, before: [Frozen<Entry>]) {
+fn Parts.add_outside_milking(edit self, recipe: Recipe, take held: Held, before: [Frozen<Entry>]) {
   proved require @are_before(held.tick.at)
   claim identical(@ticks(), (old self).ticks() + [held.tick])
   claim @are_before(held.tick.at + 1) and @keep_first(old self)
 
-  spec at = held.tick.at
   if @count.is_ended_by(recipe, held.tick) { @stop_counting(recipe) }
   @count_or_place(recipe, held)
-  if @waiting.is_empty() or not @count.is_complete(recipe) { return }
+  if not @awaiting_count.is_empty() and @count.is_complete(recipe) { @judge_count(recipe, before) }
+}
 
-  var counted = copy self
-  counted.place_waiting(recipe)
-  parts = (copy counted).as_they_stand(recipe)
-  entries = entries_with(recipe, before, parts, false, counted.placed.ticks)
-  if entries.last() is some(newest) and newest.is_only_unchecked() {
-    self = counted
-    @may_be_clean = false
-    return
+// Unchecked seconds only make a wash of what would be a flush or nothing, on a clean line. It takes
+// the parts' entries to know that, and taking the seconds for flow changes the parts. So it's tried
+// on a copy.
+fn Parts.would_count_make_wash(self, recipe: Recipe, before: [Frozen<Entry>]) -> Bool {
+  var trial = copy self
+  trial.place_awaiting(recipe)
+  log = trial.placed.ticks
+  entries = entries_with(recipe, before, trial.as_they_stand(recipe), false, log)
+  entries.last() is some(newest) and newest.is_only_unchecked()
+}
+
+// Keeps a complete count if it makes a wash, and otherwise drops it.
+fn Parts.judge_count(edit self, recipe: Recipe, before: [Frozen<Entry>]) {
+  claim identical(@ticks(), (old self).ticks())
+  claim @keep_first(old self)
+  claim every at: Int {
+    if (old self).are_before(at) { @are_before(at) }
   }
 
-  // The line wasn't clean, or they began in a wash. Any that came after its end are counted again.
-  (@count, @may_be_clean) = (Count {}, false)
-  spec given = @ticks()
-  again = replace(edit @waiting, [])
+  if @would_count_make_wash(recipe, before) { @place_awaiting(recipe) } else { @count = Count {} }
+  @has_judged_count = true
+
+  // A dropped count may have begun in a wash that has since ended, so its seconds are given again.
+  again = replace(edit @awaiting_count, [])
   for index, earlier in again {
-    invariant identical(@ticks() + ticks_in(again[index..]), given)
-    invariant are_in_turn(self, again[index..]) and @are_before(at + 1) and @keep_first(old self)
+    invariant identical(@ticks() + ticks_in(again[index..]), (old self).ticks())
+    invariant are_in_turn(self, again[index..]) and @keep_first(old self)
+    invariant every at: Int {
+      if (old self).are_before(at) { @are_before(at) }
+    }
 
     @count_or_place(recipe, earlier)
   }
@@ -207,26 +223,26 @@ fn Parts.count_or_place(edit self, recipe: Recipe, take held: Held) {
   claim identical(@ticks(), (old self).ticks() + [held.tick])
   claim @are_before(held.tick.at + 1) and @keep_first(old self)
 
-  if @waiting.is_empty() { @close_if_rested(recipe, held.tick.at - 1) }
+  if @awaiting_count.is_empty() { @close_if_rested(recipe, held.tick.at - 1) }
   was_complete = @count.is_complete(recipe)
-  if @may_be_clean or was_complete { @count.add(recipe, held.tick) }
-  is_decided = @waiting.is_empty() and (@count.seconds == 0 or was_complete)
-  if is_decided { @place(recipe, held) } else { @waiting.push(held) }
+  if not @has_judged_count or was_complete { @count.add(recipe, held.tick) }
+  is_decided = @awaiting_count.is_empty() and (@count.seconds == 0 or was_complete)
+  if is_decided { @place(recipe, held) } else { @awaiting_count.push(held) }
 }
 
 fn Parts.stop_counting(edit self, recipe: Recipe) {
   @count = Count {}
-  @place_waiting(recipe)
+  @place_awaiting(recipe)
 }
 
-fn Parts.place_waiting(edit self, recipe: Recipe) {
+fn Parts.place_awaiting(edit self, recipe: Recipe) {
   claim identical(@ticks(), (old self).ticks())
-  claim @waiting.is_empty() and @keep_first(old self)
+  claim @awaiting_count.is_empty() and @keep_first(old self)
   claim every at: Int {
     if (old self).are_before(at) { @are_before(at) }
   }
 
-  waited = replace(edit @waiting, [])
+  waited = replace(edit @awaiting_count, [])
   for index, held in waited {
     invariant identical(@ticks() + ticks_in(waited[index..]), (old self).ticks())
 
@@ -236,13 +252,14 @@ fn Parts.place_waiting(edit self, recipe: Recipe) {
 
 // Gives a second to the wash that's under way, or that it begins.
 fn Parts.place(edit self, recipe: Recipe, take held: Held) {
-  proved require @waiting.is_empty() and @are_before(held.tick.at)
+  proved require @awaiting_count.is_empty() and @are_before(held.tick.at)
   claim identical(@ticks(), (old self).ticks() + [held.tick])
-  claim @waiting.is_empty() and @are_before(held.tick.at + 1) and @keep_first(old self)
+  claim @awaiting_count.is_empty() and @are_before(held.tick.at + 1) and @keep_first(old self)
 
   Held { tick, flow } = take held
   @close_if_rested(recipe, tick.at - 1)
-  has_flow = tick.has_flow(recipe) or (flow is :unchecked(_) and @count.is_complete(recipe))
+  has_flow = tick.has_flow(recipe)
+    or (flow is :unchecked_milk | :unchecked_other and @count.is_complete(recipe))
   if @open is none {
     is_stray_milk = flow is :doubtful and @ended.last()?.is_milking == true
     if not is_stray_milk and (has_flow or tick.may_be_first_stage(recipe)) {
@@ -254,7 +271,7 @@ fn Parts.place(edit self, recipe: Recipe, take held: Held) {
   edit wash = @open else return @count_backward_rows(tick.backward_rows)
   if has_flow {
     wash.last_flow = tick.at
-    if flow is :doubtful | :unchecked(true) {
+    if flow is :doubtful | :unchecked_milk {
       wash.doubtful_seconds += 1
     } else {
       wash.flow_seconds += 1
@@ -302,12 +319,12 @@ pub type Splitter {
 
   // In a milking, these are the seconds since its last milk. Otherwise they begin with a milk
   // second that may start one.
-  held: Deque<Held> = Deque(),
-  held_milk: Int = 0,
-  held_other: Int = 0,
+  awaiting_milk: Deque<Held> = Deque(),
+  milk_seconds: Int = 0,   // How many of them are milk.
+  other_seconds: Int = 0,  // How many have flow that rules milk out.
   last_milk: Time = 0,
 }
-  claim are_in_turn(@parts, @held.items())
+  claim are_in_turn(@parts, @awaiting_milk.items())
 
 // The held seconds are in order, after all those that have been given to a part.
 spec fn are_in_turn(parts: Parts, held: [Held]) -> Bool {
@@ -315,11 +332,11 @@ spec fn are_in_turn(parts: Parts, held: [Held]) -> Bool {
 }
 
 pub spec fn Splitter.is_before(self, at: Int) -> Bool {
-  @parts.are_before(at) and every held in @held.items() { held.tick.at < at }
+  @parts.are_before(at) and every held in @awaiting_milk.items() { held.tick.at < at }
 }
 
 // Every second that it has been given.
-pub spec fn Splitter.ticks(self) -> [Tick] { @parts.ticks() + ticks_in(@held.items()) }
+pub spec fn Splitter.ticks(self) -> [Tick] { @parts.ticks() + ticks_in(@awaiting_milk.items()) }
 
 // The start of the oldest part that has ended, and hasn't been taken.
 pub spec fn Splitter.first_start(self) -> Time? { @parts.ended.first()?.start }
@@ -337,24 +354,24 @@ pub fn Splitter.add(edit self, take tick: Tick, before: [Frozen<Entry>]) {
 
   (at, flow) = (tick.at, tick.flow(@recipe, @milking))
   @wait_until(at - 1, before)
-  if flow is :milk { (@last_milk, @held_milk) = (at, @held_milk + 1) }
-  if flow is :other { @held_other += 1 }
-  @held.push_back(Held { tick, flow })
+  if flow is :milk { (@last_milk, @milk_seconds) = (at, @milk_seconds + 1) }
+  if flow is :other { @other_seconds += 1 }
+  @awaiting_milk.push_back(Held { tick, flow })
 
-  if flow is :milk and (@parts.is_milking() or @held_milk >= @milking.seconds) {
-    while @held.pop_front() is some(held) {
+  if flow is :milk and (@parts.is_milking() or @milk_seconds >= @milking.seconds) {
+    while @awaiting_milk.pop_front() is some(held) {
       invariant identical(@ticks(), (old self).ticks() + [old tick])
-      invariant are_in_turn(@parts, @held.items())
+      invariant are_in_turn(@parts, @awaiting_milk.items())
         and @is_before(at + 1)
         and @parts.keep_first(old @parts)
 
       @parts.add_milk(@recipe, held.tick)
     }
 
-    (@held_milk, @held_other) = (0, 0)
+    (@milk_seconds, @other_seconds) = (0, 0)
   }
 
-  if @parts.is_milking() and @held_other >= @recipe.settle_seconds { @parts.close(@recipe) }
+  if @parts.is_milking() and @other_seconds >= @recipe.settle_seconds { @parts.close(@recipe) }
   @wait_until(at, before)
 }
 
@@ -370,20 +387,23 @@ fn Splitter.wait_until(edit self, now: Int, before: [Frozen<Entry>]) {
     @parts.close(@recipe)
   }
 
-  while @held.first() is some(first) {
+  while @awaiting_milk.first() is some(first) {
     invariant identical(@ticks(), (old self).ticks())
 
     may_start =
-      first.flow is :milk and @held_other < @recipe.settle_seconds and not has_milk_stopped
+      first.flow is :milk and @other_seconds < @recipe.settle_seconds and not has_milk_stopped
     if may_start { break }
 
-    held = @held.pop_front() else panic("there's a first")
-    if held.flow is :milk { @held_milk -= 1 }
-    if held.flow is :other { @held_other -= 1 }
-    @parts.add_loose(@recipe, held, before)
+    held = @awaiting_milk.pop_front() else panic("there's a first")
+    if held.flow is :milk { @milk_seconds -= 1 }
+    if held.flow is :other { @other_seconds -= 1 }
+    @parts.add_outside_milking(@recipe, held, before)
   }
 
-  @parts.wait_until(@recipe, if @held.first() is some(first) { first.tick.at - 1 } else { now })
+  @parts.wait_until(
+    @recipe,
+    if @awaiting_milk.first() is some(first) { first.tick.at - 1 } else { now },
+  )
 }
 
 // Lets go of the seconds that wait for a count, as if no more unchecked ones could come after
@@ -421,7 +441,7 @@ pub data EarlyMilk { written: Text, seconds: Int }
 
 pub fn Splitter.early_milk(self) -> EarlyMilk? {
   if @parts.is_milking() { return none }
-  EarlyMilk { written: (try @held.first()).tick.written, seconds: @held_milk }
+  EarlyMilk { written: (try @awaiting_milk.first()).tick.written, seconds: @milk_seconds }
 }
 
 // Returns how long after `now` the line has to stay still to end the wash that's under way.
@@ -429,7 +449,7 @@ pub fn Splitter.seconds_to_end(self, now: Time) -> Int? {
   wash = try @parts.open
   if wash.is_milking { return none }
   held_flow =
-    @held.filter_map(held => if held.tick.has_flow(@recipe) { held.tick.at } else { none })
+    @awaiting_milk.filter_map(held => if held.tick.has_flow(@recipe) { held.tick.at } else { none })
   @recipe.end_seconds - (now - (held_flow.last() else wash.last_flow))
 }
 
@@ -447,7 +467,7 @@ pub fn Splitter.into_parts(take self) -> List<Part> {
 
   var parts = take @parts
   if parts.is_milking() {
-    parts.count_backward_rows(@held.map(held => held.tick.backward_rows).sum())
+    parts.count_backward_rows(@awaiting_milk.map(held => held.tick.backward_rows).sum())
   }
 
   parts.as_they_stand(@recipe)

@@ -23,7 +23,8 @@ pub type Flow =
   | milk
   | other  // One of its values rules milk out.
   | doubtful  // It could be milk, but it lacks a value or shares its second with a still row.
-  | unchecked(could_be_milk: Bool)  // It shows no flow, but a dead sensor could have hidden some.
+  | unchecked_milk  // It shows no flow, but a dead sensor could have hidden milk.
+  | unchecked_other  // Likewise, but what it hid can't have been milk.
   | unseen
 
 pub fn Tick.has_flow(self, recipe: Recipe) -> Bool {
@@ -41,9 +42,11 @@ pub fn Tick.flow(self, recipe: Recipe, milking: Milking) -> Flow {
     if not has_dead_sensor(recipe, self) { return :unseen }
 
     // What a dead meter writes can't rule milk out.
-    return :unchecked(not @readings.any(row => {
+    is_hidden_other = @readings.any(row => {
       is_unmetered(recipe, row) and milking.excludes(Reading { ..row, flow: none })
-    }))
+    })
+
+    return if is_hidden_other { :unchecked_other } else { :unchecked_milk }
   }
 
   is_other = @readings.any(row => signs.shows_flow(recipe, row) and milking.excludes(row))
