@@ -1,9 +1,9 @@
 // Follows a log that runs all day, a row at a time.
 import ./history { Entry, History, are_cut_from, entries_with, follow_each_other, share_nothing }
 import ./ignored { IgnoredRun }
-import ./parts { Splitter }
 import ./reading { Reading }
 import ./recipe { Milking, Recipe }
+import ./splitter { Splitter }
 import ./ticks { Tick, seconds_of }
 import ./timeline { Second, Time, adds_row, has_same_rows, is_backward }
 import ./wash { Backward }

@@ -1,10 +1,11 @@
 // The entries of a log, and whether they leave the line clean.
 import ./ignored { IgnoredRun }
 import ./judge
-import ./parts { EarlyMilk, Part, are_apart }
+import ./parts { Part, are_apart }
 import ./purge
 import ./recipe { Recipe }
 import ./report { Report }
+import ./splitter { EarlyMilk }
 import ./ticks { Tick, has_lasting_chemical, has_rows_of, has_unbroken_chemical, wash_of }
 import ./timeline { Time }
 import ./unchecked { Grounds, grounds_in, has_unchecked_run }

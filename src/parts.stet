@@ -1,13 +1,11 @@
-// Cuts a log that runs all day into its milkings and washes.
+// The milkings and washes that a log which runs all day is cut into. splitter says which seconds
+// are a milking's, and the rest are given to washes here.
 //
-// Milk can't be told from slow acid until enough of it has come. So from a milk second on, seconds
-// are held back. They either go to a milking, or are let go in their order, as if there were none.
-//
-// Unchecked seconds wait in the same way, since those with no flow value, or too slow a one, are
-// only flow once there are enough of them, on a clean line.
+// Unchecked seconds with no flow value, or too slow a one, are only flow once there are enough of
+// them, on a clean line. So from an unchecked second on, seconds wait for that count.
 import ./history { Entry, entries_with }
 import ./ignored { IgnoredRun }
-import ./recipe { Milking, Recipe }
+import ./recipe { Recipe }
 import ./report { Report }
 import ./ticks { Flow, Tick, is_ascending, wash_of }
 import ./timeline { Time }
@@ -74,9 +72,9 @@ fn Part.is_entry(self, recipe: Recipe) -> Bool {
 }
 
 // A second that hasn't gone to a part yet, and what flowed in it.
-data Held { tick: Tick, flow: Flow }
+pub data Held { tick: Tick, flow: Flow }
 
-spec fn ticks_in(held: [Held]) -> [Tick] { held.map(one => one.tick) }
+pub spec fn ticks_in(held: [Held]) -> [Tick] { held.map(one => one.tick) }
 
 spec fn are_in_order(held: [Held]) -> Bool {
   every later in 0..held.size {
@@ -93,9 +91,9 @@ Placed is Equal {
 }
 
 // The parts that have ended, oldest first, and the one that's under way.
-type Parts {
-  ended: List<Part> = [],
-  open: Part? = none,
+pub type Parts {
+  pub readonly ended: List<Part> = [],
+  pub readonly open: Part? = none,
   count: Count = Count {},          // Once it's complete, its seconds keep their wash going.
   awaiting_count: List<Held> = [],  // Until then, these are the seconds from its first on.
 
@@ -118,22 +116,29 @@ spec fn end_before(ended: [Part], open: Part?, at: Int) -> Bool {
   (every part in ended { part.end < at }) and if open is some(part) { part.end < at }
 }
 
-spec fn Parts.are_before(self, at: Int) -> Bool {
+pub spec fn Parts.are_before(self, at: Int) -> Bool {
   end_before(@ended, @open, at) and every held in @awaiting_count { held.tick.at < at }
 }
 
-spec fn Parts.ticks(self) -> [Tick] { @placed.ticks + ticks_in(@awaiting_count) }
+// The held seconds are in order, after all those that have been given to a part.
+pub spec fn are_in_turn(parts: Parts, held: [Held]) -> Bool {
+  are_in_order(held) and every one in held { parts.are_before(one.tick.at) }
+}
 
-spec fn Parts.keep_first(self, earlier: Parts) -> Bool {
+pub spec fn Parts.ticks(self) -> [Tick] { @placed.ticks + ticks_in(@awaiting_count) }
+
+pub spec fn Parts.keep_first(self, earlier: Parts) -> Bool {
   if earlier.ended.size > 0 {
     @ended.size > 0 and @ended[0].start == earlier.ended[0].start
   }
 }
 
-fn Parts.is_milking(self) -> Bool { @open?.is_milking == true }
+pub fn Parts.new() -> Parts { Parts {} }
+
+pub fn Parts.is_milking(self) -> Bool { @open?.is_milking == true }
 
 // Ends the part that's under way. A wash with too little flow is dropped.
-fn Parts.close(edit self, recipe: Recipe, has_ended: Bool = true) {
+pub fn Parts.close(edit self, recipe: Recipe, has_ended: Bool = true) {
   claim @open is none and @keep_first(old self)
   claim every at: Int {
     if (old self).are_before(at) { @are_before(at) }
@@ -148,7 +153,7 @@ fn Parts.close(edit self, recipe: Recipe, has_ended: Bool = true) {
   }
 }
 
-fn Parts.count_backward_rows(edit self, count: Size) {
+pub fn Parts.count_backward_rows(edit self, count: Size) {
   if edit @open is some(part) {
     part.backward_rows += count
   } else if edit @ended.last() is some(part) {
@@ -161,7 +166,7 @@ fn Parts.close_if_rested(edit self, recipe: Recipe, now: Int) {
 }
 
 // No flow has come up to `now`, apart from what's been given.
-fn Parts.wait_until(edit self, recipe: Recipe, now: Int) {
+pub fn Parts.wait_until(edit self, recipe: Recipe, now: Int) {
   claim identical(@ticks(), (old self).ticks())
   claim @keep_first(old self)
   claim every at: Int {
@@ -173,7 +178,12 @@ fn Parts.wait_until(edit self, recipe: Recipe, now: Int) {
 }
 
 // Takes a second that's in no milking. `before` has the entries that came before these parts.
-fn Parts.add_outside_milking(edit self, recipe: Recipe, take held: Held, before: [Frozen<Entry>]) {
+pub fn Parts.add_outside_milking(
+  edit self,
+  recipe: Recipe,
+  take held: Held,
+  before: [Frozen<Entry>],
+) {
   proved require @are_before(held.tick.at)
   claim identical(@ticks(), (old self).ticks() + [held.tick])
   claim @are_before(held.tick.at + 1) and @keep_first(old self)
@@ -230,7 +240,7 @@ fn Parts.count_or_place(edit self, recipe: Recipe, take held: Held) {
   if is_decided { @place(recipe, held) } else { @awaiting_count.push(held) }
 }
 
-fn Parts.stop_counting(edit self, recipe: Recipe) {
+pub fn Parts.stop_counting(edit self, recipe: Recipe) {
   @count = Count {}
   @place_awaiting(recipe)
 }
@@ -284,7 +294,7 @@ fn Parts.place(edit self, recipe: Recipe, take held: Held) {
 }
 
 // Takes a second of a milking.
-fn Parts.add_milk(edit self, recipe: Recipe, tick: Tick) {
+pub fn Parts.add_milk(edit self, recipe: Recipe, tick: Tick) {
   proved require @are_before(tick.at)
   claim identical(@ticks(), (old self).ticks() + [tick])
   claim @are_before(tick.at + 1) and @keep_first(old self)
@@ -303,172 +313,16 @@ fn Parts.add_milk(edit self, recipe: Recipe, tick: Tick) {
   (milking.last_flow, milking.end) = (tick.at, tick.at)
 }
 
+// Removes the oldest part, once another has ended after it.
+pub fn Parts.take_settled(edit self) -> Part? {
+  if @ended.size > 1 { @ended.remove(0) } else { none }
+}
+
 // Returns the parts, with any that's under way.
-fn Parts.as_they_stand(take self, recipe: Recipe) -> List<Part> {
+pub fn Parts.as_they_stand(take self, recipe: Recipe) -> List<Part> {
   claim every part in result { part.is_cut_from((old self).ticks()) }
 
   var parts = self
   parts.close(recipe, has_ended: false)
   parts.ended
-}
-
-pub type Splitter {
-  pub readonly recipe: Recipe,
-  milking: Milking,
-  parts: Parts = Parts {},
-
-  // In a milking, these are the seconds since its last milk. Otherwise they begin with a milk
-  // second that may start one.
-  awaiting_milk: Deque<Held> = Deque(),
-  milk_seconds: Int = 0,   // How many of them are milk.
-  other_seconds: Int = 0,  // How many have flow that rules milk out.
-  last_milk: Time = 0,
-}
-  claim are_in_turn(@parts, @awaiting_milk.items())
-
-// The held seconds are in order, after all those that have been given to a part.
-spec fn are_in_turn(parts: Parts, held: [Held]) -> Bool {
-  are_in_order(held) and every one in held { parts.are_before(one.tick.at) }
-}
-
-pub spec fn Splitter.is_before(self, at: Int) -> Bool {
-  @parts.are_before(at) and every held in @awaiting_milk.items() { held.tick.at < at }
-}
-
-// Every second that it has been given.
-pub spec fn Splitter.ticks(self) -> [Tick] { @parts.ticks() + ticks_in(@awaiting_milk.items()) }
-
-// The start of the oldest part that has ended, and hasn't been taken.
-pub spec fn Splitter.first_start(self) -> Time? { @parts.ended.first()?.start }
-
-pub fn Splitter.new(take recipe: Recipe, take milking: Milking) -> Splitter {
-  Splitter { recipe, milking }
-}
-
-// Takes the next second, with all its rows. `before` has the entries of the parts that were taken.
-pub fn Splitter.add(edit self, take tick: Tick, before: [Frozen<Entry>]) {
-  proved require @is_before(tick.at)
-  claim identical(@ticks(), (old self).ticks() + [tick])
-  claim @is_before(tick.at + 1)
-  claim if (old self).first_start() is some(start) { @first_start() == start }
-
-  (at, flow) = (tick.at, tick.flow(@recipe, @milking))
-  @wait_until(at - 1, before)
-  if flow is :milk { (@last_milk, @milk_seconds) = (at, @milk_seconds + 1) }
-  if flow is :other { @other_seconds += 1 }
-  @awaiting_milk.push_back(Held { tick, flow })
-
-  if flow is :milk and (@parts.is_milking() or @milk_seconds >= @milking.seconds) {
-    while @awaiting_milk.pop_front() is some(held) {
-      invariant identical(@ticks(), (old self).ticks() + [old tick])
-      invariant are_in_turn(@parts, @awaiting_milk.items())
-        and @is_before(at + 1)
-        and @parts.keep_first(old @parts)
-
-      @parts.add_milk(@recipe, held.tick)
-    }
-
-    (@milk_seconds, @other_seconds) = (0, 0)
-  }
-
-  if @parts.is_milking() and @other_seconds >= @recipe.settle_seconds { @parts.close(@recipe) }
-  @wait_until(at, before)
-}
-
-// Lets go of the seconds that can't be in a milking, now that the log is known up to `now`.
-fn Splitter.wait_until(edit self, now: Int, before: [Frozen<Entry>]) {
-  claim identical(@ticks(), (old self).ticks())
-  claim if (old self).is_before(now + 1) { @is_before(now + 1) }
-  claim @parts.keep_first(old @parts)
-
-  has_milk_stopped = now - @last_milk >= @recipe.end_seconds
-  if @parts.is_milking() {
-    if not has_milk_stopped { return }
-    @parts.close(@recipe)
-  }
-
-  while @awaiting_milk.first() is some(first) {
-    invariant identical(@ticks(), (old self).ticks())
-
-    may_start =
-      first.flow is :milk and @other_seconds < @recipe.settle_seconds and not has_milk_stopped
-    if may_start { break }
-
-    held = @awaiting_milk.pop_front() else panic("there's a first")
-    if held.flow is :milk { @milk_seconds -= 1 }
-    if held.flow is :other { @other_seconds -= 1 }
-    @parts.add_outside_milking(@recipe, held, before)
-  }
-
-  @parts.wait_until(
-    @recipe,
-    if @awaiting_milk.first() is some(first) { first.tick.at - 1 } else { now },
-  )
-}
-
-// Lets go of the seconds that wait for a count, as if no more unchecked ones could come after
-// `now`.
-pub fn Splitter.stop_counting(edit self, now: Time, before: [Frozen<Entry>]) {
-  claim identical(@ticks(), (old self).ticks())
-  claim if (old self).first_start() is some(start) { @first_start() == start }
-
-  @parts.stop_counting(@recipe)
-  @wait_until(now, before)
-}
-
-// Removes the oldest part, once another has ended after it.
-pub fn Splitter.take_settled(edit self) -> Part? {
-  claim identical(@ticks(), (old self).ticks())
-  claim if result is some(part) {
-    part.is_within_bounds()
-      and part.is_cut_from(@ticks())
-      and (old self).first_start() == part.start
-      and @first_start() is some(next)
-      and part.end < next
-  } else {
-    identical(self, old self)
-  }
-
-  claim every at: Int {
-    if (old self).is_before(at) { @is_before(at) }
-  }
-
-  if @parts.ended.size > 1 { @parts.ended.remove(0) } else { none }
-}
-
-// Milk that's still too brief for a milking.
-pub data EarlyMilk { written: Text, seconds: Int }
-
-pub fn Splitter.early_milk(self) -> EarlyMilk? {
-  if @parts.is_milking() { return none }
-  EarlyMilk { written: (try @awaiting_milk.first()).tick.written, seconds: @milk_seconds }
-}
-
-// Returns how long after `now` the line has to stay still to end the wash that's under way.
-pub fn Splitter.seconds_to_end(self, now: Time) -> Int? {
-  wash = try @parts.open
-  if wash.is_milking { return none }
-  held_flow =
-    @awaiting_milk.filter_map(held => if held.tick.has_flow(@recipe) { held.tick.at } else { none })
-  @recipe.end_seconds - (now - (held_flow.last() else wash.last_flow))
-}
-
-// Returns the parts as they stand, with any that's under way.
-pub fn Splitter.into_parts(take self) -> List<Part> {
-  claim are_apart(result)
-  claim every at: Int {
-    if (old self).is_before(at) {
-      every part in result { part.end < at }
-    }
-  }
-
-  claim every part in result { part.is_cut_from((old self).ticks()) }
-  claim if (old self).first_start() is some(start) { result.first()?.start == start }
-
-  var parts = take @parts
-  if parts.is_milking() {
-    parts.count_backward_rows(@awaiting_milk.map(held => held.tick.backward_rows).sum())
-  }
-
-  parts.as_they_stand(@recipe)
 }
