@@ -34,6 +34,17 @@ pub fn Recognizer.next(self) -> Int {
   if @current is some(index) { index + 1 } else { 0 }
 }
 
+fn Recognizer.due(self, stages: [Stage]) -> Size? {
+  if @next() < stages.size { @next() } else { none }
+}
+
+// Returns the stage that's still in the line, or that stopped short and may resume.
+fn Recognizer.ongoing(self, is_full: Bool) -> Size? {
+  if @has_drained and is_full { none } else { @current }
+}
+
+fn Recognizer.is_awaiting_dose(self) -> Bool { not @has_drained and not @is_dosed }
+
 // A rinse may be carrying out milk or chemical for as long as the recipe has it run.
 fn Recognizer.is_clearing(self, stages: [Stage], index: Size) -> Bool {
   stages[index].kind is :rinse and (@current != index or @seconds_run < stages[index].seconds)
@@ -65,7 +76,7 @@ pub spec fn Recognizer.moves_on(self, stages: [Stage], reading: Reading, is_full
 }
 
 // Returns the stage that a reading resembles. `is_full` says whether the current stage has earned
-// all its time. The first rule that applies wins.
+// all its time. Each step here is only reached if those above it have no answer.
 fn Recognizer.likeliest(self, stages: [Stage], reading: Reading, is_full: Bool) -> Size {
   // Wherever the wash has got to, a chemical at its own temperature and strength is never passed
   // off as a faulty stretch of another stage.
@@ -77,74 +88,92 @@ fn Recognizer.likeliest(self, stages: [Stage], reading: Reading, is_full: Bool) 
   claim if @goes_on(stages, reading) { result == @current }
   claim if @moves_on(stages, reading, is_full) { result == @next() }
 
-  // A stage that's still in the line goes on, and one that stopped short may resume.
-  ongoing = if @has_drained and is_full { none } else { @current }
-  due: Size? = if @next() < stages.size { @next() } else { none }
-
+  // The ongoing stage goes on. Any other chemical is taken for what it is, even out of its turn.
+  ongoing = @ongoing(is_full)
   if ongoing is some(index) and fits(stages[index], reading) { return index }
-
-  // A chemical is taken for what it is, even where that breaks the order.
   chemical = @nearest(stages, stage => stage.kind is not :rinse and fits(stage, reading))
   if chemical is some(index) { return index }
 
+  // At its own temperature, the ongoing wash has just the wrong dose, unless a stage takes over.
+  if ongoing is some(index) and is_misdosed(stages[index], reading) {
+    return @taking_over(stages, reading, is_full) else index
+  }
+
+  // An expected stage, even with a fault, is likelier than a rinse out of its turn.
+  if @expected(stages, reading) is some(index) { return index }
+  if @expected_with_fault(stages, reading, is_full) is some(index) { return index }
+  @nearest(stages, stage => fits(stage, reading)) else @presumed(stages, reading)
+}
+
+// Returns the stage that takes over from an ongoing wash that reads as misdosed, if any does. The
+// further that wash has got, the less it takes.
+fn Recognizer.taking_over(self, stages: [Stage], reading: Reading, is_full: Bool) -> Size? {
   // A wash that's waiting for its chemical can look exactly like the rinse after it.
-  is_awaiting_dose = not @has_drained and not @is_dosed
-  if ongoing is some(index) and is_awaiting_dose and is_misdosed(stages[index], reading) {
-    return index
+  if @is_awaiting_dose() { return none }
+
+  if @due(stages) is some(index) {
+    if fits(stages[index], reading) { return index }
+
+    // Plain water in an unfinished wash means that it has lost its chemical.
+    may_follow = not @has_drained and (is_full or stages[index].kind is not :rinse)
+    if may_follow and stages[index].conductivity.has(reading.conductivity) { return index }
   }
 
-  if due is some(index) and fits(stages[index], reading) { return index }
-  if @current is some(index) and @repeated.has(index) and fits(stages[index], reading) {
-    return index
-  }
+  // An unfinished wash that has lost its chemical can look exactly like a rinse out of its turn.
+  if is_full { @nearest(stages, stage => fits(stage, reading)) } else { none }
+}
 
-  // An expected stage with one fault is likelier than a rinse out of its turn.
-  if ongoing is some(index) and @has_drained and is_misdosed(stages[index], reading) {
-    return index
-  }
+// Returns the stage that's due, or else a rinse that's known to run again, if the reading fits it.
+fn Recognizer.expected(self, stages: [Stage], reading: Reading) -> Size? {
+  if @due(stages) is some(index) and fits(stages[index], reading) { return index }
+  index = try @current
+  if @repeated.has(index) and fits(stages[index], reading) { index } else { none }
+}
 
+// Returns the ongoing or due stage that a fault would explain. A reading may suit both, and then a
+// due wash's temperature counts for most, and the ongoing stage's strength for more than the due's.
+fn Recognizer.expected_with_fault(self, stages: [Stage], reading: Reading, is_full: Bool) -> Size? {
+  (ongoing, due) = (@ongoing(is_full), @due(stages))
   may_have_ended = @has_drained
     or (is_full and ongoing is some(last) and not stages[last].temperature.has(reading.temperature))
   if due is some(index) and may_have_ended and is_misdosed(stages[index], reading) { return index }
+
   if ongoing is some(index) and stages[index].conductivity.has(reading.conductivity) {
     return index
   }
 
   if due is some(index) and stages[index].conductivity.has(reading.conductivity) {
-    // Without a drain, plain water in an unfinished wash means that it has lost its chemical.
+    // Without a drain, only a new chemical ends an unfinished stage.
     is_new_chemical = stages[index].kind is not :rinse
       and not (ongoing is some(last) and @is_clearing(stages, last))
     if @has_drained or is_full or is_new_chemical { return index }
   }
 
-  // An unfinished wash that has lost its chemical can look exactly like a rinse out of its turn.
-  if ongoing is some(index) and not is_full and is_misdosed(stages[index], reading) { return index }
+  // A wash that has never had its chemical can look like an earlier rinse, as its water cools.
+  index = try ongoing
+  is_cooling_undosed = @is_awaiting_dose()
+    and stages[index].kind is not :rinse
+    and stages[index].temperature.level(reading.temperature) is :low
+    and stages[..index].any(stage => fits(stage, reading))
+  if is_cooling_undosed { index } else { none }
+}
 
-  // So can one that has never had it, as its water cools.
-  if ongoing is some(index)
-      and is_awaiting_dose
-      and stages[index].kind is not :rinse
-      and stages[index].temperature.level(reading.temperature) is :low
-      and stages[..index].any(stage => fits(stage, reading)) {
-    return index
-  }
-
-  if @nearest(stages, stage => fits(stage, reading)) is some(index) { return index }
-
-  // It fits nothing, so go by the order, unless it has a strength that only another wash explains.
-  presumed = if @current is some(index) and (due is none or not @has_drained) {
+// A reading that fits nothing goes by the order, unless it has a strength that only another wash
+// explains.
+fn Recognizer.presumed(self, stages: [Stage], reading: Reading) -> Size {
+  in_turn = if @current is some(index) and (@due(stages) is none or not @has_drained) {
     index
   } else {
     @next()
   }
 
-  if @is_clearing(stages, presumed) or is_misdosed(stages[presumed], reading) { return presumed }
+  if @is_clearing(stages, in_turn) or is_misdosed(stages[in_turn], reading) { return in_turn }
 
   by_strength = @nearest(stages, stage => {
     stage.kind is not :rinse and stage.conductivity.has(reading.conductivity)
   })
 
-  by_strength else presumed
+  by_strength else in_turn
 }
 
 fn votes_needed(recipe: Recipe, stage: Size) -> Int {
@@ -293,7 +322,7 @@ pub fn Recognizer.stray_wash(self, recipe: Recipe, run: [Reading], is_full: Bool
     due.push(index)
   }
 
-  if @next() < stages.size { due.push(@next()) }
+  if @due(stages) is some(index) { due.push(index) }
 
   var settled = Liquid.water, votes = Map<Liquid, Int>(), seconds = Map<Liquid, Int>()
   for position, reading in run {
