@@ -16,8 +16,15 @@ pub table Problem  | message: Str {
   jumps_ahead      | "its time jumps ahead of the next row's"
 }
 
+const plain_bytes = ascii_set_where(byte => byte is ' '..='~' and byte != '"')
+
 // Each line is read by itself, so that a stray quote can't swallow the lines after it.
 fn cells_of(line: [u8]) -> List<Text> {
+  // Most lines are plain, and cutting those at their commas is quicker.
+  if not line.is_empty() and line.skip(0, plain_bytes) == line.size {
+    return line.split(',').map(cell => cell.utf8_lossy())
+  }
+
   var parsed = csv.rows(line.utf8_lossy(), ',') catch _ { fail Problem.not_csv }
   if parsed.size != 1 { fail Problem.not_csv }
   parsed.remove(0)

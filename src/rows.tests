@@ -79,6 +79,19 @@ test "a damaged line is refused" {
   expect row(`1,70,"100,12`) fails :not_csv
 }
 
+test "a line has the cells that the CSV library finds, whether or not it's plain" (
+  picks: List<u8>,
+) {
+  pieces = [",", ",", "1", "a.", " ", "\"", "\r", "\t", "°", "\u{feff}"]
+  line = picks.first_items(8).map(pick => "{pieces[pick % pieces.size]}").join("")
+  found = csv.rows(line, ',') catch _ { [] }
+  if found.size == 1 {
+    expect cells_of(line) == found[0]
+  } else {
+    expect cells_of(line) fails :not_csv
+  }
+}
+
 test "no line causes a panic" (line: List<u8>) {
   _ = row(line) catch _ { return }
 }
