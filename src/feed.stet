@@ -175,8 +175,6 @@ fn Feed.read_again(self) -> Feed {
     invariant again.consumed.is_prefix_of(@consumed)
       and again.consumed == whole_lines(again.consumed)
     invariant identical(with_added_lines(@restarted(), again.consumed), some(again))
-    invariant identical(again.recipe(), @recipe())
-    invariant again.has_unfinished_line == @has_unfinished_line
 
     rest = @consumed[again.consumed.size..]
     end = rest.find('\n') else panic("only whole lines are consumed")

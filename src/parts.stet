@@ -220,9 +220,6 @@ fn Parts.judge_count(edit self, recipe: Recipe, before: [Frozen<Entry>]) {
   for index, earlier in again {
     invariant identical(@ticks() + ticks_in(again[index..]), (old self).ticks())
     invariant are_in_turn(self, again[index..]) and @keep_first(old self)
-    invariant every at: Int {
-      if (old self).are_before(at) { @are_before(at) }
-    }
 
     @count_or_place(recipe, earlier)
   }

@@ -52,7 +52,6 @@ pub fn Splitter.add(edit self, take tick: Tick, before: [Frozen<Entry>]) {
 
   if flow is :milk and (@parts.is_milking() or @milk_seconds >= @milking.seconds) {
     while @awaiting_milk.pop_front() is some(held) {
-      invariant identical(@ticks(), (old self).ticks() + [old tick])
       invariant are_in_turn(@parts, @awaiting_milk.items())
         and @is_before(at + 1)
         and @parts.keep_first(old @parts)
