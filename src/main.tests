@@ -26,7 +26,7 @@ with Env = FakeEnv { vars: Map(), arguments: ["recipe.json", "wash.csv"] },
   Stdout, Console = FakeStdout.new(),
   Terminal = FakeTerminal.new()
 
-test "it waits for the log, and follows it while a logger writes" {
+test "the panel waits for the log, and follows it while a logger writes" {
   run_as_written()  // If the q were lost, the program would rightly keep running.
   Stdin.after(10s, "q")
   (code, _) = tasks.all(
@@ -42,7 +42,7 @@ test "it waits for the log, and follows it while a logger writes" {
   expect code == 0 and Terminal.mode is :normal and Stdout.out.contains("PASSED")
 }
 
-test "a bad recipe stops it before it takes the screen" {
+test "a bad recipe stops the program before it takes the screen" {
   Fs.write_file("recipe.json", "shopping list")
   expect main() == 2 and Stdout.out.is_empty()
   expect Log.lines.any(line => line.contains("can't use the recipe"))
@@ -120,7 +120,7 @@ test "the terminal is put back after SIGTERM" {
   expect Terminal.mode is :normal and Signals.exit_signal == :term
 }
 
-test "it says so if there's no terminal" {
+test "the program says so if there's no terminal" {
   Terminal.attached = false
   expect main() == 1 and Log.lines.any(line => line.contains("can't use the terminal"))
 }

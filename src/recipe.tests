@@ -49,7 +49,7 @@ test "a milking's flow needs a max below every stage's minimum" {
   }
 }
 
-test "it's the gentlest stage that a milking has to be slower than" {
+test "a milking has to be slower than the gentlest stage" {
   var gentle = all_day()
   gentle.stages[3].flow.min = 50.0
   expect Recipe.parse(json.encode(gentle)) fails FastMilk { stage: "Acid wash" }

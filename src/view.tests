@@ -55,7 +55,7 @@ test "a leak after the final rinse takes the pass off the screen" {
   expect panel.screen().contains(each("FAILED", "after Final rinse. Check the dosing pumps."))
 }
 
-test "it shows which condition is holding a bar back" {
+test "the screen shows which condition is holding a bar back" {
   var panel = watching(midway + [spell(hot_water, 120)])
   lines = panel.screen().lines().map(line => line.words().list().join(" "))
   expect lines[10].contains("Temperature 60–85 °C 70.0 ok 70.0–70.0")
@@ -155,7 +155,7 @@ test "on a small screen, the causes can be scrolled to their end" {
   expect panel.screen("\t" + "\x1b[B".repeat(9), (50, 16)).contains("Final rinse: skipped")
 }
 
-test "it can be drawn at any size" (columns: u8, rows: u8) {
+test "the screen can be drawn at any size" (columns: u8, rows: u8) {
   var panel = watching(midway)
   _ = panel.screen("e", (columns, rows))
 }
